@@ -1,0 +1,28 @@
+// A UDP relay that gathers players' inputs into identical numbered turns.
+import cli
+import io
+import net
+import serving
+import tasks
+import ./relay
+
+// Relays lockstep matches over UDP.
+data Options is cli.Cli {
+  listen: net.Address,  // where players dial in
+}
+
+// The exit code is 0 after SIGTERM, 2 for a bad option, and 1 for any other failure.
+fn main() -> u8 {
+  Options { listen: address } = cli.read<Options>("relay") catch e { return cli.report(e) }
+  _serving = serving.begin()
+  socket = net.listen_udp(address.host, address.port) catch e { return io.report(1, "relay: {e}") }
+  Console.line("listening on {address}")
+  was_told_to_stop = tasks.cancel_when(
+    () => {
+      relay.serve(socket)
+      tasks.is_canceled()
+    },
+    () => { _ = Signal.wait_for_term() },
+  )
+  if was_told_to_stop { 0 } else { io.report(1, "relay: the socket failed") }
+}

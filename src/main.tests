@@ -1,0 +1,66 @@
+// These tests run the real main on a simulated network and clock. They spell out each datagram's
+// bytes, so that the format can't change unnoticed.
+import server/scenarios { checkpoint, send_sigterm, udp_connect_to, write_bytes }
+
+with scenarios
+
+fn with_relay(scene: fn()) {
+  scenarios.run(main, settings: ["--listen", "127.0.0.1:8090"], () => {
+    for player in ["a", "b", "c"] { udp_connect_to(player, 8090) }
+    scene()
+  })
+}
+
+// A player's token is their letter, 16 times.
+fn packet(kind: u8, player: Str, body: [u8]) -> List<u8> {
+  concat(["SMT1", [kind], player.repeat(16), body])
+}
+
+// Sends a datagram, unless it's empty, and returns the next one that arrives.
+fn exchange(player: Str, datagram: [u8]) -> List<u8> { write_bytes(player, datagram, 5ms).bytes() }
+
+fn request(player: Str, kind: u8, body: [u8]) -> List<u8> {
+  exchange(player, packet(kind, player, body))
+}
+
+fn join(player: Str, players: u8) -> List<u8> {
+  request(player, 0x01, concat([[players, 50, 4], "duel"]))
+}
+
+test "players gather under a match's name, and a repeated join takes no second seat" {
+  with_relay(() => {
+    expect join("a", 3) == packet(0x81, "a", [1, 3])
+    expect join("a", 3) == packet(0x81, "a", [1, 3])
+    expect join("b", 3) == packet(0x81, "b", [2, 3])
+  })
+}
+
+test "a player is refused if the terms differ, or the seats are taken" {
+  with_relay(() => {
+    _ = join("a", 2)
+    expect join("c", 3) == packet(0x82, "c", [1])
+    _ = join("b", 2)
+    expect join("c", 2) == packet(0x82, "c", [2])
+  })
+}
+
+test "a datagram that isn't a valid request gets no reply" {
+  with_relay(() => {
+    expect exchange("a", "hello").is_empty()
+    expect join("a", each(0, 1, 9)).is_empty()
+    expect request("a", 0x01, [2, 0, 1, 'x']).is_empty()  // no ticks
+    expect request("a", 0x01, [2, 50, 0]).is_empty()      // no name
+    expect request("a", 0x01, [2, 50, 1, '\n']).is_empty()
+    expect request("a", 0x01, [2, 50, 1, 'x', 0]).is_empty()  // a byte too many
+    expect request("a", 0x81, [1, 2]).is_empty()              // another relay's reply
+  })
+}
+
+test "a shutdown doesn't wait for the players" {
+  with_relay(() => {
+    _ = join("a", 2)
+    since = checkpoint()
+    send_sigterm()
+    expect since.exit_codes() == [0] and checkpoint().at - since.at < 1000
+  })
+}
