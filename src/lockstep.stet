@@ -1,0 +1,95 @@
+// Assembles the players' inputs into turns, and keeps each turn until everyone has it.
+import ./tape { Tape }
+import ./terms { PlayerCount }
+import ./turn { Buttons, Run, Tick, Turn, max_delay }
+
+pub type Seat {
+  pub readonly inputs: Tape<Buttons>,
+  pub readonly acknowledged: Tick,  // how many turns the player is known to have
+}
+
+pub type Lockstep { pub readonly seats: List<Seat>, pub readonly turns: Tape<Turn> }
+  claim @seats.size >= 2
+  claim every seat in @seats { keeps_pace(seat, @turns) }
+
+  // Each turn holds just what each player sent for its tick.
+  claim every tick in 0..@turns.end { is_made_of(@turns.history[tick], tick, @seats) }
+
+  // A published turn never changes.
+  claim every method { (old @turns.history).is_prefix_of(@turns.history) }
+
+// No turn is published without this player, and they can't send inputs far ahead of the turns that
+// they have. So the turns that they lack are few, and are all still in memory.
+spec fn keeps_pace(seat: Seat, turns: Tape<Turn>) -> Bool {
+  turns.start <= seat.acknowledged <= turns.end
+    and seat.inputs.start <= turns.end <= seat.inputs.end <= seat.acknowledged + max_delay
+}
+
+spec fn is_made_of(turn: Turn, tick: Int, seats: [Seat]) -> Bool {
+  turn.inputs.size == seats.size
+    and every at in 0..seats.size { turn.inputs[at] == seats[at].inputs.history.get(tick) }
+}
+
+pub fn Lockstep.new(players: PlayerCount) -> Lockstep {
+  claim result.seats.size == players and result.turns.end == 0
+
+  Lockstep {
+    seats: List.filled(players, Seat { inputs: Tape.new(), acknowledged: 0 }),
+    turns: Tape.new(),
+  }
+}
+
+// A player who follows the protocol never acknowledges a turn that doesn't exist, skips an input,
+// or runs too far ahead.
+pub fn Lockstep.can_accept(self, at: Size, acknowledged: Tick, inputs: Run<Buttons>) -> Bool {
+  require at < @seats.size
+
+  acknowledged <= @turns.end
+    and inputs.first <= @seats[at].inputs.end
+    and inputs.end() <= acknowledged + max_delay
+}
+
+pub fn Lockstep.accept(edit self, at: Size, acknowledged: Tick, inputs: Run<Buttons>) {
+  require at < @seats.size, @can_accept(at, acknowledged, inputs)
+
+  // The player's new inputs are recorded at their ticks, and nobody else's change.
+  claim @seats.size == old @seats.size
+  claim every other in 0..@seats.size {
+    other == at or identical(@seats[other], (old @seats)[other])
+  }
+
+  claim @seats[at].inputs.end == max((old @seats)[at].inputs.end, inputs.end())
+  claim every tick in 0..@seats[at].inputs.end {
+    @seats[at].inputs.history[tick]
+      == ((old @seats)[at].inputs.history.get(tick) else inputs.items[tick - inputs.first])
+  }
+
+  edit seat = @seats[at]
+  seat.acknowledged = max(seat.acknowledged, acknowledged)
+  seat.inputs.merge(inputs)
+}
+
+// Publishes the next turn if every input for it has arrived, and returns whether it did.
+pub fn Lockstep.publish_next(edit self) -> Bool {
+  claim result == every seat in old @seats { seat.inputs.end > old @turns.end }
+  claim @turns.end == old @turns.end + Int(result)
+
+  tick = @turns.end
+  if @seats.any(seat => seat.inputs.end == tick) { return false }
+  inputs = @seats.map(seat => seat.inputs.get(tick) else panic("every input has arrived"))
+  @turns.push(Turn { inputs })
+  for edit seat in @seats { seat.inputs.forget_before(tick) }
+  if tick - max_delay > @turns.start { @turns.forget_before(tick - max_delay) }
+  true
+}
+
+// Returns every turn that this player hasn't acknowledged.
+pub fn Lockstep.turns_for(self, at: Size) -> Run<Turn> {
+  require at < @seats.size
+
+  // All players' turns are cut from the one history.
+  claim result.first == @seats[at].acknowledged
+  claim result.items == @turns.history[result.first..]
+
+  @turns.since(@seats[at].acknowledged)
+}

@@ -1,0 +1,19 @@
+// What a match is made of.
+
+// Ticks count from 0. A Tick is also used for a count of ticks, which is the same as the next one.
+pub type Tick = Int where 0 <= it <= 0xffff_ffff
+
+// One player's input for one tick. The relay gives the bits no meaning.
+pub type Buttons = u32
+
+// No player is ever further than this from the turn that's being assembled, in either direction.
+pub const max_delay = 30
+
+// What every game needs to run one tick. It has an input for each seat.
+pub data Turn { inputs: List<Buttons> }
+
+// Items for consecutive ticks.
+pub data Run<T> { first: Tick, items: List<T> }
+  where items.size <= max_delay and first + items.size <= 0xffff_ffff
+
+pub fn Run.end<T>(self) -> Tick { @first + @items.size }
