@@ -1,9 +1,10 @@
 // Every match that the relay hosts, and who is in each.
+import ./game { Game }
 import ./messages { Outgoing, Refusal, Reply, Request, Token }
 import ./terms { MatchName, Terms }
 
-// A player's seat is their position in `tokens`.
-type Room { terms: Terms, tokens: List<Token> = [] }
+// A player's seat is their position in `tokens`. The game starts when every seat is taken.
+type Room { terms: Terms, tokens: List<Token> = [], game: Game? = none }
 
 pub type Lounge { rooms: Map<MatchName, Room> = Map(), members: Map<Token, MatchName> = Map() }
 
@@ -16,20 +17,45 @@ fn Outbox.send(edit self, token: Token, take reply: Reply) {
 
 pub fn Lounge.new() -> Lounge { Lounge {} }
 
+// Any request gets the player's latest status as its reply.
 pub fn Lounge.handle(edit self, token: Token, request: Request, edit outbox: Outbox) {
-  if not @members.has(token) {
-    :join(terms) = request
-    if @refusal(terms) is some(refusal) { return outbox.send(token, :refused(refusal)) }
-    @rooms.get_or_insert(terms.name, Room { terms }).tokens.push(token)
-    @members[token] = terms.name
+  name = @members.get(token) else {
+    :join(terms) = request else return outbox.send(token, :refused(:not_joined))
+    return @admit(token, terms, edit outbox)
   }
 
-  room = @rooms[@members[token]]
-  outbox.send(token, :waiting(u8(room.tokens.size), room.terms.players))
+  edit room = @rooms[name]
+  seat = room.tokens.find(token) else panic("a member is in their room")
+  if request is :report(report) and edit room.game is some(game) and game.receive(seat, report) {
+    return room.tell_everyone(edit outbox)
+  }
+
+  room.tell(seat, edit outbox)
+}
+
+pub fn Lounge.knows(self, token: Token) -> Bool { @members.has(token) }
+
+fn Lounge.admit(edit self, token: Token, terms: Terms, edit outbox: Outbox) {
+  if @refusal(terms) is some(refusal) { return outbox.send(token, :refused(refusal)) }
+  @members[token] = terms.name
+  edit room = @rooms.get_or_insert(terms.name, Room { terms })
+  room.tokens.push(token)
+  if room.tokens.size < terms.players { return room.tell(room.tokens.size - 1, edit outbox) }
+  room.game = Game.new(terms)
+  room.tell_everyone(edit outbox)
 }
 
 fn Lounge.refusal(self, terms: Terms) -> Refusal? {
   room = try @rooms.get(terms.name)
-  if room.tokens.size == room.terms.players { return :in_progress }
+  if room.game is not none { return :in_progress }
   if room.terms != terms { :other_terms } else { none }
+}
+
+fn Room.tell(self, seat: Size, edit outbox: Outbox) {
+  reply = @game?.reply_for(seat) else :waiting(u8(@tokens.size), @terms.players)
+  outbox.send(@tokens[seat], reply)
+}
+
+fn Room.tell_everyone(self, edit outbox: Outbox) {
+  for seat in 0..@tokens.size { @tell(seat, edit outbox) }
 }

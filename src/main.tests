@@ -44,6 +44,38 @@ test "a player is refused if the terms differ, or the seats are taken" {
   })
 }
 
+fn start_duel() {
+  _ = join("a", 2)
+  expect join("b", 2) == packet(0x83, "b", [1, 2, 0, 0, 0, 0, 0, 0, 0, 0, 0])
+  expect exchange("a", []) == packet(0x83, "a", [0, 2, 0, 0, 0, 0, 0, 0, 0, 0, 0])
+}
+
+// Reports that the player has this many turns, and has pressed these buttons from tick `first`.
+fn report(player: Str, turns: u8, first: u8, buttons: [u8]) -> List<u8> {
+  inputs = buttons.flat_map(pressed => u32(pressed).be_bytes())
+  request(player, 0x02, concat([[0, 0, 0, turns], [0, 0, 0, first, u8(buttons.size)], inputs]))
+}
+
+test "the last input for a tick sends its turn to everyone, and it's repeated until acknowledged" {
+  with_relay(() => {
+    start_duel()
+    expect report("a", 0, 0, [7]) == packet(0x83, "a", [0, 2, 0, 0, 0, 1, 0, 0, 0, 0, 0])
+
+    turns: List<u8> = [0, 0, 0, 0, 1, 0, 0, 0, 7, 0, 0, 0, 9]
+    expect report("b", 0, 0, [9]) == packet(0x83, "b", concat([[1, 2, 0, 0, 0, 1], turns]))
+    expect exchange("a", []) == packet(0x83, "a", concat([[0, 2, 0, 0, 0, 1], turns]))
+    expect report("a", 0, 1, []).ends_with(turns)
+    expect report("a", 1, 1, []).ends_with([0, 0, 0, 1, 0])
+  })
+}
+
+test "a stranger can't press buttons" {
+  with_relay(() => {
+    start_duel()
+    expect report("c", 0, 0, [7]) == packet(0x82, "c", [3])
+  })
+}
+
 test "a datagram that isn't a valid request gets no reply" {
   with_relay(() => {
     expect exchange("a", "hello").is_empty()
@@ -52,7 +84,8 @@ test "a datagram that isn't a valid request gets no reply" {
     expect request("a", 0x01, [2, 50, 0]).is_empty()      // no name
     expect request("a", 0x01, [2, 50, 1, '\n']).is_empty()
     expect request("a", 0x01, [2, 50, 1, 'x', 0]).is_empty()  // a byte too many
-    expect request("a", 0x81, [1, 2]).is_empty()              // another relay's reply
+    expect report("a", 0, 0, [0; 31]).is_empty()
+    expect request("a", 0x81, [1, 2]).is_empty()  // another relay's reply
   })
 }
 

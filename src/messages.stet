@@ -1,16 +1,24 @@
 // What players and the relay say to each other. Any message may be lost, repeated or late.
 import ./terms { PlayerCount, Terms }
+import ./turn { Buttons, Run, Tick, Turn }
 
 // 128 random bits that a player picks for one match, and shows only to the relay.
 pub data Token { high: u64, low: u64 }
 
-pub type Request = join(Terms)
+pub type Request = join(Terms) | report(Report)
 
-pub type Reply = waiting(present: u8, players: PlayerCount) | refused(Refusal)
+// A player sends one of these each tick, with all that the relay hasn't acknowledged.
+pub data Report { turns_received: Tick, inputs: Run<Buttons> }
+
+pub type Reply = waiting(present: u8, players: PlayerCount) | update(Update) | refused(Refusal)
+
+// Acknowledges a player's reports, and repeats every turn that they haven't acknowledged.
+pub data Update { seat: u8, players: PlayerCount, inputs_received: Tick, turns: Run<Turn> }
 
 pub table Refusal | code: u8 {
   other_terms     | 1
   in_progress     | 2
+  not_joined      | 3
 }
 
 pub data Incoming { token: Token, request: Request }

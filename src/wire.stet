@@ -1,7 +1,8 @@
 // The relay's half of the datagram format: it reads requests and writes replies.
 import cursor { Cursor }
-import ./messages { Incoming, Outgoing, Request, Token }
+import ./messages { Incoming, Outgoing, Report, Request, Token, Update }
 import ./terms { MatchName, PlayerCount, Terms, TickRate }
+import ./turn { Run, Tick, Turn, max_delay }
 
 pub const magic = "SMT1"
 
@@ -10,8 +11,10 @@ pub const max_datagram_size = 1200
 
 pub table Kind | code: u8 {
   join         | 0x01
+  report       | 0x02
   waiting      | 0x81
   refused      | 0x82
+  update       | 0x83
 }
 
 pub data Malformed {}
@@ -26,8 +29,28 @@ pub fn decode(datagram: [u8]) -> Incoming? {
 pub fn encode(outgoing: Outgoing) -> List<u8> {
   match outgoing.reply {
     :waiting(present, players) => header(:waiting, outgoing.token) + [present, u8(players)]
+    :update(update) => encode_update(outgoing.token, update)
     :refused(refusal) => header(:refused, outgoing.token) + [refusal.code]
   }
+}
+
+fn encode_update(token: Token, update: Update) -> List<u8> {
+  var bytes = header(:update, token)
+  bytes.push(update.seat)
+  bytes.push(u8(update.players))
+  bytes.put_be32(u32(update.inputs_received))
+  put_run(edit bytes, update.turns, put_turn)
+  bytes
+}
+
+fn put_turn(edit bytes: List<u8>, turn: Turn) {
+  for buttons in turn.inputs { bytes.put_be32(buttons) }
+}
+
+pub fn put_run<T>(edit bytes: List<u8>, run: Run<T>, put_item: fn(edit List<u8>, T)) {
+  bytes.put_be32(u32(run.first))
+  bytes.push(u8(run.items.size))
+  for item in run.items { put_item(edit bytes, item) }
 }
 
 pub fn header(kind: Kind, token: Token) -> List<u8> {
@@ -49,7 +72,8 @@ fn read_incoming(edit input: Cursor) -> Incoming {
   (kind, token) = read_header(edit input)
   request: Request = match kind {
     :join => :join(read_terms(edit input))
-    :waiting | :refused => fail Malformed {}
+    :report => :report(read_report(edit input))
+    :waiting | :refused | :update => fail Malformed {}
   }
 
   Incoming { token, request }
@@ -61,4 +85,22 @@ fn read_terms(edit input: Cursor) -> Terms {
   size = input.u8()
   text = input.bytes(size).utf8() else fail Malformed {}
   Terms { name: MatchName.of(text) else fail Malformed {}, players, tick_rate }
+}
+
+fn read_report(edit input: Cursor) -> Report {
+  turns_received = input.be32()
+  inputs = read_run(edit input, (edit rest) => rest.be32())
+  Report { turns_received, inputs }
+}
+
+pub fn read_run<T: Owned, E>(
+  edit input: Cursor,
+  read_item: fn(edit Cursor) -> T fails E,
+) -> Run<T> {
+  first = Int(input.be32())
+  count = input.u8()
+  if count > max_delay or Tick.of(first + count) is none { fail Malformed {} }
+  var items = List<T>()
+  for _ in 0..count { items.push(read_item(edit input)) }
+  Run { first, items }
 }
