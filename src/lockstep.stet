@@ -1,7 +1,7 @@
 // Assembles the players' inputs into turns, and keeps each turn until everyone has it.
 import ./tape { Tape }
 import ./terms { PlayerCount }
-import ./turn { Buttons, Run, Tick, Turn, max_delay }
+import ./turn { Buttons, Delay, Run, Tick, Turn, max_delay }
 
 pub type Seat {
   pub readonly inputs: Tape<Buttons>,
@@ -70,14 +70,15 @@ pub fn Lockstep.accept(edit self, at: Size, acknowledged: Tick, inputs: Run<Butt
 }
 
 // Publishes the next turn if every input for it has arrived, and returns whether it did.
-pub fn Lockstep.publish_next(edit self) -> Bool {
+pub fn Lockstep.publish_next(edit self, delay: Delay) -> Bool {
   claim result == every seat in old @seats { seat.inputs.end > old @turns.end }
   claim @turns.end == old @turns.end + Int(result)
+  claim if result { @turns.history[old @turns.end].delay == delay }
 
   tick = @turns.end
   if @seats.any(seat => seat.inputs.end == tick) { return false }
   inputs = @seats.map(seat => seat.inputs.get(tick) else panic("every input has arrived"))
-  @turns.push(Turn { inputs })
+  @turns.push(Turn { delay, inputs })
   for edit seat in @seats { seat.inputs.forget_before(tick) }
   if tick - max_delay > @turns.start { @turns.forget_before(tick - max_delay) }
   true

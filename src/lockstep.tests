@@ -2,7 +2,7 @@ fn run(first: Tick, items: [Buttons]) -> Run<Buttons> { Run { first, items: copy
 
 fn Lockstep.submit(edit self, at: Size, acknowledged: Tick, inputs: Run<Buttons>) {
   @accept(at, acknowledged, inputs)
-  while @publish_next() {}
+  while @publish_next(3) {}
 }
 
 test "a turn waits for the last player's input" {
@@ -29,6 +29,13 @@ test "an input can't be taken back, even before it's published" {
   game.submit(0, 0, run(0, [99]))
   game.submit(1, 0, run(0, [20]))
   expect game.turns_for(1).items[0].inputs == [10, 20]
+}
+
+test "a new delay is in the turns that follow, and in none that's being repeated" {
+  var game = Lockstep.new(2)
+  for at in 0..2 { game.accept(at, 0, run(0, [1, 2])) }
+  expect game.publish_next(3) and game.publish_next(8)
+  expect game.turns_for(each(0, 1)).items.map(turn => turn.delay) == [3, 8]
 }
 
 test "a gap, an input from too far ahead and a false acknowledgment are all refused" {

@@ -1,6 +1,6 @@
 // These tests run the real main on a simulated network and clock. They spell out each datagram's
 // bytes, so that the format can't change unnoticed.
-import server/scenarios { checkpoint, send_sigterm, udp_connect_to, write_bytes }
+import server/scenarios { checkpoint, send_sigterm, udp_connect_to, wait, write_bytes }
 
 with scenarios
 
@@ -44,35 +44,54 @@ test "a player is refused if the terms differ, or the seats are taken" {
   })
 }
 
-fn start_duel() {
+// An update's stamp depends on the simulated clock, so this cuts it out.
+fn unstamped(update: [u8]) -> List<u8> { concat([update[..23], update[31..]]) }
+
+// Returns the stamp of the first update.
+fn start_duel() -> List<u8> {
   _ = join("a", 2)
-  expect join("b", 2) == packet(0x83, "b", [1, 2, 0, 0, 0, 0, 0, 0, 0, 0, 0])
-  expect exchange("a", []) == packet(0x83, "a", [0, 2, 0, 0, 0, 0, 0, 0, 0, 0, 0])
+  update = join("b", 2)
+  expect unstamped(update) == packet(0x83, "b", [1, 2, 0, 0, 0, 0, 0, 0, 0, 0, 0])
+  expect unstamped(exchange("a", [])) == packet(0x83, "a", [0, 2, 0, 0, 0, 0, 0, 0, 0, 0, 0])
+  copy update[23..31]
 }
 
 // Reports that the player has this many turns, and has pressed these buttons from tick `first`.
-fn report(player: Str, turns: u8, first: u8, buttons: [u8]) -> List<u8> {
-  inputs = buttons.flat_map(pressed => u32(pressed).be_bytes())
-  request(player, 0x02, concat([[0, 0, 0, turns], [0, 0, 0, first, u8(buttons.size)], inputs]))
+fn report(player: Str, echo: [u8], turns: u8, first: u8, buttons: [u8]) -> List<u8> {
+  inputs = concat([[0, 0, 0, first, u8(buttons.size)], buttons.flat_map(b => u32(b).be_bytes())])
+  request(player, 0x02, concat([echo, [0, 0, 0, turns], inputs]))
 }
 
 test "the last input for a tick sends its turn to everyone, and it's repeated until acknowledged" {
   with_relay(() => {
-    start_duel()
-    expect report("a", 0, 0, [7]) == packet(0x83, "a", [0, 2, 0, 0, 0, 1, 0, 0, 0, 0, 0])
+    echo = start_duel()
+    expect unstamped(report("a", echo, 0, 0, [7]))
+      == packet(0x83, "a", [0, 2, 0, 0, 0, 1, 0, 0, 0, 0, 0])
 
-    turns: List<u8> = [0, 0, 0, 0, 1, 0, 0, 0, 7, 0, 0, 0, 9]
-    expect report("b", 0, 0, [9]) == packet(0x83, "b", concat([[1, 2, 0, 0, 0, 1], turns]))
-    expect exchange("a", []) == packet(0x83, "a", concat([[0, 2, 0, 0, 0, 1], turns]))
-    expect report("a", 0, 1, []).ends_with(turns)
-    expect report("a", 1, 1, []).ends_with([0, 0, 0, 1, 0])
+    // These are the first tick, the count, the delay and the two inputs.
+    turns: List<u8> = [0, 0, 0, 0, 1, 2, 0, 0, 0, 7, 0, 0, 0, 9]
+    expect unstamped(report("b", echo, 0, 0, [9]))
+      == packet(0x83, "b", concat([[1, 2, 0, 0, 0, 1], turns]))
+    expect unstamped(exchange("a", [])) == packet(0x83, "a", concat([[0, 2, 0, 0, 0, 1], turns]))
+    expect report("a", echo, 0, 1, []).ends_with(turns)
+    expect report("a", echo, 1, 1, []).ends_with([0, 0, 0, 1, 0])
+  })
+}
+
+test "one slow link sets the delay for both players" {
+  with_relay(() => {
+    echo = start_duel()
+    _ = report("a", echo, 0, 0, [7])
+    wait(190ms)
+    turn: List<u8> = [11, 0, 0, 0, 7, 0, 0, 0, 9]
+    expect report("b", echo, 0, 0, [9]).ends_with(turn) and exchange("a", []).ends_with(turn)
   })
 }
 
 test "a stranger can't press buttons" {
   with_relay(() => {
-    start_duel()
-    expect report("c", 0, 0, [7]) == packet(0x82, "c", [3])
+    echo = start_duel()
+    expect report("c", echo, 0, 0, [7]) == packet(0x82, "c", [3])
   })
 }
 
@@ -84,7 +103,7 @@ test "a datagram that isn't a valid request gets no reply" {
     expect request("a", 0x01, [2, 50, 0]).is_empty()      // no name
     expect request("a", 0x01, [2, 50, 1, '\n']).is_empty()
     expect request("a", 0x01, [2, 50, 1, 'x', 0]).is_empty()  // a byte too many
-    expect report("a", 0, 0, [0; 31]).is_empty()
+    expect report("a", [0; 8], 0, 0, [0; 31]).is_empty()
     expect request("a", 0x81, [1, 2]).is_empty()  // another relay's reply
   })
 }

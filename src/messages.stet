@@ -8,12 +8,22 @@ pub data Token { high: u64, low: u64 }
 pub type Request = join(Terms) | report(Report)
 
 // A player sends one of these each tick, with all that the relay hasn't acknowledged.
-pub data Report { turns_received: Tick, inputs: Run<Buttons> }
+pub data Report {
+  echo: Duration,  // the newest stamp that the player has seen
+  turns_received: Tick,
+  inputs: Run<Buttons>,
+}
 
 pub type Reply = waiting(present: u8, players: PlayerCount) | update(Update) | refused(Refusal)
 
 // Acknowledges a player's reports, and repeats every turn that they haven't acknowledged.
-pub data Update { seat: u8, players: PlayerCount, inputs_received: Tick, turns: Run<Turn> }
+pub data Update {
+  seat: u8,
+  players: PlayerCount,
+  stamp: Duration,  // how long the relay has been running
+  inputs_received: Tick,
+  turns: Run<Turn>,
+}
 
 pub table Refusal | code: u8 {
   other_terms     | 1

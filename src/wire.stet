@@ -38,12 +38,14 @@ fn encode_update(token: Token, update: Update) -> List<u8> {
   var bytes = header(:update, token)
   bytes.push(update.seat)
   bytes.push(u8(update.players))
+  bytes.put_be64(u64(update.stamp.micros()))
   bytes.put_be32(u32(update.inputs_received))
   put_run(edit bytes, update.turns, put_turn)
   bytes
 }
 
 fn put_turn(edit bytes: List<u8>, turn: Turn) {
+  bytes.push(u8(turn.delay))
   for buttons in turn.inputs { bytes.put_be32(buttons) }
 }
 
@@ -88,9 +90,15 @@ fn read_terms(edit input: Cursor) -> Terms {
 }
 
 fn read_report(edit input: Cursor) -> Report {
+  echo = read_stamp(edit input)
   turns_received = input.be32()
   inputs = read_run(edit input, (edit rest) => rest.be32())
-  Report { turns_received, inputs }
+  Report { echo, turns_received, inputs }
+}
+
+pub fn read_stamp(edit input: Cursor) -> Duration {
+  micros = Int.of(input.be64()) else fail Malformed {}
+  Duration.checked_from_micros(micros) else fail Malformed {}
 }
 
 pub fn read_run<T: Owned, E>(

@@ -1,0 +1,61 @@
+// Measures each player's link, and picks the input delay that they all share.
+import ./terms { TickRate }
+import ./turn { Delay, max_delay }
+
+// The delay only comes down once it has been more than enough for this long.
+const calm_period = 2s
+
+// A smoothed round trip and its jitter, by the formulas of RFC 6298.
+type Estimate { average: Duration, jitter: Duration = 0s }
+
+fn Estimate.add(edit self, sample: Duration) {
+  @jitter += ((sample - @average).abs() - @jitter) / 4
+  @average += (sample - @average) / 8
+}
+
+// Each update is stamped with the relay's time, and each report echoes the newest stamp. The round
+// trip so includes the wait for the player's next frame, which the delay has to cover too.
+pub type Link { next_stamp: Duration, round_trip: Estimate? = none }
+
+pub fn Link.new(now: Duration) -> Link { Link { next_stamp: now } }
+
+// Only a stamp's first echo counts. Later ones would measure how long no update has got through.
+pub fn Link.hear_echo(edit self, stamp: Duration, now: Duration) {
+  if stamp < @next_stamp or stamp > now { return }
+  @next_stamp = stamp + 1us
+  sample = now - stamp
+  if edit @round_trip is some(estimate) {
+    estimate.add(sample)
+  } else {
+    @round_trip = Estimate { average: sample }
+  }
+}
+
+// Enough ticks for a slow round trip, and one more in case a packet is lost. Past `max_delay`, the
+// match slows down instead.
+pub fn Link.needed_delay(self, tick_rate: TickRate) -> Delay {
+  estimate = @round_trip else return 1
+  slow_trip = estimate.average + estimate.jitter * 4
+  ((slow_trip * tick_rate).micros().ceil_div(1_000_000) + 1).clamp(1, max_delay)
+}
+
+pub type Governor {
+  pub readonly delay: Delay = 1,
+  calm_since: Duration,
+  calm_peak: Delay = 1,  // the most that was needed since then
+}
+  claim @calm_peak <= @delay
+
+pub fn Governor.new(now: Duration) -> Governor { Governor { calm_since: now } }
+
+// `needed` is what the worst link needs right now. A delay that's too short stalls every player, so
+// it rises at once.
+pub fn Governor.adjust(edit self, needed: Delay, now: Duration) {
+  claim needed <= @delay <= max(needed, old @delay)
+  claim if @delay < old @delay { now - old @calm_since >= 2s and @delay >= old @calm_peak }
+
+  @calm_peak = max(@calm_peak, needed)
+  if needed >= @delay or now - @calm_since >= calm_period {
+    self = Governor { delay: @calm_peak, calm_since: now }
+  }
+}
