@@ -6,11 +6,13 @@ import ./turn { Buttons, Delay, Run, Tick, Turn, max_delay }
 pub type Seat {
   pub readonly inputs: Tape<Buttons>,
   pub readonly acknowledged: Tick,  // how many turns the player is known to have
+  pub readonly is_retired: Bool,    // If so, `inputs.end` is the first tick without them.
 }
 
 pub type Lockstep { pub readonly seats: List<Seat>, pub readonly turns: Tape<Turn> }
   claim @seats.size >= 2
-  claim every seat in @seats { keeps_pace(seat, @turns) }
+  claim every seat in @seats { seat.inputs.start <= @turns.end }
+  claim every seat in @seats { seat.is_retired or keeps_pace(seat, @turns) }
 
   // Each turn holds just what each player sent for its tick.
   claim every tick in 0..@turns.end { is_made_of(@turns.history[tick], tick, @seats) }
@@ -18,11 +20,21 @@ pub type Lockstep { pub readonly seats: List<Seat>, pub readonly turns: Tape<Tur
   // A published turn never changes.
   claim every method { (old @turns.history).is_prefix_of(@turns.history) }
 
+  // A retired player never comes back, and the tick that they were retired at never moves.
+  claim every method { keeps_retirements(old @seats, @seats) }
+
 // No turn is published without this player, and they can't send inputs far ahead of the turns that
 // they have. So the turns that they lack are few, and are all still in memory.
 spec fn keeps_pace(seat: Seat, turns: Tape<Turn>) -> Bool {
-  turns.start <= seat.acknowledged <= turns.end
-    and seat.inputs.start <= turns.end <= seat.inputs.end <= seat.acknowledged + max_delay
+  turns.start <= seat.acknowledged <= turns.end <= seat.inputs.end <= seat.acknowledged + max_delay
+}
+
+spec fn keeps_retirements(before: [Seat], after: [Seat]) -> Bool {
+  after.size == before.size and every at, seat in before {
+    if seat.is_retired {
+      after[at].is_retired and after[at].inputs.end == seat.inputs.end
+    }
+  }
 }
 
 spec fn is_made_of(turn: Turn, tick: Int, seats: [Seat]) -> Bool {
@@ -34,7 +46,7 @@ pub fn Lockstep.new(players: PlayerCount) -> Lockstep {
   claim result.seats.size == players and result.turns.end == 0
 
   Lockstep {
-    seats: List.filled(players, Seat { inputs: Tape.new(), acknowledged: 0 }),
+    seats: List.filled(players, Seat { inputs: Tape.new(), acknowledged: 0, is_retired: false }),
     turns: Tape.new(),
   }
 }
@@ -44,7 +56,8 @@ pub fn Lockstep.new(players: PlayerCount) -> Lockstep {
 pub fn Lockstep.can_accept(self, at: Size, acknowledged: Tick, inputs: Run<Buttons>) -> Bool {
   require at < @seats.size
 
-  acknowledged <= @turns.end
+  not @seats[at].is_retired
+    and acknowledged <= @turns.end
     and inputs.first <= @seats[at].inputs.end
     and inputs.end() <= acknowledged + max_delay
 }
@@ -69,24 +82,45 @@ pub fn Lockstep.accept(edit self, at: Size, acknowledged: Tick, inputs: Run<Butt
   seat.inputs.merge(inputs)
 }
 
+// The inputs that the player has already sent are still played.
+pub fn Lockstep.retire(edit self, at: Size) {
+  require at < @seats.size
+  claim identical(@seats, (old @seats).with_item_at(at, Seat {
+    ..(old @seats)[at],
+    is_retired: true,
+  }))
+
+  @seats[at].is_retired = true
+}
+
+// Whether the next turn can't be published without hearing from this player.
+pub fn Lockstep.is_waiting_for(self, seat: Seat) -> Bool {
+  not seat.is_retired and seat.inputs.end == @turns.end
+}
+
+// Whether some player has sent their input for the next turn.
+pub fn Lockstep.has_begun_turn(self) -> Bool { @seats.any(seat => seat.inputs.end > @turns.end) }
+
 // Publishes the next turn if every input for it has arrived, and returns whether it did.
 pub fn Lockstep.publish_next(edit self, delay: Delay) -> Bool {
-  claim result == every seat in old @seats { seat.inputs.end > old @turns.end }
+  // A retired player holds nobody up.
+  claim result
+    == (old @has_begun_turn()
+      and every seat in old @seats { seat.is_retired or seat.inputs.end > old @turns.end })
   claim @turns.end == old @turns.end + Int(result)
   claim if result { @turns.history[old @turns.end].delay == delay }
 
   tick = @turns.end
-  if @seats.any(seat => seat.inputs.end == tick) { return false }
-  inputs = @seats.map(seat => seat.inputs.get(tick) else panic("every input has arrived"))
-  @turns.push(Turn { delay, inputs })
-  for edit seat in @seats { seat.inputs.forget_before(tick) }
+  if not @has_begun_turn() or @seats.any(seat => @is_waiting_for(seat)) { return false }
+  @turns.push(Turn { delay, inputs: @seats.map(seat => seat.inputs.get(tick)) })
+  for edit seat in @seats { seat.inputs.forget_before(min(tick, seat.inputs.end)) }
   if tick - max_delay > @turns.start { @turns.forget_before(tick - max_delay) }
   true
 }
 
 // Returns every turn that this player hasn't acknowledged.
 pub fn Lockstep.turns_for(self, at: Size) -> Run<Turn> {
-  require at < @seats.size
+  require at < @seats.size, not @seats[at].is_retired
 
   // All players' turns are cut from the one history.
   claim result.first == @seats[at].acknowledged

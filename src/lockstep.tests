@@ -54,3 +54,18 @@ test "a long match keeps only its latest turns in memory" {
 
   expect game.turns.end == 1000 and game.turns.start >= 960 and game.seats[0].inputs.start >= 960
 }
+
+test "a retired player's inputs are played, and then their seat is empty" {
+  var game = Lockstep.new(2)
+  game.submit(1, 0, run(0, [20]))
+  game.retire(1)
+  game.submit(0, 0, run(0, [10, 11]))
+  expect game.turns_for(0).items.map(turn => turn.inputs) == [[10, 20], [11, none]]
+  expect not game.can_accept(1, 0, run(1, [21]))
+}
+
+test "no turn is published once everyone has been retired" {
+  var game = Lockstep.new(2)
+  for at in 0..2 { game.retire(at) }
+  expect not game.publish_next(3)
+}

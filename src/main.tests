@@ -68,8 +68,8 @@ test "the last input for a tick sends its turn to everyone, and it's repeated un
     expect unstamped(report("a", echo, 0, 0, [7]))
       == packet(0x83, "a", [0, 2, 0, 0, 0, 1, 0, 0, 0, 0, 0])
 
-    // These are the first tick, the count, the delay and the two inputs.
-    turns: List<u8> = [0, 0, 0, 0, 1, 2, 0, 0, 0, 7, 0, 0, 0, 9]
+    // These are the first tick, the count, the delay, the seats that are present and their inputs.
+    turns: List<u8> = [0, 0, 0, 0, 1, 2, 0b11, 0, 0, 0, 7, 0, 0, 0, 9]
     expect unstamped(report("b", echo, 0, 0, [9]))
       == packet(0x83, "b", concat([[1, 2, 0, 0, 0, 1], turns]))
     expect unstamped(exchange("a", [])) == packet(0x83, "a", concat([[0, 2, 0, 0, 0, 1], turns]))
@@ -83,7 +83,7 @@ test "one slow link sets the delay for both players" {
     echo = start_duel()
     _ = report("a", echo, 0, 0, [7])
     wait(190ms)
-    turn: List<u8> = [11, 0, 0, 0, 7, 0, 0, 0, 9]
+    turn: List<u8> = [11, 0b11, 0, 0, 0, 7, 0, 0, 0, 9]
     expect report("b", echo, 0, 0, [9]).ends_with(turn) and exchange("a", []).ends_with(turn)
   })
 }

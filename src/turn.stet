@@ -12,9 +12,9 @@ pub const max_delay = 30
 // What a player presses while their game runs tick t is played at tick t + delay.
 pub type Delay = Int where 1 <= it <= max_delay
 
-// What every game needs to run one tick. It has an input for each seat. The delay is part of it, so
-// a change can only reach all players on the same tick.
-pub data Turn { delay: Delay, inputs: List<Buttons> }
+// What every game needs to run one tick. It has an input for each seat, or none if that player has
+// been retired. A retirement or a new delay so can only reach all players on the same tick.
+pub data Turn { delay: Delay, inputs: List<Buttons?> }
 
 // Items for consecutive ticks.
 pub data Run<T> { first: Tick, items: List<T> }

@@ -46,7 +46,15 @@ fn encode_update(token: Token, update: Update) -> List<u8> {
 
 fn put_turn(edit bytes: List<u8>, turn: Turn) {
   bytes.push(u8(turn.delay))
-  for buttons in turn.inputs { bytes.put_be32(buttons) }
+  var present = u8(0)
+  for seat, input in turn.inputs {
+    if input is not none { present |= u8(1) << seat }
+  }
+
+  bytes.push(present)
+  for input in turn.inputs {
+    if input is some(buttons) { bytes.put_be32(buttons) }
+  }
 }
 
 pub fn put_run<T>(edit bytes: List<u8>, run: Run<T>, put_item: fn(edit List<u8>, T)) {
