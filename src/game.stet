@@ -1,45 +1,86 @@
 // A match that has started: what each report does to it, and who is told what.
 import ./delay { Governor, Link }
 import ./lockstep { Lockstep }
-import ./messages { Reply, Report, Update }
+import ./messages { Reason, Reply, Report, Update }
 import ./terms { Terms, TickRate }
 import ./turn { Delay }
 
-pub type Game { tick_rate: TickRate, lockstep: Lockstep, links: List<Link>, governor: Governor }
+type Player { link: Link, retired_for: Reason? = none }
+
+pub type Game {
+  tick_rate: TickRate,
+  lockstep: Lockstep,
+  players: List<Player>,
+  governor: Governor,
+  turn_begun_at: Duration? = none,  // when the next turn got its first input
+}
 
 pub fn Game.new(terms: Terms, now: Duration) -> Game {
   Game {
     tick_rate: terms.tick_rate,
     lockstep: Lockstep.new(terms.players),
-    links: List.filled(terms.players, Link.new(now)),
+    players: List.filled(terms.players, Player { link: Link.new(now) }),
     governor: Governor.new(now),
   }
 }
 
-// Returns whether any turn was published. A report that breaks the protocol changes nothing.
-pub fn Game.receive(edit self, seat: Size, report: Report, now: Duration) -> Bool {
-  if not @lockstep.can_accept(seat, report.turns_received, report.inputs) { return false }
+// A report that breaks the protocol changes nothing.
+pub fn Game.receive(edit self, seat: Size, report: Report, now: Duration) {
+  if not @lockstep.can_accept(seat, report.turns_received, report.inputs) { return }
   @lockstep.accept(seat, report.turns_received, report.inputs)
-  @links[seat].hear_echo(report.echo, now)
-  @governor.adjust(@needed_delay(), now)
+  @players[seat].link.hear_echo(report.echo, now)
+}
 
-  published = @lockstep.turns.end
-  while @lockstep.publish_next(@governor.delay) {}
-  @lockstep.turns.end > published
+// The first reason stands.
+pub fn Game.retire(edit self, seat: Size, reason: Reason) {
+  if @players[seat].retired_for is not none { return }
+  @players[seat].retired_for = reason
+  @lockstep.retire(seat)
+}
+
+// A player can keep sending and still hold the others up, as when their game has hung or they can't
+// hear the relay. If nobody has sent the next input, nobody is being held up.
+pub fn Game.retire_stalled(edit self, now: Duration, timeout: Duration) {
+  begun_at = @turn_begun_at else return
+  if now - begun_at < timeout { return }
+  for seat in 0..@players.size {
+    if @lockstep.is_waiting_for(@lockstep.seats[seat]) { @retire(seat, :stalled) }
+  }
+}
+
+// Publishes every turn that's complete, and returns whether there were any. Call it after a report
+// or a retirement.
+pub fn Game.advance(edit self, now: Duration) -> Bool {
+  @governor.adjust(@needed_delay(), now)
+  var has_published = false
+  while @lockstep.publish_next(@governor.delay) { has_published = true }
+
+  if has_published { @turn_begun_at = none }
+  if @turn_begun_at is none and @lockstep.has_begun_turn() { @turn_begun_at = now }
+  has_published
 }
 
 fn Game.needed_delay(self) -> Delay {
   var needed: Delay = 1
-  for link in @links { needed = max(needed, link.needed_delay(@tick_rate)) }
+  for player in @players {
+    if player.retired_for is none { needed = max(needed, player.link.needed_delay(@tick_rate)) }
+  }
+
   needed
 }
 
+pub fn Game.is_over(self) -> Bool { @players.all(player => player.retired_for is not none) }
+
 pub fn Game.reply_for(self, seat: Size, now: Duration) -> Reply {
+  inputs_received = @lockstep.seats[seat].inputs.end
+  if @players[seat].retired_for is some(reason) { return :retired(reason, inputs_received) }
   :update(Update {
     seat: u8(seat),
-    players: @lockstep.seats.size,
+    players: @players.size,
     stamp: now,
-    inputs_received: @lockstep.seats[seat].inputs.end,
+    inputs_received,
     turns: @lockstep.turns_for(seat),
   })
 }
+
+pub fn Game.is_playing(self, seat: Size) -> Bool { @players[seat].retired_for is none }

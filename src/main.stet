@@ -4,22 +4,26 @@ import io
 import net
 import serving
 import tasks
+import ./lounge { Limits }
 import ./relay
+
+type Timeout = Duration where it >= 1s, "has to be at least 1s"
 
 // Relays lockstep matches over UDP.
 data Options is cli.Cli {
-  listen: net.Address,  // where players dial in
+  listen: net.Address,     // where players dial in
+  timeout: Timeout = 10s,  // how long a player may be silent, or hold the others up
 }
 
 // The exit code is 0 after SIGTERM, 2 for a bad option, and 1 for any other failure.
 fn main() -> u8 {
-  Options { listen: address } = cli.read<Options>("relay") catch e { return cli.report(e) }
+  Options { listen: address, timeout } = cli.read<Options>("relay") catch e { return cli.report(e) }
   _serving = serving.begin()
   socket = net.listen_udp(address.host, address.port) catch e { return io.report(1, "relay: {e}") }
   Console.line("listening on {address}")
   was_told_to_stop = tasks.cancel_when(
     () => {
-      relay.serve(socket)
+      relay.serve(socket, Limits { timeout })
       tasks.is_canceled()
     },
     () => { _ = Signal.wait_for_term() },

@@ -88,6 +88,18 @@ test "one slow link sets the delay for both players" {
   })
 }
 
+test "a vanished player is retired, and the other plays on and then leaves" {
+  with_relay(() => {
+    echo = start_duel()
+    wait(5s)
+    _ = report("a", [0; 8], 0, 0, [7])
+    wait(5.2s)
+    expect exchange("a", []).ends_with([0b01, 0, 0, 0, 7])
+    expect report("b", echo, 0, 0, [9]) == packet(0x84, "b", [2, 0, 0, 0, 0])
+    expect request("a", 0x03, []) == packet(0x84, "a", [1, 0, 0, 0, 1])
+  })
+}
+
 test "a stranger can't press buttons" {
   with_relay(() => {
     echo = start_duel()

@@ -5,7 +5,7 @@ import ./turn { Buttons, Run, Tick, Turn }
 // 128 random bits that a player picks for one match, and shows only to the relay.
 pub data Token { high: u64, low: u64 }
 
-pub type Request = join(Terms) | report(Report)
+pub type Request = join(Terms) | report(Report) | leave
 
 // A player sends one of these each tick, with all that the relay hasn't acknowledged.
 pub data Report {
@@ -14,7 +14,11 @@ pub data Report {
   inputs: Run<Buttons>,
 }
 
-pub type Reply = waiting(present: u8, players: PlayerCount) | update(Update) | refused(Refusal)
+pub type Reply =
+  | waiting(present: u8, players: PlayerCount)
+  | update(Update)
+  | retired(reason: Reason, tick: Tick)
+  | refused(Refusal)
 
 // Acknowledges a player's reports, and repeats every turn that they haven't acknowledged.
 pub data Update {
@@ -23,6 +27,12 @@ pub data Update {
   stamp: Duration,  // how long the relay has been running
   inputs_received: Tick,
   turns: Run<Turn>,
+}
+
+pub table Reason | code: u8 {
+  left           | 1
+  silent         | 2
+  stalled        | 3
 }
 
 pub table Refusal | code: u8 {

@@ -1,33 +1,66 @@
 // Carries datagrams between the socket and the lounge. One task does it all, so nothing is shared.
 import net
-import ./lounge { Lounge, Outbox }
+import tasks
+import ./lounge { Limits, Lounge, Outbox }
 import ./messages { Outgoing, Token }
 import ./wire
 
-type Relay { socket: read net.Socket, lounge: Lounge, addresses: Map<Token, net.Peer> = Map() }
+const sweep_interval = 100ms
+
+type Relay {
+  socket: read net.Socket,
+  started: MonotonicTime,
+  lounge: Lounge,
+  addresses: Map<Token, net.Peer> = Map(),  // where each of the lounge's members is
+}
 
 // Returns when it's canceled, or if the socket fails.
-pub fn serve(socket: net.Socket) {
-  started = Clock.monotonic()
-  var relay = Relay { socket, lounge: Lounge.new() }, datagram = List<u8>()
-  loop {
+pub fn serve(socket: net.Socket, limits: Limits) {
+  var relay = Relay { socket, started: Clock.monotonic(), lounge: Lounge.new(limits) }
+  var datagram = List<u8>(), next_sweep = sweep_interval
+  while not tasks.is_canceled() {
+    time_left = next_sweep - relay.now()
+    if time_left <= 0s {
+      relay.sweep()
+      next_sweep = relay.now() + sweep_interval
+      continue
+    }
+
     datagram.clear()
-    :ok(_, sender) = Udp.receive(relay.socket, edit datagram, wire.max_datagram_size) else return
-    relay.handle(sender, datagram, Clock.monotonic() - started)
+    match tasks.limit_waits(
+      time_left,
+      () => Udp.receive(socket, edit datagram, wire.max_datagram_size),
+    ) {
+      :ok(_, sender) => relay.handle(sender, datagram)
+      :timed_out | :canceled | :refused => {}
+      :closed | :malformed => return
+    }
   }
 }
 
-fn Relay.handle(edit self, sender: net.Peer, datagram: [u8], now: Duration) {
+fn Relay.now(self) -> Duration { Clock.monotonic() - @started }
+
+fn Relay.handle(edit self, sender: net.Peer, datagram: [u8]) {
   incoming = wire.decode(datagram) else return
   var outbox = Outbox {}
-  @lounge.handle(incoming.token, incoming.request, now, edit outbox)
-  if @lounge.knows(incoming.token) { @addresses[incoming.token] = sender }
-  for outgoing in outbox.replies {
-    @send(
-      if outgoing.token == incoming.token { sender } else { @addresses[outgoing.token] },
-      outgoing,
-    )
+  @lounge.handle(incoming.token, incoming.request, @now(), edit outbox)
+  if @lounge.knows(incoming.token) {
+    @addresses[incoming.token] = sender
+    @deliver(outbox)
+  } else {
+    for refusal in outbox.replies { @send(sender, refusal) }
   }
+}
+
+fn Relay.sweep(edit self) {
+  var outbox = Outbox {}
+  @lounge.sweep(@now(), edit outbox)
+  @deliver(outbox)
+  @addresses.retain((token, _) => @lounge.knows(token))
+}
+
+fn Relay.deliver(self, outbox: Outbox) {
+  for outgoing in outbox.replies { @send(@addresses[outgoing.token], outgoing) }
 }
 
 // A reply that can't be sent is like one that's lost, and the next one repeats it.

@@ -12,9 +12,11 @@ pub const max_datagram_size = 1200
 pub table Kind | code: u8 {
   join         | 0x01
   report       | 0x02
+  leave        | 0x03
   waiting      | 0x81
   refused      | 0x82
   update       | 0x83
+  retired      | 0x84
 }
 
 pub data Malformed {}
@@ -30,6 +32,8 @@ pub fn encode(outgoing: Outgoing) -> List<u8> {
   match outgoing.reply {
     :waiting(present, players) => header(:waiting, outgoing.token) + [present, u8(players)]
     :update(update) => encode_update(outgoing.token, update)
+    :retired(reason, tick) =>
+      concat([header(:retired, outgoing.token), [reason.code], u32(tick).be_bytes()])
     :refused(refusal) => header(:refused, outgoing.token) + [refusal.code]
   }
 }
@@ -83,7 +87,8 @@ fn read_incoming(edit input: Cursor) -> Incoming {
   request: Request = match kind {
     :join => :join(read_terms(edit input))
     :report => :report(read_report(edit input))
-    :waiting | :refused | :update => fail Malformed {}
+    :leave => :leave
+    :waiting | :refused | :update | :retired => fail Malformed {}
   }
 
   Incoming { token, request }

@@ -1,0 +1,107 @@
+import ./messages { Report }
+import ./turn { Buttons, Run, Tick }
+
+fn token_of(player: u8) -> Token { Token { high: 0, low: player } }
+
+// Returns the reply to this player.
+fn Lounge.ask(edit self, player: u8, request: Request, now: Duration) -> Reply {
+  var outbox = Outbox {}
+  @handle(token_of(player), request, now, edit outbox)
+  [outgoing] =
+    outbox.replies.filter(sent => sent.token == token_of(player))[..] else panic("one reply")
+  outgoing.reply
+}
+
+fn Lounge.join(edit self, player: u8, players: Int, now: Duration = 0s) -> Reply {
+  @ask(player, :join(Terms { name: "duel", players, tick_rate: 50 }), now)
+}
+
+// Reports these inputs from tick 0 on, and acknowledges nothing.
+fn Lounge.press(edit self, player: u8, buttons: [Buttons], now: Duration) -> Reply {
+  inputs = Run { first: 0, items: copy buttons }
+  @ask(player, :report(Report { echo: now, turns_received: 0, inputs }), now)
+}
+
+fn Lounge.sweep_at(edit self, now: Duration) -> List<Outgoing> {
+  var outbox = Outbox {}
+  @sweep(now, edit outbox)
+  outbox.replies
+}
+
+fn started_with(players: u8) -> Lounge {
+  var lounge = Lounge.new(Limits {})
+  for player in 0..players { _ = lounge.join(player, players) }
+  lounge
+}
+
+fn inputs_in(reply: Reply) -> List<List<Buttons?>> {
+  :update(update) = reply else panic("not an update")
+  update.turns.items.map(turn => turn.inputs)
+}
+
+test "a silent player is retired after their last input, and the others are told at once" {
+  var lounge = started_with(3)
+  _ = lounge.press(2, [30], 0s)
+  for player in u8(0)..2 { _ = lounge.press(player, [1, 2], 5s) }
+  expect lounge.sweep_at(9999ms).is_empty()
+
+  updates = lounge.sweep_at(10s)
+  expect updates.map(sent => sent.token) == [token_of(0), token_of(1)]
+  for sent in updates { expect inputs_in(sent.reply) == [[1, 1, 30], [2, 2, none]] }
+  expect lounge.press(2, [30, 31], 11s) == :retired(:silent, 1)
+}
+
+test "a player who keeps reporting but sends no input is retired too" {
+  var lounge = started_with(2)
+  _ = lounge.press(0, [1], 1s)
+  _ = lounge.press(0, [1, 2], 10s)
+  _ = lounge.press(1, [], 10s)
+  expect lounge.sweep_at(10999ms).is_empty()
+  expect inputs_in(lounge.sweep_at(11s)[0].reply) == [[1, none], [2, none]]
+  expect lounge.press(1, [], 11s) == :retired(:stalled, 0)
+}
+
+test "each turn gets its own time, and nobody stalls while all are paused" {
+  var lounge = started_with(2)
+  _ = lounge.press(0, [1, 2], 0s)
+  _ = lounge.press(1, [1], 9s)
+  _ = lounge.press(0, [1, 2], 9s)
+  expect lounge.sweep_at(18s).is_empty()
+  for player in u8(0)..2 { _ = lounge.press(player, [1, 2], 18s) }
+  for player in u8(0)..2 { _ = lounge.press(player, [], 60s) }
+  expect lounge.sweep_at(60s).is_empty()
+  expect lounge.press(each(0, 1), [], 60s) is :update(_)
+}
+
+test "a player who leaves holds nobody up" {
+  var lounge = started_with(2)
+  _ = lounge.press(0, [1], 0s)
+  expect lounge.ask(1, :leave, 0s) == :retired(:left, 0)
+  expect inputs_in(lounge.press(0, [], 0s)) == [[1, none]]
+}
+
+test "a name is free once its match is over, and a late join takes no seat in the rematch" {
+  var lounge = started_with(2)
+  for player in u8(0)..2 { _ = lounge.ask(player, :leave, 1s) }
+  expect lounge.join(0, 2, 2s) == :retired(:left, 0)
+  expect lounge.join(7, 3, 2s) == :waiting(1, 3)
+}
+
+test "a seat is freed if its player leaves or goes silent before the start" {
+  var lounge = Lounge.new(Limits {})
+  for player in u8(0)..3 { _ = lounge.join(player, 4) }
+  expect lounge.ask(0, :leave, 1s) == :refused(:not_joined)
+  expect lounge.join(0, 4, 2s) == :refused(:not_joined)
+  expect lounge.join(2, 4, 2s) == :waiting(2, 4)
+  _ = lounge.sweep_at(10s)
+  expect lounge.join(2, 4, 10s) == :waiting(1, 4)
+  expect lounge.join(1, 4, 10s) == :waiting(2, 4)
+}
+
+test "nothing is left of a match that everyone abandons" {
+  var lounge = started_with(2)
+  _ = lounge.sweep_at(10s)
+  expect lounge.rooms.is_empty() and lounge.ask(0, :leave, 39s) == :retired(:silent, 0)
+  _ = lounge.sweep_at(40s)
+  expect lounge.members.is_empty()
+}
