@@ -6,6 +6,9 @@ pub type Tick = Int where 0 <= it <= 0xffff_ffff
 // One player's input for one tick. The relay gives the bits no meaning.
 pub type Buttons = u32
 
+// A hash of a game's whole state, just after it has run a tick.
+pub type Fingerprint = u64
+
 // No player is ever further than this from the turn that's being assembled, in either direction.
 pub const max_delay = 30
 

@@ -1,0 +1,142 @@
+// Compares the players' fingerprints tick by tick, to find where their games first diverged.
+import ./tape { Tape }
+import ./terms { PlayerCount }
+import ./turn { Fingerprint, Run, Tick }
+
+pub data Drift { tick: Tick, own: Fingerprint, agreed: Fingerprint }
+
+pub type Witness {
+  pub readonly fingerprints: Tape<Fingerprint>,
+  pub readonly retired_at: Tick? = none,
+  pub readonly drift: Drift? = none,
+}
+  claim if @retired_at is some(tick) { @fingerprints.end <= tick }
+
+pub type Referee {
+  pub readonly witnesses: List<Witness>,  // one for each seat
+  pub readonly checked: Tick = 0,         // how many ticks have been judged
+
+  // Where the games parted with no majority. Nobody is named after that, since a side could win its
+  // majority just because the other side had left.
+  pub readonly split_at: Tick? = none,
+}
+  claim every witness in @witnesses { witness.fingerprints.start <= @checked }
+  claim every witness in @witnesses {
+    witness.retired_at is not none or @checked <= witness.fingerprints.end
+  }
+
+  // A player is named only if more than half of that tick's players sent one other fingerprint.
+  claim every witness in @witnesses {
+    if witness.drift is some(drift) {
+      drift.tick < @checked
+        and witness.fingerprints.history.get(drift.tick) == drift.own
+        and drift.own != drift.agreed
+        and is_majority(@witnesses, drift.tick, drift.agreed)
+    }
+  }
+
+  // No difference is missed or dated too late: until a split, all who aren't named yet agree.
+  claim every tick in 0..(@split_at else @checked) { all_agree(@witnesses, tick) }
+
+  // A split is never a false alarm.
+  claim if @split_at is some(tick) { tick < @checked and not all_agree(@witnesses, tick) }
+
+spec fn is_majority(witnesses: [Witness], tick: Int, fingerprint: Fingerprint) -> Bool {
+  2 * witnesses.count(witness => witness.fingerprints.history.get(tick) == fingerprint)
+    > witnesses.count(witness => not (witness.retired_at is some(end) and end <= tick))
+}
+
+spec fn all_agree(witnesses: [Witness], tick: Int) -> Bool {
+  every a in witnesses {
+    every b in witnesses {
+      if is_in_step(a, tick) and is_in_step(b, tick) {
+        a.fingerprints.history.get(tick) == b.fingerprints.history.get(tick)
+      }
+    }
+  }
+}
+
+spec fn is_in_step(witness: Witness, tick: Int) -> Bool {
+  tick < witness.fingerprints.end and not (witness.drift is some(drift) and drift.tick <= tick)
+}
+
+pub fn Referee.new(players: PlayerCount) -> Referee {
+  claim result.witnesses.size == players
+
+  Referee { witnesses: List.filled(players, Witness { fingerprints: Tape.new() }) }
+}
+
+pub fn Referee.can_accept(self, seat: Size, fingerprints: Run<Fingerprint>) -> Bool {
+  require seat < @witnesses.size
+
+  @witnesses[seat].retired_at is none and fingerprints.first <= @witnesses[seat].fingerprints.end
+}
+
+pub fn Referee.accept(edit self, seat: Size, fingerprints: Run<Fingerprint>) {
+  require seat < @witnesses.size, @can_accept(seat, fingerprints)
+
+  @witnesses[seat].fingerprints.merge(fingerprints)
+}
+
+// `tick` is the first that's played without this player.
+pub fn Referee.retire(edit self, seat: Size, tick: Tick) {
+  require seat < @witnesses.size, @witnesses[seat].retired_at is none
+  require @witnesses[seat].fingerprints.end <= tick
+
+  @witnesses[seat].retired_at = tick
+}
+
+// Judges the next tick if no more fingerprints can come for it, and returns whether it did.
+pub fn Referee.judge_next(edit self) -> Bool {
+  claim @checked == old @checked + Int(result)
+
+  tick = @checked
+  if @witnesses.all(witness => witness.fingerprints.end <= tick) { return false }
+  if @witnesses.any(witness => witness.owes(tick)) { return false }
+  if @split_at is none {
+    if majority(@witnesses, tick) is some(agreed) {
+      for edit witness in @witnesses {
+        if witness.vote(tick) is some(own) and own != agreed {
+          witness.drift = Drift { tick, own, agreed }
+        }
+      }
+    } else if has_disagreement(@witnesses, tick) {
+      @split_at = tick
+    }
+  }
+
+  for edit witness in @witnesses {
+    witness.fingerprints.forget_before(min(tick, witness.fingerprints.end))
+  }
+
+  @checked += 1
+  true
+}
+
+fn Witness.owes(self, tick: Tick) -> Bool { @retired_at is none and @fingerprints.end <= tick }
+
+fn Witness.played(self, tick: Tick) -> Bool { @retired_at is not some(end) or tick < end }
+
+// A game that has drifted has no say. Otherwise several that drifted together could later outvote
+// one that never did.
+fn Witness.vote(self, tick: Tick) -> Fingerprint? {
+  require @fingerprints.start <= tick
+
+  if @drift is none { @fingerprints.get(tick) } else { none }
+}
+
+fn majority(witnesses: [Witness], tick: Tick) -> Fingerprint? {
+  players = witnesses.count(witness => witness.played(tick))
+  for candidate in witnesses {
+    vote = candidate.vote(tick) else continue
+    if 2 * witnesses.count(witness => witness.vote(tick) == vote) > players { return vote }
+  }
+
+  none
+}
+
+fn has_disagreement(witnesses: [Witness], tick: Tick) -> Bool {
+  witnesses.any(
+    a => witnesses.any(b => a.vote(tick) is some(x) and b.vote(tick) is some(y) and x != y)
+  )
+}
