@@ -2,14 +2,16 @@
 import ./delay { Governor, Link }
 import ./lockstep { Lockstep }
 import ./messages { Reason, Reply, Report, Update }
+import ./referee { Referee }
 import ./terms { Terms, TickRate }
-import ./turn { Delay }
+import ./turn { Delay, max_delay }
 
 type Player { link: Link, retired_for: Reason? = none }
 
 pub type Game {
   tick_rate: TickRate,
   lockstep: Lockstep,
+  referee: Referee,
   players: List<Player>,
   governor: Governor,
   turn_begun_at: Duration? = none,  // when the next turn got its first input
@@ -19,6 +21,7 @@ pub fn Game.new(terms: Terms, now: Duration) -> Game {
   Game {
     tick_rate: terms.tick_rate,
     lockstep: Lockstep.new(terms.players),
+    referee: Referee.new(terms.players),
     players: List.filled(terms.players, Player { link: Link.new(now) }),
     governor: Governor.new(now),
   }
@@ -26,9 +29,19 @@ pub fn Game.new(terms: Terms, now: Duration) -> Game {
 
 // A report that breaks the protocol changes nothing.
 pub fn Game.receive(edit self, seat: Size, report: Report, now: Duration) {
-  if not @lockstep.can_accept(seat, report.turns_received, report.inputs) { return }
+  if not @can_accept(seat, report) { return }
   @lockstep.accept(seat, report.turns_received, report.inputs)
+  @referee.accept(seat, report.fingerprints)
   @players[seat].link.hear_echo(report.echo, now)
+}
+
+// A game can't have run a turn that it doesn't have. And inputs come from running turns, so a
+// player who kept their fingerprints back can't play on, with everyone else's piling up unjudged.
+fn Game.can_accept(self, seat: Size, report: Report) -> Bool {
+  report.fingerprints.end() <= report.turns_received
+    and report.inputs.end() <= report.fingerprints.end() + max_delay
+    and @lockstep.can_accept(seat, report.turns_received, report.inputs)
+    and @referee.can_accept(seat, report.fingerprints)
 }
 
 // The first reason stands.
@@ -36,6 +49,7 @@ pub fn Game.retire(edit self, seat: Size, reason: Reason) {
   if @players[seat].retired_for is not none { return }
   @players[seat].retired_for = reason
   @lockstep.retire(seat)
+  @referee.retire(seat, @lockstep.seats[seat].inputs.end)
 }
 
 // A player can keep sending and still hold the others up, as when their game has hung or they can't
@@ -48,9 +62,11 @@ pub fn Game.retire_stalled(edit self, now: Duration, timeout: Duration) {
   }
 }
 
-// Publishes every turn that's complete, and returns whether there were any. Call it after a report
-// or a retirement.
+// Judges and publishes every tick that's complete, and returns whether any was published. Call it
+// after a report or a retirement.
 pub fn Game.advance(edit self, now: Duration) -> Bool {
+  while @referee.judge_next() {}
+
   @governor.adjust(@needed_delay(), now)
   var has_published = false
   while @lockstep.publish_next(@governor.delay) { has_published = true }
@@ -73,12 +89,18 @@ pub fn Game.is_over(self) -> Bool { @players.all(player => player.retired_for is
 
 pub fn Game.reply_for(self, seat: Size, now: Duration) -> Reply {
   inputs_received = @lockstep.seats[seat].inputs.end
-  if @players[seat].retired_for is some(reason) { return :retired(reason, inputs_received) }
+  verdicts = @referee.verdicts()
+  if @players[seat].retired_for is some(reason) {
+    return :retired(reason, inputs_received, verdicts)
+  }
+
   :update(Update {
     seat: u8(seat),
     players: @players.size,
     stamp: now,
     inputs_received,
+    fingerprints_received: @referee.witnesses[seat].fingerprints.end,
+    verdicts,
     turns: @lockstep.turns_for(seat),
   })
 }

@@ -1,5 +1,7 @@
-import ./messages { Report }
-import ./turn { Buttons, Run, Tick }
+import ./messages { Report, Verdicts }
+import ./turn { Buttons, Run }
+
+const no_verdicts = Verdicts { checked: 0, findings: [] }
 
 fn token_of(player: u8) -> Token { Token { high: 0, low: player } }
 
@@ -19,7 +21,16 @@ fn Lounge.join(edit self, player: u8, players: Int, now: Duration = 0s) -> Reply
 // Reports these inputs from tick 0 on, and acknowledges nothing.
 fn Lounge.press(edit self, player: u8, buttons: [Buttons], now: Duration) -> Reply {
   inputs = Run { first: 0, items: copy buttons }
-  @ask(player, :report(Report { echo: now, turns_received: 0, inputs }), now)
+  @ask(
+    player,
+    :report(Report {
+      echo: now,
+      turns_received: 0,
+      inputs,
+      fingerprints: Run { first: 0, items: [] },
+    }),
+    now,
+  )
 }
 
 fn Lounge.sweep_at(edit self, now: Duration) -> List<Outgoing> {
@@ -48,7 +59,7 @@ test "a silent player is retired after their last input, and the others are told
   updates = lounge.sweep_at(10s)
   expect updates.map(sent => sent.token) == [token_of(0), token_of(1)]
   for sent in updates { expect inputs_in(sent.reply) == [[1, 1, 30], [2, 2, none]] }
-  expect lounge.press(2, [30, 31], 11s) == :retired(:silent, 1)
+  expect lounge.press(2, [30, 31], 11s) == :retired(:silent, 1, no_verdicts)
 }
 
 test "a player who keeps reporting but sends no input is retired too" {
@@ -58,7 +69,7 @@ test "a player who keeps reporting but sends no input is retired too" {
   _ = lounge.press(1, [], 10s)
   expect lounge.sweep_at(10999ms).is_empty()
   expect inputs_in(lounge.sweep_at(11s)[0].reply) == [[1, none], [2, none]]
-  expect lounge.press(1, [], 11s) == :retired(:stalled, 0)
+  expect lounge.press(1, [], 11s) == :retired(:stalled, 0, no_verdicts)
 }
 
 test "each turn gets its own time, and nobody stalls while all are paused" {
@@ -76,14 +87,14 @@ test "each turn gets its own time, and nobody stalls while all are paused" {
 test "a player who leaves holds nobody up" {
   var lounge = started_with(2)
   _ = lounge.press(0, [1], 0s)
-  expect lounge.ask(1, :leave, 0s) == :retired(:left, 0)
+  expect lounge.ask(1, :leave, 0s) == :retired(:left, 0, no_verdicts)
   expect inputs_in(lounge.press(0, [], 0s)) == [[1, none]]
 }
 
 test "a name is free once its match is over, and a late join takes no seat in the rematch" {
   var lounge = started_with(2)
   for player in u8(0)..2 { _ = lounge.ask(player, :leave, 1s) }
-  expect lounge.join(0, 2, 2s) == :retired(:left, 0)
+  expect lounge.join(0, 2, 2s) == :retired(:left, 0, no_verdicts)
   expect lounge.join(7, 3, 2s) == :waiting(1, 3)
 }
 
@@ -101,7 +112,7 @@ test "a seat is freed if its player leaves or goes silent before the start" {
 test "nothing is left of a match that everyone abandons" {
   var lounge = started_with(2)
   _ = lounge.sweep_at(10s)
-  expect lounge.rooms.is_empty() and lounge.ask(0, :leave, 39s) == :retired(:silent, 0)
+  expect lounge.rooms.is_empty() and lounge.ask(0, :leave, 39s) == :retired(:silent, 0, no_verdicts)
   _ = lounge.sweep_at(40s)
   expect lounge.members.is_empty()
 }

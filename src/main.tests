@@ -44,47 +44,63 @@ test "a player is refused if the terms differ, or the seats are taken" {
   })
 }
 
+fn be32(number: u8) -> [u8; 4] { [0, 0, 0, number] }
+
 // An update's stamp depends on the simulated clock, so this cuts it out.
 fn unstamped(update: [u8]) -> List<u8> { concat([update[..23], update[31..]]) }
+
+// An update in a duel, before any fingerprint has been sent.
+fn update(player: Str, seat: u8, inputs_received: u8, turns: [u8]) -> List<u8> {
+  packet(0x83, player, concat([[seat, 2], be32(inputs_received), be32(0), be32(0), [0], turns]))
+}
+
+const no_turns: List<u8> = [0, 0, 0, 0, 0]
 
 // Returns the stamp of the first update.
 fn start_duel() -> List<u8> {
   _ = join("a", 2)
-  update = join("b", 2)
-  expect unstamped(update) == packet(0x83, "b", [1, 2, 0, 0, 0, 0, 0, 0, 0, 0, 0])
-  expect unstamped(exchange("a", [])) == packet(0x83, "a", [0, 2, 0, 0, 0, 0, 0, 0, 0, 0, 0])
-  copy update[23..31]
+  first_update = join("b", 2)
+  expect unstamped(first_update) == update("b", 1, 0, no_turns)
+  expect unstamped(exchange("a", [])) == update("a", 0, 0, no_turns)
+  copy first_update[23..31]
 }
 
-// Reports that the player has this many turns, and has pressed these buttons from tick `first`.
-fn report(player: Str, echo: [u8], turns: u8, first: u8, buttons: [u8]) -> List<u8> {
-  inputs = concat([[0, 0, 0, first, u8(buttons.size)], buttons.flat_map(b => u32(b).be_bytes())])
-  request(player, 0x02, concat([echo, [0, 0, 0, turns], inputs]))
+// Reports that the player has this many turns, and these inputs and fingerprints from tick 0 on.
+fn report(player: Str, echo: [u8], turns: u8, buttons: [u8], fingerprints: [u8] = []) -> List<u8> {
+  body = concat([
+    echo,
+    be32(turns),
+    be32(0),
+    [u8(buttons.size)],
+    buttons.flat_map(pressed => be32(pressed)),
+    be32(0),
+    [u8(fingerprints.size)],
+    fingerprints.flat_map(fingerprint => u64(fingerprint).be_bytes()),
+  ])
+  request(player, 0x02, body)
 }
 
 test "the last input for a tick sends its turn to everyone, and it's repeated until acknowledged" {
   with_relay(() => {
     echo = start_duel()
-    expect unstamped(report("a", echo, 0, 0, [7]))
-      == packet(0x83, "a", [0, 2, 0, 0, 0, 1, 0, 0, 0, 0, 0])
+    expect unstamped(report("a", echo, 0, [7])) == update("a", 0, 1, no_turns)
 
     // These are the first tick, the count, the delay, the seats that are present and their inputs.
-    turns: List<u8> = [0, 0, 0, 0, 1, 2, 0b11, 0, 0, 0, 7, 0, 0, 0, 9]
-    expect unstamped(report("b", echo, 0, 0, [9]))
-      == packet(0x83, "b", concat([[1, 2, 0, 0, 0, 1], turns]))
-    expect unstamped(exchange("a", [])) == packet(0x83, "a", concat([[0, 2, 0, 0, 0, 1], turns]))
-    expect report("a", echo, 0, 1, []).ends_with(turns)
-    expect report("a", echo, 1, 1, []).ends_with([0, 0, 0, 1, 0])
+    turns = concat([be32(0), [1, 2, 0b11], be32(7), be32(9)])
+    expect unstamped(report("b", echo, 0, [9])) == update("b", 1, 1, turns)
+    expect unstamped(exchange("a", [])) == update("a", 0, 1, turns)
+    expect unstamped(report("a", echo, 0, [])) == update("a", 0, 1, turns)
+    expect unstamped(report("a", echo, 1, [])) == update("a", 0, 1, [0, 0, 0, 1, 0])
   })
 }
 
 test "one slow link sets the delay for both players" {
   with_relay(() => {
     echo = start_duel()
-    _ = report("a", echo, 0, 0, [7])
+    _ = report("a", echo, 0, [7])
     wait(190ms)
     turn: List<u8> = [11, 0b11, 0, 0, 0, 7, 0, 0, 0, 9]
-    expect report("b", echo, 0, 0, [9]).ends_with(turn) and exchange("a", []).ends_with(turn)
+    expect report("b", echo, 0, [9]).ends_with(turn) and exchange("a", []).ends_with(turn)
   })
 }
 
@@ -92,18 +108,43 @@ test "a vanished player is retired, and the other plays on and then leaves" {
   with_relay(() => {
     echo = start_duel()
     wait(5s)
-    _ = report("a", [0; 8], 0, 0, [7])
+    _ = report("a", [0; 8], 0, [7])
     wait(5.2s)
     expect exchange("a", []).ends_with([0b01, 0, 0, 0, 7])
-    expect report("b", echo, 0, 0, [9]) == packet(0x84, "b", [2, 0, 0, 0, 0])
-    expect request("a", 0x03, []) == packet(0x84, "a", [1, 0, 0, 0, 1])
+    expect report("b", echo, 0, [9]) == packet(0x84, "b", concat([[2], be32(0), be32(0), [0]]))
+    expect request("a", 0x03, []) == packet(0x84, "a", concat([[1], be32(1), be32(0), [0]]))
+  })
+}
+
+// Plays two ticks, in which each player sends these fingerprints, and then has them all leave.
+fn last_reply_after(fingerprints: [List<u8>]) -> List<u8> {
+  players = ["a", "b", "c"][..fingerprints.size]
+  for player in players { _ = join(player, u8(players.size)) }
+  for player in players { _ = report(player, [0; 8], 0, [1, 1]) }
+  for seat, player in players { _ = report(player, [0; 8], 2, [], fingerprints[seat]) }
+  for player in players { _ = request(player, 0x03, []) }
+  while not exchange("a", []).is_empty() {}
+  request("a", 0x03, [])
+}
+
+test "the odd one out of three is named, with the tick" {
+  with_relay(() => {
+    expect last_reply_after([[5, 6], [5, 6], [5, 7]])
+      == packet(0x84, "a", concat([[1], be32(2), be32(2), [1, 2], be32(1)]))
+  })
+}
+
+test "when two players differ, the tick is found and nobody is named" {
+  with_relay(() => {
+    expect last_reply_after([[5, 6], [5, 7]])
+      == packet(0x84, "a", concat([[1], be32(2), be32(2), [1, 0xff], be32(1)]))
   })
 }
 
 test "a stranger can't press buttons" {
   with_relay(() => {
     echo = start_duel()
-    expect report("c", echo, 0, 0, [7]) == packet(0x82, "c", [3])
+    expect report("c", echo, 0, [7]) == packet(0x82, "c", [3])
   })
 }
 
@@ -115,7 +156,7 @@ test "a datagram that isn't a valid request gets no reply" {
     expect request("a", 0x01, [2, 50, 0]).is_empty()      // no name
     expect request("a", 0x01, [2, 50, 1, '\n']).is_empty()
     expect request("a", 0x01, [2, 50, 1, 'x', 0]).is_empty()  // a byte too many
-    expect report("a", [0; 8], 0, 0, [0; 31]).is_empty()
+    expect report("a", [0; 8], 0, [0; 31]).is_empty()
     expect request("a", 0x81, [1, 2]).is_empty()  // another relay's reply
   })
 }

@@ -1,6 +1,6 @@
 // What players and the relay say to each other. Any message may be lost, repeated or late.
 import ./terms { PlayerCount, Terms }
-import ./turn { Buttons, Run, Tick, Turn }
+import ./turn { Buttons, Fingerprint, Run, Tick, Turn }
 
 // 128 random bits that a player picks for one match, and shows only to the relay.
 pub data Token { high: u64, low: u64 }
@@ -12,12 +12,13 @@ pub data Report {
   echo: Duration,  // the newest stamp that the player has seen
   turns_received: Tick,
   inputs: Run<Buttons>,
+  fingerprints: Run<Fingerprint>,
 }
 
 pub type Reply =
   | waiting(present: u8, players: PlayerCount)
   | update(Update)
-  | retired(reason: Reason, tick: Tick)
+  | retired(reason: Reason, tick: Tick, verdicts: Verdicts)
   | refused(Refusal)
 
 // Acknowledges a player's reports, and repeats every turn that they haven't acknowledged.
@@ -26,8 +27,17 @@ pub data Update {
   players: PlayerCount,
   stamp: Duration,  // how long the relay has been running
   inputs_received: Tick,
+  fingerprints_received: Tick,
+  verdicts: Verdicts,
   turns: Run<Turn>,
 }
+
+// All that has been found in the first `checked` ticks.
+pub data Verdicts { checked: Tick, findings: List<Finding> }
+
+pub type Finding =
+  | drifted(seat: u8, tick: Tick)  // A majority had another fingerprint than this player.
+  | split(tick: Tick)              // The fingerprints differed, and none had a majority.
 
 pub table Reason | code: u8 {
   left           | 1

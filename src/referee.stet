@@ -1,4 +1,5 @@
 // Compares the players' fingerprints tick by tick, to find where their games first diverged.
+import ./messages { Finding, Verdicts }
 import ./tape { Tape }
 import ./terms { PlayerCount }
 import ./turn { Fingerprint, Run, Tick }
@@ -111,6 +112,25 @@ pub fn Referee.judge_next(edit self) -> Bool {
 
   @checked += 1
   true
+}
+
+// What the players are told.
+pub fn Referee.verdicts(self) -> Verdicts {
+  claim result.checked == @checked
+  claim every finding in result.findings {
+    match finding {
+      :drifted(seat, tick) => seat < @witnesses.size and @witnesses[seat].drift?.tick == tick
+      :split(tick) => @split_at == tick
+    }
+  }
+
+  var findings = List<Finding>()
+  for seat, witness in @witnesses {
+    if witness.drift is some(drift) { findings.push(:drifted(u8(seat), drift.tick)) }
+  }
+
+  if @split_at is some(tick) { findings.push(:split(tick)) }
+  Verdicts { checked: @checked, findings }
 }
 
 fn Witness.owes(self, tick: Tick) -> Bool { @retired_at is none and @fingerprints.end <= tick }

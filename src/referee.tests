@@ -13,14 +13,12 @@ fn judged(games: [Str]) -> Referee {
 }
 
 fn findings(games: [Str]) -> Text {
-  referee = judged(games)
-  var found = List<Text>()
-  for seat, witness in referee.witnesses {
-    if witness.drift is some(drift) { found.push("{seat} at {drift.tick}") }
-  }
+  lines = judged(games).verdicts().findings.map(finding => match finding {
+    :drifted(seat, tick) => "{seat} at {tick}"
+    :split(tick) => "split at {tick}"
+  })
 
-  if referee.split_at is some(tick) { found.push("split at {tick}") }
-  found.join(", ")
+  lines.join(", ")
 }
 
 expect findings(["abc", "abc", "abc"]) == ""

@@ -1,6 +1,6 @@
 // The relay's half of the datagram format: it reads requests and writes replies.
 import cursor { Cursor }
-import ./messages { Incoming, Outgoing, Report, Request, Token, Update }
+import ./messages { Incoming, Outgoing, Report, Request, Token, Update, Verdicts }
 import ./terms { MatchName, PlayerCount, Terms, TickRate }
 import ./turn { Run, Tick, Turn, max_delay }
 
@@ -8,6 +8,9 @@ pub const magic = "SMT1"
 
 // This fits in one packet on any usual link.
 pub const max_datagram_size = 1200
+
+// This stands in a finding where a seat would be.
+pub const nobody: u8 = 0xff
 
 pub table Kind | code: u8 {
   join         | 0x01
@@ -32,8 +35,12 @@ pub fn encode(outgoing: Outgoing) -> List<u8> {
   match outgoing.reply {
     :waiting(present, players) => header(:waiting, outgoing.token) + [present, u8(players)]
     :update(update) => encode_update(outgoing.token, update)
-    :retired(reason, tick) =>
-      concat([header(:retired, outgoing.token), [reason.code], u32(tick).be_bytes()])
+    :retired(reason, tick, verdicts) => {
+      var bytes = header(:retired, outgoing.token) + [reason.code]
+      bytes.put_be32(u32(tick))
+      put_verdicts(edit bytes, verdicts)
+      bytes
+    }
     :refused(refusal) => header(:refused, outgoing.token) + [refusal.code]
   }
 }
@@ -44,8 +51,24 @@ fn encode_update(token: Token, update: Update) -> List<u8> {
   bytes.push(u8(update.players))
   bytes.put_be64(u64(update.stamp.micros()))
   bytes.put_be32(u32(update.inputs_received))
+  bytes.put_be32(u32(update.fingerprints_received))
+  put_verdicts(edit bytes, update.verdicts)
   put_run(edit bytes, update.turns, put_turn)
   bytes
+}
+
+fn put_verdicts(edit bytes: List<u8>, verdicts: Verdicts) {
+  bytes.put_be32(u32(verdicts.checked))
+  bytes.push(u8(verdicts.findings.size))
+  for finding in verdicts.findings {
+    (seat, tick) = match finding {
+      :drifted(seat, tick) => (seat, tick)
+      :split(tick) => (nobody, tick)
+    }
+
+    bytes.push(seat)
+    bytes.put_be32(u32(tick))
+  }
 }
 
 fn put_turn(edit bytes: List<u8>, turn: Turn) {
@@ -106,7 +129,8 @@ fn read_report(edit input: Cursor) -> Report {
   echo = read_stamp(edit input)
   turns_received = input.be32()
   inputs = read_run(edit input, (edit rest) => rest.be32())
-  Report { echo, turns_received, inputs }
+  fingerprints = read_run(edit input, (edit rest) => rest.be64())
+  Report { echo, turns_received, inputs, fingerprints }
 }
 
 pub fn read_stamp(edit input: Cursor) -> Duration {

@@ -1,0 +1,43 @@
+import ./turn { Run, Tick }
+
+fn report(turns_received: Tick, inputs: Run<u32>, fingerprints: Run<u64>) -> Report {
+  Report { echo: 0s, turns_received, inputs, fingerprints }
+}
+
+// Thirty turns have been published, and no fingerprint has been sent.
+fn duel() -> Game {
+  var game = Game.new(Terms { name: "duel", players: 2, tick_rate: 50 }, 0s)
+  inputs = Run { first: 0, items: List.filled(30, u32(1)) }
+  for seat in 0..2 {
+    game.receive(seat, report(0, inputs, Run { first: 0, items: [] }), 0s)
+  }
+
+  expect game.advance(0s)
+  game
+}
+
+test "a report that breaks the protocol is ignored whole" {
+  var game = duel()
+  before = game.reply_for(0, 0s)
+  next_input = Run { first: 30, items: [u32(1)] }
+  broken = each(
+    report(30, next_input, Run { first: 0, items: [] }),     // keeps its fingerprints back
+    report(30, next_input, Run { first: 1, items: [5] }),    // skips one
+    report(1, next_input, Run { first: 0, items: [5, 5] }),  // has run a turn that it lacks
+    report(31, next_input, Run { first: 0, items: [5] }),    // has a turn that doesn't exist
+  )
+  game.receive(0, broken, 0s)
+  expect game.reply_for(0, 0s) == before
+
+  game.receive(0, report(1, next_input, Run { first: 0, items: [5] }), 0s)
+  expect game.reply_for(0, 0s) is :update(update) and update.inputs_received == 31
+}
+
+test "a retired player's link no longer sets the delay" {
+  var game = duel()
+  game.players[1].link = Link.new(0s)
+  game.players[1].link.hear_echo(0s, 1s)
+  expect game.needed_delay() == 30
+  game.retire(1, :left)
+  expect game.needed_delay() == 1
+}
