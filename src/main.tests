@@ -19,8 +19,13 @@ fn packet(kind: u8, player: Str, body: [u8]) -> List<u8> {
 // Sends a datagram, unless it's empty, and returns the next one that arrives.
 fn exchange(player: Str, datagram: [u8]) -> List<u8> { write_bytes(player, datagram, 5ms).bytes() }
 
+const no_cookie = [u8(0); 32]
+
+// Answers a challenge if there is one.
 fn request(player: Str, kind: u8, body: [u8]) -> List<u8> {
-  exchange(player, packet(kind, player, body))
+  reply = exchange(player, packet(kind, player, concat([no_cookie, body])))
+  cookie = reply.strip_prefix(packet(0x80, player, [])) else return reply
+  exchange(player, packet(kind, player, concat([cookie, body])))
 }
 
 fn join(player: Str, players: u8) -> List<u8> {
@@ -138,6 +143,52 @@ test "when two players differ, the tick is found and nobody is named" {
   with_relay(() => {
     expect last_reply_after([[5, 6], [5, 7]])
       == packet(0x84, "a", concat([[1], be32(2), be32(2), [1, 0xff], be32(1)]))
+  })
+}
+
+// Sends player a's join from this connection.
+fn join_as_a(connection: Str, cookie: [u8]) -> List<u8> {
+  exchange(connection, packet(0x01, "a", concat([cookie, [3, 50, 4], "duel"])))
+}
+
+fn is_challenge(reply: [u8]) -> Bool {
+  reply.size == 53 and reply.starts_with(packet(0x80, "a", []))
+}
+
+test "an unproved address gets no seat, and no more bytes than it sent" {
+  with_relay(() => {
+    expect is_challenge(join_as_a("a", no_cookie))
+    shortest = packet(0x03, "a", no_cookie)
+    expect exchange("a", shortest).size <= shortest.size
+    expect join("b", 3) == packet(0x81, "b", [1, 3])
+  })
+}
+
+test "a cookie is good only for its address and token" {
+  with_relay(() => {
+    cookie = copy join_as_a("a", no_cookie)[21..]
+    expect is_challenge(join_as_a("c", cookie))
+    expect exchange("a", packet(0x03, "b", cookie)).starts_with(packet(0x80, "b", []))
+    wait(9s)
+    expect join_as_a("a", cookie) == packet(0x81, "a", [1, 3])
+  })
+}
+
+test "a cookie expires before a departed token is forgotten" {
+  with_relay(() => {
+    cookie = copy join_as_a("a", no_cookie)[21..]
+    wait(20s)
+    expect is_challenge(join_as_a("a", cookie))
+  })
+}
+
+test "a player whose address changes keeps their seat, once they've answered a challenge there" {
+  with_relay(() => {
+    _ = join("a", 3)
+    cookie = copy join_as_a("c", no_cookie)[21..]
+    expect join_as_a("a", no_cookie) == packet(0x81, "a", [1, 3])
+    expect join_as_a("c", cookie) == packet(0x81, "a", [1, 3])
+    expect is_challenge(join_as_a("a", no_cookie))
   })
 }
 

@@ -5,6 +5,10 @@ import ./turn { Buttons, Fingerprint, Run, Tick, Turn }
 // 128 random bits that a player picks for one match, and shows only to the relay.
 pub data Token { high: u64, low: u64 }
 
+// Shows that a player can receive at the address that they send from.
+pub const cookie_size = 32
+pub type Cookie = List<u8> where it.size == cookie_size
+
 pub type Request = join(Terms) | report(Report) | leave
 
 // A player sends one of these each tick, with all that the relay hasn't acknowledged.
@@ -16,6 +20,7 @@ pub data Report {
 }
 
 pub type Reply =
+  | challenge(Cookie)
   | waiting(present: u8, players: PlayerCount)
   | update(Update)
   | retired(reason: Reason, tick: Tick, verdicts: Verdicts)
@@ -51,5 +56,5 @@ pub table Refusal | code: u8 {
   not_joined      | 3
 }
 
-pub data Incoming { token: Token, request: Request }
+pub data Incoming { token: Token, cookie: Cookie, request: Request }
 pub data Outgoing { token: Token, reply: Reply }

@@ -1,8 +1,9 @@
 // Carries datagrams between the socket and the lounge. One task does it all, so nothing is shared.
 import net
 import tasks
+import ./cookies { CookieJar }
 import ./lounge { Limits, Lounge, Outbox }
-import ./messages { Outgoing, Token }
+import ./messages { Incoming, Outgoing, Token }
 import ./wire
 
 const sweep_interval = 100ms
@@ -10,13 +11,20 @@ const sweep_interval = 100ms
 type Relay {
   socket: read net.Socket,
   started: MonotonicTime,
+  cookies: CookieJar,
   lounge: Lounge,
   addresses: Map<Token, net.Peer> = Map(),  // where each of the lounge's members is
 }
 
 // Returns when it's canceled, or if the socket fails.
 pub fn serve(socket: net.Socket, limits: Limits) {
-  var relay = Relay { socket, started: Clock.monotonic(), lounge: Lounge.new(limits) }
+  var relay = Relay {
+    socket,
+    started: Clock.monotonic(),
+    cookies: CookieJar.new(),
+    lounge: Lounge.new(limits),
+  }
+
   var datagram = List<u8>(), next_sweep = sweep_interval
   while not tasks.is_canceled() {
     time_left = next_sweep - relay.now()
@@ -42,6 +50,11 @@ fn Relay.now(self) -> Duration { Clock.monotonic() - @started }
 
 fn Relay.handle(edit self, sender: net.Peer, datagram: [u8]) {
   incoming = wire.decode(datagram) else return
+  is_genuine = @check_sender(sender, incoming) catch e {
+    return Log.line("couldn't check a sender, and dropped its datagram: {e}")
+  }
+
+  if not is_genuine { return }
   var outbox = Outbox {}
   @lounge.handle(incoming.token, incoming.request, @now(), edit outbox)
   if @lounge.knows(incoming.token) {
@@ -50,6 +63,17 @@ fn Relay.handle(edit self, sender: net.Peer, datagram: [u8]) {
   } else {
     for refusal in outbox.replies { @send(sender, refusal) }
   }
+}
+
+// Returns whether the sender is known to be at that address, and challenges it if not. A challenge
+// is no larger than any request.
+fn Relay.check_sender(self, sender: net.Peer, incoming: Incoming) -> Bool {
+  Incoming { token, cookie, .. } = incoming
+  if @addresses.get(token) == sender { return true }
+  address = sender.endpoint() else panic("a UDP sender has an address")
+  if @cookies.accepts(cookie, address, token, @now()) { return true }
+  @send(sender, Outgoing { token, reply: :challenge(@cookies.issue(address, token, @now())) })
+  false
 }
 
 fn Relay.sweep(edit self) {

@@ -1,6 +1,8 @@
 // The relay's half of the datagram format: it reads requests and writes replies.
 import cursor { Cursor }
-import ./messages { Incoming, Outgoing, Report, Request, Token, Update, Verdicts }
+import ./messages {
+  Cookie, Incoming, Outgoing, Report, Request, Token, Update, Verdicts, cookie_size,
+}
 import ./terms { MatchName, PlayerCount, Terms, TickRate }
 import ./turn { Run, Tick, Turn, max_delay }
 
@@ -16,6 +18,7 @@ pub table Kind | code: u8 {
   join         | 0x01
   report       | 0x02
   leave        | 0x03
+  challenge    | 0x80
   waiting      | 0x81
   refused      | 0x82
   update       | 0x83
@@ -33,6 +36,7 @@ pub fn decode(datagram: [u8]) -> Incoming? {
 
 pub fn encode(outgoing: Outgoing) -> List<u8> {
   match outgoing.reply {
+    :challenge(cookie) => header(:challenge, outgoing.token) + cookie
     :waiting(present, players) => header(:waiting, outgoing.token) + [present, u8(players)]
     :update(update) => encode_update(outgoing.token, update)
     :retired(reason, tick, verdicts) => {
@@ -107,14 +111,20 @@ pub fn read_header(edit input: Cursor) -> (Kind, Token) {
 
 fn read_incoming(edit input: Cursor) -> Incoming {
   (kind, token) = read_header(edit input)
+  cookie = read_cookie(edit input)
   request: Request = match kind {
     :join => :join(read_terms(edit input))
     :report => :report(read_report(edit input))
     :leave => :leave
-    :waiting | :refused | :update | :retired => fail Malformed {}
+    :challenge | :waiting | :refused | :update | :retired => fail Malformed {}
   }
 
-  Incoming { token, request }
+  Incoming { token, cookie, request }
+}
+
+pub fn read_cookie(edit input: Cursor) -> Cookie {
+  Cookie.of(copy input.bytes(cookie_size))
+    else panic("the cursor returns the size that's asked for")
 }
 
 fn read_terms(edit input: Cursor) -> Terms {
