@@ -1,14 +1,15 @@
-import ./messages { Report, Verdicts }
+import ./messages { Outgoing, Report, Verdicts }
 import ./turn { Buttons, Run }
 
+const limits = Limits { timeout: 10s, max_matches: 2, max_per_host: 3 }
 const no_verdicts = Verdicts { checked: 0, findings: [] }
 
 fn token_of(player: u8) -> Token { Token { high: 0, low: player } }
 
-// Returns the reply to this player.
+// Returns the reply to this player. Each ten players share a host.
 fn Lounge.ask(edit self, player: u8, request: Request, now: Duration) -> Reply {
   var outbox = Outbox {}
-  @handle(token_of(player), request, now, edit outbox)
+  @handle(token_of(player), :v4(player / 10), request, now, edit outbox)
   [outgoing] =
     outbox.replies.filter(sent => sent.token == token_of(player))[..] else panic("one reply")
   outgoing.reply
@@ -40,7 +41,7 @@ fn Lounge.sweep_at(edit self, now: Duration) -> List<Outgoing> {
 }
 
 fn started_with(players: u8) -> Lounge {
-  var lounge = Lounge.new(Limits {})
+  var lounge = Lounge.new(limits)
   for player in 0..players { _ = lounge.join(player, players) }
   lounge
 }
@@ -99,7 +100,7 @@ test "a name is free once its match is over, and a late join takes no seat in th
 }
 
 test "a seat is freed if its player leaves or goes silent before the start" {
-  var lounge = Lounge.new(Limits {})
+  var lounge = Lounge.new(limits)
   for player in u8(0)..3 { _ = lounge.join(player, 4) }
   expect lounge.ask(0, :leave, 1s) == :refused(:not_joined)
   expect lounge.join(0, 4, 2s) == :refused(:not_joined)
@@ -115,4 +116,38 @@ test "nothing is left of a match that everyone abandons" {
   expect lounge.rooms.is_empty() and lounge.ask(0, :leave, 39s) == :retired(:silent, 0, no_verdicts)
   _ = lounge.sweep_at(40s)
   expect lounge.members.is_empty()
+}
+
+test "a full relay opens no more matches, but still fills the ones it has" {
+  var lounge = Lounge.new(limits)
+  for player, name in ["one", "two", "three"] {
+    reply = lounge.ask(u8(player), :join(Terms { name, players: 3, tick_rate: 50 }), 0s)
+    expect reply == if name == "three" { :refused(:relay_full) } else { :waiting(1, 3) }
+  }
+
+  expect lounge.ask(10, :join(Terms { name: "one", players: 3, tick_rate: 50 }), 0s)
+    == :waiting(2, 3)
+}
+
+test "one host can't crowd the others out, even by joining and leaving" {
+  var lounge = Lounge.new(limits)
+  for player in u8(0)..3 {
+    _ = lounge.join(player, 8)
+    _ = lounge.ask(player, :leave, 0s)
+  }
+
+  expect lounge.join(3, 8) == :refused(:host_full)
+  expect lounge.join(10, 8) == :waiting(1, 8)
+  _ = lounge.sweep_at(30s)
+  expect lounge.join(3, 8, 30s) == :waiting(1, 8)
+}
+
+test "many hosts can't make the relay remember without limit" {
+  var lounge = Lounge.new(limits)
+  for player in u8(0)..=255 {
+    _ = lounge.join(player, 8)
+    _ = lounge.ask(player, :leave, 0s)
+  }
+
+  expect lounge.members.size == 64 and lounge.join(255, 8) == :refused(:relay_full)
 }

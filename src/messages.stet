@@ -54,6 +54,8 @@ pub table Refusal | code: u8 {
   other_terms     | 1
   in_progress     | 2
   not_joined      | 3
+  relay_full      | 4
+  host_full       | 5
 }
 
 pub data Incoming { token: Token, cookie: Cookie, request: Request }

@@ -1,9 +1,11 @@
 // Carries datagrams between the socket and the lounge. One task does it all, so nothing is shared.
+import addr { Endpoint }
 import net
 import tasks
 import ./cookies { CookieJar }
-import ./lounge { Limits, Lounge, Outbox }
+import ./lounge { Limits, Lounge }
 import ./messages { Incoming, Outgoing, Token }
+import ./outbox { Outbox }
 import ./wire
 
 const sweep_interval = 100ms
@@ -56,7 +58,7 @@ fn Relay.handle(edit self, sender: net.Peer, datagram: [u8]) {
 
   if not is_genuine { return }
   var outbox = Outbox {}
-  @lounge.handle(incoming.token, incoming.request, @now(), edit outbox)
+  @lounge.handle(incoming.token, endpoint_of(sender).address, incoming.request, @now(), edit outbox)
   if @lounge.knows(incoming.token) {
     @addresses[incoming.token] = sender
     @deliver(outbox)
@@ -70,7 +72,7 @@ fn Relay.handle(edit self, sender: net.Peer, datagram: [u8]) {
 fn Relay.check_sender(self, sender: net.Peer, incoming: Incoming) -> Bool {
   Incoming { token, cookie, .. } = incoming
   if @addresses.get(token) == sender { return true }
-  address = sender.endpoint() else panic("a UDP sender has an address")
+  address = endpoint_of(sender)
   if @cookies.accepts(cookie, address, token, @now()) { return true }
   @send(sender, Outgoing { token, reply: :challenge(@cookies.issue(address, token, @now())) })
   false
@@ -90,4 +92,8 @@ fn Relay.deliver(self, outbox: Outbox) {
 // A reply that can't be sent is like one that's lost, and the next one repeats it.
 fn Relay.send(self, to: net.Peer, outgoing: Outgoing) {
   _ = Udp.reply(@socket, to, wire.encode(outgoing))
+}
+
+fn endpoint_of(peer: net.Peer) -> Endpoint {
+  peer.endpoint() else panic("a UDP sender has an address")
 }

@@ -1,0 +1,77 @@
+// One match, from its first join to its end: who has which seat, and who is sent what.
+import ./game { Game }
+import ./messages { Refusal, Reply, Request, Token }
+import ./outbox { Outbox }
+import ./terms { Terms }
+
+// A player's seat is their position in `tokens`. The game starts when every seat is taken.
+pub type Room { terms: Terms, pub readonly tokens: List<Token> = [], game: Game? = none }
+
+pub fn Room.new(take terms: Terms) -> Room { Room { terms } }
+
+pub fn Room.refusal(self, terms: Terms) -> Refusal? {
+  if @game is not none { :in_progress } else if @terms != terms { :other_terms } else { none }
+}
+
+pub fn Room.admit(edit self, token: Token, now: Duration, edit outbox: Outbox) {
+  require @game is none
+
+  @tokens.push(token)
+  if @tokens.size < @terms.players { return outbox.send(token, @reply_for(token, now)) }
+  @game = Game.new(@terms, now)
+  @update_players(now, edit outbox)
+}
+
+// Any request gets the player's latest status as its reply.
+pub fn Room.handle(edit self, token: Token, request: Request, now: Duration, edit outbox: Outbox) {
+  seat = @tokens.find(token) else panic("a member is in their room")
+  if edit @game is some(game) {
+    match request {
+      :join(_) => {}
+      :report(report) => game.receive(seat, report, now)
+      :leave => game.retire(seat, :left)
+    }
+  } else if request is :leave {
+    _ = @tokens.remove(seat)
+  }
+
+  @advance(now, edit outbox, except: token)
+  outbox.send(token, @reply_for(token, now))
+}
+
+// Removes the `silent` players and any who are stalling. Before the start, that frees their seats.
+pub fn Room.sweep(
+  edit self,
+  silent: [Token],
+  timeout: Duration,
+  now: Duration,
+  edit outbox: Outbox,
+) {
+  edit game = @game else return @tokens.retain(token => not silent.has(token))
+  for seat, token in @tokens {
+    if silent.has(token) { game.retire(seat, :silent) }
+  }
+
+  game.retire_stalled(now, timeout)
+  @advance(now, edit outbox)
+}
+
+pub fn Room.is_over(self) -> Bool { @game?.is_over() else @tokens.is_empty() }
+
+pub fn Room.reply_for(self, token: Token, now: Duration) -> Reply {
+  seat = @tokens.find(token) else return :refused(:not_joined)
+  @game?.reply_for(seat, now) else :waiting(u8(@tokens.size), @terms.players)
+}
+
+// New turns go out at once, without waiting for the next reports.
+fn Room.advance(edit self, now: Duration, edit outbox: Outbox, except: Token? = none) {
+  edit game = @game else return
+  if game.advance(now) { @update_players(now, edit outbox, except) }
+}
+
+fn Room.update_players(self, now: Duration, edit outbox: Outbox, except: Token? = none) {
+  game = @game else return
+  for seat, token in @tokens {
+    if game.is_playing(seat) and token != except { outbox.send(token, game.reply_for(seat, now)) }
+  }
+}
