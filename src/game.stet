@@ -1,10 +1,11 @@
 // A match that has started: what each report does to it, and who is told what.
 import ./delay { Governor, Link }
+import ./events { Event }
 import ./lockstep { Lockstep }
 import ./messages { Reason, Reply, Report, Update }
 import ./referee { Referee }
 import ./terms { Terms, TickRate }
-import ./turn { Delay, max_delay }
+import ./turn { Delay, Tick, max_delay }
 
 type Player { link: Link, retired_for: Reason? = none }
 
@@ -15,6 +16,8 @@ pub type Game {
   players: List<Player>,
   governor: Governor,
   turn_begun_at: Duration? = none,  // when the next turn got its first input
+  published_delay: Delay? = none,
+  events: List<Event> = [],  // those that `take_events` hasn't returned yet
 }
 
 pub fn Game.new(terms: Terms, now: Duration) -> Game {
@@ -24,6 +27,7 @@ pub fn Game.new(terms: Terms, now: Duration) -> Game {
     referee: Referee.new(terms.players),
     players: List.filled(terms.players, Player { link: Link.new(now) }),
     governor: Governor.new(now),
+    events: List.filled_by(terms.players, seat => :seated(seat)),
   }
 }
 
@@ -49,7 +53,9 @@ pub fn Game.retire(edit self, seat: Size, reason: Reason) {
   if @players[seat].retired_for is not none { return }
   @players[seat].retired_for = reason
   @lockstep.retire(seat)
-  @referee.retire(seat, @lockstep.seats[seat].inputs.end)
+  tick = @lockstep.seats[seat].inputs.end
+  @referee.retire(seat, tick)
+  @events.push(:retired(seat, reason, tick))
 }
 
 // A player can keep sending and still hold the others up, as when their game has hung or they can't
@@ -65,16 +71,33 @@ pub fn Game.retire_stalled(edit self, now: Duration, timeout: Duration) {
 // Judges and publishes every tick that's complete, and returns whether any was published. Call it
 // after a report or a retirement.
 pub fn Game.advance(edit self, now: Duration) -> Bool {
-  while @referee.judge_next() {}
+  while @referee.judge_next() { @note_findings(@referee.checked - 1) }
 
   @governor.adjust(@needed_delay(), now)
-  var has_published = false
-  while @lockstep.publish_next(@governor.delay) { has_published = true }
+  first = @lockstep.turns.end
+  while @lockstep.publish_next(@governor.delay) {}
 
-  if has_published { @turn_begun_at = none }
+  has_published = @lockstep.turns.end > first
+  if has_published {
+    @turn_begun_at = none
+    if @published_delay != @governor.delay { @events.push(:delay_set(@governor.delay, first)) }
+    @published_delay = @governor.delay
+  }
+
   if @turn_begun_at is none and @lockstep.has_begun_turn() { @turn_begun_at = now }
+  if @is_over() { @events.push(:ended(@lockstep.turns.end, @referee.checked)) }
   has_published
 }
+
+fn Game.note_findings(edit self, tick: Tick) {
+  for seat, witness in @referee.witnesses {
+    if witness.drift is some(drift) and drift.tick == tick { @events.push(:drifted(seat, drift)) }
+  }
+
+  if @referee.split_at == tick { @events.push(:split(tick)) }
+}
+
+pub fn Game.take_events(edit self) -> List<Event> { replace(edit @events, []) }
 
 fn Game.needed_delay(self) -> Delay {
   var needed: Delay = 1

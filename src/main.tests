@@ -139,6 +139,26 @@ test "the odd one out of three is named, with the tick" {
   })
 }
 
+test "the log tells a match's story" {
+  with_relay(() => {
+    since = checkpoint()
+    _ = last_reply_after([[5, 6], [5, 7], [5, 6]])
+    lines = since.log_lines()
+    expect lines.map(line => line.cut_text(" (127.0.0.1:").0) == [
+      "match duel: seat 0 starts",
+      "match duel: seat 1 starts",
+      "match duel: seat 2 starts",
+      "match duel: delay is 1 from tick 0",
+      "match duel: seat 1 diverged at tick 1: it had 0000000000000007, the majority 0000000000000006",
+      "match duel: seat 0 retired at tick 2: left",
+      "match duel: seat 1 retired at tick 2: left",
+      "match duel: seat 2 retired at tick 2: left",
+      "match duel: ended after 2 ticks, 2 of them checked",
+    ]
+    expect lines[4].cut('(').1 == lines[1].cut('(').1 and lines[4].cut('(').1 != lines[0].cut('(').1
+  })
+}
+
 test "when two players differ, the tick is found and nobody is named" {
   with_relay(() => {
     expect last_reply_after([[5, 6], [5, 7]])

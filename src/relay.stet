@@ -5,7 +5,7 @@ import tasks
 import ./cookies { CookieJar }
 import ./lounge { Limits, Lounge }
 import ./messages { Incoming, Outgoing, Token }
-import ./outbox { Outbox }
+import ./outbox { Notice, Outbox }
 import ./wire
 
 const sweep_interval = 100ms
@@ -87,6 +87,13 @@ fn Relay.sweep(edit self) {
 
 fn Relay.deliver(self, outbox: Outbox) {
   for outgoing in outbox.replies { @send(@addresses[outgoing.token], outgoing) }
+  for notice in outbox.notices { @log(notice) }
+}
+
+fn Relay.log(self, notice: Notice) {
+  var line: LogLine = "match {notice.name}: {notice.event}"
+  if notice.player is some(token) { line.add(" ({endpoint_of(@addresses[token])})") }
+  Log.line(line)
 }
 
 // A reply that can't be sent is like one that's lost, and the next one repeats it.

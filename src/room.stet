@@ -1,7 +1,7 @@
 // One match, from its first join to its end: who has which seat, and who is sent what.
 import ./game { Game }
 import ./messages { Refusal, Reply, Request, Token }
-import ./outbox { Outbox }
+import ./outbox { Notice, Outbox }
 import ./terms { Terms }
 
 // A player's seat is their position in `tokens`. The game starts when every seat is taken.
@@ -20,6 +20,7 @@ pub fn Room.admit(edit self, token: Token, now: Duration, edit outbox: Outbox) {
   if @tokens.size < @terms.players { return outbox.send(token, @reply_for(token, now)) }
   @game = Game.new(@terms, now)
   @update_players(now, edit outbox)
+  @post_events(edit outbox)
 }
 
 // Any request gets the player's latest status as its reply.
@@ -67,6 +68,15 @@ pub fn Room.reply_for(self, token: Token, now: Duration) -> Reply {
 fn Room.advance(edit self, now: Duration, edit outbox: Outbox, except: Token? = none) {
   edit game = @game else return
   if game.advance(now) { @update_players(now, edit outbox, except) }
+  @post_events(edit outbox)
+}
+
+fn Room.post_events(edit self, edit outbox: Outbox) {
+  edit game = @game else return
+  for event in game.take_events() {
+    player = event.seat().map(seat => @tokens[seat])
+    outbox.notices.push(Notice { name: @terms.name, event, player })
+  }
 }
 
 fn Room.update_players(self, now: Duration, edit outbox: Outbox, except: Token? = none) {
