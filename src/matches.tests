@@ -1,0 +1,198 @@
+// Whole matches between bots and the lounge, over links that lose, repeat and reorder datagrams.
+import random
+import /test/support/bot { Bot }
+import ./lounge { Limits, Lounge }
+import ./messages { Finding, Token }
+import ./outbox { Outbox }
+import ./terms { PlayerCount, Terms }
+import ./turn { Tick }
+import ./wire
+
+const frame = 20ms
+const step = 5ms
+
+// `latency` is one way. A tenth of what gets through arrives twice.
+data Line { latency: Duration = 0s, jitter: Duration = 0s, loss_percent: Int = 0 }
+
+data Flight { arrives: Duration, player: Size, is_request: Bool, datagram: List<u8> }
+
+type World {
+  lounge: Lounge = Lounge.new(Limits { timeout: 3s, max_matches: 1, max_per_host: 8 }),
+  bots: List<Bot>,
+  lines: List<Line>,
+  flights: List<Flight> = [],
+  fingerprints_sent: List<Int>,  // how many of each bot's have reached the lounge
+  rng: random.Rng,
+  now: Duration = 0s,
+}
+
+fn World.new(players: PlayerCount, length: Tick, line: Line, seed: u64 = 1) -> World {
+  terms = Terms { name: "final", players, tick_rate: 50 }
+  World {
+    bots: List.filled_by(players, at => Bot {
+      token: Token { high: 0, low: u64(at) },
+      terms,
+      length,
+    }),
+    lines: List.filled(players, line),
+    fingerprints_sent: List.filled(players, 0),
+    rng: random.new(seed),
+  }
+}
+
+fn World.launch(edit self, player: Size, is_request: Bool, datagram: [u8]) {
+  line = @lines[player]
+  if @rng.below(100) < line.loss_percent { return }
+  for _ in 0..(if @rng.below(10) == 0 { 2 } else { 1 }) {
+    arrives = @now + line.latency + 1ms * @rng.below(line.jitter.ms() + 1)
+    @flights.push(Flight { arrives, player, is_request, datagram: copy datagram })
+  }
+}
+
+fn World.run_for(edit self, time: Duration) {
+  for _ in 0..time / step {
+    @now += step
+    var outbox = Outbox {}
+    for flight in replace(edit @flights, []) {
+      if flight.arrives > @now {
+        @flights.push(flight)
+      } else if flight.is_request {
+        incoming = wire.decode(flight.datagram) else panic("a bot's request is valid")
+        if incoming.request is :report(report) {
+          edit sent = @fingerprints_sent[flight.player]
+          sent = max(sent, report.fingerprints.end())
+        }
+
+        @lounge.handle(incoming.token, :v4(1), incoming.request, @now, edit outbox)
+      } else {
+        @bots[flight.player].hear(flight.datagram)
+      }
+    }
+
+    if @now.ms() % 100 == 0 { @lounge.sweep(@now, edit outbox) }
+    for sent in outbox.replies { @launch(Int(sent.token.low), false, wire.encode(sent)) }
+    for player in 0..@bots.size {
+      is_due = (@now + step * player).ms() % frame.ms() == 0
+      if is_due and @bots[player].farewell is none { @launch(player, true, @bots[player].frame()) }
+    }
+  }
+}
+
+fn World.run_until(edit self, is_done: fn(World) -> Bool) {
+  while not is_done(self) {
+    @run_for(frame)
+    expect @now < 2m
+  }
+}
+
+fn World.seat_of(self, player: Size) -> u8 {
+  @bots[player].update?.seat else panic("it has started")
+}
+
+// Checks every turn that any bot received against every other bot's, and against what was pressed.
+fn World.expect_same_moves(self) {
+  longest = @bots.max_by(bot => bot.turns.size) else panic("there are bots")
+  for player, bot in @bots {
+    expect longest.turns[..bot.turns.size] == bot.turns
+    farewell = bot.farewell else panic("it has been retired")
+    for tick, turn in longest.turns {
+      expected = if tick < farewell.tick { some(bot.pressed[tick]) } else { none }
+      expect turn.inputs[@seat_of(player)] == expected
+    }
+  }
+}
+
+type Percent = Int where 0 <= it <= 40
+type Millis = Int where 0 <= it <= 200
+type EarlyTick = Int where 0 <= it < 60
+
+test "on any links, all get the same moves, a vanished player is retired, and only a drifter is named" (
+  players: PlayerCount,
+  links: [(Millis, Millis, Percent); 8],
+  seed: u64,
+  vanishes_at: EarlyTick?,
+  drifts_at: EarlyTick?,
+) {
+  var world = World.new(players, 70, Line {}, seed)
+  for player in 0..players {
+    (latency, jitter, loss_percent) = links[player]
+    world.lines[player] = Line { latency: 1ms * latency, jitter: 1ms * jitter, loss_percent }
+  }
+
+  world.bots[0].drifts_at = drifts_at
+  last = players - 1
+  var vouched_for = 70
+  if vanishes_at is some(tick) {
+    world.run_until(now => now.bots[last].fingerprints.size > tick)
+    world.lines[last] = Line { loss_percent: 100 }
+    world.run_until(now => now.bots[..last].all(bot => bot.farewell is not none))
+    vouched_for = world.fingerprints_sent[last]
+    world.lines[last] = Line {}
+  }
+
+  world.run_until(now => now.bots.all(bot => bot.farewell is not none))
+  world.expect_same_moves()
+
+  // Player 0 is outvoted if the others who sent that tick's fingerprint are most of its players.
+  gone = world.bots[last].farewell else panic("it has been retired")
+  for bot in world.bots[..last] {
+    farewell = bot.farewell else panic("it has been retired")
+    expect farewell.reason == :left and bot.fingerprints.size == 70
+    if drifts_at is some(tick) {
+      (named, split) = (Finding.drifted(world.seat_of(0), tick), Finding.split(tick))
+      has_vouched = tick < vouched_for
+      tick_players = if tick < gone.tick { players } else { players - 1 }
+      others = if has_vouched { players - 1 } else { players - 2 }
+      expected: List<Finding> = if 2 * others > tick_players {
+        [named]
+      } else if others > 0 {
+        [split]
+      } else {
+        []
+      }
+
+      expect farewell.verdicts.findings == expected
+    } else {
+      expect farewell.verdicts.findings.is_empty()
+    }
+  }
+}
+
+fn World.delay(self) -> Int { @bots[0].turns.last()?.delay else panic("it has started") }
+
+// How many ticks the first bot runs in the next two seconds, of the 100 that are due.
+fn World.pace(edit self) -> Int {
+  before = @bots[0].fingerprints.size
+  @run_for(2s)
+  @bots[0].fingerprints.size - before
+}
+
+test "the delay follows the worst link up and down, and keeps the match at full speed" {
+  var world = World.new(3, 1000, Line {})
+  world.run_for(2s)
+  expect world.delay() <= 3 and world.pace() == 100
+
+  world.lines[2] = Line { latency: 150ms }
+  world.run_for(6s)
+  expect 16 <= world.delay() <= 19 and world.pace() == 100
+
+  world.lines[2] = Line {}
+  world.run_for(6s)
+  expect world.delay() <= 3 and world.pace() == 100
+
+  world.run_until(now => now.bots.all(bot => bot.farewell is not none))
+  world.expect_same_moves()
+}
+
+test "loss and jitter cost a match little speed" {
+  var world = World.new(8, 1000, Line { latency: 20ms, jitter: 20ms, loss_percent: 5 })
+  world.run_for(3s)
+  expect world.pace() >= 97
+}
+
+test "a link that's slower than the longest delay slows the match, but doesn't end it" {
+  var world = World.new(2, 100, Line { latency: 500ms })
+  world.run_until(now => now.bots.all(bot => bot.farewell is not none))
+  world.expect_same_moves()
+  expect world.delay() == 30 and world.bots.all(bot => bot.farewell?.reason == :left)
+}

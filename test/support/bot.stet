@@ -1,0 +1,84 @@
+// A player for tests. It runs a toy game by the protocol, and remembers all that it saw and did.
+import /src/messages {
+  Cookie, Incoming, Outgoing, Reason, Report, Request, Token, Update, Verdicts,
+}
+import /src/terms { Terms }
+import /src/turn { Buttons, Fingerprint, Run, Tick, Turn }
+import ./player_wire
+
+pub data Farewell { reason: Reason, tick: Tick, verdicts: Verdicts }
+
+pub data Bot {
+  token: Token,
+  terms: Terms,
+  length: Tick,             // It leaves once this many ticks have been checked.
+  drifts_at: Tick? = none,  // the tick at which its game has a bug
+  cookie: Cookie = List.filled(32, u8(0)),
+  update: Update? = none,  // the newest
+  farewell: Farewell? = none,
+  turns: List<Turn> = [],
+  pressed: List<Buttons> = [],
+  fingerprints: List<Fingerprint> = [],  // one for each tick that it has run
+}
+
+// Panics if the relay refuses it, skips a turn, or repeats one differently.
+pub fn Bot.hear(edit self, datagram: [u8]) {
+  Outgoing { token, reply } = player_wire.decode(datagram) catch _ { panic("a malformed reply") }
+  if token != @token { panic("someone else's reply") }
+  match reply {
+    :challenge(cookie) => @cookie = cookie
+    :waiting(_, _) => {}
+    :update(update) => {
+      if update.turns.first > @turns.size { panic("a turn was skipped") }
+      for at, turn in update.turns.items {
+        tick = update.turns.first + at
+        if tick == @turns.size { @turns.push(turn) }
+        if @turns[tick] != turn { panic("a published turn changed") }
+      }
+
+      if update.stamp >= (@update?.stamp else 0s) { @update = update }
+    }
+    :retired(reason, tick, verdicts) => @farewell = Farewell { reason, tick, verdicts }
+    :refused(refusal) => panic("refused: {refusal.name}")
+  }
+}
+
+// Call this once a tick. It runs the next turn if it has that, and returns the datagram to send.
+pub fn Bot.frame(edit self) -> List<u8> {
+  if @update is not none { @play() }
+  player_wire.encode(Incoming { token: @token, cookie: @cookie, request: @request() })
+}
+
+fn Bot.play(edit self) {
+  tick = @fingerprints.size
+  @press_through(0)
+  if tick == @length or tick == @turns.size { return }
+
+  var state = @fingerprints.last() else 0
+  for input in @turns[tick].inputs { state = state *% 1_000_003 +% (input else 1) }
+  if @drifts_at == tick { state +%= @token.low +% 1 }
+  @fingerprints.push(state)
+  @press_through(tick + @turns[tick].delay)
+}
+
+// Each tick gets different buttons, so that an input in the wrong place would show.
+fn Bot.press_through(edit self, tick: Int) {
+  while @pressed.size <= tick {
+    @pressed.push(u32.wrap((@token.low << 20) + u64(@pressed.size)))
+  }
+}
+
+fn Bot.request(self) -> Request {
+  update = @update else return :join(@terms)
+  if update.verdicts.checked >= @length { return :leave }
+  :report(Report {
+    echo: update.stamp,
+    turns_received: @turns.size,
+    inputs: rest_of(@pressed, update.inputs_received),
+    fingerprints: rest_of(@fingerprints, update.fingerprints_received),
+  })
+}
+
+fn rest_of<T: Copy + Owned>(items: [T], first: Tick) -> Run<T> {
+  Run { first, items: copy items[first..] }
+}
