@@ -158,6 +158,16 @@ test "on any links, all get the same moves, a vanished player is retired, and on
   }
 }
 
+test "updates that share a stamp may arrive in either order" {
+  var world = World.new(4, 70, Line {}, seed: 0)
+  for player, link in [(51, 150, 8), (100, 8, 4), (110, 44, 10), (139, 200, 11)] {
+    world.lines[player] = Line { latency: 1ms * link.0, jitter: 1ms * link.1, loss_percent: link.2 }
+  }
+
+  world.run_until(now => now.bots.all(bot => bot.farewell is not none))
+  world.expect_same_moves()
+}
+
 fn World.delay(self) -> Int { @bots[0].turns.last()?.delay else panic("it has started") }
 
 // How many ticks the first bot runs in the next two seconds, of the 100 that are due.

@@ -36,11 +36,21 @@ pub fn Bot.hear(edit self, datagram: [u8]) {
         if @turns[tick] != turn { panic("a published turn changed") }
       }
 
-      if update.stamp >= (@update?.stamp else 0s) { @update = update }
+      if @update is not some(newest) or progress(update) >= progress(newest) { @update = update }
     }
     :retired(reason, tick, verdicts) => @farewell = Farewell { reason, tick, verdicts }
     :refused(refusal) => panic("refused: {refusal.name}")
   }
+}
+
+// Two updates can have the same stamp, but none of these ever goes down.
+fn progress(update: Update) -> (Int, Int, Int, Int) {
+  (
+    update.stamp.micros(),
+    update.inputs_received,
+    update.fingerprints_received,
+    update.verdicts.checked,
+  )
 }
 
 // Call this once a tick. It runs the next turn if it has that, and returns the datagram to send.
