@@ -4,6 +4,7 @@
 import addr { Endpoint }
 import keys { Key }
 import ./messages { Cookie, Token }
+import ./uptime { Uptime }
 
 // A cookie is good in the period that it was made in, and the next.
 const period = 10s
@@ -12,7 +13,7 @@ pub type CookieJar { key: Key }
 
 pub fn CookieJar.new() -> CookieJar { CookieJar { key: Keys.random() } }
 
-pub fn CookieJar.issue(self, to: Endpoint, token: Token, now: Duration) -> Cookie {
+pub fn CookieJar.issue(self, to: Endpoint, token: Token, now: Uptime) -> Cookie {
   match Keys.sign(@key, message(to, token, now / period)) {
     :ok(signature) => Cookie.of(signature) else panic("a random key signs with SHA-256")
     :refused => fail keys.CheckError.refused
@@ -20,13 +21,7 @@ pub fn CookieJar.issue(self, to: Endpoint, token: Token, now: Duration) -> Cooki
   }
 }
 
-pub fn CookieJar.accepts(
-  self,
-  cookie: Cookie,
-  from: Endpoint,
-  token: Token,
-  now: Duration,
-) -> Bool {
+pub fn CookieJar.accepts(self, cookie: Cookie, from: Endpoint, token: Token, now: Uptime) -> Bool {
   for age in 0..2 {
     if keys.verify(@key, message(from, token, now / period - age), cookie) is not none {
       return true

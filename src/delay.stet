@@ -1,6 +1,7 @@
 // Measures each player's link, and picks the input delay that they all share.
 import ./terms { TickRate }
 import ./turn { Delay, max_delay }
+import ./uptime { Uptime }
 
 // The delay only comes down once it has been more than enough for this long.
 const calm_period = 2s
@@ -17,10 +18,10 @@ fn Estimate.add(edit self, sample: Duration) {
 // trip so includes the wait for the player's next frame, which the delay has to cover too.
 pub type Link { next_stamp: Duration, round_trip: Estimate? = none }
 
-pub fn Link.new(now: Duration) -> Link { Link { next_stamp: now } }
+pub fn Link.new(now: Uptime) -> Link { Link { next_stamp: now } }
 
 // Only a stamp's first echo counts. Later ones would measure how long no update has got through.
-pub fn Link.hear_echo(edit self, stamp: Duration, now: Duration) {
+pub fn Link.hear_echo(edit self, stamp: Duration, now: Uptime) {
   if stamp < @next_stamp or stamp > now { return }
   @next_stamp = stamp + 1us
   sample = now - stamp
@@ -41,16 +42,16 @@ pub fn Link.needed_delay(self, tick_rate: TickRate) -> Delay {
 
 pub type Governor {
   pub readonly delay: Delay = 1,
-  calm_since: Duration,
+  calm_since: Uptime,
   calm_peak: Delay = 1,  // the most that was needed since then
 }
   claim @calm_peak <= @delay
 
-pub fn Governor.new(now: Duration) -> Governor { Governor { calm_since: now } }
+pub fn Governor.new(now: Uptime) -> Governor { Governor { calm_since: now } }
 
 // `needed` is what the worst link needs right now. A delay that's too short stalls every player, so
 // it rises at once.
-pub fn Governor.adjust(edit self, needed: Delay, now: Duration) {
+pub fn Governor.adjust(edit self, needed: Delay, now: Uptime) {
   claim needed <= @delay <= max(needed, old @delay)
   claim if @delay < old @delay { now - old @calm_since >= 2s and @delay >= old @calm_peak }
 

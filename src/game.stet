@@ -1,11 +1,12 @@
 // A match that has started: what each report does to it, and who is told what.
 import ./delay { Governor, Link }
 import ./events { Event }
-import ./lockstep { Lockstep }
+import ./lockstep { Lockstep, Seat }
 import ./messages { Reason, Reply, Report, Update }
-import ./referee { Referee }
+import ./referee { Referee, Witness }
 import ./terms { Terms, TickRate }
 import ./turn { Delay, Tick, max_delay }
+import ./uptime { Uptime }
 
 type Player { link: Link, retired_for: Reason? = none }
 
@@ -15,12 +16,28 @@ pub type Game {
   referee: Referee,
   players: List<Player>,
   governor: Governor,
-  turn_begun_at: Duration? = none,  // when the next turn got its first input
+  turn_begun_at: Uptime? = none,  // when the next turn got its first input
   published_delay: Delay? = none,
   events: List<Event> = [],  // those that `take_events` hasn't returned yet
 }
+  claim @lockstep.seats.size == @players.size and @referee.witnesses.size == @players.size
+  claim every seat in 0..@players.size {
+    is_one_player(@players[seat], @lockstep.seats[seat], @referee.witnesses[seat])
+  }
 
-pub fn Game.new(terms: Terms, now: Duration) -> Game {
+  // Whatever players send, and whenever they time out, no published turn changes.
+  claim every method {
+    (old @lockstep.turns.history).is_prefix_of(@lockstep.turns.history)
+  }
+
+// The referee counts a player for exactly the ticks whose turns have their input.
+spec fn is_one_player(player: Player, seat: Seat, witness: Witness) -> Bool {
+  seat.is_retired == (player.retired_for is not none)
+    and witness.retired_at == (if seat.is_retired { some(seat.inputs.end) } else { none })
+    and witness.fingerprints.end <= seat.inputs.end
+}
+
+pub fn Game.new(terms: Terms, now: Uptime) -> Game {
   Game {
     tick_rate: terms.tick_rate,
     lockstep: Lockstep.new(terms.players),
@@ -32,7 +49,9 @@ pub fn Game.new(terms: Terms, now: Duration) -> Game {
 }
 
 // A report that breaks the protocol changes nothing.
-pub fn Game.receive(edit self, seat: Size, report: Report, now: Duration) {
+pub fn Game.receive(edit self, seat: Size, report: Report, now: Uptime) {
+  require seat < @seat_count()
+
   if not @can_accept(seat, report) { return }
   @lockstep.accept(seat, report.turns_received, report.inputs)
   @referee.accept(seat, report.fingerprints)
@@ -42,6 +61,8 @@ pub fn Game.receive(edit self, seat: Size, report: Report, now: Duration) {
 // A game can't have run a turn that it doesn't have. And inputs come from running turns, so a
 // player who kept their fingerprints back can't play on, with everyone else's piling up unjudged.
 fn Game.can_accept(self, seat: Size, report: Report) -> Bool {
+  require seat < @seat_count()
+
   report.fingerprints.end() <= report.turns_received
     and report.inputs.end() <= report.fingerprints.end() + max_delay
     and @lockstep.can_accept(seat, report.turns_received, report.inputs)
@@ -50,6 +71,8 @@ fn Game.can_accept(self, seat: Size, report: Report) -> Bool {
 
 // The first reason stands.
 pub fn Game.retire(edit self, seat: Size, reason: Reason) {
+  require seat < @seat_count()
+
   if @players[seat].retired_for is not none { return }
   @players[seat].retired_for = reason
   @lockstep.retire(seat)
@@ -60,7 +83,7 @@ pub fn Game.retire(edit self, seat: Size, reason: Reason) {
 
 // A player can keep sending and still hold the others up, as when their game has hung or they can't
 // hear the relay. If nobody has sent the next input, nobody is being held up.
-pub fn Game.retire_stalled(edit self, now: Duration, timeout: Duration) {
+pub fn Game.retire_stalled(edit self, now: Uptime, timeout: Duration) {
   begun_at = @turn_begun_at else return
   if now - begun_at < timeout { return }
   for seat in 0..@players.size {
@@ -70,7 +93,7 @@ pub fn Game.retire_stalled(edit self, now: Duration, timeout: Duration) {
 
 // Judges and publishes every tick that's complete, and returns whether any was published. Call it
 // after a report or a retirement.
-pub fn Game.advance(edit self, now: Duration) -> Bool {
+pub fn Game.advance(edit self, now: Uptime) -> Bool {
   while @referee.judge_next() { @note_findings(@referee.checked - 1) }
 
   @governor.adjust(@needed_delay(), now)
@@ -110,7 +133,21 @@ fn Game.needed_delay(self) -> Delay {
 
 pub fn Game.is_over(self) -> Bool { @players.all(player => player.retired_for is not none) }
 
-pub fn Game.reply_for(self, seat: Size, now: Duration) -> Reply {
+pub fn Game.reply_for(self, seat: Size, now: Uptime) -> Reply {
+  require seat < @seat_count()
+
+  // Whoever asks and whenever, their turns are the end of the one published history.
+  claim (result is :update(_)) == @is_playing(seat)
+  claim if result is :update(update) {
+    update.turns.first == @lockstep.seats[seat].acknowledged
+      and update.turns.items == @lockstep.turns.history[update.turns.first..]
+  }
+
+  // A retired player is told the same tick that the others' turns show.
+  claim if result is :retired(_, from, _) {
+    every tick, turn in @lockstep.turns.history { (turn.inputs[seat] is none) == (tick >= from) }
+  }
+
   inputs_received = @lockstep.seats[seat].inputs.end
   verdicts = @referee.verdicts()
   if @players[seat].retired_for is some(reason) {
@@ -128,4 +165,10 @@ pub fn Game.reply_for(self, seat: Size, now: Duration) -> Reply {
   })
 }
 
-pub fn Game.is_playing(self, seat: Size) -> Bool { @players[seat].retired_for is none }
+pub fn Game.is_playing(self, seat: Size) -> Bool {
+  require seat < @seat_count()
+
+  @players[seat].retired_for is none
+}
+
+pub fn Game.seat_count(self) -> Size { @players.size }

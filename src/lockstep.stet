@@ -1,6 +1,6 @@
 // Assembles the players' inputs into turns, and keeps each turn until everyone has it.
 import ./tape { Tape }
-import ./terms { PlayerCount }
+import ./terms { PlayerCount, max_players }
 import ./turn { Buttons, Delay, Run, Tick, Turn, max_delay }
 
 pub type Seat {
@@ -10,7 +10,7 @@ pub type Seat {
 }
 
 pub type Lockstep { pub readonly seats: List<Seat>, pub readonly turns: Tape<Turn> }
-  claim @seats.size >= 2
+  claim 2 <= @seats.size <= max_players
   claim every seat in @seats { seat.inputs.start <= @turns.end }
   claim every seat in @seats { seat.is_retired or keeps_pace(seat, @turns) }
 

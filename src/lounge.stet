@@ -1,10 +1,10 @@
-// Every match that the relay hosts, and who is in each. Here and in the modules below, `now` is how
-// long the relay has been running.
+// Every match that the relay hosts, and who is in each.
 import addr { Addr }
 import ./messages { Refusal, Reply, Request, Token }
 import ./outbox { Outbox }
 import ./room { Room }
 import ./terms { MatchName, Terms, max_players }
+import ./uptime { Uptime }
 
 // How long a token is remembered once it's out of its room. Its player may have missed the last
 // reply, and a late copy of their join mustn't take a seat in the rematch.
@@ -21,7 +21,7 @@ pub data Limits {
   max_per_host: Quota,
 }
 
-type Place = in_room(name: MatchName, heard_at: Duration) | gone(last_reply: Reply, at: Duration)
+type Place = in_room(name: MatchName, heard_at: Uptime) | gone(last_reply: Reply, at: Uptime)
 type Member { joined_from: Addr, place: Place }
 
 pub type Lounge {
@@ -40,7 +40,7 @@ pub fn Lounge.handle(
   token: Token,
   host: Addr,
   request: Request,
-  now: Duration,
+  now: Uptime,
   edit outbox: Outbox,
 ) {
   edit member = @members.get(token) else {
@@ -51,7 +51,7 @@ pub fn Lounge.handle(
   match copy member.place {
     :gone(last_reply, _) => outbox.send(token, last_reply)
     :in_room(name, _) => {
-      edit room = @rooms[name]
+      edit room = @rooms.get(name) else panic("a member's room is open")
       room.handle(token, request, now, edit outbox)
       member.place = if room.tokens.has(token) {
         :in_room(name, now)
@@ -69,7 +69,7 @@ fn Lounge.admit(
   token: Token,
   host: Addr,
   terms: Terms,
-  now: Duration,
+  now: Uptime,
   edit outbox: Outbox,
 ) {
   if @refusal(host, terms) is some(refusal) { return outbox.send(token, :refused(refusal)) }
@@ -91,10 +91,14 @@ fn Lounge.refusal(self, host: Addr, terms: Terms) -> Refusal? {
 }
 
 // Deals with whoever has run out of time. Call it several times a second.
-pub fn Lounge.sweep(edit self, now: Duration, edit outbox: Outbox) {
+pub fn Lounge.sweep(edit self, now: Uptime, edit outbox: Outbox) {
   for name in @rooms.keys() {
-    edit room = @rooms[name]
-    silent = room.tokens.filter(token => @members[token].is_silent(@limits.timeout, now))
+    edit room = @rooms.get(name) else panic("only the room that's being swept is closed")
+    silent = room.tokens.filter(token => {
+      member = @members.get(token) else panic("a seated player is a member")
+      member.is_silent(@limits.timeout, now)
+    })
+
     room.sweep(silent, @limits.timeout, now, edit outbox)
 
     // Whoever lost a seat before the start is welcome to join again.
@@ -108,16 +112,17 @@ pub fn Lounge.sweep(edit self, now: Duration, edit outbox: Outbox) {
   @members.retain((_, member) => not (member.place is :gone(_, at) and now - at >= memory_span))
 }
 
-fn Member.is_silent(self, timeout: Duration, now: Duration) -> Bool {
+fn Member.is_silent(self, timeout: Duration, now: Uptime) -> Bool {
   @place is :in_room(_, heard_at) and now - heard_at >= timeout
 }
 
 // Closing a room frees its name for a rematch.
-fn Lounge.close_if_over(edit self, name: MatchName, now: Duration) {
-  room = @rooms[name]
+fn Lounge.close_if_over(edit self, name: MatchName, now: Uptime) {
+  room = @rooms.get(name) else panic("a room is closed only once")
   if not room.is_over() { return }
   for token in room.tokens {
-    @members[token].place = :gone(room.reply_for(token, now), now)
+    edit member = @members.get(token) else panic("a seated player is a member")
+    member.place = :gone(room.reply_for(token, now), now)
   }
 
   _ = @rooms.swap_remove(name)

@@ -1,4 +1,6 @@
 // A UDP relay that gathers players' inputs into identical numbered turns.
+must only panic explicitly
+
 import cli
 import io
 import net

@@ -1,6 +1,7 @@
 // What players and the relay say to each other. Any message may be lost, repeated or late.
-import ./terms { PlayerCount, Terms }
+import ./terms { PlayerCount, Terms, max_players }
 import ./turn { Buttons, Fingerprint, Run, Tick, Turn }
+import ./uptime { Uptime }
 
 // 128 random bits that a player picks for one match, and shows only to the relay.
 pub data Token { high: u64, low: u64 }
@@ -13,7 +14,7 @@ pub type Request = join(Terms) | report(Report) | leave
 
 // A player sends one of these each tick, with all that the relay hasn't acknowledged.
 pub data Report {
-  echo: Duration,  // the newest stamp that the player has seen
+  echo: Uptime,  // the newest stamp that the player has seen
   turns_received: Tick,
   inputs: Run<Buttons>,
   fingerprints: Run<Fingerprint>,
@@ -30,7 +31,7 @@ pub type Reply =
 pub data Update {
   seat: u8,
   players: PlayerCount,
-  stamp: Duration,  // how long the relay has been running
+  stamp: Uptime,
   inputs_received: Tick,
   fingerprints_received: Tick,
   verdicts: Verdicts,
@@ -38,7 +39,7 @@ pub data Update {
 }
 
 // All that has been found in the first `checked` ticks.
-pub data Verdicts { checked: Tick, findings: List<Finding> }
+pub data Verdicts { checked: Tick, findings: List<Finding> } where findings.size <= max_players + 1
 
 pub type Finding =
   | drifted(seat: u8, tick: Tick)  // A majority had another fingerprint than this player.

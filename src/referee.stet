@@ -1,7 +1,7 @@
 // Compares the players' fingerprints tick by tick, to find where their games first diverged.
 import ./messages { Finding, Verdicts }
 import ./tape { Tape }
-import ./terms { PlayerCount }
+import ./terms { PlayerCount, max_players }
 import ./turn { Fingerprint, Run, Tick }
 
 pub data Drift { tick: Tick, own: Fingerprint, agreed: Fingerprint }
@@ -21,6 +21,7 @@ pub type Referee {
   // majority just because the other side had left.
   pub readonly split_at: Tick? = none,
 }
+  claim @witnesses.size <= max_players
   claim every witness in @witnesses { witness.fingerprints.start <= @checked }
   claim every witness in @witnesses {
     witness.retired_at is not none or @checked <= witness.fingerprints.end
@@ -146,6 +147,8 @@ fn Witness.vote(self, tick: Tick) -> Fingerprint? {
 }
 
 fn majority(witnesses: [Witness], tick: Tick) -> Fingerprint? {
+  require witnesses.all(witness => witness.fingerprints.start <= tick)
+
   players = witnesses.count(witness => witness.played(tick))
   for candidate in witnesses {
     vote = candidate.vote(tick) else continue
@@ -156,6 +159,8 @@ fn majority(witnesses: [Witness], tick: Tick) -> Fingerprint? {
 }
 
 fn has_disagreement(witnesses: [Witness], tick: Tick) -> Bool {
+  require witnesses.all(witness => witness.fingerprints.start <= tick)
+
   witnesses.any(
     a => witnesses.any(b => a.vote(tick) is some(x) and b.vote(tick) is some(y) and x != y)
   )

@@ -6,6 +6,7 @@ import ./cookies { CookieJar }
 import ./lounge { Limits, Lounge }
 import ./messages { Incoming, Outgoing, Token }
 import ./outbox { Notice, Outbox }
+import ./uptime { Uptime }
 import ./wire
 
 const sweep_interval = 100ms
@@ -48,7 +49,9 @@ pub fn serve(socket: net.Socket, limits: Limits) {
   }
 }
 
-fn Relay.now(self) -> Duration { Clock.monotonic() - @started }
+fn Relay.now(self) -> Uptime {
+  Uptime.of(Clock.monotonic() - @started) else panic("the clock never goes back")
+}
 
 fn Relay.handle(edit self, sender: net.Peer, datagram: [u8]) {
   incoming = wire.decode(datagram) else return
@@ -85,14 +88,18 @@ fn Relay.sweep(edit self) {
   @addresses.retain((token, _) => @lounge.knows(token))
 }
 
+fn Relay.address_of(self, token: Token) -> net.Peer {
+  @addresses.get(token) else panic("every member has an address")
+}
+
 fn Relay.deliver(self, outbox: Outbox) {
-  for outgoing in outbox.replies { @send(@addresses[outgoing.token], outgoing) }
+  for outgoing in outbox.replies { @send(@address_of(outgoing.token), outgoing) }
   for notice in outbox.notices { @log(notice) }
 }
 
 fn Relay.log(self, notice: Notice) {
   var line: LogLine = "match {notice.name}: {notice.event}"
-  if notice.player is some(token) { line.add(" ({endpoint_of(@addresses[token])})") }
+  if notice.player is some(token) { line.add(" ({endpoint_of(@address_of(token))})") }
   Log.line(line)
 }
 

@@ -3,9 +3,14 @@ import ./game { Game }
 import ./messages { Refusal, Reply, Request, Token }
 import ./outbox { Notice, Outbox }
 import ./terms { Terms }
+import ./uptime { Uptime }
 
 // A player's seat is their position in `tokens`. The game starts when every seat is taken.
 pub type Room { terms: Terms, pub readonly tokens: List<Token> = [], game: Game? = none }
+  claim match @game {
+    some(game) => @tokens.size == @terms.players and game.seat_count() == @tokens.size
+    none => @tokens.size < @terms.players
+  }
 
 pub fn Room.new(take terms: Terms) -> Room { Room { terms } }
 
@@ -13,7 +18,7 @@ pub fn Room.refusal(self, terms: Terms) -> Refusal? {
   if @game is not none { :in_progress } else if @terms != terms { :other_terms } else { none }
 }
 
-pub fn Room.admit(edit self, token: Token, now: Duration, edit outbox: Outbox) {
+pub fn Room.admit(edit self, token: Token, now: Uptime, edit outbox: Outbox) {
   require @game is none
 
   @tokens.push(token)
@@ -24,7 +29,7 @@ pub fn Room.admit(edit self, token: Token, now: Duration, edit outbox: Outbox) {
 }
 
 // Any request gets the player's latest status as its reply.
-pub fn Room.handle(edit self, token: Token, request: Request, now: Duration, edit outbox: Outbox) {
+pub fn Room.handle(edit self, token: Token, request: Request, now: Uptime, edit outbox: Outbox) {
   seat = @tokens.find(token) else panic("a member is in their room")
   if edit @game is some(game) {
     match request {
@@ -41,13 +46,7 @@ pub fn Room.handle(edit self, token: Token, request: Request, now: Duration, edi
 }
 
 // Removes the `silent` players and any who are stalling. Before the start, that frees their seats.
-pub fn Room.sweep(
-  edit self,
-  silent: [Token],
-  timeout: Duration,
-  now: Duration,
-  edit outbox: Outbox,
-) {
+pub fn Room.sweep(edit self, silent: [Token], timeout: Duration, now: Uptime, edit outbox: Outbox) {
   edit game = @game else return @tokens.retain(token => not silent.has(token))
   for seat, token in @tokens {
     if silent.has(token) { game.retire(seat, :silent) }
@@ -59,13 +58,13 @@ pub fn Room.sweep(
 
 pub fn Room.is_over(self) -> Bool { @game?.is_over() else @tokens.is_empty() }
 
-pub fn Room.reply_for(self, token: Token, now: Duration) -> Reply {
+pub fn Room.reply_for(self, token: Token, now: Uptime) -> Reply {
   seat = @tokens.find(token) else return :refused(:not_joined)
   @game?.reply_for(seat, now) else :waiting(u8(@tokens.size), @terms.players)
 }
 
 // New turns go out at once, without waiting for the next reports.
-fn Room.advance(edit self, now: Duration, edit outbox: Outbox, except: Token? = none) {
+fn Room.advance(edit self, now: Uptime, edit outbox: Outbox, except: Token? = none) {
   edit game = @game else return
   if game.advance(now) { @update_players(now, edit outbox, except) }
   @post_events(edit outbox)
@@ -74,12 +73,13 @@ fn Room.advance(edit self, now: Duration, edit outbox: Outbox, except: Token? = 
 fn Room.post_events(edit self, edit outbox: Outbox) {
   edit game = @game else return
   for event in game.take_events() {
-    player = event.seat().map(seat => @tokens[seat])
+    player =
+      event.seat().map(seat => @tokens.get(seat) else panic("an event is about a seat in its game"))
     outbox.notices.push(Notice { name: @terms.name, event, player })
   }
 }
 
-fn Room.update_players(self, now: Duration, edit outbox: Outbox, except: Token? = none) {
+fn Room.update_players(self, now: Uptime, edit outbox: Outbox, except: Token? = none) {
   game = @game else return
   for seat, token in @tokens {
     if game.is_playing(seat) and token != except { outbox.send(token, game.reply_for(seat, now)) }

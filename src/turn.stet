@@ -1,4 +1,5 @@
 // What a match is made of.
+import ./terms { max_players }
 
 // Ticks count from 0. A Tick is also used for a count of ticks, which is the same as the next one.
 pub type Tick = Int where 0 <= it <= 0xffff_ffff
@@ -17,7 +18,7 @@ pub type Delay = Int where 1 <= it <= max_delay
 
 // What every game needs to run one tick. It has an input for each seat, or none if that player has
 // been retired. A retirement or a new delay so can only reach all players on the same tick.
-pub data Turn { delay: Delay, inputs: List<Buttons?> }
+pub data Turn { delay: Delay, inputs: List<Buttons?> } where inputs.size <= max_players
 
 // Items for consecutive ticks.
 pub data Run<T> { first: Tick, items: List<T> }

@@ -5,6 +5,7 @@ import ./messages {
 }
 import ./terms { MatchName, PlayerCount, Terms, TickRate }
 import ./turn { Run, Tick, Turn, max_delay }
+import ./uptime { Uptime }
 
 pub const magic = "SMT1"
 
@@ -143,9 +144,10 @@ fn read_report(edit input: Cursor) -> Report {
   Report { echo, turns_received, inputs, fingerprints }
 }
 
-pub fn read_stamp(edit input: Cursor) -> Duration {
+pub fn read_stamp(edit input: Cursor) -> Uptime {
   micros = Int.of(input.be64()) else fail Malformed {}
-  Duration.checked_from_micros(micros) else fail Malformed {}
+  elapsed = Duration.checked_from_micros(micros) else fail Malformed {}
+  Uptime.of(elapsed) else fail Malformed {}
 }
 
 pub fn read_run<T: Owned, E>(
