@@ -52,6 +52,11 @@ pub fn Game.new(terms: Terms, now: Uptime) -> Game {
 pub fn Game.receive(edit self, seat: Size, report: Report, now: Uptime) {
   require seat < @seat_count()
 
+  // Nobody presses for anyone else.
+  claim every other in 0..@players.size {
+    other == seat or identical(@lockstep.seats[other], (old @lockstep.seats)[other])
+  }
+
   if not @can_accept(seat, report) { return }
   @lockstep.accept(seat, report.turns_received, report.inputs)
   @referee.accept(seat, report.fingerprints)

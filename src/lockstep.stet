@@ -105,7 +105,7 @@ pub fn Lockstep.has_begun_turn(self) -> Bool { @seats.any(seat => seat.inputs.en
 pub fn Lockstep.publish_next(edit self, delay: Delay) -> Bool {
   // A retired player holds nobody up.
   claim result
-    == (old @has_begun_turn()
+    == ((any seat in old @seats { seat.inputs.end > old @turns.end })
       and every seat in old @seats { seat.is_retired or seat.inputs.end > old @turns.end })
   claim @turns.end == old @turns.end + Int(result)
   claim if result { @turns.history[old @turns.end].delay == delay }

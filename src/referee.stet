@@ -77,6 +77,15 @@ pub fn Referee.can_accept(self, seat: Size, fingerprints: Run<Fingerprint>) -> B
 pub fn Referee.accept(edit self, seat: Size, fingerprints: Run<Fingerprint>) {
   require seat < @witnesses.size, @can_accept(seat, fingerprints)
 
+  // The new fingerprints are recorded at their ticks, as this player's alone.
+  claim every other in 0..@witnesses.size {
+    other == seat or identical(@witnesses[other], (old @witnesses)[other])
+  }
+
+  claim every tick in (old @witnesses)[seat].fingerprints.end..fingerprints.end() {
+    @witnesses[seat].fingerprints.history.get(tick) == fingerprints.items[tick - fingerprints.first]
+  }
+
   @witnesses[seat].fingerprints.merge(fingerprints)
 }
 
@@ -90,6 +99,12 @@ pub fn Referee.retire(edit self, seat: Size, tick: Tick) {
 
 // Judges the next tick if no more fingerprints can come for it, and returns whether it did.
 pub fn Referee.judge_next(edit self) -> Bool {
+  claim result
+    == ((any witness in old @witnesses { witness.fingerprints.end > old @checked })
+      and every witness in old @witnesses {
+        witness.retired_at is not none or witness.fingerprints.end > old @checked
+      })
+
   claim @checked == old @checked + Int(result)
 
   tick = @checked
@@ -124,6 +139,13 @@ pub fn Referee.verdicts(self) -> Verdicts {
       :split(tick) => @split_at == tick
     }
   }
+
+  // None is left out.
+  claim every seat, witness in @witnesses {
+    if witness.drift is some(drift) { result.findings.has(:drifted(u8(seat), drift.tick)) }
+  }
+
+  claim if @split_at is some(tick) { result.findings.has(:split(tick)) }
 
   var findings = List<Finding>()
   for seat, witness in @witnesses {
