@@ -151,3 +151,71 @@ test "many hosts can't make the relay remember without limit" {
 
   expect lounge.members.size == 64 and lounge.join(255, 8) == :refused(:relay_full)
 }
+
+// Few players, names and ticks, so that steps often meet and reports are often accepted.
+type Step =
+  | join(player: Few, is_duel: Bool, is_trio: Bool)
+  | report(
+    player: Few,
+    turns_received: Few,
+    inputs: (Few, Few),
+    fingerprints: (Few, Few),
+    state: Bool,
+  )
+  | leave(player: Few)
+  | wait(seconds: Seconds)
+
+type Few = u8 where it < 5
+type Seconds = Int where 0 <= it <= 31
+
+// The lounge's and the relay's explicit panics all rely on this.
+fn Lounge.expect_consistent(self, outbox: Outbox, asker: Token?) {
+  for name, room in @rooms {
+    expect not room.is_over()
+    for token in room.tokens {
+      expect @members[token].place is :in_room(at, _) and at == name
+    }
+  }
+
+  seated = @members.count((_, member) => member.place is :in_room(_, _))
+  expect seated == @rooms.values().sum(room => room.tokens.size)
+  for sent in outbox.replies { expect @knows(sent.token) or sent.token == asker }
+  for notice in outbox.notices { expect notice.player is not some(token) or @knows(token) }
+}
+
+test "no order of requests and timeouts confuses the lounge" (steps: List<Step>, is_started: Bool) {
+  var lounge = if is_started { started_with(3) } else { Lounge.new(limits) }, now = 0s
+  for step in steps {
+    var outbox = Outbox {}
+    (player, request): (u8, Request) = match step {
+      :join(player, is_duel, is_trio) => {
+        name = if is_duel { "duel" } else { "other" }
+        (player, :join(Terms { name, players: if is_trio { 3 } else { 2 }, tick_rate: 50 }))
+      }
+      :report(player, turns_received, (first_input, inputs), (first_hash, hashes), state) => {
+        report = Report {
+          echo: now,
+          turns_received,
+          inputs: Run { first: first_input, items: List.filled(inputs, u32(player)) },
+          fingerprints: Run { first: first_hash, items: List.filled(hashes, u64(state)) },
+        }
+
+        (player, :report(report))
+      }
+      :leave(player) => (player, :leave)
+      :wait(seconds) => {
+        now += 1s * seconds
+        lounge.sweep(now, edit outbox)
+        lounge.expect_consistent(outbox, none)
+        continue
+      }
+    }
+
+    lounge.handle(token_of(player), :v4(player), request, now, edit outbox)
+    lounge.expect_consistent(outbox, token_of(player))
+    expect outbox.replies.count(sent => sent.token == token_of(player)) == 1
+  }
+
+  for later in [10s, 40s] { _ = lounge.sweep_at(now + later) }
+  expect lounge.rooms.is_empty() and lounge.members.is_empty()
+}

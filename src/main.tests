@@ -1,6 +1,10 @@
 // These tests run the real main on a simulated network and clock. They spell out each datagram's
 // bytes, so that the format can't change unnoticed.
-import server/scenarios { checkpoint, send_sigterm, udp_connect_to, wait, write_bytes }
+import tasks
+import server/scenarios { checkpoint, kill, send_sigterm, start, udp_connect_to, wait, write_bytes }
+import /test/support/bot { Bot }
+import ./messages { Token }
+import ./terms { Terms }
 
 with scenarios
 
@@ -229,6 +233,52 @@ test "a datagram that isn't a valid request gets no reply" {
     expect request("a", 0x01, [2, 50, 1, 'x', 0]).is_empty()  // a byte too many
     expect report("a", [0; 8], 0, [0; 31]).is_empty()
     expect request("a", 0x81, [1, 2]).is_empty()  // another relay's reply
+  })
+}
+
+// Returns the bot once it has left. The last of each three has a bug at tick 2.
+fn play_as_bot(number: Int) -> Bot {
+  var bot = Bot {
+    token: Token { high: 0, low: u64(number) },
+    terms: Terms { name: "table-{number / 3}", players: 3, tick_rate: 50 },
+    length: 5,
+    drifts_at: if number % 3 == 2 { 2 } else { none },
+  }
+
+  connection = "bot-{number}"
+  udp_connect_to(connection, 8090)
+  while bot.farewell is none {
+    var datagram = exchange(connection, bot.frame())
+    while not datagram.is_empty() {
+      bot.hear(datagram)
+      datagram = exchange(connection, [])
+    }
+  }
+
+  bot
+}
+
+test "two matches that are played at once each get their own moves and findings" {
+  with_relay(() => {
+    bots = simulate(only: [], () => tasks.map_index(6, number => play_as_bot(number)))
+    for table in bots.chunks(3) {
+      seats = table.map(bot => bot.update?.seat else panic("it has played"))
+      for at, bot in table {
+        expect bot.turns[..5] == table[0].turns[..5]
+        expect bot.turns[..5].map(turn => turn.inputs[seats[at]])
+          == bot.pressed[..5].map(buttons => some(buttons))
+        expect bot.farewell?.verdicts.findings == [:drifted(seats[2], 2)]
+      }
+    }
+  })
+}
+
+test "a restarted relay tells a player that their match is gone" {
+  with_relay(() => {
+    echo = start_duel()
+    kill()
+    start(["--listen", "127.0.0.1:8090"])
+    expect report("a", echo, 0, [7]) == packet(0x82, "a", [3])
   })
 }
 
