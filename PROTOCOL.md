@@ -1,0 +1,61 @@
+# The protocol
+Each message is one UDP datagram of at most 1,200 bytes. Numbers are unsigned and big-endian. Any
+datagram may be lost, repeated or late. The relay doesn't answer one that's malformed.
+[demo/player.py](demo/player.py) is a whole player.
+
+## What a player does
+1. Once your game is ready to run, pick 16 random bytes as your *token*. Keep it secret, and use a
+   new one for each match.
+2. Send **join** several times a second, until an **update** arrives. The match starts when all its
+   seats are taken.
+3. Queue an input for tick 0.
+4. Then, once each tick of your own clock:
+   - If you have the next turn, say for tick `t`, run it and queue your game's fingerprint. Then
+     queue the buttons that are down for every tick through `t + delay` that has no input yet, where
+     `delay` is that turn's. That's usually one tick, but several when the delay has risen, and none
+     for a while after it has fallen.
+   - Send a **report**, whether or not you ran a turn. Keep running turns while the game is paused.
+5. When the game is over, keep reporting until `checked` covers the ticks that you ran. Then send
+   **leave** until **retired** arrives.
+
+Whenever a **challenge** arrives, put its cookie in every later request. That happens at your first
+join, and again if your address changes.
+
+## Requests
+Each begins with `SMT1`, a byte for its kind, the token (16 bytes) and the cookie (32 bytes, which
+are zeros until you have one).
+
+| Kind | Request | Then |
+|-|-|-|
+| 0x01 | join | players `u8` (2 to 8), ticks per second `u8` (1 to 240), the name's size `u8` (1 to 32), the match's name (ASCII letters, digits, `-` and `_`) |
+| 0x02 | report | the highest stamp that you've seen `u64` (below 2^60), how many turns you have `u32`, a run of inputs (`u32` each), a run of fingerprints (`u64` each) |
+| 0x03 | leave | nothing |
+
+A *run* is its first tick `u32`, a count `u8` (0 to 30), and that many items for consecutive ticks.
+Ticks go from 0 to 2^32 - 2. Start each run at the count that the relay has acknowledged, and
+include all that you've queued since. For each tick, the first input or fingerprint to arrive stands.
+
+The relay ignores the contents of a report that leaves a gap, claims a turn that wasn't published,
+has a fingerprint for a turn that you lack, or has inputs more than 30 ticks past its fingerprints.
+
+## Replies
+Each begins with `SMT1`, a byte for its kind, and your token. Ignore one with any other token. Every
+request gets one reply. An update is also sent when the match starts, and whenever there are new turns.
+
+| Kind | Reply | Then |
+|-|-|-|
+| 0x80 | challenge | a cookie (32 bytes), which is good for 10 to 20 seconds. The request was dropped |
+| 0x81 | waiting | seats taken `u8`, players `u8` |
+| 0x82 | refused | `u8`: 1 the match has other terms, 2 it has started, 3 you aren't in a match, 4 the relay is full, 5 too many have joined from your IP address |
+| 0x83 | update | your seat `u8` (from 0), players `u8`, stamp `u64`, your inputs received `u32`, your fingerprints received `u32`, verdicts, a run of every turn that you haven't acknowledged |
+| 0x84 | retired | `u8`: 1 you left, 2 you went silent, 3 you held the others up. Then the first tick without you `u32`, and verdicts |
+
+An update's stamp and counts never go down, so keep the highest of each that you've seen.
+
+A *turn* is the delay `u8` (1 to 30), a `u8` whose bit `1 << seat` is set for each player who is
+present, and a `u32` input for each of those, from the lowest seat. A player is retired at the first
+turn that lacks their bit.
+
+*Verdicts* are `checked`, a `u32` count of the ticks that have been judged, then a count `u8` of
+findings, and for each a seat `u8` and a tick `u32`. That seat's game diverged from the majority at
+that tick. Seat 255 means that the games diverged at that tick with no majority.
