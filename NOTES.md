@@ -4,6 +4,10 @@
 - **A majority of whom?** We take more than half of the players who had an input in that tick,
   including any who left without sending its fingerprint. So a match of two never names anyone.
 - **Does a diverged player keep playing?** Yes. The relay tells everyone, and the game decides.
+- **What if there's no majority?** The tick is reported and nobody is named, then or later in that
+  match. Otherwise one side could get the blame just because its other players had left.
+- **Should a slow player be retired?** Only if a single turn waits the whole timeout for them. One who
+  keeps answering just inside it slows the match for as long as the others stay.
 - **Who may join?** Anyone who can reach the relay and knows the match's name. There are no accounts.
 
 ## Rules that must always hold
@@ -13,3 +17,19 @@
 4. A new delay takes effect on the same tick for all of us.
 5. A player who vanishes is retired at the same tick for all of us, and the rest of us play on.
 6. I'm named as diverging only when a majority agrees on another fingerprint.
+
+## Other rules
+- A player is named once, at their first diverging tick. From then on their fingerprints have no vote,
+  though they still count as one of the players.
+- A tick is judged once each of its players has sent its fingerprint or been retired.
+- The delay covers the worst link's smoothed round trip, four times its jitter, and one more tick. It
+  rises at once, and falls after 2 s to the most that was needed in that time. At 30 ticks it stops
+  rising, and the match slows down instead.
+- The relay has no tick clock. It publishes a turn as soon as it's complete, and the games set the pace.
+- Inputs that arrived before a retirement are still played. A retired player can't come back.
+- Nobody is holding the others up while no player has sent the next input.
+- Seats go in the order of joining. Before the start, a player who leaves or is silent gives up their seat.
+- A match ends when all its players are retired, and its name is then free.
+- A token is remembered for 30 s after its match ends, or after it leaves one that hasn't started. Until
+  then it gets its last reply again, and counts toward its host's quota.
+- The relay knows at most 32 tokens for each match that it may host, and beyond that it's full.

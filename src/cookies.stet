@@ -6,7 +6,8 @@ import keys { Key }
 import ./messages { Cookie, Token }
 import ./uptime { Uptime }
 
-// A cookie is good in the period that it was made in, and the next.
+// A cookie is good in the period that it was made in, and the next. Two periods have to be less
+// than the lounge's `memory_span`, so that a late join can't outlive the memory of its token.
 const period = 10s
 
 pub type CookieJar { key: Key }

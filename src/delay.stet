@@ -14,8 +14,8 @@ fn Estimate.add(edit self, sample: Duration) {
   @average += (sample - @average) / 8
 }
 
-// Each update is stamped with the relay's time, and each report echoes the newest stamp. The round
-// trip so includes the wait for the player's next frame, which the delay has to cover too.
+// Each update is stamped with the relay's time, and each report echoes the newest stamp. So the
+// round trip includes the wait for the player's next frame, which the delay has to cover too.
 pub type Link { next_stamp: Duration, round_trip: Estimate? = none }
 
 pub fn Link.new(now: Uptime) -> Link { Link { next_stamp: now } }

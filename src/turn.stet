@@ -17,7 +17,7 @@ pub const max_delay = 30
 pub type Delay = Int where 1 <= it <= max_delay
 
 // What every game needs to run one tick. It has an input for each seat, or none if that player has
-// been retired. A retirement or a new delay so can only reach all players on the same tick.
+// been retired. So a retirement or a new delay can only reach all players on the same tick.
 pub data Turn { delay: Delay, inputs: List<Buttons?> } where inputs.size <= max_players
 
 // Items for consecutive ticks.
