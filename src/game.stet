@@ -52,6 +52,10 @@ pub fn Game.new(terms: Terms, now: Uptime) -> Game {
 pub fn Game.receive(edit self, seat: Size, report: Report, now: Uptime) {
   require seat < @seat_count()
 
+  // A turn is repeated until this player says that they have it.
+  claim @lockstep.seats[seat].acknowledged
+    <= max((old @lockstep.seats)[seat].acknowledged, report.turns_received)
+
   // Nobody presses for anyone else.
   claim every other in 0..@players.size {
     other == seat or identical(@lockstep.seats[other], (old @lockstep.seats)[other])
@@ -147,6 +151,10 @@ pub fn Game.reply_for(self, seat: Size, now: Uptime) -> Reply {
     update.turns.first == @lockstep.seats[seat].acknowledged
       and update.turns.items == @lockstep.turns.history[update.turns.first..]
   }
+
+  // Everyone is told just what the referee found.
+  claim if result is :update(update) { update.verdicts == @referee.verdicts() }
+  claim if result is :retired(_, _, verdicts) { verdicts == @referee.verdicts() }
 
   // A retired player is told the same tick that the others' turns show.
   claim if result is :retired(_, from, _) {

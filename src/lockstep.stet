@@ -71,6 +71,7 @@ pub fn Lockstep.accept(edit self, at: Size, acknowledged: Tick, inputs: Run<Butt
     other == at or identical(@seats[other], (old @seats)[other])
   }
 
+  claim @seats[at].acknowledged == max((old @seats)[at].acknowledged, acknowledged)
   claim @seats[at].inputs.end == max((old @seats)[at].inputs.end, inputs.end())
   claim every tick in 0..@seats[at].inputs.end {
     @seats[at].inputs.history[tick]
@@ -108,6 +109,11 @@ pub fn Lockstep.publish_next(edit self, delay: Delay) -> Bool {
     == ((any seat in old @seats { seat.inputs.end > old @turns.end })
       and every seat in old @seats { seat.is_retired or seat.inputs.end > old @turns.end })
   claim @turns.end == old @turns.end + Int(result)
+  claim every at, seat in old @seats {
+    @seats[at].acknowledged == seat.acknowledged
+      and @seats[at].inputs.history == seat.inputs.history
+  }
+
   claim if result { @turns.history[old @turns.end].delay == delay }
 
   tick = @turns.end

@@ -106,6 +106,9 @@ pub fn Referee.judge_next(edit self) -> Bool {
       })
 
   claim @checked == old @checked + Int(result)
+  claim every seat, witness in old @witnesses {
+    @witnesses[seat].fingerprints.history == witness.fingerprints.history
+  }
 
   tick = @checked
   if @witnesses.all(witness => witness.fingerprints.end <= tick) { return false }
