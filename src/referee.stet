@@ -27,7 +27,7 @@ pub type Referee {
     witness.retired_at is not none or @checked <= witness.fingerprints.end
   }
 
-  // A player is named only if more than half of that tick's players sent one other fingerprint.
+  // A player is named only if most of that tick's players voted for one other fingerprint.
   claim every witness in @witnesses {
     if witness.drift is some(drift) {
       drift.tick < @checked
@@ -40,12 +40,70 @@ pub type Referee {
   // No difference is missed or dated too late: until a split, all who aren't named yet agree.
   claim every tick in 0..(@split_at else @checked) { all_agree(@witnesses, tick) }
 
-  // A split is never a false alarm.
+  // A split is never a false alarm, and never lets off a player who was outvoted.
   claim if @split_at is some(tick) { tick < @checked and not all_agree(@witnesses, tick) }
+  claim if @split_at is some(tick) {
+    every fingerprint: Fingerprint { not is_majority(@witnesses, tick, fingerprint) }
+  }
 
+  // Nobody is named at a split, or after it.
+  claim every witness in @witnesses {
+    if witness.drift is some(drift) and @split_at is some(tick) { drift.tick < tick }
+  }
+
+  // Nothing that has been sent or found is ever taken back.
+  claim every method { @follows(old self) }
+
+pub spec fn Referee.follows(self, before: Referee) -> Bool {
+  @checked >= before.checked
+    and (before.split_at is none or @split_at == before.split_at)
+    and @witnesses.size == before.witnesses.size
+    and every seat, witness in before.witnesses {
+      witness.fingerprints.history.is_prefix_of(@witnesses[seat].fingerprints.history)
+        and (witness.drift is none or @witnesses[seat].drift == witness.drift)
+    }
+}
+
+// Until a split, whoever is outvoted at a tick that has been judged is named at that tick.
+pub proof fn outvoted_is_named(referee: Referee, seat: Size, tick: Tick, agreed: Fingerprint) {
+  require seat < referee.witnesses.size, tick < referee.checked
+  require referee.split_at is not some(split) or tick <= split
+  require is_majority(referee.witnesses, tick, agreed)
+
+  claim if vote_at(referee.witnesses[seat], tick) is some(own) and own != agreed {
+    referee.witnesses[seat].drift == Drift { tick, own, agreed }
+  }
+
+  spec witnesses = referee.witnesses
+  prove referee.split_at != tick
+  prove all_agree(witnesses, tick)
+  prove every other: Fingerprint { other == agreed or not is_majority(witnesses, tick, other) } by {
+    if other != agreed { one_majority(witnesses, tick, agreed, other) }
+  }
+
+  if witnesses.first_where(witness => vote_at(witness, tick) == agreed) is some(voter) {
+    prove is_in_step(voter, tick)
+  }
+}
+
+proof fn one_majority(witnesses: [Witness], tick: Tick, a: Fingerprint, b: Fingerprint) {
+  require a != b
+  claim not (is_majority(witnesses, tick, a) and is_majority(witnesses, tick, b))
+
+  prove witnesses.count(witness => vote_at(witness, tick) == a)
+      + witnesses.count(witness => vote_at(witness, tick) == b)
+    <= witnesses.count(witness => not (witness.retired_at is some(end) and end <= tick))
+}
+
+// A player who was named at an earlier tick has no vote, but still counts as one of the players.
 spec fn is_majority(witnesses: [Witness], tick: Int, fingerprint: Fingerprint) -> Bool {
-  2 * witnesses.count(witness => witness.fingerprints.history.get(tick) == fingerprint)
+  2 * witnesses.count(witness => vote_at(witness, tick) == fingerprint)
     > witnesses.count(witness => not (witness.retired_at is some(end) and end <= tick))
+}
+
+spec fn vote_at(witness: Witness, tick: Int) -> Fingerprint? {
+  if witness.drift is some(drift) and drift.tick < tick { return none }
+  witness.fingerprints.history.get(tick)
 }
 
 spec fn all_agree(witnesses: [Witness], tick: Int) -> Bool {
@@ -111,6 +169,7 @@ pub fn Referee.judge_next(edit self) -> Bool {
   }
 
   tick = @checked
+  spec before = @witnesses
   if @witnesses.all(witness => witness.fingerprints.end <= tick) { return false }
   if @witnesses.any(witness => witness.owes(tick)) { return false }
   if @split_at is none {
@@ -127,6 +186,12 @@ pub fn Referee.judge_next(edit self) -> Bool {
 
   for edit witness in @witnesses {
     witness.fingerprints.forget_before(min(tick, witness.fingerprints.end))
+  }
+
+  prove every past in 0..=tick {
+    every fingerprint: Fingerprint {
+      is_majority(@witnesses, past, fingerprint) == is_majority(before, past, fingerprint)
+    }
   }
 
   @checked += 1
@@ -173,6 +238,14 @@ fn Witness.vote(self, tick: Tick) -> Fingerprint? {
 
 fn majority(witnesses: [Witness], tick: Tick) -> Fingerprint? {
   require witnesses.all(witness => witness.fingerprints.start <= tick)
+  proved require every witness in witnesses {
+    witness.drift is not some(drift) or drift.tick < tick
+  }
+
+  claim match result {
+    some(agreed) => is_majority(witnesses, tick, agreed)
+    none => every fingerprint: Fingerprint { not is_majority(witnesses, tick, fingerprint) }
+  }
 
   players = witnesses.count(witness => witness.played(tick))
   for candidate in witnesses {

@@ -41,6 +41,10 @@ expect findings(["ab", "a?.", "a?."]) == ""
 expect findings(["ab.", "ab.", "abc", "axy", "axy"]) == "3 at 1, 4 at 1"
 expect findings(["ab.", "abc", "axy", "axy"]) == "split at 1"
 
+// A player who has been named can't complete a majority, and doesn't make one easier to reach.
+expect findings(["abc", "abc", "aby", "axc", "abz"]) == "3 at 1, split at 2"
+expect findings(["abc", "abc", "aby", "axw"]) == "3 at 1, split at 2"
+
 test "a tick waits for the last fingerprint" {
   expect judged(["abc", "abc", "a"]).checked == 1
   expect findings(["ab", "ax", "a"]) == ""
