@@ -4,8 +4,9 @@ import ./events { Event }
 import ./lockstep { Lockstep, Seat }
 import ./messages { Reason, Reply, Report, Update }
 import ./referee { Referee, Witness }
+import ./tape
 import ./terms { Terms, TickRate }
-import ./turn { Delay, Tick, max_delay }
+import ./turn { Buttons, Delay, Fingerprint, Run, Tick, max_delay }
 import ./uptime { Uptime }
 
 type Player { link: Link, retired_for: Reason? = none }
@@ -25,10 +26,52 @@ pub type Game {
     is_one_player(@players[seat], @lockstep.seats[seat], @referee.witnesses[seat])
   }
 
-  // Whatever players send, and whenever they time out, no published turn changes.
-  claim every method {
-    (old @lockstep.turns.history).is_prefix_of(@lockstep.turns.history)
+  claim every method { @follows(old self) }
+
+// Whatever players send, and whenever they time out, no published turn or finding changes.
+pub spec fn Game.follows(self, before: Game) -> Bool {
+  before.lockstep.turns.history.is_prefix_of(@lockstep.turns.history)
+    and @referee.follows(before.referee)
+}
+
+// All that the game has been told by one player, or about them.
+pub spec data Record {
+  inputs: List<Buttons>,
+  fingerprints: List<Fingerprint>,
+  turns_received: Int,
+  retired_for: Reason?,
+}
+
+pub spec fn Game.record(self, seat: Int) -> Record {
+  require 0 <= seat < @seat_count()
+
+  Record {
+    inputs: @lockstep.seats[seat].inputs.history,
+    fingerprints: @referee.witnesses[seat].fingerprints.history,
+    turns_received: @lockstep.seats[seat].acknowledged,
+    retired_for: @players[seat].retired_for,
   }
+}
+
+// What PROTOCOL.md says that a report does to its player's record. It doesn't ask `can_accept`, so
+// that a slip there can't hide.
+pub spec fn Record.after_report(self, report: Report, turns_published: Int) -> Record {
+  is_ignored = @retired_for is not none
+    or report.inputs.first > @inputs.size
+    or report.fingerprints.first > @fingerprints.size
+    or report.turns_received > turns_published
+    or report.fingerprints.end() > report.turns_received
+    or report.inputs.end() > report.fingerprints.end() + 30
+  if is_ignored { return self }
+  Record {
+    inputs: tape.merged(@inputs, report.inputs),
+    fingerprints: tape.merged(@fingerprints, report.fingerprints),
+    turns_received: max(@turns_received, report.turns_received),
+    retired_for: none,
+  }
+}
+
+pub spec fn Game.turns_published(self) -> Int { @lockstep.turns.end }
 
 // The referee counts a player for exactly the ticks whose turns have their input.
 spec fn is_one_player(player: Player, seat: Seat, witness: Witness) -> Bool {
@@ -38,6 +81,12 @@ spec fn is_one_player(player: Player, seat: Seat, witness: Witness) -> Bool {
 }
 
 pub fn Game.new(terms: Terms, now: Uptime) -> Game {
+  claim result.seat_count() == terms.players and result.turns_published() == 0
+  claim every seat in 0..terms.players {
+    result.record(seat)
+      == Record { inputs: [], fingerprints: [], turns_received: 0, retired_for: none }
+  }
+
   Game {
     tick_rate: terms.tick_rate,
     lockstep: Lockstep.new(terms.players),
@@ -52,13 +101,18 @@ pub fn Game.new(terms: Terms, now: Uptime) -> Game {
 pub fn Game.receive(edit self, seat: Size, report: Report, now: Uptime) {
   require seat < @seat_count()
 
+  claim @record(seat) == (old self).record(seat).after_report(report, (old self).turns_published())
+
   // A turn is repeated until this player says that they have it.
   claim @lockstep.seats[seat].acknowledged
     <= max((old @lockstep.seats)[seat].acknowledged, report.turns_received)
 
-  // Nobody presses for anyone else.
+  // Nobody presses, vouches or measures a link for anyone else.
   claim every other in 0..@players.size {
-    other == seat or identical(@lockstep.seats[other], (old @lockstep.seats)[other])
+    other == seat
+      or (identical(@lockstep.seats[other], (old @lockstep.seats)[other])
+        and identical(@referee.witnesses[other], (old @referee.witnesses)[other])
+        and identical(@players[other], (old @players)[other]))
   }
 
   if not @can_accept(seat, report) { return }
@@ -103,6 +157,8 @@ pub fn Game.retire_stalled(edit self, now: Uptime, timeout: Duration) {
 // Judges and publishes every tick that's complete, and returns whether any was published. Call it
 // after a report or a retirement.
 pub fn Game.advance(edit self, now: Uptime) -> Bool {
+  claim every seat in 0..@seat_count() { @record(seat) == (old self).record(seat) }
+
   while @referee.judge_next() { @note_findings(@referee.checked - 1) }
 
   @governor.adjust(@needed_delay(), now)
@@ -150,6 +206,28 @@ pub fn Game.reply_for(self, seat: Size, now: Uptime) -> Reply {
   claim if result is :update(update) {
     update.turns.first == @lockstep.seats[seat].acknowledged
       and update.turns.items == @lockstep.turns.history[update.turns.first..]
+  }
+
+  // Each turn has just what's on record for each seat at its tick.
+  claim if result is :update(update) {
+    every at, turn in update.turns.items {
+      turn.inputs.size == @seat_count() and every other, input in turn.inputs {
+        input == @record(other).inputs.get(update.turns.first + at)
+      }
+    }
+  }
+
+  // A player is told their own seat, and just what has arrived from it.
+  claim if result is :update(update) {
+    update.seat == seat
+      and update.players == @seat_count()
+      and update.stamp == now
+      and update.inputs_received == @record(seat).inputs.size
+      and update.fingerprints_received == @record(seat).fingerprints.size
+  }
+
+  claim if @record(seat).retired_for is some(reason) {
+    result is :retired(told, from, _) and told == reason and from == @record(seat).inputs.size
   }
 
   // Everyone is told just what the referee found.

@@ -44,10 +44,17 @@ pub fn Tape.push(edit self, take item: T) {
   @end += 1
 }
 
-// Adds the part of the run that's new. Where a tick already has an item, that one stands.
+// The part of the run that's new is added. Where a tick already has an item, that one stands.
+pub spec fn merged<T: Copy + Owned + Equal>(history: [T], run: Run<T>) -> [T] {
+  require run.first <= history.size
+
+  if run.end() <= history.size { history } else { history + run.items[history.size - run.first..] }
+}
+
 pub fn Tape.merge(edit self, run: Run<T>) {
   require run.first <= @end
   claim @start == old @start and @end == max(old @end, run.end())
+  claim identical(@history, merged(old @history, run))
   claim every tick in 0..old @end { identical(@history[tick], (old @history)[tick]) }
   claim every tick in old @end..@end { identical(@history[tick], run.items[tick - run.first]) }
 
