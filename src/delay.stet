@@ -8,8 +8,14 @@ const calm_period = 2s
 
 // A smoothed round trip and its jitter, by the formulas of RFC 6298.
 type Estimate { average: Duration, jitter: Duration = 0s }
+  claim @average >= 0s and @jitter >= 0s
 
 fn Estimate.add(edit self, sample: Duration) {
+  proved require sample >= 0s
+
+  // The average moves toward each sample, and never past it.
+  claim min(old @average, sample) <= @average <= max(old @average, sample)
+
   @jitter += ((sample - @average).abs() - @jitter) / 4
   @average += (sample - @average) / 8
 }
@@ -32,9 +38,19 @@ pub fn Link.hear_echo(edit self, stamp: Duration, now: Uptime) {
   }
 }
 
+// Whether all but one of the delay's ticks last as long as the link's smoothed round trip and four
+// times its jitter. A link that hasn't been measured needs nothing yet.
+pub spec fn Link.is_covered_by(self, delay: Int, tick_rate: Int) -> Bool {
+  estimate = @round_trip else return true
+  (delay - 1) * 1_000_000 >= (estimate.average.micros() + 4 * estimate.jitter.micros()) * tick_rate
+}
+
 // Enough ticks for a slow round trip, and one more in case a packet is lost. Past `max_delay`, the
 // match slows down instead.
 pub fn Link.needed_delay(self, tick_rate: TickRate) -> Delay {
+  claim result == 30 or @is_covered_by(result, tick_rate)
+  claim result == 1 or not @is_covered_by(result - 1, tick_rate)
+
   estimate = @round_trip else return 1
   slow_trip = estimate.average + estimate.jitter * 4
   ((slow_trip * tick_rate).micros().ceil_div(1_000_000) + 1).clamp(1, max_delay)
@@ -54,6 +70,11 @@ pub fn Governor.new(now: Uptime) -> Governor { Governor { calm_since: now } }
 pub fn Governor.adjust(edit self, needed: Delay, now: Uptime) {
   claim needed <= @delay <= max(needed, old @delay)
   claim if @delay < old @delay { now - old @calm_since >= 2s and @delay >= old @calm_peak }
+
+  // It doesn't stay up for good: each calm period ends with a fall to the most that it needed.
+  claim if now - old @calm_since >= 2s {
+    @delay == max(old @calm_peak, needed) and @calm_since == now and @calm_peak == 1
+  }
 
   @calm_peak = max(@calm_peak, needed)
   if needed >= @delay or now - @calm_since >= calm_period {

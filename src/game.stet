@@ -154,10 +154,43 @@ pub fn Game.retire_stalled(edit self, now: Uptime, timeout: Duration) {
   }
 }
 
+spec fn Game.covers_every_link(self, delay: Int) -> Bool {
+  every player in @players {
+    player.retired_for is not none or player.link.is_covered_by(delay, @tick_rate)
+  }
+}
+
+// Whether the next turn, and the next tick to judge, each lack something from a player who is still
+// playing, or else have nothing from anyone.
+pub spec fn Game.is_up_to_date(self) -> Bool {
+  (@lockstep.seats.any(seat => not seat.is_retired and seat.inputs.end <= @lockstep.turns.end)
+      or @lockstep.seats.all(seat => seat.inputs.end <= @lockstep.turns.end))
+    and (@referee.witnesses.any(
+      witness => witness.retired_at is none and witness.fingerprints.end <= @referee.checked
+    ) or @referee.witnesses.all(witness => witness.fingerprints.end <= @referee.checked))
+}
+
 // Judges and publishes every tick that's complete, and returns whether any was published. Call it
 // after a report or a retirement.
 pub fn Game.advance(edit self, now: Uptime) -> Bool {
   claim every seat in 0..@seat_count() { @record(seat) == (old self).record(seat) }
+
+  // Each new turn's delay covers every link that's still playing, unless it's as long as it can be.
+  claim every tick in (old self).turns_published()..@turns_published() {
+    @lockstep.turns.history[tick].delay == 30
+      or @covers_every_link(@lockstep.turns.history[tick].delay)
+  }
+
+  // It's the governor's delay, which rises no further than it has to.
+  claim every tick in (old self).turns_published()..@turns_published() {
+    @lockstep.turns.history[tick].delay == @governor.delay
+  }
+
+  claim @governor.delay <= old @governor.delay or not @covers_every_link(@governor.delay - 1)
+
+  // Nothing that's complete is left waiting, and no retired player is waited for.
+  claim result == (@turns_published() > (old self).turns_published())
+  claim @is_up_to_date()
 
   while @referee.judge_next() { @note_findings(@referee.checked - 1) }
 
@@ -188,6 +221,9 @@ fn Game.note_findings(edit self, tick: Tick) {
 pub fn Game.take_events(edit self) -> List<Event> { replace(edit @events, []) }
 
 fn Game.needed_delay(self) -> Delay {
+  claim result == 30 or @covers_every_link(result)
+  claim result == 1 or not @covers_every_link(result - 1)
+
   var needed: Delay = 1
   for player in @players {
     if player.retired_for is none { needed = max(needed, player.link.needed_delay(@tick_rate)) }
