@@ -28,6 +28,12 @@ pub type Game {
 
   claim every method { @follows(old self) }
 
+  // The clock for a stall runs only while some player has sent their input for the next turn.
+  claim if @turn_begun_at is not none { @lockstep.has_begun_turn() }
+  claim every method except [advance] {
+    @turn_begun_at == old @turn_begun_at and @turns_published() == (old self).turns_published()
+  }
+
 // Whatever players send, and whenever they time out, no published turn or finding changes.
 pub spec fn Game.follows(self, before: Game) -> Bool {
   before.lockstep.turns.history.is_prefix_of(@lockstep.turns.history)
@@ -69,6 +75,20 @@ pub spec fn Record.after_report(self, report: Report, turns_published: Int) -> R
     turns_received: max(@turns_received, report.turns_received),
     retired_for: none,
   }
+}
+
+// The first reason stands.
+pub spec fn Record.after_retiring(self, reason: Reason) -> Record {
+  Record { ..self, retired_for: @retired_for else reason }
+}
+
+// Whether the next turn has waited the whole timeout for this seat's input, since it got another's.
+pub spec fn Game.has_waited_for(self, seat: Int, timeout: Duration, now: Uptime) -> Bool {
+  require 0 <= seat < @seat_count()
+
+  @turn_begun_at is some(begun_at)
+    and now - begun_at >= timeout
+    and @record(seat).inputs.size <= @turns_published()
 }
 
 pub spec fn Game.turns_published(self) -> Int { @lockstep.turns.end }
@@ -132,9 +152,12 @@ fn Game.can_accept(self, seat: Size, report: Report) -> Bool {
     and @referee.can_accept(seat, report.fingerprints)
 }
 
-// The first reason stands.
 pub fn Game.retire(edit self, seat: Size, reason: Reason) {
   require seat < @seat_count()
+  claim @record(seat) == (old self).record(seat).after_retiring(reason)
+  claim every other in 0..@seat_count() {
+    other == seat or @record(other) == (old self).record(other)
+  }
 
   if @players[seat].retired_for is not none { return }
   @players[seat].retired_for = reason
@@ -147,6 +170,16 @@ pub fn Game.retire(edit self, seat: Size, reason: Reason) {
 // A player can keep sending and still hold the others up, as when their game has hung or they can't
 // hear the relay. If nobody has sent the next input, nobody is being held up.
 pub fn Game.retire_stalled(edit self, now: Uptime, timeout: Duration) {
+  claim every seat in 0..@seat_count() {
+    before = (old self).record(seat)
+    @record(seat)
+      == if (old self).has_waited_for(seat, timeout, now) {
+        before.after_retiring(:stalled)
+      } else {
+        before
+      }
+  }
+
   begun_at = @turn_begun_at else return
   if now - begun_at < timeout { return }
   for seat in 0..@players.size {
@@ -187,6 +220,16 @@ pub fn Game.advance(edit self, now: Uptime) -> Bool {
   }
 
   claim @governor.delay <= old @governor.delay or not @covers_every_link(@governor.delay - 1)
+
+  // Each turn gets the whole timeout, from when it's next and has an input.
+  claim @turn_begun_at
+    == if not @lockstep.has_begun_turn() {
+      none
+    } else if result {
+      some(now)
+    } else {
+      some(old @turn_begun_at else now)
+    }
 
   // Nothing that's complete is left waiting, and no retired player is waited for.
   claim result == (@turns_published() > (old self).turns_published())
