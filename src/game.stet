@@ -26,6 +26,7 @@ pub type Game {
     is_one_player(@players[seat], @lockstep.seats[seat], @referee.witnesses[seat])
   }
 
+  claim every event in @events { event.seat() is not some(seat) or seat < @players.size }
   claim every method { @follows(old self) }
 
   // The clock for a stall runs only while some player has sent their input for the next turn.

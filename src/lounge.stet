@@ -29,6 +29,18 @@ pub type Lounge {
   rooms: Map<MatchName, Room> = Map(),
   members: Map<Token, Member> = Map(),
 }
+  // The two tables agree: each seat is held by a member, who is in that room and no other.
+  claim every name, room in @rooms {
+    room.terms.name == name and every token in room.tokens {
+      @members.get(token)?.place is some(:in_room(at, _)) and at == name
+    }
+  }
+
+  claim every token, member in @members {
+    if member.place is :in_room(name, _) {
+      @rooms.get(name) is some(room) and room.tokens.has(token)
+    }
+  }
 
 pub fn Lounge.new(limits: Limits) -> Lounge { Lounge { limits } }
 
@@ -43,6 +55,8 @@ pub fn Lounge.handle(
   now: Uptime,
   edit outbox: Outbox,
 ) {
+  claim never panics
+
   edit member = @members.get(token) else {
     :join(terms) = request else return outbox.send(token, :refused(:not_joined))
     return @admit(token, host, terms, now, edit outbox)
@@ -72,6 +86,8 @@ fn Lounge.admit(
   now: Uptime,
   edit outbox: Outbox,
 ) {
+  proved require not @members.has(token)
+
   if @refusal(host, terms) is some(refusal) { return outbox.send(token, :refused(refusal)) }
   @members[token] = Member { joined_from: host, place: :in_room(terms.name, now) }
   @rooms.get_or_insert(terms.name, Room.new(terms)).admit(token, now, edit outbox)
@@ -92,7 +108,12 @@ fn Lounge.refusal(self, host: Addr, terms: Terms) -> Refusal? {
 
 // Deals with whoever has run out of time. Call it several times a second.
 pub fn Lounge.sweep(edit self, now: Uptime, edit outbox: Outbox) {
-  for name in @rooms.keys() {
+  claim never panics
+
+  names = @rooms.keys()
+  for done, name in names {
+    invariant every later in names[done..] { @rooms.has(later) }
+
     edit room = @rooms.get(name) else panic("only the room that's being swept is closed")
     silent = room.tokens.filter(token => {
       member = @members.get(token) else panic("a seated player is a member")
@@ -102,7 +123,19 @@ pub fn Lounge.sweep(edit self, now: Uptime, edit outbox: Outbox) {
     room.sweep(silent, @limits.timeout, now, edit outbox)
 
     // Whoever lost a seat before the start is welcome to join again.
-    for token in silent {
+    spec members = @members
+    for at, token in silent {
+      invariant every other: Token {
+        identical(
+          @members.get(other),
+          if silent[..at].has(other) and not room.tokens.has(other) {
+            none
+          } else {
+            members.get(other)
+          },
+        )
+      }
+
       if not room.tokens.has(token) { _ = @members.swap_remove(token) }
     }
 
@@ -118,9 +151,25 @@ fn Member.is_silent(self, timeout: Duration, now: Uptime) -> Bool {
 
 // Closing a room frees its name for a rematch.
 fn Lounge.close_if_over(edit self, name: MatchName, now: Uptime) {
+  proved require @rooms.has(name)
+  claim every other: MatchName {
+    other == name or identical(@rooms.get(other), (old @rooms).get(other))
+  }
+
+  claim every token: Token { @members.has(token) == (old @members).has(token) }
+
   room = @rooms.get(name) else panic("a room is closed only once")
   if not room.is_over() { return }
-  for token in room.tokens {
+  for at, token in room.tokens {
+    invariant identical(@rooms, old @rooms)
+    invariant every other: Token {
+      if room.tokens[..at].has(other) {
+        @members.get(other)?.place is some(:gone(_, _))
+      } else {
+        identical(@members.get(other), (old @members).get(other))
+      }
+    }
+
     edit member = @members.get(token) else panic("a seated player is a member")
     member.place = :gone(room.reply_for(token, now), now)
   }

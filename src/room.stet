@@ -6,11 +6,30 @@ import ./terms { Terms }
 import ./uptime { Uptime }
 
 // A player's seat is their position in `tokens`. The game starts when every seat is taken.
-pub type Room { terms: Terms, pub readonly tokens: List<Token> = [], game: Game? = none }
+pub type Room {
+  pub readonly terms: Terms,
+  pub readonly tokens: List<Token> = [],
+  pub readonly game: Game? = none,
+}
   claim match @game {
     some(game) => @tokens.size == @terms.players and game.seat_count() == @tokens.size
     none => @tokens.size < @terms.players
   }
+
+  // Nobody has two seats.
+  claim every seat, token in @tokens {
+    every earlier in 0..seat { @tokens[earlier] != token }
+  }
+
+  claim every method { @follows(old self) }
+
+// Once a match has started, it keeps its game and its seating.
+pub spec fn Room.follows(self, before: Room) -> Bool {
+  @terms == before.terms
+    and if before.game is some(earlier) {
+      @tokens == before.tokens and @game is some(game) and game.follows(earlier)
+    }
+}
 
 pub fn Room.new(take terms: Terms) -> Room { Room { terms } }
 
@@ -20,6 +39,10 @@ pub fn Room.refusal(self, terms: Terms) -> Refusal? {
 
 pub fn Room.admit(edit self, token: Token, now: Uptime, edit outbox: Outbox) {
   require @game is none
+  proved require not @tokens.has(token)
+
+  // Seats go in the order of joining.
+  claim @tokens == old @tokens + [token]
 
   @tokens.push(token)
   if @tokens.size < @terms.players { return outbox.send(token, @reply_for(token, now)) }
@@ -30,6 +53,16 @@ pub fn Room.admit(edit self, token: Token, now: Uptime, edit outbox: Outbox) {
 
 // Any request gets the player's latest status as its reply.
 pub fn Room.handle(edit self, token: Token, request: Request, now: Uptime, edit outbox: Outbox) {
+  proved require @tokens.has(token)
+
+  // Only a player who leaves before the start gives up their seat.
+  claim @tokens
+    == if old @game is none and request is :leave {
+      (old @tokens).filter(other => other != token)
+    } else {
+      old @tokens
+    }
+
   seat = @tokens.find(token) else panic("a member is in their room")
   if edit @game is some(game) {
     match request {
@@ -47,6 +80,13 @@ pub fn Room.handle(edit self, token: Token, request: Request, now: Uptime, edit 
 
 // Removes the `silent` players and any who are stalling. Before the start, that frees their seats.
 pub fn Room.sweep(edit self, silent: [Token], timeout: Duration, now: Uptime, edit outbox: Outbox) {
+  claim @tokens
+    == if old @game is none {
+      (old @tokens).filter(token => not silent.has(token))
+    } else {
+      old @tokens
+    }
+
   edit game = @game else return @tokens.retain(token => not silent.has(token))
   for seat, token in @tokens {
     if silent.has(token) { game.retire(seat, :silent) }
