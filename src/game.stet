@@ -60,6 +60,11 @@ pub spec fn Game.record(self, seat: Int) -> Record {
   }
 }
 
+pub spec fn Game.has_records_of(self, other: Game) -> Bool {
+  @seat_count() == other.seat_count()
+    and every seat in 0..@seat_count() { @record(seat) == other.record(seat) }
+}
+
 // What PROTOCOL.md says that a report does to its player's record. It doesn't ask `can_accept`, so
 // that a slip there can't hide.
 pub spec fn Record.after_report(self, report: Report, turns_published: Int) -> Record {
@@ -101,12 +106,14 @@ spec fn is_one_player(player: Player, seat: Seat, witness: Witness) -> Bool {
     and witness.fingerprints.end <= seat.inputs.end
 }
 
-pub fn Game.new(terms: Terms, now: Uptime) -> Game {
-  claim result.seat_count() == terms.players and result.turns_published() == 0
-  claim every seat in 0..terms.players {
-    result.record(seat)
-      == Record { inputs: [], fingerprints: [], turns_received: 0, retired_for: none }
+pub spec fn Game.is_new(self) -> Bool {
+  @turns_published() == 0 and every seat in 0..@seat_count() {
+    @record(seat) == Record { inputs: [], fingerprints: [], turns_received: 0, retired_for: none }
   }
+}
+
+pub fn Game.new(terms: Terms, now: Uptime) -> Game {
+  claim result.seat_count() == terms.players and result.is_new()
 
   Game {
     tick_rate: terms.tick_rate,
@@ -207,7 +214,7 @@ pub spec fn Game.is_up_to_date(self) -> Bool {
 // Judges and publishes every tick that's complete, and returns whether any was published. Call it
 // after a report or a retirement.
 pub fn Game.advance(edit self, now: Uptime) -> Bool {
-  claim every seat in 0..@seat_count() { @record(seat) == (old self).record(seat) }
+  claim @has_records_of(old self)
 
   // Each new turn's delay covers every link that's still playing, unless it's as long as it can be.
   claim every tick in (old self).turns_published()..@turns_published() {

@@ -23,11 +23,62 @@ pub type Room {
 
   claim every method { @follows(old self) }
 
+  // No complete turn is left unpublished until the next request.
+  claim every pub method {
+    if @game is some(game) { game.is_up_to_date() }
+  }
+
 // Once a match has started, it keeps its game and its seating.
 pub spec fn Room.follows(self, before: Room) -> Bool {
   @terms == before.terms
     and if before.game is some(earlier) {
       @tokens == before.tokens and @game is some(game) and game.follows(earlier)
+    }
+}
+
+// A request does what it asks for its own token's seat, and does nothing for any other.
+pub spec fn Room.has_handled(self, before: Room, token: Token, request: Request) -> Bool {
+  earlier = before.game else return @game is none
+    and @tokens == before.tokens.filter(holder => holder != token or request is not :leave)
+  @game is some(game)
+    and game.seat_count() == earlier.seat_count()
+    and every seat, holder in before.tokens {
+      record = earlier.record(seat)
+      game.record(seat)
+        == if holder != token {
+          record
+        } else {
+          match request {
+            :join(_) => record
+            :report(report) => record.after_report(report, earlier.turns_published())
+            :leave => record.after_retiring(:left)
+          }
+        }
+    }
+}
+
+// A sweep retires whoever is silent or has held the others up, and nobody else.
+pub spec fn Room.has_swept(
+  self,
+  before: Room,
+  silent: [Token],
+  timeout: Duration,
+  now: Uptime,
+) -> Bool {
+  earlier = before.game
+    else return @game is none and @tokens == before.tokens.filter(token => not silent.has(token))
+  @game is some(game)
+    and game.seat_count() == earlier.seat_count()
+    and every seat, token in before.tokens {
+      record = earlier.record(seat)
+      game.record(seat)
+        == if silent.has(token) {
+          record.after_retiring(:silent)
+        } else if earlier.has_waited_for(seat, timeout, now) {
+          record.after_retiring(:stalled)
+        } else {
+          record
+        }
     }
 }
 
@@ -41,8 +92,9 @@ pub fn Room.admit(edit self, token: Token, now: Uptime, edit outbox: Outbox) {
   require @game is none
   proved require not @tokens.has(token)
 
-  // Seats go in the order of joining.
+  // Seats go in the order of joining, and the last one starts a game in which nothing has happened.
   claim @tokens == old @tokens + [token]
+  claim if @game is some(game) { game.is_new() }
 
   @tokens.push(token)
   if @tokens.size < @terms.players { return outbox.send(token, @reply_for(token, now)) }
@@ -55,13 +107,7 @@ pub fn Room.admit(edit self, token: Token, now: Uptime, edit outbox: Outbox) {
 pub fn Room.handle(edit self, token: Token, request: Request, now: Uptime, edit outbox: Outbox) {
   proved require @tokens.has(token)
 
-  // Only a player who leaves before the start gives up their seat.
-  claim @tokens
-    == if old @game is none and request is :leave {
-      (old @tokens).filter(other => other != token)
-    } else {
-      old @tokens
-    }
+  claim @has_handled(old self, token, request)
 
   seat = @tokens.find(token) else panic("a member is in their room")
   if edit @game is some(game) {
@@ -80,19 +126,29 @@ pub fn Room.handle(edit self, token: Token, request: Request, now: Uptime, edit 
 
 // Removes the `silent` players and any who are stalling. Before the start, that frees their seats.
 pub fn Room.sweep(edit self, silent: [Token], timeout: Duration, now: Uptime, edit outbox: Outbox) {
-  claim @tokens
-    == if old @game is none {
-      (old @tokens).filter(token => not silent.has(token))
-    } else {
-      old @tokens
-    }
+  claim @has_swept(old self, silent, timeout, now)
 
   edit game = @game else return @tokens.retain(token => not silent.has(token))
+  spec before = game
   for seat, token in @tokens {
+    invariant every other in 0..@tokens.size {
+      game.record(other)
+        == if other < seat and silent.has(@tokens[other]) {
+          before.record(other).after_retiring(:silent)
+        } else {
+          before.record(other)
+        }
+    }
+
     if silent.has(token) { game.retire(seat, :silent) }
   }
 
+  prove every seat in 0..@tokens.size {
+    game.has_waited_for(seat, timeout, now) == before.has_waited_for(seat, timeout, now)
+  }
+
   game.retire_stalled(now, timeout)
+  prove @has_swept(old self, silent, timeout, now)
   @advance(now, edit outbox)
 }
 
@@ -105,6 +161,11 @@ pub fn Room.reply_for(self, token: Token, now: Uptime) -> Reply {
 
 // New turns go out at once, without waiting for the next reports.
 fn Room.advance(edit self, now: Uptime, edit outbox: Outbox, except: Token? = none) {
+  claim @tokens == old @tokens and (@game is none) == (old @game is none)
+  claim if @game is some(game) and old @game is some(before) {
+    game.is_up_to_date() and game.has_records_of(before)
+  }
+
   edit game = @game else return
   if game.advance(now) { @update_players(now, edit outbox, except) }
   @post_events(edit outbox)
