@@ -8,6 +8,16 @@ pub data Notice { name: MatchName, event: Event, player: Token? }
 
 pub data Outbox { replies: List<Outgoing> = [], notices: List<Notice> = [] }
 
+// Whether `is_right` is true of each reply that has been added, and no earlier one has changed.
+pub spec fn Outbox.adds_only(self, before: Outbox, is_right: fn(Outgoing) -> Bool) -> Bool {
+  before.replies.is_prefix_of(@replies)
+    and every at in before.replies.size..@replies.size { is_right(@replies[at]) }
+}
+
+pub spec fn Outbox.adds_reply_to(self, before: Outbox, token: Token) -> Bool {
+  any at in before.replies.size..@replies.size { @replies[at].token == token }
+}
+
 pub fn Outbox.send(edit self, token: Token, take reply: Reply) {
   @replies.push(Outgoing { token, reply })
 }

@@ -1,6 +1,6 @@
 // One match, from its first join to its end: who has which seat, and who is sent what.
 import ./game { Game }
-import ./messages { Refusal, Reply, Request, Token }
+import ./messages { Outgoing, Refusal, Reply, Request, Token }
 import ./outbox { Notice, Outbox }
 import ./terms { Terms }
 import ./uptime { Uptime }
@@ -82,6 +82,23 @@ pub spec fn Room.has_swept(
     }
 }
 
+// Whether this is for one of the room's players, and is what their own seat is due.
+pub spec fn Room.owes(self, sent: Outgoing, now: Uptime) -> Bool {
+  @tokens.has(sent.token) and sent.reply == @reply_for(sent.token, now)
+}
+
+// Whether a reply has been added for everyone who is still playing.
+spec fn Room.has_updated(self, outbox: Outbox, before: Outbox, except: Token?) -> Bool {
+  game = @game else return true
+  every seat, token in @tokens {
+    if game.record(seat).retired_for is none and token != except {
+      outbox.adds_reply_to(before, token)
+    }
+  }
+}
+
+spec fn Room.turns_published(self) -> Int { @game?.turns_published() else 0 }
+
 pub fn Room.new(take terms: Terms) -> Room { Room { terms } }
 
 pub fn Room.refusal(self, terms: Terms) -> Refusal? {
@@ -95,12 +112,15 @@ pub fn Room.admit(edit self, token: Token, now: Uptime, edit outbox: Outbox) {
   // Seats go in the order of joining, and the last one starts a game in which nothing has happened.
   claim @tokens == old @tokens + [token]
   claim if @game is some(game) { game.is_new() }
+  claim outbox.adds_reply_to(old outbox, token)
+  claim @has_updated(outbox, old outbox, none)
+  claim outbox.adds_only(old outbox, sent => @owes(sent, now))
 
   @tokens.push(token)
   if @tokens.size < @terms.players { return outbox.send(token, @reply_for(token, now)) }
   @game = Game.new(@terms, now)
-  @update_players(now, edit outbox)
   @post_events(edit outbox)
+  @update_players(now, edit outbox)
 }
 
 // Any request gets the player's latest status as its reply.
@@ -108,6 +128,15 @@ pub fn Room.handle(edit self, token: Token, request: Request, now: Uptime, edit 
   proved require @tokens.has(token)
 
   claim @has_handled(old self, token, request)
+  claim outbox.adds_reply_to(old outbox, token)
+  claim if @turns_published() > (old self).turns_published() {
+    @has_updated(outbox, old outbox, none)
+  }
+
+  claim outbox.adds_only(
+    old outbox,
+    sent => @owes(sent, now) or sent == Outgoing { token, reply: @reply_for(token, now) },
+  )
 
   seat = @tokens.find(token) else panic("a member is in their room")
   if edit @game is some(game) {
@@ -127,6 +156,11 @@ pub fn Room.handle(edit self, token: Token, request: Request, now: Uptime, edit 
 // Removes the `silent` players and any who are stalling. Before the start, that frees their seats.
 pub fn Room.sweep(edit self, silent: [Token], timeout: Duration, now: Uptime, edit outbox: Outbox) {
   claim @has_swept(old self, silent, timeout, now)
+  claim if @turns_published() > (old self).turns_published() {
+    @has_updated(outbox, old outbox, none)
+  }
+
+  claim outbox.adds_only(old outbox, sent => @owes(sent, now))
 
   edit game = @game else return @tokens.retain(token => not silent.has(token))
   spec before = game
@@ -155,6 +189,13 @@ pub fn Room.sweep(edit self, silent: [Token], timeout: Duration, now: Uptime, ed
 pub fn Room.is_over(self) -> Bool { @game?.is_over() else @tokens.is_empty() }
 
 pub fn Room.reply_for(self, token: Token, now: Uptime) -> Reply {
+  claim never panics
+  claim every seat, holder in @tokens {
+    if holder == token and @game is some(game) { result == game.reply_for(seat, now) }
+  }
+
+  claim if not @tokens.has(token) { result == :refused(:not_joined) }
+
   seat = @tokens.find(token) else return :refused(:not_joined)
   @game?.reply_for(seat, now) else :waiting(u8(@tokens.size), @terms.players)
 }
@@ -166,9 +207,15 @@ fn Room.advance(edit self, now: Uptime, edit outbox: Outbox, except: Token? = no
     game.is_up_to_date() and game.has_records_of(before)
   }
 
+  claim outbox.adds_only(old outbox, sent => @owes(sent, now))
+  claim if @turns_published() > (old self).turns_published() {
+    @has_updated(outbox, old outbox, except)
+  }
+
   edit game = @game else return
-  if game.advance(now) { @update_players(now, edit outbox, except) }
+  has_published = game.advance(now)
   @post_events(edit outbox)
+  if has_published { @update_players(now, edit outbox, except) }
 }
 
 fn Room.post_events(edit self, edit outbox: Outbox) {
@@ -181,6 +228,9 @@ fn Room.post_events(edit self, edit outbox: Outbox) {
 }
 
 fn Room.update_players(self, now: Uptime, edit outbox: Outbox, except: Token? = none) {
+  claim outbox.adds_only(old outbox, sent => @owes(sent, now))
+  claim @has_updated(outbox, old outbox, except)
+
   game = @game else return
   for seat, token in @tokens {
     if game.is_playing(seat) and token != except { outbox.send(token, game.reply_for(seat, now)) }
