@@ -283,7 +283,11 @@ fn Game.needed_delay(self) -> Delay {
   needed
 }
 
-pub fn Game.is_over(self) -> Bool { @players.all(player => player.retired_for is not none) }
+pub fn Game.is_over(self) -> Bool {
+  claim result == every seat in 0..@seat_count() { @record(seat).retired_for is not none }
+
+  @players.all(player => player.retired_for is not none)
+}
 
 pub fn Game.reply_for(self, seat: Size, now: Uptime) -> Reply {
   require seat < @seat_count()

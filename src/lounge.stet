@@ -42,6 +42,15 @@ pub type Lounge {
     }
   }
 
+// Whether this is what has become of a room. It stays open until it's over, and then each of its
+// players is left with their own last reply.
+spec fn Lounge.holds(self, room: Room, now: Uptime) -> Bool {
+  if not room.is_over() { return identical(@rooms.get(room.terms.name), some(room)) }
+  not @rooms.has(room.terms.name) and every token in room.tokens {
+    @members.get(token)?.place == :gone(room.reply_for(token, now), now)
+  }
+}
+
 pub fn Lounge.new(limits: Limits) -> Lounge { Lounge { limits } }
 
 pub fn Lounge.knows(self, token: Token) -> Bool { @members.has(token) }
@@ -56,6 +65,32 @@ pub fn Lounge.handle(
   edit outbox: Outbox,
 ) {
   claim never panics
+
+  // A seated player's request is handled by their own room, for their own seat.
+  claim if (old @members).get(token)?.place is some(:in_room(name, _)) {
+    before = (old @rooms)[name]
+    any after: Room {
+      after.follows(before) and after.has_handled(before, token, request) and @holds(after, now)
+    }
+  }
+
+  // No other room is touched, unless it hasn't started and a newcomer asks to join it.
+  claim every name, room in old @rooms {
+    is_joined = not (old self).knows(token) and room.game is none and request == :join(room.terms)
+    room.tokens.has(token) or is_joined or identical(@rooms.get(name), some(room))
+  }
+
+  // A player is heard from whenever they send a request, and never when someone else does.
+  claim if @members.get(token)?.place is some(:in_room(_, heard_at)) { heard_at == now }
+  claim every other, member in @members {
+    other == token
+      or identical((old @members).get(other), some(member))
+      or (member.place is :gone(_, _)
+        and (old @members).get(other)?.place is some(:in_room(name, _))
+        and not @rooms.has(name))
+  }
+
+  claim every other, _ in old @members { @knows(other) }
 
   edit member = @members.get(token) else {
     :join(terms) = request else return outbox.send(token, :refused(:not_joined))
@@ -73,7 +108,9 @@ pub fn Lounge.handle(
         :gone(room.reply_for(token, now), now)
       }
 
+      spec after = room
       @close_if_over(name, now)
+      prove @holds(after, now)
     }
   }
 }
@@ -156,7 +193,11 @@ fn Lounge.close_if_over(edit self, name: MatchName, now: Uptime) {
     other == name or identical(@rooms.get(other), (old @rooms).get(other))
   }
 
-  claim every token: Token { @members.has(token) == (old @members).has(token) }
+  claim @holds((old @rooms)[name], now)
+  claim every token: Token {
+    identical(@members.get(token), (old @members).get(token))
+      or ((old @rooms)[name].tokens.has(token) and not @rooms.has(name))
+  }
 
   room = @rooms.get(name) else panic("a room is closed only once")
   if not room.is_over() { return }
@@ -164,7 +205,7 @@ fn Lounge.close_if_over(edit self, name: MatchName, now: Uptime) {
     invariant identical(@rooms, old @rooms)
     invariant every other: Token {
       if room.tokens[..at].has(other) {
-        @members.get(other)?.place is some(:gone(_, _))
+        @members.get(other)?.place == :gone(room.reply_for(other, now), now)
       } else {
         identical(@members.get(other), (old @members).get(other))
       }

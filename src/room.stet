@@ -186,7 +186,13 @@ pub fn Room.sweep(edit self, silent: [Token], timeout: Duration, now: Uptime, ed
   @advance(now, edit outbox)
 }
 
-pub fn Room.is_over(self) -> Bool { @game?.is_over() else @tokens.is_empty() }
+pub fn Room.is_over(self) -> Bool {
+  claim result == every seat in 0..@tokens.size {
+    @game is some(game) and game.record(seat).retired_for is not none
+  }
+
+  @game?.is_over() else @tokens.is_empty()
+}
 
 pub fn Room.reply_for(self, token: Token, now: Uptime) -> Reply {
   claim never panics
