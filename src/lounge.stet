@@ -42,6 +42,8 @@ pub type Lounge {
     }
   }
 
+  claim every method { @limits == old @limits }
+
 // Whether this is what has become of a room. It stays open until it's over, and then each of its
 // players is left with their own last reply.
 spec fn Lounge.holds(self, room: Room, now: Uptime) -> Bool {
@@ -146,40 +148,121 @@ fn Lounge.refusal(self, host: Addr, terms: Terms) -> Refusal? {
 // Deals with whoever has run out of time. Call it several times a second.
 pub fn Lounge.sweep(edit self, now: Uptime, edit outbox: Outbox) {
   claim never panics
+  claim every _, room in old @rooms { @has_swept(room, (old self).silent_in(room, now), now) }
+  claim every name, _ in @rooms { (old @rooms).has(name) }
+
+  // A sweep hears from nobody, and forgets a departed player only after 30 s.
+  claim every token, member in @members {
+    member.place is :gone(_, _) or identical((old @members).get(token), some(member))
+  }
+
+  claim every token, member in old @members {
+    if member.place is :gone(_, at) {
+      identical(@members.get(token), if now - at < 30s { some(member) } else { none })
+    }
+  }
 
   names = @rooms.keys()
   for done, name in names {
-    invariant every later in names[done..] { @rooms.has(later) }
-
-    edit room = @rooms.get(name) else panic("only the room that's being swept is closed")
-    silent = room.tokens.filter(token => {
-      member = @members.get(token) else panic("a seated player is a member")
-      member.is_silent(@limits.timeout, now)
-    })
-
-    room.sweep(silent, @limits.timeout, now, edit outbox)
-
-    // Whoever lost a seat before the start is welcome to join again.
-    spec members = @members
-    for at, token in silent {
-      invariant every other: Token {
-        identical(
-          @members.get(other),
-          if silent[..at].has(other) and not room.tokens.has(other) {
-            none
-          } else {
-            members.get(other)
-          },
-        )
+    invariant every other, _ in @rooms { (old @rooms).has(other) }
+    invariant every later in names[done..] { identical(@rooms.get(later), (old @rooms).get(later)) }
+    invariant every later in names[done..] {
+      every token in (old @rooms)[later].tokens {
+        identical(@members.get(token), (old @members).get(token))
       }
-
-      if not room.tokens.has(token) { _ = @members.swap_remove(token) }
     }
 
-    @close_if_over(name, now)
+    invariant every earlier in names[..done] {
+      room = (old @rooms)[earlier]
+      @has_swept(room, (old self).silent_in(room, now), now)
+    }
+
+    invariant every token, member in @members {
+      member.place is :gone(_, _) or identical((old @members).get(token), some(member))
+    }
+
+    invariant every token, member in old @members {
+      if member.place is :gone(_, _) { identical(@members.get(token), some(member)) }
+    }
+
+    // Sweeping one room changes neither who is silent in this one, nor what became of the others.
+    spec before = self
+    prove every token in @rooms[name].tokens {
+      identical(@members.get(token), (old @members).get(token))
+    }
+
+    @sweep_room(name, now, edit outbox)
+    prove every room: Room {
+      if room.terms.name != name and before.holds(room, now) { @holds(room, now) }
+    }
   }
 
+  // Those whose rooms have just closed aren't forgotten yet.
+  spec swept = self
+  prove every _, room in old @rooms { @has_swept(room, (old self).silent_in(room, now), now) }
   @members.retain((_, member) => not (member.place is :gone(_, at) and now - at >= memory_span))
+  prove every room: Room {
+    if swept.holds(room, now) { @holds(room, now) }
+  }
+}
+
+// The players in this room who haven't been heard from for the whole timeout.
+spec fn Lounge.silent_in(self, room: Room, now: Uptime) -> [Token] {
+  room.tokens.filter(
+    token => @members.get(token)?.place is some(:in_room(_, heard_at))
+      and now - heard_at >= @limits.timeout
+  )
+}
+
+spec fn Lounge.has_swept(self, before: Room, silent: [Token], now: Uptime) -> Bool {
+  any after: Room {
+    after.follows(before)
+      and after.has_swept(before, silent, @limits.timeout, now)
+      and @holds(after, now)
+  }
+}
+
+fn Lounge.sweep_room(edit self, name: MatchName, now: Uptime, edit outbox: Outbox) {
+  proved require @rooms.has(name)
+  spec before = (old @rooms)[name]
+  claim @has_swept(before, (old self).silent_in(before, now), now)
+  claim every other: MatchName {
+    other == name or identical(@rooms.get(other), (old @rooms).get(other))
+  }
+
+  claim every token: Token {
+    identical(@members.get(token), (old @members).get(token))
+      or (before.tokens.has(token) and @members.get(token)?.place is not some(:in_room(_, _)))
+  }
+
+  edit room = @rooms.get(name) else panic("only the room that's being swept is closed")
+  silent = room.tokens.filter(token => {
+    member = @members.get(token) else panic("a seated player is a member")
+    member.is_silent(@limits.timeout, now)
+  })
+
+  prove silent == (old self).silent_in(before, now)
+  room.sweep(silent, @limits.timeout, now, edit outbox)
+
+  // Whoever lost a seat before the start is welcome to join again.
+  for at, token in silent {
+    invariant every other: Token {
+      identical(
+        @members.get(other),
+        if silent[..at].has(other) and not room.tokens.has(other) {
+          none
+        } else {
+          (old @members).get(other)
+        },
+      )
+    }
+
+    if not room.tokens.has(token) { _ = @members.swap_remove(token) }
+  }
+
+  spec after = room
+  @close_if_over(name, now)
+  prove @holds(after, now)
 }
 
 fn Member.is_silent(self, timeout: Duration, now: Uptime) -> Bool {
