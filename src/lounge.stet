@@ -1,6 +1,6 @@
 // Every match that the relay hosts, and who is in each.
 import addr { Addr }
-import ./messages { Refusal, Reply, Request, Token }
+import ./messages { Outgoing, Refusal, Reply, Request, Token }
 import ./outbox { Outbox }
 import ./room { Room }
 import ./terms { MatchName, Terms, max_players }
@@ -53,6 +53,15 @@ spec fn Lounge.holds(self, room: Room, now: Uptime) -> Bool {
   }
 }
 
+// Whether this is what a member is due: their own seat's reply, or else the last one that they had.
+pub spec fn Lounge.owes(self, sent: Outgoing, now: Uptime) -> Bool {
+  member = @members.get(sent.token) else return false
+  match member.place {
+    :in_room(name, _) => @rooms.get(name) is some(room) and room.owes(sent, now)
+    :gone(last_reply, _) => sent.reply == last_reply
+  }
+}
+
 pub fn Lounge.new(limits: Limits) -> Lounge { Lounge { limits } }
 
 pub fn Lounge.knows(self, token: Token) -> Bool { @members.has(token) }
@@ -93,6 +102,17 @@ pub fn Lounge.handle(
   }
 
   claim every other, _ in old @members { @knows(other) }
+
+  // The asker is always answered. If they aren't a member, that's a refusal, and all that's sent.
+  claim outbox.adds_reply_to(old outbox, token)
+  claim outbox.adds_only(old outbox, sent => if @knows(token) {
+    @owes(sent, now)
+  } else {
+    sent.token == token and sent.reply is :refused(_)
+  })
+
+  // A token that has left is out for good, however late its requests arrive.
+  claim if (old @members).get(token)?.place is some(:gone(_, _)) { identical(self, old self) }
 
   edit member = @members.get(token) else {
     :join(terms) = request else return outbox.send(token, :refused(:not_joined))
@@ -150,6 +170,7 @@ pub fn Lounge.sweep(edit self, now: Uptime, edit outbox: Outbox) {
   claim never panics
   claim every _, room in old @rooms { @has_swept(room, (old self).silent_in(room, now), now) }
   claim every name, _ in @rooms { (old @rooms).has(name) }
+  claim outbox.adds_only(old outbox, sent => @owes(sent, now))
 
   // A sweep hears from nobody, and forgets a departed player only after 30 s.
   claim every token, member in @members {
@@ -165,6 +186,10 @@ pub fn Lounge.sweep(edit self, now: Uptime, edit outbox: Outbox) {
   names = @rooms.keys()
   for done, name in names {
     invariant every other, _ in @rooms { (old @rooms).has(other) }
+    invariant outbox.adds_only(old outbox, sent => any earlier in names[..done] {
+      @has_sent_from((old @rooms)[earlier], sent, now)
+    })
+
     invariant every later in names[done..] { identical(@rooms.get(later), (old @rooms).get(later)) }
     invariant every later in names[done..] {
       every token in (old @rooms)[later].tokens {
@@ -222,10 +247,18 @@ spec fn Lounge.has_swept(self, before: Room, silent: [Token], now: Uptime) -> Bo
   }
 }
 
+// Whether this is due to one of that room's players, and will be when the sweep ends.
+spec fn Lounge.has_sent_from(self, room: Room, sent: Outgoing, now: Uptime) -> Bool {
+  room.tokens.has(sent.token)
+    and @owes(sent, now)
+    and (@members.get(sent.token)?.place is not some(:gone(_, at)) or at == now)
+}
+
 fn Lounge.sweep_room(edit self, name: MatchName, now: Uptime, edit outbox: Outbox) {
   proved require @rooms.has(name)
   spec before = (old @rooms)[name]
   claim @has_swept(before, (old self).silent_in(before, now), now)
+  claim outbox.adds_only(old outbox, sent => @has_sent_from(before, sent, now))
   claim every other: MatchName {
     other == name or identical(@rooms.get(other), (old @rooms).get(other))
   }
