@@ -26,7 +26,7 @@ pub type Game {
     is_one_player(@players[seat], @lockstep.seats[seat], @referee.witnesses[seat])
   }
 
-  claim every event in @events { event.seat() is not some(seat) or seat < @players.size }
+  claim every event in @events { @is_true(event) }
   claim every method { @follows(old self) }
 
   // The clock for a stall runs only while some player has sent their input for the next turn.
@@ -39,6 +39,12 @@ pub type Game {
 pub spec fn Game.follows(self, before: Game) -> Bool {
   before.lockstep.turns.history.is_prefix_of(@lockstep.turns.history)
     and @referee.follows(before.referee)
+}
+
+// The log blames only whom the referee has named.
+pub spec fn Game.is_true(self, event: Event) -> Bool {
+  (event.seat() is not some(seat) or seat < @players.size)
+    and if event is :drifted(named, drift) { @referee.witnesses.get(named)?.drift == drift }
 }
 
 // All that the game has been told by one player, or about them.

@@ -111,6 +111,11 @@ pub fn Lounge.handle(
     sent.token == token and sent.reply is :refused(_)
   })
 
+  claim outbox.notes_only(
+    old outbox,
+    notice => @knows(token) and (notice.player is not some(player) or @knows(player)),
+  )
+
   // A token that has left is out for good, however late its requests arrive.
   claim if (old @members).get(token)?.place is some(:gone(_, _)) { identical(self, old self) }
 
@@ -170,7 +175,12 @@ pub fn Lounge.sweep(edit self, now: Uptime, edit outbox: Outbox) {
   claim never panics
   claim every _, room in old @rooms { @has_swept(room, (old self).silent_in(room, now), now) }
   claim every name, _ in @rooms { (old @rooms).has(name) }
+  claim every token: Token {
+    if @knows(token) { (old self).knows(token) }
+  }
+
   claim outbox.adds_only(old outbox, sent => @owes(sent, now))
+  claim outbox.notes_only(old outbox, notice => notice.player is not some(player) or @knows(player))
 
   // A sweep hears from nobody, and forgets a departed player only after 30 s.
   claim every token, member in @members {
@@ -186,6 +196,14 @@ pub fn Lounge.sweep(edit self, now: Uptime, edit outbox: Outbox) {
   names = @rooms.keys()
   for done, name in names {
     invariant every other, _ in @rooms { (old @rooms).has(other) }
+    invariant every token: Token {
+      if @knows(token) { (old self).knows(token) }
+    }
+
+    invariant outbox.notes_only(
+      old outbox,
+      notice => notice.player is not some(player) or @will_keep(player, now),
+    )
     invariant outbox.adds_only(old outbox, sent => any earlier in names[..done] {
       @has_sent_from((old @rooms)[earlier], sent, now)
     })
@@ -254,11 +272,28 @@ spec fn Lounge.has_sent_from(self, room: Room, sent: Outgoing, now: Uptime) -> B
     and (@members.get(sent.token)?.place is not some(:gone(_, at)) or at == now)
 }
 
+// Whether this member outlasts the sweep, as one does whose match has started or has just ended.
+spec fn Lounge.will_keep(self, token: Token, now: Uptime) -> Bool {
+  member = @members.get(token) else return false
+  match member.place {
+    :in_room(name, _) => @rooms.get(name)?.game is not none
+    :gone(_, at) => at == now
+  }
+}
+
 fn Lounge.sweep_room(edit self, name: MatchName, now: Uptime, edit outbox: Outbox) {
   proved require @rooms.has(name)
   spec before = (old @rooms)[name]
   claim @has_swept(before, (old self).silent_in(before, now), now)
   claim outbox.adds_only(old outbox, sent => @has_sent_from(before, sent, now))
+  claim outbox.notes_only(
+    old outbox,
+    notice => notice.player is not some(player) or @will_keep(player, now),
+  )
+  claim every token: Token {
+    if (old self).will_keep(token, now) { @will_keep(token, now) }
+  }
+
   claim every other: MatchName {
     other == name or identical(@rooms.get(other), (old @rooms).get(other))
   }

@@ -14,6 +14,11 @@ pub spec fn Outbox.adds_only(self, before: Outbox, is_right: fn(Outgoing) -> Boo
     and every at in before.replies.size..@replies.size { is_right(@replies[at]) }
 }
 
+pub spec fn Outbox.notes_only(self, before: Outbox, is_right: fn(Notice) -> Bool) -> Bool {
+  before.notices.is_prefix_of(@notices)
+    and every at in before.notices.size..@notices.size { is_right(@notices[at]) }
+}
+
 pub spec fn Outbox.adds_reply_to(self, before: Outbox, token: Token) -> Bool {
   any at in before.replies.size..@replies.size { @replies[at].token == token }
 }

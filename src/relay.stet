@@ -18,9 +18,15 @@ type Relay {
   lounge: Lounge,
   addresses: Map<Token, net.Peer> = Map(),  // where each of the lounge's members is
 }
+  claim every token: Token {
+    if @lounge.knows(token) { @addresses.has(token) }
+  }
 
 // Returns when it's canceled, or if the socket fails.
 pub fn serve(socket: net.Socket, limits: Limits) {
+  // What's left is a clock that goes back, a sender with no address, or a wrong size of signature.
+  claim never panics except [Relay.now, endpoint_of, CookieJar.issue]
+
   var relay = Relay {
     socket,
     started: Clock.monotonic(),
@@ -89,15 +95,24 @@ fn Relay.sweep(edit self) {
 }
 
 fn Relay.address_of(self, token: Token) -> net.Peer {
+  proved require @lounge.knows(token)
+
   @addresses.get(token) else panic("every member has an address")
 }
 
 fn Relay.deliver(self, outbox: Outbox) {
+  proved require every sent in outbox.replies { @lounge.knows(sent.token) }
+  proved require every notice in outbox.notices {
+    notice.player is not some(token) or @lounge.knows(token)
+  }
+
   for outgoing in outbox.replies { @send(@address_of(outgoing.token), outgoing) }
   for notice in outbox.notices { @log(notice) }
 }
 
 fn Relay.log(self, notice: Notice) {
+  proved require notice.player is not some(token) or @lounge.knows(token)
+
   var line: LogLine = "match {notice.name}: {notice.event}"
   if notice.player is some(token) { line.add(" ({endpoint_of(@address_of(token))})") }
   Log.line(line)

@@ -87,6 +87,14 @@ pub spec fn Room.owes(self, sent: Outgoing, now: Uptime) -> Bool {
   @tokens.has(sent.token) and sent.reply == @reply_for(sent.token, now)
 }
 
+// Whether this is true of the room's game, and points to the player whose seat it's about.
+pub spec fn Room.bears_out(self, notice: Notice) -> Bool {
+  notice.name == @terms.name
+    and @game is some(game)
+    and game.is_true(notice.event)
+    and notice.player == notice.event.seat().map(seat => @tokens[seat])
+}
+
 // Whether a reply has been added for everyone who is still playing.
 spec fn Room.has_updated(self, outbox: Outbox, before: Outbox, except: Token?) -> Bool {
   game = @game else return true
@@ -115,6 +123,7 @@ pub fn Room.admit(edit self, token: Token, now: Uptime, edit outbox: Outbox) {
   claim outbox.adds_reply_to(old outbox, token)
   claim @has_updated(outbox, old outbox, none)
   claim outbox.adds_only(old outbox, sent => @owes(sent, now))
+  claim outbox.notes_only(old outbox, notice => @bears_out(notice))
 
   @tokens.push(token)
   if @tokens.size < @terms.players { return outbox.send(token, @reply_for(token, now)) }
@@ -137,6 +146,7 @@ pub fn Room.handle(edit self, token: Token, request: Request, now: Uptime, edit 
     old outbox,
     sent => @owes(sent, now) or sent == Outgoing { token, reply: @reply_for(token, now) },
   )
+  claim outbox.notes_only(old outbox, notice => @bears_out(notice))
 
   seat = @tokens.find(token) else panic("a member is in their room")
   if edit @game is some(game) {
@@ -161,6 +171,7 @@ pub fn Room.sweep(edit self, silent: [Token], timeout: Duration, now: Uptime, ed
   }
 
   claim outbox.adds_only(old outbox, sent => @owes(sent, now))
+  claim outbox.notes_only(old outbox, notice => @bears_out(notice))
 
   edit game = @game else return @tokens.retain(token => not silent.has(token))
   spec before = game
@@ -218,6 +229,8 @@ fn Room.advance(edit self, now: Uptime, edit outbox: Outbox, except: Token? = no
     @has_updated(outbox, old outbox, except)
   }
 
+  claim outbox.notes_only(old outbox, notice => @bears_out(notice))
+
   edit game = @game else return
   has_published = game.advance(now)
   @post_events(edit outbox)
@@ -225,6 +238,8 @@ fn Room.advance(edit self, now: Uptime, edit outbox: Outbox, except: Token? = no
 }
 
 fn Room.post_events(edit self, edit outbox: Outbox) {
+  claim outbox.notes_only(old outbox, notice => @bears_out(notice))
+
   edit game = @game else return
   for event in game.take_events() {
     player =
