@@ -26,6 +26,7 @@ type Relay {
 pub fn serve(socket: net.Socket, limits: Limits) {
   // What's left is a clock that goes back, a sender with no address, or a wrong size of signature.
   claim never panics except [Relay.now, endpoint_of, CookieJar.issue]
+  claim never uses network except [Udp.receive, Relay.send]
 
   var relay = Relay {
     socket,
@@ -60,6 +61,37 @@ fn Relay.now(self) -> Uptime {
 }
 
 fn Relay.handle(edit self, sender: net.Peer, datagram: [u8]) {
+  // The lounge is given just what arrived, and only once its sender's address has been checked.
+  claim before Lounge.handle(_, token, host, request, _, _) {
+    last Relay.check_sender(_, from, checked) returned true
+      and from == sender
+      and wire.decode(datagram) == checked
+      and checked.token == token
+      and checked.request == request
+      and sender.endpoint()?.address == host
+  }
+
+  // Any datagram that passes those checks gets there.
+  claim if wire.decode(datagram) is not none { Relay.check_sender called }
+  claim not Relay.check_sender returned true or Lounge.handle called
+
+  // Only a request that has a player's token can move their address, and only to where it came
+  // from.
+  claim every token, address in @addresses {
+    (old @addresses).get(token) == address
+      or (address == sender
+        and wire.decode(datagram)?.token == token
+        and Relay.check_sender returned true)
+  }
+
+  // A reply goes to its token's address, or else back to whoever has just sent that token.
+  claim before Relay.send(relay, to, outgoing) {
+    relay.addresses.get(outgoing.token) == to
+      or (to == sender
+        and wire.decode(datagram)?.token == outgoing.token
+        and outgoing.reply is :challenge(_) | :refused(_))
+  }
+
   incoming = wire.decode(datagram) else return
   is_genuine = @check_sender(sender, incoming) catch e {
     return Log.line("couldn't check a sender, and dropped its datagram: {e}")
@@ -67,10 +99,11 @@ fn Relay.handle(edit self, sender: net.Peer, datagram: [u8]) {
 
   if not is_genuine { return }
   var outbox = Outbox {}
-  @lounge.handle(incoming.token, endpoint_of(sender).address, incoming.request, @now(), edit outbox)
+  now = @now()
+  @lounge.handle(incoming.token, endpoint_of(sender).address, incoming.request, now, edit outbox)
   if @lounge.knows(incoming.token) {
     @addresses[incoming.token] = sender
-    @deliver(outbox)
+    @deliver(outbox, proof_only(now))
   } else {
     for refusal in outbox.replies { @send(sender, refusal) }
   }
@@ -79,6 +112,16 @@ fn Relay.handle(edit self, sender: net.Peer, datagram: [u8]) {
 // Returns whether the sender is known to be at that address, and challenges it if not. A challenge
 // is no larger than any request.
 fn Relay.check_sender(self, sender: net.Peer, incoming: Incoming) -> Bool {
+  claim if succeeds and result {
+    @addresses.get(incoming.token) == sender
+      or any CookieJar.accepts(_, cookie, from, token, _) returned accepted {
+        accepted
+          and cookie == incoming.cookie
+          and token == incoming.token
+          and sender.endpoint() == from
+      }
+  }
+
   Incoming { token, cookie, .. } = incoming
   if @addresses.get(token) == sender { return true }
   address = endpoint_of(sender)
@@ -88,9 +131,15 @@ fn Relay.check_sender(self, sender: net.Peer, incoming: Incoming) -> Bool {
 }
 
 fn Relay.sweep(edit self) {
+  // The addresses of those who have been forgotten go too, and no other changes.
+  claim every token, address in @addresses {
+    @lounge.knows(token) and (old @addresses).get(token) == address
+  }
+
   var outbox = Outbox {}
-  @lounge.sweep(@now(), edit outbox)
-  @deliver(outbox)
+  now = @now()
+  @lounge.sweep(now, edit outbox)
+  @deliver(outbox, proof_only(now))
   @addresses.retain((token, _) => @lounge.knows(token))
 }
 
@@ -100,11 +149,18 @@ fn Relay.address_of(self, token: Token) -> net.Peer {
   @addresses.get(token) else panic("every member has an address")
 }
 
-fn Relay.deliver(self, outbox: Outbox) {
-  proved require every sent in outbox.replies { @lounge.knows(sent.token) }
+fn Relay.deliver(self, outbox: Outbox, now: ProofOnly<Uptime>) {
+  proved require every sent in outbox.replies { @lounge.owes(sent, now) }
   proved require every notice in outbox.notices {
     notice.player is not some(token) or @lounge.knows(token)
   }
+
+  // Each reply goes to its own player, and none is left out.
+  claim before Relay.send(_, to, outgoing) {
+    outbox.replies.get(Relay.send.calls.size) == outgoing and @addresses.get(outgoing.token) == to
+  }
+
+  claim Relay.send.calls.size == outbox.replies.size
 
   for outgoing in outbox.replies { @send(@address_of(outgoing.token), outgoing) }
   for notice in outbox.notices { @log(notice) }
@@ -120,6 +176,9 @@ fn Relay.log(self, notice: Notice) {
 
 // A reply that can't be sent is like one that's lost, and the next one repeats it.
 fn Relay.send(self, to: net.Peer, outgoing: Outgoing) {
+  claim before Udp.reply(_, peer, bytes) { peer == to and bytes == wire.encode(outgoing) }
+  claim Udp.reply.calls.size == 1
+
   _ = Udp.reply(@socket, to, wire.encode(outgoing))
 }
 
