@@ -42,7 +42,24 @@ pub type Lounge {
     }
   }
 
+  // However many try to join, the quotas hold.
+  claim @rooms.size <= @limits.max_matches and @members.size <= 32 * @limits.max_matches
+  claim every host: Addr { @count_from(host) <= @limits.max_per_host }
   claim every method { @limits == old @limits }
+
+spec fn Lounge.count_from(self, host: Addr) -> Int {
+  @members.values().count(member => member.joined_from == host)
+}
+
+// Whether the match can be joined or opened on these terms, within every quota.
+spec fn Lounge.has_seat_for(self, host: Addr, terms: Terms) -> Bool {
+  is_open = match @rooms.get(terms.name) {
+    some(room) => room.game is none and room.terms == terms
+    none => @rooms.size < @limits.max_matches
+  }
+
+  is_open and @members.size < 32 * @limits.max_matches and @count_from(host) < @limits.max_per_host
+}
 
 // Whether this is what has become of a room. It stays open until it's over, and then each of its
 // players is left with their own last reply.
@@ -82,6 +99,19 @@ pub fn Lounge.handle(
     before = (old @rooms)[name]
     any after: Room {
       after.follows(before) and after.has_handled(before, token, request) and @holds(after, now)
+    }
+  }
+
+  // A newcomer gets the next seat whenever there is one for them, and otherwise changes nothing.
+  claim if not (old self).knows(token) {
+    if request is :join(terms) and (old self).has_seat_for(host, terms) {
+      @members.get(token)?.joined_from == host
+        and @rooms.get(terms.name) is some(room)
+        and room.terms == terms
+        and room.tokens == ((old @rooms).get(terms.name)?.tokens else []) + [token]
+        and (room.game is not some(game) or game.is_new())
+    } else {
+      identical(self, old self)
     }
   }
 
@@ -151,6 +181,11 @@ fn Lounge.admit(
   edit outbox: Outbox,
 ) {
   proved require not @members.has(token)
+  claim outbox.adds_only(old outbox, sent => if @knows(token) {
+    @owes(sent, now)
+  } else {
+    sent.token == token and sent.reply is :refused(_)
+  })
 
   if @refusal(host, terms) is some(refusal) { return outbox.send(token, :refused(refusal)) }
   @members[token] = Member { joined_from: host, place: :in_room(terms.name, now) }
