@@ -1,5 +1,6 @@
 // The relay's half of the datagram format: it reads requests and writes replies.
 import cursor { Cursor }
+import ./layout
 import ./messages {
   Cookie, Incoming, Outgoing, Report, Request, Token, Update, Verdicts, cookie_size,
 }
@@ -36,6 +37,9 @@ pub fn decode(datagram: [u8]) -> Incoming? {
 }
 
 pub fn encode(outgoing: Outgoing) -> List<u8> {
+  claim result == layout.reply_bytes(outgoing)
+  claim result.size <= 1200
+
   match outgoing.reply {
     :challenge(cookie) => header(:challenge, outgoing.token) + cookie
     :waiting(present, players) => header(:waiting, outgoing.token) + [present, u8(players)]
@@ -51,6 +55,9 @@ pub fn encode(outgoing: Outgoing) -> List<u8> {
 }
 
 fn encode_update(token: Token, update: Update) -> List<u8> {
+  claim result == layout.header_bytes(0x83, token) + layout.update_bytes(update)
+  claim result.size <= 1200
+
   var bytes = header(:update, token)
   bytes.push(update.seat)
   bytes.push(u8(update.players))
@@ -58,11 +65,23 @@ fn encode_update(token: Token, update: Update) -> List<u8> {
   bytes.put_be32(u32(update.inputs_received))
   bytes.put_be32(u32(update.fingerprints_received))
   put_verdicts(edit bytes, update.verdicts)
-  put_run(edit bytes, update.turns, put_turn)
+  put_turns(edit bytes, update.turns)
   bytes
 }
 
+fn put_turns(edit bytes: List<u8>, turns: Run<Turn>) {
+  claim bytes == old bytes + layout.turns_bytes(turns)
+  claim bytes.size <= old bytes.size + 5 + 30 * 34
+
+  bytes.put_be32(u32(turns.first))
+  bytes.push(u8(turns.items.size))
+  for turn in turns.items { put_turn(edit bytes, turn) }
+}
+
 fn put_verdicts(edit bytes: List<u8>, verdicts: Verdicts) {
+  claim bytes == old bytes + layout.verdicts_bytes(verdicts)
+  claim bytes.size == old bytes.size + 5 + 5 * verdicts.findings.size
+
   bytes.put_be32(u32(verdicts.checked))
   bytes.push(u8(verdicts.findings.size))
   for finding in verdicts.findings {
@@ -77,9 +96,14 @@ fn put_verdicts(edit bytes: List<u8>, verdicts: Verdicts) {
 }
 
 fn put_turn(edit bytes: List<u8>, turn: Turn) {
+  claim bytes == old bytes + layout.turn_bytes(turn)
+  claim bytes.size <= old bytes.size + 34
+
   bytes.push(u8(turn.delay))
   var present = u8(0)
   for seat, input in turn.inputs {
+    invariant present == layout.presence(turn.inputs[..seat])
+
     if input is not none { present |= u8(1) << seat }
   }
 
@@ -89,13 +113,9 @@ fn put_turn(edit bytes: List<u8>, turn: Turn) {
   }
 }
 
-pub fn put_run<T>(edit bytes: List<u8>, run: Run<T>, put_item: fn(edit List<u8>, T)) {
-  bytes.put_be32(u32(run.first))
-  bytes.push(u8(run.items.size))
-  for item in run.items { put_item(edit bytes, item) }
-}
-
 pub fn header(kind: Kind, token: Token) -> List<u8> {
+  claim result == layout.header_bytes(kind.code, token)
+
   var bytes = copy magic.bytes
   bytes.push(kind.code)
   bytes.put_be64(token.high)

@@ -2,7 +2,7 @@
 import cursor { Cursor }
 import /src/messages { Finding, Incoming, Outgoing, Reason, Refusal, Reply, Update, Verdicts }
 import /src/terms { PlayerCount }
-import /src/turn { Buttons, Delay, Turn }
+import /src/turn { Buttons, Delay, Run, Turn }
 import /src/wire { Kind, Malformed }
 
 pub fn encode(incoming: Incoming) -> List<u8> {
@@ -21,13 +21,19 @@ pub fn encode(incoming: Incoming) -> List<u8> {
     :report(report) => {
       bytes.put_be64(u64(report.echo.micros()))
       bytes.put_be32(u32(report.turns_received))
-      wire.put_run(edit bytes, report.inputs, (edit out, buttons) => out.put_be32(buttons))
-      wire.put_run(edit bytes, report.fingerprints, (edit out, hash) => out.put_be64(hash))
+      put_run(edit bytes, report.inputs, (edit out, buttons) => out.put_be32(buttons))
+      put_run(edit bytes, report.fingerprints, (edit out, hash) => out.put_be64(hash))
     }
     :leave => {}
   }
 
   bytes
+}
+
+fn put_run<T>(edit bytes: List<u8>, run: Run<T>, put_item: fn(edit List<u8>, T)) {
+  bytes.put_be32(u32(run.first))
+  bytes.push(u8(run.items.size))
+  for item in run.items { put_item(edit bytes, item) }
 }
 
 pub fn decode(datagram: [u8]) -> Outgoing {

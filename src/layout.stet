@@ -1,0 +1,83 @@
+// The bytes of each datagram, written out from PROTOCOL.md for proofs. None of this runs, and it
+// shares no constant or helper with the code that it checks.
+import ./messages { Finding, Outgoing, Reason, Refusal, Reply, Token, Update, Verdicts }
+import ./turn { Buttons, Run, Turn }
+
+pub spec fn reply_bytes(outgoing: Outgoing) -> [u8] {
+  token = outgoing.token
+  match outgoing.reply {
+    :challenge(cookie) => header_bytes(0x80, token) + cookie
+    :waiting(present, players) => header_bytes(0x81, token) + [present, u8(players)]
+    :refused(refusal) => header_bytes(0x82, token) + [refusal_code(refusal)]
+    :update(update) => header_bytes(0x83, token) + update_bytes(update)
+    :retired(reason, tick, verdicts) => header_bytes(0x84, token)
+      + [reason_code(reason)]
+      + big_endian_bytes(tick, 4)
+      + verdicts_bytes(verdicts)
+  }
+}
+
+pub spec fn header_bytes(kind: u8, token: Token) -> [u8] {
+  ['S', 'M', 'T', '1', kind] + big_endian_bytes(token.high, 8) + big_endian_bytes(token.low, 8)
+}
+
+pub spec fn refusal_code(refusal: Refusal) -> u8 {
+  match refusal {
+    :other_terms => 1
+    :in_progress => 2
+    :not_joined => 3
+    :relay_full => 4
+    :host_full => 5
+  }
+}
+
+pub spec fn reason_code(reason: Reason) -> u8 {
+  match reason {
+    :left => 1
+    :silent => 2
+    :stalled => 3
+  }
+}
+
+pub spec fn update_bytes(update: Update) -> [u8] {
+  [update.seat, u8(update.players)]
+    + big_endian_bytes(update.stamp.micros(), 8)
+    + big_endian_bytes(update.inputs_received, 4)
+    + big_endian_bytes(update.fingerprints_received, 4)
+    + verdicts_bytes(update.verdicts)
+    + turns_bytes(update.turns)
+}
+
+pub spec fn verdicts_bytes(verdicts: Verdicts) -> [u8] {
+  big_endian_bytes(verdicts.checked, 4)
+    + [u8(verdicts.findings.size)]
+    + verdicts.findings.flat_map(finding_bytes)
+}
+
+pub spec fn finding_bytes(finding: Finding) -> [u8] {
+  match finding {
+    :drifted(seat, tick) => [seat] + big_endian_bytes(tick, 4)
+    :split(tick) => [u8(255)] + big_endian_bytes(tick, 4)
+  }
+}
+
+pub spec fn turns_bytes(turns: Run<Turn>) -> [u8] {
+  big_endian_bytes(turns.first, 4) + [u8(turns.items.size)] + turns.items.flat_map(turn_bytes)
+}
+
+pub spec fn turn_bytes(turn: Turn) -> [u8] {
+  [u8(turn.delay), u8(presence(turn.inputs))] + turn.inputs.flat_map(input_bytes)
+}
+
+// Has the bit `1 << seat` for each seat that has an input.
+pub spec fn presence(inputs: [Buttons?]) -> Int {
+  claim 0 <= result < 1 << inputs.size
+
+  if inputs.is_empty() { return 0 }
+  last = inputs.size - 1
+  presence(inputs[..last]) + if inputs[last] is none { 0 } else { 1 << last }
+}
+
+pub spec fn input_bytes(input: Buttons?) -> [u8] {
+  if input is some(buttons) { big_endian_bytes(buttons, 4) } else { [] }
+}
