@@ -1,7 +1,42 @@
 // The bytes of each datagram, written out from PROTOCOL.md for proofs. None of this runs, and it
 // shares no constant or helper with the code that it checks.
-import ./messages { Finding, Outgoing, Reason, Refusal, Reply, Token, Update, Verdicts }
-import ./turn { Buttons, Run, Turn }
+import ./messages { Finding, Incoming, Outgoing, Reason, Refusal, Report, Token, Update, Verdicts }
+import ./terms { Terms }
+import ./turn { Buttons, Fingerprint, Run, Turn }
+
+pub spec fn request_bytes(incoming: Incoming) -> [u8] {
+  match incoming.request {
+    :join(terms) => header_bytes(0x01, incoming.token) + incoming.cookie + terms_bytes(terms)
+    :report(report) => header_bytes(0x02, incoming.token) + incoming.cookie + report_bytes(report)
+    :leave => header_bytes(0x03, incoming.token) + incoming.cookie
+  }
+}
+
+pub spec fn terms_bytes(terms: Terms) -> [u8] {
+  [u8(terms.players), u8(terms.tick_rate), u8(terms.name.size)] + terms.name.bytes
+}
+
+pub spec fn report_bytes(report: Report) -> [u8] {
+  big_endian_bytes(report.echo.micros(), 8)
+    + big_endian_bytes(report.turns_received, 4)
+    + inputs_bytes(report.inputs)
+    + fingerprints_bytes(report.fingerprints)
+}
+
+pub spec fn inputs_bytes(run: Run<Buttons>) -> [u8] {
+  run_head_bytes(run.first, run.items.size) + run.items.flat_map(buttons_bytes)
+}
+
+pub spec fn fingerprints_bytes(run: Run<Fingerprint>) -> [u8] {
+  run_head_bytes(run.first, run.items.size) + run.items.flat_map(fingerprint_bytes)
+}
+
+pub spec fn run_head_bytes(first: Int, count: Int) -> [u8] {
+  big_endian_bytes(first, 4) + big_endian_bytes(count, 1)
+}
+
+pub spec fn buttons_bytes(buttons: Buttons) -> [u8] { big_endian_bytes(buttons, 4) }
+pub spec fn fingerprint_bytes(fingerprint: Fingerprint) -> [u8] { big_endian_bytes(fingerprint, 8) }
 
 pub spec fn reply_bytes(outgoing: Outgoing) -> [u8] {
   token = outgoing.token
@@ -62,7 +97,7 @@ pub spec fn finding_bytes(finding: Finding) -> [u8] {
 }
 
 pub spec fn turns_bytes(turns: Run<Turn>) -> [u8] {
-  big_endian_bytes(turns.first, 4) + [u8(turns.items.size)] + turns.items.flat_map(turn_bytes)
+  run_head_bytes(turns.first, turns.items.size) + turns.items.flat_map(turn_bytes)
 }
 
 pub spec fn turn_bytes(turn: Turn) -> [u8] {
@@ -79,5 +114,5 @@ pub spec fn presence(inputs: [Buttons?]) -> Int {
 }
 
 pub spec fn input_bytes(input: Buttons?) -> [u8] {
-  if input is some(buttons) { big_endian_bytes(buttons, 4) } else { [] }
+  if input is some(buttons) { buttons_bytes(buttons) } else { [] }
 }

@@ -5,7 +5,7 @@ import ./messages {
   Cookie, Incoming, Outgoing, Report, Request, Token, Update, Verdicts, cookie_size,
 }
 import ./terms { MatchName, PlayerCount, Terms, TickRate }
-import ./turn { Run, Tick, Turn, max_delay }
+import ./turn { Buttons, Fingerprint, Run, Tick, Turn, max_delay }
 import ./uptime { Uptime }
 
 pub const magic = "SMT1"
@@ -31,6 +31,11 @@ pub data Malformed {}
 
 // Returns none for anything but one whole request whose numbers are in range.
 pub fn decode(datagram: [u8]) -> Incoming? {
+  claim if result is some(incoming) { datagram == layout.request_bytes(incoming) }
+  claim every incoming: Incoming {
+    if datagram == layout.request_bytes(incoming) { result == incoming }
+  }
+
   var input = cursor.new(datagram)
   incoming = read_incoming(edit input) catch _ { return none }
   if input.is_at_end() { incoming } else { none }
@@ -124,6 +129,18 @@ pub fn header(kind: Kind, token: Token) -> List<u8> {
 }
 
 pub fn read_header(edit input: Cursor) -> (Kind, Token) {
+  claim if succeeds {
+    old input.rest == layout.header_bytes(result.0.code, result.1) + input.rest
+  }
+
+  claim every kind: Kind {
+    every token: Token {
+      if (old input.rest).starts_with(layout.header_bytes(kind.code, token)) {
+        succeeds and result == (kind, token)
+      }
+    }
+  }
+
   if input.bytes(magic.size) != magic.bytes { fail Malformed {} }
   code = input.u8()
   kind = Kind.all.first_where(known => known.code == code) else fail Malformed {}
@@ -131,6 +148,13 @@ pub fn read_header(edit input: Cursor) -> (Kind, Token) {
 }
 
 fn read_incoming(edit input: Cursor) -> Incoming {
+  claim if succeeds { old input.rest == layout.request_bytes(result) + input.rest }
+  claim every incoming: Incoming {
+    if (old input.rest).starts_with(layout.request_bytes(incoming)) {
+      succeeds and result == incoming
+    }
+  }
+
   (kind, token) = read_header(edit input)
   cookie = read_cookie(edit input)
   request: Request = match kind {
@@ -149,6 +173,11 @@ pub fn read_cookie(edit input: Cursor) -> Cookie {
 }
 
 fn read_terms(edit input: Cursor) -> Terms {
+  claim if succeeds { old input.rest == layout.terms_bytes(result) + input.rest }
+  claim every terms: Terms {
+    if (old input.rest).starts_with(layout.terms_bytes(terms)) { succeeds and result == terms }
+  }
+
   players = PlayerCount.of(input.u8()) else fail Malformed {}
   tick_rate = TickRate.of(input.u8()) else fail Malformed {}
   size = input.u8()
@@ -157,27 +186,131 @@ fn read_terms(edit input: Cursor) -> Terms {
 }
 
 fn read_report(edit input: Cursor) -> Report {
+  claim if succeeds { old input.rest == layout.report_bytes(result) + input.rest }
+  claim every report: Report {
+    if (old input.rest).starts_with(layout.report_bytes(report)) { succeeds and result == report }
+  }
+
   echo = read_stamp(edit input)
   turns_received = input.be32()
-  inputs = read_run(edit input, (edit rest) => rest.be32())
-  fingerprints = read_run(edit input, (edit rest) => rest.be64())
+  inputs = read_inputs(edit input)
+  fingerprints = read_fingerprints(edit input)
   Report { echo, turns_received, inputs, fingerprints }
 }
 
 pub fn read_stamp(edit input: Cursor) -> Uptime {
+  claim if succeeds {
+    old input.rest == big_endian_bytes(result.micros(), 8) + input.rest
+  }
+
+  claim every stamp: Uptime {
+    if (old input.rest).starts_with(big_endian_bytes(stamp.micros(), 8)) {
+      succeeds and result == stamp
+    }
+  }
+
   micros = Int.of(input.be64()) else fail Malformed {}
   elapsed = Duration.checked_from_micros(micros) else fail Malformed {}
   Uptime.of(elapsed) else fail Malformed {}
 }
 
-pub fn read_run<T: Owned, E>(
-  edit input: Cursor,
-  read_item: fn(edit Cursor) -> T fails E,
-) -> Run<T> {
-  first = Int(input.be32())
-  count = input.u8()
-  if count > max_delay or Tick.of(first + count) is none { fail Malformed {} }
-  var items = List<T>()
-  for _ in 0..count { items.push(read_item(edit input)) }
+fn read_inputs(edit input: Cursor) -> Run<Buttons> {
+  claim if succeeds { old input.rest == layout.inputs_bytes(result) + input.rest }
+  claim every run: Run<Buttons> {
+    if (old input.rest).starts_with(layout.inputs_bytes(run)) { succeeds and result == run }
+  }
+
+  (first, count) = read_run_head(edit input)
+  var items = List<Buttons>()
+  for at in 0..count {
+    invariant old input.rest
+      == layout.run_head_bytes(first, count) + items.flat_map(layout.buttons_bytes) + input.rest
+    invariant every run: Run<Buttons> {
+      if (old input.rest).starts_with(layout.inputs_bytes(run)) {
+        first == run.first and count == run.items.size and items == run.items[..at]
+      }
+    }
+
+    prove every run: Run<Buttons> {
+      if (old input.rest).starts_with(layout.inputs_bytes(run)) {
+        input.rest.starts_with(layout.buttons_bytes(run.items[at]))
+      }
+    }
+
+    items.push(read_buttons(edit input))
+  }
+
   Run { first, items }
+}
+
+fn read_buttons(edit input: Cursor) -> Buttons {
+  claim if succeeds { old input.rest == layout.buttons_bytes(result) + input.rest }
+  claim every buttons: Buttons {
+    if (old input.rest).starts_with(layout.buttons_bytes(buttons)) {
+      succeeds and result == buttons
+    }
+  }
+
+  input.be32()
+}
+
+fn read_fingerprints(edit input: Cursor) -> Run<Fingerprint> {
+  claim if succeeds {
+    old input.rest == layout.fingerprints_bytes(result) + input.rest
+  }
+
+  claim every run: Run<Fingerprint> {
+    if (old input.rest).starts_with(layout.fingerprints_bytes(run)) { succeeds and result == run }
+  }
+
+  (first, count) = read_run_head(edit input)
+  var items = List<Fingerprint>()
+  for at in 0..count {
+    invariant old input.rest
+      == layout.run_head_bytes(first, count) + items.flat_map(layout.fingerprint_bytes) + input.rest
+    invariant every run: Run<Fingerprint> {
+      if (old input.rest).starts_with(layout.fingerprints_bytes(run)) {
+        first == run.first and count == run.items.size and items == run.items[..at]
+      }
+    }
+
+    items.push(read_fingerprint(edit input))
+  }
+
+  Run { first, items }
+}
+
+fn read_fingerprint(edit input: Cursor) -> Fingerprint {
+  claim if succeeds {
+    old input.rest == layout.fingerprint_bytes(result) + input.rest
+  }
+
+  claim every fingerprint: Fingerprint {
+    if (old input.rest).starts_with(layout.fingerprint_bytes(fingerprint)) {
+      succeeds and result == fingerprint
+    }
+  }
+
+  input.be64()
+}
+
+// Returns a run's first tick, and how many items follow.
+pub fn read_run_head(edit input: Cursor) -> (Tick, Size) {
+  claim if succeeds { result.1 <= max_delay and result.0 + result.1 <= 0xffff_ffff }
+  claim if succeeds {
+    old input.rest == layout.run_head_bytes(result.0, result.1) + input.rest
+  }
+
+  claim every first: Tick {
+    every count in 0..=min(30, 0xffff_ffff - first) {
+      if (old input.rest).starts_with(layout.run_head_bytes(first, count)) {
+        succeeds and result == (first, count)
+      }
+    }
+  }
+
+  first = Int(input.be32())
+  count = Int(input.u8())
+  if count > max_delay or Tick.of(first + count) is none { fail Malformed {} }
+  (first, count)
 }

@@ -73,7 +73,7 @@ fn read_update(edit input: Cursor) -> Update {
     inputs_received: input.be32(),
     fingerprints_received: input.be32(),
     verdicts: read_verdicts(edit input),
-    turns: wire.read_run(edit input, (edit rest) => read_turn(edit rest, players)),
+    turns: read_turns(edit input, players),
   }
 }
 
@@ -87,6 +87,13 @@ fn read_verdicts(edit input: Cursor) -> Verdicts {
   }
 
   Verdicts { checked, findings }
+}
+
+fn read_turns(edit input: Cursor, players: PlayerCount) -> Run<Turn> {
+  (first, count) = wire.read_run_head(edit input)
+  var items = List<Turn>()
+  for _ in 0..count { items.push(read_turn(edit input, players)) }
+  Run { first, items }
 }
 
 fn read_turn(edit input: Cursor, players: PlayerCount) -> Turn {
