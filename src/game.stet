@@ -1,6 +1,7 @@
 // A match that has started: what each report does to it, and who is told what.
 import ./delay { Governor, Link }
 import ./events { Event }
+import ./layout
 import ./lockstep { Lockstep, Seat }
 import ./messages { Reason, Reply, Report, Update }
 import ./referee { Referee, Witness }
@@ -313,6 +314,8 @@ pub fn Game.reply_for(self, seat: Size, now: Uptime) -> Reply {
       }
     }
   }
+
+  claim layout.is_readable(result)
 
   // A player is told their own seat, and just what has arrived from it.
   claim if result is :update(update) {

@@ -1,6 +1,8 @@
 // The bytes of each datagram, written out from PROTOCOL.md for proofs. None of this runs, and it
 // shares no constant or helper with the code that it checks.
-import ./messages { Finding, Incoming, Outgoing, Reason, Refusal, Report, Token, Update, Verdicts }
+import ./messages {
+  Finding, Incoming, Outgoing, Reason, Refusal, Reply, Report, Token, Update, Verdicts,
+}
 import ./terms { Terms }
 import ./turn { Buttons, Fingerprint, Run, Turn }
 
@@ -37,6 +39,24 @@ pub spec fn run_head_bytes(first: Int, count: Int) -> [u8] {
 
 pub spec fn buttons_bytes(buttons: Buttons) -> [u8] { big_endian_bytes(buttons, 4) }
 pub spec fn fingerprint_bytes(fingerprint: Fingerprint) -> [u8] { big_endian_bytes(fingerprint, 8) }
+
+// The bytes don't say how many seats a turn has, and seat 255 stands for a split. So a reply can be
+// read back only if its turns have a seat for each player, and it names no such seat.
+pub spec fn is_readable(reply: Reply) -> Bool {
+  match reply {
+    :update(update) => has_seats(update.turns, update.players) and names_seats(update.verdicts)
+    :retired(_, _, verdicts) => names_seats(verdicts)
+    :challenge(_) | :waiting(_, _) | :refused(_) => true
+  }
+}
+
+pub spec fn has_seats(turns: Run<Turn>, players: Int) -> Bool {
+  every turn in turns.items { turn.inputs.size == players }
+}
+
+pub spec fn names_seats(verdicts: Verdicts) -> Bool {
+  every finding in verdicts.findings { finding is not :drifted(255, _) }
+}
 
 pub spec fn reply_bytes(outgoing: Outgoing) -> [u8] {
   token = outgoing.token

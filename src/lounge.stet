@@ -1,5 +1,6 @@
 // Every match that the relay hosts, and who is in each.
 import addr { Addr }
+import ./layout
 import ./messages { Outgoing, Refusal, Reply, Request, Token }
 import ./outbox { Outbox }
 import ./room { Room }
@@ -42,6 +43,10 @@ pub type Lounge {
     }
   }
 
+  claim every _, member in @members {
+    if member.place is :gone(last_reply, _) { layout.is_readable(last_reply) }
+  }
+
   // However many try to join, the quotas hold.
   claim @rooms.size <= @limits.max_matches and @members.size <= 32 * @limits.max_matches
   claim every host: Addr { @count_from(host) <= @limits.max_per_host }
@@ -72,6 +77,8 @@ spec fn Lounge.holds(self, room: Room, now: Uptime) -> Bool {
 
 // Whether this is what a member is due: their own seat's reply, or else the last one that they had.
 pub spec fn Lounge.owes(self, sent: Outgoing, now: Uptime) -> Bool {
+  claim if result { layout.is_readable(sent.reply) }
+
   member = @members.get(sent.token) else return false
   match member.place {
     :in_room(name, _) => @rooms.get(name) is some(room) and room.owes(sent, now)
@@ -186,6 +193,11 @@ fn Lounge.admit(
   } else {
     sent.token == token and sent.reply is :refused(_)
   })
+
+  claim outbox.notes_only(
+    old outbox,
+    notice => @knows(token) and (notice.player is not some(player) or @knows(player)),
+  )
 
   if @refusal(host, terms) is some(refusal) { return outbox.send(token, :refused(refusal)) }
   @members[token] = Member { joined_from: host, place: :in_room(terms.name, now) }

@@ -3,6 +3,7 @@ import addr { Endpoint }
 import net
 import tasks
 import ./cookies { CookieJar }
+import ./layout
 import ./lounge { Limits, Lounge }
 import ./messages { Incoming, Outgoing, Token }
 import ./outbox { Notice, Outbox }
@@ -176,6 +177,7 @@ fn Relay.log(self, notice: Notice) {
 
 // A reply that can't be sent is like one that's lost, and the next one repeats it.
 fn Relay.send(self, to: net.Peer, outgoing: Outgoing) {
+  proved require layout.is_readable(outgoing.reply)
   claim before Udp.reply(_, peer, bytes) { peer == to and bytes == wire.encode(outgoing) }
   claim Udp.reply.calls.size == 1
 

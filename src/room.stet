@@ -1,5 +1,6 @@
 // One match, from its first join to its end: who has which seat, and who is sent what.
 import ./game { Game }
+import ./layout
 import ./messages { Outgoing, Refusal, Reply, Request, Token }
 import ./outbox { Notice, Outbox }
 import ./terms { Terms }
@@ -207,6 +208,7 @@ pub fn Room.is_over(self) -> Bool {
 
 pub fn Room.reply_for(self, token: Token, now: Uptime) -> Reply {
   claim never panics
+  claim layout.is_readable(result)
   claim every seat, holder in @tokens {
     if holder == token and @game is some(game) { result == game.reply_for(seat, now) }
   }

@@ -42,6 +42,7 @@ pub fn decode(datagram: [u8]) -> Incoming? {
 }
 
 pub fn encode(outgoing: Outgoing) -> List<u8> {
+  proved require layout.is_readable(outgoing.reply)
   claim result == layout.reply_bytes(outgoing)
   claim result.size <= 1200
 
