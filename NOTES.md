@@ -6,8 +6,9 @@
 - **Does a diverged player keep playing?** Yes. The relay tells everyone, and the game decides.
 - **What if there's no majority?** The tick is reported and nobody is named, then or later in that
   match. Otherwise one side could get the blame just because its other players had left.
-- **Should a slow player be retired?** Only if a single turn waits the whole timeout for them. One who
-  keeps answering just inside it slows the match for as long as the others stay.
+- **Should a slow player be retired?** Only if a single turn waits the whole timeout for them, and
+  for at least 60 ticks, since a fall in the delay leaves an honest player with no input to send for
+  up to 30. One who keeps answering just inside that slows the match for as long as the others stay.
 - **Who may join?** Anyone who can reach the relay and knows the match's name. There are no accounts.
 
 ## Rules that must always hold

@@ -23,7 +23,7 @@ with that player's address and both fingerprints. To connect your own game, read
 | Option | Default | What it sets |
 |-|-|-|
 | `--listen HOST:PORT` | | Where players dial in. `:7777` means every IPv4 address |
-| `--timeout TIME` | 10s | How long a player may be silent, or hold the others up |
+| `--timeout TIME` | 10s | How long a player may be silent, or hold the others up (which also takes 60 ticks) |
 | `--max-matches N` | 128 | How many matches there may be at once |
 | `--max-per-host N` | 32 | How many players may join from one IP address |
 

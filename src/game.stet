@@ -10,6 +10,10 @@ import ./terms { Terms, TickRate }
 import ./turn { Buttons, Delay, Fingerprint, Run, Tick, max_delay }
 import ./uptime { Uptime }
 
+// When the delay falls, a player who keeps to the protocol sends no input for up to `max_delay` of
+// their ticks. In a slow match that can outlast the timeout, so a stall has to last this long too.
+const least_stall_ticks = 2 * max_delay
+
 type Player { link: Link, retired_for: Reason? = none }
 
 pub type Game {
@@ -95,12 +99,14 @@ pub spec fn Record.after_retiring(self, reason: Reason) -> Record {
   Record { ..self, retired_for: @retired_for else reason }
 }
 
-// Whether the next turn has waited the whole timeout for this seat's input, since it got another's.
+// Whether the next turn has waited for this seat's input, since it got another's, for the whole
+// timeout and for 60 ticks.
 pub spec fn Game.has_waited_for(self, seat: Int, timeout: Duration, now: Uptime) -> Bool {
   require 0 <= seat < @seat_count()
 
   @turn_begun_at is some(begun_at)
     and now - begun_at >= timeout
+    and (now - begun_at).micros() * @tick_rate >= 60 * 1_000_000
     and @record(seat).inputs.size <= @turns_published()
 }
 
@@ -196,7 +202,8 @@ pub fn Game.retire_stalled(edit self, now: Uptime, timeout: Duration) {
   }
 
   begun_at = @turn_begun_at else return
-  if now - begun_at < timeout { return }
+  waited = now - begun_at
+  if waited < timeout or waited * @tick_rate < 1s * least_stall_ticks { return }
   for seat in 0..@players.size {
     if @lockstep.is_waiting_for(@lockstep.seats[seat]) { @retire(seat, :stalled) }
   }

@@ -73,6 +73,21 @@ test "a player who keeps reporting but sends no input is retired too" {
   expect lounge.press(1, [], 11s) == :retired(:stalled, 0, no_verdicts)
 }
 
+test "in a slow match, a stall has to last for 60 ticks" {
+  var lounge = Lounge.new(limits)
+  for player in u8(0)..2 {
+    _ = lounge.ask(player, :join(Terms { name: "slow", players: 2, tick_rate: 2 }), 0s)
+  }
+
+  for now in [0s, 29s] {
+    _ = lounge.press(0, [1], now)
+    _ = lounge.press(1, [], now)
+  }
+
+  expect lounge.sweep_at(29999ms).is_empty()
+  expect inputs_in(lounge.sweep_at(30s)[0].reply) == [[1, none]]
+}
+
 test "each turn gets its own time, and nobody stalls while all are paused" {
   var lounge = started_with(2)
   _ = lounge.press(0, [1, 2], 0s)

@@ -4,7 +4,7 @@ import /test/support/bot { Bot }
 import ./lounge { Limits, Lounge }
 import ./messages { Finding, Token }
 import ./outbox { Outbox }
-import ./terms { PlayerCount, Terms }
+import ./terms { PlayerCount, Terms, TickRate }
 import ./turn { Tick }
 import ./wire
 
@@ -205,4 +205,37 @@ test "a link that's slower than the longest delay slows the match, but doesn't e
   world.run_until(now => now.bots.all(bot => bot.farewell is not none))
   world.expect_same_moves()
   expect world.delay() == 30 and world.bots.all(bot => bot.farewell?.reason == :left)
+}
+
+// Player 0 runs their turns as fast as they come, and claims a 15 s round trip until `honest_from`.
+// Player 1 keeps to the protocol, on a perfect link. Returns both after a minute.
+fn duel_with_a_cheat(tick_rate: TickRate, timeout: Duration, honest_from: Duration) -> List<Bot> {
+  var lounge = Lounge.new(Limits { timeout, max_matches: 1, max_per_host: 2 })
+  terms = Terms { name: "duel", players: 2, tick_rate }
+  var bots =
+    List.filled_by(2, at => Bot { token: Token { high: 0, low: u64(at) }, terms, length: 9999 })
+  for count in 0..3000 {
+    now = frame * count
+    var outbox = Outbox {}
+    for player in 0..(if count % (50 / tick_rate) == 0 { 2 } else { 1 }) {
+      var incoming = wire.decode(bots[player].frame()) else panic("a bot's request is valid")
+      if player == 0 and now < honest_from and edit incoming.request is :report(report) {
+        report.echo = max(now - 15s, 0s)
+      }
+
+      lounge.handle(incoming.token, :v4(1), incoming.request, now, edit outbox)
+    }
+
+    lounge.sweep(now, edit outbox)
+    for sent in outbox.replies { bots[Int(sent.token.low)].hear(wire.encode(sent)) }
+  }
+
+  bots
+}
+
+test "a fall in the delay doesn't get a player retired, though they send no input for a while" {
+  (tick_rate, timeout) = each((2, 10s), (10, 2s), (25, 1s), (50, 1s))
+  honest = duel_with_a_cheat(tick_rate, timeout, honest_from: 20s)[1]
+  expect honest.farewell is none
+  expect honest.turns.any(turn => turn.delay == 30) and honest.turns.last()?.delay is some(1..=3)
 }
