@@ -56,14 +56,17 @@ spec fn Lounge.count_from(self, host: Addr) -> Int {
   @members.values().count(member => member.joined_from == host)
 }
 
-// Whether the match can be joined or opened on these terms, within every quota.
-spec fn Lounge.has_seat_for(self, host: Addr, terms: Terms) -> Bool {
-  is_open = match @rooms.get(terms.name) {
-    some(room) => room.game is none and room.terms == terms
-    none => @rooms.size < @limits.max_matches
+// Why a newcomer is turned away, if they are. It reads nobody's token, so it can't give one away.
+spec fn Lounge.refusal_for(self, host: Addr, request: Request) -> Refusal? {
+  :join(terms) = request else return :not_joined
+  match @rooms.get(terms.name) {
+    some(room) if room.game is not none => :in_progress
+    some(room) if room.terms != terms => :other_terms
+    none if @rooms.size >= @limits.max_matches => :relay_full
+    _ if @members.size >= 32 * @limits.max_matches => :relay_full
+    _ if @count_from(host) >= @limits.max_per_host => :host_full
+    else => none
   }
-
-  is_open and @members.size < 32 * @limits.max_matches and @count_from(host) < @limits.max_per_host
 }
 
 // Whether this is what has become of a room. It stays open until it's over, and then each of its
@@ -111,7 +114,7 @@ pub fn Lounge.handle(
 
   // A newcomer gets the next seat whenever there is one for them, and otherwise changes nothing.
   claim if not (old self).knows(token) {
-    if request is :join(terms) and (old self).has_seat_for(host, terms) {
+    if request is :join(terms) and (old self).refusal_for(host, request) is none {
       @members.get(token)?.joined_from == host
         and @rooms.get(terms.name) is some(room)
         and room.terms == terms
@@ -119,6 +122,8 @@ pub fn Lounge.handle(
         and (room.game is not some(game) or game.is_new())
     } else {
       identical(self, old self)
+        and (old self).refusal_for(host, request) is some(refusal)
+        and outbox.replies == old outbox.replies + [Outgoing { token, reply: :refused(refusal) }]
     }
   }
 

@@ -1,5 +1,6 @@
 import ./messages { Outgoing, Report, Verdicts }
 import ./turn { Buttons, Run }
+import ./wire
 
 const limits = Limits { timeout: 10s, max_matches: 2, max_per_host: 3 }
 const no_verdicts = Verdicts { checked: 0, findings: [] }
@@ -198,39 +199,79 @@ fn Lounge.expect_consistent(self, outbox: Outbox, asker: Token?) {
   for notice in outbox.notices { expect notice.player is not some(token) or @knows(token) }
 }
 
+// Returns what the step made the lounge send and log, and whose request it was.
+fn Lounge.take_step(
+  edit self,
+  step: Step,
+  tokens: [Token],
+  edit now: Duration,
+) -> (Outbox, Token?) {
+  var outbox = Outbox {}
+  (player, request): (u8, Request) = match step {
+    :join(player, is_duel, is_trio) => {
+      name = if is_duel { "duel" } else { "other" }
+      (player, :join(Terms { name, players: if is_trio { 3 } else { 2 }, tick_rate: 50 }))
+    }
+    :report(player, turns_received, (first_input, inputs), (first_hash, hashes), state) => {
+      report = Report {
+        echo: now,
+        turns_received,
+        inputs: Run { first: first_input, items: List.filled(inputs, u32(player)) },
+        fingerprints: Run { first: first_hash, items: List.filled(hashes, u64(state)) },
+      }
+
+      (player, :report(report))
+    }
+    :leave(player) => (player, :leave)
+    :wait(seconds) => {
+      now += 1s * seconds
+      @sweep(now, edit outbox)
+      return (outbox, none)
+    }
+  }
+
+  @handle(tokens[player], :v4(player), request, now, edit outbox)
+  (outbox, tokens[player])
+}
+
+const usual_tokens = List.filled_by(5, player => token_of(u8(player)))
+
 test "no order of requests and timeouts confuses the lounge" (steps: List<Step>, is_started: Bool) {
   var lounge = if is_started { started_with(3) } else { Lounge.new(limits) }, now = 0s
   for step in steps {
-    var outbox = Outbox {}
-    (player, request): (u8, Request) = match step {
-      :join(player, is_duel, is_trio) => {
-        name = if is_duel { "duel" } else { "other" }
-        (player, :join(Terms { name, players: if is_trio { 3 } else { 2 }, tick_rate: 50 }))
-      }
-      :report(player, turns_received, (first_input, inputs), (first_hash, hashes), state) => {
-        report = Report {
-          echo: now,
-          turns_received,
-          inputs: Run { first: first_input, items: List.filled(inputs, u32(player)) },
-          fingerprints: Run { first: first_hash, items: List.filled(hashes, u64(state)) },
-        }
-
-        (player, :report(report))
-      }
-      :leave(player) => (player, :leave)
-      :wait(seconds) => {
-        now += 1s * seconds
-        lounge.sweep(now, edit outbox)
-        lounge.expect_consistent(outbox, none)
-        continue
-      }
+    (outbox, asker) = lounge.take_step(step, usual_tokens, edit now)
+    lounge.expect_consistent(outbox, asker)
+    if asker is some(token) {
+      expect outbox.replies.count(sent => sent.token == token) == 1
     }
-
-    lounge.handle(token_of(player), :v4(player), request, now, edit outbox)
-    lounge.expect_consistent(outbox, token_of(player))
-    expect outbox.replies.count(sent => sent.token == token_of(player)) == 1
   }
 
   for later in [10s, 40s] { _ = lounge.sweep_at(now + later) }
   expect lounge.rooms.is_empty() and lounge.members.is_empty()
+}
+
+// Player 0's datagrams, when these steps are taken with these tokens.
+fn heard_by_first(steps: [Step], tokens: [Token]) -> List<List<u8>> {
+  var lounge = Lounge.new(limits), now = 0s, heard = List<List<u8>>()
+  for step in steps {
+    (outbox, _) = lounge.take_step(step, tokens, edit now)
+    for sent in outbox.replies {
+      if sent.token == tokens[0] { heard.push(wire.encode(sent)) }
+    }
+  }
+
+  heard
+}
+
+test "nothing that a player is sent depends on the others' tokens" (
+  steps: List<Step>,
+  high: u64,
+  low: u64,
+) {
+  // Player 0 may be in a match that has started, be waiting for one, or be locked out of one.
+  first: List<u8> = each([], [0, 1], [1, 0, 2], [1, 2, 3, 0])
+  joins = first.map(player => Step.join(player, true, true))
+  others = List.filled_by(4, at => Token { high: high | 1, low: low -% u64(at) })
+  expect heard_by_first(joins + steps, [token_of(0)] + others)
+    == heard_by_first(joins + steps, usual_tokens)
 }

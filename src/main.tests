@@ -160,6 +160,11 @@ test "the log tells a match's story" {
       "match duel: ended after 2 ticks, 2 of them checked",
     ]
     expect lines[4].cut('(').1 == lines[1].cut('(').1 and lines[4].cut('(').1 != lines[0].cut('(').1
+
+    // The part that was cut off has only a port, so no token is logged.
+    for rest in lines.filter_map(line => line.cut_text(" (127.0.0.1:").1) {
+      expect rest.trim_suffix(")").to_int() is some(0..=65535)
+    }
   })
 }
 

@@ -214,9 +214,19 @@ pub fn Room.reply_for(self, token: Token, now: Uptime) -> Reply {
   }
 
   claim if not @tokens.has(token) { result == :refused(:not_joined) }
+  claim if @tokens.has(token) and @game is none {
+    result == :waiting(u8(@tokens.size), @terms.players)
+  }
 
   seat = @tokens.find(token) else return :refused(:not_joined)
   @game?.reply_for(seat, now) else :waiting(u8(@tokens.size), @terms.players)
+}
+
+// Whoever has a player's token can take their seat, so a reply doesn't depend on anyone else's.
+pub proof fn keeps_tokens_secret(a: Room, b: Room, token: Token, now: Uptime) {
+  require a.terms == b.terms, identical(a.game, b.game), a.tokens.size == b.tokens.size
+  require every seat in 0..a.tokens.size { (a.tokens[seat] == token) == (b.tokens[seat] == token) }
+  claim a.reply_for(token, now) == b.reply_for(token, now)
 }
 
 // New turns go out at once, without waiting for the next reports.
