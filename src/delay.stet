@@ -26,8 +26,21 @@ pub type Link { next_stamp: Duration, round_trip: Estimate? = none }
 
 pub fn Link.new(now: Uptime) -> Link { Link { next_stamp: now } }
 
+// A new echo is used up, and the estimate moves no further than the round trip that it shows. Any
+// other changes nothing.
+pub spec fn Link.has_heard(self, before: Link, stamp: Duration, now: Uptime) -> Bool {
+  if stamp < before.next_stamp or stamp > now { return identical(self, before) }
+  sample = now - stamp
+  earlier = before.round_trip?.average else sample
+  @round_trip is some(estimate)
+    and min(earlier, sample) <= estimate.average <= max(earlier, sample)
+    and @next_stamp == stamp + 1us
+}
+
 // Only a stamp's first echo counts. Later ones would measure how long no update has got through.
 pub fn Link.hear_echo(edit self, stamp: Duration, now: Uptime) {
+  claim @has_heard(old self, stamp, now)
+
   if stamp < @next_stamp or stamp > now { return }
   @next_stamp = stamp + 1us
   sample = now - stamp

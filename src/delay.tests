@@ -21,6 +21,15 @@ expect needed_for([5s]) == 30
 // Jitter costs more than a steady link that's as slow as its worst.
 expect needed_for([60ms, 140ms]) > needed_for([140ms])
 
+test "the estimate follows RFC 6298's weights" {
+  var link = Link.new(0s)
+  link.hear_echo(0s, 100ms)
+  link.hear_echo(1s, 1260ms)
+  expect link.round_trip == Estimate { average: 120ms, jitter: 40ms }
+  link.hear_echo(2s, 2040ms)
+  expect link.round_trip == Estimate { average: 110ms, jitter: 50ms }
+}
+
 test "a link that gets better needs less" {
   var link = Link.new(0s)
   link.measure(0s, [300ms])

@@ -34,6 +34,13 @@ pub type Game {
   claim every event in @events { @is_true(event) }
   claim every method { @follows(old self) }
 
+  // Only a report changes what's known of a link.
+  claim every method except [receive] {
+    every seat, player in old @players { identical(@players[seat].link, player.link) }
+  }
+
+  claim every method { @tick_rate == old @tick_rate }
+
   // The clock for a stall runs only while some player has sent their input for the next turn.
   claim if @turn_begun_at is not none { @lockstep.has_begun_turn() }
   claim every method except [advance] {
@@ -76,16 +83,19 @@ pub spec fn Game.has_records_of(self, other: Game) -> Bool {
     and every seat in 0..@seat_count() { @record(seat) == other.record(seat) }
 }
 
-// What PROTOCOL.md says that a report does to its player's record. It doesn't ask `can_accept`, so
-// that a slip there can't hide.
-pub spec fn Record.after_report(self, report: Report, turns_published: Int) -> Record {
-  is_ignored = @retired_for is not none
+// The reports that PROTOCOL.md says are ignored. This doesn't ask `can_accept`, so that a slip
+// there can't hide.
+spec fn Record.ignores(self, report: Report, turns_published: Int) -> Bool {
+  @retired_for is not none
     or report.inputs.first > @inputs.size
     or report.fingerprints.first > @fingerprints.size
     or report.turns_received > turns_published
     or report.fingerprints.end() > report.turns_received
     or report.inputs.end() > report.fingerprints.end() + 30
-  if is_ignored { return self }
+}
+
+pub spec fn Record.after_report(self, report: Report, turns_published: Int) -> Record {
+  if @ignores(report, turns_published) { return self }
   Record {
     inputs: tape.merged(@inputs, report.inputs),
     fingerprints: tape.merged(@fingerprints, report.fingerprints),
@@ -126,7 +136,8 @@ pub spec fn Game.is_new(self) -> Bool {
 }
 
 pub fn Game.new(terms: Terms, now: Uptime) -> Game {
-  claim result.seat_count() == terms.players and result.is_new()
+  claim result.seat_count() == terms.players and result.tick_rate == terms.tick_rate
+  claim result.is_new()
 
   Game {
     tick_rate: terms.tick_rate,
@@ -143,6 +154,12 @@ pub fn Game.receive(edit self, seat: Size, report: Report, now: Uptime) {
   require seat < @seat_count()
 
   claim @record(seat) == (old self).record(seat).after_report(report, (old self).turns_published())
+
+  claim if (old self).record(seat).ignores(report, (old self).turns_published()) {
+    identical(self, old self)
+  } else {
+    @players[seat].link.has_heard((old @players)[seat].link, report.echo, now)
+  }
 
   // A turn is repeated until this player says that they have it.
   claim @lockstep.seats[seat].acknowledged

@@ -33,6 +33,17 @@ test "a report that breaks the protocol is ignored whole" {
   expect game.reply_for(0, 0s) is :update(update) and update.inputs_received == 31
 }
 
+test "a slow link at any seat sets the next turn's delay" {
+  slow = each(0..8)
+  var game = Game.new(Terms { name: "full", players: 8, tick_rate: 50 }, 0s)
+  for seat in 0..8 {
+    first_input = report(0, Run { first: 0, items: [1] }, Run { first: 0, items: [] })
+    game.receive(seat, Report { ..first_input, echo: if seat == slow { 0s } else { 200ms } }, 200ms)
+  }
+
+  expect game.advance(200ms) and game.lockstep.turns.get(0)?.delay == 11
+}
+
 test "a retired player's link no longer sets the delay" {
   var game = duel()
   game.players[1].link = Link.new(0s)
