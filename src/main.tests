@@ -8,8 +8,11 @@ import ./terms { Terms }
 
 with scenarios
 
-fn with_relay(scene: fn()) {
-  scenarios.run(main, settings: ["--listen", "127.0.0.1:8090"], () => {
+fn with_relay(scene: fn()) { with_options("", scene) }
+
+fn with_options(options: Str, scene: fn()) {
+  settings = "--listen 127.0.0.1:8090 {options}".words().map(word => copy word)
+  scenarios.run(main, settings: settings, () => {
     for player in ["a", "b", "c"] { udp_connect_to(player, 8090) }
     scene()
   })
@@ -21,19 +24,21 @@ fn packet(kind: u8, player: Str, body: [u8]) -> List<u8> {
 }
 
 // Sends a datagram, unless it's empty, and returns the next one that arrives.
-fn exchange(player: Str, datagram: [u8]) -> List<u8> { write_bytes(player, datagram, 5ms).bytes() }
+fn exchange(player: Str, datagram: [u8], patience: Duration = 5ms) -> List<u8> {
+  write_bytes(player, datagram, patience).bytes()
+}
 
 const no_cookie = [u8(0); 32]
 
 // Answers a challenge if there is one.
-fn request(player: Str, kind: u8, body: [u8]) -> List<u8> {
-  reply = exchange(player, packet(kind, player, concat([no_cookie, body])))
+fn request(player: Str, kind: u8, body: [u8], patience: Duration = 5ms) -> List<u8> {
+  reply = exchange(player, packet(kind, player, concat([no_cookie, body])), patience)
   cookie = reply.strip_prefix(packet(0x80, player, [])) else return reply
-  exchange(player, packet(kind, player, concat([cookie, body])))
+  exchange(player, packet(kind, player, concat([cookie, body])), patience)
 }
 
-fn join(player: Str, players: u8) -> List<u8> {
-  request(player, 0x01, concat([[players, 50, 4], "duel"]))
+fn join(player: Str, players: u8, patience: Duration = 5ms) -> List<u8> {
+  request(player, 0x01, concat([[players, 50, 4], "duel"]), patience)
 }
 
 test "players gather under a match's name, and a repeated join takes no second seat" {
@@ -50,6 +55,31 @@ test "a player is refused if the terms differ, or the seats are taken" {
     expect join("c", 3) == packet(0x82, "c", [1])
     _ = join("b", 2)
     expect join("c", 2) == packet(0x82, "c", [2])
+  })
+}
+
+test "a name has only letters, digits, hyphens and underscores" {
+  with_relay(() => {
+    allowed = "abcdefghijklmnopqrstuvwxyzABCDEFGHIJKLMNOPQRSTUVWXYZ0123456789-_"
+    _ = join("a", 2)
+    for byte in u8(0)..=255 {
+      expect request("a", 0x01, [2, 50, 1, byte]).is_empty() == not allowed.has(byte)
+    }
+  })
+}
+
+test "--max-matches limits the matches" {
+  with_options("--max-matches 1", () => {
+    _ = join("a", 3)
+    expect request("b", 0x01, [2, 50, 1, 'x']) == packet(0x82, "b", [4])
+    expect join("b", 3) == packet(0x81, "b", [2, 3])
+  })
+}
+
+test "--max-per-host limits the players from one address" {
+  with_options("--max-per-host 2", () => {
+    for player in ["a", "b"] { _ = join(player, 3) }
+    expect join("c", 3) == packet(0x82, "c", [5])
   })
 }
 
@@ -125,6 +155,32 @@ test "a vanished player is retired, and the other plays on and then leaves" {
   })
 }
 
+test "--timeout retires a silent player, even if the socket is never idle" {
+  with_options("--timeout 2s", () => {
+    echo = start_duel()
+    since = checkpoint()
+
+    // Each exchange takes 100 ms, so the two have to overlap to keep the relay busy.
+    _ = tasks.map(["a", "c"], player => {
+      if player == "c" { wait(50ms) }
+      while checkpoint().at - since.at < 2100 { _ = join(player, 2) }
+    })
+
+    expect since.log_lines().any(line => line.contains("seat 1 retired at tick 0: silent"))
+    expect report("a", echo, 0, [7]).ends_with([0b01, 0, 0, 0, 7])
+  })
+}
+
+test "the largest report is read whole" {
+  with_relay(() => {
+    echo = start_duel()
+    for player in ["a", "b"] { _ = report(player, echo, 0, [1; 30]) }
+    _ = exchange("a", [])
+    counts = report("a", echo, 30, [1; 30], [5; 30])[31..39]
+    expect counts == concat([be32(30), be32(30)])
+  })
+}
+
 // Plays two ticks, in which each player sends these fingerprints, and then has them all leave.
 fn last_reply_after(fingerprints: [List<u8>]) -> List<u8> {
   players = ["a", "b", "c"][..fingerprints.size]
@@ -165,6 +221,22 @@ test "the log tells a match's story" {
     for rest in lines.filter_map(line => line.cut_text(" (127.0.0.1:").1) {
       expect rest.trim_suffix(")").to_int() is some(0..=65535)
     }
+  })
+}
+
+test "the log has each new delay, and a split" {
+  with_relay(() => {
+    echo = start_duel()
+    since = checkpoint()
+    for player in ["a", "b"] { _ = report(player, [0; 8], 0, [1]) }
+    wait(1s)
+    _ = report("a", echo, 1, [1, 1], [5])
+    _ = report("b", [0; 8], 1, [1, 1], [6])
+    expect since.log_lines() == [
+      "match duel: delay is 1 from tick 0",
+      "match duel: games diverged at tick 0, with no majority",
+      "match duel: delay is 30 from tick 1",
+    ]
   })
 }
 
@@ -275,6 +347,29 @@ test "two matches that are played at once each get their own moves and findings"
         expect bot.farewell?.verdicts.findings == [:drifted(seats[2], 2)]
       }
     }
+  })
+}
+
+test "of three players who race for two seats, each seat goes to one" {
+  with_relay(() => {
+    players = ["a", "b", "c"]
+
+    // A simulation resumes the relay late, so these wait longer for their replies.
+    simulate(only: [], () => {
+      _ = tasks.map(players, player => join(player, 2, patience: 1s))
+    })
+
+    // After its kind and token, an update has a seat, and a refusal has its reason.
+    answers = players.map(player => join(player, 2)).map(reply => (reply[4], reply[21]))
+    expect answers.sorted() == [(0x82, 2), (0x83, 0), (0x83, 1)]
+  })
+}
+
+test "an error from one receive doesn't stop the relay" {
+  with_relay(() => {
+    Udp.receive.answer_next(:refused)
+    wait(1s)
+    expect join("a", 3) == packet(0x81, "a", [1, 3])
   })
 }
 
