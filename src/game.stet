@@ -31,7 +31,7 @@ pub type Game {
     is_one_player(@players[seat], @lockstep.seats[seat], @referee.witnesses[seat])
   }
 
-  claim every event in @events { @is_true(event) }
+  claim every event in @events { @bears_out(event) }
   claim every method { @follows(old self) }
 
   // Only a report changes what's known of a link.
@@ -53,8 +53,8 @@ pub spec fn Game.follows(self, before: Game) -> Bool {
     and @referee.follows(before.referee)
 }
 
-// The log blames only whom the referee has named.
-pub spec fn Game.is_true(self, event: Event) -> Bool {
+// An event is about a real seat, and blames only whom the referee has named.
+pub spec fn Game.bears_out(self, event: Event) -> Bool {
   (event.seat() is not some(seat) or seat < @players.size)
     and if event is :drifted(named, drift) { @referee.witnesses.get(named)?.drift == drift }
 }
@@ -242,6 +242,17 @@ pub spec fn Game.is_up_to_date(self) -> Bool {
     ) or @referee.witnesses.all(witness => witness.fingerprints.end <= @referee.checked))
 }
 
+// Each turn's clock starts afresh, once it's the next turn and has an input.
+pub spec fn Game.has_timed_turn(self, before: Game, now: Uptime) -> Bool {
+  if not @lockstep.has_begun_turn() { return @turn_begun_at is none }
+  @turn_begun_at
+    == if @turns_published() > before.turns_published() {
+      now
+    } else {
+      before.turn_begun_at else now
+    }
+}
+
 // Judges and publishes every tick that's complete, and returns whether any was published. Call it
 // after a report or a retirement.
 pub fn Game.advance(edit self, now: Uptime) -> Bool {
@@ -260,15 +271,7 @@ pub fn Game.advance(edit self, now: Uptime) -> Bool {
 
   claim @governor.delay <= old @governor.delay or not @covers_every_link(@governor.delay - 1)
 
-  // Each turn gets the whole timeout, from when it's next and has an input.
-  claim @turn_begun_at
-    == if not @lockstep.has_begun_turn() {
-      none
-    } else if result {
-      some(now)
-    } else {
-      some(old @turn_begun_at else now)
-    }
+  claim @has_timed_turn(old self, now)
 
   // Nothing that's complete is left waiting, and no retired player is waited for.
   claim result == (@turns_published() > (old self).turns_published())

@@ -52,6 +52,13 @@ pub type Lounge {
   claim every host: Addr { @count_from(host) <= @limits.max_per_host }
   claim every method { @limits == old @limits }
 
+  // No method, even one that's added later, can swap a started match for another.
+  claim every method {
+    every name, before in old @rooms {
+      if @rooms.get(name) is some(room) { room.follows(before) }
+    }
+  }
+
 spec fn Lounge.count_from(self, host: Addr) -> Int {
   @members.values().count(member => member.joined_from == host)
 }
@@ -108,7 +115,9 @@ pub fn Lounge.handle(
   claim if (old @members).get(token)?.place is some(:in_room(name, _)) {
     before = (old @rooms)[name]
     any after: Room {
-      after.follows(before) and after.has_handled(before, token, request) and @holds(after, now)
+      after.follows(before)
+        and after.has_handled(before, token, request, now)
+        and @holds(after, now)
     }
   }
 
@@ -171,6 +180,12 @@ pub fn Lounge.handle(
     :in_room(name, _) => {
       edit room = @rooms.get(name) else panic("a member's room is open")
       room.handle(token, request, now, edit outbox)
+
+      // Without this step, the claim about notices takes a long search.
+      prove outbox.notes_only(
+        old outbox,
+        notice => notice.player is not some(player) or (old self).knows(player),
+      )
       member.place = if room.tokens.has(token) {
         :in_room(name, now)
       } else {

@@ -1,5 +1,5 @@
 // One match, from its first join to its end: who has which seat, and who is sent what.
-import ./game { Game }
+import ./game { Game, Record }
 import ./layout
 import ./messages { Outgoing, Refusal, Reply, Request, Token }
 import ./outbox { Notice, Outbox }
@@ -38,11 +38,18 @@ pub spec fn Room.follows(self, before: Room) -> Bool {
 }
 
 // A request does what it asks for its own token's seat, and does nothing for any other.
-pub spec fn Room.has_handled(self, before: Room, token: Token, request: Request) -> Bool {
+pub spec fn Room.has_handled(
+  self,
+  before: Room,
+  token: Token,
+  request: Request,
+  now: Uptime,
+) -> Bool {
   earlier = before.game else return @game is none
     and @tokens == before.tokens.filter(holder => holder != token or request is not :leave)
   @game is some(game)
     and game.seat_count() == earlier.seat_count()
+    and game.has_timed_turn(earlier, now)
     and every seat, holder in before.tokens {
       record = earlier.record(seat)
       game.record(seat)
@@ -70,17 +77,24 @@ pub spec fn Room.has_swept(
     else return @game is none and @tokens == before.tokens.filter(token => not silent.has(token))
   @game is some(game)
     and game.seat_count() == earlier.seat_count()
+    and game.has_timed_turn(earlier, now)
     and every seat, token in before.tokens {
-      record = earlier.record(seat)
-      game.record(seat)
-        == if silent.has(token) {
-          record.after_retiring(:silent)
-        } else if earlier.has_waited_for(seat, timeout, now) {
-          record.after_retiring(:stalled)
-        } else {
-          record
-        }
+      game.record(seat) == swept_record(earlier, seat, silent.has(token), timeout, now)
     }
+}
+
+spec fn swept_record(
+  game: Game,
+  seat: Int,
+  is_silent: Bool,
+  timeout: Duration,
+  now: Uptime,
+) -> Record {
+  require 0 <= seat < game.seat_count()
+
+  record = game.record(seat)
+  if is_silent { return record.after_retiring(:silent) }
+  if game.has_waited_for(seat, timeout, now) { record.after_retiring(:stalled) } else { record }
 }
 
 // Whether this is for one of the room's players, and is what their own seat is due.
@@ -88,11 +102,11 @@ pub spec fn Room.owes(self, sent: Outgoing, now: Uptime) -> Bool {
   @tokens.has(sent.token) and sent.reply == @reply_for(sent.token, now)
 }
 
-// Whether this is true of the room's game, and points to the player whose seat it's about.
+// Whether this is one of the game's events, with the player whose seat it's about.
 pub spec fn Room.bears_out(self, notice: Notice) -> Bool {
   notice.name == @terms.name
     and @game is some(game)
-    and game.is_true(notice.event)
+    and game.bears_out(notice.event)
     and notice.player == notice.event.seat().map(seat => @tokens[seat])
 }
 
@@ -137,7 +151,7 @@ pub fn Room.admit(edit self, token: Token, now: Uptime, edit outbox: Outbox) {
 pub fn Room.handle(edit self, token: Token, request: Request, now: Uptime, edit outbox: Outbox) {
   proved require @tokens.has(token)
 
-  claim @has_handled(old self, token, request)
+  claim @has_handled(old self, token, request, now)
   claim outbox.adds_reply_to(old outbox, token)
   claim if @turns_published() > (old self).turns_published() {
     @has_updated(outbox, old outbox, none)
@@ -194,7 +208,10 @@ pub fn Room.sweep(edit self, silent: [Token], timeout: Duration, now: Uptime, ed
   }
 
   game.retire_stalled(now, timeout)
-  prove @has_swept(old self, silent, timeout, now)
+  prove every seat, token in @tokens {
+    game.record(seat) == swept_record(before, seat, silent.has(token), timeout, now)
+  }
+
   @advance(now, edit outbox)
 }
 
@@ -233,7 +250,7 @@ pub proof fn keeps_tokens_secret(a: Room, b: Room, token: Token, now: Uptime) {
 fn Room.advance(edit self, now: Uptime, edit outbox: Outbox, except: Token? = none) {
   claim @tokens == old @tokens and (@game is none) == (old @game is none)
   claim if @game is some(game) and old @game is some(before) {
-    game.is_up_to_date() and game.has_records_of(before)
+    game.is_up_to_date() and game.has_records_of(before) and game.has_timed_turn(before, now)
   }
 
   claim outbox.adds_only(old outbox, sent => @owes(sent, now))
