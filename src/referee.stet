@@ -75,14 +75,8 @@ pub proof fn outvoted_is_named(referee: Referee, seat: Size, tick: Tick, agreed:
   }
 
   spec witnesses = referee.witnesses
-  prove referee.split_at != tick
-  prove all_agree(witnesses, tick)
   prove every other: Fingerprint { other == agreed or not is_majority(witnesses, tick, other) } by {
     if other != agreed { one_majority(witnesses, tick, agreed, other) }
-  }
-
-  if witnesses.first_where(witness => vote_at(witness, tick) == agreed) is some(voter) {
-    prove is_in_step(voter, tick)
   }
 }
 
