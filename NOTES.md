@@ -18,6 +18,8 @@
 4. A new delay takes effect on the same tick for all of us.
 5. A player who vanishes is retired at the same tick for all of us, and the rest of us play on.
 6. I'm named as diverging only when a majority agrees on another fingerprint.
+7. I'm retired against my will only if I'm silent or holding the others up.
+8. Nobody else is told my token.
 
 ## Other rules
 - A player is named once, at their first diverging tick. From then on their fingerprints have no vote,

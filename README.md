@@ -31,38 +31,59 @@ Matches are kept in memory, so a restart ends them. Datagrams aren't encrypted, 
 read a player's could take their seat, so run it on a network that you trust.
 
 ## What's proved
-These hold for a match whatever its players report, and whenever they're retired.
+These hold for every match, whatever its players send and whenever they time out.
 - **Same moves.** Every player's turns come from one history, in which a published turn never
-  changes. Each update has all the turns that its player hasn't acknowledged.
-- **Your own moves.** A turn has exactly the input that was first accepted from each seat for that
-  tick. A report from one seat changes no other's inputs.
-- **Same delay.** The delay is part of the turn, so a new one starts on the same tick for all.
+  changes. Each update has all the turns that its player hasn't acknowledged. A turn is published as
+  soon as it's complete, and an update is then made for everyone who is playing.
+- **Your own moves.** A report is ignored just when PROTOCOL.md says so. Otherwise its inputs and
+  fingerprints are recorded for its token's seat, where the first for each tick stands. A turn has
+  exactly those inputs. A request records nothing for any other seat, and changes no other match.
+- **Same delay.** The delay is part of the turn, so a new one starts on the same tick for all. Up to
+  its limit of 30, it covers the *measured* link of everyone who is still playing, and it rises no
+  further than that takes.
 - **Same retirement.** A retired player's input is missing from just the turns from the tick that
-  they're told, and no turn waits for them.
+  they're told, and no turn waits for them. A player is retired only by leaving, or by a check of the
+  timeouts. That retires just those who have been silent for the timeout, and those for whom a turn
+  that has someone else's input has waited both the timeout and 60 ticks.
 - **Fair blame.** A player is named only if more than half of that tick's players sent one other
-  fingerprint. Until the games split with no majority, no judged tick has a difference between players
-  who haven't been named by then, so the tick that's given is the first. A split is a real difference.
-
-No index, sum or conversion in the relay's own code can fail.
+  fingerprint, not counting any from those who were named earlier. Until a split, whoever is outvoted
+  like that is named, at their first such tick, and no difference among the rest is missed. A split is
+  a real difference with no majority, and nobody is named after it. No finding is taken back.
+- **Seats.** A newcomer gets the next seat whenever the match and the quotas have room, and the quotas
+  always hold. A match that has started keeps its game and its seating until all are retired.
+- **Replies.** Each reply is the one for its token's seat, and goes to that token's address. Only a
+  datagram that has the token can move that address, and only if its cookie passes the check. A
+  challenge or a stranger's refusal goes back to the sender.
+- **Tokens.** Given the state of a game, no reply for a seat depends on another player's token, and
+  nor does a stranger's refusal.
+- **Datagrams.** One is read as a request just when it has that request's bytes. Each reply fits in
+  1,200 bytes, and the test player's reader gets back exactly what was sent. The bytes are those in
+  src/layout.stet, and that it agrees with PROTOCOL.md is only tested.
+- **No crashes.** No index, sum or conversion in the relay's own code can fail. Nor can a lookup of a
+  seat, a room, a member or an address. This doesn't cover running out of memory.
 
 ## What's only tested
-- Reading and writing datagrams, which reports are accepted, and getting each report to its seat and
-  each reply to its player.
-- Joining, cookies, quotas, timeouts and the log.
-- Measuring links, and whether the delay is a good one.
-- That a player who is outvoted is named, where the proofs would also allow a split.
-- Whole matches over links that lose, repeat and reorder datagrams.
+- The loop around the socket: that it hands on each whole datagram and each batch of replies, with the
+  right time, and checks the timeouts ten times a second. Also that the options reach it.
+- That a cookie passes for just its own address, token and time.
+- How closely a link's estimate follows the real link, and how soon a match's delay comes back down.
+- That a player who keeps to the protocol on a working link is never the one who holds a turn up.
+- That tokens don't affect a game's state, and aren't logged.
+- The log's wording, and that it has every event. That it blames only a named player is proved.
+- Whole matches over links that lose, repeat and reorder datagrams, and players who join or play at once.
 - 128 matches of 8 players at 60 ticks a second, on real sockets. That took about a third of one core
   and 4 MB here, at full speed.
 
-A few assumptions are checked at run time, such as that a seated player has an address. If one were
-false, the relay would stop.
+## What's checked at run time
+Three things are assumed of the system: its clock never goes back, a UDP sender has an address, and a
+signature has 32 bytes. If one were false, the relay would stop.
 
 ## The code
 | In src/ | Its job |
 |-|-|
 | main, relay, cookies | The options, the socket, and checking a sender's address |
 | wire, messages | The datagram format, and what it carries |
+| layout | Each datagram's bytes, for proofs alone |
 | lounge, room | All the matches and their quotas, and one match's seats |
 | game | A running match, which joins the next three |
 | lockstep | Assembling turns |

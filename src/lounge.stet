@@ -167,7 +167,7 @@ pub fn Lounge.handle(
     notice => @knows(token) and (notice.player is not some(player) or @knows(player)),
   )
 
-  // A token that has left is out for good, however late its requests arrive.
+  // While a token that has left is remembered, its late requests change nothing.
   claim if (old @members).get(token)?.place is some(:gone(_, _)) { identical(self, old self) }
 
   edit member = @members.get(token) else {
