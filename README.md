@@ -47,8 +47,8 @@ These hold for every match, whatever its players send and whenever they time out
   that has someone else's input has waited both the timeout and 60 ticks.
 - **Fair blame.** A player is named only if more than half of that tick's players sent one other
   fingerprint, not counting any from those who were named earlier. Until a split, whoever is outvoted
-  like that is named, at their first such tick, and no difference among the rest is missed. A split is
-  a real difference with no majority, and nobody is named after it. No finding is taken back.
+  like that is named once the tick is judged, and no earlier difference is missed. A split is a real
+  difference with no majority, and nobody is named after it. No finding is taken back.
 - **Seats.** A newcomer gets the next seat whenever the match and the quotas have room, and the quotas
   always hold. A match that has started keeps its game and its seating until all are retired.
 - **Replies.** Each reply is the one for its token's seat, and goes to that token's address. Only a
@@ -60,7 +60,8 @@ These hold for every match, whatever its players send and whenever they time out
   1,200 bytes, and the test player's reader gets back exactly what was sent. The bytes are those in
   src/layout.stet, and that it agrees with PROTOCOL.md is only tested.
 - **No crashes.** No index, sum or conversion in the relay's own code can fail. Nor can a lookup of a
-  seat, a room, a member or an address. This doesn't cover running out of memory.
+  seat, a room, a member or an address. This doesn't cover running out of memory, or a fault in
+  the system's own sockets, clock or keys.
 
 ## What's only tested
 - The loop around the socket: that it hands on each whole datagram and each batch of replies, with the
