@@ -25,8 +25,9 @@ type Relay {
 
 // Returns when it's canceled, or if the socket fails.
 pub fn serve(socket: net.Socket, limits: Limits) {
-  // What's left is a clock that goes back, a sender with no address, or a wrong size of signature.
-  claim never panics except [Relay.now, endpoint_of, CookieJar.issue]
+  // What's left is a clock that goes back or a wrong size of signature, and no sender chooses
+  // those.
+  claim never panics except [Relay.now, CookieJar.issue]
   claim never uses network except [Udp.receive, Relay.send]
 
   var relay = Relay {
