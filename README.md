@@ -76,8 +76,8 @@ These hold for every match, whatever its players send and whenever they time out
   and 4 MB here, at full speed.
 
 ## What's checked at run time
-Three things are assumed of the system: its clock never goes back, a UDP sender has an address, and a
-signature has 32 bytes. If one were false, the relay would stop.
+Two things are assumed of the system: its clock never goes back, and a signature has 32 bytes. If
+either were false, the relay would stop.
 
 ## The code
 | In src/ | Its job |

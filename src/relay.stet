@@ -23,6 +23,8 @@ type Relay {
     if @lounge.knows(token) { @addresses.has(token) }
   }
 
+  claim every _, address in @addresses { address.endpoint() is not none }
+
 // Returns when it's canceled, or if the socket fails.
 pub fn serve(socket: net.Socket, limits: Limits) {
   // What's left is a clock that goes back or a wrong size of signature, and no sender chooses
@@ -74,7 +76,10 @@ fn Relay.handle(edit self, sender: net.Peer, datagram: [u8]) {
   }
 
   // Any datagram that passes those checks gets there.
-  claim if wire.decode(datagram) is not none { Relay.check_sender called }
+  claim if sender.endpoint() is not none and wire.decode(datagram) is not none {
+    Relay.check_sender called
+  }
+
   claim not Relay.check_sender returned true or Lounge.handle called
 
   // Only a request that has a player's token can move their address, and only to where it came
@@ -94,6 +99,8 @@ fn Relay.handle(edit self, sender: net.Peer, datagram: [u8]) {
         and outgoing.reply is :challenge(_) | :refused(_))
   }
 
+  // A sender can be forged as port 0 of the address ::, which is nowhere that a reply could go.
+  endpoint = sender.endpoint() else return
   incoming = wire.decode(datagram) else return
   is_genuine = @check_sender(sender, incoming) catch e {
     return Log.line("couldn't check a sender, and dropped its datagram: {e}")
@@ -102,7 +109,7 @@ fn Relay.handle(edit self, sender: net.Peer, datagram: [u8]) {
   if not is_genuine { return }
   var outbox = Outbox {}
   now = @now()
-  @lounge.handle(incoming.token, endpoint_of(sender).address, incoming.request, now, edit outbox)
+  @lounge.handle(incoming.token, endpoint.address, incoming.request, now, edit outbox)
   if @lounge.knows(incoming.token) {
     @addresses[incoming.token] = sender
     @deliver(outbox, proof_only(now))
@@ -114,6 +121,7 @@ fn Relay.handle(edit self, sender: net.Peer, datagram: [u8]) {
 // Returns whether the sender is known to be at that address, and challenges it if not. A challenge
 // is no larger than any request.
 fn Relay.check_sender(self, sender: net.Peer, incoming: Incoming) -> Bool {
+  proved require sender.endpoint() is not none
   claim if succeeds and result {
     @addresses.get(incoming.token) == sender
       or any CookieJar.accepts(_, cookie, from, token, _) returned accepted {
@@ -186,5 +194,7 @@ fn Relay.send(self, to: net.Peer, outgoing: Outgoing) {
 }
 
 fn endpoint_of(peer: net.Peer) -> Endpoint {
-  peer.endpoint() else panic("a UDP sender has an address")
+  proved require peer.endpoint() is not none
+
+  peer.endpoint() else panic("a datagram with no address is dropped")
 }
