@@ -108,6 +108,15 @@ test "a player who leaves holds nobody up" {
   expect inputs_in(lounge.press(0, [], 0s)) == [[1, none]]
 }
 
+test "a player isn't retired for holding up someone who has left" {
+  var lounge = started_with(2)
+  _ = lounge.press(0, [1], 0s)
+  _ = lounge.ask(0, :leave, 5s)
+  _ = lounge.press(1, [], 9s)
+  _ = lounge.sweep_at(10s)
+  expect lounge.press(1, [2], 10s) is :update(update) and update.turns.items[0].inputs == [1, 2]
+}
+
 test "a name is free once its match is over, and a late join takes no seat in the rematch" {
   var lounge = started_with(2)
   for player in u8(0)..2 { _ = lounge.ask(player, :leave, 1s) }
