@@ -117,7 +117,30 @@ pub spec fn Game.has_waited_for(self, seat: Int, timeout: Duration, now: Uptime)
   @turn_begun_at is some(begun_at)
     and now - begun_at >= timeout
     and (now - begun_at).micros() * @tick_rate >= 60 * 1_000_000
-    and @record(seat).inputs.size <= @turns_published()
+    and @is_on_the_clock(seat)
+}
+
+// Whether this player will be retired for stalling, if nothing happens but that time passes.
+spec fn Game.is_on_the_clock(self, seat: Int) -> Bool {
+  require 0 <= seat < @seat_count()
+
+  @turn_begun_at is not none and @record(seat).inputs.size <= @turns_published()
+}
+
+// The harm that the clock for a stall must never do, whatever its rule is.
+pub spec fn Game.times_fairly(self) -> Bool {
+  every seat in 0..@seat_count() {
+    own = @record(seat)
+    if own.retired_for is none and @is_on_the_clock(seat) {
+      // Someone who is still playing has sent what this player hasn't.
+      any other in 0..@seat_count() {
+        theirs = @record(other)
+        theirs.retired_for is none
+          and (theirs.inputs.size > own.inputs.size
+            or theirs.fingerprints.size > own.fingerprints.size)
+      }
+    }
+  }
 }
 
 pub spec fn Game.turns_published(self) -> Int { @lockstep.turns.end }
@@ -272,6 +295,7 @@ pub fn Game.advance(edit self, now: Uptime) -> Bool {
   claim @governor.delay <= old @governor.delay or not @covers_every_link(@governor.delay - 1)
 
   claim @has_timed_turn(old self, now)
+  claim @times_fairly()
 
   // Nothing that's complete is left waiting, and no retired player is waited for.
   claim result == (@turns_published() > (old self).turns_published())

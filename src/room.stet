@@ -29,6 +29,11 @@ pub type Room {
     if @game is some(game) { game.is_up_to_date() }
   }
 
+  // At each sweep, the clock for a stall is running against just the right players.
+  claim every pub method {
+    if @game is some(game) { game.times_fairly() }
+  }
+
 // Once a match has started, it keeps its game and its seating.
 pub spec fn Room.follows(self, before: Room) -> Bool {
   @terms == before.terms
@@ -250,7 +255,10 @@ pub proof fn keeps_tokens_secret(a: Room, b: Room, token: Token, now: Uptime) {
 fn Room.advance(edit self, now: Uptime, edit outbox: Outbox, except: Token? = none) {
   claim @tokens == old @tokens and (@game is none) == (old @game is none)
   claim if @game is some(game) and old @game is some(before) {
-    game.is_up_to_date() and game.has_records_of(before) and game.has_timed_turn(before, now)
+    game.is_up_to_date()
+      and game.times_fairly()
+      and game.has_records_of(before)
+      and game.has_timed_turn(before, now)
   }
 
   claim outbox.adds_only(old outbox, sent => @owes(sent, now))
