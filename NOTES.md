@@ -30,7 +30,7 @@
   rising, and the match slows down instead.
 - The relay has no tick clock. It publishes a turn as soon as it's complete, and the games set the pace.
 - Inputs that arrived before a retirement are still played. A retired player can't come back.
-- Nobody is holding the others up while no player has sent the next input.
+- Nobody is holding the others up unless a player who is still playing has sent the next input.
 - Seats go in the order of joining. Before the start, a player who leaves or is silent gives up their seat.
 - A match ends when all its players are retired, and its name is then free.
 - A token is remembered for 30 s after its match ends, or after it leaves one that hasn't started. Until

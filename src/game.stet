@@ -22,7 +22,7 @@ pub type Game {
   referee: Referee,
   players: List<Player>,
   governor: Governor,
-  turn_begun_at: Uptime? = none,  // when the next turn got its first input
+  turn_begun_at: Uptime? = none,  // since when someone has been waiting for the next turn
   published_delay: Delay? = none,
   events: List<Event> = [],  // those that `take_events` hasn't returned yet
 }
@@ -229,7 +229,7 @@ pub fn Game.retire(edit self, seat: Size, reason: Reason) {
 }
 
 // A player can keep sending and still hold the others up, as when their game has hung or they can't
-// hear the relay. If nobody has sent the next input, nobody is being held up.
+// hear the relay. Unless someone who is still playing has sent the next input, nobody is held up.
 pub fn Game.retire_stalled(edit self, now: Uptime, timeout: Duration) {
   claim every seat in 0..@seat_count() {
     before = (old self).record(seat)
@@ -265,9 +265,9 @@ pub spec fn Game.is_up_to_date(self) -> Bool {
     ) or @referee.witnesses.all(witness => witness.fingerprints.end <= @referee.checked))
 }
 
-// Each turn's clock starts afresh, once it's the next turn and has an input.
+// Each turn's clock starts afresh, once it's the next turn and someone is waiting for it.
 pub spec fn Game.has_timed_turn(self, before: Game, now: Uptime) -> Bool {
-  if not @lockstep.has_begun_turn() { return @turn_begun_at is none }
+  if not @lockstep.is_anyone_waiting() { return @turn_begun_at is none }
   @turn_begun_at
     == if @turns_published() > before.turns_published() {
       now
@@ -314,7 +314,7 @@ pub fn Game.advance(edit self, now: Uptime) -> Bool {
     @published_delay = @governor.delay
   }
 
-  if @turn_begun_at is none and @lockstep.has_begun_turn() { @turn_begun_at = now }
+  @turn_begun_at = if @lockstep.is_anyone_waiting() { @turn_begun_at else now } else { none }
   if @is_over() { @events.push(:ended(@lockstep.turns.end, @referee.checked)) }
   has_published
 }

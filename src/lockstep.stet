@@ -102,6 +102,11 @@ pub fn Lockstep.is_waiting_for(self, seat: Seat) -> Bool {
 // Whether some player has sent their input for the next turn.
 pub fn Lockstep.has_begun_turn(self) -> Bool { @seats.any(seat => seat.inputs.end > @turns.end) }
 
+// Whether some player who is still playing has.
+pub fn Lockstep.is_anyone_waiting(self) -> Bool {
+  @seats.any(seat => not seat.is_retired and seat.inputs.end > @turns.end)
+}
+
 // Publishes the next turn if every input for it has arrived, and returns whether it did.
 pub fn Lockstep.publish_next(edit self, delay: Delay) -> Bool {
   // A retired player holds nobody up.
