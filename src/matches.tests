@@ -2,10 +2,10 @@
 import random
 import /test/support/bot { Bot }
 import ./lounge { Limits, Lounge }
-import ./messages { Finding, Token }
+import ./messages { Finding, Report, Token }
 import ./outbox { Outbox }
 import ./terms { PlayerCount, Terms, TickRate }
-import ./turn { Tick }
+import ./turn { Run, Tick }
 import ./wire
 
 const frame = 20ms
@@ -238,4 +238,81 @@ test "a fall in the delay doesn't get a player retired, though they send no inpu
   honest = duel_with_a_cheat(tick_rate, timeout, honest_from: 20s)[1]
   expect honest.farewell is none
   expect honest.turns.any(turn => turn.delay == 30) and honest.turns.last()?.delay is some(1..=3)
+}
+
+const short_match = 8
+
+// For this many frames, the cheat sends no more than this many inputs and fingerprints in all.
+data Ration { inputs: Portion, fingerprints: Portion, frames: Frames }
+type Portion = Int where 0 <= it <= 2 * short_match
+type Frames = Int where 1 <= it <= 110  // up to a little more than the timeout
+
+fn Bot.rationed_report(self, ration: Ration) -> Report {
+  update = @update else panic("it has started")
+  Report {
+    echo: update.stamp,
+    turns_received: @turns.size,
+    inputs: unsent(@pressed.first_items(ration.inputs), update.inputs_received),
+    fingerprints: unsent(
+      @fingerprints.first_items(ration.fingerprints),
+      update.fingerprints_received,
+    ),
+  }
+}
+
+fn unsent<T: Copy + Owned>(items: [T], first: Tick) -> Run<T> {
+  Run { first, items: copy items[min(first, items.size)..] }
+}
+
+// Player 0 never leaves, and keeps to the last ration for good. Players 1 and 2 keep to the
+// protocol, on perfect links. Returns all three, five timeouts after the other rations have ended.
+fn match_with_a_cheat(rations: [Ration], last: Ration) -> List<Bot> {
+  var lounge = Lounge.new(Limits { timeout: 2s, max_matches: 1, max_per_host: 3 })
+  terms = Terms { name: "final", players: 3, tick_rate: 50 }
+  var bots = List.filled_by(3, at => Bot {
+    token: Token { high: 0, low: u64(at) },
+    terms,
+    length: short_match,
+  })
+
+  bots[0].length = 9999
+  bots[0].pressed = List.filled(2 * short_match, u32(0))
+  schedule = rations.flat_map(ration => List.filled(ration.frames, ration)) + List.filled(500, last)
+  for count, ration in schedule {
+    now = frame * count
+    var outbox = Outbox {}
+    for player, edit bot in bots {
+      if bot.farewell is not none { continue }
+      var incoming = wire.decode(bot.frame()) else panic("a bot's request is valid")
+      if player == 0 and incoming.request is :report(_) {
+        incoming.request = :report(bot.rationed_report(ration))
+      }
+
+      lounge.handle(incoming.token, :v4(1), incoming.request, now, edit outbox)
+    }
+
+    lounge.sweep(now, edit outbox)
+    for sent in outbox.replies { bots[Int(sent.token.low)].hear(wire.encode(sent)) }
+  }
+
+  bots
+}
+
+fn expect_finished(honest: [Bot]) {
+  for bot in honest {
+    expect bot.farewell?.reason == :left and bot.fingerprints.size == short_match
+  }
+}
+
+// The honest players' last input is for tick 9.
+test "a player who keeps their last fingerprint back is retired, and the others can finish" {
+  bots = match_with_a_cheat([], Ration { inputs: 10, fingerprints: 7, frames: 1 })
+  expect_finished(bots[1..])
+  expect bots[0].farewell?.reason == :stalled
+}
+
+test "nor can they get the others retired, by sending inputs for after the game is over" {
+  bots = match_with_a_cheat([], Ration { inputs: 16, fingerprints: 7, frames: 1 })
+  expect_finished(bots[1..])
+  expect bots[0].farewell?.reason == :stalled
 }
