@@ -127,20 +127,42 @@ spec fn Game.is_on_the_clock(self, seat: Int) -> Bool {
   @turn_begun_at is not none and @record(seat).inputs.size <= @turns_published()
 }
 
-// The harm that the clock for a stall must never do, whatever its rule is.
+// The harms that the clock for a stall must never do, whatever its rule is.
 pub spec fn Game.times_fairly(self) -> Bool {
   every seat in 0..@seat_count() {
-    own = @record(seat)
-    if own.retired_for is none and @is_on_the_clock(seat) {
-      // Someone who is still playing has sent what this player hasn't.
-      any other in 0..@seat_count() {
-        theirs = @record(other)
-        theirs.retired_for is none
-          and (theirs.inputs.size > own.inputs.size
-            or theirs.fingerprints.size > own.fingerprints.size)
-      }
+    if @record(seat).retired_for is none {
+      (not @is_on_the_clock(seat) or @is_to_blame(seat))
+        and (not @is_waiting(seat) or any other in 0..@seat_count() {
+          @record(other).retired_for is none and @is_on_the_clock(other)
+        })
     }
   }
+}
+
+// Of those who are still playing, someone has sent what this player hasn't, and nobody has sent
+// fewer fingerprints. So it's never a player whose game is over, and who only wants its verdict.
+spec fn Game.is_to_blame(self, seat: Int) -> Bool {
+  require 0 <= seat < @seat_count()
+
+  own = @record(seat)
+  (any other in 0..@seat_count() {
+    theirs = @record(other)
+    theirs.retired_for is none
+      and (theirs.inputs.size > own.inputs.size or theirs.fingerprints.size > own.fingerprints.size)
+  })
+    and every other in 0..@seat_count() {
+      theirs = @record(other)
+      theirs.retired_for is not none or theirs.fingerprints.size >= own.fingerprints.size
+    }
+}
+
+// Whether this player has sent an input that isn't in a turn yet, or a fingerprint that isn't
+// judged.
+spec fn Game.is_waiting(self, seat: Int) -> Bool {
+  require 0 <= seat < @seat_count()
+
+  own = @record(seat)
+  own.inputs.size > @turns_published() or own.fingerprints.size > @referee.checked
 }
 
 pub spec fn Game.turns_published(self) -> Int { @lockstep.turns.end }

@@ -316,3 +316,10 @@ test "nor can they get the others retired, by sending inputs for after the game 
   expect_finished(bots[1..])
   expect bots[0].farewell?.reason == :stalled
 }
+
+test "whatever one player keeps back, and for however long, the others finish their game" (
+  rations: [Ration; 4],
+  last: Ration,
+) {
+  expect_finished(match_with_a_cheat(rations, last)[1..])
+}
