@@ -6,9 +6,9 @@
 - **Does a diverged player keep playing?** Yes. The relay tells everyone, and the game decides.
 - **What if there's no majority?** The tick is reported and nobody is named, then or later in that
   match. Otherwise one side could get the blame just because its other players had left.
-- **Should a slow player be retired?** Only if a single turn waits the whole timeout for them, and
-  for at least 60 ticks, since a fall in the delay leaves an honest player with no input to send for
-  up to 30. One who keeps answering just inside that slows the match for as long as the others stay.
+- **Should a slow player be retired?** Only if the others wait the whole timeout, and at least 60
+  ticks, for a single input or fingerprint of theirs. One who keeps answering just inside that slows
+  the match for as long as the others stay.
 - **Who may join?** Anyone who can reach the relay and knows the match's name. There are no accounts.
 
 ## Rules that must always hold
@@ -30,7 +30,8 @@
   rising, and the match slows down instead.
 - The relay has no tick clock. It publishes a turn as soon as it's complete, and the games set the pace.
 - Inputs that arrived before a retirement are still played. A retired player can't come back.
-- Nobody is holding the others up unless a player who is still playing has sent the next input.
+- A player is holding the others up only if someone who is still playing has sent the next fingerprint
+  or input, and they haven't. While a fingerprint is awaited, nobody is blamed for a missing input.
 - Seats go in the order of joining. Before the start, a player who leaves or is silent gives up their seat.
 - A match ends when all its players are retired, and its name is then free.
 - A token is remembered for 30 s after its match ends, or after it leaves one that hasn't started. Until

@@ -43,8 +43,10 @@ These hold for every match, whatever its players send and whenever they time out
   further than that takes.
 - **Same retirement.** A retired player's input is missing from just the turns from the tick that
   they're told, and no turn waits for them. A player is retired only by leaving, or by a check of the
-  timeouts. That retires just those who have been silent for the timeout, and those for whom a turn
-  that has someone else's input has waited both the timeout and 60 ticks.
+  timeouts. That retires just those who have been silent for the timeout, and those who have kept
+  another player waiting for one input or fingerprint for both the timeout and 60 ticks. Whenever
+  anyone waits for a turn or a verdict, someone is being timed, and it's never a player who has sent
+  more fingerprints than another who is still playing.
 - **Fair blame.** A player is named only if more than half of that tick's players sent one other
   fingerprint, not counting any from those who were named earlier. Until a split, whoever is outvoted
   like that is named once the tick is judged, and no earlier difference is missed. A split is a real
@@ -68,7 +70,7 @@ These hold for every match, whatever its players send and whenever they time out
   right time, and checks the timeouts ten times a second. Also that the options reach it.
 - That a cookie passes for just its own address, token and time.
 - How closely a link's estimate follows the real link, and how soon a match's delay comes back down.
-- That a player who keeps to the protocol on a working link is never the one who holds a turn up.
+- That players who keep to the protocol on working links finish their game, whatever another keeps back.
 - That tokens don't affect a game's state, and aren't logged.
 - The log's wording, and that it has every event. That it blames only a named player is proved.
 - Whole matches over links that lose, repeat and reorder datagrams, and players who join or play at once.

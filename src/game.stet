@@ -10,11 +10,15 @@ import ./terms { Terms, TickRate }
 import ./turn { Buttons, Delay, Fingerprint, Run, Tick, max_delay }
 import ./uptime { Uptime }
 
-// When the delay falls, a player who keeps to the protocol sends no input for up to `max_delay` of
-// their ticks. In a slow match that can outlast the timeout, so a stall has to last this long too.
-const least_stall_ticks = 2 * max_delay
+// A player answers only once a tick. In a slow match the timeout may be just a few of those, so a
+// stall has to last this long too.
+const least_stall_ticks = 60
 
 type Player { link: Link, retired_for: Reason? = none }
+
+// What a player who is still playing has sent, and is waiting for the rest to send.
+type Need = input(Tick) | fingerprint(Tick)
+type Wait { need: Need, since: Uptime }
 
 pub type Game {
   tick_rate: TickRate,
@@ -22,7 +26,7 @@ pub type Game {
   referee: Referee,
   players: List<Player>,
   governor: Governor,
-  turn_begun_at: Uptime? = none,  // since when someone has been waiting for the next turn
+  wait: Wait? = none,
   published_delay: Delay? = none,
   events: List<Event> = [],  // those that `take_events` hasn't returned yet
 }
@@ -41,10 +45,8 @@ pub type Game {
 
   claim every method { @tick_rate == old @tick_rate }
 
-  // The clock for a stall runs only while some player has sent their input for the next turn.
-  claim if @turn_begun_at is not none { @lockstep.has_begun_turn() }
   claim every method except [advance] {
-    @turn_begun_at == old @turn_begun_at and @turns_published() == (old self).turns_published()
+    @wait == old @wait and @turns_published() == (old self).turns_published()
   }
 
 // Whatever players send, and whenever they time out, no published turn or finding changes.
@@ -109,14 +111,14 @@ pub spec fn Record.after_retiring(self, reason: Reason) -> Record {
   Record { ..self, retired_for: @retired_for else reason }
 }
 
-// Whether the next turn has waited for this seat's input, since it got another's, for the whole
-// timeout and for 60 ticks.
+// Whether the others have waited for one input or fingerprint of this seat's, for the whole timeout
+// and for 60 ticks.
 pub spec fn Game.has_waited_for(self, seat: Int, timeout: Duration, now: Uptime) -> Bool {
   require 0 <= seat < @seat_count()
 
-  @turn_begun_at is some(begun_at)
-    and now - begun_at >= timeout
-    and (now - begun_at).micros() * @tick_rate >= 60 * 1_000_000
+  @wait is some(wait)
+    and now - wait.since >= timeout
+    and (now - wait.since).micros() * @tick_rate >= 60 * 1_000_000
     and @is_on_the_clock(seat)
 }
 
@@ -124,7 +126,11 @@ pub spec fn Game.has_waited_for(self, seat: Int, timeout: Duration, now: Uptime)
 spec fn Game.is_on_the_clock(self, seat: Int) -> Bool {
   require 0 <= seat < @seat_count()
 
-  @turn_begun_at is not none and @record(seat).inputs.size <= @turns_published()
+  wait = @wait else return false
+  match wait.need {
+    :input(tick) => @record(seat).inputs.size <= tick
+    :fingerprint(tick) => @record(seat).fingerprints.size <= tick
+  }
 }
 
 // The harms that the clock for a stall must never do, whatever its rule is.
@@ -251,7 +257,7 @@ pub fn Game.retire(edit self, seat: Size, reason: Reason) {
 }
 
 // A player can keep sending and still hold the others up, as when their game has hung or they can't
-// hear the relay. Unless someone who is still playing has sent the next input, nobody is held up.
+// hear the relay.
 pub fn Game.retire_stalled(edit self, now: Uptime, timeout: Duration) {
   claim every seat in 0..@seat_count() {
     before = (old self).record(seat)
@@ -263,12 +269,28 @@ pub fn Game.retire_stalled(edit self, now: Uptime, timeout: Duration) {
       }
   }
 
-  begun_at = @turn_begun_at else return
-  waited = now - begun_at
+  Wait { need, since } = @wait else return
+  waited = now - since
   if waited < timeout or waited * @tick_rate < 1s * least_stall_ticks { return }
   for seat in 0..@players.size {
-    if @lockstep.is_waiting_for(@lockstep.seats[seat]) { @retire(seat, :stalled) }
+    if not @has_sent(seat, need) { @retire(seat, :stalled) }
   }
+}
+
+fn Game.has_sent(self, seat: Size, need: Need) -> Bool {
+  require seat < @seat_count()
+
+  match need {
+    :input(tick) => @lockstep.seats[seat].inputs.end > tick
+    :fingerprint(tick) => @referee.witnesses[seat].fingerprints.end > tick
+  }
+}
+
+// A fingerprint comes first. Once a game is over, its players send no more inputs, and they aren't
+// to blame for that while they wait for its last tick to be judged.
+fn Game.need(self) -> Need? {
+  if @referee.is_anyone_waiting() { return :fingerprint(@referee.checked) }
+  if @lockstep.is_anyone_waiting() { :input(@lockstep.turns.end) } else { none }
 }
 
 spec fn Game.covers_every_link(self, delay: Int) -> Bool {
@@ -287,15 +309,10 @@ pub spec fn Game.is_up_to_date(self) -> Bool {
     ) or @referee.witnesses.all(witness => witness.fingerprints.end <= @referee.checked))
 }
 
-// Each turn's clock starts afresh, once it's the next turn and someone is waiting for it.
-pub spec fn Game.has_timed_turn(self, before: Game, now: Uptime) -> Bool {
-  if not @lockstep.is_anyone_waiting() { return @turn_begun_at is none }
-  @turn_begun_at
-    == if @turns_published() > before.turns_published() {
-      now
-    } else {
-      before.turn_begun_at else now
-    }
+// The clock starts afresh whenever there's something new to wait for, and at no other time.
+pub spec fn Game.has_timed_wait(self, before: Game, now: Uptime) -> Bool {
+  need = @need() else return @wait is none
+  @wait == if before.wait?.need == need { before.wait } else { some(Wait { need, since: now }) }
 }
 
 // Judges and publishes every tick that's complete, and returns whether any was published. Call it
@@ -316,7 +333,7 @@ pub fn Game.advance(edit self, now: Uptime) -> Bool {
 
   claim @governor.delay <= old @governor.delay or not @covers_every_link(@governor.delay - 1)
 
-  claim @has_timed_turn(old self, now)
+  claim @has_timed_wait(old self, now)
   claim @times_fairly()
 
   // Nothing that's complete is left waiting, and no retired player is waited for.
@@ -330,13 +347,13 @@ pub fn Game.advance(edit self, now: Uptime) -> Bool {
   while @lockstep.publish_next(@governor.delay) {}
 
   has_published = @lockstep.turns.end > first
-  if has_published {
-    @turn_begun_at = none
-    if @published_delay != @governor.delay { @events.push(:delay_set(@governor.delay, first)) }
+  if has_published and @published_delay != @governor.delay {
+    @events.push(:delay_set(@governor.delay, first))
     @published_delay = @governor.delay
   }
 
-  @turn_begun_at = if @lockstep.is_anyone_waiting() { @turn_begun_at else now } else { none }
+  need = @need()
+  if @wait?.need != need { @wait = need.map(fresh => Wait { need: fresh, since: now }) }
   if @is_over() { @events.push(:ended(@lockstep.turns.end, @referee.checked)) }
   has_published
 }

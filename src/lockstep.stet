@@ -95,12 +95,12 @@ pub fn Lockstep.retire(edit self, at: Size) {
 }
 
 // Whether the next turn can't be published without hearing from this player.
-pub fn Lockstep.is_waiting_for(self, seat: Seat) -> Bool {
+fn Lockstep.is_waiting_for(self, seat: Seat) -> Bool {
   not seat.is_retired and seat.inputs.end == @turns.end
 }
 
 // Whether some player has sent their input for the next turn.
-pub fn Lockstep.has_begun_turn(self) -> Bool { @seats.any(seat => seat.inputs.end > @turns.end) }
+fn Lockstep.has_begun_turn(self) -> Bool { @seats.any(seat => seat.inputs.end > @turns.end) }
 
 // Whether some player who is still playing has.
 pub fn Lockstep.is_anyone_waiting(self) -> Bool {

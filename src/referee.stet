@@ -149,6 +149,11 @@ pub fn Referee.retire(edit self, seat: Size, tick: Tick) {
   @witnesses[seat].retired_at = tick
 }
 
+// Whether some player who is still playing has sent their fingerprint for the next tick to judge.
+pub fn Referee.is_anyone_waiting(self) -> Bool {
+  @witnesses.any(witness => witness.retired_at is none and witness.fingerprints.end > @checked)
+}
+
 // Judges the next tick if no more fingerprints can come for it, and returns whether it did.
 pub fn Referee.judge_next(edit self) -> Bool {
   claim result

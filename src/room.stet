@@ -54,7 +54,7 @@ pub spec fn Room.has_handled(
     and @tokens == before.tokens.filter(holder => holder != token or request is not :leave)
   @game is some(game)
     and game.seat_count() == earlier.seat_count()
-    and game.has_timed_turn(earlier, now)
+    and game.has_timed_wait(earlier, now)
     and every seat, holder in before.tokens {
       record = earlier.record(seat)
       game.record(seat)
@@ -82,7 +82,7 @@ pub spec fn Room.has_swept(
     else return @game is none and @tokens == before.tokens.filter(token => not silent.has(token))
   @game is some(game)
     and game.seat_count() == earlier.seat_count()
-    and game.has_timed_turn(earlier, now)
+    and game.has_timed_wait(earlier, now)
     and every seat, token in before.tokens {
       game.record(seat) == swept_record(earlier, seat, silent.has(token), timeout, now)
     }
@@ -258,7 +258,7 @@ fn Room.advance(edit self, now: Uptime, edit outbox: Outbox, except: Token? = no
     game.is_up_to_date()
       and game.times_fairly()
       and game.has_records_of(before)
-      and game.has_timed_turn(before, now)
+      and game.has_timed_wait(before, now)
   }
 
   claim outbox.adds_only(old outbox, sent => @owes(sent, now))
