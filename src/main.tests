@@ -1,7 +1,9 @@
 // These tests run the real main on a simulated network and clock. They spell out each datagram's
 // bytes, so that the format can't change unnoticed.
 import tasks
-import server/scenarios { checkpoint, kill, send_sigterm, start, udp_connect_to, wait, write_bytes }
+import server/scenarios {
+  checkpoint, kill, main_host, send_sigterm, start, udp_connect_to, wait, write_bytes,
+}
 import /test/support/bot { Bot }
 import ./messages { Token }
 import ./terms { Terms }
@@ -168,6 +170,29 @@ test "--timeout retires a silent player, even if the socket is never idle" {
 
     expect since.log_lines().any(line => line.contains("seat 1 retired at tick 0: silent"))
     expect report("a", echo, 0, [7]).ends_with([0b01, 0, 0, 0, 7])
+  })
+}
+
+// Both players go on sending, twice a second, while the relay's machine is frozen.
+fn freeze(time: Duration) {
+  until = checkpoint().at + time.ms()
+  main_host().pause(time)
+  while checkpoint().at < until {
+    for player in ["a", "b"] { _ = join(player, 2, patience: 250ms) }
+  }
+}
+
+// Whether the relay's next reply to this player is an update.
+fn is_playing(player: Str) -> Bool {
+  while not exchange(player, []).is_empty() {}
+  join(player, 2).starts_with(packet(0x83, player, []))
+}
+
+test "a relay that was frozen doesn't blame the players for its own silence" {
+  with_relay(() => {
+    _ = start_duel()
+    freeze(11s)
+    expect is_playing("a") and is_playing("b")
   })
 }
 
