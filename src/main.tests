@@ -196,6 +196,24 @@ test "a relay that was frozen doesn't blame the players for its own silence" {
   })
 }
 
+type FreezeMillis = Int where 1 <= it <= 6000
+
+test "a freeze of any length gets nobody retired, and the timeout still works afterward" (
+  millis: FreezeMillis,
+  is_turn_waiting: Bool,
+) {
+  with_options("--timeout 2s", () => {
+    echo = start_duel()
+    if is_turn_waiting { _ = report("a", echo, 0, [7]) }
+    since = checkpoint()
+    freeze(1ms * millis)
+    expect is_playing("a") and is_playing("b")
+
+    wait(2.1s)
+    expect since.was_logged("ended after")
+  })
+}
+
 test "the largest report is read whole" {
   with_relay(() => {
     echo = start_duel()
