@@ -28,6 +28,7 @@
 - The delay covers the worst link's smoothed round trip, four times its jitter, and one more tick. It
   rises at once, and falls after 2 s to the most that was needed in that time. At 30 ticks it stops
   rising, and the match slows down instead.
+- If the relay itself is frozen, at most 0.2 s of that counts toward any timeout or expiry.
 - The relay has no tick clock. It publishes a turn as soon as it's complete, and the games set the pace.
 - Inputs that arrived before a retirement are still played. A retired player can't come back.
 - A player is holding the others up only if someone who is still playing has sent the next fingerprint

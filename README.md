@@ -67,7 +67,8 @@ These hold for every match, whatever its players send and whenever they time out
 
 ## What's only tested
 - The loop around the socket: that it hands on each whole datagram and each batch of replies, with the
-  right time, and checks the timeouts ten times a second. Also that the options reach it.
+  right time, and checks the timeouts ten times a second. Also that the options reach it, and that
+  freezing the relay gets nobody retired.
 - That a cookie passes for just its own address, token and time.
 - How closely a link's estimate follows the real link, and how soon a match's delay comes back down.
 - That players who keep to the protocol on working links finish their game, whatever another keeps back.

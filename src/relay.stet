@@ -12,9 +12,14 @@ import ./wire
 
 const sweep_interval = 100ms
 
+// The relay reads the clock at least once for each sweep. A longer gap than this means that it was
+// frozen, and couldn't hear anyone, so the rest of that gap doesn't count against the players.
+const longest_step = 2 * sweep_interval
+
 type Relay {
   socket: read net.Socket,
-  started: MonotonicTime,
+  clock_read_at: MonotonicTime,
+  uptime: Uptime = 0s,
   cookies: CookieJar,
   lounge: Lounge,
   addresses: Map<Token, net.Peer> = Map(),  // where each of the lounge's members is
@@ -34,7 +39,7 @@ pub fn serve(socket: net.Socket, limits: Limits) {
 
   var relay = Relay {
     socket,
-    started: Clock.monotonic(),
+    clock_read_at: Clock.monotonic(),
     cookies: CookieJar.new(),
     lounge: Lounge.new(limits),
   }
@@ -60,14 +65,20 @@ pub fn serve(socket: net.Socket, limits: Limits) {
   }
 }
 
-fn Relay.now(self) -> Uptime {
-  Uptime.of(Clock.monotonic() - @started) else panic("the clock never goes back")
+fn Relay.now(edit self) -> Uptime {
+  claim result == @uptime and old @uptime <= result <= old @uptime + 200ms
+
+  time = Clock.monotonic()
+  step = Uptime.of(time - @clock_read_at) else panic("the clock never goes back")
+  @clock_read_at = time
+  @uptime += min(step, longest_step)
+  @uptime
 }
 
 fn Relay.handle(edit self, sender: net.Peer, datagram: [u8]) {
   // The lounge is given just what arrived, and only once its sender's address has been checked.
   claim before Lounge.handle(_, token, host, request, _, _) {
-    last Relay.check_sender(_, from, checked) returned true
+    last Relay.check_sender(_, from, checked, _) returned true
       and from == sender
       and wire.decode(datagram) == checked
       and checked.token == token
@@ -102,7 +113,8 @@ fn Relay.handle(edit self, sender: net.Peer, datagram: [u8]) {
   // A sender can be forged as port 0 of the address ::, which is nowhere that a reply could go.
   endpoint = sender.endpoint() else return
   incoming = wire.decode(datagram) else return
-  is_genuine = @check_sender(sender, incoming) catch e {
+  arrived_at = @now()
+  is_genuine = @check_sender(sender, incoming, arrived_at) catch e {
     return Log.line("couldn't check a sender, and dropped its datagram: {e}")
   }
 
@@ -120,7 +132,7 @@ fn Relay.handle(edit self, sender: net.Peer, datagram: [u8]) {
 
 // Returns whether the sender is known to be at that address, and challenges it if not. A challenge
 // is no larger than any request.
-fn Relay.check_sender(self, sender: net.Peer, incoming: Incoming) -> Bool {
+fn Relay.check_sender(self, sender: net.Peer, incoming: Incoming, now: Uptime) -> Bool {
   proved require sender.endpoint() is not none
   claim if succeeds and result {
     @addresses.get(incoming.token) == sender
@@ -135,8 +147,8 @@ fn Relay.check_sender(self, sender: net.Peer, incoming: Incoming) -> Bool {
   Incoming { token, cookie, .. } = incoming
   if @addresses.get(token) == sender { return true }
   address = endpoint_of(sender)
-  if @cookies.accepts(cookie, address, token, @now()) { return true }
-  @send(sender, Outgoing { token, reply: :challenge(@cookies.issue(address, token, @now())) })
+  if @cookies.accepts(cookie, address, token, now) { return true }
+  @send(sender, Outgoing { token, reply: :challenge(@cookies.issue(address, token, now)) })
   false
 }
 

@@ -9,7 +9,7 @@ test "a datagram from port 0 of the address :: is dropped, and the relay goes on
   socket = net.listen_udp("::1", 7777)
   var relay = Relay {
     socket,
-    started: Clock.monotonic(),
+    clock_read_at: Clock.monotonic(),
     cookies: CookieJar.new(),
     lounge: Lounge.new(Limits { timeout: 10s, max_matches: 1, max_per_host: 2 }),
   }
