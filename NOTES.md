@@ -3,6 +3,7 @@
 ## Open questions about the spec
 - **A majority of whom?** We take more than half of the players who had an input in that tick,
   including any who left without sending its fingerprint. So a match of two never names anyone.
+  And if one of four drops out just as another diverges, that's a split, and nobody is named.
 - **Does a diverged player keep playing?** Yes. The relay tells everyone, and the game decides.
 - **What if there's no majority?** The tick is reported and nobody is named, then or later in that
   match. Otherwise one side could get the blame just because its other players had left.
@@ -10,6 +11,17 @@
   ticks, for a single input or fingerprint of theirs. One who keeps answering just inside that slows
   the match for as long as the others stay.
 - **Who may join?** Anyone who can reach the relay and knows the match's name. There are no accounts.
+  By default, four addresses can hold all 128 matches for as long as they keep sending.
+- **Should one player be able to set everyone's delay?** They can. The relay believes their echoes, so
+  a cheat can hold it at 30. An honest link that drops out for a second also takes it to 30, for
+  about four seconds. A cap that's agreed at joining would limit both, but slow the match on a bad link.
+- **Should players who have finished count toward `--max-per-host`?** They do for 30 s, so that joining
+  and leaving can't fill the relay. If 24 players share one address and all start a rematch at once,
+  16 are refused until then. A lounge behind one address should allow twice its seats or more.
+- **Should silence be measured in ticks too?** It isn't. At 1 tick a second with `--timeout 1s`, one
+  lost report retires a player.
+- **Should a leave from an unknown token be remembered?** It isn't. If it overtakes that player's first
+  join, the join still takes a seat, and the match may start with a player who has gone.
 
 ## Rules that must always hold
 1. Every player gets exactly the same inputs for each tick.

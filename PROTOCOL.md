@@ -18,7 +18,8 @@ datagram may be lost, repeated or late. The relay doesn't answer one that's malf
 5. When the game is over, keep reporting until `checked` covers the ticks that you ran. Then send
    **leave** until **retired** arrives.
 
-A player who keeps the others waiting too long for an input or a fingerprint is retired.
+A player who keeps the others waiting too long for an input or a fingerprint is retired. A **leave**
+before the match starts gives up your seat, and is answered by **refused** with code 3.
 
 Whenever a **challenge** arrives, put its cookie in every later request. That happens at your first
 join, and again if your address changes.

@@ -49,7 +49,8 @@ These hold for every match, whatever its players send and whenever they time out
   more fingerprints than another who is still playing.
 - **Fair blame.** A player is named only if more than half of that tick's players sent one other
   fingerprint, not counting any from those who were named earlier. Until a split, whoever is outvoted
-  like that is named once the tick is judged, and no earlier difference is missed. A split is a real
+  like that is named once the tick is judged, and no earlier difference is missed among the
+  fingerprints that arrived. (A retired player's last 30 may never arrive.) A split is a real
   difference with no majority, and nobody is named after it. No finding is taken back.
 - **Seats.** A newcomer gets the next seat whenever the match and the quotas have room, and the quotas
   always hold. A match that has started keeps its game and its seating until all are retired.
