@@ -9,10 +9,28 @@ import ./turn { Run, Tick }
 import ./wire
 
 const frame = 20ms
-const step = 5ms
 
-// `latency` is one way. A tenth of what gets through arrives twice.
-data Line { latency: Duration = 0s, jitter: Duration = 0s, loss_percent: Int = 0 }
+// `latency` is one way. If the line `repeats`, a tenth of what gets through arrives twice.
+data Line {
+  latency: Duration = 0s,
+  jitter: Duration = 0s,
+  loss_percent: Int = 0,
+  repeats: Bool = true,
+}
+
+// What happens to a player's game and datagrams. Those that are held arrive when that ends.
+type Fate = carried | lost | held
+
+table Trouble   | is_running: Bool | requests: Fate | replies: Fate {
+  untroubled    | true             | :carried       | :carried
+  frozen        | false            | :carried       | :held
+  cut_off       | true             | :lost          | :lost
+  requests_lost | true             | :lost          | :carried
+  replies_lost  | true             | :carried       | :lost
+  held_up       | true             | :held          | :held
+  requests_held | true             | :held          | :carried
+  replies_held  | true             | :carried       | :held
+}
 
 data Flight { arrives: Duration, player: Size, is_request: Bool, datagram: List<u8> }
 
@@ -20,14 +38,23 @@ type World {
   lounge: Lounge = Lounge.new(Limits { timeout: 3s, max_matches: 1, max_per_host: 8 }),
   bots: List<Bot>,
   lines: List<Line>,
+  troubles: List<Trouble>,
   flights: List<Flight> = [],
-  fingerprints_sent: List<Int>,  // how many of each bot's have reached the lounge
+  fingerprints_sent: List<Int>,     // how many of each bot's have reached the lounge
+  turn_times: List<Duration> = [],  // when each of the first bot's turns reached it
   rng: random.Rng,
+  step: Duration = 5ms,
   now: Duration = 0s,
 }
 
-fn World.new(players: PlayerCount, length: Tick, line: Line, seed: u64 = 1) -> World {
-  terms = Terms { name: "final", players, tick_rate: 50 }
+fn World.new(
+  players: PlayerCount,
+  length: Tick,
+  line: Line,
+  seed: u64 = 1,
+  tick_rate: TickRate = 50,
+) -> World {
+  terms = Terms { name: "final", players, tick_rate }
   World {
     bots: List.filled_by(players, at => Bot {
       token: Token { high: 0, low: u64(at) },
@@ -35,26 +62,31 @@ fn World.new(players: PlayerCount, length: Tick, line: Line, seed: u64 = 1) -> W
       length,
     }),
     lines: List.filled(players, line),
+    troubles: List.filled(players, Trouble.untroubled),
     fingerprints_sent: List.filled(players, 0),
     rng: random.new(seed),
   }
 }
 
+fn World.fate(self, player: Size, is_request: Bool) -> Fate {
+  if is_request { @troubles[player].requests } else { @troubles[player].replies }
+}
+
 fn World.launch(edit self, player: Size, is_request: Bool, datagram: [u8]) {
   line = @lines[player]
-  if @rng.below(100) < line.loss_percent { return }
-  for _ in 0..(if @rng.below(10) == 0 { 2 } else { 1 }) {
+  if @rng.below(100) < line.loss_percent or @fate(player, is_request) is :lost { return }
+  for _ in 0..(if line.repeats and @rng.below(10) == 0 { 2 } else { 1 }) {
     arrives = @now + line.latency + 1ms * @rng.below(line.jitter.ms() + 1)
     @flights.push(Flight { arrives, player, is_request, datagram: copy datagram })
   }
 }
 
 fn World.run_for(edit self, time: Duration) {
-  for _ in 0..time / step {
-    @now += step
+  for _ in 0..time / @step {
+    @now += @step
     var outbox = Outbox {}
     for flight in replace(edit @flights, []) {
-      if flight.arrives > @now {
+      if flight.arrives > @now or @fate(flight.player, flight.is_request) is :held {
         @flights.push(flight)
       } else if flight.is_request {
         incoming = wire.decode(flight.datagram) else panic("a bot's request is valid")
@@ -69,13 +101,22 @@ fn World.run_for(edit self, time: Duration) {
       }
     }
 
+    @turn_times.grow_to(@bots[0].turns.size, @now)
     if @now.ms() % 100 == 0 { @lounge.sweep(@now, edit outbox) }
     for sent in outbox.replies { @launch(Int(sent.token.low), false, wire.encode(sent)) }
     for player in 0..@bots.size {
-      is_due = (@now + step * player).ms() % frame.ms() == 0
-      if is_due and @bots[player].farewell is none { @launch(player, true, @bots[player].frame()) }
+      if @is_frame_due(player) { @launch(player, true, @bots[player].frame()) }
     }
   }
+}
+
+// Each bot's clock is 5 ms ahead of the one before.
+fn World.is_frame_due(self, player: Size) -> Bool {
+  clock = @now + 5ms * player
+  tick_rate = @bots[player].terms.tick_rate
+  (clock * tick_rate).seconds() > ((clock - @step) * tick_rate).seconds()
+    and @troubles[player].is_running
+    and @bots[player].farewell is none
 }
 
 fn World.run_until(edit self, is_done: fn(World) -> Bool) {
@@ -205,6 +246,62 @@ test "a link that's slower than the longest delay slows the match, but doesn't e
   world.run_until(now => now.bots.all(bot => bot.farewell is not none))
   world.expect_same_moves()
   expect world.delay() == 30 and world.bots.all(bot => bot.farewell?.reason == :left)
+}
+
+fn steady(latency: Duration) -> Line { Line { latency, repeats: false } }
+
+// Three players who have played for 3 s, with the default timeout. The first two are on a LAN.
+fn trio(third: Line = steady(1ms), tick_rate: TickRate = 60, seed: u64 = 1) -> World {
+  var world = World.new(3, 99999, steady(1ms), seed, tick_rate)
+  world.lounge = Lounge.new(Limits { timeout: 10s, max_matches: 1, max_per_host: 3 })
+  world.step = 1ms
+  world.lines[2] = third
+  world.run_for(3s)
+  world
+}
+
+fn World.pause(edit self, trouble: Trouble, time: Duration) {
+  @troubles[2] = trouble
+  @run_for(time)
+  @troubles[2] = :untroubled
+}
+
+// The lowest and the highest delay of the turns that reached the first bot in this time.
+fn World.delays(self, from: Duration, to: Duration = forever) -> (Int, Int) {
+  (first, end) = (@turn_times.count(time => time < from), @turn_times.count(time => time <= to))
+  delays = @bots[0].turns[first..end].map(turn => Int(turn.delay)).sorted()
+  (delays.first() else panic("there was a turn"), delays[delays.size - 1])
+}
+
+// Since then, nobody has been retired, and the delay has kept close to that of the 2 s before.
+fn World.expect_unmoved_since(self, time: Duration) {
+  (before, after) = (@delays(time - 2s, time), @delays(time))
+  expect before.0 - 2 <= after.0 and after.1 <= before.1 + 2
+  expect @bots.all(bot => bot.farewell is none)
+}
+
+test "a game that freezes for half a second doesn't raise the delay" {
+  var world = trio()
+  world.pause(:frozen, 500ms)
+  world.run_for(5s)
+  world.expect_unmoved_since(3s)
+}
+
+test "nor does one that freezes for 0.2 s every 3 s" {
+  var world = trio()
+  while world.now < 23s {
+    world.pause(:frozen, 200ms)
+    world.run_for(2.8s)
+  }
+
+  world.expect_unmoved_since(3s)
+}
+
+test "nor does a link that loses everything for a second" {
+  var world = trio()
+  world.pause(:cut_off, 1s)
+  world.run_for(5s)
+  world.expect_unmoved_since(3s)
 }
 
 // Player 0 runs their turns as fast as they come, and claims a 15 s round trip until `honest_from`.
