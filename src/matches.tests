@@ -304,6 +304,33 @@ test "nor does a link that loses everything for a second" {
   world.expect_unmoved_since(3s)
 }
 
+// If `is_mid_frame`, a frozen game wakes up to send a stale report before it reads its socket.
+data Pause { trouble: Trouble, millis: PauseMillis, is_mid_frame: Bool, millis_after: GapMillis }
+type PauseMillis = Int where 1 <= it <= 7000
+type GapMillis = Int where 1000 <= it <= 1500
+
+test "no pauses that are a second apart move the delay, on any steady link at any tick rate" (
+  pauses: [Pause; 3],
+  latency: Millis,
+  tick_rate: TickRate,
+) {
+  set_time_limit(120s)
+  var world = trio(steady(1ms * latency), tick_rate)
+  world.run_for(10s / tick_rate)
+  start = world.now
+  for pause in pauses {
+    world.pause(pause.trouble, 1ms * pause.millis)
+    if pause.trouble is :frozen and pause.is_mid_frame {
+      world.pause(:replies_held, 1s / tick_rate)
+    }
+
+    world.run_for(1ms * pause.millis_after)
+  }
+
+  world.run_for(1s + 5s / tick_rate)
+  world.expect_unmoved_since(start)
+}
+
 // Player 0 runs their turns as fast as they come, and claims a 15 s round trip until `honest_from`.
 // Player 1 keeps to the protocol, on a perfect link. Returns both after a minute.
 fn duel_with_a_cheat(tick_rate: TickRate, timeout: Duration, honest_from: Duration) -> List<Bot> {
