@@ -331,6 +331,24 @@ test "no pauses that are a second apart move the delay, on any steady link at an
   world.expect_unmoved_since(start)
 }
 
+test "a link that slows down and recovers is covered, and the delay doesn't overshoot" {
+  var world = trio()
+  world.lines[2] = steady(100ms)
+  world.run_for(9s)
+  world.lines[2] = steady(1ms)
+  world.run_for(8s)
+  expect world.delays(4s, 12s).0 >= 13
+  expect world.delays(0s).1 <= world.delays(11s, 12s).1 + 3
+  expect world.delays(17s).1 <= 5
+}
+
+test "a jittery link that loses datagrams keeps the match at full pace" (seed: u64) {
+  var world = trio(Line { ..steady(20ms), jitter: 30ms, loss_percent: 5 }, seed: seed)
+  before = world.bots[0].fingerprints.size
+  world.run_for(10s)
+  expect world.bots[0].fingerprints.size - before >= 590
+}
+
 // Player 0 runs their turns as fast as they come, and claims a 15 s round trip until `honest_from`.
 // Player 1 keeps to the protocol, on a perfect link. Returns both after a minute.
 fn duel_with_a_cheat(tick_rate: TickRate, timeout: Duration, honest_from: Duration) -> List<Bot> {
