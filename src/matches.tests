@@ -342,6 +342,26 @@ test "a link that slows down and recovers is covered, and the delay doesn't over
   expect world.delays(17s).1 <= 5
 }
 
+type BriskTickRate = Int where 20 <= it <= 240
+
+test "between any two steady links, the delay covers the slower within a second, and stays near it" (
+  latencies: (Millis, Millis),
+  tick_rate: BriskTickRate,
+) {
+  set_time_limit(120s)
+  (fast, slow) = (1ms * min(latencies.0, latencies.1), 1ms * max(latencies.0, latencies.1))
+  var world = trio(steady(fast), tick_rate)
+  world.lines[2] = steady(slow)
+  world.run_for(6s)
+  world.lines[2] = steady(fast)
+  world.run_for(6s)
+
+  round_trip_ticks = (slow * 2 * tick_rate).ms().ceil_div(1000)
+  expect world.delays(4s, 9s).0 >= min(round_trip_ticks + 1, 30)
+  expect world.delays(0s).1 <= world.delays(8s, 9s).1 + 3
+  expect world.delays(14s).1 <= world.delays(0s, 3s).1 + 1
+}
+
 test "a jittery link that loses datagrams keeps the match at full pace" (seed: u64) {
   var world = trio(Line { ..steady(20ms), jitter: 30ms, loss_percent: 5 }, seed: seed)
   before = world.bots[0].fingerprints.size
