@@ -1,5 +1,14 @@
 # Notes
 
+## Open questions about the spec
+- **Is a second always enough to cover a slower link?** Not in a slow match. Telling such a link from
+  a pause takes up to two of its round trips and five ticks, and we put the rule about pauses first.
+  From 20 ticks a second, with round trips up to 400 ms, every turn that's published after that second
+  is covered. At 10 ticks a second, 400 ms can take 1.4 s.
+- **Does the bound of 2 ticks hold on a jittery link?** Only as far as that link is "as it was". Its
+  delay wanders by a tick or two with no pause at all, and its worst luck counts for more just after
+  one. With 20 to 50 ms each way and 5% loss, one pause in thousands is followed by a rise of 3.
+
 ## Rules that must always hold
 1. Every player gets exactly the same inputs for each tick.
 2. A tick that has been published never changes.
@@ -25,9 +34,17 @@
 - A player is named once, at their first diverging tick. From then on their fingerprints have no vote,
   though they still count as one of the players.
 - A tick is judged once each of its players has sent its fingerprint or been retired.
-- The delay covers the worst link's smoothed round trip, four times its jitter, and one more tick. It
-  rises at once, and falls after 2 s to the most that was needed in that time. At 30 ticks it stops
-  rising, and the match slows down instead.
+- Each newer stamp that a player echoes gives a sample: the age that their previous echo's stamp has
+  reached. That's the round trip, about a tick, and the wait for whatever was lost or late. An echo
+  within half a tick of the last sample gives none.
+- A link's round trip is the fifth longest of its samples from the last 0.6 s and four ticks. With
+  fewer than five it stays as it was, and until the first five the link needs a delay of just 1.
+- The delay covers the worst link's round trip and half a tick more. It rises at once, and falls after
+  2 s to the most that was needed in that time. At 30 ticks it stops rising, and the match slows down
+  instead.
+- When a link goes from one steady round trip to another, the delay is never more than 3 ticks above
+  what the slower one settles at. A slower link is covered within a second, and a jittery one keeps
+  the match at full pace.
 - The relay believes a player's echoes, so a cheat who fakes a slow link can hold everyone's delay at 30.
 - Silence is measured in seconds, and not in ticks. At 1 tick a second with `--timeout 1s`, one lost
   report retires a player.

@@ -40,7 +40,8 @@ These hold for every match, whatever its players send and whenever they time out
   exactly those inputs. A request records nothing for any other seat, and changes no other match.
 - **Same delay.** The delay is part of the turn, so a new one starts on the same tick for all. Up to
   its limit of 30, it covers the *measured* link of everyone who is still playing, and it rises no
-  further than that takes.
+  further than that takes. A link is measured by the fifth longest of its recent samples, as NOTES.md
+  defines them. So four late echoes can't raise its measure, however late they are, and five do.
 - **Same retirement.** A retired player's input is missing from just the turns from the tick that
   they're told, and no turn waits for them. A player is retired only by leaving, or by a check of the
   timeouts. That retires just those who have been silent for the timeout, and those who have kept
@@ -71,13 +72,15 @@ These hold for every match, whatever its players send and whenever they time out
   right time, and checks the timeouts ten times a second. Also that the options reach it, and that
   freezing the relay gets nobody retired.
 - That a cookie passes for just its own address, token and time.
-- How closely a link's estimate follows the real link, and how soon a match's delay comes back down.
+- How a link's samples follow the real link. That is, that a pause moves the delay by at most 2 ticks,
+  that a slower link is covered within a second and with no overshoot, that a jittery one keeps the
+  match at full pace, and how soon the delay comes back down.
 - That players who keep to the protocol on working links finish their game, whatever another keeps back.
 - That tokens don't affect a game's state, and aren't logged.
 - The log's wording, and that it has every event. That it blames only a named player is proved.
 - Whole matches over links that lose, repeat and reorder datagrams, and players who join or play at once.
 - 128 matches of 8 players at 60 ticks a second, on real sockets. That took about a third of one core
-  and 4 MB here, at full speed.
+  and 5 MB here, at full speed.
 
 ## What's checked at run time
 Two things are assumed of the system: its clock never goes back, and a signature has 32 bytes. If

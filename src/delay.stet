@@ -6,67 +6,111 @@ import ./uptime { Uptime }
 // The delay only comes down once it has been more than enough for this long.
 const calm_period = 2s
 
-// A smoothed round trip and its jitter, by the formulas of RFC 6298.
-type Estimate { average: Duration, jitter: Duration = 0s }
-  claim @average >= 0s and @jitter >= 0s
+// A link is judged without this many of its longest samples. One pause can lengthen three, as the
+// player may echo two stale stamps before a fresh one. The fourth allows for a stray late echo.
+const outliers = 4
 
-fn Estimate.add(edit self, sample: Duration) {
-  proved require sample >= 0s
+// A sample counts for this long, and four more ticks so that a slow match has five to compare.
+// It's well under a second, so that pauses which are a second apart don't add up to a slow link.
+const sample_span = 600ms
 
-  // The average moves toward each sample, and never past it.
-  claim min(old @average, sample) <= @average <= max(old @average, sample)
+// Each update is stamped with the relay's time, and each report echoes the newest stamp. A sample
+// is how old the last echo's stamp had grown when a newer one arrived. So it includes the wait for
+// the player's next frame, and for whatever was lost or late, which the delay has to cover too.
+data Sample { length: Duration, taken_at: Uptime }
 
-  @jitter += ((sample - @average).abs() - @jitter) / 4
-  @average += (sample - @average) / 8
+pub type Link {
+  next_stamp: Uptime,
+  samples: List<Sample> = [],  // the recent ones, longest first
+  round_trip: Duration? = none,
 }
+  claim is_longest_first(@samples)
 
-// Each update is stamped with the relay's time, and each report echoes the newest stamp. So the
-// round trip includes the wait for the player's next frame, which the delay has to cover too.
-pub type Link { next_stamp: Duration, round_trip: Estimate? = none }
-
-pub fn Link.new(now: Uptime) -> Link { Link { next_stamp: now } }
-
-// A new echo is used up, and the estimate moves no further than the round trip that it shows. Any
-// other changes nothing.
-pub spec fn Link.has_heard(self, before: Link, stamp: Duration, now: Uptime) -> Bool {
-  if stamp < before.next_stamp or stamp > now { return identical(self, before) }
-  sample = now - stamp
-  earlier = before.round_trip?.average else sample
-  @round_trip is some(estimate)
-    and min(earlier, sample) <= estimate.average <= max(earlier, sample)
-    and @next_stamp == stamp + 1us
-}
-
-// Only a stamp's first echo counts. Later ones would measure how long no update has got through.
-pub fn Link.hear_echo(edit self, stamp: Duration, now: Uptime) {
-  claim @has_heard(old self, stamp, now)
-
-  if stamp < @next_stamp or stamp > now { return }
-  @next_stamp = stamp + 1us
-  sample = now - stamp
-  if edit @round_trip is some(estimate) {
-    estimate.add(sample)
-  } else {
-    @round_trip = Estimate { average: sample }
+spec fn is_longest_first(samples: [Sample]) -> Bool {
+  every later, sample in samples {
+    every earlier in 0..later { samples[earlier].length >= sample.length }
   }
 }
 
-// Whether all but one of the delay's ticks last as long as the link's smoothed round trip and four
-// times its jitter. A link that hasn't been measured needs nothing yet.
-pub spec fn Link.is_covered_by(self, delay: Int, tick_rate: Int) -> Bool {
-  estimate = @round_trip else return true
-  (delay - 1) * 1_000_000 >= (estimate.average.micros() + 4 * estimate.jitter.micros()) * tick_rate
+pub fn Link.new(now: Uptime) -> Link { Link { next_stamp: now } }
+
+// A new echo is used up, and gives a sample unless there was one in the last half tick. Any other
+// changes nothing.
+pub spec fn Link.has_heard(
+  self,
+  before: Link,
+  stamp: Duration,
+  now: Uptime,
+  tick_rate: TickRate,
+) -> Bool {
+  if stamp < before.next_stamp or stamp > now { return identical(self, before) }
+  @next_stamp == stamp + 1us
+    and if before.samples.any(sample => now - sample.taken_at < 500ms / tick_rate) {
+      @samples == before.samples and @round_trip == before.round_trip
+    } else {
+      recent = before.samples.filter(sample => now - sample.taken_at < 600ms + 4s / tick_rate)
+        + [Sample { length: now - before.next_stamp, taken_at: now }]
+      is_permutation(@samples, recent)
+        and if recent.size < 5 { @round_trip == before.round_trip } else { @is_measured_by(recent) }
+    }
 }
 
-// Enough ticks for a slow round trip, and one more in case a packet is lost. Past `max_delay`, the
-// match slows down instead.
+// The round trip is longer than any given time just when five of these samples are. So four can't
+// raise it, however long they are, and five can't be ignored.
+spec fn Link.is_measured_by(self, samples: [Sample]) -> Bool {
+  @round_trip is some(round_trip) and every time: Duration {
+    (round_trip > time) == (samples.count(sample => sample.length > time) >= 5)
+  }
+}
+
+// Only a stamp's first echo counts, so that a player who can't hear the relay gives no samples.
+pub fn Link.hear_echo(edit self, stamp: Duration, now: Uptime, tick_rate: TickRate) {
+  claim @has_heard(old self, stamp, now, tick_rate)
+
+  if stamp < @next_stamp or stamp > now { return }
+  length = now - @next_stamp
+  @next_stamp = stamp + 1us
+
+  // Reports that were held up on their way arrive all at once, and count as one.
+  if @samples.any(sample => now - sample.taken_at < 500ms / tick_rate) { return }
+
+  span = sample_span + 1s * outliers / tick_rate
+  @samples.retain(sample => now - sample.taken_at < span)
+  rank = @samples.partition_point(sample => sample.length >= length)
+  @samples.insert(rank, Sample { length, taken_at: now })
+  if @samples.get(outliers) is some(sample) { @round_trip = sample.length }
+  prove if @samples.size >= 5 { @is_measured_by(@samples) } by {
+    prove every time: Duration {
+      (@samples[4].length > time) == (@samples.count(sample => sample.length > time) >= 5)
+    } by {
+      longer_ones_come_first(@samples, 4, time)
+    }
+  }
+}
+
+proof fn longer_ones_come_first(samples: [Sample], rank: Int, time: Duration) {
+  require is_longest_first(samples), 0 <= rank < samples.size
+  claim (samples[rank].length > time) == (samples.count(sample => sample.length > time) > rank)
+
+  cut = if samples[rank].length > time { rank + 1 } else { rank }
+  count_join(samples[..cut], samples[cut..], sample => sample.length > time)
+}
+
+// Whether the delay lasts as long as the link's round trip and half a tick. A link that hasn't been
+// measured needs nothing yet.
+pub spec fn Link.is_covered_by(self, delay: Int, tick_rate: Int) -> Bool {
+  round_trip = @round_trip else return true
+  delay * 1_000_000 >= round_trip.micros() * tick_rate + 500_000
+}
+
+// A steady link's round trip is close to a whole number of ticks, so with half a tick to spare it
+// doesn't waver between two delays. Past `max_delay`, the match slows down instead.
 pub fn Link.needed_delay(self, tick_rate: TickRate) -> Delay {
   claim result == 30 or @is_covered_by(result, tick_rate)
   claim result == 1 or not @is_covered_by(result - 1, tick_rate)
 
-  estimate = @round_trip else return 1
-  slow_trip = estimate.average + estimate.jitter * 4
-  ((slow_trip * tick_rate).micros().ceil_div(1_000_000) + 1).clamp(1, max_delay)
+  round_trip = @round_trip else return 1
+  (round_trip * tick_rate + 500ms).micros().ceil_div(1_000_000).clamp(1, max_delay)
 }
 
 pub type Governor {

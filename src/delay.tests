@@ -1,49 +1,62 @@
-// Echoes a stamp every 20 ms for two seconds, with these round trips in turn.
-fn Link.measure(edit self, from: Duration, round_trips: [Duration]) {
-  for step in 0..100 {
-    stamp = from + 20ms * step
-    @hear_echo(stamp, stamp + round_trips[step % round_trips.size])
+// Echoes a stamp each tick for two seconds, with these round trips in turn.
+fn Link.measure(edit self, from: Duration, round_trips: [Duration], tick_rate: TickRate = 50) {
+  for step in 0..2 * tick_rate {
+    now = from + 1s * step / tick_rate
+    @hear_echo(now - round_trips[step % round_trips.size], now, tick_rate)
   }
 }
 
 fn needed_for(round_trips: [Duration], tick_rate: TickRate = 50) -> Int {
   var link = Link.new(0s)
-  link.measure(0s, round_trips)
+  link.measure(10s, round_trips, tick_rate)
   link.needed_delay(tick_rate)
 }
 
 expect needed_for([1ms]) == 2
-expect needed_for([100ms]) == 6
-expect needed_for([101ms]) == 7
-expect needed_for([100ms], tick_rate: 10) == 2
+expect needed_for([100ms]) == 7
+expect needed_for([110ms]) == 7
+expect needed_for([111ms]) == 8
+expect needed_for([50ms], tick_rate: 10) == 2
 expect needed_for([5s]) == 30
 
-// Jitter costs more than a steady link that's as slow as its worst.
-expect needed_for([60ms, 140ms]) > needed_for([140ms])
+// Jitter costs as much as the wait for the next echo that gets ahead.
+expect needed_for([60ms, 140ms]) == needed_for([80ms])
 
-test "the estimate follows RFC 6298's weights" {
-  var link = Link.new(0s)
-  link.hear_echo(0s, 100ms)
-  link.hear_echo(1s, 1260ms)
-  expect link.round_trip == Estimate { average: 120ms, jitter: 40ms }
-  link.hear_echo(2s, 2040ms)
-  expect link.round_trip == Estimate { average: 110ms, jitter: 50ms }
+test "the round trip is the fifth longest of the recent samples" {
+  var link = Link.new(0s), round_trips = List<Int?>()
+  echoes = [(50, 100), (150, 200), (160, 400), (300, 440), (450, 500), (480, 520), (750, 880)]
+  for (stamp, now) in echoes {
+    link.hear_echo(1ms * stamp, 1ms * now, 50)
+    round_trips.push(link.round_trip.map(time => (time + 1us).ms()))
+  }
+
+  // The samples are 100, 150, 250, 280, 200, 70 and 400 ms. The first two have expired by the last.
+  expect round_trips == [none, none, none, none, 100, 100, 70]
 }
 
 test "a link that gets better needs less" {
   var link = Link.new(0s)
-  link.measure(0s, [300ms])
-  link.measure(2s, [10ms])
+  link.measure(1s, [300ms])
+  link.measure(3s, [10ms])
   expect link.needed_delay(50) == 2
 }
 
 test "a repeated echo, and one that the relay can't have sent, are ignored" {
   var link = Link.new(10s)
-  link.hear_echo(9s, 11s)
-  link.hear_echo(12s, 11s)
-  link.hear_echo(11s, 11s + 10ms)
-  link.hear_echo(11s, 14s)
-  expect link.needed_delay(50) == 2
+  link.hear_echo(9s, 11s, 50)
+  link.hear_echo(12s, 11s, 50)
+  expect link == Link.new(10s)
+
+  link.hear_echo(11s, 11s + 10ms, 50)
+  before = link
+  link.hear_echo(11s, 14s, 50)
+  expect link == before and link.samples.size == 1
+}
+
+test "a flood of echoes leaves only two samples a tick" {
+  var link = Link.new(0s)
+  for count in 0..20_000 { link.hear_echo(100us * count, 100us * count, 50) }
+  expect link.samples.size == 68
 }
 
 test "the delay rises at once, and falls to the peak of two calm seconds" {

@@ -209,7 +209,7 @@ pub fn Game.receive(edit self, seat: Size, report: Report, now: Uptime) {
   claim if (old self).record(seat).ignores(report, (old self).turns_published()) {
     identical(self, old self)
   } else {
-    @players[seat].link.has_heard((old @players)[seat].link, report.echo, now)
+    @players[seat].link.has_heard((old @players)[seat].link, report.echo, now, @tick_rate)
   }
 
   // A turn is repeated until this player says that they have it.
@@ -227,7 +227,7 @@ pub fn Game.receive(edit self, seat: Size, report: Report, now: Uptime) {
   if not @can_accept(seat, report) { return }
   @lockstep.accept(seat, report.turns_received, report.inputs)
   @referee.accept(seat, report.fingerprints)
-  @players[seat].link.hear_echo(report.echo, now)
+  @players[seat].link.hear_echo(report.echo, now, @tick_rate)
 }
 
 // A game can't have run a turn that it doesn't have. And inputs come from running turns, so a

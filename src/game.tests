@@ -36,18 +36,24 @@ test "a report that breaks the protocol is ignored whole" {
 test "a slow link at any seat sets the next turn's delay" {
   slow = each(0..8)
   var game = Game.new(Terms { name: "full", players: 8, tick_rate: 50 }, 0s)
-  for seat in 0..8 {
-    first_input = report(0, Run { first: 0, items: [1] }, Run { first: 0, items: [] })
-    game.receive(seat, Report { ..first_input, echo: if seat == slow { 0s } else { 200ms } }, 200ms)
+  first_input = report(0, Run { first: 0, items: [1] }, Run { first: 0, items: [] })
+  for now in [200ms, 220ms, 240ms, 260ms, 280ms] {
+    for seat in 0..8 {
+      echo = if seat == slow { now - 180ms } else { now }
+      game.receive(seat, Report { ..first_input, echo }, now)
+    }
   }
 
-  expect game.advance(200ms) and game.lockstep.turns.get(0)?.delay == 11
+  expect game.advance(280ms) and game.lockstep.turns.get(0)?.delay == 11
 }
 
 test "a retired player's link no longer sets the delay" {
   var game = duel()
   game.players[1].link = Link.new(0s)
-  game.players[1].link.hear_echo(0s, 1s)
+  for count in 0..5 {
+    game.players[1].link.hear_echo(20ms * count, 1s + 20ms * count, 50)
+  }
+
   expect game.needed_delay() == 30
   game.retire(1, :left)
   expect game.needed_delay() == 1

@@ -127,7 +127,7 @@ test "the last input for a tick sends its turn to everyone, and it's repeated un
     expect unstamped(report("a", echo, 0, [7])) == update("a", 0, 1, no_turns)
 
     // These are the first tick, the count, the delay, the seats that are present and their inputs.
-    turns = concat([be32(0), [1, 2, 0b11], be32(7), be32(9)])
+    turns = concat([be32(0), [1, 1, 0b11], be32(7), be32(9)])
     expect unstamped(report("b", echo, 0, [9])) == update("b", 1, 1, turns)
     expect unstamped(exchange("a", [])) == update("a", 0, 1, turns)
     expect unstamped(report("a", echo, 0, [])) == update("a", 0, 1, turns)
@@ -135,11 +135,26 @@ test "the last input for a tick sends its turn to everyone, and it's repeated un
   })
 }
 
+// Echoes five stamps, a tick apart and each about this late, which is enough to measure a link.
+fn echo_late(player: Str, lateness: Duration) {
+  var stamps = List<List<u8>>()
+  for _ in 0..5 {
+    stamps.push(copy report(player, [0; 8], 0, [])[23..31])
+    wait(20ms)
+  }
+
+  wait(lateness - 100ms)
+  for stamp in stamps {
+    _ = report(player, stamp, 0, [])
+    wait(20ms)
+  }
+}
+
 test "one slow link sets the delay for both players" {
   with_relay(() => {
     echo = start_duel()
     _ = report("a", echo, 0, [7])
-    wait(190ms)
+    echo_late("b", 180ms)
     turn: List<u8> = [11, 0b11, 0, 0, 0, 7, 0, 0, 0, 9]
     expect report("b", echo, 0, [9]).ends_with(turn) and exchange("a", []).ends_with(turn)
   })
@@ -272,7 +287,8 @@ test "the log has each new delay, and a split" {
     echo = start_duel()
     since = checkpoint()
     for player in ["a", "b"] { _ = report(player, [0; 8], 0, [1]) }
-    wait(1s)
+    _ = exchange("a", [])
+    echo_late("a", 1s)
     _ = report("a", echo, 1, [1, 1], [5])
     _ = report("b", [0; 8], 1, [1, 1], [6])
     expect since.log_lines() == [

@@ -260,10 +260,10 @@ fn trio(third: Line = steady(1ms), tick_rate: TickRate = 60, seed: u64 = 1) -> W
   world
 }
 
-fn World.pause(edit self, trouble: Trouble, time: Duration) {
-  @troubles[2] = trouble
+fn World.pause(edit self, trouble: Trouble, time: Duration, player: Size = 2) {
+  @troubles[player] = trouble
   @run_for(time)
-  @troubles[2] = :untroubled
+  @troubles[player] = :untroubled
 }
 
 // The lowest and the highest delay of the turns that reached the first bot in this time.
@@ -305,7 +305,15 @@ test "nor does a link that loses everything for a second" {
 }
 
 // If `is_mid_frame`, a frozen game wakes up to send a stale report before it reads its socket.
-data Pause { trouble: Trouble, millis: PauseMillis, is_mid_frame: Bool, millis_after: GapMillis }
+data Pause {
+  player: Guest,
+  trouble: Trouble,
+  millis: PauseMillis,
+  is_mid_frame: Bool,
+  millis_after: GapMillis,
+}
+
+type Guest = Int where 1 <= it <= 2
 type PauseMillis = Int where 1 <= it <= 7000
 type GapMillis = Int where 1000 <= it <= 1500
 
@@ -319,9 +327,9 @@ test "no pauses that are a second apart move the delay, on any steady link at an
   world.run_for(10s / tick_rate)
   start = world.now
   for pause in pauses {
-    world.pause(pause.trouble, 1ms * pause.millis)
+    world.pause(pause.trouble, 1ms * pause.millis, pause.player)
     if pause.trouble is :frozen and pause.is_mid_frame {
-      world.pause(:replies_held, 1s / tick_rate)
+      world.pause(:replies_held, 1s / tick_rate, pause.player)
     }
 
     world.run_for(1ms * pause.millis_after)
@@ -362,11 +370,22 @@ test "between any two steady links, the delay covers the slower within a second,
   expect world.delays(14s).1 <= world.delays(0s, 3s).1 + 1
 }
 
+const jittery = Line { latency: 20ms, jitter: 30ms, loss_percent: 5, repeats: false }
+
 test "a jittery link that loses datagrams keeps the match at full pace" (seed: u64) {
-  var world = trio(Line { ..steady(20ms), jitter: 30ms, loss_percent: 5 }, seed: seed)
+  var world = trio(each(jittery, Line { ..jittery, jitter: 90ms }), seed: seed)
   before = world.bots[0].fingerprints.size
   world.run_for(10s)
   expect world.bots[0].fingerprints.size - before >= 590
+}
+
+// The seeds are fixed, as a run of bad luck on such a link can move the delay, and has to. The last
+// has one late echo just after a pause of 692 ms.
+test "a pause on a jittery link doesn't move the delay either" {
+  var world = trio(jittery, seed: each(1, 2, 3, 11769250200222915155))
+  world.pause(each(Trouble.all), each(200ms, 692ms, 3s))
+  world.run_for(2s)
+  world.expect_unmoved_since(3s)
 }
 
 // Player 0 runs their turns as fast as they come, and claims a 15 s round trip until `honest_from`.
