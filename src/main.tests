@@ -372,6 +372,14 @@ test "a datagram that isn't a valid request gets no reply" {
   })
 }
 
+test "a report's stamp has to be below 2^60" {
+  with_relay(() => {
+    limit = u64(1) << 60
+    expect report("a", (limit - 1).be_bytes(), 0, []) == packet(0x82, "a", [3])
+    expect report("a", limit.be_bytes(), 0, []).is_empty()
+  })
+}
+
 // Returns the bot once it has left. The last of each three has a bug at tick 2.
 fn play_as_bot(number: Int) -> Bot {
   var bot = Bot {
