@@ -1,7 +1,7 @@
 // The bytes of each datagram, written out from PROTOCOL.md for proofs. None of this runs, and it
 // shares no constant or helper with the code that it checks.
 import ./messages {
-  Finding, Incoming, Outgoing, Reason, Refusal, Reply, Report, Token, Update, Verdicts,
+  Finding, Incoming, Outgoing, Reason, Refusal, Reply, Report, Request, Token, Update, Verdicts,
 }
 import ./terms { Terms }
 import ./turn { Buttons, Fingerprint, Run, Turn }
@@ -12,6 +12,22 @@ pub spec fn request_bytes(incoming: Incoming) -> [u8] {
     :report(report) => header_bytes(0x02, incoming.token) + incoming.cookie + report_bytes(report)
     :leave => header_bytes(0x03, incoming.token) + incoming.cookie
   }
+}
+
+// Whether each of a request's numbers is in the range that PROTOCOL.md gives it.
+pub spec fn is_in_range(request: Request) -> Bool {
+  match request {
+    :join(terms) =>
+      2 <= terms.players <= 8 and 1 <= terms.tick_rate <= 240 and 1 <= terms.name.size <= 32
+    :report(report) => 0 <= report.echo.micros() < 1 << 60
+      and is_run_in_range(report.inputs.first, report.inputs.items.size)
+      and is_run_in_range(report.fingerprints.first, report.fingerprints.items.size)
+    :leave => true
+  }
+}
+
+spec fn is_run_in_range(first: Int, count: Int) -> Bool {
+  first >= 0 and count <= 30 and first + count - 1 <= (1 << 32) - 2
 }
 
 pub spec fn terms_bytes(terms: Terms) -> [u8] {

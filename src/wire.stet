@@ -32,6 +32,7 @@ pub data Malformed {}
 // Returns none for anything but one whole request whose numbers are in range.
 pub fn decode(datagram: [u8]) -> Incoming? {
   claim if result is some(incoming) { datagram == layout.request_bytes(incoming) }
+  claim if result is some(incoming) { layout.is_in_range(incoming.request) }
   claim every incoming: Incoming {
     if datagram == layout.request_bytes(incoming) { result == incoming }
   }
