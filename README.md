@@ -60,9 +60,10 @@ These hold for every match, whatever its players send and whenever they time out
   challenge or a stranger's refusal goes back to the sender.
 - **Tokens.** Given the state of a game, no reply for a seat depends on another player's token, and
   nor does a stranger's refusal.
-- **Datagrams.** One is read as a request just when it has that request's bytes. Each reply fits in
-  1,200 bytes, and the test player's reader gets back exactly what was sent. The bytes are those in
-  src/layout.stet, and that it agrees with PROTOCOL.md is only tested.
+- **Datagrams.** One is read as a request just when it has that request's bytes, and never with a
+  number that's out of range. Each reply fits in 1,200 bytes, and the test player's reader gets back
+  exactly what was sent. The bytes and ranges are those in src/layout.stet, and that it agrees with
+  PROTOCOL.md is only tested.
 - **No crashes.** No index, sum or conversion in the relay's own code can fail. Nor can a lookup of a
   seat, a room, a member or an address. This doesn't cover running out of memory, or a fault in
   the system's own sockets, clock or keys.

@@ -14,8 +14,8 @@ pub spec fn request_bytes(incoming: Incoming) -> [u8] {
   }
 }
 
-// Whether each of a request's numbers is in the range that PROTOCOL.md gives it.
-pub spec fn is_in_range(request: Request) -> Bool {
+// No request can be read with a number outside the range that PROTOCOL.md gives it.
+claim every request: Request {
   match request {
     :join(terms) =>
       2 <= terms.players <= 8 and 1 <= terms.tick_rate <= 240 and 1 <= terms.name.size <= 32

@@ -12,9 +12,12 @@ pub type Cookie = List<u8> where it.size == cookie_size
 
 pub type Request = join(Terms) | report(Report) | leave
 
+// The newest stamp that a player has seen.
+pub type Echo = Uptime where it.micros() < 1 << 60
+
 // A player sends one of these each tick, with all that the relay hasn't acknowledged.
 pub data Report {
-  echo: Uptime,  // the newest stamp that the player has seen
+  echo: Echo,
   turns_received: Tick,
   inputs: Run<Buttons>,
   fingerprints: Run<Fingerprint>,

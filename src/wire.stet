@@ -2,7 +2,7 @@
 import cursor { Cursor }
 import ./layout
 import ./messages {
-  Cookie, Incoming, Outgoing, Report, Request, Token, Update, Verdicts, cookie_size,
+  Cookie, Echo, Incoming, Outgoing, Report, Request, Token, Update, Verdicts, cookie_size,
 }
 import ./terms { MatchName, PlayerCount, Terms, TickRate }
 import ./turn { Buttons, Fingerprint, Run, Tick, Turn, max_delay }
@@ -32,7 +32,6 @@ pub data Malformed {}
 // Returns none for anything but one whole request whose numbers are in range.
 pub fn decode(datagram: [u8]) -> Incoming? {
   claim if result is some(incoming) { datagram == layout.request_bytes(incoming) }
-  claim if result is some(incoming) { layout.is_in_range(incoming.request) }
   claim every incoming: Incoming {
     if datagram == layout.request_bytes(incoming) { result == incoming }
   }
@@ -193,7 +192,7 @@ fn read_report(edit input: Cursor) -> Report {
     if (old input.rest).starts_with(layout.report_bytes(report)) { succeeds and result == report }
   }
 
-  echo = read_stamp(edit input)
+  echo = Echo.of(read_stamp(edit input)) else fail Malformed {}
   turns_received = input.be32()
   inputs = read_inputs(edit input)
   fingerprints = read_fingerprints(edit input)
