@@ -49,7 +49,7 @@ request gets one reply. An update is also sent when the match starts, and whenev
 |-|-|-|
 | 0x80 | challenge | a cookie (32 bytes), which is good for 10 to 20 seconds. The request was dropped |
 | 0x81 | waiting | seats taken `u8`, players `u8` |
-| 0x82 | refused | `u8`: 1 the match has other terms, 2 it has started, 3 you aren't in a match, 4 the relay is full, 5 too many have joined from your IP address |
+| 0x82 | refused | `u8`: 1 the match has other terms, 2 it has started, 3 you aren't in a match, 4 the relay is full, 5 your IP address has too many players, or has had too many lately |
 | 0x83 | update | your seat `u8` (from 0), players `u8`, stamp `u64`, your inputs received `u32`, your fingerprints received `u32`, verdicts, a run of every turn that you haven't acknowledged |
 | 0x84 | retired | `u8`: 1 you left, 2 you went silent, 3 you held the others up. Then the first tick without you `u32`, and verdicts |
 

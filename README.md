@@ -25,10 +25,23 @@ with that player's address and both fingerprints. To connect your own game, read
 | `--listen HOST:PORT` | | Where players dial in. `:7777` means every IPv4 address |
 | `--timeout TIME` | 10s | How long a player may be silent, or hold the others up (which also takes 60 ticks) |
 | `--max-matches N` | 128 | How many matches there may be at once |
-| `--max-per-host N` | 32 | How many players may join from one IP address |
+| `--max-per-host N` | 32 | How many players from one IP address may be waiting or playing at once |
 
-Matches are kept in memory, so a restart ends them. Datagrams aren't encrypted, and anyone who can
-read a player's could take their seat, so run it on a network that you trust.
+## Limits
+- Matches are kept in memory, so a restart ends them.
+- Run it on a network that you trust. Anyone who knows a match's name may join it. Datagrams aren't
+  encrypted, and anyone who can read a player's could take their seat.
+- For a lounge behind one address, set `--max-per-host` to at least its number of seats. A player's
+  token is remembered until 30 s after their match ends, and an address with four times that many
+  tokens is refused until some are forgotten.
+- The relay remembers at most 32 tokens for each of `--max-matches`. With the defaults, four addresses
+  can hold all 128 matches for as long as they keep sending, and 32 can use up all the tokens.
+- One player can spoil their own match. A cheat who fakes a slow link holds everyone's delay at 30
+  ticks, and one who answers just inside the timeout slows the match for as long as the others stay.
+- A round trip of more than about 28 ticks slows the match. At 60 ticks a second, that's 460 ms.
+- Keep `--timeout` several ticks long. At 1 tick a second with `--timeout 1s`, one lost report retires
+  a player.
+- A match of two never names who diverged, and nor does any match after a split.
 
 ## What's proved
 These hold for every match, whatever its players send and whenever they time out.
@@ -54,7 +67,8 @@ These hold for every match, whatever its players send and whenever they time out
   fingerprints that arrived. (A retired player's last 30 may never arrive.) A split is a real
   difference with no majority, and nobody is named after it. No finding is taken back.
 - **Seats.** A newcomer gets the next seat whenever the match and the quotas have room, and the quotas
-  always hold. A match that has started keeps its game and its seating until all are retired.
+  always hold. One address never has more than `--max-per-host` players waiting or playing, or four
+  times that many tokens remembered. A match that has started keeps its game and its seating until all are retired.
 - **Replies.** Each reply is the one for its token's seat, and goes to that token's address. Only a
   datagram that has the token can move that address, and only if its cookie passes the check. A
   challenge or a stranger's refusal goes back to the sender.

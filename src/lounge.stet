@@ -14,6 +14,9 @@ const memory_span = 30s
 // This leaves room for a full match, and for those who are remembered from the three before it.
 const members_per_match = 4 * max_players
 
+// For each player that a host may have, this leaves room for them and three who are remembered.
+const members_per_player = 4
+
 pub type Quota = Int where 1 <= it <= 1_000_000, "has to be from 1 to 1000000"
 
 pub data Limits {
@@ -24,12 +27,10 @@ pub data Limits {
 
 type Place = in_room(name: MatchName, heard_at: Uptime) | gone(last_reply: Reply, at: Uptime)
 type Member { joined_from: Addr, place: Place }
+type Rooms = Map<MatchName, Room>
+type Members = Map<Token, Member>
 
-pub type Lounge {
-  limits: Limits,
-  rooms: Map<MatchName, Room> = Map(),
-  members: Map<Token, Member> = Map(),
-}
+pub type Lounge { limits: Limits, rooms: Rooms = Map(), members: Members = Map() }
   // The two tables agree: each seat is held by a member, who is in that room and no other.
   claim every name, room in @rooms {
     room.terms.name == name and every token in room.tokens {
@@ -49,7 +50,8 @@ pub type Lounge {
 
   // However many try to join, the quotas hold.
   claim @rooms.size <= @limits.max_matches and @members.size <= 32 * @limits.max_matches
-  claim every host: Addr { @count_from(host) <= @limits.max_per_host }
+  claim every host: Addr { @tokens_from(host) <= 4 * @limits.max_per_host }
+  claim every host: Addr { players_from(host, @rooms, @members) <= @limits.max_per_host }
   claim every method { @limits == old @limits }
 
   // No method, even one that's added later, can swap a started match for another.
@@ -59,8 +61,52 @@ pub type Lounge {
     }
   }
 
-spec fn Lounge.count_from(self, host: Addr) -> Int {
+spec fn Lounge.tokens_from(self, host: Addr) -> Int {
   @members.values().count(member => member.joined_from == host)
+}
+
+spec fn players_from(host: Addr, rooms: Rooms, members: Members) -> Int {
+  opaque
+  members.keys().count(token => is_player_from(host, rooms, members, token))
+}
+
+// Whether this token joined from that host, and is waiting for a match or still playing one.
+spec fn is_player_from(host: Addr, rooms: Rooms, members: Members, token: Token) -> Bool {
+  members.get(token) is some(member)
+    and member.joined_from == host
+    and member.place is :in_room(name, _)
+    and rooms.get(name) is some(room)
+    and room.has_in_play(token)
+}
+
+// A host's players are no more than they were, and these newcomers.
+proof fn gains_only(
+  newcomers: [Token],
+  host: Addr,
+  before: Lounge,
+  rooms: Rooms,
+  members: Members,
+) {
+  require every token: Token {
+    if is_player_from(host, rooms, members, token) {
+      is_player_from(host, before.rooms, before.members, token) or newcomers.has(token)
+    }
+  }
+
+  claim players_from(host, rooms, members)
+    <= players_from(host, before.rooms, before.members) + newcomers.size
+
+  earlier =
+    before.members.keys().filter(token => is_player_from(host, before.rooms, before.members, token))
+  later = members.keys().filter(token => is_player_from(host, rooms, members, token))
+  prove later.all_distinct(token => token)
+  prove every token in later { is_player_from(host, rooms, members, token) }
+  prove every token: Token {
+    if is_player_from(host, before.rooms, before.members, token) { earlier.has(token) }
+  }
+
+  prove every token in later { earlier.has(token) or newcomers.has(token) }
+  pigeonhole(later, token => token, earlier + newcomers)
 }
 
 // Why a newcomer is turned away, if they are. It reads nobody's token, so it can't give one away.
@@ -71,7 +117,8 @@ spec fn Lounge.refusal_for(self, host: Addr, request: Request) -> Refusal? {
     some(room) if room.terms != terms => :other_terms
     none if @rooms.size >= @limits.max_matches => :relay_full
     _ if @members.size >= 32 * @limits.max_matches => :relay_full
-    _ if @count_from(host) >= @limits.max_per_host => :host_full
+    _ if @tokens_from(host) >= 4 * @limits.max_per_host => :host_full
+    _ if players_from(host, @rooms, @members) >= @limits.max_per_host => :host_full
     else => none
   }
 }
@@ -193,8 +240,20 @@ pub fn Lounge.handle(
       }
 
       spec after = room
+      prove every other: Token {
+        if after.has_in_play(other) { (old @rooms)[name].has_in_play(other) }
+      }
+
+      prove every any_host: Addr {
+        players_from(any_host, @rooms, @members) <= @limits.max_per_host
+      } by {
+        gains_only([], any_host, old self, @rooms, @members)
+      }
+
       @close_if_over(name, now)
       prove @holds(after, now)
+      prove every other: Token { @knows(other) == (old self).knows(other) }
+      prove outbox.adds_only(old outbox, sent => @owes(sent, now))
     }
   }
 }
@@ -222,10 +281,18 @@ fn Lounge.admit(
   if @refusal(host, terms) is some(refusal) { return outbox.send(token, :refused(refusal)) }
   @members[token] = Member { joined_from: host, place: :in_room(terms.name, now) }
   @rooms.get_or_insert(terms.name, Room.new(terms)).admit(token, now, edit outbox)
+  prove every any_host: Addr {
+    players_from(any_host, @rooms, @members) <= @limits.max_per_host
+  } by {
+    gains_only(if any_host == host { [token] } else { [] }, any_host, old self, @rooms, @members)
+  }
 }
 
-// Tokens that are only remembered count too, or joining and leaving could fill the relay's memory.
+// Tokens that are only remembered have quotas too, or joining and leaving could fill the relay's
+// memory.
 fn Lounge.refusal(self, host: Addr, terms: Terms) -> Refusal? {
+  claim result == @refusal_for(host, :join(terms))
+
   if @rooms.get(terms.name) is some(room) {
     if room.refusal(terms) is some(refusal) { return refusal }
   } else if @rooms.size >= @limits.max_matches {
@@ -233,8 +300,18 @@ fn Lounge.refusal(self, host: Addr, terms: Terms) -> Refusal? {
   }
 
   if @members.size >= @limits.max_matches * members_per_match { return :relay_full }
-  from_host = @members.count((_, member) => member.joined_from == host)
-  if from_host >= @limits.max_per_host { :host_full } else { none }
+  tokens = @members.count((_, member) => member.joined_from == host)
+  if tokens >= @limits.max_per_host * members_per_player { return :host_full }
+  players =
+    @members.count((token, member) => member.joined_from == host and @is_in_play(token, member))
+  if players >= @limits.max_per_host { :host_full } else { none }
+}
+
+// A retired player stays in their room until its match ends, so only the room can tell.
+fn Lounge.is_in_play(self, token: Token, member: Member) -> Bool {
+  :in_room(name, _) = member.place else return false
+  room = @rooms.get(name) else panic("a member's room is open")
+  room.is_in_play(token)
 }
 
 // Deals with whoever has run out of time. Call it several times a second.
@@ -311,6 +388,10 @@ pub fn Lounge.sweep(edit self, now: Uptime, edit outbox: Outbox) {
   spec swept = self
   prove every _, room in old @rooms { @has_swept(room, (old self).silent_in(room, now), now) }
   @members.retain((_, member) => not (member.place is :gone(_, at) and now - at >= memory_span))
+  prove every host: Addr { players_from(host, @rooms, @members) <= @limits.max_per_host } by {
+    gains_only([], host, swept, @rooms, @members)
+  }
+
   prove every room: Room {
     if swept.holds(room, now) { @holds(room, now) }
   }
@@ -396,6 +477,16 @@ fn Lounge.sweep_room(edit self, name: MatchName, now: Uptime, edit outbox: Outbo
   }
 
   spec after = room
+  prove every token in before.tokens { after.tokens.has(token) or silent.has(token) }
+  prove every token in before.tokens { after.tokens.has(token) or not @members.has(token) }
+  prove every token: Token {
+    if after.has_in_play(token) { before.has_in_play(token) }
+  }
+
+  prove every host: Addr { players_from(host, @rooms, @members) <= @limits.max_per_host } by {
+    gains_only([], host, old self, @rooms, @members)
+  }
+
   @close_if_over(name, now)
   prove @holds(after, now)
 }
@@ -412,6 +503,7 @@ fn Lounge.close_if_over(edit self, name: MatchName, now: Uptime) {
   }
 
   claim @holds((old @rooms)[name], now)
+  claim every token: Token { @knows(token) == (old self).knows(token) }
   claim every token: Token {
     identical(@members.get(token), (old @members).get(token))
       or ((old @rooms)[name].tokens.has(token) and not @rooms.has(name))
@@ -434,4 +526,7 @@ fn Lounge.close_if_over(edit self, name: MatchName, now: Uptime) {
   }
 
   _ = @rooms.swap_remove(name)
+  prove every host: Addr { players_from(host, @rooms, @members) <= @limits.max_per_host } by {
+    gains_only([], host, old self, @rooms, @members)
+  }
 }

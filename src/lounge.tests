@@ -1,4 +1,4 @@
-import ./messages { Outgoing, Report, Verdicts }
+import ./messages { Outgoing, Reason, Report, Verdicts }
 import ./turn { Buttons, Run }
 import ./wire
 
@@ -155,16 +155,62 @@ test "a full relay opens no more matches, but still fills the ones it has" {
 }
 
 test "one host can't crowd the others out, even by joining and leaving" {
-  var lounge = Lounge.new(limits)
-  for player in u8(0)..3 {
-    _ = lounge.join(player, 8)
+  var lounge = Lounge.new(Limits { ..limits, max_per_host: 1 })
+  for player in u8(0)..4 {
+    expect lounge.join(player, 8) == :waiting(1, 8)
     _ = lounge.ask(player, :leave, 0s)
   }
 
-  expect lounge.join(3, 8) == :refused(:host_full)
+  expect lounge.join(4, 8) == :refused(:host_full)
   expect lounge.join(10, 8) == :waiting(1, 8)
   _ = lounge.sweep_at(30s)
-  expect lounge.join(3, 8, 30s) == :waiting(1, 8)
+  expect lounge.join(4, 8, 30s) == :waiting(1, 8)
+}
+
+test "a player who is retired for any reason stops counting, while their match goes on" {
+  var lounge = Lounge.new(Limits { ..limits, max_per_host: 1 })
+  reason = each(Reason.all)
+  rematch = Request.join(Terms { name: "rematch", players: 3, tick_rate: 50 })
+  for player in [u8(0), 10] { _ = lounge.join(player, 2) }
+  if reason is :stalled { _ = lounge.press(10, [1], 0s) }
+  if reason is not :silent { _ = lounge.press(0, [], 9s) }
+  _ = lounge.press(10, [], 9s)
+  expect lounge.ask(1, rematch, 9s) == :refused(:host_full)
+
+  if reason is :left { _ = lounge.ask(0, :leave, 10s) } else { _ = lounge.sweep_at(10s) }
+  expect lounge.ask(1, rematch, 10s) == :waiting(1, 3)
+  expect lounge.ask(2, rematch, 10s) == :refused(:host_full)
+  expect lounge.ask(11, rematch, 10s) == :refused(:host_full)
+  expect lounge.press(0, [], 10s) == :retired(reason, 0, no_verdicts)
+}
+
+// Has 24 players from one host join three matches of eight. Returns the refusals.
+fn Lounge.fill_tables(edit self, round: u64, now: Duration) -> List<Refusal> {
+  var outbox = Outbox {}
+  for low in u64(0)..24 {
+    terms = Terms { name: "table-{low / 8}", players: 8, tick_rate: 60 }
+    @handle(Token { high: round, low }, :v4(1), :join(terms), now, edit outbox)
+  }
+
+  outbox.replies.filter_map(sent => if sent.reply is :refused(why) { some(why) } else { none })
+}
+
+test "a lounge behind one address gets its rematches, until it has 128 tokens remembered" {
+  var lounge = Lounge.new(Limits { timeout: 10s, max_matches: 128, max_per_host: 32 })
+  for round in u64(0)..5 {
+    expect lounge.fill_tables(round, 1s * Int(round)).is_empty() and lounge.rooms.size == 3
+    var outbox = Outbox {}
+    for low in u64(0)..24 {
+      lounge.handle(Token { high: round, low }, :v4(1), :leave, 1s * Int(round), edit outbox)
+    }
+  }
+
+  _ = lounge.sweep_at(29s)
+  expect lounge.fill_tables(5, 29s) == List.filled(16, Refusal.host_full)
+  expect lounge.members.size == 128
+
+  _ = lounge.sweep_at(30s)
+  expect lounge.fill_tables(5, 30s).is_empty() and lounge.rooms.size == 3
 }
 
 test "many hosts can't make the relay remember without limit" {

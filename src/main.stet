@@ -16,7 +16,7 @@ data Options is cli.Cli {
   listen: net.Address,       // where players dial in
   timeout: Timeout = 10s,    // how long a player may be silent, or hold the others up
   max_matches: Quota = 128,  // how many matches there may be at once
-  max_per_host: Quota = 32,  // how many players may join from one IP address
+  max_per_host: Quota = 32,  // how many players from one IP address may wait or play at once
 }
 
 // The exit code is 0 after SIGTERM, 2 for a bad option, and 1 for any other failure.

@@ -85,6 +85,21 @@ test "--max-per-host limits the players from one address" {
   })
 }
 
+test "a player who has left makes room for one more from their address" {
+  with_options("--max-per-host 2", () => {
+    udp_connect_to("d", 8090)
+    other_match: List<u8> = [3, 50, 1, 'x']
+    _ = start_duel()
+    expect request("c", 0x01, other_match) == packet(0x82, "c", [5])
+
+    retired = packet(0x84, "a", concat([[1], be32(0), be32(0), [0]]))
+    expect request("a", 0x03, []) == retired and is_playing("b")
+    expect request("c", 0x01, other_match) == packet(0x81, "c", [1, 3])
+    expect request("d", 0x01, other_match) == packet(0x82, "d", [5])
+    expect join("a", 2) == retired
+  })
+}
+
 fn be32(number: u8) -> [u8; 4] { [0, 0, 0, number] }
 
 // An update's stamp depends on the simulated clock, so this cuts it out.

@@ -125,6 +125,13 @@ spec fn Room.has_updated(self, outbox: Outbox, before: Outbox, except: Token?) -
   }
 }
 
+// Whether this token has a seat, and hasn't been retired from it.
+pub spec fn Room.has_in_play(self, token: Token) -> Bool {
+  any seat, holder in @tokens {
+    holder == token and (@game is not some(game) or game.record(seat).retired_for is none)
+  }
+}
+
 spec fn Room.turns_published(self) -> Int { @game?.turns_published() else 0 }
 
 pub fn Room.new(take terms: Terms) -> Room { Room { terms } }
@@ -226,6 +233,14 @@ pub fn Room.is_over(self) -> Bool {
   }
 
   @game?.is_over() else @tokens.is_empty()
+}
+
+// Whether this player is waiting for the match, or still playing it.
+pub fn Room.is_in_play(self, token: Token) -> Bool {
+  claim result == @has_in_play(token)
+
+  seat = @tokens.find(token) else return false
+  @game?.is_playing(seat) else true
 }
 
 pub fn Room.reply_for(self, token: Token, now: Uptime) -> Reply {
