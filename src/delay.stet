@@ -91,9 +91,6 @@ pub fn Link.hear_echo(edit self, stamp: Duration, now: Uptime, tick_rate: TickRa
 proof fn longer_ones_come_first(samples: [Sample], rank: Int, time: Duration) {
   require is_longest_first(samples), 0 <= rank < samples.size
   claim (samples[rank].length > time) == (samples.count(sample => sample.length > time) > rank)
-
-  cut = if samples[rank].length > time { rank + 1 } else { rank }
-  count_join(samples[..cut], samples[cut..], sample => sample.length > time)
 }
 
 // Whether the delay lasts as long as the link's round trip and half a tick. A link that hasn't been

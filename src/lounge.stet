@@ -100,12 +100,10 @@ proof fn gains_only(
     before.members.keys().filter(token => is_player_from(host, before.rooms, before.members, token))
   later = members.keys().filter(token => is_player_from(host, rooms, members, token))
   prove later.all_distinct(token => token)
-  prove every token in later { is_player_from(host, rooms, members, token) }
   prove every token: Token {
     if is_player_from(host, before.rooms, before.members, token) { earlier.has(token) }
   }
 
-  prove every token in later { earlier.has(token) or newcomers.has(token) }
   pigeonhole(later, token => token, earlier + newcomers)
 }
 
