@@ -54,7 +54,7 @@ These hold for every match, whatever its players send and whenever they time out
 - **Same delay.** The delay is part of the turn, so a new one starts on the same tick for all. Up to
   its limit of 30, it covers the *measured* link of everyone who is still playing, and it rises no
   further than that takes. A link is measured by the fifth longest of its recent samples, as NOTES.md
-  defines them. So four late echoes can't raise its measure, however late they are, and five do.
+  defines them. So four samples, however long, can't take its measure past the longest of the rest.
 - **Same retirement.** A retired player's input is missing from just the turns from the tick that
   they're told, and no turn waits for them. A player is retired only by leaving, or by a check of the
   timeouts. That retires just those who have been silent for the timeout, and those who have kept
@@ -72,8 +72,9 @@ These hold for every match, whatever its players send and whenever they time out
 - **Replies.** Each reply is the one for its token's seat, and goes to that token's address. Only a
   datagram that has the token can move that address, and only if its cookie passes the check. A
   challenge or a stranger's refusal goes back to the sender.
-- **Tokens.** Given the state of a game, no reply for a seat depends on another player's token, and
-  nor does a stranger's refusal.
+- **Tokens.** Given the state of a game, no reply for a seat depends on another player's token. A
+  stranger's refusal depends only on the match's terms, whether it has started, and how full the
+  quotas are.
 - **Datagrams.** One is read as a request just when it has that request's bytes, and never with a
   number that's out of range. Each reply fits in 1,200 bytes, and the test player's reader gets back
   exactly what was sent. The bytes and ranges are those in src/layout.stet, and that it agrees with
@@ -91,7 +92,7 @@ These hold for every match, whatever its players send and whenever they time out
   that a slower link is covered within a second and with no overshoot, that a jittery one keeps the
   match at full pace, and how soon the delay comes back down.
 - That players who keep to the protocol on working links finish their game, whatever another keeps back.
-- That tokens don't affect a game's state, and aren't logged.
+- That tokens' values don't affect a game's state or the quotas, and aren't logged.
 - The log's wording, and that it has every event. That it blames only a named player is proved.
 - Whole matches over links that lose, repeat and reorder datagrams, and players who join or play at once.
 - 128 matches of 8 players at 60 ticks a second, on real sockets. That took about a third of one core

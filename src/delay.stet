@@ -56,7 +56,7 @@ pub spec fn Link.has_heard(
 }
 
 // The round trip is longer than any given time just when five of these samples are. So four can't
-// raise it, however long they are, and five can't be ignored.
+// take it past the rest, however long they are, and five can't be ignored.
 spec fn Link.is_measured_by(self, samples: [Sample]) -> Bool {
   @round_trip is some(round_trip) and every time: Duration {
     (round_trip > time) == (samples.count(sample => sample.length > time) >= 5)

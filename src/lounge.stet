@@ -107,7 +107,7 @@ proof fn gains_only(
   pigeonhole(later, token => token, earlier + newcomers)
 }
 
-// Why a newcomer is turned away, if they are. It reads nobody's token, so it can't give one away.
+// Why a newcomer is turned away, if they are. It only counts tokens, so it can't give one away.
 spec fn Lounge.refusal_for(self, host: Addr, request: Request) -> Refusal? {
   :join(terms) = request else return :not_joined
   match @rooms.get(terms.name) {

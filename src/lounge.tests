@@ -260,6 +260,7 @@ fn Lounge.take_step(
   step: Step,
   tokens: [Token],
   edit now: Duration,
+  is_one_host: Bool = false,
 ) -> (Outbox, Token?) {
   var outbox = Outbox {}
   (player, request): (u8, Request) = match step {
@@ -285,7 +286,7 @@ fn Lounge.take_step(
     }
   }
 
-  @handle(tokens[player], :v4(player), request, now, edit outbox)
+  @handle(tokens[player], :v4(if is_one_host { 0 } else { player }), request, now, edit outbox)
   (outbox, tokens[player])
 }
 
@@ -306,10 +307,10 @@ test "no order of requests and timeouts confuses the lounge" (steps: List<Step>,
 }
 
 // Player 0's datagrams, when these steps are taken with these tokens.
-fn heard_by_first(steps: [Step], tokens: [Token]) -> List<List<u8>> {
+fn heard_by_first(steps: [Step], tokens: [Token], is_one_host: Bool) -> List<List<u8>> {
   var lounge = Lounge.new(limits), now = 0s, heard = List<List<u8>>()
   for step in steps {
-    (outbox, _) = lounge.take_step(step, tokens, edit now)
+    (outbox, _) = lounge.take_step(step, tokens, edit now, is_one_host)
     for sent in outbox.replies {
       if sent.token == tokens[0] { heard.push(wire.encode(sent)) }
     }
@@ -327,6 +328,7 @@ test "nothing that a player is sent depends on the others' tokens" (
   first: List<u8> = each([], [0, 1], [1, 0, 2], [1, 2, 3, 0])
   joins = first.map(player => Step.join(player, true, true))
   others = List.filled_by(4, at => Token { high: high | 1, low: low -% u64(at) })
-  expect heard_by_first(joins + steps, [token_of(0)] + others)
-    == heard_by_first(joins + steps, usual_tokens)
+  is_one_host = each(false, true)
+  expect heard_by_first(joins + steps, [token_of(0)] + others, is_one_host)
+    == heard_by_first(joins + steps, usual_tokens, is_one_host)
 }
