@@ -2,9 +2,9 @@
 
 ## Open questions about the spec
 - **Is a second always enough to cover a slower link?** Not in a slow match. Telling such a link from
-  a pause takes up to two of its round trips and five ticks, and we put the rule about pauses first.
-  From 20 ticks a second, with round trips up to 400 ms, every turn that's published after that second
-  is covered. At 10 ticks a second, 400 ms can take 1.4 s.
+  a pause can take about two of its round trips and five ticks, and we put the rule about pauses first.
+  From 20 ticks a second, with up to 200 ms each way, every turn that's published after that second is
+  covered. At 10 ticks a second, such a link can take 1.4 s.
 - **Does the bound of 2 ticks hold on a jittery link?** Only as far as that link is "as it was". Its
   delay wanders by a tick or two with no pause at all, and its worst luck counts for more just after
   one. With 20 to 50 ms each way and 5% loss, one pause in thousands is followed by a rise of 3.

@@ -39,6 +39,7 @@ with that player's address and both fingerprints. To connect your own game, read
 - One player can spoil their own match. A cheat who fakes a slow link holds everyone's delay at 30
   ticks, and one who answers just inside the timeout slows the match for as long as the others stay.
 - A round trip of more than about 28 ticks slows the match. At 60 ticks a second, that's 460 ms.
+  A link whose latency is anywhere from 0 to 200 ms each way costs about 2% of the pace.
 - Keep `--timeout` several ticks long. At 1 tick a second with `--timeout 1s`, one lost report retires
   a player.
 - A match of two never names who diverged, and nor does any match after a split.
@@ -68,7 +69,8 @@ These hold for every match, whatever its players send and whenever they time out
   difference with no majority, and nobody is named after it. No finding is taken back.
 - **Seats.** A newcomer gets the next seat whenever the match and the quotas have room, and the quotas
   always hold. One address never has more than `--max-per-host` players waiting or playing, or four
-  times that many tokens remembered. A match that has started keeps its game and its seating until all are retired.
+  times that many tokens remembered. A match that has started keeps its game and its seating
+  until all are retired.
 - **Replies.** Each reply is the one for its token's seat, and goes to that token's address. Only a
   datagram that has the token can move that address, and only if its cookie passes the check. A
   challenge or a stranger's refusal goes back to the sender.
