@@ -1,13 +1,7 @@
 # Notes
 
 ## Open questions about the spec
-- **Is a second always enough to cover a slower link?** Not in a slow match. Telling such a link from
-  a pause can take about two of its round trips and five ticks, and we put the rule about pauses first.
-  From 20 ticks a second, with up to 200 ms each way, every turn that's published after that second is
-  covered. At 10 ticks a second, such a link can take 1.4 s.
-- **Does the bound of 2 ticks hold on a jittery link?** Only as far as that link is "as it was". Its
-  delay wanders by a tick or two with no pause at all, and its worst luck counts for more just after
-  one. With 20 to 50 ms each way and 5% loss, one pause in thousands is followed by a rise of 3.
+None.
 
 ## Rules that must always hold
 1. Every player gets exactly the same inputs for each tick.
@@ -19,9 +13,13 @@
 7. I'm retired against my will only if I'm silent or holding the others up.
 8. Nobody else is told my token.
 9. A pause that's over doesn't raise our delay by more than 2 ticks, and a link that stays slow is
-   still covered.
+   still covered, within the limits that README.md gives.
 10. One address never has more than `--max-per-host` players waiting or playing, or four times that
     many tokens remembered.
+11. A fetched turn is exactly the turn that was published.
+12. A player comes back at the same tick for all of us, and has no input in any turn that they were
+    away for.
+13. Only my own token brings me back, and never after I've left.
 
 ## Other rules
 - Anyone who can reach the relay and knows a match's name may join it. There are no accounts.
@@ -34,6 +32,9 @@
 - A player is named once, at their first diverging tick. From then on their fingerprints have no vote,
   though they still count as one of the players.
 - A tick is judged once each of its players has sent its fingerprint or been retired.
+- A player isn't one of the players of a tick that they were away for, however late it's judged.
+  Fingerprints that hadn't arrived when they were retired stay missing. From their return they vote
+  again, unless they were named earlier.
 - Each newer stamp that a player echoes gives a sample: the age that their previous echo's stamp has
   reached. That's the round trip, about a tick, and the wait for whatever was lost or late. An echo
   within half a tick of the last sample gives none.
@@ -50,19 +51,28 @@
   report retires a player.
 - If the relay itself is frozen, at most 0.2 s of that counts toward any timeout or expiry.
 - The relay has no tick clock. It publishes a turn as soon as it's complete, and the games set the pace.
-- Inputs that arrived before a retirement are still played. A retired player can't come back.
+- Inputs that arrived before a retirement are still played.
+- Any player of a running match, retired or not, may fetch its latest `--history` turns.
+- A retired player may come back `--max-returns` times, unless they have ever sent a leave. They have
+  to have run the tick of their latest retirement, and be at most 30 turns behind. They're back from
+  the first tick that isn't published, and nothing that they send for an earlier one counts.
+- A return starts that player's timeouts and link's measure afresh. It doesn't restart the time of
+  someone else who is holding the others up.
 - A player is holding the others up only if someone who is still playing has sent the next fingerprint
   or input, and they haven't. While a fingerprint is awaited, nobody is blamed for a missing input.
+  Coming back doesn't count as sending anything, but a fingerprint for any tick that isn't judged does.
 - A slow player is retired only if the others wait the whole timeout, and at least 60 ticks, for a
   single input or fingerprint of theirs. One who keeps answering just inside that slows the match for
   as long as the others stay.
 - Seats go in the order of joining. Before the start, a player who leaves or is silent gives up their seat.
 - A leave from an unknown token isn't remembered. If it overtakes that player's first join, the join
   still takes a seat, and the match may start with a player who has gone.
-- A match ends when all its players are retired, and its name is then free.
+- A match ends when all its players are retired, and its name is then free. Its history goes, and
+  nobody can come back.
 - A token is remembered for 30 s after its match ends, or after it leaves one that hasn't started. Until
   then it gets its last reply again.
 - A player counts toward `--max-per-host`, at the address that they joined from, until they give up
-  their seat or are retired for any reason. A newcomer is also refused with code 5 while the relay
-  remembers four times that many tokens from their address, those in play included.
+  their seat or are retired for any reason. They can come back only while that address has room, and
+  then count again. A newcomer is also refused with code 5 while the relay remembers four times that
+  many tokens from their address, those in play included.
 - The relay knows at most 32 tokens for each match that it may host, and beyond that it's full.

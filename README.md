@@ -40,6 +40,12 @@ with that player's address and both fingerprints. To connect your own game, read
   ticks, and one who answers just inside the timeout slows the match for as long as the others stay.
 - A round trip of more than about 28 ticks slows the match. At 60 ticks a second, that's 460 ms.
   A link whose latency is anywhere from 0 to 200 ms each way costs about 2% of the pace.
+- A slower link isn't always covered within a second in a slow match. Telling it from a pause can take
+  about two of its round trips and five ticks. From 20 ticks a second, with up to 200 ms each way,
+  every turn that's published after that second is covered. At 10 ticks a second it can take 1.4 s.
+- A jittery link's delay wanders by a tick or two with no pause at all, and its worst luck counts for
+  more just after one. With 20 to 50 ms each way and 5% loss, one pause in thousands is followed by a
+  rise of 3 ticks.
 - Keep `--timeout` several ticks long. At 1 tick a second with `--timeout 1s`, one lost report retires
   a player.
 - A match of two never names who diverged, and nor does any match after a split.
