@@ -1,6 +1,7 @@
 // A match that has started: what each report does to it, and who is told what.
 import ./delay { Governor, Link }
 import ./events { Event }
+import ./history { Depth }
 import ./layout
 import ./lockstep { Lockstep, Seat }
 import ./messages { Reason, Reply, Report, Update }
@@ -52,6 +53,7 @@ pub type Game {
 // Whatever players send, and whenever they time out, no published turn or finding changes.
 pub spec fn Game.follows(self, before: Game) -> Bool {
   before.lockstep.turns.history.is_prefix_of(@lockstep.turns.history)
+    and @lockstep.turns.depth == before.lockstep.turns.depth
     and @referee.follows(before.referee)
 }
 
@@ -180,19 +182,19 @@ spec fn is_one_player(player: Player, seat: Seat, witness: Witness) -> Bool {
     and witness.fingerprints.end <= seat.inputs.end
 }
 
-pub spec fn Game.is_new(self) -> Bool {
-  @turns_published() == 0 and every seat in 0..@seat_count() {
+pub spec fn Game.is_new(self, depth: Depth) -> Bool {
+  @turns_published() == 0 and @lockstep.turns.depth == depth and every seat in 0..@seat_count() {
     @record(seat) == Record { inputs: [], fingerprints: [], turns_received: 0, retired_for: none }
   }
 }
 
-pub fn Game.new(terms: Terms, now: Uptime) -> Game {
+pub fn Game.new(terms: Terms, depth: Depth, now: Uptime) -> Game {
   claim result.seat_count() == terms.players and result.tick_rate == terms.tick_rate
-  claim result.is_new()
+  claim result.is_new(depth)
 
   Game {
     tick_rate: terms.tick_rate,
-    lockstep: Lockstep.new(terms.players),
+    lockstep: Lockstep.new(terms.players, depth),
     referee: Referee.new(terms.players),
     players: List.filled(terms.players, Player { link: Link.new(now) }),
     governor: Governor.new(now),

@@ -6,7 +6,7 @@ fn report(turns_received: Tick, inputs: Run<u32>, fingerprints: Run<u64>) -> Rep
 
 // Thirty turns have been published, and no fingerprint has been sent.
 fn duel() -> Game {
-  var game = Game.new(Terms { name: "duel", players: 2, tick_rate: 50 }, 0s)
+  var game = Game.new(Terms { name: "duel", players: 2, tick_rate: 50 }, 30, 0s)
   inputs = Run { first: 0, items: List.filled(30, u32(1)) }
   for seat in 0..2 {
     game.receive(seat, report(0, inputs, Run { first: 0, items: [] }), 0s)
@@ -35,7 +35,7 @@ test "a report that breaks the protocol is ignored whole" {
 
 test "a slow link at any seat sets the next turn's delay" {
   slow = each(0..8)
-  var game = Game.new(Terms { name: "full", players: 8, tick_rate: 50 }, 0s)
+  var game = Game.new(Terms { name: "full", players: 8, tick_rate: 50 }, 30, 0s)
   first_input = report(0, Run { first: 0, items: [1] }, Run { first: 0, items: [] })
   for now in [200ms, 220ms, 240ms, 260ms, 280ms] {
     for seat in 0..8 {
@@ -44,7 +44,7 @@ test "a slow link at any seat sets the next turn's delay" {
     }
   }
 
-  expect game.advance(280ms) and game.lockstep.turns.get(0)?.delay == 11
+  expect game.advance(280ms) and game.lockstep.turns.run_from(0).items[0].delay == 11
 }
 
 test "a retired player's link no longer sets the delay" {

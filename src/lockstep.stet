@@ -1,4 +1,5 @@
-// Assembles the players' inputs into turns, and keeps each turn until everyone has it.
+// Assembles the players' inputs into turns, and keeps track of who has which.
+import ./history { Depth, History }
 import ./tape { Tape }
 import ./terms { PlayerCount, max_players }
 import ./turn { Buttons, Delay, Run, Tick, Turn, max_delay }
@@ -9,7 +10,7 @@ pub type Seat {
   pub readonly is_retired: Bool,    // If so, `inputs.end` is the first tick without them.
 }
 
-pub type Lockstep { pub readonly seats: List<Seat>, pub readonly turns: Tape<Turn> }
+pub type Lockstep { pub readonly seats: List<Seat>, pub readonly turns: History }
   claim 2 <= @seats.size <= max_players
   claim every seat in @seats { seat.inputs.start <= @turns.end }
   claim every seat in @seats { seat.is_retired or keeps_pace(seat, @turns) }
@@ -19,13 +20,14 @@ pub type Lockstep { pub readonly seats: List<Seat>, pub readonly turns: Tape<Tur
 
   // A published turn never changes.
   claim every method { (old @turns.history).is_prefix_of(@turns.history) }
+  claim every method { @turns.depth == old @turns.depth }
 
   // A retired player never comes back, and the tick that they were retired at never moves.
   claim every method { keeps_retirements(old @seats, @seats) }
 
 // No turn is published without this player, and they can't send inputs far ahead of the turns that
 // they have. So the turns that they lack are few, and are all still in memory.
-spec fn keeps_pace(seat: Seat, turns: Tape<Turn>) -> Bool {
+spec fn keeps_pace(seat: Seat, turns: History) -> Bool {
   turns.start <= seat.acknowledged <= turns.end <= seat.inputs.end <= seat.acknowledged + max_delay
 }
 
@@ -42,12 +44,12 @@ spec fn is_made_of(turn: Turn, tick: Int, seats: [Seat]) -> Bool {
     and every at in 0..seats.size { turn.inputs[at] == seats[at].inputs.history.get(tick) }
 }
 
-pub fn Lockstep.new(players: PlayerCount) -> Lockstep {
-  claim result.seats.size == players and result.turns.end == 0
+pub fn Lockstep.new(players: PlayerCount, depth: Depth) -> Lockstep {
+  claim result.seats.size == players and result.turns.end == 0 and result.turns.depth == depth
 
   Lockstep {
     seats: List.filled(players, Seat { inputs: Tape.new(), acknowledged: 0, is_retired: false }),
-    turns: Tape.new(),
+    turns: History.new(depth),
   }
 }
 
@@ -125,7 +127,6 @@ pub fn Lockstep.publish_next(edit self, delay: Delay) -> Bool {
   if not @has_begun_turn() or @seats.any(seat => @is_waiting_for(seat)) { return false }
   @turns.push(Turn { delay, inputs: @seats.map(seat => seat.inputs.get(tick)) })
   for edit seat in @seats { seat.inputs.forget_before(min(tick, seat.inputs.end)) }
-  if tick - max_delay > @turns.start { @turns.forget_before(tick - max_delay) }
   true
 }
 
@@ -137,5 +138,5 @@ pub fn Lockstep.turns_for(self, at: Size) -> Run<Turn> {
   claim result.first == @seats[at].acknowledged
   claim result.items == @turns.history[result.first..]
 
-  @turns.since(@seats[at].acknowledged)
+  @turns.run_from(@seats[at].acknowledged)
 }

@@ -6,7 +6,7 @@ fn Lockstep.submit(edit self, at: Size, acknowledged: Tick, inputs: Run<Buttons>
 }
 
 test "a turn waits for the last player's input" {
-  var game = Lockstep.new(2)
+  var game = Lockstep.new(2, depth: 30)
   game.submit(0, 0, run(0, [10, 11]))
   expect game.turns_for(0).items.is_empty()
 
@@ -15,7 +15,7 @@ test "a turn waits for the last player's input" {
 }
 
 test "a turn is repeated until it's acknowledged, and a late packet doesn't bring it back" {
-  var game = Lockstep.new(2)
+  var game = Lockstep.new(2, depth: 30)
   for at in 0..2 { game.submit(at, 0, run(0, [1, 2, 3])) }
   game.submit(0, 2, run(3, []))
   game.submit(0, 1, run(3, []))
@@ -24,7 +24,7 @@ test "a turn is repeated until it's acknowledged, and a late packet doesn't brin
 }
 
 test "an input can't be taken back, even before it's published" {
-  var game = Lockstep.new(2)
+  var game = Lockstep.new(2, depth: 30)
   game.submit(0, 0, run(0, [10]))
   game.submit(0, 0, run(0, [99]))
   game.submit(1, 0, run(0, [20]))
@@ -32,14 +32,14 @@ test "an input can't be taken back, even before it's published" {
 }
 
 test "a new delay is in the turns that follow, and in none that's being repeated" {
-  var game = Lockstep.new(2)
+  var game = Lockstep.new(2, depth: 30)
   for at in 0..2 { game.accept(at, 0, run(0, [1, 2])) }
   expect game.publish_next(3) and game.publish_next(8)
   expect game.turns_for(each(0, 1)).items.map(turn => turn.delay) == [3, 8]
 }
 
 test "a gap, an input from too far ahead and a false acknowledgment are all refused" {
-  var game = Lockstep.new(2)
+  var game = Lockstep.new(2, depth: 30)
   game.submit(0, 0, run(0, [0; 30]))
   expect not game.can_accept(1, 0, run(1, [5]))
   expect not game.can_accept(0, 0, run(30, [5]))
@@ -47,7 +47,7 @@ test "a gap, an input from too far ahead and a false acknowledgment are all refu
 }
 
 test "a long match keeps only its latest turns in memory" {
-  var game = Lockstep.new(2)
+  var game = Lockstep.new(2, depth: 30)
   for tick in 0..1000 {
     for at in 0..2 { game.submit(at, tick, run(tick, [1])) }
   }
@@ -56,7 +56,7 @@ test "a long match keeps only its latest turns in memory" {
 }
 
 test "a retired player's inputs are played, and then their seat is empty" {
-  var game = Lockstep.new(2)
+  var game = Lockstep.new(2, depth: 30)
   game.submit(1, 0, run(0, [20]))
   game.retire(1)
   game.submit(0, 0, run(0, [10, 11]))
@@ -65,7 +65,7 @@ test "a retired player's inputs are played, and then their seat is empty" {
 }
 
 test "no turn is published once everyone has been retired" {
-  var game = Lockstep.new(2)
+  var game = Lockstep.new(2, depth: 30)
   for at in 0..2 { game.retire(at) }
   expect not game.publish_next(3)
 }

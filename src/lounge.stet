@@ -1,5 +1,6 @@
 // Every match that the relay hosts, and who is in each.
 import addr { Addr }
+import ./history { Depth }
 import ./layout
 import ./messages { Outgoing, Refusal, Reply, Request, Token }
 import ./outbox { Outbox }
@@ -17,12 +18,16 @@ const members_per_match = 4 * max_players
 // For each player that a host may have, this leaves room for them and three who are remembered.
 const members_per_player = 4
 
+// This is ten minutes at 60 ticks a second.
+pub const default_history = 36_000
+
 pub type Quota = Int where 1 <= it <= 1_000_000, "has to be from 1 to 1000000"
 
 pub data Limits {
   timeout: Duration,  // how long a player may be silent, or hold the others up
   max_matches: Quota,
   max_per_host: Quota,
+  history: Depth = default_history,
 }
 
 type Place = in_room(name: MatchName, heard_at: Uptime) | gone(last_reply: Reply, at: Uptime)
@@ -173,7 +178,7 @@ pub fn Lounge.handle(
         and @rooms.get(terms.name) is some(room)
         and room.terms == terms
         and room.tokens == ((old @rooms).get(terms.name)?.tokens else []) + [token]
-        and (room.game is not some(game) or game.is_new())
+        and (room.game is not some(game) or game.is_new(@limits.history))
     } else {
       identical(self, old self)
         and (old self).refusal_for(host, request) is some(refusal)
@@ -278,7 +283,7 @@ fn Lounge.admit(
 
   if @refusal(host, terms) is some(refusal) { return outbox.send(token, :refused(refusal)) }
   @members[token] = Member { joined_from: host, place: :in_room(terms.name, now) }
-  @rooms.get_or_insert(terms.name, Room.new(terms)).admit(token, now, edit outbox)
+  @rooms.get_or_insert(terms.name, Room.new(terms)).admit(token, @limits.history, now, edit outbox)
   prove every any_host: Addr {
     players_from(any_host, @rooms, @members) <= @limits.max_per_host
   } by {

@@ -1,5 +1,6 @@
 // One match, from its first join to its end: who has which seat, and who is sent what.
 import ./game { Game, Record }
+import ./history { Depth }
 import ./layout
 import ./messages { Outgoing, Refusal, Reply, Request, Token }
 import ./outbox { Notice, Outbox }
@@ -140,13 +141,13 @@ pub fn Room.refusal(self, terms: Terms) -> Refusal? {
   if @game is not none { :in_progress } else if @terms != terms { :other_terms } else { none }
 }
 
-pub fn Room.admit(edit self, token: Token, now: Uptime, edit outbox: Outbox) {
+pub fn Room.admit(edit self, token: Token, depth: Depth, now: Uptime, edit outbox: Outbox) {
   require @game is none
   proved require not @tokens.has(token)
 
   // Seats go in the order of joining, and the last one starts a game in which nothing has happened.
   claim @tokens == old @tokens + [token]
-  claim if @game is some(game) { game.is_new() }
+  claim if @game is some(game) { game.is_new(depth) }
   claim outbox.adds_reply_to(old outbox, token)
   claim @has_updated(outbox, old outbox, none)
   claim outbox.adds_only(old outbox, sent => @owes(sent, now))
@@ -154,7 +155,7 @@ pub fn Room.admit(edit self, token: Token, now: Uptime, edit outbox: Outbox) {
 
   @tokens.push(token)
   if @tokens.size < @terms.players { return outbox.send(token, @reply_for(token, now)) }
-  @game = Game.new(@terms, now)
+  @game = Game.new(@terms, depth, now)
   @post_events(edit outbox)
   @update_players(now, edit outbox)
 }

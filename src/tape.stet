@@ -1,5 +1,5 @@
 // A record with one item for each tick, which can only be added to.
-import ./turn { Run, Tick, max_delay }
+import ./turn { Run, Tick }
 
 // Only the latest items stay in memory. `history` has them all, and exists only for proofs.
 pub type Tape<T: Copy + Owned + Equal> {
@@ -24,24 +24,6 @@ pub fn Tape.get(self, tick: Tick) -> T? {
   claim identical(result, @history.get(tick))
 
   if tick < @end { @items[tick - @start] } else { none }
-}
-
-// Returns the items from `first` on.
-pub fn Tape.since(self, first: Tick) -> Run<T> {
-  require @start <= first <= @end <= first + max_delay
-  claim result.first == first and identical(result.items, @history[first..])
-
-  Run { first, items: copy @items[first - @start..] }
-}
-
-pub fn Tape.push(edit self, take item: T) {
-  require @end < 0xffff_ffff
-  claim identical(@history, old @history + [item])
-  claim @start == old @start and @end == old @end + 1
-
-  @history = proof_only(@history + [item])
-  @items.push(item)
-  @end += 1
 }
 
 // The part of the run that's new is added. Where a tick already has an item, that one stands.
@@ -79,8 +61,8 @@ test "a repeated or overlapping run adds only what's new, and rewrites nothing" 
   tape.merge(Run { first: 0, items: [1, 2] })
   tape.merge(Run { first: 0, items: [9] })
   tape.merge(Run { first: 1, items: [9, 3, 4] })
-  expect tape.since(0).items == [1, 2, 3, 4]
+  expect tape.items == [1, 2, 3, 4]
 
   tape.forget_before(3)
-  expect tape.since(3).items == [4] and tape.get(3) == 4 and tape.get(4) is none
+  expect tape.items == [4] and tape.get(3) == 4 and tape.get(4) is none
 }
