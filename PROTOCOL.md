@@ -33,6 +33,7 @@ are zeros until you have one).
 | 0x01 | join | players `u8` (2 to 8), ticks per second `u8` (1 to 240), the name's size `u8` (1 to 32), the match's name (ASCII letters, digits, `-` and `_`) |
 | 0x02 | report | the highest stamp that you've seen `u64` (below 2^60), how many turns you have `u32`, a run of inputs (`u32` each), a run of fingerprints (`u64` each) |
 | 0x03 | leave | nothing |
+| 0x04 | fetch | the first tick that you want `u32` |
 
 A *run* is its first tick `u32`, a count `u8` (0 to 30), and that many items for consecutive ticks.
 Ticks go from 0 to 2^32 - 2. Start each run at the count that the relay has acknowledged, and
@@ -52,6 +53,11 @@ request gets one reply. An update is also sent when the match starts, and whenev
 | 0x82 | refused | `u8`: 1 the match has other terms, 2 it has started, 3 you aren't in a match, 4 the relay is full, 5 your IP address has too many players, or has had too many lately |
 | 0x83 | update | your seat `u8` (from 0), players `u8`, stamp `u64`, your inputs received `u32`, your fingerprints received `u32`, verdicts, a run of every turn that you haven't acknowledged |
 | 0x84 | retired | `u8`: 1 you left, 2 you went silent, 3 you held the others up. Then the first tick without you `u32`, and verdicts |
+| 0x85 | history | your seat `u8`, players `u8`, the oldest tick that's kept `u32`, how many turns are published `u32`, a run of up to 30 turns from the tick that you fetched |
+
+Any player of a running match, retired or not, gets **history** for a **fetch**. If the tick is too
+old or isn't published, the run starts there and is empty. A fetch counts as being heard from, but
+acknowledges nothing. Anyone else gets their usual reply.
 
 An update's stamp and counts never go down, so keep the highest of each that you've seen.
 

@@ -4,7 +4,7 @@ import ./events { Event }
 import ./history { Depth }
 import ./layout
 import ./lockstep { Lockstep, Seat }
-import ./messages { Reason, Reply, Report, Update }
+import ./messages { Excerpt, Reason, Reply, Report, Update }
 import ./referee { Referee, Witness }
 import ./tape
 import ./terms { Terms, TickRate }
@@ -446,6 +446,33 @@ pub fn Game.reply_for(self, seat: Size, now: Uptime) -> Reply {
     verdicts,
     turns: @lockstep.turns_for(seat),
   })
+}
+
+// What a player gets for a fetch of this tick.
+pub fn Game.excerpt_for(self, seat: Size, first: Tick) -> Excerpt {
+  require seat < @seat_count()
+
+  claim result.seat == seat and result.players == @seat_count()
+  claim result.published == @turns_published()
+  claim result.oldest == max(result.published - @lockstep.turns.depth, 0)
+
+  // A fetched turn is exactly the turn that was published.
+  claim result.turns.first == first
+  claim if result.oldest <= first < result.published {
+    result.turns.items == @lockstep.turns.history[first..min(first + 30, result.published)]
+  } else {
+    result.turns.items.is_empty()
+  }
+
+  claim layout.is_readable(:history(result))
+
+  Excerpt {
+    seat: u8(seat),
+    players: @players.size,
+    oldest: @lockstep.turns.start,
+    published: @lockstep.turns.end,
+    turns: @lockstep.turns.run_from(first),
+  }
 }
 
 pub fn Game.is_playing(self, seat: Size) -> Bool {

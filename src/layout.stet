@@ -1,7 +1,8 @@
 // The bytes of each datagram, written out from PROTOCOL.md for proofs. None of this runs, and it
 // shares no constant or helper with the code that it checks.
 import ./messages {
-  Finding, Incoming, Outgoing, Reason, Refusal, Reply, Report, Request, Token, Update, Verdicts,
+  Excerpt, Finding, Incoming, Outgoing, Reason, Refusal, Reply, Report, Request, Token, Update,
+  Verdicts,
 }
 import ./terms { Terms }
 import ./turn { Buttons, Fingerprint, Run, Turn }
@@ -11,6 +12,7 @@ pub spec fn request_bytes(incoming: Incoming) -> [u8] {
     :join(terms) => header_bytes(0x01, incoming.token) + incoming.cookie + terms_bytes(terms)
     :report(report) => header_bytes(0x02, incoming.token) + incoming.cookie + report_bytes(report)
     :leave => header_bytes(0x03, incoming.token) + incoming.cookie
+    :fetch(tick) => header_bytes(0x04, incoming.token) + incoming.cookie + big_endian_bytes(tick, 4)
   }
 }
 
@@ -23,6 +25,7 @@ claim every request: Request {
       and is_run_in_range(report.inputs.first, report.inputs.items.size)
       and is_run_in_range(report.fingerprints.first, report.fingerprints.items.size)
     :leave => true
+    :fetch(tick) => 0 <= tick < 1 << 32
   }
 }
 
@@ -62,6 +65,7 @@ pub spec fn is_readable(reply: Reply) -> Bool {
   match reply {
     :update(update) => has_seats(update.turns, update.players) and names_seats(update.verdicts)
     :retired(_, _, verdicts) => names_seats(verdicts)
+    :history(excerpt) => has_seats(excerpt.turns, excerpt.players)
     :challenge(_) | :waiting(_, _) | :refused(_) => true
   }
 }
@@ -85,6 +89,7 @@ pub spec fn reply_bytes(outgoing: Outgoing) -> [u8] {
       + [reason_code(reason)]
       + big_endian_bytes(tick, 4)
       + verdicts_bytes(verdicts)
+    :history(excerpt) => header_bytes(0x85, token) + excerpt_bytes(excerpt)
   }
 }
 
@@ -117,6 +122,13 @@ pub spec fn update_bytes(update: Update) -> [u8] {
     + big_endian_bytes(update.fingerprints_received, 4)
     + verdicts_bytes(update.verdicts)
     + turns_bytes(update.turns)
+}
+
+pub spec fn excerpt_bytes(excerpt: Excerpt) -> [u8] {
+  [excerpt.seat, u8(excerpt.players)]
+    + big_endian_bytes(excerpt.oldest, 4)
+    + big_endian_bytes(excerpt.published, 4)
+    + turns_bytes(excerpt.turns)
 }
 
 pub spec fn verdicts_bytes(verdicts: Verdicts) -> [u8] {

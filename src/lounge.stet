@@ -146,6 +146,15 @@ pub spec fn Lounge.owes(self, sent: Outgoing, now: Uptime) -> Bool {
   }
 }
 
+// Whether this is what a seated member's own room answers to this request of theirs.
+pub spec fn Lounge.answers(self, sent: Outgoing, request: Request, now: Uptime) -> Bool {
+  claim if result { layout.is_readable(sent.reply) and @knows(sent.token) }
+
+  @members.get(sent.token)?.place is some(:in_room(name, _))
+    and @rooms.get(name) is some(room)
+    and sent.reply == room.answer(sent.token, request, now)
+}
+
 pub fn Lounge.new(limits: Limits) -> Lounge { Lounge { limits } }
 
 pub fn Lounge.knows(self, token: Token) -> Bool { @members.has(token) }
@@ -167,6 +176,7 @@ pub fn Lounge.handle(
     any after: Room {
       after.follows(before)
         and after.has_handled(before, token, request, now)
+        and outbox.replies.last() == Outgoing { token, reply: after.answer(token, request, now) }
         and @holds(after, now)
     }
   }
@@ -207,7 +217,7 @@ pub fn Lounge.handle(
   // The asker is always answered. If they aren't a member, that's a refusal, and all that's sent.
   claim outbox.adds_reply_to(old outbox, token)
   claim outbox.adds_only(old outbox, sent => if @knows(token) {
-    @owes(sent, now)
+    @owes(sent, now) or (sent.token == token and @answers(sent, request, now))
   } else {
     sent.token == token and sent.reply is :refused(_)
   })
@@ -256,7 +266,10 @@ pub fn Lounge.handle(
       @close_if_over(name, now)
       prove @holds(after, now)
       prove every other: Token { @knows(other) == (old self).knows(other) }
-      prove outbox.adds_only(old outbox, sent => @owes(sent, now))
+      prove outbox.adds_only(
+        old outbox,
+        sent => @owes(sent, now) or (sent.token == token and @answers(sent, request, now)),
+      )
     }
   }
 }

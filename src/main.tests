@@ -395,6 +395,142 @@ test "a report's stamp has to be below 2^60" {
   })
 }
 
+// The tests of dropping out have a timeout of a second, and a match at 60 ticks a second.
+fn with_short_timeout(options: Str, scene: fn()) {
+  with_options("--timeout 1s {options}", () => {
+    for player in ["d", "e"] { udp_connect_to(player, 8090) }
+    scene()
+  })
+}
+
+// Skips any updates that are waiting, so that what's returned is this request's own reply.
+fn ask(player: Str, kind: u8, body: [u8]) -> List<u8> {
+  while not exchange(player, [], 1ms).is_empty() {}
+  request(player, kind, body)
+}
+
+fn join_match(player: Str, name: Str, players: u8) -> List<u8> {
+  ask(player, 0x01, concat([[players, 60, u8(name.size)], name]))
+}
+
+fn leave(player: Str) -> List<u8> { ask(player, 0x03, []) }
+fn fetch(player: Str, tick: Int) -> List<u8> { ask(player, 0x04, u32(tick).be_bytes()) }
+
+// The ticks from the first number up to, but not including, the second.
+type Span = (Int, Int)
+
+fn run_of(span: Span, item: fn(Int) -> List<u8>) -> List<u8> {
+  (first, end) = span
+  items = List.filled_by(end - first, at => item(first + at))
+  concat([u32(first).be_bytes(), [u8(end - first)], items.flat_map(bytes => copy bytes)])
+}
+
+// An input says whose it is, and for which tick.
+fn input_of(player: Str, tick: Int) -> List<u8> { [0, 0, player[0], u8(tick)] }
+
+// Reports that the player has this many turns, these ticks' inputs and these ticks' fingerprints.
+fn send(player: Str, turns: u8, inputs: Span, vouched: Span, fingerprint: u8 = 7) -> List<u8> {
+  ask(player, 0x02, concat([
+    [0; 8],
+    be32(turns),
+    run_of(inputs, tick => input_of(player, tick)),
+    run_of(vouched, _ => concat([[0; 7], [fingerprint]])),
+  ]))
+}
+
+// These players send the inputs for these ticks, ten at a time, and then the same fingerprints.
+fn play(players: [Str], ticks: Span) {
+  for first in ticks.0..ticks.1 by 10 {
+    end = min(first + 10, ticks.1)
+    for player in players { _ = send(player, u8(first), (first, end), (first, first)) }
+    for player in players { _ = send(player, u8(end), (end, end), (first, end)) }
+  }
+}
+
+// These players keep reporting with nothing new, until any others have timed out.
+fn outlast_the_rest(players: [Str]) {
+  for _ in 0..4 {
+    wait(300ms)
+    for player in players { _ = send(player, 0, (0, 0), (0, 0)) }
+  }
+}
+
+// The last player sends ten inputs, and is retired for silence. The rest play this many ticks.
+fn drop_last(players: [Str] = ["a", "b", "c"], length: Int = 100) {
+  for player in players { _ = join_match(player, "duel", u8(players.size)) }
+  rest = players[..players.size - 1]
+  _ = send(players[rest.size], 0, (0, 10), (0, 0))
+  play(rest, (0, 10))
+  outlast_the_rest(rest)
+  play(rest, (10, length))
+}
+
+// The turns of a, b and c, with c's input where `has_c` says so.
+fn turns_of(ticks: Span, has_c: fn(Int) -> Bool) -> List<u8> {
+  run_of(ticks, tick => {
+    both = input_of("a", tick) + input_of("b", tick)
+    if has_c(tick) {
+      concat([[1, 0b111], both, input_of("c", tick)])
+    } else {
+      concat([[1, 0b011], both])
+    }
+  })
+}
+
+fn history(player: Str, oldest: u8, published: u8, turns: [u8]) -> List<u8> {
+  packet(0x85, player, concat([[player[0] - 'a', 3], be32(oldest), be32(published), turns]))
+}
+
+// What c is told when it's retired for silence, if there's no finding.
+fn c_was_silent(tick: u8, checked: u8) -> List<u8> {
+  packet(0x84, "c", concat([[2], be32(tick), be32(checked), [0]]))
+}
+
+test "any player of a running match, retired or not, can fetch its turns" {
+  with_short_timeout("", () => {
+    drop_last()
+    expect send("c", 0, (0, 0), (0, 0)) == c_was_silent(10, checked: 100)
+    for player in ["c", "a"] {
+      for ticks in [(0, 30), (90, 100), (100, 100), (500, 500), (0xffff_ffff, 0xffff_ffff)] {
+        expect fetch(player, ticks.0) == history(player, 0, 100, turns_of(ticks, tick => tick < 10))
+      }
+    }
+
+    expect fetch("d", 0) == packet(0x82, "d", [3])
+    expect ask("c", 0x04, [0; 3]).is_empty() and ask("c", 0x04, [0; 5]).is_empty()
+  })
+}
+
+test "a fetch counts as being heard from, but acknowledges nothing" {
+  with_short_timeout("", () => {
+    players = ["a", "b", "c"]
+    _ = join_match("a", "duel", 3)
+    expect fetch("a", 0) == packet(0x81, "a", [1, 3])
+
+    for player in players { _ = join_match(player, "duel", 3) }
+    for player in players { _ = send(player, 0, (0, 10), (0, 0)) }
+    for _ in 0..3 {
+      wait(600ms)
+      for player in players { _ = fetch(player, 10) }
+    }
+
+    update = join_match("c", "duel", 3)
+    expect update[4] == 0x83 and update.ends_with(turns_of((0, 10), _ => true))
+  })
+}
+
+test "--history limits the turns that are kept, and they go when the match ends" {
+  with_short_timeout("--history 40", () => {
+    drop_last()
+    expect fetch("c", 59) == history("c", 60, 100, turns_of((59, 59), _ => false))
+    expect fetch("c", 60) == history("c", 60, 100, turns_of((60, 90), _ => false))
+
+    for player in ["a", "b"] { _ = leave(player) }
+    expect fetch("c", 60) == c_was_silent(10, checked: 100)
+    expect join_match("d", "duel", 2) == packet(0x81, "d", [1, 2])
+  })
+}
+
 // Returns the bot once it has left. The last of each three has a bug at tick 2.
 fn play_as_bot(number: Int) -> Bot {
   var bot = Bot {

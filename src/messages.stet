@@ -10,7 +10,7 @@ pub data Token { high: u64, low: u64 }
 pub const cookie_size = 32
 pub type Cookie = List<u8> where it.size == cookie_size
 
-pub type Request = join(Terms) | report(Report) | leave
+pub type Request = join(Terms) | report(Report) | leave | fetch(Tick)
 
 // The newest stamp that a player has seen.
 pub type Echo = Uptime where it.micros() < 1 << 60
@@ -29,6 +29,7 @@ pub type Reply =
   | update(Update)
   | retired(reason: Reason, tick: Tick, verdicts: Verdicts)
   | refused(Refusal)
+  | history(Excerpt)
 
 // Acknowledges a player's reports, and repeats every turn that they haven't acknowledged.
 pub data Update {
@@ -40,6 +41,9 @@ pub data Update {
   verdicts: Verdicts,
   turns: Run<Turn>,
 }
+
+// Answers a fetch. `oldest` is the first tick that's still kept.
+pub data Excerpt { seat: u8, players: PlayerCount, oldest: Tick, published: Tick, turns: Run<Turn> }
 
 // All that has been found in the first `checked` ticks.
 pub data Verdicts { checked: Tick, findings: List<Finding> } where findings.size <= max_players + 1

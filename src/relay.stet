@@ -5,7 +5,7 @@ import tasks
 import ./cookies { CookieJar }
 import ./layout
 import ./lounge { Limits, Lounge }
-import ./messages { Incoming, Outgoing, Token }
+import ./messages { Incoming, Outgoing, Request, Token }
 import ./outbox { Notice, Outbox }
 import ./uptime { Uptime }
 import ./wire
@@ -172,7 +172,10 @@ fn Relay.address_of(self, token: Token) -> net.Peer {
 }
 
 fn Relay.deliver(self, outbox: Outbox, now: ProofOnly<Uptime>) {
-  proved require every sent in outbox.replies { @lounge.owes(sent, now) }
+  proved require every sent in outbox.replies {
+    @lounge.owes(sent, now) or any request: Request { @lounge.answers(sent, request, now) }
+  }
+
   proved require every notice in outbox.notices {
     notice.player is not some(token) or @lounge.knows(token)
   }

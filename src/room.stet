@@ -63,7 +63,7 @@ pub spec fn Room.has_handled(
           record
         } else {
           match request {
-            :join(_) => record
+            :join(_) | :fetch(_) => record
             :report(report) => record.after_report(report, earlier.turns_published())
             :leave => record.after_retiring(:left)
           }
@@ -160,26 +160,26 @@ pub fn Room.admit(edit self, token: Token, depth: Depth, now: Uptime, edit outbo
   @update_players(now, edit outbox)
 }
 
-// Any request gets the player's latest status as its reply.
 pub fn Room.handle(edit self, token: Token, request: Request, now: Uptime, edit outbox: Outbox) {
   proved require @tokens.has(token)
 
   claim @has_handled(old self, token, request, now)
   claim outbox.adds_reply_to(old outbox, token)
+  claim outbox.replies.last() == Outgoing { token, reply: @answer(token, request, now) }
   claim if @turns_published() > (old self).turns_published() {
     @has_updated(outbox, old outbox, none)
   }
 
   claim outbox.adds_only(
     old outbox,
-    sent => @owes(sent, now) or sent == Outgoing { token, reply: @reply_for(token, now) },
+    sent => @owes(sent, now) or sent == Outgoing { token, reply: @answer(token, request, now) },
   )
   claim outbox.notes_only(old outbox, notice => @bears_out(notice))
 
   seat = @tokens.find(token) else panic("a member is in their room")
   if edit @game is some(game) {
     match request {
-      :join(_) => {}
+      :join(_) | :fetch(_) => {}
       :report(report) => game.receive(seat, report, now)
       :leave => game.retire(seat, :left)
     }
@@ -188,7 +188,28 @@ pub fn Room.handle(edit self, token: Token, request: Request, now: Uptime, edit 
   }
 
   @advance(now, edit outbox, except: token)
-  outbox.send(token, @reply_for(token, now))
+  outbox.send(token, @answer(token, request, now))
+}
+
+// The reply to a request that has just been handled. Usually that's the player's latest status.
+pub fn Room.answer(self, token: Token, request: Request, now: Uptime) -> Reply {
+  claim never panics
+  claim layout.is_readable(result)
+  claim if @game is none or @is_over() { result == @reply_for(token, now) }
+  claim every seat, holder in @tokens {
+    if holder == token and @game is some(game) and not game.is_over() {
+      match request {
+        :fetch(tick) => result == :history(game.excerpt_for(seat, tick))
+        :join(_) | :report(_) | :leave => result == @reply_for(token, now)
+      }
+    }
+  }
+
+  if @game is some(game) and not game.is_over() and @tokens.find(token) is some(seat) {
+    if request is :fetch(tick) { return :history(game.excerpt_for(seat, tick)) }
+  }
+
+  @reply_for(token, now)
 }
 
 // Removes the `silent` players and any who are stalling. Before the start, that frees their seats.
@@ -261,10 +282,11 @@ pub fn Room.reply_for(self, token: Token, now: Uptime) -> Reply {
 }
 
 // Whoever has a player's token can take their seat, so a reply doesn't depend on anyone else's.
-pub proof fn keeps_tokens_secret(a: Room, b: Room, token: Token, now: Uptime) {
+pub proof fn keeps_tokens_secret(a: Room, b: Room, token: Token, request: Request, now: Uptime) {
   require a.terms == b.terms, identical(a.game, b.game), a.tokens.size == b.tokens.size
   require every seat in 0..a.tokens.size { (a.tokens[seat] == token) == (b.tokens[seat] == token) }
   claim a.reply_for(token, now) == b.reply_for(token, now)
+  claim a.answer(token, request, now) == b.answer(token, request, now)
 }
 
 // New turns go out at once, without waiting for the next reports.

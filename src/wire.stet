@@ -2,7 +2,7 @@
 import cursor { Cursor }
 import ./layout
 import ./messages {
-  Cookie, Echo, Incoming, Outgoing, Report, Request, Token, Update, Verdicts, cookie_size,
+  Cookie, Echo, Excerpt, Incoming, Outgoing, Report, Request, Token, Update, Verdicts, cookie_size,
 }
 import ./terms { MatchName, PlayerCount, Terms, TickRate }
 import ./turn { Buttons, Fingerprint, Run, Tick, Turn, max_delay }
@@ -20,11 +20,13 @@ pub table Kind | code: u8 {
   join         | 0x01
   report       | 0x02
   leave        | 0x03
+  fetch        | 0x04
   challenge    | 0x80
   waiting      | 0x81
   refused      | 0x82
   update       | 0x83
   retired      | 0x84
+  history      | 0x85
 }
 
 pub data Malformed {}
@@ -57,6 +59,7 @@ pub fn encode(outgoing: Outgoing) -> List<u8> {
       bytes
     }
     :refused(refusal) => header(:refused, outgoing.token) + [refusal.code]
+    :history(excerpt) => encode_history(outgoing.token, excerpt)
   }
 }
 
@@ -72,6 +75,19 @@ fn encode_update(token: Token, update: Update) -> List<u8> {
   bytes.put_be32(u32(update.fingerprints_received))
   put_verdicts(edit bytes, update.verdicts)
   put_turns(edit bytes, update.turns)
+  bytes
+}
+
+fn encode_history(token: Token, excerpt: Excerpt) -> List<u8> {
+  claim result == layout.header_bytes(0x85, token) + layout.excerpt_bytes(excerpt)
+  claim result.size <= 1200
+
+  var bytes = header(:history, token)
+  bytes.push(excerpt.seat)
+  bytes.push(u8(excerpt.players))
+  bytes.put_be32(u32(excerpt.oldest))
+  bytes.put_be32(u32(excerpt.published))
+  put_turns(edit bytes, excerpt.turns)
   bytes
 }
 
@@ -162,7 +178,8 @@ fn read_incoming(edit input: Cursor) -> Incoming {
     :join => :join(read_terms(edit input))
     :report => :report(read_report(edit input))
     :leave => :leave
-    :challenge | :waiting | :refused | :update | :retired => fail Malformed {}
+    :fetch => :fetch(input.be32())
+    :challenge | :waiting | :refused | :update | :retired | :history => fail Malformed {}
   }
 
   Incoming { token, cookie, request }

@@ -31,6 +31,11 @@ test "a join reads back" (players: PlayerCount, tick_rate: TickRate) {
   expect decode(player_wire.encode(sent)) == sent
 }
 
+test "a fetch reads back" (tick: Tick) {
+  sent = incoming(:fetch(tick))
+  expect decode(player_wire.encode(sent)) == sent
+}
+
 test "turns read back, whichever seats are empty" (
   players: PlayerCount,
   rows: Run<(Delay, [Buttons?; 8])>,
@@ -47,6 +52,9 @@ test "turns read back, whichever seats are empty" (
   }
 
   expect reads_back(Outgoing { token, reply: :update(update) })
+
+  excerpt = Excerpt { seat: 1, players, oldest: 2, published: 0xffff_ffff, turns: update.turns }
+  expect reads_back(Outgoing { token, reply: :history(excerpt) })
 }
 
 test "a farewell reads back" (reason: Reason, tick: Tick, checked: Tick, at: Tick) {

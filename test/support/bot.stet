@@ -40,6 +40,7 @@ pub fn Bot.hear(edit self, datagram: [u8]) {
     }
     :retired(reason, tick, verdicts) => @farewell = Farewell { reason, tick, verdicts }
     :refused(refusal) => panic("refused: {refusal.name}")
+    :history(_) => panic("it has fetched nothing")
   }
 }
 

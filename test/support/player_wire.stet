@@ -1,7 +1,9 @@
 // A player's half of the datagram format: it writes requests and reads replies.
 import cursor { Cursor }
 import /src/layout
-import /src/messages { Finding, Incoming, Outgoing, Reason, Refusal, Reply, Update, Verdicts }
+import /src/messages {
+  Excerpt, Finding, Incoming, Outgoing, Reason, Refusal, Reply, Update, Verdicts,
+}
 import /src/terms { PlayerCount, max_players }
 import /src/turn { Buttons, Delay, Run, Turn }
 import /src/wire { Kind, Malformed }
@@ -11,6 +13,7 @@ pub fn encode(incoming: Incoming) -> List<u8> {
     :join(_) => :join
     :report(_) => :report
     :leave => :leave
+    :fetch(_) => :fetch
   }
 
   var bytes = wire.header(kind, incoming.token) + incoming.cookie
@@ -26,6 +29,7 @@ pub fn encode(incoming: Incoming) -> List<u8> {
       put_run(edit bytes, report.fingerprints, (edit out, hash) => out.put_be64(hash))
     }
     :leave => {}
+    :fetch(tick) => bytes.put_be32(u32(tick))
   }
 
   bytes
@@ -65,7 +69,8 @@ pub fn decode(datagram: [u8]) -> Outgoing {
       code = input.u8()
       :refused(Refusal.all.first_where(known => known.code == code) else fail Malformed {})
     }
-    :join | :report | :leave => fail Malformed {}
+    :history => :history(read_excerpt(edit input))
+    :join | :report | :leave | :fetch => fail Malformed {}
   }
 
   if not input.is_at_end() { fail Malformed {} }
@@ -93,6 +98,27 @@ fn read_update(edit input: Cursor) -> Update {
     inputs_received: input.be32(),
     fingerprints_received: input.be32(),
     verdicts: read_verdicts(edit input),
+    turns: read_turns(edit input, players),
+  }
+}
+
+fn read_excerpt(edit input: Cursor) -> Excerpt {
+  claim every excerpt: Excerpt {
+    if layout.is_readable(:history(excerpt))
+        and (old input.rest).starts_with(layout.excerpt_bytes(excerpt)) {
+      succeeds
+        and result == excerpt
+        and old input.rest == layout.excerpt_bytes(excerpt) + input.rest
+    }
+  }
+
+  seat = input.u8()
+  players = read_players(edit input)
+  Excerpt {
+    seat,
+    players,
+    oldest: input.be32(),
+    published: input.be32(),
     turns: read_turns(edit input, players),
   }
 }
