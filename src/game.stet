@@ -65,8 +65,8 @@ pub spec fn Game.bears_out(self, event: Event) -> Bool {
 
 // All that the game has been told by one player, or about them.
 pub spec data Record {
-  inputs: List<Buttons>,
-  fingerprints: List<Fingerprint>,
+  inputs: List<Buttons?>,
+  fingerprints: List<Fingerprint?>,
   turns_received: Int,
   retired_for: Reason?,
 }
@@ -402,7 +402,7 @@ pub fn Game.reply_for(self, seat: Size, now: Uptime) -> Reply {
   claim if result is :update(update) {
     every at, turn in update.turns.items {
       turn.inputs.size == @seat_count() and every other, input in turn.inputs {
-        input == @record(other).inputs.get(update.turns.first + at)
+        input == tape.item_at(@record(other).inputs, update.turns.first + at)
       }
     }
   }

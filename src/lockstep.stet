@@ -22,8 +22,8 @@ pub type Lockstep { pub readonly seats: List<Seat>, pub readonly turns: History 
   claim every method { (old @turns.history).is_prefix_of(@turns.history) }
   claim every method { @turns.depth == old @turns.depth }
 
-  // A retired player never comes back, and the tick that they were retired at never moves.
-  claim every method { keeps_retirements(old @seats, @seats) }
+  // Until a retired player is brought back, the tick that they were retired at never moves.
+  claim every method except [bring_back] { keeps_retirements(old @seats, @seats) }
 
 // No turn is published without this player, and they can't send inputs far ahead of the turns that
 // they have. So the turns that they lack are few, and are all still in memory.
@@ -41,7 +41,7 @@ spec fn keeps_retirements(before: [Seat], after: [Seat]) -> Bool {
 
 spec fn is_made_of(turn: Turn, tick: Int, seats: [Seat]) -> Bool {
   turn.inputs.size == seats.size
-    and every at in 0..seats.size { turn.inputs[at] == seats[at].inputs.history.get(tick) }
+    and every at in 0..seats.size { turn.inputs[at] == seats[at].inputs.at(tick) }
 }
 
 pub fn Lockstep.new(players: PlayerCount, depth: Depth) -> Lockstep {
@@ -77,7 +77,11 @@ pub fn Lockstep.accept(edit self, at: Size, acknowledged: Tick, inputs: Run<Butt
   claim @seats[at].inputs.end == max((old @seats)[at].inputs.end, inputs.end())
   claim every tick in 0..@seats[at].inputs.end {
     @seats[at].inputs.history[tick]
-      == ((old @seats)[at].inputs.history.get(tick) else inputs.items[tick - inputs.first])
+      == if tick < (old @seats)[at].inputs.end {
+        (old @seats)[at].inputs.history[tick]
+      } else {
+        some(inputs.items[tick - inputs.first])
+      }
   }
 
   edit seat = @seats[at]
@@ -94,6 +98,25 @@ pub fn Lockstep.retire(edit self, at: Size) {
   }))
 
   @seats[at].is_retired = true
+}
+
+// The player is in every turn from the next one on, and has no input for those that they missed.
+pub fn Lockstep.bring_back(edit self, at: Size, acknowledged: Tick) {
+  require at < @seats.size, @seats[at].is_retired, @seats[at].inputs.end <= @turns.end
+  require acknowledged <= @turns.end <= acknowledged + max_delay
+
+  claim @seats.size == old @seats.size and identical(@turns, old @turns)
+  claim every other in 0..@seats.size {
+    other == at or identical(@seats[other], (old @seats)[other])
+  }
+
+  claim not @seats[at].is_retired and @seats[at].acknowledged == acknowledged
+  claim @seats[at].inputs.history == tape.skipped((old @seats)[at].inputs.history, @turns.end)
+
+  edit seat = @seats[at]
+  seat.inputs.skip_to(@turns.end, start: @turns.end)
+  seat.acknowledged = acknowledged
+  seat.is_retired = false
 }
 
 // Whether the next turn can't be published without hearing from this player.

@@ -69,3 +69,16 @@ test "no turn is published once everyone has been retired" {
   for at in 0..2 { game.retire(at) }
   expect not game.publish_next(3)
 }
+
+test "a player who is brought back is waited for, and has no input for the turns that they missed" {
+  var game = Lockstep.new(2, depth: 30)
+  game.submit(1, 0, run(0, [20]))
+  game.retire(1)
+  game.submit(0, 0, run(0, [10, 11, 12]))
+  game.bring_back(1, acknowledged: 2)
+  game.submit(0, 0, run(3, [13]))
+  expect game.turns_for(1).first == 2 and game.turns.end == 3
+
+  game.submit(1, 2, run(1, [21, 22, 23]))
+  expect game.turns_for(0).items.map(turn => turn.inputs[1]) == [20, none, none, 23]
+}

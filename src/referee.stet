@@ -6,12 +6,26 @@ import ./turn { Fingerprint, Run, Tick }
 
 pub data Drift { tick: Tick, own: Fingerprint, agreed: Fingerprint }
 
+// A player was retired at `from`, and came back at `until`.
+pub data Absence { from: Tick, until: Tick }
+
 pub type Witness {
   pub readonly fingerprints: Tape<Fingerprint>,
   pub readonly retired_at: Tick? = none,
+  pub readonly absences: List<Absence> = [],  // those that are over
   pub readonly drift: Drift? = none,
 }
   claim if @retired_at is some(tick) { @fingerprints.end <= tick }
+  claim every absence in @absences { absence.until <= @fingerprints.end }
+
+  // Nobody has a say in a tick that they were away for.
+  claim every tick in 0..@fingerprints.end {
+    if was_away(@absences, tick) { @fingerprints.history[tick] is none }
+  }
+
+pub spec fn was_away(absences: [Absence], tick: Int) -> Bool {
+  any absence in absences { absence.from <= tick < absence.until }
+}
 
 pub type Referee {
   pub readonly witnesses: List<Witness>,  // one for each seat
@@ -31,7 +45,7 @@ pub type Referee {
   claim every witness in @witnesses {
     if witness.drift is some(drift) {
       drift.tick < @checked
-        and witness.fingerprints.history.get(drift.tick) == drift.own
+        and witness.fingerprints.at(drift.tick) == drift.own
         and drift.own != drift.agreed
         and is_majority(@witnesses, drift.tick, drift.agreed)
     }
@@ -86,32 +100,37 @@ proof fn one_majority(witnesses: [Witness], tick: Tick, a: Fingerprint, b: Finge
 
   prove witnesses.count(witness => vote_at(witness, tick) == a)
       + witnesses.count(witness => vote_at(witness, tick) == b)
-    <= witnesses.count(witness => not (witness.retired_at is some(end) and end <= tick))
+    <= witnesses.count(witness => is_player_at(witness, tick))
 }
 
 // A player who was named at an earlier tick has no vote, but still counts as one of the players.
 spec fn is_majority(witnesses: [Witness], tick: Int, fingerprint: Fingerprint) -> Bool {
   2 * witnesses.count(witness => vote_at(witness, tick) == fingerprint)
-    > witnesses.count(witness => not (witness.retired_at is some(end) and end <= tick))
+    > witnesses.count(witness => is_player_at(witness, tick))
+}
+
+spec fn is_player_at(witness: Witness, tick: Int) -> Bool {
+  not (witness.retired_at is some(end) and end <= tick) and not was_away(witness.absences, tick)
 }
 
 spec fn vote_at(witness: Witness, tick: Int) -> Fingerprint? {
   if witness.drift is some(drift) and drift.tick < tick { return none }
-  witness.fingerprints.history.get(tick)
+  witness.fingerprints.at(tick)
 }
 
 spec fn all_agree(witnesses: [Witness], tick: Int) -> Bool {
   every a in witnesses {
     every b in witnesses {
       if is_in_step(a, tick) and is_in_step(b, tick) {
-        a.fingerprints.history.get(tick) == b.fingerprints.history.get(tick)
+        a.fingerprints.at(tick) == b.fingerprints.at(tick)
       }
     }
   }
 }
 
 spec fn is_in_step(witness: Witness, tick: Int) -> Bool {
-  tick < witness.fingerprints.end and not (witness.drift is some(drift) and drift.tick <= tick)
+  witness.fingerprints.at(tick) is not none
+    and not (witness.drift is some(drift) and drift.tick <= tick)
 }
 
 pub fn Referee.new(players: PlayerCount) -> Referee {
@@ -135,7 +154,7 @@ pub fn Referee.accept(edit self, seat: Size, fingerprints: Run<Fingerprint>) {
   }
 
   claim every tick in (old @witnesses)[seat].fingerprints.end..fingerprints.end() {
-    @witnesses[seat].fingerprints.history.get(tick) == fingerprints.items[tick - fingerprints.first]
+    @witnesses[seat].fingerprints.at(tick) == fingerprints.items[tick - fingerprints.first]
   }
 
   @witnesses[seat].fingerprints.merge(fingerprints)
@@ -149,9 +168,34 @@ pub fn Referee.retire(edit self, seat: Size, tick: Tick) {
   @witnesses[seat].retired_at = tick
 }
 
-// Whether some player who is still playing has sent their fingerprint for the next tick to judge.
+// `tick` is the first that's played with this player again. They owe nothing for earlier ones.
+pub fn Referee.bring_back(edit self, seat: Size, tick: Tick) {
+  require seat < @witnesses.size, @checked <= tick
+  require @witnesses[seat].retired_at is some(from) and from <= tick
+
+  claim @checked == old @checked
+  claim every other in 0..@witnesses.size {
+    other == seat or identical(@witnesses[other], (old @witnesses)[other])
+  }
+
+  spec before = (old @witnesses)[seat]
+  claim @witnesses[seat].retired_at is none
+  claim @witnesses[seat].fingerprints.history == tape.skipped(before.fingerprints.history, tick)
+  claim before.retired_at is some(from)
+    and @witnesses[seat].absences == before.absences + [Absence { from, until: tick }]
+
+  edit witness = @witnesses[seat]
+  from = witness.retired_at else panic("only a retired player comes back")
+  witness.fingerprints.skip_to(tick, start: @checked)
+  witness.absences.push(Absence { from, until: tick })
+  witness.retired_at = none
+}
+
+// Whether some player who is still playing has sent a fingerprint that isn't judged yet.
 pub fn Referee.is_anyone_waiting(self) -> Bool {
-  @witnesses.any(witness => witness.retired_at is none and witness.fingerprints.end > @checked)
+  @witnesses.any(
+    witness => witness.retired_at is none and witness.fingerprints.has_any_from(@checked)
+  )
 }
 
 // Judges the next tick if no more fingerprints can come for it, and returns whether it did.
@@ -225,7 +269,12 @@ pub fn Referee.verdicts(self) -> Verdicts {
 
 fn Witness.owes(self, tick: Tick) -> Bool { @retired_at is none and @fingerprints.end <= tick }
 
-fn Witness.played(self, tick: Tick) -> Bool { @retired_at is not some(end) or tick < end }
+fn Witness.played(self, tick: Tick) -> Bool {
+  claim result == is_player_at(self, tick)
+
+  (@retired_at is not some(end) or tick < end)
+    and @absences.all(absence => tick < absence.from or absence.until <= tick)
+}
 
 // A game that has drifted has no say. Otherwise several that drifted together could later outvote
 // one that never did.

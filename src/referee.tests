@@ -1,11 +1,16 @@
-// A letter is a fingerprint. A game that ends with "." was retired there, and each "?" before that
-// is a tick that it played but never sent a fingerprint for.
+// A letter is a fingerprint. A game that ends with "." was retired there, and each "?" is a tick
+// that it played but never sent a fingerprint for. Each "-" is one that it was away for.
 fn judged(games: [Str]) -> Referee {
   var referee = Referee.new(games.size)
   for seat, game in games {
-    letters = game.trim_chars(ascii_set("?."))
-    referee.accept(seat, Run { first: 0, items: letters.bytes.map(letter => u64(letter)) })
-    if game.ends_with(".") { referee.retire(seat, game.size - 1) }
+    for tick, mark in game.bytes {
+      is_away = referee.witnesses[seat].retired_at is not none
+      if mark is '.' | '-' and not is_away { referee.retire(seat, tick) }
+      if mark is '.' | '-' | '?' { continue }
+      if is_away { referee.bring_back(seat, tick) }
+      referee.accept(seat, Run { first: tick, items: [u64(mark)] })
+    }
+
     while referee.judge_next() {}
   }
 
@@ -44,6 +49,26 @@ expect findings(["ab.", "abc", "axy", "axy"]) == "split at 1"
 // A player who has been named can't complete a majority, and doesn't make one easier to reach.
 expect findings(["abc", "abc", "aby", "axc", "abz"]) == "3 at 1, split at 2"
 expect findings(["abc", "abc", "aby", "axw"]) == "3 at 1, split at 2"
+
+// A player who has come back counts for the ticks that they played, and votes again.
+expect findings(["a--d", "abcd", "abcd", "axyz"]) == "3 at 1"
+expect findings(["a?-d", "abcd", "abcd", "axyz"]) == "split at 1"
+expect findings(["a-c-e", "abcde", "abcde", "axyzw"]) == "3 at 1"
+expect findings(["a-c-e", "abcde", "abcde", "abxyz"]) == "3 at 2"
+expect findings(["a--x", "abcd", "abcd"]) == "0 at 3"
+expect findings(["a--d", "abcd", "abcx"]) == "2 at 3"
+
+// Coming back clears nobody's name.
+expect findings(["x--d", "abcd", "abcx"]) == "0 at 0, split at 3"
+
+test "a player who has just come back is waiting for nobody's fingerprint" {
+  var referee = judged(["a.", "a", "a"])
+  referee.bring_back(0, 5)
+  expect not referee.is_anyone_waiting()
+
+  referee.accept(0, Run { first: 5, items: [1] })
+  expect referee.is_anyone_waiting()
+}
 
 test "a tick waits for the last fingerprint" {
   expect judged(["abc", "abc", "a"]).checked == 1
