@@ -34,6 +34,7 @@ are zeros until you have one).
 | 0x02 | report | the highest stamp that you've seen `u64` (below 2^60), how many turns you have `u32`, a run of inputs (`u32` each), a run of fingerprints (`u64` each) |
 | 0x03 | leave | nothing |
 | 0x04 | fetch | the first tick that you want `u32` |
+| 0x05 | rejoin | how many turns you have run `u32` |
 
 A *run* is its first tick `u32`, a count `u8` (0 to 30), and that many items for consecutive ticks.
 Ticks go from 0 to 2^32 - 2. Start each run at the count that the relay has acknowledged, and
@@ -50,7 +51,7 @@ request gets one reply. An update is also sent when the match starts, and whenev
 |-|-|-|
 | 0x80 | challenge | a cookie (32 bytes), which is good for 10 to 20 seconds. The request was dropped |
 | 0x81 | waiting | seats taken `u8`, players `u8` |
-| 0x82 | refused | `u8`: 1 the match has other terms, 2 it has started, 3 you aren't in a match, 4 the relay is full, 5 your IP address has too many players, or has had too many lately |
+| 0x82 | refused | `u8`: 1 the match has other terms, 2 it has started, 3 you aren't in a match, 4 the relay is full, 5 your IP address has too many players, or has had too many lately, 6 you can't come back |
 | 0x83 | update | your seat `u8` (from 0), players `u8`, stamp `u64`, your inputs received `u32`, your fingerprints received `u32`, verdicts, a run of every turn that you haven't acknowledged |
 | 0x84 | retired | `u8`: 1 you left, 2 you went silent, 3 you held the others up. Then the first tick without you `u32`, and verdicts |
 | 0x85 | history | your seat `u8`, players `u8`, the oldest tick that's kept `u32`, how many turns are published `u32`, a run of up to 30 turns from the tick that you fetched |
@@ -59,11 +60,21 @@ Any player of a running match, retired or not, gets **history** for a **fetch**.
 old or isn't published, the run starts there and is empty. A fetch counts as being heard from, but
 acknowledges nothing. Anyone else gets their usual reply.
 
+For a **rejoin** from a retired player of a running match, the first of these that applies decides.
+Anyone else gets their usual reply.
+1. You have ever sent **leave**, or have come back as often as the relay allows: **refused**, code 6.
+2. You haven't run the tick of your latest retirement, or claim turns that aren't published, or are
+   more than 30 turns behind: **retired**, as before.
+3. The address that you joined from has too many players: **refused**, code 5. You may try again.
+4. You're back in your seat, from the first tick that isn't published. You get an **update** with
+   every turn that you haven't run, and both of its counts are the tick of your return. Nothing that
+   you send for an earlier tick is played or judged.
+
 An update's stamp and counts never go down, so keep the highest of each that you've seen.
 
 A *turn* is the delay `u8` (1 to 30), a `u8` whose bit `1 << seat` is set for each player who is
 present, and a `u32` input for each of those, from the lowest seat. A player is retired at the first
-turn that lacks their bit.
+turn that lacks their bit, and is back at the next one that has it.
 
 *Verdicts* are `checked`, a `u32` count of the ticks that have been judged, then a count `u8` of
 findings, and for each a seat `u8` and a tick `u32`. That seat's game diverged from the majority at

@@ -7,6 +7,7 @@ pub type Event =
   | seated(seat: Size)
   | delay_set(delay: Delay, tick: Tick)
   | retired(seat: Size, reason: Reason, tick: Tick)
+  | came_back(seat: Size, tick: Tick)
   | drifted(seat: Size, drift: Drift)
   | split(tick: Tick)
   | ended(played: Tick, checked: Tick)
@@ -14,7 +15,7 @@ pub type Event =
 // The seat that the event is about, if any.
 pub fn Event.seat(self) -> Size? {
   match self {
-    :seated(seat) | :retired(seat, _, _) | :drifted(seat, _) => seat
+    :seated(seat) | :retired(seat, _, _) | :came_back(seat, _) | :drifted(seat, _) => seat
     :delay_set(_, _) | :split(_) | :ended(_, _) => none
   }
 }
@@ -25,6 +26,7 @@ pub Event is Shown {
       :seated(seat) => "seat {seat} starts"
       :delay_set(delay, tick) => "delay is {delay} from tick {tick}"
       :retired(seat, reason, tick) => "seat {seat} retired at tick {tick}: {reason.name}"
+      :came_back(seat, tick) => "seat {seat} came back at tick {tick}"
       :drifted(seat, Drift { tick, own, agreed }) =>
         "seat {seat} diverged at tick {tick}: it had {own.hex(16)}, the majority {agreed.hex(16)}"
       :split(tick) => "games diverged at tick {tick}, with no majority"

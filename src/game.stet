@@ -4,8 +4,8 @@ import ./events { Event }
 import ./history { Depth }
 import ./layout
 import ./lockstep { Lockstep, Seat }
-import ./messages { Excerpt, Reason, Reply, Report, Update }
-import ./referee { Referee, Witness }
+import ./messages { Excerpt, Reason, Refusal, Reply, Report, Update }
+import ./referee { Absence, Referee, Witness }
 import ./tape
 import ./terms { Terms, TickRate }
 import ./turn { Buttons, Delay, Fingerprint, Run, Tick, max_delay }
@@ -15,7 +15,20 @@ import ./uptime { Uptime }
 // stall has to last this long too.
 const least_stall_ticks = 60
 
-type Player { link: Link, retired_for: Reason? = none }
+type Player {
+  link: Link,
+  retired_for: Reason? = none,
+  has_left: Bool = false,   // They have sent a leave, though perhaps after they were retired.
+  back_at: Uptime? = none,  // when they last came back
+}
+
+pub type ReturnCount = Int where 0 <= it <= 255, "has to be from 0 to 255"
+
+// What the lounge's limits say about one player's coming back.
+pub data ReturnLimits { max_returns: ReturnCount, is_host_full: Bool }
+
+// What a rejoin gets.
+pub type Ruling = usual_reply | refused(Refusal) | welcome
 
 // What a player who is still playing has sent, and is waiting for the rest to send.
 type Need = input(Tick) | fingerprint(Tick)
@@ -36,11 +49,14 @@ pub type Game {
     is_one_player(@players[seat], @lockstep.seats[seat], @referee.witnesses[seat])
   }
 
+  claim @referee.checked <= @lockstep.turns.end
+  claim every witness in @referee.witnesses { witness.fingerprints.end <= @lockstep.turns.end }
+
   claim every event in @events { @bears_out(event) }
   claim every method { @follows(old self) }
 
-  // Only a report changes what's known of a link.
-  claim every method except [receive] {
+  // Only a report or a return changes what's known of a link.
+  claim every method except [receive, rejoin] {
     every seat, player in old @players { identical(@players[seat].link, player.link) }
   }
 
@@ -55,6 +71,17 @@ pub spec fn Game.follows(self, before: Game) -> Bool {
   before.lockstep.turns.history.is_prefix_of(@lockstep.turns.history)
     and @lockstep.turns.depth == before.lockstep.turns.depth
     and @referee.follows(before.referee)
+    and every seat in 0..before.seat_count() { @record(seat).follows(before.record(seat)) }
+}
+
+// Nobody comes back once they've left. And a player's count of inputs never goes down, and rises
+// when they come back, so they can tell from it whether news of a retirement is out of date.
+spec fn Record.follows(self, before: Record) -> Bool {
+  (not before.has_left or (@has_left and @retired_for is not none))
+    and @inputs.size >= before.inputs.size
+    and (before.retired_for is none
+      or @retired_for is not none
+      or @inputs.size > before.inputs.size)
 }
 
 // An event is about a real seat, and blames only whom the referee has named.
@@ -65,10 +92,13 @@ pub spec fn Game.bears_out(self, event: Event) -> Bool {
 
 // All that the game has been told by one player, or about them.
 pub spec data Record {
-  inputs: List<Buttons?>,
-  fingerprints: List<Fingerprint?>,
-  turns_received: Int,
-  retired_for: Reason?,
+  inputs: List<Buttons?> = [],
+  fingerprints: List<Fingerprint?> = [],
+  turns_received: Int = 0,
+  retired_for: Reason? = none,
+  has_left: Bool = false,
+  absences: List<Absence> = [],
+  back_at: Uptime? = none,
 }
 
 pub spec fn Game.record(self, seat: Int) -> Record {
@@ -79,6 +109,9 @@ pub spec fn Game.record(self, seat: Int) -> Record {
     fingerprints: @referee.witnesses[seat].fingerprints.history,
     turns_received: @lockstep.seats[seat].acknowledged,
     retired_for: @players[seat].retired_for,
+    has_left: @players[seat].has_left,
+    absences: @referee.witnesses[seat].absences,
+    back_at: @players[seat].back_at,
   }
 }
 
@@ -101,27 +134,67 @@ spec fn Record.ignores(self, report: Report, turns_published: Int) -> Bool {
 pub spec fn Record.after_report(self, report: Report, turns_published: Int) -> Record {
   if @ignores(report, turns_published) { return self }
   Record {
+    ..self,
     inputs: tape.merged(@inputs, report.inputs),
     fingerprints: tape.merged(@fingerprints, report.fingerprints),
     turns_received: max(@turns_received, report.turns_received),
-    retired_for: none,
   }
 }
 
 // The first reason stands.
 pub spec fn Record.after_retiring(self, reason: Reason) -> Record {
-  Record { ..self, retired_for: @retired_for else reason }
+  Record { ..self, retired_for: @retired_for else reason, has_left: @has_left or reason is :left }
+}
+
+// PROTOCOL.md's rules for a rejoin, in their order. A retired player's inputs end at the tick of
+// their retirement.
+pub spec fn Record.ruling(
+  self,
+  turns_run: Int,
+  turns_published: Int,
+  limits: ReturnLimits,
+) -> Ruling {
+  if @retired_for is none { return :usual_reply }
+  if @has_left or @absences.size >= limits.max_returns { return :refused(:no_return) }
+  if turns_run <= @inputs.size or turns_run > turns_published or turns_published - turns_run > 30 {
+    return :usual_reply
+  }
+
+  if limits.is_host_full { :refused(:host_full) } else { :welcome }
+}
+
+pub spec fn Record.after_rejoin(
+  self,
+  turns_run: Tick,
+  turns_published: Tick,
+  limits: ReturnLimits,
+  now: Uptime,
+) -> Record {
+  if @ruling(turns_run, turns_published, limits) is not :welcome { return self }
+  Record {
+    inputs: tape.skipped(@inputs, turns_published),
+    fingerprints: tape.skipped(@fingerprints, turns_published),
+    turns_received: turns_run,
+    retired_for: none,
+    has_left: false,
+    absences: @absences + [Absence { from: @inputs.size, until: turns_published }],
+    back_at: now,
+  }
+}
+
+// Whether the tick is between one of the player's retirements and their return, if any, from it.
+spec fn Record.is_away_for(self, tick: Int) -> Bool {
+  (@retired_for is not none and tick >= @inputs.size) or referee.was_away(@absences, tick)
 }
 
 // Whether the others have waited for one input or fingerprint of this seat's, for the whole timeout
-// and for 60 ticks.
+// and for 60 ticks, since the seat's latest return.
 pub spec fn Game.has_waited_for(self, seat: Int, timeout: Duration, now: Uptime) -> Bool {
   require 0 <= seat < @seat_count()
 
-  @wait is some(wait)
-    and now - wait.since >= timeout
-    and (now - wait.since).micros() * @tick_rate >= 60 * 1_000_000
-    and @is_on_the_clock(seat)
+  wait = @wait else return false
+  waited = now - max(wait.since, @record(seat).back_at else wait.since)
+  waited >= timeout and waited.micros() * @tick_rate >= 60 * 1_000_000 and @is_on_the_clock(seat)
 }
 
 // Whether this player will be retired for stalling, if nothing happens but that time passes.
@@ -147,8 +220,9 @@ pub spec fn Game.times_fairly(self) -> Bool {
   }
 }
 
-// Of those who are still playing, someone has sent what this player hasn't, and nobody has sent
-// fewer fingerprints. So it's never a player whose game is over, and who only wants its verdict.
+// Of those who are still playing, someone has sent what this player hasn't, and nobody owes a
+// fingerprint for a tick as early as this player's last. So it's never a player whose game is over,
+// and who only wants its verdict.
 spec fn Game.is_to_blame(self, seat: Int) -> Bool {
   require 0 <= seat < @seat_count()
 
@@ -156,11 +230,13 @@ spec fn Game.is_to_blame(self, seat: Int) -> Bool {
   (any other in 0..@seat_count() {
     theirs = @record(other)
     theirs.retired_for is none
-      and (theirs.inputs.size > own.inputs.size or theirs.fingerprints.size > own.fingerprints.size)
+      and (theirs.inputs.size > own.inputs.size
+        or tape.has_any_from(theirs.fingerprints, own.fingerprints.size))
   })
     and every other in 0..@seat_count() {
       theirs = @record(other)
-      theirs.retired_for is not none or theirs.fingerprints.size >= own.fingerprints.size
+      theirs.retired_for is not none
+        or not tape.has_any_from(own.fingerprints, theirs.fingerprints.size)
     }
 }
 
@@ -170,22 +246,26 @@ spec fn Game.is_waiting(self, seat: Int) -> Bool {
   require 0 <= seat < @seat_count()
 
   own = @record(seat)
-  own.inputs.size > @turns_published() or own.fingerprints.size > @referee.checked
+  own.inputs.size > @turns_published() or tape.has_any_from(own.fingerprints, @referee.checked)
 }
 
-pub spec fn Game.turns_published(self) -> Int { @lockstep.turns.end }
+pub spec fn Game.turns_published(self) -> Tick { @lockstep.turns.end }
 
 // The referee counts a player for exactly the ticks whose turns have their input.
 spec fn is_one_player(player: Player, seat: Seat, witness: Witness) -> Bool {
   seat.is_retired == (player.retired_for is not none)
     and witness.retired_at == (if seat.is_retired { some(seat.inputs.end) } else { none })
     and witness.fingerprints.end <= seat.inputs.end
+    and (not player.has_left or seat.is_retired)
+    and every tick in 0..seat.inputs.end {
+      (seat.inputs.history[tick] is none) == referee.was_away(witness.absences, tick)
+    }
 }
 
 pub spec fn Game.is_new(self, depth: Depth) -> Bool {
-  @turns_published() == 0 and @lockstep.turns.depth == depth and every seat in 0..@seat_count() {
-    @record(seat) == Record { inputs: [], fingerprints: [], turns_received: 0, retired_for: none }
-  }
+  @turns_published() == 0
+    and @lockstep.turns.depth == depth
+    and every seat in 0..@seat_count() { @record(seat) == Record {} }
 }
 
 pub fn Game.new(terms: Terms, depth: Depth, now: Uptime) -> Game {
@@ -250,12 +330,53 @@ pub fn Game.retire(edit self, seat: Size, reason: Reason) {
     other == seat or @record(other) == (old self).record(other)
   }
 
+  if reason is :left { @players[seat].has_left = true }
   if @players[seat].retired_for is not none { return }
   @players[seat].retired_for = reason
   @lockstep.retire(seat)
   tick = @lockstep.seats[seat].inputs.end
   @referee.retire(seat, tick)
   @events.push(:retired(seat, reason, tick))
+}
+
+pub fn Game.ruling(self, seat: Size, turns_run: Tick, limits: ReturnLimits) -> Ruling {
+  require seat < @seat_count()
+  claim result == @record(seat).ruling(turns_run, @turns_published(), limits)
+
+  retired_at = @referee.witnesses[seat].retired_at else return :usual_reply
+  returns = @referee.witnesses[seat].absences.size
+  if @players[seat].has_left or returns >= limits.max_returns { return :refused(:no_return) }
+
+  // A late copy of an earlier rejoin stops here, as it hasn't run the latest retirement's tick.
+  has_caught_up = retired_at < turns_run <= @lockstep.turns.end <= turns_run + max_delay
+  if not has_caught_up { return :usual_reply }
+  if limits.is_host_full { :refused(:host_full) } else { :welcome }
+}
+
+// Gives a retired player their seat back, if they may have it.
+pub fn Game.rejoin(edit self, seat: Size, turns_run: Tick, limits: ReturnLimits, now: Uptime) {
+  require seat < @seat_count()
+
+  spec before = (old self).record(seat)
+  claim @record(seat) == before.after_rejoin(turns_run, @turns_published(), limits, now)
+  claim if before.ruling(turns_run, @turns_published(), limits) is :welcome {
+    identical(@players[seat].link, Link.new(now))
+  } else {
+    identical(self, old self)
+  }
+
+  claim every other in 0..@seat_count() {
+    other == seat
+      or (@record(other) == (old self).record(other)
+        and identical(@players[other], (old @players)[other]))
+  }
+
+  if @ruling(seat, turns_run, limits) is not :welcome { return }
+  tick = @lockstep.turns.end
+  @players[seat] = Player { link: Link.new(now), back_at: now }
+  @lockstep.bring_back(seat, turns_run)
+  @referee.bring_back(seat, tick)
+  @events.push(:came_back(seat, tick))
 }
 
 // A player can keep sending and still hold the others up, as when their game has hung or they can't
@@ -272,9 +393,10 @@ pub fn Game.retire_stalled(edit self, now: Uptime, timeout: Duration) {
   }
 
   Wait { need, since } = @wait else return
-  waited = now - since
-  if waited < timeout or waited * @tick_rate < 1s * least_stall_ticks { return }
   for seat in 0..@players.size {
+    // The wait may have begun while this player was away.
+    waited = now - max(since, @players[seat].back_at else since)
+    if waited < timeout or waited * @tick_rate < 1s * least_stall_ticks { continue }
     if not @has_sent(seat, need) { @retire(seat, :stalled) }
   }
 }
@@ -426,9 +548,9 @@ pub fn Game.reply_for(self, seat: Size, now: Uptime) -> Reply {
   claim if result is :update(update) { update.verdicts == @referee.verdicts() }
   claim if result is :retired(_, _, verdicts) { verdicts == @referee.verdicts() }
 
-  // A retired player is told the same tick that the others' turns show.
-  claim if result is :retired(_, from, _) {
-    every tick, turn in @lockstep.turns.history { (turn.inputs[seat] is none) == (tick >= from) }
+  // The others' turns show the same ticks of retirement and return that this player is told.
+  claim every tick, turn in @lockstep.turns.history {
+    (turn.inputs[seat] is none) == @record(seat).is_away_for(tick)
   }
 
   inputs_received = @lockstep.seats[seat].inputs.end

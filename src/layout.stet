@@ -13,6 +13,8 @@ pub spec fn request_bytes(incoming: Incoming) -> [u8] {
     :report(report) => header_bytes(0x02, incoming.token) + incoming.cookie + report_bytes(report)
     :leave => header_bytes(0x03, incoming.token) + incoming.cookie
     :fetch(tick) => header_bytes(0x04, incoming.token) + incoming.cookie + big_endian_bytes(tick, 4)
+    :rejoin(turns) =>
+      header_bytes(0x05, incoming.token) + incoming.cookie + big_endian_bytes(turns, 4)
   }
 }
 
@@ -25,7 +27,7 @@ claim every request: Request {
       and is_run_in_range(report.inputs.first, report.inputs.items.size)
       and is_run_in_range(report.fingerprints.first, report.fingerprints.items.size)
     :leave => true
-    :fetch(tick) => 0 <= tick < 1 << 32
+    :fetch(number) | :rejoin(number) => 0 <= number < 1 << 32
   }
 }
 
@@ -104,6 +106,7 @@ pub spec fn refusal_code(refusal: Refusal) -> u8 {
     :not_joined => 3
     :relay_full => 4
     :host_full => 5
+    :no_return => 6
   }
 }
 

@@ -1,5 +1,6 @@
 // Every match that the relay hosts, and who is in each.
 import addr { Addr }
+import ./game { ReturnCount, ReturnLimits }
 import ./history { Depth }
 import ./layout
 import ./messages { Outgoing, Refusal, Reply, Request, Token }
@@ -21,6 +22,8 @@ const members_per_player = 4
 // This is ten minutes at 60 ticks a second.
 pub const default_history = 36_000
 
+pub const default_max_returns = 3
+
 pub type Quota = Int where 1 <= it <= 1_000_000, "has to be from 1 to 1000000"
 
 pub data Limits {
@@ -28,6 +31,7 @@ pub data Limits {
   max_matches: Quota,
   max_per_host: Quota,
   history: Depth = default_history,
+  max_returns: ReturnCount = default_max_returns,
 }
 
 type Place = in_room(name: MatchName, heard_at: Uptime) | gone(last_reply: Reply, at: Uptime)
@@ -152,7 +156,7 @@ pub spec fn Lounge.answers(self, sent: Outgoing, request: Request, now: Uptime) 
 
   @members.get(sent.token)?.place is some(:in_room(name, _))
     and @rooms.get(name) is some(room)
-    and sent.reply == room.answer(sent.token, request, now)
+    and any limits: ReturnLimits { sent.reply == room.answer(sent.token, request, limits, now) }
 }
 
 pub fn Lounge.new(limits: Limits) -> Lounge { Lounge { limits } }
@@ -173,10 +177,18 @@ pub fn Lounge.handle(
   // A seated player's request is handled by their own room, for their own seat.
   claim if (old @members).get(token)?.place is some(:in_room(name, _)) {
     before = (old @rooms)[name]
+    home = (old @members)[token].joined_from
+    returning = ReturnLimits {
+      max_returns: @limits.max_returns,
+      is_host_full: request is :rejoin(_)
+        and players_from(home, old @rooms, old @members) >= @limits.max_per_host,
+    }
+
     any after: Room {
       after.follows(before)
-        and after.has_handled(before, token, request, now)
-        and outbox.replies.last() == Outgoing { token, reply: after.answer(token, request, now) }
+        and after.has_handled(before, token, request, returning, now)
+        and outbox.replies.last()
+          == Outgoing { token, reply: after.answer(token, request, returning, now) }
         and @holds(after, now)
     }
   }
@@ -230,6 +242,10 @@ pub fn Lounge.handle(
   // While a token that has left is remembered, its late requests change nothing.
   claim if (old @members).get(token)?.place is some(:gone(_, _)) { identical(self, old self) }
 
+  // Counting a host's players takes a search, so only a rejoin pays for it.
+  is_host_full = request is :rejoin(_)
+    and @members.get(token) is some(asker)
+    and @is_host_full(asker.joined_from)
   edit member = @members.get(token) else {
     :join(terms) = request else return outbox.send(token, :refused(:not_joined))
     return @admit(token, host, terms, now, edit outbox)
@@ -239,7 +255,8 @@ pub fn Lounge.handle(
     :gone(last_reply, _) => outbox.send(token, last_reply)
     :in_room(name, _) => {
       edit room = @rooms.get(name) else panic("a member's room is open")
-      room.handle(token, request, now, edit outbox)
+      limits = ReturnLimits { max_returns: @limits.max_returns, is_host_full }
+      room.handle(token, request, limits, now, edit outbox)
 
       // Without this step, the claim about notices takes a long search.
       prove outbox.notes_only(
@@ -253,14 +270,23 @@ pub fn Lounge.handle(
       }
 
       spec after = room
+      spec may_return = request is :rejoin(_) and not is_host_full
       prove every other: Token {
-        if after.has_in_play(other) { (old @rooms)[name].has_in_play(other) }
+        if after.has_in_play(other) {
+          (old @rooms)[name].has_in_play(other) or (other == token and may_return)
+        }
       }
 
       prove every any_host: Addr {
         players_from(any_host, @rooms, @members) <= @limits.max_per_host
       } by {
-        gains_only([], any_host, old self, @rooms, @members)
+        gains_only(
+          if may_return and any_host == member.joined_from { [token] } else { [] },
+          any_host,
+          old self,
+          @rooms,
+          @members,
+        )
       }
 
       @close_if_over(name, now)
@@ -318,9 +344,15 @@ fn Lounge.refusal(self, host: Addr, terms: Terms) -> Refusal? {
   if @members.size >= @limits.max_matches * members_per_match { return :relay_full }
   tokens = @members.count((_, member) => member.joined_from == host)
   if tokens >= @limits.max_per_host * members_per_player { return :host_full }
+  if @is_host_full(host) { :host_full } else { none }
+}
+
+fn Lounge.is_host_full(self, host: Addr) -> Bool {
+  claim result == (players_from(host, @rooms, @members) >= @limits.max_per_host)
+
   players =
     @members.count((token, member) => member.joined_from == host and @is_in_play(token, member))
-  if players >= @limits.max_per_host { :host_full } else { none }
+  players >= @limits.max_per_host
 }
 
 // A retired player stays in their room until its match ends, so only the room can tell.

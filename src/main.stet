@@ -6,8 +6,9 @@ import io
 import net
 import serving
 import tasks
+import ./game { ReturnCount }
 import ./history { Depth }
-import ./lounge { Limits, Quota, default_history }
+import ./lounge { Limits, Quota, default_history, default_max_returns }
 import ./relay
 
 type Timeout = Duration where it >= 1s, "has to be at least 1s"
@@ -19,18 +20,19 @@ data Options is cli.Cli {
   max_matches: Quota = 128,  // how many matches there may be at once
   max_per_host: Quota = 32,  // how many players from one IP address may wait or play at once
   history: Depth = default_history,  // how many of each match's latest turns are kept
+  max_returns: ReturnCount = default_max_returns,  // how many times a player may come back
 }
 
 // The exit code is 0 after SIGTERM, 2 for a bad option, and 1 for any other failure.
 fn main() -> u8 {
   options = cli.read<Options>("relay") catch e { return cli.report(e) }
-  Options { listen: address, timeout, max_matches, max_per_host, history } = options
+  Options { listen: address, timeout, max_matches, max_per_host, history, max_returns } = options
   _serving = serving.begin()
   socket = net.listen_udp(address.host, address.port) catch e { return io.report(1, "relay: {e}") }
   Console.line("listening on {address}")
   was_told_to_stop = tasks.cancel_when(
     () => {
-      relay.serve(socket, Limits { timeout, max_matches, max_per_host, history })
+      relay.serve(socket, Limits { timeout, max_matches, max_per_host, history, max_returns })
       tasks.is_canceled()
     },
     () => { _ = Signal.wait_for_term() },

@@ -415,6 +415,7 @@ fn join_match(player: Str, name: Str, players: u8) -> List<u8> {
 
 fn leave(player: Str) -> List<u8> { ask(player, 0x03, []) }
 fn fetch(player: Str, tick: Int) -> List<u8> { ask(player, 0x04, u32(tick).be_bytes()) }
+fn rejoin(player: Str, turns_run: u8) -> List<u8> { ask(player, 0x05, be32(turns_run)) }
 
 // The ticks from the first number up to, but not including, the second.
 type Span = (Int, Int)
@@ -527,7 +528,120 @@ test "--history limits the turns that are kept, and they go when the match ends"
 
     for player in ["a", "b"] { _ = leave(player) }
     expect fetch("c", 60) == c_was_silent(10, checked: 100)
+    expect rejoin("c", 100) == c_was_silent(10, checked: 100)
     expect join_match("d", "duel", 2) == packet(0x81, "d", [1, 2])
+  })
+}
+
+// The update, without its stamp, that has c back at this tick with these turns to run.
+fn c_is_back(tick: u8, turns: Span) -> List<u8> {
+  counts = concat([be32(tick), be32(tick), be32(tick), [0]])
+  packet(0x83, "c", concat([[2, 3], counts, turns_of(turns, _ => false)]))
+}
+
+// After the drop, c comes back at tick 100, and that turn is published.
+fn drop_and_return() {
+  drop_last()
+  _ = rejoin("c", 70)
+  for player in ["a", "b", "c"] { _ = send(player, 100, (100, 101), (100, 100)) }
+}
+
+test "a player who has caught up comes back at the first tick that isn't published" {
+  with_short_timeout("", () => {
+    since = checkpoint()
+    drop_last()
+    for turns_run in [u8(69), 101] {
+      expect rejoin("c", turns_run) == c_was_silent(10, checked: 100)
+    }
+
+    expect ask("c", 0x05, [0, 0, 70]).is_empty() and ask("c", 0x05, [0, 0, 0, 70, 0]).is_empty()
+    expect rejoin("d", 70) == packet(0x82, "d", [3])
+    expect unstamped(rejoin("c", 70)) == c_is_back(100, (70, 100))
+
+    for player in ["a", "b"] {
+      expect send(player, 100, (100, 101), (100, 100)).ends_with(turns_of((100, 100), _ => true))
+    }
+
+    expect send("c", 100, (100, 101), (100, 100)).ends_with(turns_of((100, 101), _ => true))
+    expect rejoin("c", 70).starts_with(packet(0x83, "c", []))
+    expect fetch("a", 90) == history("a", 0, 101, turns_of((90, 101), tick => tick == 100))
+
+    lines = since.log_lines()
+    address = lines.first_where(line => line.contains("seat 2 starts"))?.cut('(').1 else ""
+    expect lines.filter(line => line.contains("came back"))
+      == ["match duel: seat 2 came back at tick 100 ({address}"]
+  })
+}
+
+// These are the verdicts in an update that has one finding.
+fn verdicts_in(update: [u8]) -> List<u8> { copy update[39..49] }
+
+test "a player who has come back is judged from their return, and for no earlier tick" {
+  with_short_timeout("", () => {
+    drop_and_return()
+    for player in ["a", "b"] { _ = send(player, 101, (101, 101), (100, 101)) }
+    update = send("c", 101, (101, 101), (95, 101), fingerprint: 8)
+    expect verdicts_in(update) == concat([be32(101), [1, 2], be32(100)])
+  })
+}
+
+test "they aren't one of the players of a tick that they missed, even if it's judged later" {
+  with_short_timeout("", () => {
+    drop_last(["a", "b", "c", "d"], length: 90)
+    for player in ["a", "b", "c"] { _ = send(player, 90, (90, 100), (90, 90)) }
+    for player in ["a", "b"] { _ = send(player, 100, (100, 100), (90, 100)) }
+    expect rejoin("d", 100)[31..39] == concat([be32(100), be32(100)])
+
+    update = send("c", 100, (100, 100), (90, 91), fingerprint: 8)
+    expect verdicts_in(update) == concat([be32(91), [1, 2], be32(90)])
+  })
+}
+
+// After its return, c is retired again at tick 105, and 120 turns are published.
+fn drop_twice() {
+  drop_and_return()
+  _ = send("c", 101, (101, 105), (100, 100))
+  play(["a", "b"], (100, 105))
+  outlast_the_rest(["a", "b"])
+  play(["a", "b"], (105, 120))
+}
+
+test "a second return needs the tick of the second retirement" {
+  with_short_timeout("", () => {
+    drop_twice()
+    for turns_run in [u8(100), 105] {
+      expect rejoin("c", turns_run) == c_was_silent(105, checked: 120)
+    }
+
+    expect unstamped(rejoin("c", 106)) == c_is_back(120, (106, 120))
+  })
+}
+
+test "--max-returns limits how often a player comes back" {
+  with_short_timeout("--max-returns 1", () => {
+    drop_twice()
+    for turns_run in [u8(100), 105, 106] { expect rejoin("c", turns_run) == packet(0x82, "c", [6]) }
+  })
+}
+
+test "nobody comes back after a leave, even one that came after their retirement" {
+  with_short_timeout("", () => {
+    drop_last()
+    expect leave("c") == c_was_silent(10, checked: 100)
+    expect rejoin("c", 100) == packet(0x82, "c", [6])
+  })
+}
+
+test "a player comes back only if their address has room, and then counts toward it again" {
+  with_short_timeout("--max-per-host 3", () => {
+    drop_last()
+    expect join_match("d", "other", 2) == packet(0x81, "d", [1, 2])
+    expect rejoin("c", 69) == c_was_silent(10, checked: 100)
+    expect rejoin("c", 100) == packet(0x82, "c", [5])
+
+    _ = leave("d")
+    expect unstamped(rejoin("c", 100)) == c_is_back(100, (100, 100))
+    expect join_match("e", "other", 2) == packet(0x82, "e", [5])
   })
 }
 

@@ -10,7 +10,7 @@ pub data Token { high: u64, low: u64 }
 pub const cookie_size = 32
 pub type Cookie = List<u8> where it.size == cookie_size
 
-pub type Request = join(Terms) | report(Report) | leave | fetch(Tick)
+pub type Request = join(Terms) | report(Report) | leave | fetch(Tick) | rejoin(turns_run: Tick)
 
 // The newest stamp that a player has seen.
 pub type Echo = Uptime where it.micros() < 1 << 60
@@ -64,6 +64,7 @@ pub table Refusal | code: u8 {
   not_joined      | 3
   relay_full      | 4
   host_full       | 5
+  no_return       | 6
 }
 
 pub data Incoming { token: Token, cookie: Cookie, request: Request }

@@ -1,5 +1,5 @@
 // One match, from its first join to its end: who has which seat, and who is sent what.
-import ./game { Game, Record }
+import ./game { Game, Record, ReturnLimits }
 import ./history { Depth }
 import ./layout
 import ./messages { Outgoing, Refusal, Reply, Request, Token }
@@ -49,6 +49,7 @@ pub spec fn Room.has_handled(
   before: Room,
   token: Token,
   request: Request,
+  limits: ReturnLimits,
   now: Uptime,
 ) -> Bool {
   earlier = before.game else return @game is none
@@ -66,6 +67,8 @@ pub spec fn Room.has_handled(
             :join(_) | :fetch(_) => record
             :report(report) => record.after_report(report, earlier.turns_published())
             :leave => record.after_retiring(:left)
+            :rejoin(turns_run) =>
+              record.after_rejoin(turns_run, earlier.turns_published(), limits, now)
           }
         }
     }
@@ -160,19 +163,27 @@ pub fn Room.admit(edit self, token: Token, depth: Depth, now: Uptime, edit outbo
   @update_players(now, edit outbox)
 }
 
-pub fn Room.handle(edit self, token: Token, request: Request, now: Uptime, edit outbox: Outbox) {
+pub fn Room.handle(
+  edit self,
+  token: Token,
+  request: Request,
+  limits: ReturnLimits,
+  now: Uptime,
+  edit outbox: Outbox,
+) {
   proved require @tokens.has(token)
 
-  claim @has_handled(old self, token, request, now)
+  claim @has_handled(old self, token, request, limits, now)
   claim outbox.adds_reply_to(old outbox, token)
-  claim outbox.replies.last() == Outgoing { token, reply: @answer(token, request, now) }
+  claim outbox.replies.last() == Outgoing { token, reply: @answer(token, request, limits, now) }
   claim if @turns_published() > (old self).turns_published() {
     @has_updated(outbox, old outbox, none)
   }
 
   claim outbox.adds_only(
     old outbox,
-    sent => @owes(sent, now) or sent == Outgoing { token, reply: @answer(token, request, now) },
+    sent => @owes(sent, now)
+      or sent == Outgoing { token, reply: @answer(token, request, limits, now) },
   )
   claim outbox.notes_only(old outbox, notice => @bears_out(notice))
 
@@ -182,17 +193,24 @@ pub fn Room.handle(edit self, token: Token, request: Request, now: Uptime, edit 
       :join(_) | :fetch(_) => {}
       :report(report) => game.receive(seat, report, now)
       :leave => game.retire(seat, :left)
+      :rejoin(turns_run) => game.rejoin(seat, turns_run, limits, now)
     }
   } else if request is :leave {
     _ = @tokens.remove(seat)
   }
 
   @advance(now, edit outbox, except: token)
-  outbox.send(token, @answer(token, request, now))
+  outbox.send(token, @answer(token, request, limits, now))
 }
 
 // The reply to a request that has just been handled. Usually that's the player's latest status.
-pub fn Room.answer(self, token: Token, request: Request, now: Uptime) -> Reply {
+pub fn Room.answer(
+  self,
+  token: Token,
+  request: Request,
+  limits: ReturnLimits,
+  now: Uptime,
+) -> Reply {
   claim never panics
   claim layout.is_readable(result)
   claim if @game is none or @is_over() { result == @reply_for(token, now) }
@@ -200,6 +218,11 @@ pub fn Room.answer(self, token: Token, request: Request, now: Uptime) -> Reply {
     if holder == token and @game is some(game) and not game.is_over() {
       match request {
         :fetch(tick) => result == :history(game.excerpt_for(seat, tick))
+        :rejoin(turns_run) => match game.record(seat)
+            .ruling(turns_run, game.turns_published(), limits) {
+          :refused(refusal) => result == :refused(refusal)
+          :usual_reply | :welcome => result == @reply_for(token, now)
+        }
         :join(_) | :report(_) | :leave => result == @reply_for(token, now)
       }
     }
@@ -207,6 +230,9 @@ pub fn Room.answer(self, token: Token, request: Request, now: Uptime) -> Reply {
 
   if @game is some(game) and not game.is_over() and @tokens.find(token) is some(seat) {
     if request is :fetch(tick) { return :history(game.excerpt_for(seat, tick)) }
+    if request is :rejoin(turns_run) and game.ruling(seat, turns_run, limits) is :refused(refusal) {
+      return :refused(refusal)
+    }
   }
 
   @reply_for(token, now)
@@ -282,11 +308,18 @@ pub fn Room.reply_for(self, token: Token, now: Uptime) -> Reply {
 }
 
 // Whoever has a player's token can take their seat, so a reply doesn't depend on anyone else's.
-pub proof fn keeps_tokens_secret(a: Room, b: Room, token: Token, request: Request, now: Uptime) {
+pub proof fn keeps_tokens_secret(
+  a: Room,
+  b: Room,
+  token: Token,
+  request: Request,
+  limits: ReturnLimits,
+  now: Uptime,
+) {
   require a.terms == b.terms, identical(a.game, b.game), a.tokens.size == b.tokens.size
   require every seat in 0..a.tokens.size { (a.tokens[seat] == token) == (b.tokens[seat] == token) }
   claim a.reply_for(token, now) == b.reply_for(token, now)
-  claim a.answer(token, request, now) == b.answer(token, request, now)
+  claim a.answer(token, request, limits, now) == b.answer(token, request, limits, now)
 }
 
 // New turns go out at once, without waiting for the next reports.

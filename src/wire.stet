@@ -21,6 +21,7 @@ pub table Kind | code: u8 {
   report       | 0x02
   leave        | 0x03
   fetch        | 0x04
+  rejoin       | 0x05
   challenge    | 0x80
   waiting      | 0x81
   refused      | 0x82
@@ -179,6 +180,7 @@ fn read_incoming(edit input: Cursor) -> Incoming {
     :report => :report(read_report(edit input))
     :leave => :leave
     :fetch => :fetch(input.be32())
+    :rejoin => :rejoin(input.be32())
     :challenge | :waiting | :refused | :update | :retired | :history => fail Malformed {}
   }
 

@@ -14,6 +14,7 @@ pub fn encode(incoming: Incoming) -> List<u8> {
     :report(_) => :report
     :leave => :leave
     :fetch(_) => :fetch
+    :rejoin(_) => :rejoin
   }
 
   var bytes = wire.header(kind, incoming.token) + incoming.cookie
@@ -29,7 +30,7 @@ pub fn encode(incoming: Incoming) -> List<u8> {
       put_run(edit bytes, report.fingerprints, (edit out, hash) => out.put_be64(hash))
     }
     :leave => {}
-    :fetch(tick) => bytes.put_be32(u32(tick))
+    :fetch(tick) | :rejoin(tick) => bytes.put_be32(u32(tick))
   }
 
   bytes
@@ -70,7 +71,7 @@ pub fn decode(datagram: [u8]) -> Outgoing {
       :refused(Refusal.all.first_where(known => known.code == code) else fail Malformed {})
     }
     :history => :history(read_excerpt(edit input))
-    :join | :report | :leave | :fetch => fail Malformed {}
+    :join | :report | :leave | :fetch | :rejoin => fail Malformed {}
   }
 
   if not input.is_at_end() { fail Malformed {} }
