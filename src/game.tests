@@ -58,3 +58,18 @@ test "a retired player's link no longer sets the delay" {
   game.retire(1, :left)
   expect game.needed_delay() == 1
 }
+
+test "nor does the measure that it had before, once they're back" {
+  var game = duel()
+  for count in 0..5 {
+    game.players[1].link.hear_echo(1ms + 20ms * count, 1s + 20ms * count, 50)
+  }
+
+  expect game.needed_delay() == 30
+  game.retire(1, :silent)
+  game.receive(0, report(1, Run { first: 30, items: [1] }, Run { first: 0, items: [5] }), 2s)
+  expect game.advance(2s)
+
+  game.rejoin(1, 31, ReturnLimits { max_returns: 1, is_host_full: false }, 3s)
+  expect game.is_playing(1) and game.needed_delay() == 1
+}

@@ -223,6 +223,82 @@ test "many hosts can't make the relay remember without limit" {
   expect lounge.members.size == 64 and lounge.join(255, 8) == :refused(:relay_full)
 }
 
+// Reports that the player has this many turns, and sends this many inputs from there on.
+fn Lounge.press_from(edit self, player: u8, turns: Int, count: Int, now: Duration) -> Reply {
+  report = Report {
+    echo: now,
+    turns_received: turns,
+    inputs: Run { first: turns, items: List.filled(count, u32(player)) },
+    fingerprints: Run { first: 0, items: [] },
+  }
+
+  @ask(player, :report(report), now)
+}
+
+// Player 2 was retired at tick 0 for silence. It's 10 s, and the others have published two turns.
+fn dropped_one(max_returns: ReturnCount = 3) -> Lounge {
+  var lounge = started_with(3)
+  lounge.limits.max_returns = max_returns
+  for player in u8(0)..2 { _ = lounge.press_from(player, 0, 2, 9s) }
+  _ = lounge.sweep_at(10s)
+  lounge
+}
+
+test "a return starts the clock afresh for that player, and for nobody else" {
+  var lounge = dropped_one()
+  _ = lounge.press_from(0, 2, 1, 10s)
+  expect lounge.ask(2, :rejoin(2), 19s) is :update(_)
+
+  for (now, playing) in [(19999ms, 3), (20s, 2), (28999ms, 2), (29s, 1)] {
+    for player in u8(0)..3 { _ = lounge.press_from(player, 2, 0, now) }
+    _ = lounge.sweep_at(now)
+    expect [u8(0), 2, 1].map(player => lounge.press_from(player, 2, 0, now) is :update(_))
+      == List.filled_by(3, at => at < playing)
+  }
+
+  expect lounge.press(2, [], 29s) is :retired(:stalled, 2, _)
+}
+
+test "coming back doesn't put the others on the clock for fingerprints that nobody has sent" {
+  var lounge = dropped_one()
+  _ = lounge.ask(2, :rejoin(2), 10s)
+  for player in u8(0)..3 { _ = lounge.press_from(player, 2, 0, 59s) }
+  _ = lounge.sweep_at(60s)
+  expect lounge.press_from(each(0, 1, 2), 2, 0, 60s) is :update(_)
+}
+
+test "--max-returns is exact, from 0 to 255" {
+  max_returns = each(0, 3, 255)
+  var lounge = dropped_one(max_returns), returns = 0, now = 10s
+  while lounge.ask(2, :rejoin(2 + returns), now) is :update(_) {
+    returns += 1
+    now += 10s
+    for player in u8(0)..2 {
+      turns = 1 + returns
+      report = Report {
+        echo: now,
+        turns_received: turns,
+        inputs: Run { first: turns, items: [1] },
+        fingerprints: Run { first: max(turns - 2, 0), items: [7, 7] },
+      }
+
+      _ = lounge.ask(player, :report(report), now)
+    }
+
+    _ = lounge.sweep_at(now)
+  }
+
+  expect returns == max_returns and lounge.ask(2, :rejoin(0), now) == :refused(:no_return)
+}
+
+test "a return counts toward the address that the player joined from, wherever they are now" {
+  var lounge = dropped_one()
+  _ = lounge.ask(3, :join(Terms { name: "other", players: 2, tick_rate: 50 }), 10s)
+  var outbox = Outbox {}
+  lounge.handle(token_of(2), :v4(99), :rejoin(2), 10s, edit outbox)
+  expect outbox.replies == [Outgoing { token: token_of(2), reply: :refused(:host_full) }]
+}
+
 // Few players, names and ticks, so that steps often meet and reports are often accepted.
 type Step =
   | join(player: Few, is_duel: Bool, is_trio: Bool)
@@ -234,6 +310,8 @@ type Step =
     state: Bool,
   )
   | leave(player: Few)
+  | fetch(player: Few, tick: Few)
+  | rejoin(player: Few, turns_run: Few)
   | wait(seconds: Seconds)
 
 type Few = u8 where it < 5
@@ -279,6 +357,8 @@ fn Lounge.take_step(
       (player, :report(report))
     }
     :leave(player) => (player, :leave)
+    :fetch(player, tick) => (player, :fetch(tick))
+    :rejoin(player, turns_run) => (player, :rejoin(turns_run))
     :wait(seconds) => {
       now += 1s * seconds
       @sweep(now, edit outbox)
@@ -292,8 +372,9 @@ fn Lounge.take_step(
 
 const usual_tokens = List.filled_by(5, player => token_of(u8(player)))
 
-test "no order of requests and timeouts confuses the lounge" (steps: List<Step>, is_started: Bool) {
-  var lounge = if is_started { started_with(3) } else { Lounge.new(limits) }, now = 0s
+test "no order of requests and timeouts confuses the lounge" (steps: List<Step>) {
+  (start, started_at) = each((Lounge.new(limits), 0s), (started_with(3), 0s), (dropped_one(), 10s))
+  var lounge = start, now = started_at
   for step in steps {
     (outbox, asker) = lounge.take_step(step, usual_tokens, edit now)
     lounge.expect_consistent(outbox, asker)

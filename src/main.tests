@@ -645,6 +645,18 @@ test "a player comes back only if their address has room, and then counts toward
   })
 }
 
+test "of a player who comes back and a newcomer who race for an address's last place, one gets it" {
+  with_short_timeout("--max-per-host 3", () => {
+    drop_last()
+    replies = tasks.map(each(["c", "d"], ["d", "c"]), player => {
+      if player == "c" { rejoin("c", 100) } else { join_match("d", "other", 2) }
+    })
+
+    expect replies.count(reply => reply[4] == 0x82 and reply[21] == 5) == 1
+    expect replies.count(reply => reply[4] is 0x81 | 0x83) == 1
+  })
+}
+
 // Returns the bot once it has left. The last of each three has a bug at tick 2.
 fn play_as_bot(number: Int) -> Bot {
   var bot = Bot {
