@@ -388,6 +388,66 @@ test "a pause on a jittery link doesn't move the delay either" {
   world.expect_unmoved_since(3s)
 }
 
+// Three players who come back by themselves, with a timeout of a second. Two are on a LAN.
+fn persistent_trio(third: Line, seed: u64 = 1) -> World {
+  var world = World.new(3, 99999, steady(1ms), seed, tick_rate: 60)
+  world.lounge = Lounge.new(Limits { timeout: 1s, max_matches: 1, max_per_host: 3 })
+  world.step = 1ms
+  world.lines[2] = third
+  for edit bot in world.bots { bot.comes_back = true }
+  world.run_for(2s)
+  world
+}
+
+// All are playing the same game, in which each has their own inputs but for when they were away.
+fn World.expect_all_back(self) {
+  longest = @bots.max_by(bot => bot.fingerprints.size) else panic("there are bots")
+  for player, bot in @bots {
+    expect not bot.is_away() and bot.update?.verdicts.findings == []
+    expect longest.fingerprints[..bot.fingerprints.size] == bot.fingerprints
+    for tick, turn in longest.turns {
+      was_away = bot.absences.any(((from, until)) => from <= tick < until)
+      expect turn.inputs[@seat_of(player)] == if was_away { none } else { some(bot.pressed[tick]) }
+    }
+  }
+}
+
+test "a player whose link was down for 6 s comes back, and the others hardly notice" {
+  var world = persistent_trio(steady(1ms))
+  world.pause(:cut_off, 6s)
+  world.run_for(2s)
+  expect not world.bots[2].is_away() and world.bots[2].absences.size == 1
+
+  world.run_for(2s)
+  world.expect_all_back()
+  times = world.turn_times + [world.now]
+  for at in 1..times.size { expect times[at] < 4s or times[at] - times[at - 1] < 250ms }
+  expect world.delays(2s).1 <= world.delays(1s, 2s).1 + 2
+}
+
+data Outage { player: Guest, trouble: Trouble, millis: OutageMillis, millis_after: OutageMillis }
+type OutageMillis = Int where 1 <= it <= 2500
+type ShortMillis = Int where 0 <= it <= 80
+type FewPercent = Int where 0 <= it <= 20
+
+test "after any outages, with datagrams lost, late and repeated, all get back to the same game" (
+  outages: [Outage; 3],
+  link: (ShortMillis, ShortMillis, FewPercent),
+  seed: u64,
+) {
+  set_time_limit(120s)
+  line = Line { latency: 1ms * link.0, jitter: 1ms * link.1, loss_percent: link.2 }
+  var world = persistent_trio(line, seed)
+  for outage in outages {
+    world.pause(outage.trouble, 1ms * outage.millis, outage.player)
+    world.run_for(1ms * outage.millis_after)
+  }
+
+  world.run_for(8s)
+  world.expect_all_back()
+  expect world.bots[0].retired_at is none and world.pace() > 60
+}
+
 // Player 0 runs their turns as fast as they come, and claims a 15 s round trip until `honest_from`.
 // Player 1 keeps to the protocol, on a perfect link. Returns both after a minute.
 fn duel_with_a_cheat(tick_rate: TickRate, timeout: Duration, honest_from: Duration) -> List<Bot> {

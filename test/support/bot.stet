@@ -8,14 +8,21 @@ import ./player_wire
 
 pub data Farewell { reason: Reason, tick: Tick, verdicts: Verdicts }
 
+// How many turns it can run in one tick, when it's catching up.
+const top_speed = 10
+
 pub data Bot {
   token: Token,
   terms: Terms,
-  length: Tick,             // It leaves once this many ticks have been checked.
-  drifts_at: Tick? = none,  // the tick at which its game has a bug
+  length: Tick,              // It leaves once this many ticks have been checked.
+  drifts_at: Tick? = none,   // the tick at which its game has a bug
+  comes_back: Bool = false,  // Otherwise any retirement is its farewell.
   cookie: Cookie = List.filled(32, u8(0)),
   update: Update? = none,  // the newest
   farewell: Farewell? = none,
+  retired_at: Tick? = none,           // the highest that it has been told
+  published: Tick? = none,            // from a history that has arrived since its last rejoin
+  absences: List<(Tick, Tick)> = [],  // the ticks of each retirement and return that it knows of
   turns: List<Turn> = [],
   pressed: List<Buttons> = [],
   fingerprints: List<Fingerprint> = [],  // one for each tick that it has run
@@ -29,19 +36,39 @@ pub fn Bot.hear(edit self, datagram: [u8]) {
     :challenge(cookie) => @cookie = cookie
     :waiting(_, _) => {}
     :update(update) => {
-      if update.turns.first > @turns.size { panic("a turn was skipped") }
-      for at, turn in update.turns.items {
-        tick = update.turns.first + at
-        if tick == @turns.size { @turns.push(turn) }
-        if @turns[tick] != turn { panic("a published turn changed") }
-      }
-
+      @add_turns(update.turns)
+      was_away = @is_away()
       if @update is not some(newest) or progress(update) >= progress(newest) { @update = update }
+      if was_away and not @is_away() and @retired_at is some(tick) {
+        @absences.push((tick, update.fingerprints_received))
+      }
     }
-    :retired(reason, tick, verdicts) => @farewell = Farewell { reason, tick, verdicts }
+    :retired(reason, tick, verdicts) => {
+      @retired_at = max(@retired_at else 0, tick)
+      if not @comes_back or (@is_away() and @fingerprints.size == @length) {
+        @farewell = Farewell { reason, tick, verdicts }
+      }
+    }
     :refused(refusal) => panic("refused: {refusal.name}")
-    :history(_) => panic("it has fetched nothing")
+    :history(excerpt) => {
+      @add_turns(excerpt.turns)
+      @published = excerpt.published
+    }
   }
+}
+
+fn Bot.add_turns(edit self, turns: Run<Turn>) {
+  if turns.first > @turns.size { panic("a turn was skipped") }
+  for at, turn in turns.items {
+    tick = turns.first + at
+    if tick == @turns.size { @turns.push(turn) }
+    if @turns[tick] != turn { panic("a published turn changed") }
+  }
+}
+
+// A retirement is out of date once an update has counted inputs past its tick.
+pub fn Bot.is_away(self) -> Bool {
+  @retired_at is some(tick) and tick >= (@update?.inputs_received else 0)
 }
 
 // Two updates can have the same stamp, but none of these ever goes down.
@@ -57,7 +84,17 @@ fn progress(update: Update) -> (Int, Int, Int, Int) {
 // Call this once a tick. It runs the next turn if it has that, and returns the datagram to send.
 pub fn Bot.frame(edit self) -> List<u8> {
   if @update is not none { @play() }
-  player_wire.encode(Incoming { token: @token, cookie: @cookie, request: @request() })
+  for _ in 1..top_speed {
+    if @is_catching_up() { @play() }
+  }
+
+  request = @request()
+  if request is :rejoin(_) { @published = none }
+  player_wire.encode(Incoming { token: @token, cookie: @cookie, request })
+}
+
+fn Bot.is_catching_up(self) -> Bool {
+  @is_away() or @fingerprints.size < (@update?.fingerprints_received else 0)
 }
 
 fn Bot.play(edit self) {
@@ -80,8 +117,15 @@ fn Bot.press_through(edit self, tick: Int) {
 }
 
 fn Bot.request(self) -> Request {
+  turns_run = @fingerprints.size
+  if @is_away() {
+    if turns_run == @length { return :leave }
+    has_caught_up = @published is some(published) and turns_run >= published
+    return if has_caught_up { :rejoin(turns_run) } else { :fetch(@turns.size) }
+  }
+
   update = @update else return :join(@terms)
-  if update.verdicts.checked >= @length { return :leave }
+  if turns_run == @length and update.verdicts.checked >= @length { return :leave }
   :report(Report {
     echo: update.stamp,
     turns_received: @turns.size,
@@ -91,5 +135,5 @@ fn Bot.request(self) -> Request {
 }
 
 fn rest_of<T: Copy + Owned>(items: [T], first: Tick) -> Run<T> {
-  Run { first, items: copy items[first..] }
+  Run { first, items: copy items[min(first, items.size)..] }
 }
