@@ -5,7 +5,7 @@ datagram may be lost, repeated or late. The relay doesn't answer one that's malf
 
 ## What a player does
 1. Once your game is ready to run, pick 16 random bytes as your *token*. Keep it secret, and use a
-   new one for each match.
+   new one for each match. Save it if your game should be able to come back after a restart.
 2. Send **join** several times a second, until an **update** arrives. The match starts when all its
    seats are taken.
 3. Queue an input for tick 0.
@@ -16,13 +16,44 @@ datagram may be lost, repeated or late. The relay doesn't answer one that's malf
      for a while after it has fallen.
    - Send a **report**, whether or not you ran a turn. Keep running turns while the game is paused.
 5. When the game is over, keep reporting until `checked` covers the ticks that you ran. Then send
-   **leave** until **retired** arrives.
+   **leave** until a **retired** arrives that isn't late (see below).
 
 A player who keeps the others waiting too long for an input or a fingerprint is retired. A **leave**
 before the match starts gives up your seat, and is answered by **refused** with code 3.
 
 Whenever a **challenge** arrives, put its cookie in every later request. That happens at your first
 join, and again if your address changes.
+
+## Getting back
+A **retired** may be a late copy of one that you've since come back from, and an **update** may be
+from before you were retired. So keep the highest tick of any **retired**, and the highest count of
+inputs of any **update**. You're *away* just when that tick is at least that count. A **retired** with
+a lower tick is late, so ignore it.
+
+While you're away, the others play on. Send no reports, and once each tick of your own clock:
+1. Run as many of the turns that you have as you can. Queue fingerprints and inputs as usual, and keep
+   those that you had queued.
+2. Send a **fetch** for the first turn that you lack. On a slow link, you can ask for the next few
+   runs of 30 at the same time.
+3. If you've run as many turns as the newest **history** says are published, send a **rejoin** too.
+   Don't send it sooner, since the others wait for you from the moment that you're back.
+
+An **update** that counts inputs past the tick of your retirement means that you're back. You now
+*have* all of its turns. Run them quickly, and go on from step 4 of the first list. Start each run at
+the update's count, even if it's empty because you haven't got that far.
+
+Keep trying after **retired**, or **refused** with code 5. Give up if:
+- You're refused with code 3 or 6.
+- The oldest tick that's kept is later than the first turn that you lack.
+- For two seconds your fetches bring **retired** and never **history**. The match has ended.
+- Your game ends. Send **leave**.
+
+**After a restart,** use your saved token, and start from tick 0 or from a saved state of the game.
+Answer the challenge, and count yourself as away until you get an **update**. Ignore one whose turns
+start past those that you have. The same steps then work whether or not you've been retired yet, and
+**waiting** means that the match hasn't started. The update's counts say which inputs and fingerprints
+the relay lacks, so queue fingerprints for all the turns that you run. Don't send **join**: if your
+token has been forgotten, that would seat you in a new match.
 
 ## Requests
 Each begins with `SMT1`, a byte for its kind, the token (16 bytes) and the cookie (32 bytes, which
@@ -41,7 +72,8 @@ Ticks go from 0 to 2^32 - 2. Start each run at the count that the relay has ackn
 include all that you've queued since. For each tick, the first input or fingerprint to arrive stands.
 
 The relay ignores the contents of a report that leaves a gap, claims a turn that wasn't published,
-has a fingerprint for a turn that you lack, or has inputs more than 30 ticks past its fingerprints.
+has a run of fingerprints that ends past the turns that you have, or has inputs more than 30 ticks past
+its fingerprints.
 
 ## Replies
 Each begins with `SMT1`, a byte for its kind, and your token. Ignore one with any other token. Every

@@ -1,7 +1,10 @@
 #!/usr/bin/env python3
-"""A player written from PROTOCOL.md. It presses random buttons in a toy game for two seconds."""
+"""A player written from PROTOCOL.md. It presses random buttons in a toy game for two seconds,
+and comes back by itself if it drops out."""
 import argparse
+import contextlib
 import os
+import pathlib
 import random
 import socket
 import struct
@@ -9,9 +12,11 @@ import sys
 import time
 import zlib
 
-TICK_RATE, LENGTH = 60, 120
-JOIN, REPORT, LEAVE = 0x01, 0x02, 0x03
-CHALLENGE, WAITING, REFUSED, UPDATE, RETIRED = 0x80, 0x81, 0x82, 0x83, 0x84
+TICK_RATE = 60
+TOP_SPEED = 10  # how many turns it runs in one tick, when it's catching up
+JOIN, REPORT, LEAVE, FETCH, REJOIN = 0x01, 0x02, 0x03, 0x04, 0x05
+CHALLENGE, WAITING, REFUSED, UPDATE, RETIRED, HISTORY = 0x80, 0x81, 0x82, 0x83, 0x84, 0x85
+HOST_FULL = 5
 
 
 class Reader:
@@ -34,46 +39,83 @@ def run_from(first, items, layout):
 
 
 class Player:
-    def __init__(self, name, players, drift_at):
+    def __init__(self, name, players, length, drift_at, saved_token):
         self.terms = bytes([players, TICK_RATE, len(name)]) + name
-        self.drift_at = drift_at
-        self.token, self.cookie = os.urandom(16), bytes(32)
-        self.seat = self.farewell = None
+        self.length, self.drift_at = length, drift_at
+        self.token, self.cookie = saved_token or os.urandom(16), bytes(32)
+        self.has_restarted = saved_token is not None
+        self.seat = self.farewell = self.published = None
         self.stamp = self.inputs_received = self.fingerprints_received = self.checked = 0
         self.turns, self.inputs, self.fingerprints = [], [0], []
         self.state = 0
+        self.vain_ticks = 0  # those that have brought a retired since the last history or update
+
+    def is_away(self):
+        return self.farewell is not None or (self.has_restarted and self.seat is None)
+
+    def has_finished(self):
+        return len(self.fingerprints) == self.length
+
+    def is_done(self):
+        return self.farewell is not None and (self.has_finished() or self.vain_ticks >= 2 * TICK_RATE)
 
     def hear(self, datagram):
-        """Returns whether the datagram was for this player."""
+        """Returns the reply's kind, or None if it isn't for this player."""
         if datagram[:4] != b"SMT1" or datagram[5:21] != self.token:
-            return False
+            return None
         kind, body = datagram[4], Reader(datagram[21:])
         if kind == CHALLENGE:
             self.cookie = body.data
         elif kind == REFUSED:
-            sys.exit(f"refused, with code {body.take('B')[0]}")
+            code, = body.take("B")
+            if code != HOST_FULL or (self.seat is None and not self.is_away()):
+                sys.exit(f"refused, with code {code}")
         elif kind == UPDATE:
             self.hear_update(body)
         elif kind == RETIRED:
-            self.farewell = (*body.take("BI"), body.verdicts()[1])
-        return True
+            reason, tick = body.take("BI")
+            if tick >= (self.farewell[1] if self.farewell else self.inputs_received):
+                self.farewell = (reason, tick, body.verdicts()[1])
+        elif kind == HISTORY:
+            _, players, oldest, published = body.take("BBII")
+            if oldest > len(self.turns):
+                sys.exit("the relay no longer has the turns that were missed")
+            self.published = max(self.published or 0, published)
+            self.add_turns(body, players)
+        return kind
 
     def hear_update(self, body):
-        self.seat, players, stamp, inputs, fingerprints = body.take("BBQII")
+        seat, players, stamp, inputs, fingerprints = body.take("BBQII")
+        checked = body.verdicts()[0]
+        if not self.add_turns(body, players):
+            return
+        self.seat = seat
         self.stamp = max(self.stamp, stamp)
         self.inputs_received = max(self.inputs_received, inputs)
         self.fingerprints_received = max(self.fingerprints_received, fingerprints)
-        self.checked = max(self.checked, body.verdicts()[0])
+        self.checked = max(self.checked, checked)
+        if self.farewell and inputs > self.farewell[1]:
+            self.farewell = self.published = None
+
+    def add_turns(self, body, players):
+        """Returns whether the run followed on from the turns that this player has."""
         first, count = body.take("IB")
         for tick in range(first, first + count):
             delay, present = body.take("BB")
             buttons = [body.take("I")[0] if present >> at & 1 else None for at in range(players)]
             if tick == len(self.turns):
                 self.turns.append((delay, buttons))
+        return first <= len(self.turns)
+
+    def run_ticks(self):
+        self.run_next_tick()
+        for _ in range(TOP_SPEED - 1):
+            if self.is_away() or len(self.fingerprints) < self.fingerprints_received:
+                self.run_next_tick()
 
     def run_next_tick(self):
         tick = len(self.fingerprints)
-        if tick in (LENGTH, len(self.turns)):
+        if tick in (self.length, len(self.turns)):
             return
         delay, buttons = self.turns[tick]
         self.state = zlib.crc32(repr(buttons).encode(), self.state) + (tick == self.drift_at)
@@ -82,33 +124,45 @@ class Player:
         while len(self.inputs) <= tick + delay:
             self.inputs.append(pressed)
 
-    def request(self):
-        if self.seat is None:
-            kind, body = JOIN, self.terms
-        elif self.checked >= LENGTH:
-            kind, body = LEAVE, b""
+    def requests(self):
+        turns_run = len(self.fingerprints)
+        if self.has_finished() and (self.checked >= self.length or self.is_away()):
+            yield LEAVE, b""
+        elif self.is_away():
+            yield FETCH, struct.pack(">I", len(self.turns))
+            if self.published is not None and turns_run >= self.published:
+                yield REJOIN, struct.pack(">I", turns_run)
+        elif self.seat is None:
+            yield JOIN, self.terms
         else:
-            kind, body = REPORT, (struct.pack(">QI", self.stamp, len(self.turns))
-                                  + run_from(self.inputs_received, self.inputs, "I")
-                                  + run_from(self.fingerprints_received, self.fingerprints, "Q"))
-        return b"SMT1" + bytes([kind]) + self.token + self.cookie + body
+            yield REPORT, (struct.pack(">QI", self.stamp, len(self.turns))
+                           + run_from(self.inputs_received, self.inputs, "I")
+                           + run_from(self.fingerprints_received, self.fingerprints, "Q"))
 
 
 def play(player, link):
     due = heard_at = time.monotonic()
-    while player.farewell is None:
-        if due - heard_at > 10:
+    while not player.is_done():
+        # Once it has a seat, it waits longer for its link to return.
+        if due - heard_at > (10 if player.seat is None else 120):
             sys.exit("the relay isn't answering")
-        try:
-            player.run_next_tick()
-            link.send(player.request())
-            due = max(due + 1 / TICK_RATE, time.monotonic())
-            time.sleep(max(due - time.monotonic(), 0))
+        player.run_ticks()
+        with contextlib.suppress(OSError):  # The link is down, or the relay isn't up yet.
+            for kind, body in player.requests():
+                link.send(b"SMT1" + bytes([kind]) + player.token + player.cookie + body)
+        due = max(due + 1 / TICK_RATE, time.monotonic())
+        time.sleep(max(due - time.monotonic(), 0))
+
+        kinds = set()
+        with contextlib.suppress(OSError):  # That, or nothing more has arrived.
             while True:
-                if player.hear(link.recv(1200, socket.MSG_DONTWAIT)):
-                    heard_at = due
-        except (BlockingIOError, ConnectionRefusedError):
-            pass  # Nothing more has arrived, or the relay isn't up yet.
+                kinds.add(player.hear(link.recv(1200, socket.MSG_DONTWAIT)))
+        if kinds - {None}:
+            heard_at = due
+        if kinds & {HISTORY, UPDATE}:
+            player.vain_ticks = 0
+        elif RETIRED in kinds:
+            player.vain_ticks += 1
 
 
 def main():
@@ -117,11 +171,19 @@ def main():
     parser.add_argument("match")
     parser.add_argument("players", type=int)
     parser.add_argument("--drift-at", type=int, help="have a bug at this tick")
+    parser.add_argument("--ticks", type=int, default=2 * TICK_RATE, help="how long the game is")
+    parser.add_argument("--token-file", type=pathlib.Path,
+                        help="save the token here, or go back to its match if it's here already")
     options = parser.parse_args()
     host, port = options.relay.rsplit(":", 1)
     link = socket.socket(socket.AF_INET, socket.SOCK_DGRAM)
     link.connect((host, int(port)))
-    player = Player(options.match.encode(), options.players, options.drift_at)
+    file = options.token_file
+    saved_token = file.read_bytes() if file and file.exists() else None
+    player = Player(options.match.encode(), options.players, options.ticks, options.drift_at, saved_token)
+    if file:
+        file.touch(mode=0o600)
+        file.write_bytes(player.token)
     play(player, link)
 
     reason, tick, findings = player.farewell
