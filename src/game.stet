@@ -379,6 +379,14 @@ pub fn Game.rejoin(edit self, seat: Size, turns_run: Tick, limits: ReturnLimits,
   @events.push(:came_back(seat, tick))
 }
 
+// Everyone's turns lack a player's input from each retirement until their return, and only then.
+pub proof fn turns_show_absences(game: Game, seat: Size) {
+  require seat < game.seat_count()
+  claim every tick, turn in game.lockstep.turns.history {
+    (turn.inputs[seat] is none) == game.record(seat).is_away_for(tick)
+  }
+}
+
 // A player can keep sending and still hold the others up, as when their game has hung or they can't
 // hear the relay.
 pub fn Game.retire_stalled(edit self, now: Uptime, timeout: Duration) {
@@ -479,7 +487,31 @@ pub fn Game.advance(edit self, now: Uptime) -> Bool {
   need = @need()
   if @wait?.need != need { @wait = need.map(fresh => Wait { need: fresh, since: now }) }
   if @is_over() { @events.push(:ended(@lockstep.turns.end, @referee.checked)) }
+  proof is_timed_fairly(self)
   has_published
+}
+
+proof fn is_timed_fairly(game: Game) {
+  require game.is_up_to_date(), game.wait?.need == game.need()
+  claim game.times_fairly()
+
+  spec checked = game.referee.checked
+  prove game.referee.is_anyone_waiting() == any seat in 0..game.seat_count() {
+    game.record(seat).retired_for is none
+      and tape.has_any_from(game.record(seat).fingerprints, checked)
+  }
+
+  prove every seat in 0..game.seat_count() {
+    if game.record(seat).retired_for is none { game.record(seat).fingerprints.size >= checked }
+  }
+
+  prove every seat in 0..game.seat_count() {
+    if game.record(seat).retired_for is none and game.is_on_the_clock(seat) {
+      game.is_to_blame(seat)
+    }
+  } by {
+    cases game.referee.is_anyone_waiting()
+  }
 }
 
 fn Game.note_findings(edit self, tick: Tick) {
@@ -548,9 +580,12 @@ pub fn Game.reply_for(self, seat: Size, now: Uptime) -> Reply {
   claim if result is :update(update) { update.verdicts == @referee.verdicts() }
   claim if result is :retired(_, _, verdicts) { verdicts == @referee.verdicts() }
 
-  // The others' turns show the same ticks of retirement and return that this player is told.
-  claim every tick, turn in @lockstep.turns.history {
-    (turn.inputs[seat] is none) == @record(seat).is_away_for(tick)
+  // A retired player is told the same tick that the others' turns show.
+  claim if result is :retired(_, from, _) {
+    every tick, turn in @lockstep.turns.history {
+      (turn.inputs[seat] is none)
+        == (tick >= from or referee.was_away(@record(seat).absences, tick))
+    }
   }
 
   inputs_received = @lockstep.seats[seat].inputs.end
