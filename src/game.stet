@@ -494,24 +494,6 @@ pub fn Game.advance(edit self, now: Uptime) -> Bool {
 proof fn is_timed_fairly(game: Game) {
   require game.is_up_to_date(), game.wait?.need == game.need()
   claim game.times_fairly()
-
-  spec checked = game.referee.checked
-  prove game.referee.is_anyone_waiting() == any seat in 0..game.seat_count() {
-    game.record(seat).retired_for is none
-      and tape.has_any_from(game.record(seat).fingerprints, checked)
-  }
-
-  prove every seat in 0..game.seat_count() {
-    if game.record(seat).retired_for is none { game.record(seat).fingerprints.size >= checked }
-  }
-
-  prove every seat in 0..game.seat_count() {
-    if game.record(seat).retired_for is none and game.is_on_the_clock(seat) {
-      game.is_to_blame(seat)
-    }
-  } by {
-    cases game.referee.is_anyone_waiting()
-  }
 }
 
 fn Game.note_findings(edit self, tick: Tick) {
@@ -522,7 +504,12 @@ fn Game.note_findings(edit self, tick: Tick) {
   if @referee.split_at == tick { @events.push(:split(tick)) }
 }
 
-pub fn Game.take_events(edit self) -> List<Event> { replace(edit @events, []) }
+pub fn Game.take_events(edit self) -> List<Event> {
+  // Without this, the claims on Room.advance take a long search.
+  claim @has_records_of(old self) and @times_fairly() == (old self).times_fairly()
+
+  replace(edit @events, [])
+}
 
 fn Game.needed_delay(self) -> Delay {
   claim result == 30 or @covers_every_link(result)

@@ -346,6 +346,10 @@ fn Room.advance(edit self, now: Uptime, edit outbox: Outbox, except: Token? = no
 }
 
 fn Room.post_events(edit self, edit outbox: Outbox) {
+  claim if old @game is some(before) {
+    @game is some(game) and game.times_fairly() == before.times_fairly()
+  }
+
   claim outbox.notes_only(old outbox, notice => @bears_out(notice))
 
   edit game = @game else return
