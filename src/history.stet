@@ -60,3 +60,10 @@ test "just the latest turns are kept, and any 30 of them can be read" {
   expect run.first == first
   expect run.items.map(turn => turn.inputs[0]) == List.filled_by(count, at => some(u32(first + at)))
 }
+
+// If each push moved the turns that are kept, this would take many minutes.
+test "a full history takes a new turn as quickly as an empty one" {
+  var turns = History.new(500_000)
+  for _ in 0..1_000_000 { turns.push(Turn { delay: 1, inputs: [] }) }
+  expect turns.start == 500_000
+}
