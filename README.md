@@ -3,7 +3,8 @@
 A UDP relay for games in which every computer runs the whole game and only button presses travel.
 It gathers 2 to 8 players' inputs into identical numbered turns, and repeats each turn until it's
 acknowledged. It fits the shared input delay to the slowest link, retires a vanished player at an
-agreed tick, and compares fingerprints of the players' games to find who diverged, and when.
+agreed tick, and compares fingerprints of the players' games to find who diverged, and when. A player
+who dropped out can fetch the turns that they missed, and come back while the others play on.
 
 ## Running it
 
@@ -26,6 +27,34 @@ with that player's address and both fingerprints. To connect your own game, read
 | `--timeout TIME` | 10s | How long a player may be silent, or hold the others up (which also takes 60 ticks) |
 | `--max-matches N` | 128 | How many matches there may be at once |
 | `--max-per-host N` | 32 | How many players from one IP address may be waiting or playing at once |
+| `--history N` | 36000 | How many of each running match's latest turns can be fetched, from 30 to 10000000 |
+| `--max-returns N` | 3 | How many times a retired player may come back, from 0 to 255 |
+
+### Choosing a timeout
+When a link drops, everyone else freezes for the timeout. If your games come back by themselves, try
+`--timeout 2s`, or `1s` on a wired LAN. A player who is retired by mistake then only misses a moment of
+play, though it uses one of their returns, so raise `--max-returns` on poor links. Keep the timeout
+longer than a game's usual hitches, such as loading a level. If your games can't come back, keep the
+default.
+
+To see a return, start the relay with `--timeout 1s` and the players with `--ticks 1200`. Stop one for a
+few seconds with `kill -STOP`, and then `kill -CONT` it. One that has `--token-file FILE` also comes back
+after a restart.
+
+### Memory for histories
+The default history is ten minutes at 60 ticks a second. A game that restarts from tick 0 can come
+back only while the history still has that tick. A history grows as its match is played, and goes when
+it ends. These were measured with full ones:
+
+| `--history` | Players in a match | One match | 128 matches |
+|-|-|-|-|
+| 36000 | 2 | 2.7 MB | about 350 MB |
+| 36000 | 8 | 3.9 MB | 500 MB |
+| 10000000 | 8 | 1 GB | |
+
+So allow about 110 bytes for each turn, times `--max-matches`. Players set the pace, so they can fill a
+history much sooner than its length suggests. With the largest, the whole relay paused for up to 0.25 s
+a few times as it grew, and for 0.15 s when its match ended.
 
 ## Limits
 - Matches are kept in memory, so a restart ends them.
@@ -38,6 +67,12 @@ with that player's address and both fingerprints. To connect your own game, read
   can hold all 128 matches for as long as they keep sending, and 32 can use up all the tokens.
 - One player can spoil their own match. A cheat who fakes a slow link holds everyone's delay at 30
   ticks, and one who answers just inside the timeout slows the match for as long as the others stay.
+  One who keeps coming back and going silent freezes the others for the timeout each time, up to
+  `--max-returns` more times.
+- A player whose round trip is more than about 28 ticks can't come back, since their rejoin is always
+  more than 30 turns behind. Nor can anyone once all of a match's players are retired, as they are if
+  the relay's own link is down for the timeout.
+- A player's game isn't checked while they're away. If it diverges then, they're named at their return.
 - A round trip of more than about 28 ticks slows the match. At 60 ticks a second, that's 460 ms.
   A link whose latency is anywhere from 0 to 200 ms each way costs about 2% of the pace.
 - A slower link isn't always covered within a second in a slow match. Telling it from a pause can take
@@ -55,6 +90,8 @@ These hold for every match, whatever its players send and whenever they time out
 - **Same moves.** Every player's turns come from one history, in which a published turn never
   changes. Each update has all the turns that its player hasn't acknowledged. A turn is published as
   soon as it's complete, and an update is then made for everyone who is playing.
+- **Fetching.** Any player of a running match who fetches one of its latest `--history` turns gets
+  exactly the turns that were published from there, up to 30. Any other tick gives an empty run.
 - **Your own moves.** A report is ignored just when PROTOCOL.md says so. Otherwise its inputs and
   fingerprints are recorded for its token's seat, where the first for each tick stands. A turn has
   exactly those inputs. A request records nothing for any other seat, and changes no other match.
@@ -63,16 +100,23 @@ These hold for every match, whatever its players send and whenever they time out
   further than that takes. A link is measured by the fifth longest of its recent samples, as NOTES.md
   defines them. So four samples, however long, can't take its measure past the longest of the rest.
 - **Same retirement.** A retired player's input is missing from just the turns from the tick that
-  they're told, and no turn waits for them. A player is retired only by leaving, or by a check of the
-  timeouts. That retires just those who have been silent for the timeout, and those who have kept
-  another player waiting for one input or fingerprint for both the timeout and 60 ticks. Whenever
-  anyone waits for a turn or a verdict, someone is being timed, and it's never a player who has sent
-  more fingerprints than another who is still playing.
+  they're told until their return, and none of those waits for them. A player is retired only by
+  leaving, or by a check of the timeouts. That retires just those who have been silent for the
+  timeout, and those who have kept another player waiting for one input or fingerprint for both the
+  timeout and 60 ticks, counted from no earlier than their latest return. Whenever anyone waits for a
+  turn or a verdict, someone is being timed. It's never a player who has sent a fingerprint for a tick
+  that another who is still playing hasn't reached.
+- **Coming back.** A retired player comes back just when PROTOCOL.md's four rules say so, by a rejoin
+  with their own token, and never after a leave. They're back from the first tick that isn't published,
+  with their link unmeasured, and nothing that they send for an earlier tick is recorded. Their count of
+  inputs never goes down, and a return takes it past the tick of their retirement, so PROTOCOL.md's test
+  tells a late **retired** from a new one.
 - **Fair blame.** A player is named only if more than half of that tick's players sent one other
-  fingerprint, not counting any from those who were named earlier. Until a split, whoever is outvoted
-  like that is named once the tick is judged, and no earlier difference is missed among the
-  fingerprints that arrived. (A retired player's last 30 may never arrive.) A split is a real
-  difference with no majority, and nobody is named after it. No finding is taken back.
+  fingerprint, not counting any from those who were named earlier. A tick's players are just those who
+  weren't away for it. Until a split, whoever is outvoted like that is named once the tick is judged,
+  and no earlier difference is missed among the fingerprints that arrived. (A retired player's last 30
+  may never arrive.) A split is a real difference with no majority, and nobody is named after it. No
+  finding is taken back.
 - **Seats.** A newcomer gets the next seat whenever the match and the quotas have room, and the quotas
   always hold. One address never has more than `--max-per-host` players waiting or playing, or four
   times that many tokens remembered. A match that has started keeps its game and its seating
@@ -100,11 +144,13 @@ These hold for every match, whatever its players send and whenever they time out
   that a slower link is covered within a second and with no overshoot, that a jittery one keeps the
   match at full pace, and how soon the delay comes back down.
 - That players who keep to the protocol on working links finish their game, whatever another keeps back.
+- That a game which follows PROTOCOL.md's steps gets back after an outage or a restart, and that the
+  others hardly wait for it. Also that a full history doesn't slow the relay.
 - That tokens' values don't affect a game's state or the quotas, and aren't logged.
 - The log's wording, and that it has every event. That it blames only a named player is proved.
 - Whole matches over links that lose, repeat and reorder datagrams, and players who join or play at once.
 - 128 matches of 8 players at 60 ticks a second, on real sockets. That took about a third of one core
-  and 5 MB here, at full speed.
+  here, at full speed.
 
 ## What's checked at run time
 Two things are assumed of the system: its clock never goes back, and a signature has 32 bytes. If
@@ -117,10 +163,11 @@ either were false, the relay would stop.
 | wire, messages | The datagram format, and what it carries |
 | layout | Each datagram's bytes, for proofs alone |
 | lounge, room | All the matches and their quotas, and one match's seats |
-| game | A running match, which joins the next three |
-| lockstep | Assembling turns |
+| game | A running match, which joins the next three rows |
+| lockstep, history | Assembling turns, and keeping the latest |
 | delay | Measuring links and picking the delay |
 | referee | Judging fingerprints |
-| tape | The append-only record of inputs, turns or fingerprints |
+| tape | The append-only record of a player's inputs or fingerprints |
 
-test/support/ has the bot that plays in the tests.
+test/support/ has the bot that plays in the tests. slow/history.stet fills the largest history, and
+is run by hand.
