@@ -72,7 +72,8 @@ a few times as it grew, and for 0.15 s when its match ended.
 - A player whose round trip is more than about 28 ticks can't come back, since their rejoin is always
   more than 30 turns behind. Nor can anyone once all of a match's players are retired, as they are if
   the relay's own link is down for the timeout.
-- A player's game isn't checked while they're away. If it diverges then, they're named at their return.
+- A player's game isn't checked while they're away. If it diverges then, the finding has the tick of
+  their return.
 - A round trip of more than about 28 ticks slows the match. At 60 ticks a second, that's 460 ms.
   A link whose latency is anywhere from 0 to 200 ms each way costs about 2% of the pace.
 - A slower link isn't always covered within a second in a slow match. Telling it from a pause can take
@@ -93,8 +94,9 @@ These hold for every match, whatever its players send and whenever they time out
 - **Fetching.** Any player of a running match who fetches one of its latest `--history` turns gets
   exactly the turns that were published from there, up to 30. Any other tick gives an empty run.
 - **Your own moves.** A report is ignored just when PROTOCOL.md says so. Otherwise its inputs and
-  fingerprints are recorded for its token's seat, where the first for each tick stands. A turn has
-  exactly those inputs. A request records nothing for any other seat, and changes no other match.
+  fingerprints are recorded for its token's seat, where the first for each tick stands, and none
+  counts for a tick before its latest return. A turn has exactly those inputs. A request records
+  nothing for any other seat, and changes no other match.
 - **Same delay.** The delay is part of the turn, so a new one starts on the same tick for all. Up to
   its limit of 30, it covers the *measured* link of everyone who is still playing, and it rises no
   further than that takes. A link is measured by the fifth longest of its recent samples, as NOTES.md
