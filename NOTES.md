@@ -1,7 +1,13 @@
 # Notes
 
 ## Open questions about the spec
-None.
+- **May asks to stop waiting retire someone before the wait has lasted 60 ticks?** For now they can't.
+  In ordinary play, whoever is first to send an input or a fingerprint is for a moment the only player
+  who is waiting. Taken at its word, the ticket would let their one ask retire all the rest, against
+  rule 7. So asks cut the timeout short, but not the 60 ticks that a stall also takes. That's a second
+  at 60 ticks a second, but 6 s at 10.
+- **Should one player be able to drop several?** For now they can, since the ticket counts only those
+  who are waiting. The first to finish a loading screen can drop everyone who is 60 ticks slower.
 
 ## Rules that must always hold
 1. Every player gets exactly the same inputs for each tick.
@@ -20,6 +26,8 @@ None.
 12. A player comes back at the same tick for all of us, and has no input in any turn that they were
     away for.
 13. Only my own token brings me back, and never after I've left.
+14. A player whom we stop waiting for is retired at the same tick for all of us.
+15. Only my own token can ask on my behalf to stop waiting, and I count once.
 
 ## Other rules
 - Anyone who can reach the relay and knows a match's name may join it. There are no accounts.
@@ -61,9 +69,15 @@ None.
 - A player is holding the others up only if someone who is still playing has sent the next fingerprint
   or input, and they haven't. While a fingerprint is awaited, nobody is blamed for a missing input.
   Coming back doesn't count as sending anything, but a fingerprint for any tick that isn't judged does.
-- A slow player is retired only if the others wait the whole timeout, and at least 60 ticks, for a
-  single input or fingerprint of theirs. One who keeps answering just inside that slows the match for
-  as long as the others stay.
+- A slow player is retired only if the others wait at least 60 ticks for a single input or fingerprint
+  of theirs, and either wait the whole timeout or ask to stop. One who keeps answering just inside that
+  slows the match for as long as the others stay.
+- An ask to stop waiting counts only if its player is still playing, and has exactly the turns that are
+  published. It stands until another is published, even if someone is dropped in the meantime.
+- The players who are waiting are those still playing who have sent an input that isn't published or a
+  fingerprint that isn't judged, and aren't holding the others up. One who has crashed since still counts.
+- Once more than half of them have asked, whoever has held them up for 60 ticks is dropped, at the next
+  check of the timeouts. If a timeout runs out at the same check, the code is still 4.
 - Seats go in the order of joining. Before the start, a player who leaves or is silent gives up their seat.
 - A leave from an unknown token isn't remembered. If it overtakes that player's first join, the join
   still takes a seat, and the match may start with a player who has gone.
