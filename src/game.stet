@@ -20,6 +20,7 @@ type Player {
   retired_for: Reason? = none,
   has_left: Bool = false,   // They have sent a leave, though perhaps after they were retired.
   back_at: Uptime? = none,  // when they last came back
+  asked_at: Tick? = none,   // how many turns were published when they last asked to stop waiting
 }
 
 pub type ReturnCount = Int where 0 <= it <= 255, "has to be from 0 to 255"
@@ -99,6 +100,7 @@ pub spec data Record {
   has_left: Bool = false,
   absences: List<Absence> = [],
   back_at: Uptime? = none,
+  asked_at: Tick? = none,
 }
 
 pub spec fn Game.record(self, seat: Int) -> Record {
@@ -112,6 +114,7 @@ pub spec fn Game.record(self, seat: Int) -> Record {
     has_left: @players[seat].has_left,
     absences: @referee.witnesses[seat].absences,
     back_at: @players[seat].back_at,
+    asked_at: @players[seat].asked_at,
   }
 }
 
@@ -180,6 +183,11 @@ pub spec fn Record.after_rejoin(
     absences: @absences + [Absence { from: @inputs.size, until: turns_published }],
     back_at: now,
   }
+}
+
+pub spec fn Record.after_asking(self, turns_received: Tick, turns_published: Tick) -> Record {
+  if @retired_for is not none or turns_received != turns_published { return self }
+  Record { ..self, asked_at: turns_published }
 }
 
 // Whether the tick is between one of the player's retirements and their return, if any, from it.
@@ -384,6 +392,19 @@ pub proof fn turns_show_absences(game: Game, seat: Size) {
   require seat < game.seat_count()
   claim every tick, turn in game.lockstep.turns.history {
     (turn.inputs[seat] is none) == game.record(seat).is_away_for(tick)
+  }
+}
+
+// An ask is about one freeze, so a late or an early one changes nothing.
+pub fn Game.ask_to_stop(edit self, seat: Size, turns_received: Tick) {
+  require seat < @seat_count()
+  claim @record(seat) == (old self).record(seat).after_asking(turns_received, @turns_published())
+  claim every other in 0..@seat_count() {
+    other == seat or @record(other) == (old self).record(other)
+  }
+
+  if @is_playing(seat) and turns_received == @lockstep.turns.end {
+    @players[seat].asked_at = turns_received
   }
 }
 

@@ -15,6 +15,8 @@ pub spec fn request_bytes(incoming: Incoming) -> [u8] {
     :fetch(tick) => header_bytes(0x04, incoming.token) + incoming.cookie + big_endian_bytes(tick, 4)
     :rejoin(turns) =>
       header_bytes(0x05, incoming.token) + incoming.cookie + big_endian_bytes(turns, 4)
+    :stop_waiting(turns) =>
+      header_bytes(0x06, incoming.token) + incoming.cookie + big_endian_bytes(turns, 4)
   }
 }
 
@@ -27,7 +29,7 @@ claim every request: Request {
       and is_run_in_range(report.inputs.first, report.inputs.items.size)
       and is_run_in_range(report.fingerprints.first, report.fingerprints.items.size)
     :leave => true
-    :fetch(number) | :rejoin(number) => 0 <= number < 1 << 32
+    :fetch(number) | :rejoin(number) | :stop_waiting(number) => 0 <= number < 1 << 32
   }
 }
 

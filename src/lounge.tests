@@ -312,6 +312,7 @@ type Step =
   | leave(player: Few)
   | fetch(player: Few, tick: Few)
   | rejoin(player: Few, turns_run: Few)
+  | stop_waiting(player: Few, turns_received: Few)
   | wait(seconds: Seconds)
 
 type Few = u8 where it < 5
@@ -359,6 +360,7 @@ fn Lounge.take_step(
     :leave(player) => (player, :leave)
     :fetch(player, tick) => (player, :fetch(tick))
     :rejoin(player, turns_run) => (player, :rejoin(turns_run))
+    :stop_waiting(player, turns_received) => (player, :stop_waiting(turns_received))
     :wait(seconds) => {
       now += 1s * seconds
       @sweep(now, edit outbox)

@@ -657,6 +657,32 @@ test "of a player who comes back and a newcomer who race for an address's last p
   })
 }
 
+fn stop_waiting(player: Str, turns: u8) -> List<u8> { ask(player, 0x06, be32(turns)) }
+
+test "an ask to stop waiting gets the usual reply, and none if it's the wrong size" {
+  with_relay(() => {
+    expect stop_waiting("a", 0) == packet(0x82, "a", [3])
+    _ = join_match("a", "duel", 3)
+    expect stop_waiting("a", 0) == packet(0x81, "a", [1, 3])
+    expect ask("a", 0x06, [0; 3]).is_empty() and ask("a", 0x06, [0; 5]).is_empty()
+  })
+}
+
+test "an ask counts as being heard from, but acknowledges nothing" {
+  with_short_timeout("", () => {
+    players = ["a", "b", "c"]
+    for player in players { _ = join_match(player, "duel", 3) }
+    for player in players { _ = send(player, 0, (0, 10), (0, 0)) }
+    for _ in 0..3 {
+      wait(600ms)
+      for player in players {
+        update = stop_waiting(player, 10)
+        expect update[4] == 0x83 and update.ends_with(turns_of((0, 10), _ => true))
+      }
+    }
+  })
+}
+
 // Returns the bot once it has left. The last of each three has a bug at tick 2.
 fn play_as_bot(number: Int) -> Bot {
   var bot = Bot {

@@ -10,7 +10,13 @@ pub data Token { high: u64, low: u64 }
 pub const cookie_size = 32
 pub type Cookie = List<u8> where it.size == cookie_size
 
-pub type Request = join(Terms) | report(Report) | leave | fetch(Tick) | rejoin(turns_run: Tick)
+pub type Request =
+  | join(Terms)
+  | report(Report)
+  | leave
+  | fetch(Tick)
+  | rejoin(turns_run: Tick)
+  | stop_waiting(turns_received: Tick)
 
 // The newest stamp that a player has seen.
 pub type Echo = Uptime where it.micros() < 1 << 60

@@ -69,6 +69,7 @@ pub spec fn Room.has_handled(
             :leave => record.after_retiring(:left)
             :rejoin(turns_run) =>
               record.after_rejoin(turns_run, earlier.turns_published(), limits, now)
+            :stop_waiting(turns) => record.after_asking(turns, earlier.turns_published())
           }
         }
     }
@@ -194,6 +195,7 @@ pub fn Room.handle(
       :report(report) => game.receive(seat, report, now)
       :leave => game.retire(seat, :left)
       :rejoin(turns_run) => game.rejoin(seat, turns_run, limits, now)
+      :stop_waiting(turns_received) => game.ask_to_stop(seat, turns_received)
     }
   } else if request is :leave {
     _ = @tokens.remove(seat)
@@ -223,7 +225,7 @@ pub fn Room.answer(
           :refused(refusal) => result == :refused(refusal)
           :usual_reply | :welcome => result == @reply_for(token, now)
         }
-        :join(_) | :report(_) | :leave => result == @reply_for(token, now)
+        :join(_) | :report(_) | :leave | :stop_waiting(_) => result == @reply_for(token, now)
       }
     }
   }

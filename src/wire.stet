@@ -22,6 +22,7 @@ pub table Kind | code: u8 {
   leave        | 0x03
   fetch        | 0x04
   rejoin       | 0x05
+  stop_waiting | 0x06
   challenge    | 0x80
   waiting      | 0x81
   refused      | 0x82
@@ -181,6 +182,7 @@ fn read_incoming(edit input: Cursor) -> Incoming {
     :leave => :leave
     :fetch => :fetch(input.be32())
     :rejoin => :rejoin(input.be32())
+    :stop_waiting => :stop_waiting(input.be32())
     :challenge | :waiting | :refused | :update | :retired | :history => fail Malformed {}
   }
 

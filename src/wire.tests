@@ -31,8 +31,8 @@ test "a join reads back" (players: PlayerCount, tick_rate: TickRate) {
   expect decode(player_wire.encode(sent)) == sent
 }
 
-test "a fetch or a rejoin reads back" (tick: Tick) {
-  sent = incoming(each(:fetch(tick), :rejoin(tick)))
+test "a fetch, a rejoin or an ask to stop waiting reads back" (tick: Tick) {
+  sent = incoming(each(:fetch(tick), :rejoin(tick), :stop_waiting(tick)))
   expect decode(player_wire.encode(sent)) == sent
 }
 

@@ -15,6 +15,7 @@ pub fn encode(incoming: Incoming) -> List<u8> {
     :leave => :leave
     :fetch(_) => :fetch
     :rejoin(_) => :rejoin
+    :stop_waiting(_) => :stop_waiting
   }
 
   var bytes = wire.header(kind, incoming.token) + incoming.cookie
@@ -30,7 +31,7 @@ pub fn encode(incoming: Incoming) -> List<u8> {
       put_run(edit bytes, report.fingerprints, (edit out, hash) => out.put_be64(hash))
     }
     :leave => {}
-    :fetch(tick) | :rejoin(tick) => bytes.put_be32(u32(tick))
+    :fetch(tick) | :rejoin(tick) | :stop_waiting(tick) => bytes.put_be32(u32(tick))
   }
 
   bytes
@@ -71,7 +72,7 @@ pub fn decode(datagram: [u8]) -> Outgoing {
       :refused(Refusal.all.first_where(known => known.code == code) else fail Malformed {})
     }
     :history => :history(read_excerpt(edit input))
-    :join | :report | :leave | :fetch | :rejoin => fail Malformed {}
+    :join | :report | :leave | :fetch | :rejoin | :stop_waiting => fail Malformed {}
   }
 
   if not input.is_at_end() { fail Malformed {} }
