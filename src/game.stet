@@ -205,6 +205,26 @@ pub spec fn Game.has_waited_for(self, seat: Int, timeout: Duration, now: Uptime)
   waited >= timeout and waited.micros() * @tick_rate >= 60 * 1_000_000 and @is_on_the_clock(seat)
 }
 
+// Whether more than half of the players who are waiting have asked to stop, in this freeze.
+pub spec fn Game.is_voted_to_stop(self) -> Bool {
+  seats = range_list(0, @seat_count())
+  2 * seats.count(seat => @has_vote(seat) and @record(seat).asked_at == @turns_published())
+    > seats.count(seat => @has_vote(seat))
+}
+
+spec fn Game.has_vote(self, seat: Int) -> Bool {
+  0 <= seat < @seat_count()
+    and @record(seat).retired_for is none
+    and @is_waiting(seat)
+    and not @is_on_the_clock(seat)
+}
+
+pub spec fn Game.drops(self, seat: Int, now: Uptime) -> Bool {
+  require 0 <= seat < @seat_count()
+
+  @is_voted_to_stop() and @has_waited_for(seat, 0s, now)
+}
+
 // Whether this player will be retired for stalling, if nothing happens but that time passes.
 spec fn Game.is_on_the_clock(self, seat: Int) -> Bool {
   require 0 <= seat < @seat_count()
@@ -410,12 +430,12 @@ pub fn Game.ask_to_stop(edit self, seat: Size, turns_received: Tick) {
 
 // A player can keep sending and still hold the others up, as when their game has hung or they can't
 // hear the relay.
-pub fn Game.retire_stalled(edit self, now: Uptime, timeout: Duration) {
+pub fn Game.retire_stalled(edit self, now: Uptime, timeout: Duration, reason: Reason) {
   claim every seat in 0..@seat_count() {
     before = (old self).record(seat)
     @record(seat)
       == if (old self).has_waited_for(seat, timeout, now) {
-        before.after_retiring(:stalled)
+        before.after_retiring(reason)
       } else {
         before
       }
@@ -426,8 +446,46 @@ pub fn Game.retire_stalled(edit self, now: Uptime, timeout: Duration) {
     // The wait may have begun while this player was away.
     waited = now - max(since, @players[seat].back_at else since)
     if waited < timeout or waited * @tick_rate < 1s * least_stall_ticks { continue }
-    if not @has_sent(seat, need) { @retire(seat, :stalled) }
+    if not @has_sent(seat, need) { @retire(seat, reason) }
   }
+}
+
+// Asks cut the timeout short, but not the 60 ticks. In ordinary play, whoever sends first is for a
+// moment the only one waiting, and could otherwise drop all the rest.
+pub fn Game.retire_dropped(edit self, now: Uptime) {
+  claim every seat in 0..@seat_count() {
+    before = (old self).record(seat)
+    @record(seat)
+      == if (old self).drops(seat, now) { before.after_retiring(:dropped) } else { before }
+  }
+
+  if @have_most_asked() { @retire_stalled(now, 0s, :dropped) }
+}
+
+fn Game.have_most_asked(self) -> Bool {
+  claim result == @is_voted_to_stop()
+
+  var waiting = 0, asking = 0
+  for seat, player in @players {
+    if not @is_held_up(seat) { continue }
+    waiting += 1
+    if player.asked_at == @lockstep.turns.end { asking += 1 }
+  }
+
+  2 * asking > waiting
+}
+
+fn Game.is_held_up(self, seat: Size) -> Bool {
+  require seat < @seat_count()
+  claim result == @has_vote(seat)
+
+  if not @is_playing(seat) or (@wait is some(wait) and not @has_sent(seat, wait.need)) {
+    return false
+  }
+
+  // One who has just come back may owe nothing, and yet have sent nothing to wait on.
+  @lockstep.seats[seat].inputs.end > @lockstep.turns.end
+    or @referee.witnesses[seat].fingerprints.has_any_from(@referee.checked)
 }
 
 fn Game.has_sent(self, seat: Size, need: Need) -> Bool {

@@ -117,6 +117,7 @@ pub spec fn reason_code(reason: Reason) -> u8 {
     :left => 1
     :silent => 2
     :stalled => 3
+    :dropped => 4
   }
 }
 

@@ -172,7 +172,8 @@ test "a player who is retired for any reason stops counting, while their match g
   reason = each(Reason.all)
   rematch = Request.join(Terms { name: "rematch", players: 3, tick_rate: 50 })
   for player in [u8(0), 10] { _ = lounge.join(player, 2) }
-  if reason is :stalled { _ = lounge.press(10, [1], 0s) }
+  if reason is :stalled | :dropped { _ = lounge.press(10, [1], 0s) }
+  if reason is :dropped { _ = lounge.ask(10, :stop_waiting(0), 9s) }
   if reason is not :silent { _ = lounge.press(0, [], 9s) }
   _ = lounge.press(10, [], 9s)
   expect lounge.ask(1, rematch, 9s) == :refused(:host_full)

@@ -683,6 +683,155 @@ test "an ask counts as being heard from, but acknowledges nothing" {
   })
 }
 
+fn with_long_timeout(scene: fn()) {
+  with_options("--timeout 5s", () => {
+    udp_connect_to("d", 8090)
+    scene()
+  })
+}
+
+fn idle(player: Str) -> List<u8> { send(player, 10, (0, 0), (0, 0)) }
+
+// These players keep reporting with nothing new.
+fn idle_for(players: [Str], time: Duration) {
+  until = checkpoint().at + time.ms()
+  while checkpoint().at < until {
+    for player in players { _ = idle(player) }
+    wait(50ms)
+  }
+}
+
+// All play ten ticks. Those who are `live` send three more inputs, and wait two seconds for the
+// rest. Returns when the last player went silent.
+fn freeze_at_ten(players: [Str] = ["a", "b", "c"], live: [Str] = ["a", "b"]) -> Int {
+  for player in players { _ = join_match(player, "duel", u8(players.size)) }
+  play(players, (0, 10))
+  silent_from = checkpoint().at
+  for player in live { _ = send(player, 10, (10, 13), (10, 10)) }
+  idle_for(live, 2s)
+  silent_from
+}
+
+// How many turns are published, in a match where player a has acknowledged ten.
+fn published() -> Int {
+  update = idle("a")
+  expect update[4] == 0x83 and update.be32(44) == 10
+  10 + Int(update[48])
+}
+
+// What a player is told when they're dropped after ten ticks have been checked, with no finding.
+fn was_dropped(player: Str, tick: u8) -> List<u8> {
+  packet(0x84, player, concat([[4], be32(tick), be32(10), [0]]))
+}
+
+test "once most of those waiting have asked, the missing player is dropped, and can come back" {
+  with_long_timeout(() => {
+    since = checkpoint()
+    _ = freeze_at_ten()
+    for _ in 0..2 {
+      expect stop_waiting("a", 10).starts_with(packet(0x83, "a", []))
+    }
+
+    idle_for(["a", "b"], 1s)
+    expect published() == 10
+
+    _ = stop_waiting("b", 10)
+    wait(150ms)
+    for player in ["a", "b"] {
+      expect exchange(player, []).ends_with(turns_of((10, 13), _ => false))
+    }
+
+    expect idle("c") == was_dropped("c", 10) and stop_waiting("c", 13) == was_dropped("c", 10)
+    lines = since.log_lines()
+    address = lines.first_where(line => line.contains("seat 2 starts"))?.cut('(').1 else ""
+    expect lines.filter(line => line.contains("retired"))
+      == ["match duel: seat 2 retired at tick 10: dropped ({address}"]
+
+    expect fetch("c", 10) == history("c", 0, 13, turns_of((10, 13), _ => false))
+    update = rejoin("c", 13)
+    expect update[4] == 0x83 and update[31..39] == concat([be32(13), be32(13)])
+  })
+}
+
+test "an ask with another number of turns doesn't count" {
+  with_long_timeout(() => {
+    silent_from = freeze_at_ten()
+    for player in ["a", "b"] {
+      for turns in [u8(9), 11] { _ = stop_waiting(player, turns) }
+    }
+
+    idle_for(["a", "b"], 4.8s - 1ms * (checkpoint().at - silent_from))
+    expect published() == 10
+    idle_for(["a", "b"], 400ms)
+    expect published() == 13 and idle("c") == c_was_silent(10, checked: 10)
+  })
+}
+
+test "an ask lapses when another turn is published" {
+  with_long_timeout(() => {
+    _ = freeze_at_ten()
+    _ = stop_waiting("a", 10)
+    _ = send("c", 10, (10, 11), (10, 10))
+    idle_for(["a", "b"], 2s)
+    _ = stop_waiting("b", 11)
+    idle_for(["a", "b"], 500ms)
+    expect published() == 11
+
+    _ = stop_waiting("a", 11)
+    wait(200ms)
+    expect idle("c") == was_dropped("c", 11)
+  })
+}
+
+test "two asks from three who are waiting are enough" {
+  with_long_timeout(() => {
+    _ = freeze_at_ten(["a", "b", "c", "d"], live: ["a", "b", "d"])
+    for player in ["a", "b"] { _ = stop_waiting(player, 10) }
+    wait(200ms)
+    expect idle("c") == was_dropped("c", 10) and idle("d")[4] == 0x83
+  })
+}
+
+test "two who have gone at once are dropped together" {
+  with_long_timeout(() => {
+    _ = freeze_at_ten(["a", "b", "c", "d"])
+    _ = stop_waiting("a", 10)
+    idle_for(["a", "b"], 500ms)
+    expect published() == 10
+
+    _ = stop_waiting("b", 10)
+    wait(200ms)
+    for player in ["c", "d"] { expect idle(player) == was_dropped(player, 10) }
+  })
+}
+
+test "in a duel, one ask drops a player whose game has hung" {
+  with_long_timeout(() => {
+    for player in ["a", "b"] { _ = join_match(player, "duel", 2) }
+    play(["a", "b"], (0, 10))
+    _ = send("a", 10, (10, 11), (10, 10))
+    idle_for(["a", "b"], 2s)
+    _ = stop_waiting("a", 10)
+    wait(200ms)
+    expect idle("b") == was_dropped("b", 10)
+  })
+}
+
+test "players whose game is over can stop waiting for a last fingerprint" {
+  with_long_timeout(() => {
+    for player in ["a", "b", "c"] { _ = join_match(player, "duel", 3) }
+    for player in ["a", "b", "c"] { _ = send(player, 0, (0, 10), (0, 0)) }
+    for player in ["a", "b"] { _ = send(player, 10, (10, 10), (0, 10)) }
+    _ = send("c", 10, (10, 10), (0, 9))
+    idle_for(["a", "b"], 2s)
+    expect idle("a")[39..44] == concat([be32(9), [0]])
+
+    for player in ["a", "b"] { _ = stop_waiting(player, 10) }
+    wait(200ms)
+    expect idle("c") == was_dropped("c", 10) and idle("a")[39..44] == concat([be32(10), [0]])
+  })
+}
+
 // Returns the bot once it has left. The last of each three has a bug at tick 2.
 fn play_as_bot(number: Int) -> Bot {
   var bot = Bot {

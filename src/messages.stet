@@ -62,6 +62,7 @@ pub table Reason | code: u8 {
   left           | 1
   silent         | 2
   stalled        | 3
+  dropped        | 4
 }
 
 pub table Refusal | code: u8 {

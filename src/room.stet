@@ -75,7 +75,7 @@ pub spec fn Room.has_handled(
     }
 }
 
-// A sweep retires whoever is silent or has held the others up, and nobody else.
+// A sweep retires whoever is dropped, is silent or has held the others up, and nobody else.
 pub spec fn Room.has_swept(
   self,
   before: Room,
@@ -103,6 +103,7 @@ spec fn swept_record(
   require 0 <= seat < game.seat_count()
 
   record = game.record(seat)
+  if game.drops(seat, now) { return record.after_retiring(:dropped) }
   if is_silent { return record.after_retiring(:silent) }
   if game.has_waited_for(seat, timeout, now) { record.after_retiring(:stalled) } else { record }
 }
@@ -240,7 +241,8 @@ pub fn Room.answer(
   @reply_for(token, now)
 }
 
-// Removes the `silent` players and any who are stalling. Before the start, that frees their seats.
+// Removes the `silent` players, and any who are stalling or whom the others have stopped waiting
+// for. Before the start, that frees their seats.
 pub fn Room.sweep(edit self, silent: [Token], timeout: Duration, now: Uptime, edit outbox: Outbox) {
   claim @has_swept(old self, silent, timeout, now)
   claim if @turns_published() > (old self).turns_published() {
@@ -252,13 +254,15 @@ pub fn Room.sweep(edit self, silent: [Token], timeout: Duration, now: Uptime, ed
 
   edit game = @game else return @tokens.retain(token => not silent.has(token))
   spec before = game
+  game.retire_dropped(now)
+  spec remaining = game
   for seat, token in @tokens {
     invariant every other in 0..@tokens.size {
       game.record(other)
         == if other < seat and silent.has(@tokens[other]) {
-          before.record(other).after_retiring(:silent)
+          remaining.record(other).after_retiring(:silent)
         } else {
-          before.record(other)
+          remaining.record(other)
         }
     }
 
@@ -269,7 +273,7 @@ pub fn Room.sweep(edit self, silent: [Token], timeout: Duration, now: Uptime, ed
     game.has_waited_for(seat, timeout, now) == before.has_waited_for(seat, timeout, now)
   }
 
-  game.retire_stalled(now, timeout)
+  game.retire_stalled(now, timeout, :stalled)
   prove every seat, token in @tokens {
     game.record(seat) == swept_record(before, seat, silent.has(token), timeout, now)
   }
