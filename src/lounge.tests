@@ -300,6 +300,109 @@ test "a return counts toward the address that the player joined from, wherever t
   expect outbox.replies == [Outgoing { token: token_of(2), reply: :refused(:host_full) }]
 }
 
+// Sweeps, and returns which of the first match's seats are still playing.
+fn Lounge.playing_at(edit self, now: Duration) -> List<Int> {
+  _ = @sweep_at(now)
+  room = @rooms["duel"]
+  List.filled_by(room.tokens.size, seat => seat).filter(seat => room.is_in_play(room.tokens[seat]))
+}
+
+fn Lounge.stop_waiting(edit self, players: [u8], turns: Int, now: Duration) {
+  for player in players { _ = @ask(player, :stop_waiting(turns), now) }
+}
+
+// The first `waiting` players have sent their inputs for tick 0, and the rest haven't.
+fn frozen(players: u8, waiting: u8, tick_rate: Int = 50) -> Lounge {
+  var lounge = Lounge.new(Limits { timeout: 5m, max_matches: 1, max_per_host: 8 })
+  for player in 0..players {
+    _ = lounge.ask(player, :join(Terms { name: "duel", players, tick_rate }), 0s)
+  }
+
+  for player in 0..waiting { _ = lounge.press(player, [1], 0s) }
+  lounge
+}
+
+test "it takes more than half of those who are waiting, and each counts once" {
+  players = u8(each(2..9))
+  waiting = u8(each(1..Int(players)))
+  var lounge = frozen(players, waiting)
+
+  // Those who are holding the others up have no say.
+  for player in waiting..players { lounge.stop_waiting([player], 0, 2s) }
+  for player in 0..waiting / 2 { lounge.stop_waiting([player, player], 0, 2s) }
+  expect lounge.playing_at(3s).size == players
+
+  lounge.stop_waiting([waiting - 1], 0, 3s)
+  expect lounge.playing_at(3s) == List.filled_by(waiting, seat => seat)
+}
+
+test "an ask stands until the wait has lasted 60 ticks, and drops nobody sooner" {
+  (tick_rate, least) = each((1, 60s), (60, 1s), (240, 250ms))
+  var lounge = frozen(8, waiting: 1, tick_rate)
+  lounge.stop_waiting([0], 0, 0s)
+  expect lounge.playing_at(least - 1ms).size == 8
+  expect lounge.playing_at(least) == [0]
+}
+
+test "an ask drops nobody while nobody is waiting, nor after the one who was has left" {
+  var lounge = frozen(3, waiting: 0)
+  lounge.stop_waiting([0, 1, 2], 0, 2s)
+  expect lounge.playing_at(4s) == [0, 1, 2]
+
+  _ = lounge.press(0, [1], 4s)
+  _ = lounge.ask(0, :leave, 4s)
+  expect lounge.playing_at(9s) == [1, 2]
+}
+
+test "a retired player's ask doesn't count, and nor do they" {
+  var lounge = frozen(4, waiting: 3)
+  lounge.stop_waiting([0], 0, 2s)
+  _ = lounge.ask(0, :leave, 2s)
+  lounge.stop_waiting([0, 1], 0, 2s)
+  expect lounge.playing_at(3s) == [1, 2, 3]
+
+  _ = lounge.ask(2, :leave, 3s)
+  expect lounge.playing_at(3s) == [1]
+}
+
+test "an ask isn't kept for a later freeze, or undone by a late one" {
+  var lounge = frozen(2, waiting: 1)
+  lounge.stop_waiting([0], 1, 0s)
+  _ = lounge.press(0, [1, 2], 0s)
+  _ = lounge.press(1, [1], 0s)
+  expect lounge.playing_at(2s) == [0, 1]
+
+  for turns in [1, 0, 2] { lounge.stop_waiting([0], turns, 2s) }
+  expect lounge.playing_at(2s) == [0]
+}
+
+test "a player who comes back into a freeze gets 60 ticks of their own" {
+  var lounge = dropped_one()
+  _ = lounge.press_from(0, 2, 1, 10s)
+  lounge.stop_waiting([0], 2, 10s)
+  _ = lounge.ask(2, :rejoin(2), 11s)
+  expect lounge.playing_at(11.2s) == [0, 2]
+  expect lounge.playing_at(12199ms) == [0, 2]
+  expect lounge.playing_at(12.2s) == [0]
+}
+
+test "and is one of those waiting only once they've sent something" {
+  var lounge = dropped_one()
+  report = Report {
+    echo: 10s,
+    turns_received: 2,
+    inputs: Run { first: 2, items: [] },
+    fingerprints: Run { first: 0, items: [7] },
+  }
+
+  _ = lounge.ask(0, :report(report), 10s)
+  _ = lounge.ask(2, :rejoin(2), 10s)
+  has_sent = each(false, true)
+  if has_sent { _ = lounge.press_from(2, 2, 1, 10s) }
+  lounge.stop_waiting([0], 2, 12s)
+  expect lounge.playing_at(12s).has(1) == has_sent
+}
+
 // Few players, names and ticks, so that steps often meet and reports are often accepted.
 type Step =
   | join(player: Few, is_duel: Bool, is_trio: Bool)

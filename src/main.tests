@@ -832,6 +832,26 @@ test "players whose game is over can stop waiting for a last fingerprint" {
   })
 }
 
+test "when the last asks race with the missing input, all are told the same tick" {
+  with_long_timeout(() => {
+    _ = freeze_at_ten()
+    lateness = each(0ms, 50ms, 200ms)
+    simulate(only: [], () => {
+      _ = tasks.map(["a", "b", "c"], player => {
+        if player != "c" { return stop_waiting(player, 10) }
+        wait(lateness)
+        send("c", 10, (10, 11), (10, 10))
+      })
+    })
+
+    wait(200ms)
+    is_dropped = idle("c") == was_dropped("c", 10)
+    expect is_dropped or idle("c")[4] == 0x83
+    turns = turns_of((10, if is_dropped { 13 } else { 11 }), _ => not is_dropped)
+    for player in ["a", "b"] { expect idle(player).ends_with(turns) }
+  })
+}
+
 // Returns the bot once it has left. The last of each three has a bug at tick 2.
 fn play_as_bot(number: Int) -> Bot {
   var bot = Bot {

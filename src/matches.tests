@@ -39,6 +39,7 @@ type World {
   bots: List<Bot>,
   lines: List<Line>,
   troubles: List<Trouble>,
+  impatient: List<Int> = [],  // the players who ask to stop waiting at every tick of the match
   flights: List<Flight> = [],
   fingerprints_sent: List<Int>,     // how many of each bot's have reached the lounge
   turn_times: List<Duration> = [],  // when each of the first bot's turns reached it
@@ -105,7 +106,11 @@ fn World.run_for(edit self, time: Duration) {
     if @now.ms() % 100 == 0 { @lounge.sweep(@now, edit outbox) }
     for sent in outbox.replies { @launch(Int(sent.token.low), false, wire.encode(sent)) }
     for player in 0..@bots.size {
-      if @is_frame_due(player) { @launch(player, true, @bots[player].frame()) }
+      if not @is_frame_due(player) { continue }
+      @launch(player, true, @bots[player].frame())
+      if @impatient.has(player) and @bots[player].update is not none {
+        @launch(player, true, @bots[player].ask_to_stop())
+      }
     }
   }
 }
@@ -448,9 +453,48 @@ test "after any outages, with datagrams lost, late and repeated, all get back to
   expect world.bots[0].retired_at is none and world.pace() > 60
 }
 
+test "players who keep asking to stop waiting drop nobody whose link works" (
+  is_impatient: [Bool; 3],
+  link: (Millis, ShortMillis, FewPercent),
+  seed: u64,
+) {
+  var world = World.new(3, 200, steady(1ms), seed)
+  world.lines[2] = Line { latency: 1ms * link.0, jitter: 1ms * link.1, loss_percent: link.2 }
+  world.impatient = [0, 1, 2].filter(player => is_impatient[player])
+  world.run_until(now => now.bots.all(bot => bot.farewell is not none))
+  world.expect_same_moves()
+  expect world.bots.all(bot => bot.farewell?.reason == :left)
+}
+
+test "a player who is dropped is missing from the same turns for all, and gets back" (
+  link: (ShortMillis, ShortMillis, FewPercent),
+  seed: u64,
+) {
+  set_time_limit(120s)
+  var world =
+    trio(Line { latency: 1ms * link.0, jitter: 1ms * link.1, loss_percent: link.2 }, 60, seed)
+  world.impatient = [0, 1, 2]
+  world.bots[2].comes_back = true
+  world.pause(each(:frozen, :cut_off), 2s)
+  expect world.bots[0].turns.last() is some(turn) and turn.inputs[world.seat_of(2)] is none
+
+  world.run_for(4s)
+  world.expect_all_back()
+  expect world.bots[2].absences.size == 1 and world.bots[..2].all(bot => bot.retired_at is none)
+}
+
+fn Lounge.hear_ask(edit self, bot: Bot, now: Duration, edit outbox: Outbox) {
+  @handle(bot.token, :v4(1), :stop_waiting(bot.turns.size), now, edit outbox)
+}
+
 // Player 0 runs their turns as fast as they come, and claims a 15 s round trip until `honest_from`.
 // Player 1 keeps to the protocol, on a perfect link. Returns both after a minute.
-fn duel_with_a_cheat(tick_rate: TickRate, timeout: Duration, honest_from: Duration) -> List<Bot> {
+fn duel_with_a_cheat(
+  tick_rate: TickRate,
+  timeout: Duration,
+  honest_from: Duration,
+  is_impatient: Bool,
+) -> List<Bot> {
   var lounge = Lounge.new(Limits { timeout, max_matches: 1, max_per_host: 2 })
   terms = Terms { name: "duel", players: 2, tick_rate }
   var bots =
@@ -467,6 +511,7 @@ fn duel_with_a_cheat(tick_rate: TickRate, timeout: Duration, honest_from: Durati
       lounge.handle(incoming.token, :v4(1), incoming.request, now, edit outbox)
     }
 
+    if is_impatient { lounge.hear_ask(bots[0], now, edit outbox) }
     lounge.sweep(now, edit outbox)
     for sent in outbox.replies { bots[Int(sent.token.low)].hear(wire.encode(sent)) }
   }
@@ -476,7 +521,8 @@ fn duel_with_a_cheat(tick_rate: TickRate, timeout: Duration, honest_from: Durati
 
 test "a fall in the delay doesn't get a player retired, though they send no input for a while" {
   (tick_rate, timeout) = each((2, 10s), (10, 2s), (25, 1s), (50, 1s))
-  honest = duel_with_a_cheat(tick_rate, timeout, honest_from: 20s)[1]
+  honest =
+    duel_with_a_cheat(tick_rate, timeout, honest_from: 20s, is_impatient: each(false, true))[1]
   expect honest.farewell is none
   expect honest.turns.any(turn => turn.delay == 30) and honest.turns.last()?.delay is some(1..=3)
 }
@@ -507,7 +553,7 @@ fn unsent<T: Copy + Owned>(items: [T], first: Tick) -> Run<T> {
 
 // Player 0 never leaves, and keeps to the last ration for good. Players 1 and 2 keep to the
 // protocol, on perfect links. Returns all three, five timeouts after the other rations have ended.
-fn match_with_a_cheat(rations: [Ration], last: Ration) -> List<Bot> {
+fn match_with_a_cheat(rations: [Ration], last: Ration, is_impatient: Bool = false) -> List<Bot> {
   var lounge = Lounge.new(Limits { timeout: 2s, max_matches: 1, max_per_host: 3 })
   terms = Terms { name: "final", players: 3, tick_rate: 50 }
   var bots = List.filled_by(3, at => Bot {
@@ -532,6 +578,7 @@ fn match_with_a_cheat(rations: [Ration], last: Ration) -> List<Bot> {
       lounge.handle(incoming.token, :v4(1), incoming.request, now, edit outbox)
     }
 
+    if is_impatient { lounge.hear_ask(bots[0], now, edit outbox) }
     lounge.sweep(now, edit outbox)
     for sent in outbox.replies { bots[Int(sent.token.low)].hear(wire.encode(sent)) }
   }
@@ -562,5 +609,5 @@ test "whatever one player keeps back, and for however long, the others finish th
   rations: [Ration; 4],
   last: Ration,
 ) {
-  expect_finished(match_with_a_cheat(rations, last)[1..])
+  expect_finished(match_with_a_cheat(rations, last, is_impatient: each(false, true))[1..])
 }

@@ -93,6 +93,15 @@ pub fn Bot.frame(edit self) -> List<u8> {
   player_wire.encode(Incoming { token: @token, cookie: @cookie, request })
 }
 
+// The datagram that asks to stop waiting.
+pub fn Bot.ask_to_stop(self) -> List<u8> {
+  player_wire.encode(Incoming {
+    token: @token,
+    cookie: @cookie,
+    request: :stop_waiting(@turns.size),
+  })
+}
+
 fn Bot.is_catching_up(self) -> Bool {
   @is_away() or @fingerprints.size < (@update?.fingerprints_received else 0)
 }
