@@ -24,6 +24,24 @@ before the match starts gives up your seat, and is answered by **refused** with 
 Whenever a **challenge** arrives, put its cookie in every later request. That happens at your first
 join, and again if your address changes.
 
+## Stopping a wait
+When your game has been frozen for a while, you can ask the relay not to sit out its timeout. That goes
+for a game that's over, and is waiting for `checked`, too. Send **stop waiting** with the number of turns
+that you have, and keep sending it beside your reports until the freeze ends, since it may be lost.
+
+- It counts only if you're still playing, and that's exactly how many turns are published. It lapses
+  when another is published. A repeat changes nothing, and it can't be taken back.
+- The relay waits for one thing at a time: the next fingerprint to judge, if anyone who is playing has
+  sent one that isn't judged, and otherwise the next input. Those who owe it are *waited for*. Any
+  other player is *waiting* if they've sent an input that isn't published or a fingerprint that isn't
+  judged.
+- Once more than half of those who are waiting have asked, all who are waited for are retired with
+  code 4, at the relay's next check. It checks ten times a second.
+- Nobody is retired that way until they've been waited for, for that one thing, for 60 ticks since the
+  wait began or since they came back. An earlier ask stands until then.
+
+It's a retirement like any other. Inputs that had arrived are still played, and the player can come back.
+
 ## Getting back
 A **retired** may be a late copy of one that you've since come back from, and an **update** may be
 from before you were retired. So keep the highest tick of any **retired**, and the highest count of
@@ -66,6 +84,7 @@ are zeros until you have one).
 | 0x03 | leave | nothing |
 | 0x04 | fetch | the first tick that you want `u32` |
 | 0x05 | rejoin | how many turns you have run `u32` |
+| 0x06 | stop waiting | how many turns you have `u32` |
 
 A *run* is its first tick `u32`, a count `u8` (0 to 30), and that many items for consecutive ticks.
 Ticks go from 0 to 2^32 - 2. Start each run at the count that the relay has acknowledged, and
@@ -85,12 +104,15 @@ request gets one reply. An update is also sent when the match starts, and whenev
 | 0x81 | waiting | seats taken `u8`, players `u8` |
 | 0x82 | refused | `u8`: 1 the match has other terms, 2 it has started, 3 you aren't in a match, 4 the relay is full, 5 your IP address has too many players, or has had too many lately, 6 you can't come back |
 | 0x83 | update | your seat `u8` (from 0), players `u8`, stamp `u64`, your inputs received `u32`, your fingerprints received `u32`, verdicts, a run of every turn that you haven't acknowledged |
-| 0x84 | retired | `u8`: 1 you left, 2 you went silent, 3 you held the others up. Then the first tick without you `u32`, and verdicts |
+| 0x84 | retired | `u8`: 1 you left, 2 you went silent, 3 you held the others up, 4 they stopped waiting for you. Then the first tick without you `u32`, and verdicts |
 | 0x85 | history | your seat `u8`, players `u8`, the oldest tick that's kept `u32`, how many turns are published `u32`, a run of up to 30 turns from the tick that you fetched |
 
 Any player of a running match, retired or not, gets **history** for a **fetch**. If the tick is too
 old or isn't published, the run starts there and is empty. A fetch counts as being heard from, but
 acknowledges nothing. Anyone else gets their usual reply.
+
+A **stop waiting** gets your usual reply, whether or not it counts as an ask. Like a fetch, it counts
+as being heard from, but acknowledges nothing.
 
 For a **rejoin** from a retired player of a running match, the first of these that applies decides.
 Anyone else gets their usual reply.

@@ -14,7 +14,7 @@ import zlib
 
 TICK_RATE = 60
 TOP_SPEED = 10  # how many turns it runs in one tick, when it's catching up
-JOIN, REPORT, LEAVE, FETCH, REJOIN = 0x01, 0x02, 0x03, 0x04, 0x05
+JOIN, REPORT, LEAVE, FETCH, REJOIN, STOP_WAITING = 0x01, 0x02, 0x03, 0x04, 0x05, 0x06
 CHALLENGE, WAITING, REFUSED, UPDATE, RETIRED, HISTORY = 0x80, 0x81, 0x82, 0x83, 0x84, 0x85
 HOST_FULL = 5
 
@@ -39,9 +39,9 @@ def run_from(first, items, layout):
 
 
 class Player:
-    def __init__(self, name, players, length, drift_at, saved_token):
+    def __init__(self, name, players, length, drift_at, patience, saved_token):
         self.terms = bytes([players, TICK_RATE, len(name)]) + name
-        self.length, self.drift_at = length, drift_at
+        self.length, self.drift_at, self.patience = length, drift_at, patience
         self.token, self.cookie = saved_token or os.urandom(16), bytes(32)
         self.has_restarted = saved_token is not None
         self.seat = self.farewell = self.published = None
@@ -49,6 +49,7 @@ class Player:
         self.turns, self.inputs, self.fingerprints = [], [0], []
         self.state = 0
         self.vain_ticks = 0  # those that have brought a retired since the last history or update
+        self.frozen_ticks = 0  # those in a row in which it was playing, but had no turn to run
 
     def is_away(self):
         return self.farewell is not None or (self.has_restarted and self.seat is None)
@@ -58,6 +59,9 @@ class Player:
 
     def is_done(self):
         return self.farewell is not None and (self.has_finished() or self.vain_ticks >= 2 * TICK_RATE)
+
+    def is_out_of_patience(self):
+        return self.patience is not None and self.frozen_ticks > self.patience * TICK_RATE
 
     def hear(self, datagram):
         """Returns the reply's kind, or None if it isn't for this player."""
@@ -108,10 +112,13 @@ class Player:
         return first <= len(self.turns)
 
     def run_ticks(self):
+        turns_run = len(self.fingerprints)
         self.run_next_tick()
         for _ in range(TOP_SPEED - 1):
             if self.is_away() or len(self.fingerprints) < self.fingerprints_received:
                 self.run_next_tick()
+        is_frozen = self.seat is not None and not self.is_away() and len(self.fingerprints) == turns_run
+        self.frozen_ticks = self.frozen_ticks + 1 if is_frozen else 0
 
     def run_next_tick(self):
         tick = len(self.fingerprints)
@@ -138,6 +145,8 @@ class Player:
             yield REPORT, (struct.pack(">QI", self.stamp, len(self.turns))
                            + run_from(self.inputs_received, self.inputs, "I")
                            + run_from(self.fingerprints_received, self.fingerprints, "Q"))
+            if self.is_out_of_patience():
+                yield STOP_WAITING, struct.pack(">I", len(self.turns))
 
 
 def play(player, link):
@@ -172,6 +181,8 @@ def main():
     parser.add_argument("players", type=int)
     parser.add_argument("--drift-at", type=int, help="have a bug at this tick")
     parser.add_argument("--ticks", type=int, default=2 * TICK_RATE, help="how long the game is")
+    parser.add_argument("--patience", type=float, metavar="SECONDS",
+                        help="ask to stop waiting once the game has been frozen for this long")
     parser.add_argument("--token-file", type=pathlib.Path,
                         help="save the token here, or go back to its match if it's here already")
     options = parser.parse_args()
@@ -180,7 +191,8 @@ def main():
     link.connect((host, int(port)))
     file = options.token_file
     saved_token = file.read_bytes() if file and file.exists() else None
-    player = Player(options.match.encode(), options.players, options.ticks, options.drift_at, saved_token)
+    player = Player(options.match.encode(), options.players, options.ticks, options.drift_at,
+                    options.patience, saved_token)
     if file:
         file.touch(mode=0o600)
         file.write_bytes(player.token)
