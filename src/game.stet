@@ -53,6 +53,11 @@ pub type Game {
   claim @referee.checked <= @lockstep.turns.end
   claim every witness in @referee.witnesses { witness.fingerprints.end <= @lockstep.turns.end }
 
+  // No ask is kept for a freeze that's still to come, so one that has lapsed never counts again.
+  claim every player in @players {
+    if player.asked_at is some(turns) { turns <= @lockstep.turns.end }
+  }
+
   claim every event in @events { @bears_out(event) }
   claim every method { @follows(old self) }
 
@@ -460,6 +465,22 @@ pub fn Game.retire_dropped(edit self, now: Uptime) {
   }
 
   if @have_most_asked() { @retire_stalled(now, 0s, :dropped) }
+}
+
+// The harms that asks must never do, whatever the rule for them is. Whoever is dropped is to blame,
+// and has had 60 ticks. And someone who asked in this very freeze, and was waiting, plays on.
+pub proof fn drops_fairly(game: Game, seat: Size, now: Uptime) {
+  require seat < game.seat_count(), game.record(seat).retired_for is none
+  require game.times_fairly(), game.drops(seat, now)
+
+  claim game.is_to_blame(seat)
+  claim game.wait is some(wait) and (now - wait.since).micros() * game.tick_rate >= 60 * 1_000_000
+  claim any other in 0..game.seat_count() {
+    game.record(other).retired_for is none
+      and game.record(other).asked_at == game.turns_published()
+      and game.is_waiting(other)
+      and not game.drops(other, now)
+  }
 }
 
 fn Game.have_most_asked(self) -> Bool {
