@@ -4,7 +4,8 @@ A UDP relay for games in which every computer runs the whole game and only butto
 It gathers 2 to 8 players' inputs into identical numbered turns, and repeats each turn until it's
 acknowledged. It fits the shared input delay to the slowest link, retires a vanished player at an
 agreed tick, and compares fingerprints of the players' games to find who diverged, and when. A player
-who dropped out can fetch the turns that they missed, and come back while the others play on.
+who dropped out can fetch the turns that they missed, and come back while the others play on. Players
+who can see that someone has gone can ask it to stop waiting, and needn't sit out the timeout.
 
 ## Running it
 
@@ -31,15 +32,23 @@ with that player's address and both fingerprints. To connect your own game, read
 | `--max-returns N` | 3 | How many times a retired player may come back, from 0 to 255 |
 
 ### Choosing a timeout
-When a link drops, everyone else freezes for the timeout. If your games come back by themselves, try
-`--timeout 2s`, or `1s` on a wired LAN. A player who is retired by mistake then only misses a moment of
-play, though it uses one of their returns, so raise `--max-returns` on poor links. Keep the timeout
-longer than a game's usual hitches, such as loading a level. If your games can't come back, keep the
-default.
+When a link drops, everyone else freezes for the timeout, unless they ask to stop waiting. If your
+games come back by themselves, try `--timeout 2s`, or `1s` on a wired LAN. A player who is retired by
+mistake then only misses a moment of play, though it uses one of their returns, so raise
+`--max-returns` on poor links. Keep the timeout longer than a game's usual hitches, such as loading a
+level. If your games can't come back, keep the default.
 
 To see a return, start the relay with `--timeout 1s` and the players with `--ticks 1200`. Stop one for a
 few seconds with `kill -STOP`, and then `kill -CONT` it. One that has `--token-file FILE` also comes back
 after a restart.
+
+### Stopping a wait
+A game that needs a long timeout can give its players a "stop waiting" button. Once more than half of
+those who are waiting have asked, whoever they're waiting for is retired, and the log says `dropped`.
+The wait has to have lasted 60 ticks, so that nobody is dropped for being a moment behind.
+
+To see it, start the relay with `--timeout 30s` and the players with `--ticks 600 --patience 2`, and kill
+one. The others play on two seconds later. Without `--patience`, a demo player never asks.
 
 ### Memory for histories
 The default history is ten minutes at 60 ticks a second. A game that restarts from tick 0 can come
@@ -69,6 +78,12 @@ a few times as it grew, and for 0.15 s when its match ended.
   ticks, and one who answers just inside the timeout slows the match for as long as the others stay.
   One who keeps coming back and going silent freezes the others for the timeout each time, up to
   `--max-returns` more times.
+- Only those who are waiting have a say in stopping a wait. So one player who is first through a loading
+  screen can drop all who are 60 ticks slower, and each drop costs one of their returns. Sixty ticks is
+  a quarter of a second at 240 ticks a second. In a slow match it may be longer than the timeout, and
+  asking then saves no time.
+- Computers that crash at different ticks are dropped one after another, 60 ticks apart. Until its turn,
+  one that got further counts as waiting. If those are half of the waiting, it takes the timeout.
 - A player whose round trip is more than about 28 ticks can't come back, since their rejoin is always
   more than 30 turns behind. Nor can anyone once all of a match's players are retired, as they are if
   the relay's own link is down for the timeout.
@@ -103,11 +118,17 @@ These hold for every match, whatever its players send and whenever they time out
   defines them. So four samples, however long, can't take its measure past the longest of the rest.
 - **Same retirement.** A retired player's input is missing from just the turns from the tick that
   they're told until their return, and none of those waits for them. A player is retired only by
-  leaving, or by a check of the timeouts. That retires just those who have been silent for the
-  timeout, and those who have kept another player waiting for one input or fingerprint for both the
-  timeout and 60 ticks, counted from no earlier than their latest return. Whenever anyone waits for a
-  turn or a verdict, someone is being timed. It's never a player who has sent a fingerprint for a tick
-  that another who is still playing hasn't reached.
+  leaving, or by a check of the timeouts. That retires just those who are dropped, those who have been
+  silent for the timeout, and those who have kept another player waiting for one input or fingerprint
+  for both the timeout and 60 ticks, counted from no earlier than their latest return. Whenever anyone
+  waits for a turn or a verdict, someone is being timed. It's never a player who has sent a fingerprint
+  for a tick that another who is still playing hasn't reached.
+- **Stopping a wait.** An ask is recorded for its own token's seat alone, and just when that player is
+  still playing and has exactly the turns that are published. It counts once, and never after another
+  turn is published. A check of the timeouts drops a player just when more than half of those who are
+  waiting have asked, and that player has been timed for 60 ticks. So it's only ever someone who is
+  holding another up, and at least one player who asked isn't dropped. All that's proved of a retirement
+  holds for a drop.
 - **Coming back.** A retired player comes back just when PROTOCOL.md's four rules say so, by a rejoin
   with their own token, and never after a leave. They're back from the first tick that isn't published,
   with their link unmeasured, and nothing that they send for an earlier tick is recorded. Their count of
@@ -145,9 +166,11 @@ These hold for every match, whatever its players send and whenever they time out
 - How a link's samples follow the real link. That is, that a pause moves the delay by at most 2 ticks,
   that a slower link is covered within a second and with no overshoot, that a jittery one keeps the
   match at full pace, and how soon the delay comes back down.
-- That players who keep to the protocol on working links finish their game, whatever another keeps back.
+- That players who keep to the protocol on working links finish their game, whatever another keeps back
+  and however often another asks to stop waiting.
 - That a game which follows PROTOCOL.md's steps gets back after an outage or a restart, and that the
   others hardly wait for it. Also that a full history doesn't slow the relay.
+- That the others are playing again within 0.2 s of the deciding ask, once the wait has lasted 60 ticks.
 - That tokens' values don't affect a game's state or the quotas, and aren't logged.
 - The log's wording, and that it has every event. That it blames only a named player is proved.
 - Whole matches over links that lose, repeat and reorder datagrams, and players who join or play at once.
