@@ -102,57 +102,55 @@ a few times as it grew, and for 0.15 s when its match ended.
 - A match of two never names who diverged, and nor does any match after a split.
 
 ## What's proved
-These hold for every match, whatever its players send and whenever they time out.
-- **Same moves.** Every player's turns come from one history, in which a published turn never
-  changes. Each update has all the turns that its player hasn't acknowledged. A turn is published as
-  soon as it's complete, and an update is then made for everyone who is playing.
+These hold for every match, whatever its players send and whenever they time out. They're about the
+relay alone, and not the demo player. Those about time take the relay's clock as given.
+- **Same moves.** All players get their turns from one history, in which a published turn never
+  changes. A turn is published as soon as it's complete, and an update is then made for everyone who is
+  playing. Each update has all the turns that its player hasn't acknowledged.
 - **Fetching.** Any player of a running match who fetches one of its latest `--history` turns gets
-  exactly the turns that were published from there, up to 30. Any other tick gives an empty run.
+  exactly the turns that were published from there, up to 30. Any other tick gives no turns.
 - **Your own moves.** A report is ignored just when PROTOCOL.md says so. Otherwise its inputs and
-  fingerprints are recorded for its token's seat, where the first for each tick stands, and none
-  counts for a tick before its latest return. A turn has exactly those inputs. A request records
-  nothing for any other seat, and changes no other match.
+  fingerprints are recorded for your seat, and the first for each tick stands. A turn has exactly the
+  inputs that were recorded. Your requests record nothing for another seat, and change no other match.
 - **Same delay.** The delay is part of the turn, so a new one starts on the same tick for all. Up to
   its limit of 30, it covers the *measured* link of everyone who is still playing, and it rises no
-  further than that takes. A link is measured by the fifth longest of its recent samples, as NOTES.md
-  defines them. So four samples, however long, can't take its measure past the longest of the rest.
-- **Same retirement.** A retired player's input is missing from just the turns from the tick that
-  they're told until their return, and none of those waits for them. A player is retired only by
-  leaving, or by a check of the timeouts. That retires just those who are dropped, those who have been
-  silent for the timeout, and those who have kept another player waiting for one input or fingerprint
-  for both the timeout and 60 ticks, counted from no earlier than their latest return. Whenever anyone
-  waits for a turn or a verdict, someone is being timed. It's never a player who has sent a fingerprint
-  for a tick that another who is still playing hasn't reached.
-- **Stopping a wait.** An ask is recorded for its own token's seat alone, and just when that player is
-  still playing and has exactly the turns that are published. It counts once, and never after another
-  turn is published. A check of the timeouts drops a player just when more than half of those who are
-  waiting have asked, and that player has been timed for 60 ticks. So it's only ever someone who is
-  holding another up, and at least one player who asked isn't dropped. All that's proved of a retirement
-  holds for a drop.
-- **Coming back.** A retired player comes back just when PROTOCOL.md's four rules say so, by a rejoin
-  with their own token, and never after a leave. They're back from the first tick that isn't published,
-  with their link unmeasured, and nothing that they send for an earlier tick is recorded. Their count of
-  inputs never goes down, and a return takes it past the tick of their retirement, so PROTOCOL.md's test
-  tells a late **retired** from a new one.
-- **Fair blame.** A player is named only if more than half of that tick's players sent one other
-  fingerprint, not counting any from those who were named earlier. A tick's players are just those who
-  weren't away for it. Until a split, whoever is outvoted like that is named once the tick is judged,
-  and no earlier difference is missed among the fingerprints that arrived. (A retired player's last 30
-  may never arrive.) A split is a real difference with no majority, and nobody is named after it. No
-  finding is taken back.
+  further than that takes. A link's measure is the fifth longest of its recent samples (see NOTES.md).
+- **Same retirement.** Your input is missing from the tick that you're told you were retired at until
+  you come back, and from no other turn. None of those turns waits for you.
+- **Who is retired.** You're retired just when you leave, are dropped, are silent for the timeout, or
+  keep another player waiting for one input or fingerprint for both the timeout and 60 ticks. Coming
+  back restarts your time.
+- **Who is waited for.** Whenever a player waits for a turn or a verdict, someone who owes an input or a
+  fingerprint is being timed. It's never you while another player owes a fingerprint that you've sent.
+- **Stopping a wait.** Only your token can ask for you. Your ask counts just when you're still playing
+  and have exactly the turns that are published. It counts once, and lapses at the next turn. A player
+  is dropped just when they've held others up for 60 ticks, and more than half of those who are waiting
+  have asked. At least one who asked isn't dropped, and a drop is a retirement like any other.
+  That doesn't mean that a dropped player had gone: their link or their loading may just be slow. And
+  those who are waiting may be one player, who may have gone since asking.
+- **Coming back.** You come back just when PROTOCOL.md's four rules say so, only by your own token, and
+  never after a leave. You're back from the first tick that isn't published, and nothing that you send
+  for an earlier one counts. Your link is measured afresh. PROTOCOL.md's way of telling a late
+  **retired** from a new one works.
+- **Fair blame.** You're named only if more than half of that tick's players sent one other
+  fingerprint. Anyone who was named earlier has no vote. Anyone who was away for the tick isn't counted
+  at all, so two can outvote you in a match of five.
+- **Nothing missed.** Whoever is outvoted is named once the tick is judged, and no earlier difference
+  is missed among the fingerprints that arrived. (A retired player's last 30 may never arrive.) That
+  lasts until a *split*, which is a real difference with no majority, and after which nobody is named.
+  No finding is taken back.
 - **Seats.** A newcomer gets the next seat whenever the match and the quotas have room, and the quotas
   always hold. One address never has more than `--max-per-host` players waiting or playing, or four
-  times that many tokens remembered. A match that has started keeps its game and its seating
-  until all are retired.
-- **Replies.** Each reply is the one for its token's seat, and goes to that token's address. Only a
-  datagram that has the token can move that address, and only if its cookie passes the check. A
-  challenge or a stranger's refusal goes back to the sender.
-- **Tokens.** Given the state of a game, no reply for a seat depends on another player's token. A
-  stranger's refusal depends only on the match's terms, whether it has started, and how full the
-  quotas are.
+  times that many tokens remembered. A player counts at the address that they joined from, even if they
+  move to another. A match that has started keeps its game and its seating until all are retired.
+- **Replies.** You get the replies for your own seat, at your own address. Only a datagram with your
+  token, and a cookie that passes the check, can move that address. A challenge or a stranger's refusal
+  goes back to the sender.
+- **Tokens.** No reply is made from another player's token. A stranger's refusal depends only on the
+  match's terms, whether it has started, and how full the quotas are.
 - **Datagrams.** One is read as a request just when it has that request's bytes, and never with a
-  number that's out of range. Each reply fits in 1,200 bytes, and the test player's reader gets back
-  exactly what was sent. The bytes and ranges are those in src/layout.stet, and that it agrees with
+  number that's out of range. Each reply fits in 1,200 bytes, and the tests' bot reads back exactly
+  what was sent. The bytes and ranges are those in src/layout.stet, and that it agrees with
   PROTOCOL.md is only tested.
 - **No crashes.** No index, sum or conversion in the relay's own code can fail. Nor can a lookup of a
   seat, a room, a member or an address. This doesn't cover running out of memory, or a fault in
@@ -172,7 +170,8 @@ These hold for every match, whatever its players send and whenever they time out
   others hardly wait for it. Also that a full history doesn't slow the relay.
 - That the others are playing again within 0.2 s of the deciding ask, once the wait has lasted 60 ticks.
 - That tokens' values don't affect a game's state or the quotas, and aren't logged.
-- The log's wording, and that it has every event. That it blames only a named player is proved.
+- The log's wording and addresses, and that it has every event. That it blames only a named seat is
+  proved.
 - Whole matches over links that lose, repeat and reorder datagrams, and players who join or play at once.
 - 128 matches of 8 players at 60 ticks a second, on real sockets. That took about a third of one core
   here, at full speed.
