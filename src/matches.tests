@@ -34,6 +34,9 @@ table Trouble   | is_running: Bool | requests: Fate | replies: Fate {
 
 data Flight { arrives: Duration, player: Size, is_request: Bool, datagram: List<u8> }
 
+// A queue that's draining. It lets its next datagram through when that's `due`.
+data Backlog { player: Size, is_request: Bool, spacing: Duration, due: Duration }
+
 type World {
   lounge: Lounge = Lounge.new(Limits { timeout: 3s, max_matches: 1, max_per_host: 8 }),
   bots: List<Bot>,
@@ -41,6 +44,7 @@ type World {
   troubles: List<Trouble>,
   impatient: List<Int> = [],  // the players who ask to stop waiting at every tick of the match
   flights: List<Flight> = [],
+  backlogs: List<Backlog> = [],
   fingerprints_sent: List<Int>,     // how many of each bot's have reached the lounge
   turn_times: List<Duration> = [],  // when each of the first bot's turns reached it
   rng: random.Rng,
@@ -82,12 +86,22 @@ fn World.launch(edit self, player: Size, is_request: Bool, datagram: [u8]) {
   }
 }
 
+fn World.lets_through(edit self, flight: Flight) -> Bool {
+  if flight.arrives > @now or @fate(flight.player, flight.is_request) is :held { return false }
+  edit backlog = @backlogs.first_where(
+    queue => queue.player == flight.player and queue.is_request == flight.is_request
+  ) else return true
+  if backlog.due > @now { return false }
+  backlog.due = max(backlog.due, flight.arrives) + backlog.spacing
+  true
+}
+
 fn World.run_for(edit self, time: Duration) {
   for _ in 0..time / @step {
     @now += @step
     var outbox = Outbox {}
     for flight in replace(edit @flights, []) {
-      if flight.arrives > @now or @fate(flight.player, flight.is_request) is :held {
+      if not @lets_through(flight) {
         @flights.push(flight)
       } else if flight.is_request {
         incoming = wire.decode(flight.datagram) else panic("a bot's request is valid")
@@ -255,20 +269,38 @@ test "a link that's slower than the longest delay slows the match, but doesn't e
 
 fn steady(latency: Duration) -> Line { Line { latency, repeats: false } }
 
-// Three players who have played for 3 s, with the default timeout. The first two are on a LAN.
-fn trio(third: Line = steady(1ms), tick_rate: TickRate = 60, seed: u64 = 1) -> World {
-  var world = World.new(3, 99999, steady(1ms), seed, tick_rate)
+// Players on these lines who have played for 3 s, with the default timeout.
+fn under_way(lines: [Line], tick_rate: TickRate = 60, seed: u64 = 1) -> World {
+  var world = World.new(lines.size, 99999, Line {}, seed, tick_rate)
   world.lounge = Lounge.new(Limits { timeout: 10s, max_matches: 1, max_per_host: 3 })
   world.step = 1ms
-  world.lines[2] = third
+  world.lines = copy lines
   world.run_for(3s)
   world
+}
+
+// The first two are on a LAN.
+fn trio(third: Line = steady(1ms), tick_rate: TickRate = 60, seed: u64 = 1) -> World {
+  under_way([steady(1ms), steady(1ms), third], tick_rate, seed)
 }
 
 fn World.pause(edit self, trouble: Trouble, time: Duration, player: Size = 2) {
   @troubles[player] = trouble
   @run_for(time)
   @troubles[player] = :untroubled
+}
+
+// What this trouble held arrives in order, this far apart, and newer datagrams queue behind it.
+// Whatever is left after a quarter of a second arrives at once.
+fn World.drain(edit self, trouble: Trouble, spacing: Duration, player: Size = 2) {
+  for (is_request, fate) in [(true, trouble.requests), (false, trouble.replies)] {
+    if fate is :held {
+      @backlogs.push(Backlog { player, is_request, spacing, due: @now })
+    }
+  }
+
+  @run_for(250ms - @step)
+  @backlogs.clear()
 }
 
 // The lowest and the highest delay of the turns that reached the first bot in this time.
@@ -307,6 +339,32 @@ test "nor does a link that loses everything for a second" {
   world.pause(:cut_off, 1s)
   world.run_for(5s)
   world.expect_unmoved_since(3s)
+}
+
+test "nor do 2 s of the relay's datagrams that are held, and then drain from a queue" {
+  var world = under_way([steady(0s), steady(0s)])
+  expect world.delay() == 3
+  world.pause(:replies_held, 2s, player: 1)
+  world.drain(:replies_held, each(1ms, 500us), player: 1)
+  world.run_for(4s)
+  expect world.delays(0s).1 <= 5
+}
+
+// A real link of 50 ms takes a little longer, so that its replies just miss a frame.
+test "nor do 0.4 s of a player's own, on a slower link" {
+  var world = under_way([steady(0s), steady(51ms)])
+  expect world.delay() == 9
+  world.pause(:requests_held, 400ms, player: 1)
+  world.drain(:requests_held, 5ms, player: 1)
+  world.run_for(6s)
+  expect world.delays(0s).1 <= 11
+}
+
+test "a link that goes to 200 ms each way, and stays there, is covered within a second" {
+  var world = under_way([steady(0s), steady(0s)])
+  world.lines[1] = steady(200ms)
+  world.run_for(6s)
+  expect world.delays(4s).0 >= 25
 }
 
 // If `is_mid_frame`, a frozen game wakes up to send a stale report before it reads its socket.
