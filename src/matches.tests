@@ -299,7 +299,9 @@ fn World.drain(edit self, trouble: Trouble, spacing: Duration, player: Size = 2)
     }
   }
 
-  @run_for(250ms - @step)
+  // If there are two, they share that time, and the relay sees the one at the player's end later.
+  lag = if @backlogs.size == 2 { @lines[player].latency } else { 0s }
+  @run_for(250ms - lag - @step)
   @backlogs.clear()
 }
 
@@ -373,14 +375,16 @@ data Pause {
   trouble: Trouble,
   millis: PauseMillis,
   is_mid_frame: Bool,
+  spacing: PercentOfTick,
   millis_after: GapMillis,
 }
 
 type Guest = Int where 1 <= it <= 2
 type PauseMillis = Int where 1 <= it <= 7000
+type PercentOfTick = Int where 0 <= it <= 200  // A backlog with longer gaps is several pauses.
 type GapMillis = Int where 1000 <= it <= 1500
 
-test "no pauses that are a second apart move the delay, on any steady link at any tick rate" (
+test "no pauses a second apart move the delay, however they drain, on any steady link at any pace" (
   pauses: [Pause; 3],
   latency: Millis,
   tick_rate: TickRate,
@@ -395,7 +399,9 @@ test "no pauses that are a second apart move the delay, on any steady link at an
       world.pause(:replies_held, 1s / tick_rate, pause.player)
     }
 
-    world.run_for(1ms * pause.millis_after)
+    next = world.now + 1ms * pause.millis_after
+    world.drain(pause.trouble, 10ms * pause.spacing / tick_rate, pause.player)
+    world.run_for(next - world.now)
   }
 
   world.run_for(1s + 5s / tick_rate)
@@ -446,7 +452,9 @@ test "a jittery link that loses datagrams keeps the match at full pace" (seed: u
 // has one late echo just after a pause of 692 ms.
 test "a pause on a jittery link doesn't move the delay either" {
   var world = trio(jittery, seed: each(1, 2, 3, 11769250200222915155))
-  world.pause(each(Trouble.all), each(200ms, 692ms, 3s))
+  trouble = each(Trouble.all)
+  world.pause(trouble, each(200ms, 692ms, 3s))
+  world.drain(trouble, each(0s, 3ms))
   world.run_for(2s)
   world.expect_unmoved_since(3s)
 }
