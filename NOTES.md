@@ -46,8 +46,10 @@
 - Each newer stamp that a player echoes gives a sample: the age that their previous echo's stamp has
   reached. That's the round trip, about a tick, and the wait for whatever was lost or late. An echo
   within half a tick of the last sample gives none.
-- A link's round trip is the fifth longest of its samples from the last 0.6 s and four ticks. With
-  fewer than five it stays as it was, and until the first five the link needs a delay of just 1.
+- A link's round trip is the longest time that's reached by more of its recent samples than one pause
+  accounts for. That takes five from the last 0.6 s and four ticks, with two of them outside any
+  quarter of a second and two ticks. With too few samples for that it stays as it was, and until it's
+  first measured the link needs a delay of just 1.
 - The delay covers the worst link's round trip and half a tick more. It rises at once, and falls after
   2 s to the most that was needed in that time. At 30 ticks it stops rising, and the match slows down
   instead.

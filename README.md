@@ -91,9 +91,14 @@ a few times as it grew, and for 0.15 s when its match ended.
   their return.
 - A round trip of more than about 28 ticks slows the match. At 60 ticks a second, that's 460 ms.
   A link whose latency is anywhere from 0 to 200 ms each way costs about 2% of the pace.
+- A pause raises the delay by at most 2 ticks if its backlog, in either direction, is gone within a
+  quarter of a second. One that drains more slowly may be taken for a slow link. So may pauses that are
+  less than a second apart, or a backlog that stops again for more than two ticks. Backlogs in both
+  directions at once share the quarter second, and up to a round trip of it can pass between them.
 - A slower link isn't always covered within a second in a slow match. Telling it from a pause can take
-  about two of its round trips and five ticks. From 20 ticks a second, with up to 200 ms each way,
-  every turn that's published after that second is covered. At 10 ticks a second it can take 1.4 s.
+  about two of its round trips, a quarter of a second and four ticks. From 20 ticks a second, with up
+  to 200 ms each way, every turn that's published after that second is covered. At 10 ticks a second
+  it can take 1.6 s.
 - A jittery link's delay wanders by a tick or two with no pause at all, and its worst luck counts for
   more just after one. With 20 to 50 ms each way and 5% loss, one pause in thousands is followed by a
   rise of 3 ticks.
@@ -114,7 +119,8 @@ relay alone, and not the demo player. Those about time take the relay's clock as
   inputs that were recorded. Your requests record nothing for another seat, and change no other match.
 - **Same delay.** The delay is part of the turn, so a new one starts on the same tick for all. Up to
   its limit of 30, it covers the *measured* link of everyone who is still playing, and it rises no
-  further than that takes. A link's measure is the fifth longest of its recent samples (see NOTES.md).
+  further than that takes. A link's measure is the longest time that five of its recent samples reach,
+  with two of them outside any one backlog (see NOTES.md).
 - **Same retirement.** Your input is missing from the tick that you're told you were retired at until
   you come back, and from no other turn. None of those turns waits for you.
 - **Who is retired.** You're retired just when you leave, are dropped, are silent for the timeout, or
@@ -161,9 +167,9 @@ relay alone, and not the demo player. Those about time take the relay's clock as
   right time, and checks the timeouts ten times a second. Also that the options reach it, and that
   freezing the relay gets nobody retired.
 - That a cookie passes for just its own address, token and time.
-- How a link's samples follow the real link. That is, that a pause moves the delay by at most 2 ticks,
-  that a slower link is covered within a second and with no overshoot, that a jittery one keeps the
-  match at full pace, and how soon the delay comes back down.
+- How a link's samples follow the real link. That is, that a pause and its backlog move the delay by at
+  most 2 ticks, that a slower link is covered within a second and with no overshoot, that a jittery one
+  keeps the match at full pace, and how soon the delay comes back down.
 - That players who keep to the protocol on working links finish their game, whatever another keeps back
   and however often another asks to stop waiting.
 - That a game which follows PROTOCOL.md's steps gets back after an outage or a restart, and that the

@@ -22,16 +22,36 @@ expect needed_for([5s]) == 30
 // Jitter costs as much as the wait for the next echo that gets ahead.
 expect needed_for([60ms, 140ms]) == needed_for([80ms])
 
-test "the round trip is the fifth longest of the recent samples" {
+test "the round trip is the fifth longest of the recent samples, if those five are spread out" {
   var link = Link.new(0s), round_trips = List<Int?>()
-  echoes = [(50, 100), (150, 200), (160, 400), (300, 440), (450, 500), (480, 520), (750, 880)]
+  echoes = [
+    (50, 100),
+    (150, 200),
+    (160, 400),
+    (300, 440),
+    (450, 500),
+    (480, 520),
+    (750, 880),
+    (800, 900),
+  ]
   for (stamp, now) in echoes {
     link.hear_echo(1ms * stamp, 1ms * now, 50)
     round_trips.push(link.round_trip.map(time => (time + 1us).ms()))
   }
 
-  // The samples are 100, 150, 250, 280, 200, 70 and 400 ms. The first two have expired by the last.
-  expect round_trips == [none, none, none, none, 100, 100, 70]
+  // The samples are 100, 150, 250, 280, 200, 70, 400 and 150 ms. The first two have expired by the
+  // seventh, and four of the five that are then left could be one backlog.
+  expect round_trips == [none, none, none, none, 100, 100, 100, 150]
+}
+
+test "long samples count once two of them are outside any quarter of a second and two ticks" {
+  var link = Link.new(0s)
+  link.measure(1s, [0s])
+  steps = each(1..20)
+  for step in 0..steps { link.hear_echo(3s + 20ms * step, 3.2s + 20ms * step, 50) }
+
+  // The first 15 are within 290 ms.
+  expect link.needed_delay(50) == if steps < 17 { 2 } else { 12 }
 }
 
 test "a link that gets better needs less" {

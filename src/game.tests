@@ -37,20 +37,21 @@ test "a slow link at any seat sets the next turn's delay" {
   slow = each(0..8)
   var game = Game.new(Terms { name: "full", players: 8, tick_rate: 50 }, 30, 0s)
   first_input = report(0, Run { first: 0, items: [1] }, Run { first: 0, items: [] })
-  for now in [200ms, 220ms, 240ms, 260ms, 280ms] {
+  for count in 0..20 {
+    now = 200ms + 20ms * count
     for seat in 0..8 {
       echo = if seat == slow { now - 180ms } else { now }
       game.receive(seat, Report { ..first_input, echo }, now)
     }
   }
 
-  expect game.advance(280ms) and game.lockstep.turns.run_from(0).items[0].delay == 11
+  expect game.advance(580ms) and game.lockstep.turns.run_from(0).items[0].delay == 11
 }
 
 test "a retired player's link no longer sets the delay" {
   var game = duel()
   game.players[1].link = Link.new(0s)
-  for count in 0..5 {
+  for count in 0..20 {
     game.players[1].link.hear_echo(20ms * count, 1s + 20ms * count, 50)
   }
 
@@ -61,7 +62,7 @@ test "a retired player's link no longer sets the delay" {
 
 test "nor does the measure that it had before, once they're back" {
   var game = duel()
-  for count in 0..5 {
+  for count in 0..20 {
     game.players[1].link.hear_echo(1ms + 20ms * count, 1s + 20ms * count, 50)
   }
 

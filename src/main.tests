@@ -150,18 +150,14 @@ test "the last input for a tick sends its turn to everyone, and it's repeated un
   })
 }
 
-// Echoes five stamps, a tick apart and each about this late, which is enough to measure a link.
+// Echoes twenty stamps, a tick apart and each about this late, which is enough to measure a link.
 fn echo_late(player: Str, lateness: Duration) {
+  behind = lateness / 20ms
   var stamps = List<List<u8>>()
-  for _ in 0..5 {
-    stamps.push(copy report(player, [0; 8], 0, [])[23..31])
-    wait(20ms)
-  }
-
-  wait(lateness - 100ms)
-  for stamp in stamps {
-    _ = report(player, stamp, 0, [])
-    wait(20ms)
+  for at in 0..behind + 20 {
+    echo = if at < behind { List.filled(8, u8(0)) } else { copy stamps[at - behind] }
+    stamps.push(copy report(player, echo, 0, [])[23..31])
+    wait(18ms)  // The exchange takes the rest of the tick.
   }
 }
 

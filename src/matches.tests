@@ -384,13 +384,8 @@ type PauseMillis = Int where 1 <= it <= 7000
 type PercentOfTick = Int where 0 <= it <= 200  // A backlog with longer gaps is several pauses.
 type GapMillis = Int where 1000 <= it <= 1500
 
-test "no pauses a second apart move the delay, however they drain, on any steady link at any pace" (
-  pauses: [Pause; 3],
-  latency: Millis,
-  tick_rate: TickRate,
-) {
-  set_time_limit(120s)
-  var world = trio(steady(1ms * latency), tick_rate)
+fn expect_unmoved_by(pauses: [Pause], latency: Duration, tick_rate: TickRate) {
+  var world = trio(steady(latency), tick_rate)
   world.run_for(10s / tick_rate)
   start = world.now
   for pause in pauses {
@@ -406,6 +401,28 @@ test "no pauses a second apart move the delay, however they drain, on any steady
 
   world.run_for(1s + 5s / tick_rate)
   world.expect_unmoved_since(start)
+}
+
+test "no pauses a second apart move the delay, however they drain, on any steady link at any pace" (
+  pauses: [Pause; 3],
+  latency: Millis,
+  tick_rate: TickRate,
+) {
+  set_time_limit(120s)
+  expect_unmoved_by(pauses, 1ms * latency, tick_rate)
+}
+
+test "a stale report can come a tick before a backlog that takes all of its time" {
+  pause = Pause {
+    player: 2,
+    trouble: :frozen,
+    millis: 143,
+    is_mid_frame: true,
+    spacing: 80,
+    millis_after: 1000,
+  }
+
+  expect_unmoved_by([pause], 172ms, tick_rate: 35)
 }
 
 test "a link that slows down and recovers is covered, and the delay doesn't overshoot" {
