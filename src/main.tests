@@ -653,6 +653,46 @@ test "of a player who comes back and a newcomer who race for an address's last p
   })
 }
 
+// Whether this is the update that starts a match, with the player in this seat.
+fn starts_in(seat: u8, player: Str, reply: [u8]) -> Bool {
+  reply.starts_with(packet(0x83, player, [seat]))
+}
+
+test "a player who has gone silent gives up their seat when a newcomer would take the last" {
+  with_relay(() => {
+    _ = join_match("a", "duel", 2)
+    wait(2s)
+    expect join_match("b", "duel", 2) == packet(0x81, "b", [1, 2])
+    expect fetch("a", 0) == packet(0x82, "a", [3])
+    expect starts_in(1, "c", join_match("c", "duel", 2)) and starts_in(0, "b", exchange("b", []))
+  })
+}
+
+test "one who keeps sending joins keeps their seat" {
+  with_relay(() => {
+    for _ in 0..10 {
+      _ = join_match("a", "duel", 2)
+      wait(200ms)
+    }
+
+    expect starts_in(1, "b", join_match("b", "duel", 2)) and starts_in(0, "a", exchange("a", []))
+  })
+}
+
+test "an earlier seat or a refused join unseats nobody, and whoever is unseated may join again" {
+  with_relay(() => {
+    udp_connect_to("d", 8090)
+    _ = join_match("a", "trio", 3)
+    wait(2s)
+    expect join_match("b", "trio", 3) == packet(0x81, "b", [2, 3])
+    expect join_match("d", "trio", 4) == packet(0x82, "d", [1])
+    expect join_match("b", "trio", 3) == packet(0x81, "b", [2, 3])
+    expect join_match("c", "trio", 3) == packet(0x81, "c", [2, 3])
+    expect starts_in(2, "a", join_match("a", "trio", 3))
+    expect starts_in(0, "b", exchange("b", [])) and starts_in(1, "c", exchange("c", []))
+  })
+}
+
 fn stop_waiting(player: Str, turns: u8) -> List<u8> { ask(player, 0x06, be32(turns)) }
 
 test "an ask to stop waiting gets the usual reply, and none if it's the wrong size" {
