@@ -208,6 +208,15 @@ pub fn Lounge.handle(
     }
   }
 
+  // A match never starts with someone who has been silent for more than a second.
+  claim every name, room in @rooms {
+    if room.game is not none and (old @rooms).get(name)?.game is none {
+      every player in room.tokens {
+        @members.get(player)?.place is some(:in_room(_, heard_at)) and now - heard_at <= 1s
+      }
+    }
+  }
+
   // No other room is touched, unless it hasn't started and a newcomer asks to join it.
   claim every name, room in old @rooms {
     is_joined = not (old self).knows(token) and room.game is none and request == :join(room.terms)
