@@ -28,6 +28,7 @@
 13. Only my own token brings me back, and never after I've left.
 14. A player whom we stop waiting for is retired at the same tick for all of us.
 15. Only my own token can ask on my behalf to stop waiting, and I count once.
+16. A match never starts with someone who has been silent for more than a second.
 
 ## Other rules
 - Anyone who can reach the relay and knows a match's name may join it. There are no accounts.
@@ -80,7 +81,11 @@
   fingerprint that isn't judged, and aren't holding the others up. One who has crashed since still counts.
 - Once more than half of them have asked, whoever has held them up for 60 ticks is dropped, at the next
   check of the timeouts. If a timeout runs out at the same check, the code is still 4.
-- Seats go in the order of joining. Before the start, a player who leaves or is silent gives up their seat.
+- Seats go in the order of joining. Before the start, a player who leaves or is silent for the timeout
+  gives up their seat. So does one who has been silent for more than a second, when a newcomer would take
+  the last. Whoever loses a seat for silence is forgotten, and may join again.
+- A join is judged before anyone is unseated, so a silent player still counts toward the quotas for it.
+  One that's refused unseats nobody.
 - A leave from an unknown token isn't remembered. If it overtakes that player's first join, the join
   still takes a seat, and the match may start with a player who has gone.
 - A match ends when all its players are retired, and its name is then free. Its history goes, and

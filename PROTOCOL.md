@@ -7,7 +7,8 @@ datagram may be lost, repeated or late. The relay doesn't answer one that's malf
 1. Once your game is ready to run, pick 16 random bytes as your *token*. Keep it secret, and use a
    new one for each match. Save it if your game should be able to come back after a restart.
 2. Send **join** several times a second, until an **update** arrives. The match starts when all its
-   seats are taken.
+   seats are taken. If you've been silent for more than a second when a newcomer would take the last,
+   you lose yours. Your token is then forgotten, so your next join takes a new seat.
 3. Queue an input for tick 0.
 4. Then, once each tick of your own clock:
    - If you have the next turn, say for tick `t`, run it and queue your game's fingerprint. Then

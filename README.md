@@ -74,6 +74,8 @@ a few times as it grew, and for 0.15 s when its match ended.
   tokens is refused until some are forgotten.
 - The relay remembers at most 32 tokens for each of `--max-matches`. With the defaults, four addresses
   can hold all 128 matches for as long as they keep sending, and 32 can use up all the tokens.
+- A match doesn't start with anyone who has been silent for more than a second. A player who quits the
+  lobby and joins with a new token more quickly than that can still meet their own ghost.
 - One player can spoil their own match. A cheat who fakes a slow link holds everyone's delay at 30
   ticks, and one who answers just inside the timeout slows the match for as long as the others stay.
   One who keeps coming back and going silent freezes the others for the timeout each time, up to
@@ -149,6 +151,9 @@ relay alone, and not the demo player. Those about time take the relay's clock as
   always hold. One address never has more than `--max-per-host` players waiting or playing, or four
   times that many tokens remembered. A player counts at the address that they joined from, even if they
   move to another. A match that has started keeps its game and its seating until all are retired.
+- **Starting.** A match never starts with someone who has been silent for more than a second. Just those
+  players lose their seats when a newcomer would take the last, and they may join again. A join that's
+  refused changes nothing.
 - **Replies.** You get the replies for your own seat, at your own address. Only a datagram with your
   token, and a cookie that passes the check, can move that address. A challenge or a stranger's refusal
   goes back to the sender.

@@ -13,6 +13,10 @@ import ./uptime { Uptime }
 // reply, and a late copy of their join mustn't take a seat in the rematch.
 const memory_span = 30s
 
+// A match doesn't start with anyone who has been silent for this long: the least time over a
+// second.
+const start_timeout = 1s + 1us
+
 // This leaves room for a full match, and for those who are remembered from the three before it.
 const members_per_match = 4 * max_players
 
@@ -116,6 +120,13 @@ proof fn gains_only(
   pigeonhole(later, token => token, earlier + newcomers)
 }
 
+spec fn Lounge.is_no_fuller_than(self, before: Lounge) -> Bool {
+  @members.size <= before.members.size and every host: Addr {
+    @tokens_from(host) <= before.tokens_from(host)
+      and players_from(host, @rooms, @members) <= players_from(host, before.rooms, before.members)
+  }
+}
+
 // Why a newcomer is turned away, if they are. It only counts tokens, so it can't give one away.
 spec fn Lounge.refusal_for(self, host: Addr, request: Request) -> Refusal? {
   :join(terms) = request else return :not_joined
@@ -128,6 +139,19 @@ spec fn Lounge.refusal_for(self, host: Addr, request: Request) -> Refusal? {
     _ if players_from(host, @rooms, @members) >= @limits.max_per_host => :host_full
     else => none
   }
+}
+
+// Whether this player gives up their seat, if a newcomer is let in on these terms.
+spec fn Lounge.is_unseated(self, player: Token, terms: Terms, now: Uptime) -> Bool {
+  @members.get(player)?.place is some(:in_room(name, heard_at))
+    and name == terms.name
+    and now - heard_at > 1s
+    and @rooms.get(name)?.tokens.size == terms.players - 1
+}
+
+spec fn Lounge.seats_kept(self, terms: Terms, now: Uptime) -> [Token] {
+  room = @rooms.get(terms.name) else return []
+  room.tokens.filter(player => not @is_unseated(player, terms, now))
 }
 
 // Whether this is what has become of a room. It stays open until it's over, and then each of its
@@ -193,13 +217,14 @@ pub fn Lounge.handle(
     }
   }
 
-  // A newcomer gets the next seat whenever there is one for them, and otherwise changes nothing.
+  // A newcomer gets the next seat whenever there is one for them, and otherwise changes nothing. If
+  // it would be the last, the silent give up theirs first.
   claim if not (old self).knows(token) {
     if request is :join(terms) and (old self).refusal_for(host, request) is none {
       @members.get(token)?.joined_from == host
         and @rooms.get(terms.name) is some(room)
         and room.terms == terms
-        and room.tokens == ((old @rooms).get(terms.name)?.tokens else []) + [token]
+        and room.tokens == (old self).seats_kept(terms, now) + [token]
         and (room.game is not some(game) or game.is_new(@limits.history))
     } else {
       identical(self, old self)
@@ -233,7 +258,14 @@ pub fn Lounge.handle(
         and not @rooms.has(name))
   }
 
-  claim every other, _ in old @members { @knows(other) }
+  // Just those who are unseated are forgotten, so that they may join again.
+  claim every other, _ in old @members {
+    @knows(other)
+      != (not (old self).knows(token)
+        and request is :join(terms)
+        and (old self).refusal_for(host, request) is none
+        and (old self).is_unseated(other, terms, now))
+  }
 
   // The asker is always answered. If they aren't a member, that's a refusal, and all that's sent.
   claim outbox.adds_reply_to(old outbox, token)
@@ -330,13 +362,40 @@ fn Lounge.admit(
   )
 
   if @refusal(host, terms) is some(refusal) { return outbox.send(token, :refused(refusal)) }
+  @unseat_silent(terms, now, edit outbox)
+  spec swept = self
   @members[token] = Member { joined_from: host, place: :in_room(terms.name, now) }
   @rooms.get_or_insert(terms.name, Room.new(terms)).admit(token, @limits.history, now, edit outbox)
   prove every any_host: Addr {
     players_from(any_host, @rooms, @members) <= @limits.max_per_host
   } by {
-    gains_only(if any_host == host { [token] } else { [] }, any_host, old self, @rooms, @members)
+    gains_only(if any_host == host { [token] } else { [] }, any_host, swept, @rooms, @members)
   }
+}
+
+// If the next seat would start the match, the silent give up theirs, as at the timeout.
+fn Lounge.unseat_silent(edit self, terms: Terms, now: Uptime, edit outbox: Outbox) {
+  proved require @rooms.get(terms.name)?.refusal(terms) is none
+
+  claim @rooms.get(terms.name)?.refusal(terms) is none
+  claim (@rooms.get(terms.name)?.tokens else []) == (old self).seats_kept(terms, now)
+  claim @is_no_fuller_than(old self) and identical(outbox, old outbox)
+  claim @rooms.has(terms.name) or @rooms.size < old @rooms.size or identical(self, old self)
+  claim every other: MatchName {
+    other == terms.name or identical(@rooms.get(other), (old @rooms).get(other))
+  }
+
+  claim every token: Token {
+    is_unseated = (old self).is_unseated(token, terms, now)
+    identical(@members.get(token), if is_unseated { none } else { (old @members).get(token) })
+  }
+
+  if @rooms.get(terms.name)?.tokens.size != terms.players - 1 { return }
+  spec before = @rooms[terms.name]
+  spec silent = @silent_in(before, start_timeout, now)
+  prove every token: Token { silent.has(token) == @is_unseated(token, terms, now) }
+  prove before.tokens.filter(token => not silent.has(token)) == @seats_kept(terms, now)
+  @sweep_room(terms.name, start_timeout, now, edit outbox)
 }
 
 // Tokens that are only remembered have quotas too, or joining and leaving could fill the relay's
@@ -374,7 +433,11 @@ fn Lounge.is_in_play(self, token: Token, member: Member) -> Bool {
 // Deals with whoever has run out of time. Call it several times a second.
 pub fn Lounge.sweep(edit self, now: Uptime, edit outbox: Outbox) {
   claim never panics
-  claim every _, room in old @rooms { @has_swept(room, (old self).silent_in(room, now), now) }
+  spec timeout = old @limits.timeout
+  claim every _, room in old @rooms {
+    @has_swept(room, (old self).silent_in(room, timeout, now), timeout, now)
+  }
+
   claim every name, _ in @rooms { (old @rooms).has(name) }
   claim every token: Token {
     if @knows(token) { (old self).knows(token) }
@@ -418,7 +481,7 @@ pub fn Lounge.sweep(edit self, now: Uptime, edit outbox: Outbox) {
 
     invariant every earlier in names[..done] {
       room = (old @rooms)[earlier]
-      @has_swept(room, (old self).silent_in(room, now), now)
+      @has_swept(room, (old self).silent_in(room, timeout, now), timeout, now)
     }
 
     invariant every token, member in @members {
@@ -435,7 +498,7 @@ pub fn Lounge.sweep(edit self, now: Uptime, edit outbox: Outbox) {
       identical(@members.get(token), (old @members).get(token))
     }
 
-    @sweep_room(name, now, edit outbox)
+    @sweep_room(name, @limits.timeout, now, edit outbox)
     prove every room: Room {
       if room.terms.name != name and before.holds(room, now) { @holds(room, now) }
     }
@@ -443,7 +506,10 @@ pub fn Lounge.sweep(edit self, now: Uptime, edit outbox: Outbox) {
 
   // Those whose rooms have just closed aren't forgotten yet.
   spec swept = self
-  prove every _, room in old @rooms { @has_swept(room, (old self).silent_in(room, now), now) }
+  prove every _, room in old @rooms {
+    @has_swept(room, (old self).silent_in(room, timeout, now), timeout, now)
+  }
+
   @members.retain((_, member) => not (member.place is :gone(_, at) and now - at >= memory_span))
   prove every host: Addr { players_from(host, @rooms, @members) <= @limits.max_per_host } by {
     gains_only([], host, swept, @rooms, @members)
@@ -455,18 +521,21 @@ pub fn Lounge.sweep(edit self, now: Uptime, edit outbox: Outbox) {
 }
 
 // The players in this room who haven't been heard from for the whole timeout.
-spec fn Lounge.silent_in(self, room: Room, now: Uptime) -> [Token] {
+spec fn Lounge.silent_in(self, room: Room, timeout: Duration, now: Uptime) -> [Token] {
   room.tokens.filter(
-    token => @members.get(token)?.place is some(:in_room(_, heard_at))
-      and now - heard_at >= @limits.timeout
+    token => @members.get(token)?.place is some(:in_room(_, heard_at)) and now - heard_at >= timeout
   )
 }
 
-spec fn Lounge.has_swept(self, before: Room, silent: [Token], now: Uptime) -> Bool {
+spec fn Lounge.has_swept(
+  self,
+  before: Room,
+  silent: [Token],
+  timeout: Duration,
+  now: Uptime,
+) -> Bool {
   any after: Room {
-    after.follows(before)
-      and after.has_swept(before, silent, @limits.timeout, now)
-      and @holds(after, now)
+    after.follows(before) and after.has_swept(before, silent, timeout, now) and @holds(after, now)
   }
 }
 
@@ -486,10 +555,16 @@ spec fn Lounge.will_keep(self, token: Token, now: Uptime) -> Bool {
   }
 }
 
-fn Lounge.sweep_room(edit self, name: MatchName, now: Uptime, edit outbox: Outbox) {
+fn Lounge.sweep_room(
+  edit self,
+  name: MatchName,
+  timeout: Duration,
+  now: Uptime,
+  edit outbox: Outbox,
+) {
   proved require @rooms.has(name)
   spec before = (old @rooms)[name]
-  claim @has_swept(before, (old self).silent_in(before, now), now)
+  claim @has_swept(before, (old self).silent_in(before, timeout, now), timeout, now)
   claim outbox.adds_only(old outbox, sent => @has_sent_from(before, sent, now))
   claim outbox.notes_only(
     old outbox,
@@ -497,6 +572,17 @@ fn Lounge.sweep_room(edit self, name: MatchName, now: Uptime, edit outbox: Outbo
   )
   claim every token: Token {
     if (old self).will_keep(token, now) { @will_keep(token, now) }
+  }
+
+  claim @is_no_fuller_than(old self) and (@rooms.has(name) or @rooms.size < old @rooms.size)
+
+  // Before the start, the silent are just forgotten.
+  claim if before.game is none { identical(outbox, old outbox) }
+  claim if before.game is none {
+    every token: Token {
+      is_silent = (old self).silent_in(before, timeout, now).has(token)
+      identical(@members.get(token), if is_silent { none } else { (old @members).get(token) })
+    }
   }
 
   claim every other: MatchName {
@@ -511,14 +597,19 @@ fn Lounge.sweep_room(edit self, name: MatchName, now: Uptime, edit outbox: Outbo
   edit room = @rooms.get(name) else panic("only the room that's being swept is closed")
   silent = room.tokens.filter(token => {
     member = @members.get(token) else panic("a seated player is a member")
-    member.is_silent(@limits.timeout, now)
+    member.is_silent(timeout, now)
   })
 
-  prove silent == (old self).silent_in(before, now)
-  room.sweep(silent, @limits.timeout, now, edit outbox)
+  prove silent == (old self).silent_in(before, timeout, now)
+  room.sweep(silent, timeout, now, edit outbox)
 
   // Whoever lost a seat before the start is welcome to join again.
   for at, token in silent {
+    invariant @members.size <= old @members.size
+    invariant every host: Addr {
+      @members.values().count(member => member.joined_from == host) <= (old self).tokens_from(host)
+    }
+
     invariant every other: Token {
       identical(
         @members.get(other),
@@ -540,7 +631,9 @@ fn Lounge.sweep_room(edit self, name: MatchName, now: Uptime, edit outbox: Outbo
     if after.has_in_play(token) { before.has_in_play(token) }
   }
 
-  prove every host: Addr { players_from(host, @rooms, @members) <= @limits.max_per_host } by {
+  prove every host: Addr {
+    players_from(host, @rooms, @members) <= players_from(host, old @rooms, old @members)
+  } by {
     gains_only([], host, old self, @rooms, @members)
   }
 
@@ -560,6 +653,7 @@ fn Lounge.close_if_over(edit self, name: MatchName, now: Uptime) {
   }
 
   claim @holds((old @rooms)[name], now)
+  claim @is_no_fuller_than(old self) and (@rooms.has(name) or @rooms.size < old @rooms.size)
   claim every token: Token { @knows(token) == (old self).knows(token) }
   claim every token: Token {
     identical(@members.get(token), (old @members).get(token))
@@ -583,7 +677,9 @@ fn Lounge.close_if_over(edit self, name: MatchName, now: Uptime) {
   }
 
   _ = @rooms.swap_remove(name)
-  prove every host: Addr { players_from(host, @rooms, @members) <= @limits.max_per_host } by {
+  prove every host: Addr {
+    players_from(host, @rooms, @members) <= players_from(host, old @rooms, old @members)
+  } by {
     gains_only([], host, old self, @rooms, @members)
   }
 }

@@ -135,6 +135,22 @@ test "a seat is freed if its player leaves or goes silent before the start" {
   expect lounge.join(1, 4, 10s) == :waiting(2, 4)
 }
 
+test "a second of silence keeps a seat at the start, and any more loses it" {
+  silence = each(1s, 1s + 1us)
+  var lounge = Lounge.new(Limits { ..limits, max_per_host: 8 })
+  for player in u8(0)..3 { _ = lounge.join(player, 4) }
+  _ = lounge.ask(1, each(:fetch(0), :rejoin(0), :stop_waiting(0)), 1us)
+  reply = lounge.join(3, 4, silence)
+  expect if silence == 1s { reply is :update(_) } else { reply == :waiting(2, 4) }
+}
+
+test "a join that's refused for a quota unseats nobody, even if that would have made room" {
+  var lounge = Lounge.new(Limits { ..limits, max_per_host: 1 })
+  _ = lounge.join(0, 2)
+  expect lounge.join(1, 2, 2s) == :refused(:host_full)
+  expect lounge.ask(0, :fetch(0), 2s) == :waiting(1, 2)
+}
+
 test "nothing is left of a match that everyone abandons" {
   var lounge = started_with(2)
   _ = lounge.sweep_at(10s)

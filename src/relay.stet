@@ -181,8 +181,10 @@ fn Relay.deliver(self, outbox: Outbox, now: ProofOnly<Uptime>) {
   }
 
   // Each reply goes to its own player, and none is left out.
-  claim before Relay.send(_, to, outgoing) {
-    outbox.replies.get(Relay.send.calls.size) == outgoing and @addresses.get(outgoing.token) == to
+  claim before Relay.send(relay, to, outgoing) {
+    outbox.replies.get(Relay.send.calls.size) == outgoing
+      and @addresses.get(outgoing.token) == to
+      and relay.addresses.get(outgoing.token) == to
   }
 
   claim Relay.send.calls.size == outbox.replies.size

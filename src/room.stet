@@ -245,6 +245,7 @@ pub fn Room.answer(
 // for. Before the start, that frees their seats.
 pub fn Room.sweep(edit self, silent: [Token], timeout: Duration, now: Uptime, edit outbox: Outbox) {
   claim @has_swept(old self, silent, timeout, now)
+  claim if old @game is none { identical(outbox, old outbox) }
   claim if @turns_published() > (old self).turns_published() {
     @has_updated(outbox, old outbox, none)
   }
