@@ -11,7 +11,7 @@ import time
 
 PLAYER = pathlib.Path(__file__).parent / "../../demo/player.py"
 JOIN, REPORT, LEAVE, FETCH = 0x01, 0x02, 0x03, 0x04
-CHALLENGE = 0x80
+CHALLENGE, UPDATE = 0x80, 0x83
 PATIENCE = 40  # seconds, for anything that should happen
 processes = []
 
@@ -33,6 +33,9 @@ class Relay:
         self.port, self.options = int(os.environ["PORT"]) + port_offset, options
         self.log = pathlib.Path(f"{self.port}.log")
         self.start()
+
+    def __repr__(self):
+        return f"Relay{self.options}"
 
     def start(self):
         self.process = spawn(os.environ["PROGRAM"], "--listen", f"127.0.0.1:{self.port}",
