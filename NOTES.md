@@ -96,4 +96,7 @@
   their seat or are retired for any reason. They can come back only while that address has room, and
   then count again. A newcomer is also refused with code 5 while the relay remembers four times that
   many tokens from their address, those in play included.
+- The demo player replaces a saved token that has used up its returns, as it does one that has left,
+  since the relay refuses both with code 6. If that token's match is still running under the same name,
+  the new one is refused with code 2.
 - The relay knows at most 32 tokens for each match that it may host, and beyond that it's full.

@@ -68,11 +68,16 @@ Keep trying after **retired**, or **refused** with code 5. Give up if:
 - Your game ends. Send **leave**.
 
 **After a restart,** use your saved token, and start from tick 0 or from a saved state of the game.
-Answer the challenge, and count yourself as away until you get an **update**. Ignore one whose turns
-start past those that you have. The same steps then work whether or not you've been retired yet, and
-**waiting** means that the match hasn't started. The update's counts say which inputs and fingerprints
-the relay lacks, so queue fingerprints for all the turns that you run. Don't send **join**: if your
-token has been forgotten, that would seat you in a new match.
+Don't send **join**: if your token has been forgotten, that would seat you in a new match. Answer the
+challenge, and send **rejoin** with 0 turns, which never brings you back but tells you where you stand:
+- **waiting** means that the match hasn't started, so keep asking.
+- **refused** with code 3 or 6, or **retired** with code 1, means that the token has no seat to go back
+  to. Nor has it if the match has ended, as above. To play a new game, pick a new token.
+- After an **update** or any other **retired**, follow the steps above.
+
+Count yourself as away until you get an **update**, but ignore one whose turns start past those that you
+have. The update's counts say which inputs and fingerprints the relay lacks, so queue fingerprints for
+all the turns that you run.
 
 ## Requests
 Each begins with `SMT1`, a byte for its kind, the token (16 bytes) and the cookie (32 bytes, which

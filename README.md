@@ -40,7 +40,8 @@ level. If your games can't come back, keep the default.
 
 To see a return, start the relay with `--timeout 1s` and the players with `--ticks 1200`. Stop one for a
 few seconds with `kill -STOP`, and then `kill -CONT` it. One that has `--token-file FILE` also comes back
-after a restart.
+after a restart. If that file is empty, or its token has no seat to go back to, the player saves a new
+token there and joins a new game. Unless the file was empty, it says so on standard error.
 
 ### Stopping a wait
 A game that needs a long timeout can give its players a "stop waiting" button. Once more than half of

@@ -16,7 +16,12 @@ TICK_RATE = 60
 TOP_SPEED = 10  # how many turns it runs in one tick, when it's catching up
 JOIN, REPORT, LEAVE, FETCH, REJOIN, STOP_WAITING = 0x01, 0x02, 0x03, 0x04, 0x05, 0x06
 CHALLENGE, WAITING, REFUSED, UPDATE, RETIRED, HISTORY = 0x80, 0x81, 0x82, 0x83, 0x84, 0x85
-HOST_FULL = 5
+NOT_JOINED, HOST_FULL, NO_RETURN = 3, 5, 6
+LEFT = 1
+
+
+class SpentToken(Exception):
+    """The saved token has no seat to go back to."""
 
 
 class Reader:
@@ -44,6 +49,7 @@ class Player:
         self.length, self.drift_at, self.patience = length, drift_at, patience
         self.token, self.cookie = saved_token or os.urandom(16), bytes(32)
         self.has_restarted = saved_token is not None
+        self.may_be_spent = self.has_restarted  # until it's seen to be in a running match
         self.seat = self.farewell = self.published = None
         self.stamp = self.inputs_received = self.fingerprints_received = self.checked = 0
         self.turns, self.inputs, self.fingerprints = [], [0], []
@@ -68,16 +74,22 @@ class Player:
         if datagram[:4] != b"SMT1" or datagram[5:21] != self.token:
             return None
         kind, body = datagram[4], Reader(datagram[21:])
+        if kind in (UPDATE, HISTORY):
+            self.may_be_spent = False
         if kind == CHALLENGE:
             self.cookie = body.data
         elif kind == REFUSED:
             code, = body.take("B")
+            if self.may_be_spent and code in (NOT_JOINED, NO_RETURN):
+                raise SpentToken(f"was refused, with code {code}")
             if code != HOST_FULL or (self.seat is None and not self.is_away()):
                 sys.exit(f"refused, with code {code}")
         elif kind == UPDATE:
             self.hear_update(body)
         elif kind == RETIRED:
             reason, tick = body.take("BI")
+            if self.may_be_spent and reason == LEFT:
+                raise SpentToken("has left its match")
             if tick >= (self.farewell[1] if self.farewell else self.inputs_received):
                 self.farewell = (reason, tick, body.verdicts()[1])
         elif kind == HISTORY:
@@ -133,7 +145,9 @@ class Player:
 
     def requests(self):
         turns_run = len(self.fingerprints)
-        if self.has_finished() and (self.checked >= self.length or self.is_away()):
+        if self.may_be_spent and self.farewell is None:
+            yield REJOIN, struct.pack(">I", 0)  # This only asks where it stands.
+        elif self.has_finished() and (self.checked >= self.length or self.is_away()):
             yield LEAVE, b""
         elif self.is_away():
             yield FETCH, struct.pack(">I", len(self.turns))
@@ -172,6 +186,17 @@ def play(player, link):
             player.vain_ticks = 0
         elif RETIRED in kinds:
             player.vain_ticks += 1
+    if player.may_be_spent:
+        raise SpentToken("belongs to a match that has ended")
+
+
+def start_player(options, saved_token=None):
+    player = Player(options.match.encode(), options.players, options.ticks, options.drift_at,
+                    options.patience, saved_token)
+    if options.token_file and saved_token is None:
+        options.token_file.touch(mode=0o600)
+        options.token_file.write_bytes(player.token)
+    return player
 
 
 def main():
@@ -184,22 +209,23 @@ def main():
     parser.add_argument("--patience", type=float, metavar="SECONDS",
                         help="ask to stop waiting once the game has been frozen for this long")
     parser.add_argument("--token-file", type=pathlib.Path,
-                        help="save the token here, or go back to its match if it's here already")
+                        help="save the token here, or go back to its seat if one is here already")
     options = parser.parse_args()
     host, port = options.relay.rsplit(":", 1)
     link = socket.socket(socket.AF_INET, socket.SOCK_DGRAM)
     link.connect((host, int(port)))
     file = options.token_file
-    saved_token = file.read_bytes() if file and file.exists() else None
-    player = Player(options.match.encode(), options.players, options.ticks, options.drift_at,
-                    options.patience, saved_token)
-    if file:
-        file.touch(mode=0o600)
-        file.write_bytes(player.token)
-    play(player, link)
+    saved_token = file.read_bytes() if file and file.exists() else b""
+    player = start_player(options, saved_token or None)
+    try:
+        play(player, link)
+    except SpentToken as why:
+        print(f"the saved token {why}, so this player is joining a new game", file=sys.stderr)
+        player = start_player(options)
+        play(player, link)
 
     reason, tick, findings = player.farewell
-    if reason != 1:
+    if reason != LEFT:
         sys.exit(f"retired at tick {tick}, with code {reason}")
     verdicts = [f"no majority at tick {tick}" if seat == 0xFF else f"seat {seat} diverged at tick {tick}"
                 for seat, tick in findings]
