@@ -4,14 +4,16 @@ import contextlib
 import os
 import pathlib
 import re
+import select
 import socket
 import subprocess
 import sys
+import threading
 import time
 
 PLAYER = pathlib.Path(__file__).parent / "../../demo/player.py"
 JOIN, REPORT, LEAVE, FETCH = 0x01, 0x02, 0x03, 0x04
-CHALLENGE, UPDATE = 0x80, 0x83
+CHALLENGE, WAITING, UPDATE = 0x80, 0x81, 0x83
 PATIENCE = 40  # seconds, for anything that should happen
 processes = []
 
@@ -66,6 +68,32 @@ class Relay:
 
     def join(self, token, match, players):
         return self.ask(token, JOIN, bytes([players, 60, len(match)]) + match.encode())
+
+
+class Proxy:
+    """Carries one player's datagrams, up to the first request that it `closes_at`."""
+
+    def __init__(self, relay, closes_at=lambda request: False):
+        self.near, self.far = (socket.socket(socket.AF_INET, socket.SOCK_DGRAM) for _ in range(2))
+        self.near.bind(("127.0.0.1", 0))
+        self.far.connect(("127.0.0.1", relay.port))
+        self.port = self.near.getsockname()[1]
+        self.closes_at, self.is_closed, self.reply_kinds = closes_at, False, set()
+        threading.Thread(target=self.carry, daemon=True).start()
+
+    def carry(self):
+        while not self.is_closed:
+            ready = select.select([self.near, self.far], [], [])[0]
+            with contextlib.suppress(ConnectionError):  # The relay has been stopped.
+                if self.near in ready:
+                    request, address = self.near.recvfrom(1200)
+                    self.is_closed = self.closes_at(request)
+                    if not self.is_closed:
+                        self.far.send(request)
+                if self.far in ready:
+                    reply = self.far.recv(1200)
+                    self.reply_kinds.add(reply[4])
+                    self.near.sendto(reply, address)
 
 
 def start_player(port, match, players, *options):
