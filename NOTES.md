@@ -29,6 +29,7 @@
 14. A player whom we stop waiting for is retired at the same tick for all of us.
 15. Only my own token can ask on my behalf to stop waiting, and I count once.
 16. A match never starts with someone who has been silent for more than a second.
+17. The demo player says `all agreed` only of a game that it played, and whose ticks have all been judged.
 
 ## Other rules
 - Anyone who can reach the relay and knows a match's name may join it. There are no accounts.

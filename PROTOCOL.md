@@ -65,7 +65,8 @@ Keep trying after **retired**, or **refused** with code 5. Give up if:
 - You're refused with code 3 or 6.
 - The oldest tick that's kept is later than the first turn that you lack.
 - For two seconds your fetches bring **retired** and never **history**. The match has ended.
-- Your game ends. Send **leave**.
+- Your game ends, and you've had a **retired** that isn't late. Send **leave**. Your last ticks may not
+  have been judged, so don't take the lack of a finding for agreement.
 
 **After a restart,** use your saved token, and start from tick 0 or from a saved state of the game.
 Don't send **join**: if your token has been forgotten, that would seat you in a new match. Answer the
@@ -73,11 +74,14 @@ challenge, and send **rejoin** with 0 turns, which never brings you back but tel
 - **waiting** means that the match hasn't started, so keep asking.
 - **refused** with code 3 or 6, or **retired** with code 1, means that the token has no seat to go back
   to. Nor has it if the match has ended, as above. To play a new game, pick a new token.
-- After an **update** or any other **retired**, follow the steps above.
+- Any other **retired** means that you're away, so follow the steps above.
+- An **update** means that you're still playing. If its turns start past those that you have, ignore it,
+  fetch and run turns as in steps 1 and 2, and keep asking. Otherwise you're back.
 
-Count yourself as away until you get an **update**, but ignore one whose turns start past those that you
-have. The update's counts say which inputs and fingerprints the relay lacks, so queue fingerprints for
-all the turns that you run.
+The update's counts say which inputs and fingerprints the relay lacks, so queue fingerprints for all the
+turns that you run. Don't leave just because your game ends as you catch up: the others may be waiting
+for its last fingerprints, and a divergence there would go unseen. Keep fetching and asking until you're
+back or retired. If you're back, finish by step 5 of the first list.
 
 ## Requests
 Each begins with `SMT1`, a byte for its kind, the token (16 bytes) and the cookie (32 bytes, which

@@ -91,7 +91,7 @@ a few times as it grew, and for 0.15 s when its match ended.
   more than 30 turns behind. Nor can anyone once all of a match's players are retired, as they are if
   the relay's own link is down for the timeout.
 - A player's game isn't checked while they're away. If it diverges then, the finding has the tick of
-  their return.
+  their return. If it ends while they're away, its last ticks are judged without them.
 - A round trip of more than about 28 ticks slows the match. At 60 ticks a second, that's 460 ms.
   A link whose latency is anywhere from 0 to 200 ms each way costs about 2% of the pace.
 - A pause raises the delay by at most 2 ticks if its backlog, in either direction, is gone within a
@@ -180,6 +180,9 @@ relay alone, and not the demo player. Those about time take the relay's clock as
   and however often another asks to stop waiting.
 - That a game which follows PROTOCOL.md's steps gets back after an outage or a restart, and that the
   others hardly wait for it. Also that a full history doesn't slow the relay.
+- That a restart which comes before its player is retired hides no divergence, even at the last tick.
+  That the demo player replaces just the tokens that are spent, and gives a verdict only on a game that
+  it played and whose ticks were all judged.
 - That the others are playing again within 0.2 s of the deciding ask, once the wait has lasted 60 ticks.
 - That tokens' values don't affect a game's state or the quotas, and aren't logged.
 - The log's wording and addresses, and that it has every event. That it blames only a named seat is
@@ -205,5 +208,5 @@ either were false, the relay would stop.
 | referee | Judging fingerprints |
 | tape | The append-only record of a player's inputs or fingerprints |
 
-test/support/ has the bot that plays in the tests. slow/history.stet fills the largest history, and
-is run by hand.
+test/support/ has the bot that plays in the tests, and what the scripts need to run demo players.
+slow/history.stet fills the largest history, and is run by hand.

@@ -57,11 +57,18 @@ class Player:
         self.vain_ticks = 0  # those that have brought a retired since the last history or update
         self.frozen_ticks = 0  # those in a row in which it was playing, but had no turn to run
 
+    def is_unsure(self):
+        """Whether it has restarted, and is neither back in its seat nor known to be retired."""
+        return self.has_restarted and self.seat is None and self.farewell is None
+
     def is_away(self):
-        return self.farewell is not None or (self.has_restarted and self.seat is None)
+        return self.farewell is not None or self.is_unsure()
 
     def has_finished(self):
         return len(self.fingerprints) == self.length
+
+    def is_judged(self):
+        return self.has_finished() and self.checked >= self.length
 
     def is_done(self):
         return self.farewell is not None and (self.has_finished() or self.vain_ticks >= 2 * TICK_RATE)
@@ -145,9 +152,12 @@ class Player:
 
     def requests(self):
         turns_run = len(self.fingerprints)
-        if self.may_be_spent and self.farewell is None:
+        if self.is_unsure():
+            # It mustn't leave yet, as the others may be waiting for its last fingerprints.
             yield REJOIN, struct.pack(">I", 0)  # This only asks where it stands.
-        elif self.has_finished() and (self.checked >= self.length or self.is_away()):
+            if not self.may_be_spent:
+                yield FETCH, struct.pack(">I", len(self.turns))
+        elif self.is_judged() or (self.has_finished() and self.is_away()):
             yield LEAVE, b""
         elif self.is_away():
             yield FETCH, struct.pack(">I", len(self.turns))
@@ -225,7 +235,7 @@ def main():
         play(player, link)
 
     reason, tick, findings = player.farewell
-    if reason != LEFT:
+    if reason != LEFT or not player.is_judged():
         sys.exit(f"retired at tick {tick}, with code {reason}")
     verdicts = [f"no majority at tick {tick}" if seat == 0xFF else f"seat {seat} diverged at tick {tick}"
                 for seat, tick in findings]
