@@ -853,6 +853,23 @@ test "in a duel, one ask drops a player whose game has hung" {
   })
 }
 
+test "in a fast match, asks drop nobody until the wait has lasted a second" {
+  with_long_timeout(() => {
+    for player in ["a", "b"] { _ = ask(player, 0x01, concat([[2, 240, 4], "duel"])) }
+    play(["a", "b"], (0, 10))
+    frozen_at = checkpoint().at
+    _ = send("a", 10, (10, 11), (10, 10))
+    while checkpoint().at - frozen_at < 800 {
+      _ = stop_waiting("a", 10)
+      wait(50ms)
+    }
+
+    expect published() == 10
+    wait(1.3s - 1ms * (checkpoint().at - frozen_at))
+    expect idle("b") == was_dropped("b", 10)
+  })
+}
+
 test "players whose game is over can stop waiting for a last fingerprint" {
   with_long_timeout(() => {
     for player in ["a", "b", "c"] { _ = join_match(player, "duel", 3) }

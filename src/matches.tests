@@ -549,6 +549,16 @@ test "players who keep asking to stop waiting drop nobody whose link works" (
   expect world.bots.all(bot => bot.farewell?.reason == :left)
 }
 
+test "in a fast match, asks don't drop a player whose link takes 200 ms each way" {
+  var world = World.new(2, 1200, steady(0s), tick_rate: 240)
+  world.step = 1ms
+  world.lines[1] = steady(200ms)
+  world.impatient = [0]
+  world.run_until(now => now.bots.all(bot => bot.farewell is not none))
+  expect world.bots.all(bot => bot.farewell?.reason == :left)
+  expect world.bots[0].fingerprints == world.bots[1].fingerprints
+}
+
 test "a player who is dropped is missing from the same turns for all, and gets back" (
   link: (ShortMillis, ShortMillis, FewPercent),
   seed: u64,
