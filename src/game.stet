@@ -468,13 +468,15 @@ pub fn Game.retire_dropped(edit self, now: Uptime) {
 }
 
 // The harms that asks must never do, whatever the rule for them is. Whoever is dropped is to blame,
-// and has had 60 ticks. And someone who asked in this very freeze, and was waiting, plays on.
+// and has had a second and 60 ticks. And someone who asked in this very freeze, and was waiting, plays on.
 pub proof fn drops_fairly(game: Game, seat: Size, now: Uptime) {
   require seat < game.seat_count(), game.record(seat).retired_for is none
   require game.times_fairly(), game.drops(seat, now)
 
   claim game.is_to_blame(seat)
   claim game.wait is some(wait) and (now - wait.since).micros() * game.tick_rate >= 60 * 1_000_000
+  claim game.wait is some(wait) and now - wait.since >= 1s
+  claim if game.record(seat).back_at is some(back_at) { now - back_at >= 1s }
   claim any other in 0..game.seat_count() {
     game.record(other).retired_for is none
       and game.record(other).asked_at == game.turns_published()

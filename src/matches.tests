@@ -540,8 +540,10 @@ test "players who keep asking to stop waiting drop nobody whose link works" (
   is_impatient: [Bool; 3],
   link: (Millis, ShortMillis, FewPercent),
   seed: u64,
+  tick_rate: BriskTickRate,
 ) {
-  var world = World.new(3, 200, steady(1ms), seed)
+  var world = World.new(3, 200, steady(1ms), seed, each(50, tick_rate))
+  world.step = 2ms
   world.lines[2] = Line { latency: 1ms * link.0, jitter: 1ms * link.1, loss_percent: link.2 }
   world.impatient = [0, 1, 2].filter(player => is_impatient[player])
   world.run_until(now => now.bots.all(bot => bot.farewell is not none))
