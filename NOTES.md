@@ -1,13 +1,7 @@
 # Notes
 
 ## Open questions about the spec
-- **May asks to stop waiting retire someone before the wait has lasted 60 ticks?** For now they can't.
-  In ordinary play, whoever is first to send an input or a fingerprint is for a moment the only player
-  who is waiting. Taken at its word, the ticket would let their one ask retire all the rest, against
-  rule 7. So asks cut the timeout short, but not the 60 ticks that a stall also takes. That's a second
-  at 60 ticks a second, but 6 s at 10.
-- **Should one player be able to drop several?** For now they can, since the ticket counts only those
-  who are waiting. The first to finish a loading screen can drop everyone who is 60 ticks slower.
+None.
 
 ## Rules that must always hold
 1. Every player gets exactly the same inputs for each tick.
@@ -74,14 +68,15 @@
   or input, and they haven't. While a fingerprint is awaited, nobody is blamed for a missing input.
   Coming back doesn't count as sending anything, but a fingerprint for any tick that isn't judged does.
 - A slow player is retired only if the others wait at least 60 ticks for a single input or fingerprint
-  of theirs, and either wait the whole timeout or ask to stop. One who keeps answering just inside that
-  slows the match for as long as the others stay.
+  of theirs, and either wait the whole timeout, or wait a second and ask to stop. One who keeps answering
+  just inside that slows the match for as long as the others stay.
 - An ask to stop waiting counts only if its player is still playing, and has exactly the turns that are
   published. It stands until another is published, even if someone is dropped in the meantime.
 - The players who are waiting are those still playing who have sent an input that isn't published or a
   fingerprint that isn't judged, and aren't holding the others up. One who has crashed since still counts.
-- Once more than half of them have asked, whoever has held them up for 60 ticks is dropped, at the next
-  check of the timeouts. If a timeout runs out at the same check, the code is still 4.
+- Once more than half of them have asked, whoever has held them up for both a second and 60 ticks is
+  dropped, at the next check of the timeouts. So one player may drop several. If a timeout runs out at
+  the same check, the code is still 4.
 - Seats go in the order of joining. Before the start, a player who leaves or is silent for the timeout
   gives up their seat. So does one who has been silent for more than a second, when a newcomer would take
   the last. Whoever loses a seat for silence is forgotten, and may join again.

@@ -38,8 +38,8 @@ that you have, and keep sending it beside your reports until the freeze ends, si
   judged.
 - Once more than half of those who are waiting have asked, all who are waited for are retired with
   code 4, at the relay's next check. It checks ten times a second.
-- Nobody is retired that way until they've been waited for, for that one thing, for 60 ticks since the
-  wait began or since they came back. An earlier ask stands until then.
+- Nobody is retired that way until they've been waited for, for that one thing, for both a second and
+  60 ticks since the wait began or since they came back. An earlier ask stands until then.
 
 It's a retirement like any other. Inputs that had arrived are still played, and the player can come back.
 

@@ -46,7 +46,8 @@ token there and joins a new game. Unless the file was empty, it says so on stand
 ### Stopping a wait
 A game that needs a long timeout can give its players a "stop waiting" button. Once more than half of
 those who are waiting have asked, whoever they're waiting for is retired, and the log says `dropped`.
-The wait has to have lasted 60 ticks, so that nobody is dropped for being a moment behind.
+The wait has to have lasted both a second and 60 ticks, so that nobody is dropped for being a moment
+behind.
 
 To see it, start the relay with `--timeout 30s` and the players with `--ticks 600 --patience 2`, and kill
 one. The others play on two seconds later. Without `--patience`, a demo player never asks.
@@ -82,11 +83,10 @@ a few times as it grew, and for 0.15 s when its match ended.
   One who keeps coming back and going silent freezes the others for the timeout each time, up to
   `--max-returns` more times.
 - Only those who are waiting have a say in stopping a wait. So one player who is first through a loading
-  screen can drop all who are 60 ticks slower, and each drop costs one of their returns. Sixty ticks is
-  a quarter of a second at 240 ticks a second. In a slow match it may be longer than the timeout, and
-  asking then saves no time.
-- Computers that crash at different ticks are dropped one after another, 60 ticks apart. Until its turn,
-  one that got further counts as waiting. If those are half of the waiting, it takes the timeout.
+  screen can drop all who are slower by both a second and 60 ticks, and each drop costs one of their
+  returns. In a slow match 60 ticks may be longer than the timeout, and asking then saves no time.
+- Computers that crash at different ticks are dropped one after another, each after its own wait. Until
+  its turn, one that got further counts as waiting. If those are half of the waiting, it takes the timeout.
 - A player whose round trip is more than about 28 ticks can't come back, since their rejoin is always
   more than 30 turns behind. Nor can anyone once all of a match's players are retired, as they are if
   the relay's own link is down for the timeout.
@@ -133,9 +133,9 @@ relay alone, and not the demo player. Those about time take the relay's clock as
   fingerprint is being timed. It's never you while another player owes a fingerprint that you've sent.
 - **Stopping a wait.** Only your token can ask for you. Your ask counts just when you're still playing
   and have exactly the turns that are published. It counts once, and lapses at the next turn. A player
-  is dropped just when they've held others up for 60 ticks, and more than half of those who are waiting
-  have asked. At least one who asked isn't dropped, and a drop is a retirement like any other.
-  That doesn't mean that a dropped player had gone: their link or their loading may just be slow. And
+  is dropped just when they've held others up for both a second and 60 ticks, and more than half of those
+  who are waiting have asked. At least one who asked isn't dropped, and a drop is a retirement like any
+  other. That doesn't mean that a dropped player had gone: their link or their loading may just be slow. And
   those who are waiting may be one player, who may have gone since asking.
 - **Coming back.** You come back just when PROTOCOL.md's four rules say so, only by your own token, and
   never after a leave. You're back from the first tick that isn't published, and nothing that you send
@@ -183,7 +183,7 @@ relay alone, and not the demo player. Those about time take the relay's clock as
 - That a restart which comes before its player is retired hides no divergence, even at the last tick.
   That the demo player replaces just the tokens that are spent, and gives a verdict only on a game that
   it played and whose ticks were all judged.
-- That the others are playing again within 0.2 s of the deciding ask, once the wait has lasted 60 ticks.
+- That the others are playing again within 0.2 s of the deciding ask, once the wait is long enough.
 - That tokens' values don't affect a game's state or the quotas, and aren't logged.
 - The log's wording and addresses, and that it has every event. That it blames only a named seat is
   proved.

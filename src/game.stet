@@ -15,6 +15,10 @@ import ./uptime { Uptime }
 // stall has to last this long too.
 const least_stall_ticks = 60
 
+// In a fast match, 60 ticks can be less than a working link's round trip. So asks to stop waiting
+// cut the timeout to no less than this.
+const least_timeout = 1s
+
 type Player {
   link: Link,
   retired_for: Reason? = none,
@@ -227,7 +231,7 @@ spec fn Game.has_vote(self, seat: Int) -> Bool {
 pub spec fn Game.drops(self, seat: Int, now: Uptime) -> Bool {
   require 0 <= seat < @seat_count()
 
-  @is_voted_to_stop() and @has_waited_for(seat, 0s, now)
+  @is_voted_to_stop() and @has_waited_for(seat, 1s, now)
 }
 
 // Whether this player will be retired for stalling, if nothing happens but that time passes.
@@ -464,11 +468,12 @@ pub fn Game.retire_dropped(edit self, now: Uptime) {
       == if (old self).drops(seat, now) { before.after_retiring(:dropped) } else { before }
   }
 
-  if @have_most_asked() { @retire_stalled(now, 0s, :dropped) }
+  if @have_most_asked() { @retire_stalled(now, least_timeout, :dropped) }
 }
 
 // The harms that asks must never do, whatever the rule for them is. Whoever is dropped is to blame,
-// and has had a second and 60 ticks. And someone who asked in this very freeze, and was waiting, plays on.
+// and has had a second and 60 ticks. And someone who asked in this very freeze, and was waiting,
+// plays on.
 pub proof fn drops_fairly(game: Game, seat: Size, now: Uptime) {
   require seat < game.seat_count(), game.record(seat).retired_for is none
   require game.times_fairly(), game.drops(seat, now)

@@ -352,8 +352,8 @@ test "it takes more than half of those who are waiting, and each counts once" {
   expect lounge.playing_at(3s) == List.filled_by(waiting, seat => seat)
 }
 
-test "an ask stands until the wait has lasted 60 ticks, and drops nobody sooner" {
-  (tick_rate, least) = each((1, 60s), (60, 1s), (240, 250ms))
+test "an ask stands until the wait has lasted a second and 60 ticks, and drops nobody sooner" {
+  (tick_rate, least) = each((1, 60s), (60, 1s), (61, 1s), (240, 1s))
   var lounge = frozen(8, waiting: 1, tick_rate)
   lounge.stop_waiting([0], 0, 0s)
   expect lounge.playing_at(least - 1ms).size == 8
