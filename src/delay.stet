@@ -163,7 +163,6 @@ proof fn first_that_lasts_is_the_measure(samples: [Sample], rank: Int, tick_rate
     spec longer = samples.count(sample => sample.length > time)
     longer_ones_come_first(samples, rank, time)
     more_are_still_more(samples, longer, rank, tick_rate)
-    more_are_still_more(samples, rank + 1, longer, tick_rate)
   }
 }
 
