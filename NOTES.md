@@ -1,7 +1,11 @@
 # Notes
 
 ## Open questions about the spec
-None.
+- **Should the demo player replace a saved token that has used up its returns?** For now it does. The
+  relay refuses such a token with code 6, just as it does one that has left, and neither has a seat.
+- **Does each direction's backlog get its own quarter of a second?** For now two at once share it. On a
+  slow link the relay sees them one after the other, and they last as long as a slower link would. To
+  wait them out, it would have to take more than a second to cover that link.
 
 ## Rules that must always hold
 1. Every player gets exactly the same inputs for each tick.
@@ -92,7 +96,6 @@ None.
   their seat or are retired for any reason. They can come back only while that address has room, and
   then count again. A newcomer is also refused with code 5 while the relay remembers four times that
   many tokens from their address, those in play included.
-- The demo player replaces a saved token that has used up its returns, as it does one that has left,
-  since the relay refuses both with code 6. If that token's match is still running under the same name,
-  the new one is refused with code 2.
+- If the demo player replaces a spent token while its match is still running under the same name, the
+  new one is refused with code 2.
 - The relay knows at most 32 tokens for each match that it may host, and beyond that it's full.

@@ -86,7 +86,8 @@ a few times as it grew, and for 0.15 s when its match ended.
   screen can drop all who are slower by both a second and 60 ticks, and each drop costs one of their
   returns. In a slow match 60 ticks may be longer than the timeout, and asking then saves no time.
 - Computers that crash at different ticks are dropped one after another, each after its own wait. Until
-  its turn, one that got further counts as waiting. If those are half of the waiting, it takes the timeout.
+  its turn, one that got further counts as waiting. If those are half of the waiting, it takes the
+  timeout.
 - A player whose round trip is more than about 28 ticks can't come back, since their rejoin is always
   more than 30 turns behind. Nor can anyone once all of a match's players are retired, as they are if
   the relay's own link is down for the timeout.
@@ -135,8 +136,8 @@ relay alone, and not the demo player. Those about time take the relay's clock as
   and have exactly the turns that are published. It counts once, and lapses at the next turn. A player
   is dropped just when they've held others up for both a second and 60 ticks, and more than half of those
   who are waiting have asked. At least one who asked isn't dropped, and a drop is a retirement like any
-  other. That doesn't mean that a dropped player had gone: their link or their loading may just be slow. And
-  those who are waiting may be one player, who may have gone since asking.
+  other. That doesn't mean that a dropped player had gone: their link or their loading may just be slow.
+  And those who are waiting may be one player, who may have gone since asking.
 - **Coming back.** You come back just when PROTOCOL.md's four rules say so, only by your own token, and
   never after a leave. You're back from the first tick that isn't published, and nothing that you send
   for an earlier one counts. Your link is measured afresh. PROTOCOL.md's way of telling a late
