@@ -513,6 +513,18 @@ test "a player whose link was down for 6 s comes back, and the others hardly not
   expect world.delays(2s).1 <= world.delays(1s, 2s).1 + 2
 }
 
+test "a player who never hears of their return, and is retired again, has one long absence" {
+  var world = persistent_trio(Line { latency: 67ms, jitter: 27ms, loss_percent: 17 }, seed: 0)
+  world.pause(:held_up, 2080ms)
+  world.run_for(991ms)
+  world.pause(:held_up, 1029ms)
+  world.run_for(8s)
+  world.expect_all_back()
+  expect world.bots[2].absences is [(from, _)]
+    and world.bots[2].retired_at is some(again)
+    and again > from
+}
+
 data Outage { player: Guest, trouble: Trouble, millis: OutageMillis, millis_after: OutageMillis }
 type OutageMillis = Int where 1 <= it <= 2500
 type ShortMillis = Int where 0 <= it <= 80

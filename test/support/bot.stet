@@ -20,8 +20,9 @@ pub data Bot {
   cookie: Cookie = List.filled(32, u8(0)),
   update: Update? = none,  // the newest
   farewell: Farewell? = none,
-  retired_at: Tick? = none,           // the highest that it has been told
-  published: Tick? = none,            // from a history that has arrived since its last rejoin
+  retired_at: Tick? = none,  // the highest that it has been told
+  away_from: Tick = 0,  // the first since it was last back, as it may never hear of a return
+  published: Tick? = none,  // from a history that has arrived since its last rejoin
   absences: List<(Tick, Tick)> = [],  // the ticks of each retirement and return that it knows of
   turns: List<Turn> = [],
   pressed: List<Buttons> = [],
@@ -39,11 +40,10 @@ pub fn Bot.hear(edit self, datagram: [u8]) {
       @add_turns(update.turns)
       was_away = @is_away()
       if @update is not some(newest) or progress(update) >= progress(newest) { @update = update }
-      if was_away and not @is_away() and @retired_at is some(tick) {
-        @absences.push((tick, update.fingerprints_received))
-      }
+      if was_away and not @is_away() { @absences.push((@away_from, update.fingerprints_received)) }
     }
     :retired(reason, tick, verdicts) => {
+      if not @is_away() { @away_from = tick }
       @retired_at = max(@retired_at else 0, tick)
       if not @comes_back or (@is_away() and @fingerprints.size == @length) {
         @farewell = Farewell { reason, tick, verdicts }
