@@ -10,12 +10,11 @@ import ./terms { Terms }
 
 with scenarios
 
-fn with_relay(scene: fn()) { with_options("", scene) }
-
-fn with_options(options: Str, scene: fn()) {
+// Runs a scene against a fresh relay. Players a to e each have a connection of their own.
+fn with_relay(options: Str, scene: fn()) {
   settings = "--listen 127.0.0.1:8090 {options}".words().map(word => copy word)
   scenarios.run(main, settings: settings, () => {
-    for player in ["a", "b", "c"] { udp_connect_to(player, 8090) }
+    for player in ["a", "b", "c", "d", "e"] { udp_connect_to(player, 8090) }
     scene()
   })
 }
@@ -26,25 +25,40 @@ fn packet(kind: u8, player: Str, body: [u8]) -> List<u8> {
 }
 
 // Sends a datagram, unless it's empty, and returns the next one that arrives.
-fn exchange(player: Str, datagram: [u8], patience: Duration = 5ms) -> List<u8> {
-  write_bytes(player, datagram, patience).bytes()
+fn exchange(connection: Str, datagram: [u8], patience: Duration = 5ms) -> List<u8> {
+  write_bytes(connection, datagram, patience).bytes()
 }
+
+// Returns what the relay has sent this player unasked.
+fn listen(player: Str) -> List<u8> { exchange(player, []) }
 
 const no_cookie = [u8(0); 32]
 
-// Answers a challenge if there is one.
+// Returns this request's own reply. It skips any updates that are waiting, and answers a challenge.
 fn request(player: Str, kind: u8, body: [u8], patience: Duration = 5ms) -> List<u8> {
+  while not exchange(player, [], 1ms).is_empty() {}
   reply = exchange(player, packet(kind, player, concat([no_cookie, body])), patience)
   cookie = reply.strip_prefix(packet(0x80, player, [])) else return reply
   exchange(player, packet(kind, player, concat([cookie, body])), patience)
 }
 
-fn join(player: Str, players: u8, patience: Duration = 5ms) -> List<u8> {
-  request(player, 0x01, concat([[players, 50, 4], "duel"]), patience)
+fn join(
+  player: Str,
+  players: u8,
+  name: Str = "duel",
+  tick_rate: u8 = 60,
+  patience: Duration = 5ms,
+) -> List<u8> {
+  request(player, 0x01, concat([[players, tick_rate, u8(name.size)], name]), patience)
 }
 
+fn leave(player: Str) -> List<u8> { request(player, 0x03, []) }
+fn fetch(player: Str, tick: Int) -> List<u8> { request(player, 0x04, u32(tick).be_bytes()) }
+fn rejoin(player: Str, turns_run: u8) -> List<u8> { request(player, 0x05, be32(turns_run)) }
+fn stop_waiting(player: Str, turns: u8) -> List<u8> { request(player, 0x06, be32(turns)) }
+
 test "players gather under a match's name, and a repeated join takes no second seat" {
-  with_relay(() => {
+  with_relay("", () => {
     expect join("a", 3) == packet(0x81, "a", [1, 3])
     expect join("a", 3) == packet(0x81, "a", [1, 3])
     expect join("b", 3) == packet(0x81, "b", [2, 3])
@@ -52,7 +66,7 @@ test "players gather under a match's name, and a repeated join takes no second s
 }
 
 test "a player is refused if the terms differ, or the seats are taken" {
-  with_relay(() => {
+  with_relay("", () => {
     _ = join("a", 2)
     expect join("c", 3) == packet(0x82, "c", [1])
     _ = join("b", 2)
@@ -61,7 +75,7 @@ test "a player is refused if the terms differ, or the seats are taken" {
 }
 
 test "a name has only letters, digits, hyphens and underscores" {
-  with_relay(() => {
+  with_relay("", () => {
     allowed = "abcdefghijklmnopqrstuvwxyzABCDEFGHIJKLMNOPQRSTUVWXYZ0123456789-_"
     _ = join("a", 2)
     for byte in u8(0)..=255 {
@@ -71,31 +85,29 @@ test "a name has only letters, digits, hyphens and underscores" {
 }
 
 test "--max-matches limits the matches" {
-  with_options("--max-matches 1", () => {
+  with_relay("--max-matches 1", () => {
     _ = join("a", 3)
-    expect request("b", 0x01, [2, 50, 1, 'x']) == packet(0x82, "b", [4])
+    expect join("b", 2, name: "other") == packet(0x82, "b", [4])
     expect join("b", 3) == packet(0x81, "b", [2, 3])
   })
 }
 
 test "--max-per-host limits the players from one address" {
-  with_options("--max-per-host 2", () => {
+  with_relay("--max-per-host 2", () => {
     for player in ["a", "b"] { _ = join(player, 3) }
     expect join("c", 3) == packet(0x82, "c", [5])
   })
 }
 
 test "a player who has left makes room for one more from their address" {
-  with_options("--max-per-host 2", () => {
-    udp_connect_to("d", 8090)
-    other_match: List<u8> = [3, 50, 1, 'x']
+  with_relay("--max-per-host 2", () => {
     _ = start_duel()
-    expect request("c", 0x01, other_match) == packet(0x82, "c", [5])
+    expect join("c", 3, name: "other") == packet(0x82, "c", [5])
 
     retired = packet(0x84, "a", concat([[1], be32(0), be32(0), [0]]))
-    expect request("a", 0x03, []) == retired and is_playing("b")
-    expect request("c", 0x01, other_match) == packet(0x81, "c", [1, 3])
-    expect request("d", 0x01, other_match) == packet(0x82, "d", [5])
+    expect leave("a") == retired and is_playing("b")
+    expect join("c", 3, name: "other") == packet(0x81, "c", [1, 3])
+    expect join("d", 3, name: "other") == packet(0x82, "d", [5])
     expect join("a", 2) == retired
   })
 }
@@ -113,11 +125,11 @@ fn update(player: Str, seat: u8, inputs_received: u8, turns: [u8]) -> List<u8> {
 const no_turns: List<u8> = [0, 0, 0, 0, 0]
 
 // Returns the stamp of the first update.
-fn start_duel() -> List<u8> {
-  _ = join("a", 2)
-  first_update = join("b", 2)
+fn start_duel(tick_rate: u8 = 60) -> List<u8> {
+  _ = join("a", 2, tick_rate: tick_rate)
+  first_update = join("b", 2, tick_rate: tick_rate)
   expect unstamped(first_update) == update("b", 1, 0, no_turns)
-  expect unstamped(exchange("a", [])) == update("a", 0, 0, no_turns)
+  expect unstamped(listen("a")) == update("a", 0, 0, no_turns)
   copy first_update[23..31]
 }
 
@@ -137,58 +149,59 @@ fn report(player: Str, echo: [u8], turns: u8, buttons: [u8], fingerprints: [u8] 
 }
 
 test "the last input for a tick sends its turn to everyone, and it's repeated until acknowledged" {
-  with_relay(() => {
+  with_relay("", () => {
     echo = start_duel()
     expect unstamped(report("a", echo, 0, [7])) == update("a", 0, 1, no_turns)
 
     // These are the first tick, the count, the delay, the seats that are present and their inputs.
     turns = concat([be32(0), [1, 1, 0b11], be32(7), be32(9)])
     expect unstamped(report("b", echo, 0, [9])) == update("b", 1, 1, turns)
-    expect unstamped(exchange("a", [])) == update("a", 0, 1, turns)
+    expect unstamped(listen("a")) == update("a", 0, 1, turns)
     expect unstamped(report("a", echo, 0, [])) == update("a", 0, 1, turns)
     expect unstamped(report("a", echo, 1, [])) == update("a", 0, 1, [0, 0, 0, 1, 0])
   })
 }
 
-// Echoes twenty stamps, a tick apart and each about this late, which is enough to measure a link.
+// Echoes twenty stamps, each about this late, which is enough to measure a link. They're a tick
+// apart at 25 ticks a second.
 fn echo_late(player: Str, lateness: Duration) {
-  behind = lateness / 20ms
+  behind = lateness / 40ms
   var stamps = List<List<u8>>()
   for at in 0..behind + 20 {
     echo = if at < behind { List.filled(8, u8(0)) } else { copy stamps[at - behind] }
     stamps.push(copy report(player, echo, 0, [])[23..31])
-    wait(18ms)  // The exchange takes the rest of the tick.
+    wait(14ms)  // The request takes the rest of the tick.
   }
 }
 
 test "one slow link sets the delay for both players" {
-  with_relay(() => {
-    echo = start_duel()
+  with_relay("", () => {
+    echo = start_duel(tick_rate: 25)
     _ = report("a", echo, 0, [7])
-    echo_late("b", 180ms)
+    echo_late("b", 360ms)
     turn: List<u8> = [11, 0b11, 0, 0, 0, 7, 0, 0, 0, 9]
-    expect report("b", echo, 0, [9]).ends_with(turn) and exchange("a", []).ends_with(turn)
+    expect report("b", echo, 0, [9]).ends_with(turn) and listen("a").ends_with(turn)
   })
 }
 
 test "a vanished player is retired, and the other plays on and then leaves" {
-  with_relay(() => {
+  with_relay("", () => {
     echo = start_duel()
     wait(5s)
     _ = report("a", [0; 8], 0, [7])
     wait(5.2s)
-    expect exchange("a", []).ends_with([0b01, 0, 0, 0, 7])
+    expect listen("a").ends_with([0b01, 0, 0, 0, 7])
     expect report("b", echo, 0, [9]) == packet(0x84, "b", concat([[2], be32(0), be32(0), [0]]))
-    expect request("a", 0x03, []) == packet(0x84, "a", concat([[1], be32(1), be32(0), [0]]))
+    expect leave("a") == packet(0x84, "a", concat([[1], be32(1), be32(0), [0]]))
   })
 }
 
 test "--timeout retires a silent player, even if the socket is never idle" {
-  with_options("--timeout 2s", () => {
+  with_relay("--timeout 2s", () => {
     echo = start_duel()
     since = checkpoint()
 
-    // Each exchange takes 100 ms, so the two have to overlap to keep the relay busy.
+    // The two overlap, so the relay hears from one of them between any two of its sweeps.
     _ = tasks.map(["a", "c"], player => {
       if player == "c" { wait(50ms) }
       while checkpoint().at - since.at < 2100 { _ = join(player, 2) }
@@ -209,13 +222,10 @@ fn freeze(time: Duration) {
 }
 
 // Whether the relay's next reply to this player is an update.
-fn is_playing(player: Str) -> Bool {
-  while not exchange(player, []).is_empty() {}
-  join(player, 2).starts_with(packet(0x83, player, []))
-}
+fn is_playing(player: Str) -> Bool { join(player, 2).starts_with(packet(0x83, player, [])) }
 
 test "a relay that was frozen doesn't blame the players for its own silence" {
-  with_relay(() => {
+  with_relay("", () => {
     _ = start_duel()
     freeze(11s)
     expect is_playing("a") and is_playing("b")
@@ -228,7 +238,7 @@ test "a freeze of any length gets nobody retired, and the timeout still works af
   millis: FreezeMillis,
   is_turn_waiting: Bool,
 ) {
-  with_options("--timeout 2s", () => {
+  with_relay("--timeout 2s", () => {
     echo = start_duel()
     if is_turn_waiting { _ = report("a", echo, 0, [7]) }
     since = checkpoint()
@@ -241,10 +251,9 @@ test "a freeze of any length gets nobody retired, and the timeout still works af
 }
 
 test "the largest report is read whole" {
-  with_relay(() => {
+  with_relay("", () => {
     echo = start_duel()
     for player in ["a", "b"] { _ = report(player, echo, 0, [1; 30]) }
-    _ = exchange("a", [])
     counts = report("a", echo, 30, [1; 30], [5; 30])[31..39]
     expect counts == concat([be32(30), be32(30)])
   })
@@ -256,20 +265,19 @@ fn last_reply_after(fingerprints: [List<u8>]) -> List<u8> {
   for player in players { _ = join(player, u8(players.size)) }
   for player in players { _ = report(player, [0; 8], 0, [1, 1]) }
   for seat, player in players { _ = report(player, [0; 8], 2, [], fingerprints[seat]) }
-  for player in players { _ = request(player, 0x03, []) }
-  while not exchange("a", []).is_empty() {}
-  request("a", 0x03, [])
+  for player in players { _ = leave(player) }
+  leave("a")
 }
 
 test "the odd one out of three is named, with the tick" {
-  with_relay(() => {
+  with_relay("", () => {
     expect last_reply_after([[5, 6], [5, 6], [5, 7]])
       == packet(0x84, "a", concat([[1], be32(2), be32(2), [1, 2], be32(1)]))
   })
 }
 
 test "the log tells a match's story" {
-  with_relay(() => {
+  with_relay("", () => {
     since = checkpoint()
     _ = last_reply_after([[5, 6], [5, 7], [5, 6]])
     lines = since.log_lines()
@@ -294,12 +302,11 @@ test "the log tells a match's story" {
 }
 
 test "the log has each new delay, and a split" {
-  with_relay(() => {
-    echo = start_duel()
+  with_relay("", () => {
+    echo = start_duel(tick_rate: 25)
     since = checkpoint()
     for player in ["a", "b"] { _ = report(player, [0; 8], 0, [1]) }
-    _ = exchange("a", [])
-    echo_late("a", 1s)
+    echo_late("a", 2s)
     _ = report("a", echo, 1, [1, 1], [5])
     _ = report("b", [0; 8], 1, [1, 1], [6])
     expect since.log_lines() == [
@@ -311,7 +318,7 @@ test "the log has each new delay, and a split" {
 }
 
 test "when two players differ, the tick is found and nobody is named" {
-  with_relay(() => {
+  with_relay("", () => {
     expect last_reply_after([[5, 6], [5, 7]])
       == packet(0x84, "a", concat([[1], be32(2), be32(2), [1, 0xff], be32(1)]))
   })
@@ -319,7 +326,7 @@ test "when two players differ, the tick is found and nobody is named" {
 
 // Sends player a's join from this connection.
 fn join_as_a(connection: Str, cookie: [u8]) -> List<u8> {
-  exchange(connection, packet(0x01, "a", concat([cookie, [3, 50, 4], "duel"])))
+  exchange(connection, packet(0x01, "a", concat([cookie, [3, 60, 4], "duel"])))
 }
 
 fn is_challenge(reply: [u8]) -> Bool {
@@ -327,7 +334,7 @@ fn is_challenge(reply: [u8]) -> Bool {
 }
 
 test "an unproved address gets no seat, and no more bytes than it sent" {
-  with_relay(() => {
+  with_relay("", () => {
     expect is_challenge(join_as_a("a", no_cookie))
     shortest = packet(0x03, "a", no_cookie)
     expect exchange("a", shortest).size <= shortest.size
@@ -336,7 +343,7 @@ test "an unproved address gets no seat, and no more bytes than it sent" {
 }
 
 test "a cookie is good only for its address and token" {
-  with_relay(() => {
+  with_relay("", () => {
     cookie = copy join_as_a("a", no_cookie)[21..]
     expect is_challenge(join_as_a("c", cookie))
     expect exchange("a", packet(0x03, "b", cookie)).starts_with(packet(0x80, "b", []))
@@ -346,7 +353,7 @@ test "a cookie is good only for its address and token" {
 }
 
 test "a cookie expires before a departed token is forgotten" {
-  with_relay(() => {
+  with_relay("", () => {
     cookie = copy join_as_a("a", no_cookie)[21..]
     wait(20s)
     expect is_challenge(join_as_a("a", cookie))
@@ -354,7 +361,7 @@ test "a cookie expires before a departed token is forgotten" {
 }
 
 test "a player whose address changes keeps their seat, once they've answered a challenge there" {
-  with_relay(() => {
+  with_relay("", () => {
     _ = join("a", 3)
     cookie = copy join_as_a("c", no_cookie)[21..]
     expect join_as_a("a", no_cookie) == packet(0x81, "a", [1, 3])
@@ -364,14 +371,14 @@ test "a player whose address changes keeps their seat, once they've answered a c
 }
 
 test "a stranger can't press buttons" {
-  with_relay(() => {
+  with_relay("", () => {
     echo = start_duel()
     expect report("c", echo, 0, [7]) == packet(0x82, "c", [3])
   })
 }
 
 test "a datagram that isn't a valid request gets no reply" {
-  with_relay(() => {
+  with_relay("", () => {
     expect exchange("a", "hello").is_empty()
     expect join("a", each(0, 1, 9)).is_empty()
     expect request("a", 0x01, [2, 0, 1, 'x']).is_empty()  // no ticks
@@ -384,34 +391,12 @@ test "a datagram that isn't a valid request gets no reply" {
 }
 
 test "a report's stamp has to be below 2^60" {
-  with_relay(() => {
+  with_relay("", () => {
     limit = u64(1) << 60
     expect report("a", (limit - 1).be_bytes(), 0, []) == packet(0x82, "a", [3])
     expect report("a", limit.be_bytes(), 0, []).is_empty()
   })
 }
-
-// The tests of dropping out have a timeout of a second, and a match at 60 ticks a second.
-fn with_short_timeout(options: Str, scene: fn()) {
-  with_options("--timeout 1s {options}", () => {
-    for player in ["d", "e"] { udp_connect_to(player, 8090) }
-    scene()
-  })
-}
-
-// Skips any updates that are waiting, so that what's returned is this request's own reply.
-fn ask(player: Str, kind: u8, body: [u8]) -> List<u8> {
-  while not exchange(player, [], 1ms).is_empty() {}
-  request(player, kind, body)
-}
-
-fn join_match(player: Str, name: Str, players: u8) -> List<u8> {
-  ask(player, 0x01, concat([[players, 60, u8(name.size)], name]))
-}
-
-fn leave(player: Str) -> List<u8> { ask(player, 0x03, []) }
-fn fetch(player: Str, tick: Int) -> List<u8> { ask(player, 0x04, u32(tick).be_bytes()) }
-fn rejoin(player: Str, turns_run: u8) -> List<u8> { ask(player, 0x05, be32(turns_run)) }
 
 // The ticks from the first number up to, but not including, the second.
 type Span = (Int, Int)
@@ -427,7 +412,7 @@ fn input_of(player: Str, tick: Int) -> List<u8> { [0, 0, player[0], u8(tick)] }
 
 // Reports that the player has this many turns, these ticks' inputs and these ticks' fingerprints.
 fn send(player: Str, turns: u8, inputs: Span, vouched: Span, fingerprint: u8 = 7) -> List<u8> {
-  ask(player, 0x02, concat([
+  request(player, 0x02, concat([
     [0; 8],
     be32(turns),
     run_of(inputs, tick => input_of(player, tick)),
@@ -454,7 +439,7 @@ fn outlast_the_rest(players: [Str]) {
 
 // The last player sends ten inputs, and is retired for silence. The rest play this many ticks.
 fn drop_last(players: [Str] = ["a", "b", "c"], length: Int = 100) {
-  for player in players { _ = join_match(player, "duel", u8(players.size)) }
+  for player in players { _ = join(player, u8(players.size)) }
   rest = players[..players.size - 1]
   _ = send(players[rest.size], 0, (0, 10), (0, 0))
   play(rest, (0, 10))
@@ -484,7 +469,7 @@ fn c_was_silent(tick: u8, checked: u8) -> List<u8> {
 }
 
 test "any player of a running match, retired or not, can fetch its turns" {
-  with_short_timeout("", () => {
+  with_relay("--timeout 1s", () => {
     drop_last()
     expect send("c", 0, (0, 0), (0, 0)) == c_was_silent(10, checked: 100)
     for player in ["c", "a"] {
@@ -494,30 +479,30 @@ test "any player of a running match, retired or not, can fetch its turns" {
     }
 
     expect fetch("d", 0) == packet(0x82, "d", [3])
-    expect ask("c", 0x04, [0; 3]).is_empty() and ask("c", 0x04, [0; 5]).is_empty()
+    expect request("c", 0x04, [0; 3]).is_empty() and request("c", 0x04, [0; 5]).is_empty()
   })
 }
 
 test "a fetch counts as being heard from, but acknowledges nothing" {
-  with_short_timeout("", () => {
+  with_relay("--timeout 1s", () => {
     players = ["a", "b", "c"]
-    _ = join_match("a", "duel", 3)
+    _ = join("a", 3)
     expect fetch("a", 0) == packet(0x81, "a", [1, 3])
 
-    for player in players { _ = join_match(player, "duel", 3) }
+    for player in players { _ = join(player, 3) }
     for player in players { _ = send(player, 0, (0, 10), (0, 0)) }
     for _ in 0..3 {
       wait(600ms)
       for player in players { _ = fetch(player, 10) }
     }
 
-    update = join_match("c", "duel", 3)
+    update = join("c", 3)
     expect update[4] == 0x83 and update.ends_with(turns_of((0, 10), _ => true))
   })
 }
 
 test "--history limits the turns that are kept, and they go when the match ends" {
-  with_short_timeout("--history 40", () => {
+  with_relay("--timeout 1s --history 40", () => {
     drop_last()
     expect fetch("c", 59) == history("c", 60, 100, turns_of((59, 59), _ => false))
     expect fetch("c", 60) == history("c", 60, 100, turns_of((60, 90), _ => false))
@@ -525,7 +510,7 @@ test "--history limits the turns that are kept, and they go when the match ends"
     for player in ["a", "b"] { _ = leave(player) }
     expect fetch("c", 60) == c_was_silent(10, checked: 100)
     expect rejoin("c", 100) == c_was_silent(10, checked: 100)
-    expect join_match("d", "duel", 2) == packet(0x81, "d", [1, 2])
+    expect join("d", 2) == packet(0x81, "d", [1, 2])
   })
 }
 
@@ -543,14 +528,15 @@ fn drop_and_return() {
 }
 
 test "a player who has caught up comes back at the first tick that isn't published" {
-  with_short_timeout("", () => {
+  with_relay("--timeout 1s", () => {
     since = checkpoint()
     drop_last()
     for turns_run in [u8(69), 101] {
       expect rejoin("c", turns_run) == c_was_silent(10, checked: 100)
     }
 
-    expect ask("c", 0x05, [0, 0, 70]).is_empty() and ask("c", 0x05, [0, 0, 0, 70, 0]).is_empty()
+    expect request("c", 0x05, [0, 0, 70]).is_empty()
+      and request("c", 0x05, [0, 0, 0, 70, 0]).is_empty()
     expect rejoin("d", 70) == packet(0x82, "d", [3])
     expect unstamped(rejoin("c", 70)) == c_is_back(100, (70, 100))
 
@@ -573,7 +559,7 @@ test "a player who has caught up comes back at the first tick that isn't publish
 fn verdicts_in(update: [u8]) -> List<u8> { copy update[39..49] }
 
 test "a player who has come back is judged from their return, and for no earlier tick" {
-  with_short_timeout("", () => {
+  with_relay("--timeout 1s", () => {
     drop_and_return()
     for player in ["a", "b"] { _ = send(player, 101, (101, 101), (100, 101)) }
     update = send("c", 101, (101, 101), (95, 101), fingerprint: 8)
@@ -582,7 +568,7 @@ test "a player who has come back is judged from their return, and for no earlier
 }
 
 test "they aren't one of the players of a tick that they missed, even if it's judged later" {
-  with_short_timeout("", () => {
+  with_relay("--timeout 1s", () => {
     drop_last(["a", "b", "c", "d"], length: 90)
     for player in ["a", "b", "c"] { _ = send(player, 90, (90, 100), (90, 90)) }
     for player in ["a", "b"] { _ = send(player, 100, (100, 100), (90, 100)) }
@@ -603,7 +589,7 @@ fn drop_twice() {
 }
 
 test "a second return needs the tick of the second retirement" {
-  with_short_timeout("", () => {
+  with_relay("--timeout 1s", () => {
     drop_twice()
     for turns_run in [u8(100), 105] {
       expect rejoin("c", turns_run) == c_was_silent(105, checked: 120)
@@ -614,14 +600,14 @@ test "a second return needs the tick of the second retirement" {
 }
 
 test "--max-returns limits how often a player comes back" {
-  with_short_timeout("--max-returns 1", () => {
+  with_relay("--timeout 1s --max-returns 1", () => {
     drop_twice()
     for turns_run in [u8(100), 105, 106] { expect rejoin("c", turns_run) == packet(0x82, "c", [6]) }
   })
 }
 
 test "nobody comes back after a leave, even one that came after their retirement" {
-  with_short_timeout("", () => {
+  with_relay("--timeout 1s", () => {
     drop_last()
     expect leave("c") == c_was_silent(10, checked: 100)
     expect rejoin("c", 100) == packet(0x82, "c", [6])
@@ -629,23 +615,23 @@ test "nobody comes back after a leave, even one that came after their retirement
 }
 
 test "a player comes back only if their address has room, and then counts toward it again" {
-  with_short_timeout("--max-per-host 3", () => {
+  with_relay("--timeout 1s --max-per-host 3", () => {
     drop_last()
-    expect join_match("d", "other", 2) == packet(0x81, "d", [1, 2])
+    expect join("d", 2, name: "other") == packet(0x81, "d", [1, 2])
     expect rejoin("c", 69) == c_was_silent(10, checked: 100)
     expect rejoin("c", 100) == packet(0x82, "c", [5])
 
     _ = leave("d")
     expect unstamped(rejoin("c", 100)) == c_is_back(100, (100, 100))
-    expect join_match("e", "other", 2) == packet(0x82, "e", [5])
+    expect join("e", 2, name: "other") == packet(0x82, "e", [5])
   })
 }
 
 test "of a player who comes back and a newcomer who race for an address's last place, one gets it" {
-  with_short_timeout("--max-per-host 3", () => {
+  with_relay("--timeout 1s --max-per-host 3", () => {
     drop_last()
     replies = tasks.map(each(["c", "d"], ["d", "c"]), player => {
-      if player == "c" { rejoin("c", 100) } else { join_match("d", "other", 2) }
+      if player == "c" { rejoin("c", 100) } else { join("d", 2, name: "other") }
     })
 
     expect replies.count(reply => reply[4] == 0x82 and reply[21] == 5) == 1
@@ -659,55 +645,52 @@ fn starts_in(seat: u8, player: Str, reply: [u8]) -> Bool {
 }
 
 test "a player who has gone silent gives up their seat when a newcomer would take the last" {
-  with_relay(() => {
-    _ = join_match("a", "duel", 2)
+  with_relay("", () => {
+    _ = join("a", 2)
     wait(2s)
-    expect join_match("b", "duel", 2) == packet(0x81, "b", [1, 2])
+    expect join("b", 2) == packet(0x81, "b", [1, 2])
     expect fetch("a", 0) == packet(0x82, "a", [3])
-    expect starts_in(1, "c", join_match("c", "duel", 2)) and starts_in(0, "b", exchange("b", []))
+    expect starts_in(1, "c", join("c", 2)) and starts_in(0, "b", listen("b"))
   })
 }
 
 test "one who keeps sending joins keeps their seat" {
-  with_relay(() => {
+  with_relay("", () => {
     for _ in 0..10 {
-      _ = join_match("a", "duel", 2)
+      _ = join("a", 2)
       wait(200ms)
     }
 
-    expect starts_in(1, "b", join_match("b", "duel", 2)) and starts_in(0, "a", exchange("a", []))
+    expect starts_in(1, "b", join("b", 2)) and starts_in(0, "a", listen("a"))
   })
 }
 
 test "an earlier seat or a refused join unseats nobody, and whoever is unseated may join again" {
-  with_relay(() => {
-    udp_connect_to("d", 8090)
-    _ = join_match("a", "trio", 3)
+  with_relay("", () => {
+    _ = join("a", 3, name: "trio")
     wait(2s)
-    expect join_match("b", "trio", 3) == packet(0x81, "b", [2, 3])
-    expect join_match("d", "trio", 4) == packet(0x82, "d", [1])
-    expect join_match("b", "trio", 3) == packet(0x81, "b", [2, 3])
-    expect join_match("c", "trio", 3) == packet(0x81, "c", [2, 3])
-    expect starts_in(2, "a", join_match("a", "trio", 3))
-    expect starts_in(0, "b", exchange("b", [])) and starts_in(1, "c", exchange("c", []))
+    expect join("b", 3, name: "trio") == packet(0x81, "b", [2, 3])
+    expect join("d", 4, name: "trio") == packet(0x82, "d", [1])
+    expect join("b", 3, name: "trio") == packet(0x81, "b", [2, 3])
+    expect join("c", 3, name: "trio") == packet(0x81, "c", [2, 3])
+    expect starts_in(2, "a", join("a", 3, name: "trio"))
+    expect starts_in(0, "b", listen("b")) and starts_in(1, "c", listen("c"))
   })
 }
 
-fn stop_waiting(player: Str, turns: u8) -> List<u8> { ask(player, 0x06, be32(turns)) }
-
 test "an ask to stop waiting gets the usual reply, and none if it's the wrong size" {
-  with_relay(() => {
+  with_relay("", () => {
     expect stop_waiting("a", 0) == packet(0x82, "a", [3])
-    _ = join_match("a", "duel", 3)
+    _ = join("a", 3)
     expect stop_waiting("a", 0) == packet(0x81, "a", [1, 3])
-    expect ask("a", 0x06, [0; 3]).is_empty() and ask("a", 0x06, [0; 5]).is_empty()
+    expect request("a", 0x06, [0; 3]).is_empty() and request("a", 0x06, [0; 5]).is_empty()
   })
 }
 
 test "an ask counts as being heard from, but acknowledges nothing" {
-  with_short_timeout("", () => {
+  with_relay("--timeout 1s", () => {
     players = ["a", "b", "c"]
-    for player in players { _ = join_match(player, "duel", 3) }
+    for player in players { _ = join(player, 3) }
     for player in players { _ = send(player, 0, (0, 10), (0, 0)) }
     for _ in 0..3 {
       wait(600ms)
@@ -716,13 +699,6 @@ test "an ask counts as being heard from, but acknowledges nothing" {
         expect update[4] == 0x83 and update.ends_with(turns_of((0, 10), _ => true))
       }
     }
-  })
-}
-
-fn with_long_timeout(scene: fn()) {
-  with_options("--timeout 5s", () => {
-    udp_connect_to("d", 8090)
-    scene()
   })
 }
 
@@ -740,7 +716,7 @@ fn idle_for(players: [Str], time: Duration) {
 // All play ten ticks. Those who are `live` send three more inputs, and wait two seconds for the
 // rest. Returns when the last player went silent.
 fn freeze_at_ten(players: [Str] = ["a", "b", "c"], live: [Str] = ["a", "b"]) -> Int {
-  for player in players { _ = join_match(player, "duel", u8(players.size)) }
+  for player in players { _ = join(player, u8(players.size)) }
   play(players, (0, 10))
   silent_from = checkpoint().at
   for player in live { _ = send(player, 10, (10, 13), (10, 10)) }
@@ -761,7 +737,7 @@ fn was_dropped(player: Str, tick: u8) -> List<u8> {
 }
 
 test "once most of those waiting have asked, the missing player is dropped, and can come back" {
-  with_long_timeout(() => {
+  with_relay("--timeout 5s", () => {
     since = checkpoint()
     _ = freeze_at_ten()
     for _ in 0..2 {
@@ -774,7 +750,7 @@ test "once most of those waiting have asked, the missing player is dropped, and 
     _ = stop_waiting("b", 10)
     wait(150ms)
     for player in ["a", "b"] {
-      expect exchange(player, []).ends_with(turns_of((10, 13), _ => false))
+      expect listen(player).ends_with(turns_of((10, 13), _ => false))
     }
 
     expect idle("c") == was_dropped("c", 10) and stop_waiting("c", 13) == was_dropped("c", 10)
@@ -790,7 +766,7 @@ test "once most of those waiting have asked, the missing player is dropped, and 
 }
 
 test "an ask with another number of turns doesn't count" {
-  with_long_timeout(() => {
+  with_relay("--timeout 5s", () => {
     silent_from = freeze_at_ten()
     for player in ["a", "b"] {
       for turns in [u8(9), 11] { _ = stop_waiting(player, turns) }
@@ -804,7 +780,7 @@ test "an ask with another number of turns doesn't count" {
 }
 
 test "an ask lapses when another turn is published" {
-  with_long_timeout(() => {
+  with_relay("--timeout 5s", () => {
     _ = freeze_at_ten()
     _ = stop_waiting("a", 10)
     _ = send("c", 10, (10, 11), (10, 10))
@@ -820,7 +796,7 @@ test "an ask lapses when another turn is published" {
 }
 
 test "two asks from three who are waiting are enough" {
-  with_long_timeout(() => {
+  with_relay("--timeout 5s", () => {
     _ = freeze_at_ten(["a", "b", "c", "d"], live: ["a", "b", "d"])
     for player in ["a", "b"] { _ = stop_waiting(player, 10) }
     wait(200ms)
@@ -829,7 +805,7 @@ test "two asks from three who are waiting are enough" {
 }
 
 test "two who have gone at once are dropped together" {
-  with_long_timeout(() => {
+  with_relay("--timeout 5s", () => {
     _ = freeze_at_ten(["a", "b", "c", "d"])
     _ = stop_waiting("a", 10)
     idle_for(["a", "b"], 500ms)
@@ -842,8 +818,8 @@ test "two who have gone at once are dropped together" {
 }
 
 test "in a duel, one ask drops a player whose game has hung" {
-  with_long_timeout(() => {
-    for player in ["a", "b"] { _ = join_match(player, "duel", 2) }
+  with_relay("--timeout 5s", () => {
+    for player in ["a", "b"] { _ = join(player, 2) }
     play(["a", "b"], (0, 10))
     _ = send("a", 10, (10, 11), (10, 10))
     idle_for(["a", "b"], 2s)
@@ -854,8 +830,8 @@ test "in a duel, one ask drops a player whose game has hung" {
 }
 
 test "in a fast match, asks drop nobody until the wait has lasted a second" {
-  with_long_timeout(() => {
-    for player in ["a", "b"] { _ = ask(player, 0x01, concat([[2, 240, 4], "duel"])) }
+  with_relay("--timeout 5s", () => {
+    for player in ["a", "b"] { _ = join(player, 2, tick_rate: 240) }
     play(["a", "b"], (0, 10))
     frozen_at = checkpoint().at
     _ = send("a", 10, (10, 11), (10, 10))
@@ -871,8 +847,8 @@ test "in a fast match, asks drop nobody until the wait has lasted a second" {
 }
 
 test "players whose game is over can stop waiting for a last fingerprint" {
-  with_long_timeout(() => {
-    for player in ["a", "b", "c"] { _ = join_match(player, "duel", 3) }
+  with_relay("--timeout 5s", () => {
+    for player in ["a", "b", "c"] { _ = join(player, 3) }
     for player in ["a", "b", "c"] { _ = send(player, 0, (0, 10), (0, 0)) }
     for player in ["a", "b"] { _ = send(player, 10, (10, 10), (0, 10)) }
     _ = send("c", 10, (10, 10), (0, 9))
@@ -886,7 +862,7 @@ test "players whose game is over can stop waiting for a last fingerprint" {
 }
 
 test "when the last asks race with the missing input, all are told the same tick" {
-  with_long_timeout(() => {
+  with_relay("--timeout 5s", () => {
     _ = freeze_at_ten()
     lateness = each(0ms, 50ms, 200ms)
     simulate(only: [], () => {
@@ -928,7 +904,7 @@ fn play_as_bot(number: Int) -> Bot {
 }
 
 test "two matches that are played at once each get their own moves and findings" {
-  with_relay(() => {
+  with_relay("", () => {
     bots = simulate(only: [], () => tasks.map_index(6, number => play_as_bot(number)))
     for table in bots.chunks(3) {
       seats = table.map(bot => bot.update?.seat else panic("it has played"))
@@ -943,7 +919,7 @@ test "two matches that are played at once each get their own moves and findings"
 }
 
 test "of three players who race for two seats, each seat goes to one" {
-  with_relay(() => {
+  with_relay("", () => {
     players = ["a", "b", "c"]
 
     // A simulation resumes the relay late, so these wait longer for their replies.
@@ -958,7 +934,7 @@ test "of three players who race for two seats, each seat goes to one" {
 }
 
 test "an error from one receive doesn't stop the relay" {
-  with_relay(() => {
+  with_relay("", () => {
     Udp.receive.answer_next(:refused)
     wait(1s)
     expect join("a", 3) == packet(0x81, "a", [1, 3])
@@ -966,7 +942,7 @@ test "an error from one receive doesn't stop the relay" {
 }
 
 test "a restarted relay tells a player that their match is gone" {
-  with_relay(() => {
+  with_relay("", () => {
     echo = start_duel()
     kill()
     start(["--listen", "127.0.0.1:8090"])
@@ -975,7 +951,7 @@ test "a restarted relay tells a player that their match is gone" {
 }
 
 test "a shutdown doesn't wait for the players" {
-  with_relay(() => {
+  with_relay("", () => {
     _ = join("a", 2)
     since = checkpoint()
     send_sigterm()
