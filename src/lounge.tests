@@ -253,7 +253,7 @@ fn Lounge.press_from(edit self, player: u8, turns: Int, count: Int, now: Duratio
 }
 
 // Player 2 was retired at tick 0 for silence. It's 10 s, and the others have published two turns.
-fn dropped_one(max_returns: ReturnCount = 3) -> Lounge {
+fn with_one_retired(max_returns: ReturnCount = 3) -> Lounge {
   var lounge = started_with(3)
   lounge.limits.max_returns = max_returns
   for player in u8(0)..2 { _ = lounge.press_from(player, 0, 2, 9s) }
@@ -262,7 +262,7 @@ fn dropped_one(max_returns: ReturnCount = 3) -> Lounge {
 }
 
 test "a return starts the clock afresh for that player, and for nobody else" {
-  var lounge = dropped_one()
+  var lounge = with_one_retired()
   _ = lounge.press_from(0, 2, 1, 10s)
   expect lounge.ask(2, :rejoin(2), 19s) is :update(_)
 
@@ -277,7 +277,7 @@ test "a return starts the clock afresh for that player, and for nobody else" {
 }
 
 test "coming back doesn't put the others on the clock for fingerprints that nobody has sent" {
-  var lounge = dropped_one()
+  var lounge = with_one_retired()
   _ = lounge.ask(2, :rejoin(2), 10s)
   for player in u8(0)..3 { _ = lounge.press_from(player, 2, 0, 59s) }
   _ = lounge.sweep_at(60s)
@@ -286,7 +286,7 @@ test "coming back doesn't put the others on the clock for fingerprints that nobo
 
 test "--max-returns is exact, from 0 to 255" {
   max_returns = each(0, 3, 255)
-  var lounge = dropped_one(max_returns), returns = 0, now = 10s
+  var lounge = with_one_retired(max_returns), returns = 0, now = 10s
   while lounge.ask(2, :rejoin(2 + returns), now) is :update(_) {
     returns += 1
     now += 10s
@@ -309,7 +309,7 @@ test "--max-returns is exact, from 0 to 255" {
 }
 
 test "a return counts toward the address that the player joined from, wherever they are now" {
-  var lounge = dropped_one()
+  var lounge = with_one_retired()
   _ = lounge.ask(3, :join(Terms { name: "other", players: 2, tick_rate: 50 }), 10s)
   var outbox = Outbox {}
   lounge.handle(token_of(2), :v4(99), :rejoin(2), 10s, edit outbox)
@@ -393,7 +393,7 @@ test "an ask isn't kept for a later freeze, or undone by a late one" {
 }
 
 test "a player who comes back into a freeze gets 60 ticks of their own" {
-  var lounge = dropped_one()
+  var lounge = with_one_retired()
   _ = lounge.press_from(0, 2, 1, 10s)
   lounge.stop_waiting([0], 2, 10s)
   _ = lounge.ask(2, :rejoin(2), 11s)
@@ -403,7 +403,7 @@ test "a player who comes back into a freeze gets 60 ticks of their own" {
 }
 
 test "and is one of those waiting only once they've sent something" {
-  var lounge = dropped_one()
+  var lounge = with_one_retired()
   report = Report {
     echo: 10s,
     turns_received: 2,
@@ -495,7 +495,8 @@ fn Lounge.take_step(
 const usual_tokens = List.filled_by(5, player => token_of(u8(player)))
 
 test "no order of requests and timeouts confuses the lounge" (steps: List<Step>) {
-  (start, started_at) = each((Lounge.new(limits), 0s), (started_with(3), 0s), (dropped_one(), 10s))
+  (start, started_at) =
+    each((Lounge.new(limits), 0s), (started_with(3), 0s), (with_one_retired(), 10s))
   var lounge = start, now = started_at
   for step in steps {
     (outbox, asker) = lounge.take_step(step, usual_tokens, edit now)

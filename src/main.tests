@@ -53,9 +53,70 @@ fn join(
 }
 
 fn leave(player: Str) -> List<u8> { request(player, 0x03, []) }
-fn fetch(player: Str, tick: Int) -> List<u8> { request(player, 0x04, u32(tick).be_bytes()) }
-fn rejoin(player: Str, turns_run: u8) -> List<u8> { request(player, 0x05, be32(turns_run)) }
-fn stop_waiting(player: Str, turns: u8) -> List<u8> { request(player, 0x06, be32(turns)) }
+fn fetch(player: Str, tick: Int) -> List<u8> { request(player, 0x04, be32(tick)) }
+fn rejoin(player: Str, turns_run: Int) -> List<u8> { request(player, 0x05, be32(turns_run)) }
+fn stop_waiting(player: Str, turns: Int) -> List<u8> { request(player, 0x06, be32(turns)) }
+
+fn be32(number: Int) -> [u8; 4] { u32(number).be_bytes() }
+
+// The ticks from the first number up to, but not including, the second.
+type Span = (Int, Int)
+
+fn run_of(span: Span, item: fn(Int) -> List<u8>) -> List<u8> {
+  (first, end) = span
+  items = List.filled_by(end - first, at => item(first + at))
+  concat([be32(first), [u8(end - first)], items.flat_map(bytes => copy bytes)])
+}
+
+// An input says whose it is, and for which tick.
+fn input_of(player: Str, tick: Int) -> List<u8> { [0, 0, player[0], u8(tick)] }
+
+// Every game has the same fingerprint for a tick, until it drifts.
+fn fingerprint_of(tick: Int, drifts_at: Int?) -> List<u8> {
+  has_drifted = drifts_at is some(first) and tick >= first
+  copy u64(5 + tick + Int(has_drifted)).be_bytes()[..]
+}
+
+// Reports that the player has this many turns, with their inputs and fingerprints for these ticks.
+// Without `fingerprints`, their run is empty and starts where the inputs do.
+fn report(
+  player: Str,
+  turns: Int,
+  inputs: Span = (0, 0),
+  fingerprints: Span? = none,
+  drifts_at: Int? = none,
+  echo: u64 = 0,
+) -> List<u8> {
+  request(player, 0x02, concat([
+    echo.be_bytes(),
+    be32(turns),
+    run_of(inputs, tick => input_of(player, tick)),
+    run_of(fingerprints else (inputs.0, inputs.0), tick => fingerprint_of(tick, drifts_at)),
+  ]))
+}
+
+// These players take all of a match's seats, in order.
+fn start_match(players: [Str]) {
+  for player in players { _ = join(player, u8(players.size)) }
+}
+
+// These players send the inputs for these ticks, ten at a time, and then the same fingerprints.
+fn play(players: [Str], ticks: Span) {
+  for first in ticks.0..ticks.1 by 10 {
+    end = min(first + 10, ticks.1)
+    for player in players { _ = report(player, turns: first, inputs: (first, end)) }
+    for player in players { _ = report(player, turns: end, fingerprints: (first, end)) }
+  }
+}
+
+// These players are heard from for this long, but send and acknowledge nothing new.
+fn keep_reporting(players: [Str], time: Duration) {
+  until = checkpoint().at + time.ms()
+  while checkpoint().at < until {
+    for player in players { _ = report(player, turns: 0) }
+    wait(50ms)
+  }
+}
 
 test "players gather under a match's name, and a repeated join takes no second seat" {
   with_relay("", () => {
@@ -112,8 +173,6 @@ test "a player who has left makes room for one more from their address" {
   })
 }
 
-fn be32(number: u8) -> [u8; 4] { [0, 0, 0, number] }
-
 // An update's stamp depends on the simulated clock, so this cuts it out.
 fn unstamped(update: [u8]) -> List<u8> { concat([update[..23], update[31..]]) }
 
@@ -125,40 +184,26 @@ fn update(player: Str, seat: u8, inputs_received: u8, turns: [u8]) -> List<u8> {
 const no_turns: List<u8> = [0, 0, 0, 0, 0]
 
 // Returns the stamp of the first update.
-fn start_duel(tick_rate: u8 = 60) -> List<u8> {
+fn start_duel(tick_rate: u8 = 60) -> u64 {
   _ = join("a", 2, tick_rate: tick_rate)
   first_update = join("b", 2, tick_rate: tick_rate)
   expect unstamped(first_update) == update("b", 1, 0, no_turns)
   expect unstamped(listen("a")) == update("a", 0, 0, no_turns)
-  copy first_update[23..31]
-}
-
-// Reports that the player has this many turns, and these inputs and fingerprints from tick 0 on.
-fn report(player: Str, echo: [u8], turns: u8, buttons: [u8], fingerprints: [u8] = []) -> List<u8> {
-  body = concat([
-    echo,
-    be32(turns),
-    be32(0),
-    [u8(buttons.size)],
-    buttons.flat_map(pressed => be32(pressed)),
-    be32(0),
-    [u8(fingerprints.size)],
-    fingerprints.flat_map(fingerprint => u64(fingerprint).be_bytes()),
-  ])
-  request(player, 0x02, body)
+  first_update.be64(23) else panic("an update has a stamp")
 }
 
 test "the last input for a tick sends its turn to everyone, and it's repeated until acknowledged" {
   with_relay("", () => {
     echo = start_duel()
-    expect unstamped(report("a", echo, 0, [7])) == update("a", 0, 1, no_turns)
+    expect unstamped(report("a", turns: 0, inputs: (0, 1), echo: echo))
+      == update("a", 0, 1, no_turns)
 
     // These are the first tick, the count, the delay, the seats that are present and their inputs.
-    turns = concat([be32(0), [1, 1, 0b11], be32(7), be32(9)])
-    expect unstamped(report("b", echo, 0, [9])) == update("b", 1, 1, turns)
+    turns = concat([be32(0), [1, 1, 0b11], input_of("a", 0), input_of("b", 0)])
+    expect unstamped(report("b", turns: 0, inputs: (0, 1), echo: echo)) == update("b", 1, 1, turns)
     expect unstamped(listen("a")) == update("a", 0, 1, turns)
-    expect unstamped(report("a", echo, 0, [])) == update("a", 0, 1, turns)
-    expect unstamped(report("a", echo, 1, [])) == update("a", 0, 1, [0, 0, 0, 1, 0])
+    expect unstamped(report("a", turns: 0, echo: echo)) == update("a", 0, 1, turns)
+    expect unstamped(report("a", turns: 1, echo: echo)) == update("a", 0, 1, [0, 0, 0, 1, 0])
   })
 }
 
@@ -166,10 +211,10 @@ test "the last input for a tick sends its turn to everyone, and it's repeated un
 // apart at 25 ticks a second.
 fn echo_late(player: Str, lateness: Duration) {
   behind = lateness / 40ms
-  var stamps = List<List<u8>>()
+  var stamps = List<u64>()
   for at in 0..behind + 20 {
-    echo = if at < behind { List.filled(8, u8(0)) } else { copy stamps[at - behind] }
-    stamps.push(copy report(player, echo, 0, [])[23..31])
+    echo = if at < behind { 0 } else { stamps[at - behind] }
+    stamps.push(report(player, turns: 0, echo: echo).be64(23) else panic("an update has a stamp"))
     wait(14ms)  // The request takes the rest of the tick.
   }
 }
@@ -177,10 +222,11 @@ fn echo_late(player: Str, lateness: Duration) {
 test "one slow link sets the delay for both players" {
   with_relay("", () => {
     echo = start_duel(tick_rate: 25)
-    _ = report("a", echo, 0, [7])
+    _ = report("a", turns: 0, inputs: (0, 1), echo: echo)
     echo_late("b", 360ms)
-    turn: List<u8> = [11, 0b11, 0, 0, 0, 7, 0, 0, 0, 9]
-    expect report("b", echo, 0, [9]).ends_with(turn) and listen("a").ends_with(turn)
+    turn = concat([[11, 0b11], input_of("a", 0), input_of("b", 0)])
+    expect report("b", turns: 0, inputs: (0, 1), echo: echo).ends_with(turn)
+      and listen("a").ends_with(turn)
   })
 }
 
@@ -188,10 +234,11 @@ test "a vanished player is retired, and the other plays on and then leaves" {
   with_relay("", () => {
     echo = start_duel()
     wait(5s)
-    _ = report("a", [0; 8], 0, [7])
+    _ = report("a", turns: 0, inputs: (0, 1))
     wait(5.2s)
-    expect listen("a").ends_with([0b01, 0, 0, 0, 7])
-    expect report("b", echo, 0, [9]) == packet(0x84, "b", concat([[2], be32(0), be32(0), [0]]))
+    expect listen("a").ends_with(concat([[0b01], input_of("a", 0)]))
+    expect report("b", turns: 0, inputs: (0, 1), echo: echo)
+      == packet(0x84, "b", concat([[2], be32(0), be32(0), [0]]))
     expect leave("a") == packet(0x84, "a", concat([[1], be32(1), be32(0), [0]]))
   })
 }
@@ -208,12 +255,13 @@ test "--timeout retires a silent player, even if the socket is never idle" {
     })
 
     expect since.log_lines().any(line => line.contains("seat 1 retired at tick 0: silent"))
-    expect report("a", echo, 0, [7]).ends_with([0b01, 0, 0, 0, 7])
+    expect report("a", turns: 0, inputs: (0, 1), echo: echo)
+      .ends_with(concat([[0b01], input_of("a", 0)]))
   })
 }
 
 // Both players go on sending, twice a second, while the relay's machine is frozen.
-fn freeze(time: Duration) {
+fn freeze_relay(time: Duration) {
   until = checkpoint().at + time.ms()
   main_host().pause(time)
   while checkpoint().at < until {
@@ -227,7 +275,7 @@ fn is_playing(player: Str) -> Bool { join(player, 2).starts_with(packet(0x83, pl
 test "a relay that was frozen doesn't blame the players for its own silence" {
   with_relay("", () => {
     _ = start_duel()
-    freeze(11s)
+    freeze_relay(11s)
     expect is_playing("a") and is_playing("b")
   })
 }
@@ -240,9 +288,9 @@ test "a freeze of any length gets nobody retired, and the timeout still works af
 ) {
   with_relay("--timeout 2s", () => {
     echo = start_duel()
-    if is_turn_waiting { _ = report("a", echo, 0, [7]) }
+    if is_turn_waiting { _ = report("a", turns: 0, inputs: (0, 1), echo: echo) }
     since = checkpoint()
-    freeze(1ms * millis)
+    freeze_relay(1ms * millis)
     expect is_playing("a") and is_playing("b")
 
     wait(2.1s)
@@ -253,25 +301,29 @@ test "a freeze of any length gets nobody retired, and the timeout still works af
 test "the largest report is read whole" {
   with_relay("", () => {
     echo = start_duel()
-    for player in ["a", "b"] { _ = report(player, echo, 0, [1; 30]) }
-    counts = report("a", echo, 30, [1; 30], [5; 30])[31..39]
+    for player in ["a", "b"] { _ = report(player, turns: 0, inputs: (0, 30), echo: echo) }
+    counts = report("a", turns: 30, inputs: (0, 30), fingerprints: (0, 30), echo: echo)[31..39]
     expect counts == concat([be32(30), be32(30)])
   })
 }
 
-// Plays two ticks, in which each player sends these fingerprints, and then has them all leave.
-fn last_reply_after(fingerprints: [List<u8>]) -> List<u8> {
-  players = ["a", "b", "c"][..fingerprints.size]
-  for player in players { _ = join(player, u8(players.size)) }
-  for player in players { _ = report(player, [0; 8], 0, [1, 1]) }
-  for seat, player in players { _ = report(player, [0; 8], 2, [], fingerprints[seat]) }
+// These players play two ticks, of which the drifter's second differs, and then they all leave.
+// Returns what a is told after that.
+fn play_with_drifter(players: [Str], drifter: Str) -> List<u8> {
+  start_match(players)
+  for player in players { _ = report(player, turns: 0, inputs: (0, 2)) }
+  for player in players {
+    drifts_at: Int? = if player == drifter { 1 } else { none }
+    _ = report(player, turns: 2, fingerprints: (0, 2), drifts_at: drifts_at)
+  }
+
   for player in players { _ = leave(player) }
   leave("a")
 }
 
 test "the odd one out of three is named, with the tick" {
   with_relay("", () => {
-    expect last_reply_after([[5, 6], [5, 6], [5, 7]])
+    expect play_with_drifter(["a", "b", "c"], drifter: "c")
       == packet(0x84, "a", concat([[1], be32(2), be32(2), [1, 2], be32(1)]))
   })
 }
@@ -279,7 +331,7 @@ test "the odd one out of three is named, with the tick" {
 test "the log tells a match's story" {
   with_relay("", () => {
     since = checkpoint()
-    _ = last_reply_after([[5, 6], [5, 7], [5, 6]])
+    _ = play_with_drifter(["a", "b", "c"], drifter: "b")
     lines = since.log_lines()
     expect lines.map(line => line.cut_text(" (127.0.0.1:").0) == [
       "match duel: seat 0 starts",
@@ -305,10 +357,10 @@ test "the log has each new delay, and a split" {
   with_relay("", () => {
     echo = start_duel(tick_rate: 25)
     since = checkpoint()
-    for player in ["a", "b"] { _ = report(player, [0; 8], 0, [1]) }
+    for player in ["a", "b"] { _ = report(player, turns: 0, inputs: (0, 1)) }
     echo_late("a", 2s)
-    _ = report("a", echo, 1, [1, 1], [5])
-    _ = report("b", [0; 8], 1, [1, 1], [6])
+    _ = report("a", turns: 1, inputs: (0, 2), fingerprints: (0, 1), echo: echo)
+    _ = report("b", turns: 1, inputs: (0, 2), fingerprints: (0, 1), drifts_at: 0)
     expect since.log_lines() == [
       "match duel: delay is 1 from tick 0",
       "match duel: games diverged at tick 0, with no majority",
@@ -319,7 +371,7 @@ test "the log has each new delay, and a split" {
 
 test "when two players differ, the tick is found and nobody is named" {
   with_relay("", () => {
-    expect last_reply_after([[5, 6], [5, 7]])
+    expect play_with_drifter(["a", "b"], drifter: "b")
       == packet(0x84, "a", concat([[1], be32(2), be32(2), [1, 0xff], be32(1)]))
   })
 }
@@ -373,7 +425,7 @@ test "a player whose address changes keeps their seat, once they've answered a c
 test "a stranger can't press buttons" {
   with_relay("", () => {
     echo = start_duel()
-    expect report("c", echo, 0, [7]) == packet(0x82, "c", [3])
+    expect report("c", turns: 0, inputs: (0, 1), echo: echo) == packet(0x82, "c", [3])
   })
 }
 
@@ -385,7 +437,7 @@ test "a datagram that isn't a valid request gets no reply" {
     expect request("a", 0x01, [2, 50, 0]).is_empty()      // no name
     expect request("a", 0x01, [2, 50, 1, '\n']).is_empty()
     expect request("a", 0x01, [2, 50, 1, 'x', 0]).is_empty()  // a byte too many
-    expect report("a", [0; 8], 0, [0; 31]).is_empty()
+    expect report("a", turns: 0, inputs: (0, 31)).is_empty()
     expect request("a", 0x81, [1, 2]).is_empty()  // another relay's reply
   })
 }
@@ -393,57 +445,18 @@ test "a datagram that isn't a valid request gets no reply" {
 test "a report's stamp has to be below 2^60" {
   with_relay("", () => {
     limit = u64(1) << 60
-    expect report("a", (limit - 1).be_bytes(), 0, []) == packet(0x82, "a", [3])
-    expect report("a", limit.be_bytes(), 0, []).is_empty()
+    expect report("a", turns: 0, echo: limit - 1) == packet(0x82, "a", [3])
+    expect report("a", turns: 0, echo: limit).is_empty()
   })
 }
 
-// The ticks from the first number up to, but not including, the second.
-type Span = (Int, Int)
-
-fn run_of(span: Span, item: fn(Int) -> List<u8>) -> List<u8> {
-  (first, end) = span
-  items = List.filled_by(end - first, at => item(first + at))
-  concat([u32(first).be_bytes(), [u8(end - first)], items.flat_map(bytes => copy bytes)])
-}
-
-// An input says whose it is, and for which tick.
-fn input_of(player: Str, tick: Int) -> List<u8> { [0, 0, player[0], u8(tick)] }
-
-// Reports that the player has this many turns, these ticks' inputs and these ticks' fingerprints.
-fn send(player: Str, turns: u8, inputs: Span, vouched: Span, fingerprint: u8 = 7) -> List<u8> {
-  request(player, 0x02, concat([
-    [0; 8],
-    be32(turns),
-    run_of(inputs, tick => input_of(player, tick)),
-    run_of(vouched, _ => concat([[0; 7], [fingerprint]])),
-  ]))
-}
-
-// These players send the inputs for these ticks, ten at a time, and then the same fingerprints.
-fn play(players: [Str], ticks: Span) {
-  for first in ticks.0..ticks.1 by 10 {
-    end = min(first + 10, ticks.1)
-    for player in players { _ = send(player, u8(first), (first, end), (first, first)) }
-    for player in players { _ = send(player, u8(end), (end, end), (first, end)) }
-  }
-}
-
-// These players keep reporting with nothing new, until any others have timed out.
-fn outlast_the_rest(players: [Str]) {
-  for _ in 0..4 {
-    wait(300ms)
-    for player in players { _ = send(player, 0, (0, 0), (0, 0)) }
-  }
-}
-
 // The last player sends ten inputs, and is retired for silence. The rest play this many ticks.
-fn drop_last(players: [Str] = ["a", "b", "c"], length: Int = 100) {
-  for player in players { _ = join(player, u8(players.size)) }
+fn lose_last_player(players: [Str] = ["a", "b", "c"], length: Int = 100) {
+  start_match(players)
   rest = players[..players.size - 1]
-  _ = send(players[rest.size], 0, (0, 10), (0, 0))
+  _ = report(players[rest.size], turns: 0, inputs: (0, 10))
   play(rest, (0, 10))
-  outlast_the_rest(rest)
+  keep_reporting(rest, 1.2s)
   play(rest, (10, length))
 }
 
@@ -470,8 +483,8 @@ fn c_was_silent(tick: u8, checked: u8) -> List<u8> {
 
 test "any player of a running match, retired or not, can fetch its turns" {
   with_relay("--timeout 1s", () => {
-    drop_last()
-    expect send("c", 0, (0, 0), (0, 0)) == c_was_silent(10, checked: 100)
+    lose_last_player()
+    expect report("c", turns: 0) == c_was_silent(10, checked: 100)
     for player in ["c", "a"] {
       for ticks in [(0, 30), (90, 100), (100, 100), (500, 500), (0xffff_ffff, 0xffff_ffff)] {
         expect fetch(player, ticks.0) == history(player, 0, 100, turns_of(ticks, tick => tick < 10))
@@ -489,8 +502,8 @@ test "a fetch counts as being heard from, but acknowledges nothing" {
     _ = join("a", 3)
     expect fetch("a", 0) == packet(0x81, "a", [1, 3])
 
-    for player in players { _ = join(player, 3) }
-    for player in players { _ = send(player, 0, (0, 10), (0, 0)) }
+    start_match(players)
+    for player in players { _ = report(player, turns: 0, inputs: (0, 10)) }
     for _ in 0..3 {
       wait(600ms)
       for player in players { _ = fetch(player, 10) }
@@ -503,7 +516,7 @@ test "a fetch counts as being heard from, but acknowledges nothing" {
 
 test "--history limits the turns that are kept, and they go when the match ends" {
   with_relay("--timeout 1s --history 40", () => {
-    drop_last()
+    lose_last_player()
     expect fetch("c", 59) == history("c", 60, 100, turns_of((59, 59), _ => false))
     expect fetch("c", 60) == history("c", 60, 100, turns_of((60, 90), _ => false))
 
@@ -520,18 +533,18 @@ fn c_is_back(tick: u8, turns: Span) -> List<u8> {
   packet(0x83, "c", concat([[2, 3], counts, turns_of(turns, _ => false)]))
 }
 
-// After the drop, c comes back at tick 100, and that turn is published.
-fn drop_and_return() {
-  drop_last()
+// After its retirement, c comes back at tick 100, and that turn is published.
+fn lose_c_until_100() {
+  lose_last_player()
   _ = rejoin("c", 70)
-  for player in ["a", "b", "c"] { _ = send(player, 100, (100, 101), (100, 100)) }
+  for player in ["a", "b", "c"] { _ = report(player, turns: 100, inputs: (100, 101)) }
 }
 
 test "a player who has caught up comes back at the first tick that isn't published" {
   with_relay("--timeout 1s", () => {
     since = checkpoint()
-    drop_last()
-    for turns_run in [u8(69), 101] {
+    lose_last_player()
+    for turns_run in [69, 101] {
       expect rejoin("c", turns_run) == c_was_silent(10, checked: 100)
     }
 
@@ -541,10 +554,11 @@ test "a player who has caught up comes back at the first tick that isn't publish
     expect unstamped(rejoin("c", 70)) == c_is_back(100, (70, 100))
 
     for player in ["a", "b"] {
-      expect send(player, 100, (100, 101), (100, 100)).ends_with(turns_of((100, 100), _ => true))
+      expect report(player, turns: 100, inputs: (100, 101))
+        .ends_with(turns_of((100, 100), _ => true))
     }
 
-    expect send("c", 100, (100, 101), (100, 100)).ends_with(turns_of((100, 101), _ => true))
+    expect report("c", turns: 100, inputs: (100, 101)).ends_with(turns_of((100, 101), _ => true))
     expect rejoin("c", 70).starts_with(packet(0x83, "c", []))
     expect fetch("a", 90) == history("a", 0, 101, turns_of((90, 101), tick => tick == 100))
 
@@ -560,38 +574,38 @@ fn verdicts_in(update: [u8]) -> List<u8> { copy update[39..49] }
 
 test "a player who has come back is judged from their return, and for no earlier tick" {
   with_relay("--timeout 1s", () => {
-    drop_and_return()
-    for player in ["a", "b"] { _ = send(player, 101, (101, 101), (100, 101)) }
-    update = send("c", 101, (101, 101), (95, 101), fingerprint: 8)
+    lose_c_until_100()
+    for player in ["a", "b"] { _ = report(player, turns: 101, fingerprints: (100, 101)) }
+    update = report("c", turns: 101, fingerprints: (95, 101), drifts_at: 0)
     expect verdicts_in(update) == concat([be32(101), [1, 2], be32(100)])
   })
 }
 
 test "they aren't one of the players of a tick that they missed, even if it's judged later" {
   with_relay("--timeout 1s", () => {
-    drop_last(["a", "b", "c", "d"], length: 90)
-    for player in ["a", "b", "c"] { _ = send(player, 90, (90, 100), (90, 90)) }
-    for player in ["a", "b"] { _ = send(player, 100, (100, 100), (90, 100)) }
+    lose_last_player(["a", "b", "c", "d"], length: 90)
+    for player in ["a", "b", "c"] { _ = report(player, turns: 90, inputs: (90, 100)) }
+    for player in ["a", "b"] { _ = report(player, turns: 100, fingerprints: (90, 100)) }
     expect rejoin("d", 100)[31..39] == concat([be32(100), be32(100)])
 
-    update = send("c", 100, (100, 100), (90, 91), fingerprint: 8)
+    update = report("c", turns: 100, fingerprints: (90, 91), drifts_at: 0)
     expect verdicts_in(update) == concat([be32(91), [1, 2], be32(90)])
   })
 }
 
 // After its return, c is retired again at tick 105, and 120 turns are published.
-fn drop_twice() {
-  drop_and_return()
-  _ = send("c", 101, (101, 105), (100, 100))
+fn lose_c_twice() {
+  lose_c_until_100()
+  _ = report("c", turns: 101, inputs: (101, 105), fingerprints: (100, 100))
   play(["a", "b"], (100, 105))
-  outlast_the_rest(["a", "b"])
+  keep_reporting(["a", "b"], 1.2s)
   play(["a", "b"], (105, 120))
 }
 
 test "a second return needs the tick of the second retirement" {
   with_relay("--timeout 1s", () => {
-    drop_twice()
-    for turns_run in [u8(100), 105] {
+    lose_c_twice()
+    for turns_run in [100, 105] {
       expect rejoin("c", turns_run) == c_was_silent(105, checked: 120)
     }
 
@@ -601,14 +615,14 @@ test "a second return needs the tick of the second retirement" {
 
 test "--max-returns limits how often a player comes back" {
   with_relay("--timeout 1s --max-returns 1", () => {
-    drop_twice()
-    for turns_run in [u8(100), 105, 106] { expect rejoin("c", turns_run) == packet(0x82, "c", [6]) }
+    lose_c_twice()
+    for turns_run in [100, 105, 106] { expect rejoin("c", turns_run) == packet(0x82, "c", [6]) }
   })
 }
 
 test "nobody comes back after a leave, even one that came after their retirement" {
   with_relay("--timeout 1s", () => {
-    drop_last()
+    lose_last_player()
     expect leave("c") == c_was_silent(10, checked: 100)
     expect rejoin("c", 100) == packet(0x82, "c", [6])
   })
@@ -616,7 +630,7 @@ test "nobody comes back after a leave, even one that came after their retirement
 
 test "a player comes back only if their address has room, and then counts toward it again" {
   with_relay("--timeout 1s --max-per-host 3", () => {
-    drop_last()
+    lose_last_player()
     expect join("d", 2, name: "other") == packet(0x81, "d", [1, 2])
     expect rejoin("c", 69) == c_was_silent(10, checked: 100)
     expect rejoin("c", 100) == packet(0x82, "c", [5])
@@ -629,7 +643,7 @@ test "a player comes back only if their address has room, and then counts toward
 
 test "of a player who comes back and a newcomer who race for an address's last place, one gets it" {
   with_relay("--timeout 1s --max-per-host 3", () => {
-    drop_last()
+    lose_last_player()
     replies = tasks.map(each(["c", "d"], ["d", "c"]), player => {
       if player == "c" { rejoin("c", 100) } else { join("d", 2, name: "other") }
     })
@@ -690,8 +704,8 @@ test "an ask to stop waiting gets the usual reply, and none if it's the wrong si
 test "an ask counts as being heard from, but acknowledges nothing" {
   with_relay("--timeout 1s", () => {
     players = ["a", "b", "c"]
-    for player in players { _ = join(player, 3) }
-    for player in players { _ = send(player, 0, (0, 10), (0, 0)) }
+    start_match(players)
+    for player in players { _ = report(player, turns: 0, inputs: (0, 10)) }
     for _ in 0..3 {
       wait(600ms)
       for player in players {
@@ -702,31 +716,20 @@ test "an ask counts as being heard from, but acknowledges nothing" {
   })
 }
 
-fn idle(player: Str) -> List<u8> { send(player, 10, (0, 0), (0, 0)) }
-
-// These players keep reporting with nothing new.
-fn idle_for(players: [Str], time: Duration) {
-  until = checkpoint().at + time.ms()
-  while checkpoint().at < until {
-    for player in players { _ = idle(player) }
-    wait(50ms)
-  }
-}
-
 // All play ten ticks. Those who are `live` send three more inputs, and wait two seconds for the
 // rest. Returns when the last player went silent.
-fn freeze_at_ten(players: [Str] = ["a", "b", "c"], live: [Str] = ["a", "b"]) -> Int {
-  for player in players { _ = join(player, u8(players.size)) }
+fn stall_at_ten(players: [Str] = ["a", "b", "c"], live: [Str] = ["a", "b"]) -> Int {
+  start_match(players)
   play(players, (0, 10))
   silent_from = checkpoint().at
-  for player in live { _ = send(player, 10, (10, 13), (10, 10)) }
-  idle_for(live, 2s)
+  for player in live { _ = report(player, turns: 10, inputs: (10, 13)) }
+  keep_reporting(live, 2s)
   silent_from
 }
 
 // How many turns are published, in a match where player a has acknowledged ten.
 fn published() -> Int {
-  update = idle("a")
+  update = report("a", turns: 10)
   expect update[4] == 0x83 and update.be32(44) == 10
   10 + Int(update[48])
 }
@@ -739,12 +742,12 @@ fn was_dropped(player: Str, tick: u8) -> List<u8> {
 test "once most of those waiting have asked, the missing player is dropped, and can come back" {
   with_relay("--timeout 5s", () => {
     since = checkpoint()
-    _ = freeze_at_ten()
+    _ = stall_at_ten()
     for _ in 0..2 {
       expect stop_waiting("a", 10).starts_with(packet(0x83, "a", []))
     }
 
-    idle_for(["a", "b"], 1s)
+    keep_reporting(["a", "b"], 1s)
     expect published() == 10
 
     _ = stop_waiting("b", 10)
@@ -753,7 +756,8 @@ test "once most of those waiting have asked, the missing player is dropped, and 
       expect listen(player).ends_with(turns_of((10, 13), _ => false))
     }
 
-    expect idle("c") == was_dropped("c", 10) and stop_waiting("c", 13) == was_dropped("c", 10)
+    expect report("c", turns: 10) == was_dropped("c", 10)
+      and stop_waiting("c", 13) == was_dropped("c", 10)
     lines = since.log_lines()
     address = lines.first_where(line => line.contains("seat 2 starts"))?.cut('(').1 else ""
     expect lines.filter(line => line.contains("retired"))
@@ -767,65 +771,65 @@ test "once most of those waiting have asked, the missing player is dropped, and 
 
 test "an ask with another number of turns doesn't count" {
   with_relay("--timeout 5s", () => {
-    silent_from = freeze_at_ten()
+    silent_from = stall_at_ten()
     for player in ["a", "b"] {
-      for turns in [u8(9), 11] { _ = stop_waiting(player, turns) }
+      for turns in [9, 11] { _ = stop_waiting(player, turns) }
     }
 
-    idle_for(["a", "b"], 4.8s - 1ms * (checkpoint().at - silent_from))
+    keep_reporting(["a", "b"], 4.8s - 1ms * (checkpoint().at - silent_from))
     expect published() == 10
-    idle_for(["a", "b"], 400ms)
-    expect published() == 13 and idle("c") == c_was_silent(10, checked: 10)
+    keep_reporting(["a", "b"], 400ms)
+    expect published() == 13 and report("c", turns: 10) == c_was_silent(10, checked: 10)
   })
 }
 
 test "an ask lapses when another turn is published" {
   with_relay("--timeout 5s", () => {
-    _ = freeze_at_ten()
+    _ = stall_at_ten()
     _ = stop_waiting("a", 10)
-    _ = send("c", 10, (10, 11), (10, 10))
-    idle_for(["a", "b"], 2s)
+    _ = report("c", turns: 10, inputs: (10, 11))
+    keep_reporting(["a", "b"], 2s)
     _ = stop_waiting("b", 11)
-    idle_for(["a", "b"], 500ms)
+    keep_reporting(["a", "b"], 500ms)
     expect published() == 11
 
     _ = stop_waiting("a", 11)
     wait(200ms)
-    expect idle("c") == was_dropped("c", 11)
+    expect report("c", turns: 10) == was_dropped("c", 11)
   })
 }
 
 test "two asks from three who are waiting are enough" {
   with_relay("--timeout 5s", () => {
-    _ = freeze_at_ten(["a", "b", "c", "d"], live: ["a", "b", "d"])
+    _ = stall_at_ten(["a", "b", "c", "d"], live: ["a", "b", "d"])
     for player in ["a", "b"] { _ = stop_waiting(player, 10) }
     wait(200ms)
-    expect idle("c") == was_dropped("c", 10) and idle("d")[4] == 0x83
+    expect report("c", turns: 10) == was_dropped("c", 10) and report("d", turns: 10)[4] == 0x83
   })
 }
 
 test "two who have gone at once are dropped together" {
   with_relay("--timeout 5s", () => {
-    _ = freeze_at_ten(["a", "b", "c", "d"])
+    _ = stall_at_ten(["a", "b", "c", "d"])
     _ = stop_waiting("a", 10)
-    idle_for(["a", "b"], 500ms)
+    keep_reporting(["a", "b"], 500ms)
     expect published() == 10
 
     _ = stop_waiting("b", 10)
     wait(200ms)
-    for player in ["c", "d"] { expect idle(player) == was_dropped(player, 10) }
+    for player in ["c", "d"] { expect report(player, turns: 10) == was_dropped(player, 10) }
   })
 }
 
 test "in a duel, one ask drops a player whose game has hung" {
   with_relay("--timeout 5s", () => {
-    for player in ["a", "b"] { _ = join(player, 2) }
+    start_match(["a", "b"])
     play(["a", "b"], (0, 10))
-    _ = send("a", 10, (10, 11), (10, 10))
-    idle_for(["a", "b"], 2s)
+    _ = report("a", turns: 10, inputs: (10, 11))
+    keep_reporting(["a", "b"], 2s)
     _ = stop_waiting("a", 10)
     wait(200ms)
-    expect idle("b") == was_dropped("b", 10)
+    expect report("b", turns: 10) == was_dropped("b", 10)
   })
 }
 
@@ -834,7 +838,7 @@ test "in a fast match, asks drop nobody until the wait has lasted a second" {
     for player in ["a", "b"] { _ = join(player, 2, tick_rate: 240) }
     play(["a", "b"], (0, 10))
     frozen_at = checkpoint().at
-    _ = send("a", 10, (10, 11), (10, 10))
+    _ = report("a", turns: 10, inputs: (10, 11))
     while checkpoint().at - frozen_at < 800 {
       _ = stop_waiting("a", 10)
       wait(50ms)
@@ -842,42 +846,43 @@ test "in a fast match, asks drop nobody until the wait has lasted a second" {
 
     expect published() == 10
     wait(1.3s - 1ms * (checkpoint().at - frozen_at))
-    expect idle("b") == was_dropped("b", 10)
+    expect report("b", turns: 10) == was_dropped("b", 10)
   })
 }
 
 test "players whose game is over can stop waiting for a last fingerprint" {
   with_relay("--timeout 5s", () => {
-    for player in ["a", "b", "c"] { _ = join(player, 3) }
-    for player in ["a", "b", "c"] { _ = send(player, 0, (0, 10), (0, 0)) }
-    for player in ["a", "b"] { _ = send(player, 10, (10, 10), (0, 10)) }
-    _ = send("c", 10, (10, 10), (0, 9))
-    idle_for(["a", "b"], 2s)
-    expect idle("a")[39..44] == concat([be32(9), [0]])
+    start_match(["a", "b", "c"])
+    for player in ["a", "b", "c"] { _ = report(player, turns: 0, inputs: (0, 10)) }
+    for player in ["a", "b"] { _ = report(player, turns: 10, fingerprints: (0, 10)) }
+    _ = report("c", turns: 10, fingerprints: (0, 9))
+    keep_reporting(["a", "b"], 2s)
+    expect report("a", turns: 10)[39..44] == concat([be32(9), [0]])
 
     for player in ["a", "b"] { _ = stop_waiting(player, 10) }
     wait(200ms)
-    expect idle("c") == was_dropped("c", 10) and idle("a")[39..44] == concat([be32(10), [0]])
+    expect report("c", turns: 10) == was_dropped("c", 10)
+      and report("a", turns: 10)[39..44] == concat([be32(10), [0]])
   })
 }
 
 test "when the last asks race with the missing input, all are told the same tick" {
   with_relay("--timeout 5s", () => {
-    _ = freeze_at_ten()
+    _ = stall_at_ten()
     lateness = each(0ms, 50ms, 200ms)
     simulate(only: [], () => {
       _ = tasks.map(["a", "b", "c"], player => {
         if player != "c" { return stop_waiting(player, 10) }
         wait(lateness)
-        send("c", 10, (10, 11), (10, 10))
+        report("c", turns: 10, inputs: (10, 11))
       })
     })
 
     wait(200ms)
-    is_dropped = idle("c") == was_dropped("c", 10)
-    expect is_dropped or idle("c")[4] == 0x83
+    is_dropped = report("c", turns: 10) == was_dropped("c", 10)
+    expect is_dropped or report("c", turns: 10)[4] == 0x83
     turns = turns_of((10, if is_dropped { 13 } else { 11 }), _ => not is_dropped)
-    for player in ["a", "b"] { expect idle(player).ends_with(turns) }
+    for player in ["a", "b"] { expect report(player, turns: 10).ends_with(turns) }
   })
 }
 
@@ -946,7 +951,7 @@ test "a restarted relay tells a player that their match is gone" {
     echo = start_duel()
     kill()
     start(["--listen", "127.0.0.1:8090"])
-    expect report("a", echo, 0, [7]) == packet(0x82, "a", [3])
+    expect report("a", turns: 0, inputs: (0, 1), echo: echo) == packet(0x82, "a", [3])
   })
 }
 
