@@ -1,5 +1,6 @@
 // These tests run the real main on a simulated network and clock. They spell out each datagram's
 // bytes, so that the format can't change unnoticed.
+import cursor { Cursor }
 import tasks
 import server/scenarios {
   checkpoint, kill, main_host, send_sigterm, start, udp_connect_to, wait, write_bytes,
@@ -24,22 +25,158 @@ fn packet(kind: u8, player: Str, body: [u8]) -> List<u8> {
   concat(["SMT1", [kind], player.repeat(16), body])
 }
 
+fn be32(number: Int) -> [u8; 4] { u32(number).be_bytes() }
+
+// The ticks from the first number up to, but not including, the second.
+type Span = (Int, Int)
+
+// `items` has the bytes of each tick's input, fingerprint or turn.
+data Run { first: Int, count: Int, items: List<u8> }
+
+fn run_of(span: Span, item: fn(Int) -> List<u8>) -> Run {
+  (first, end) = span
+  Run {
+    first,
+    count: end - first,
+    items: List.filled_by(end - first, at => item(first + at)).join([]),
+  }
+}
+
+fn Run.bytes(self) -> List<u8> { concat([be32(@first), [u8(@count)], @items]) }
+
+type Reply =
+  | nothing
+  | challenge(cookie: List<u8>)
+  | waiting(taken: u8, players: u8)
+  | refused(code: u8)
+  | update(Update, stamp: u64)
+  | retired(code: u8, tick: Int, verdicts: Verdicts)
+  | history(History)
+
+// The codes of a retirement.
+const left: u8 = 1
+const silent: u8 = 2
+const dropped: u8 = 4
+
+// The defaults are those of a match's first update. The stamp is kept apart, since it depends on
+// the simulated clock.
+data Update {
+  seat: u8,
+  players: u8,
+  inputs: Int = 0,
+  fingerprints: Int = 0,
+  verdicts: Verdicts = Verdicts { checked: 0 },
+  turns: Run = Run { first: 0, count: 0, items: [] },
+}
+
+data History { seat: u8, players: u8, oldest: Int, published: Int, turns: Run }
+data Verdicts { checked: Int, findings: List<Finding> = [] }
+data Finding { seat: u8, tick: Int }
+
+// Fails the test unless the datagram is empty, or is exactly one reply to this player.
+fn read_reply(player: Str, datagram: [u8]) -> Reply {
+  if datagram.is_empty() { return :nothing }
+  var input = cursor.new(datagram)
+  expect input.bytes(4) == "SMT1".bytes
+  kind = input.u8()
+  expect input.bytes(16) == player.repeat(16).bytes
+  reply: Reply = match kind {
+    0x80 => :challenge(copy input.bytes(32))
+    0x81 => :waiting(input.u8(), input.u8())
+    0x82 => :refused(input.u8())
+    0x83 => {
+      (seat, players, stamp) = (input.u8(), input.u8(), input.be64())
+      (inputs, fingerprints) = (input.be32(), input.be32())
+      verdicts = read_verdicts(edit input)
+      :update(
+        Update { seat, players, inputs, fingerprints, verdicts, turns: read_turns(edit input) },
+        stamp,
+      )
+    }
+    0x84 => :retired(input.u8(), input.be32(), read_verdicts(edit input))
+    0x85 => :history(History {
+      seat: input.u8(),
+      players: input.u8(),
+      oldest: input.be32(),
+      published: input.be32(),
+      turns: read_turns(edit input),
+    })
+    else => panic("no reply is of kind {kind}")
+  }
+
+  expect input.is_at_end()
+  reply
+}
+
+fn read_verdicts(edit input: Cursor) -> Verdicts {
+  var verdicts = Verdicts { checked: input.be32() }
+  for _ in 0..input.u8() {
+    verdicts.findings.push(Finding { seat: input.u8(), tick: input.be32() })
+  }
+
+  verdicts
+}
+
+// A reply's turns are the last thing in it.
+fn read_turns(edit input: Cursor) -> Run {
+  Run { first: input.be32(), count: input.u8(), items: copy input.bytes(input.remaining()) }
+}
+
+fn Reply.as_update(self) -> Update {
+  :update(update, _) = self else panic("{self} isn't an update")
+  update
+}
+
+fn Reply.stamp(self) -> u64 {
+  :update(_, stamp) = self else panic("{self} isn't an update")
+  stamp
+}
+
+fn Reply.cookie(self) -> List<u8> {
+  :challenge(cookie) = self else panic("{self} isn't a challenge")
+  cookie
+}
+
+// What a retired player is told, if nothing has been found.
+fn retired(code: u8, tick: Int, checked: Int) -> Reply {
+  :retired(code, tick, Verdicts { checked })
+}
+
+// An input says whose it is, and for which tick.
+fn input_of(letter: u8, tick: Int) -> List<u8> { [0, 0, letter, u8(tick)] }
+
+// Every game has the same fingerprint for a tick, until it drifts.
+fn fingerprint_of(tick: Int, drifts_at: Int?) -> List<u8> {
+  has_drifted = drifts_at is some(first) and tick >= first
+  copy u64(5 + tick + Int(has_drifted)).be_bytes()[..]
+}
+
+// The turns for these ticks. `present` gives the letters of each one's players, and a has seat 0.
+fn turns_of(ticks: Span, present: fn(Int) -> Text, delay: u8 = 1) -> Run {
+  run_of(ticks, tick => {
+    letters = present(tick)
+    seats = letters.bytes.sum(letter => 1 << (letter - 'a'))
+    concat([[delay, u8(seats)], letters.bytes.flat_map(letter => input_of(letter, tick))])
+  })
+}
+
 // Sends a datagram, unless it's empty, and returns the next one that arrives.
 fn exchange(connection: Str, datagram: [u8], patience: Duration = 5ms) -> List<u8> {
   write_bytes(connection, datagram, patience).bytes()
 }
 
 // Returns what the relay has sent this player unasked.
-fn listen(player: Str) -> List<u8> { exchange(player, []) }
+fn listen(player: Str) -> Reply { read_reply(player, exchange(player, [])) }
 
 const no_cookie = [u8(0); 32]
 
 // Returns this request's own reply. It skips any updates that are waiting, and answers a challenge.
-fn request(player: Str, kind: u8, body: [u8], patience: Duration = 5ms) -> List<u8> {
+fn request(player: Str, kind: u8, body: [u8], patience: Duration = 5ms) -> Reply {
   while not exchange(player, [], 1ms).is_empty() {}
-  reply = exchange(player, packet(kind, player, concat([no_cookie, body])), patience)
-  cookie = reply.strip_prefix(packet(0x80, player, [])) else return reply
-  exchange(player, packet(kind, player, concat([cookie, body])), patience)
+  reply =
+    read_reply(player, exchange(player, packet(kind, player, concat([no_cookie, body])), patience))
+  :challenge(cookie) = reply else return reply
+  read_reply(player, exchange(player, packet(kind, player, concat([cookie, body])), patience))
 }
 
 fn join(
@@ -48,34 +185,14 @@ fn join(
   name: Str = "duel",
   tick_rate: u8 = 60,
   patience: Duration = 5ms,
-) -> List<u8> {
+) -> Reply {
   request(player, 0x01, concat([[players, tick_rate, u8(name.size)], name]), patience)
 }
 
-fn leave(player: Str) -> List<u8> { request(player, 0x03, []) }
-fn fetch(player: Str, tick: Int) -> List<u8> { request(player, 0x04, be32(tick)) }
-fn rejoin(player: Str, turns_run: Int) -> List<u8> { request(player, 0x05, be32(turns_run)) }
-fn stop_waiting(player: Str, turns: Int) -> List<u8> { request(player, 0x06, be32(turns)) }
-
-fn be32(number: Int) -> [u8; 4] { u32(number).be_bytes() }
-
-// The ticks from the first number up to, but not including, the second.
-type Span = (Int, Int)
-
-fn run_of(span: Span, item: fn(Int) -> List<u8>) -> List<u8> {
-  (first, end) = span
-  items = List.filled_by(end - first, at => item(first + at))
-  concat([be32(first), [u8(end - first)], items.flat_map(bytes => copy bytes)])
-}
-
-// An input says whose it is, and for which tick.
-fn input_of(player: Str, tick: Int) -> List<u8> { [0, 0, player[0], u8(tick)] }
-
-// Every game has the same fingerprint for a tick, until it drifts.
-fn fingerprint_of(tick: Int, drifts_at: Int?) -> List<u8> {
-  has_drifted = drifts_at is some(first) and tick >= first
-  copy u64(5 + tick + Int(has_drifted)).be_bytes()[..]
-}
+fn leave(player: Str) -> Reply { request(player, 0x03, []) }
+fn fetch(player: Str, tick: Int) -> Reply { request(player, 0x04, be32(tick)) }
+fn rejoin(player: Str, turns_run: Int) -> Reply { request(player, 0x05, be32(turns_run)) }
+fn stop_waiting(player: Str, turns: Int) -> Reply { request(player, 0x06, be32(turns)) }
 
 // Reports that the player has this many turns, with their inputs and fingerprints for these ticks.
 // Without `fingerprints`, their run is empty and starts where the inputs do.
@@ -86,12 +203,12 @@ fn report(
   fingerprints: Span? = none,
   drifts_at: Int? = none,
   echo: u64 = 0,
-) -> List<u8> {
+) -> Reply {
   request(player, 0x02, concat([
     echo.be_bytes(),
     be32(turns),
-    run_of(inputs, tick => input_of(player, tick)),
-    run_of(fingerprints else (inputs.0, inputs.0), tick => fingerprint_of(tick, drifts_at)),
+    run_of(inputs, tick => input_of(player[0], tick)).bytes(),
+    run_of(fingerprints else (inputs.0, inputs.0), tick => fingerprint_of(tick, drifts_at)).bytes(),
   ]))
 }
 
@@ -120,18 +237,18 @@ fn keep_reporting(players: [Str], time: Duration) {
 
 test "players gather under a match's name, and a repeated join takes no second seat" {
   with_relay("", () => {
-    expect join("a", 3) == packet(0x81, "a", [1, 3])
-    expect join("a", 3) == packet(0x81, "a", [1, 3])
-    expect join("b", 3) == packet(0x81, "b", [2, 3])
+    expect join("a", 3) == :waiting(1, 3)
+    expect join("a", 3) == :waiting(1, 3)
+    expect join("b", 3) == :waiting(2, 3)
   })
 }
 
 test "a player is refused if the terms differ, or the seats are taken" {
   with_relay("", () => {
     _ = join("a", 2)
-    expect join("c", 3) == packet(0x82, "c", [1])
+    expect join("c", 3) == :refused(1)
     _ = join("b", 2)
-    expect join("c", 2) == packet(0x82, "c", [2])
+    expect join("c", 2) == :refused(2)
   })
 }
 
@@ -140,7 +257,7 @@ test "a name has only letters, digits, hyphens and underscores" {
     allowed = "abcdefghijklmnopqrstuvwxyzABCDEFGHIJKLMNOPQRSTUVWXYZ0123456789-_"
     _ = join("a", 2)
     for byte in u8(0)..=255 {
-      expect request("a", 0x01, [2, 50, 1, byte]).is_empty() == not allowed.has(byte)
+      expect (request("a", 0x01, [2, 50, 1, byte]) is :nothing) == not allowed.has(byte)
     }
   })
 }
@@ -148,62 +265,55 @@ test "a name has only letters, digits, hyphens and underscores" {
 test "--max-matches limits the matches" {
   with_relay("--max-matches 1", () => {
     _ = join("a", 3)
-    expect join("b", 2, name: "other") == packet(0x82, "b", [4])
-    expect join("b", 3) == packet(0x81, "b", [2, 3])
+    expect join("b", 2, name: "other") == :refused(4)
+    expect join("b", 3) == :waiting(2, 3)
   })
 }
 
 test "--max-per-host limits the players from one address" {
   with_relay("--max-per-host 2", () => {
     for player in ["a", "b"] { _ = join(player, 3) }
-    expect join("c", 3) == packet(0x82, "c", [5])
+    expect join("c", 3) == :refused(5)
   })
 }
 
 test "a player who has left makes room for one more from their address" {
   with_relay("--max-per-host 2", () => {
     _ = start_duel()
-    expect join("c", 3, name: "other") == packet(0x82, "c", [5])
+    expect join("c", 3, name: "other") == :refused(5)
 
-    retired = packet(0x84, "a", concat([[1], be32(0), be32(0), [0]]))
-    expect leave("a") == retired and is_playing("b")
-    expect join("c", 3, name: "other") == packet(0x81, "c", [1, 3])
-    expect join("d", 3, name: "other") == packet(0x82, "d", [5])
-    expect join("a", 2) == retired
+    farewell = retired(left, tick: 0, checked: 0)
+    expect leave("a") == farewell and join("b", 2) is :update(_, _)
+    expect join("c", 3, name: "other") == :waiting(1, 3)
+    expect join("d", 3, name: "other") == :refused(5)
+    expect join("a", 2) == farewell
   })
 }
-
-// An update's stamp depends on the simulated clock, so this cuts it out.
-fn unstamped(update: [u8]) -> List<u8> { concat([update[..23], update[31..]]) }
-
-// An update in a duel, before any fingerprint has been sent.
-fn update(player: Str, seat: u8, inputs_received: u8, turns: [u8]) -> List<u8> {
-  packet(0x83, player, concat([[seat, 2], be32(inputs_received), be32(0), be32(0), [0], turns]))
-}
-
-const no_turns: List<u8> = [0, 0, 0, 0, 0]
 
 // Returns the stamp of the first update.
 fn start_duel(tick_rate: u8 = 60) -> u64 {
   _ = join("a", 2, tick_rate: tick_rate)
   first_update = join("b", 2, tick_rate: tick_rate)
-  expect unstamped(first_update) == update("b", 1, 0, no_turns)
-  expect unstamped(listen("a")) == update("a", 0, 0, no_turns)
-  first_update.be64(23) else panic("an update has a stamp")
+  expect first_update.as_update() == Update { seat: 1, players: 2 }
+  expect listen("a").as_update() == Update { seat: 0, players: 2 }
+  first_update.stamp()
 }
 
 test "the last input for a tick sends its turn to everyone, and it's repeated until acknowledged" {
   with_relay("", () => {
     echo = start_duel()
-    expect unstamped(report("a", turns: 0, inputs: (0, 1), echo: echo))
-      == update("a", 0, 1, no_turns)
+    before = Update { seat: 0, players: 2, inputs: 1 }
+    expect report("a", turns: 0, inputs: (0, 1), echo: echo).as_update() == before
 
-    // These are the first tick, the count, the delay, the seats that are present and their inputs.
-    turns = concat([be32(0), [1, 1, 0b11], input_of("a", 0), input_of("b", 0)])
-    expect unstamped(report("b", turns: 0, inputs: (0, 1), echo: echo)) == update("b", 1, 1, turns)
-    expect unstamped(listen("a")) == update("a", 0, 1, turns)
-    expect unstamped(report("a", turns: 0, echo: echo)) == update("a", 0, 1, turns)
-    expect unstamped(report("a", turns: 1, echo: echo)) == update("a", 0, 1, [0, 0, 0, 1, 0])
+    // These are the delay, the seats that are present and their inputs.
+    turn = concat([[1, 0b11], input_of('a', 0), input_of('b', 0)])
+    after = Update { ..before, turns: Run { first: 0, count: 1, items: turn } }
+    expect report("b", turns: 0, inputs: (0, 1), echo: echo).as_update()
+      == Update { ..after, seat: 1 }
+    expect listen("a").as_update() == after
+    expect report("a", turns: 0, echo: echo).as_update() == after
+    expect report("a", turns: 1, echo: echo).as_update()
+      == Update { ..before, turns: Run { first: 1, count: 0, items: [] } }
   })
 }
 
@@ -214,7 +324,7 @@ fn echo_late(player: Str, lateness: Duration) {
   var stamps = List<u64>()
   for at in 0..behind + 20 {
     echo = if at < behind { 0 } else { stamps[at - behind] }
-    stamps.push(report(player, turns: 0, echo: echo).be64(23) else panic("an update has a stamp"))
+    stamps.push(report(player, turns: 0, echo: echo).stamp())
     wait(14ms)  // The request takes the rest of the tick.
   }
 }
@@ -224,9 +334,9 @@ test "one slow link sets the delay for both players" {
     echo = start_duel(tick_rate: 25)
     _ = report("a", turns: 0, inputs: (0, 1), echo: echo)
     echo_late("b", 360ms)
-    turn = concat([[11, 0b11], input_of("a", 0), input_of("b", 0)])
-    expect report("b", turns: 0, inputs: (0, 1), echo: echo).ends_with(turn)
-      and listen("a").ends_with(turn)
+    turns = turns_of((0, 1), _ => "ab", delay: 11)
+    expect report("b", turns: 0, inputs: (0, 1), echo: echo).as_update().turns == turns
+    expect listen("a").as_update().turns == turns
   })
 }
 
@@ -236,10 +346,9 @@ test "a vanished player is retired, and the other plays on and then leaves" {
     wait(5s)
     _ = report("a", turns: 0, inputs: (0, 1))
     wait(5.2s)
-    expect listen("a").ends_with(concat([[0b01], input_of("a", 0)]))
-    expect report("b", turns: 0, inputs: (0, 1), echo: echo)
-      == packet(0x84, "b", concat([[2], be32(0), be32(0), [0]]))
-    expect leave("a") == packet(0x84, "a", concat([[1], be32(1), be32(0), [0]]))
+    expect listen("a").as_update().turns == turns_of((0, 1), _ => "a")
+    expect report("b", turns: 0, inputs: (0, 1), echo: echo) == retired(silent, tick: 0, checked: 0)
+    expect leave("a") == retired(left, tick: 1, checked: 0)
   })
 }
 
@@ -255,8 +364,8 @@ test "--timeout retires a silent player, even if the socket is never idle" {
     })
 
     expect since.log_lines().any(line => line.contains("seat 1 retired at tick 0: silent"))
-    expect report("a", turns: 0, inputs: (0, 1), echo: echo)
-      .ends_with(concat([[0b01], input_of("a", 0)]))
+    expect report("a", turns: 0, inputs: (0, 1), echo: echo).as_update().turns
+      == turns_of((0, 1), _ => "a")
   })
 }
 
@@ -269,14 +378,11 @@ fn freeze_relay(time: Duration) {
   }
 }
 
-// Whether the relay's next reply to this player is an update.
-fn is_playing(player: Str) -> Bool { join(player, 2).starts_with(packet(0x83, player, [])) }
-
 test "a relay that was frozen doesn't blame the players for its own silence" {
   with_relay("", () => {
     _ = start_duel()
     freeze_relay(11s)
-    expect is_playing("a") and is_playing("b")
+    expect join("a", 2) is :update(_, _) and join("b", 2) is :update(_, _)
   })
 }
 
@@ -291,7 +397,7 @@ test "a freeze of any length gets nobody retired, and the timeout still works af
     if is_turn_waiting { _ = report("a", turns: 0, inputs: (0, 1), echo: echo) }
     since = checkpoint()
     freeze_relay(1ms * millis)
-    expect is_playing("a") and is_playing("b")
+    expect join("a", 2) is :update(_, _) and join("b", 2) is :update(_, _)
 
     wait(2.1s)
     expect since.was_logged("ended after")
@@ -302,14 +408,14 @@ test "the largest report is read whole" {
   with_relay("", () => {
     echo = start_duel()
     for player in ["a", "b"] { _ = report(player, turns: 0, inputs: (0, 30), echo: echo) }
-    counts = report("a", turns: 30, inputs: (0, 30), fingerprints: (0, 30), echo: echo)[31..39]
-    expect counts == concat([be32(30), be32(30)])
+    update = report("a", turns: 30, inputs: (0, 30), fingerprints: (0, 30), echo: echo).as_update()
+    expect update.inputs == 30 and update.fingerprints == 30
   })
 }
 
 // These players play two ticks, of which the drifter's second differs, and then they all leave.
 // Returns what a is told after that.
-fn play_with_drifter(players: [Str], drifter: Str) -> List<u8> {
+fn play_with_drifter(players: [Str], drifter: Str) -> Reply {
   start_match(players)
   for player in players { _ = report(player, turns: 0, inputs: (0, 2)) }
   for player in players {
@@ -324,7 +430,7 @@ fn play_with_drifter(players: [Str], drifter: Str) -> List<u8> {
 test "the odd one out of three is named, with the tick" {
   with_relay("", () => {
     expect play_with_drifter(["a", "b", "c"], drifter: "c")
-      == packet(0x84, "a", concat([[1], be32(2), be32(2), [1, 2], be32(1)]))
+      == :retired(left, 2, Verdicts { checked: 2, findings: [Finding { seat: 2, tick: 1 }] })
   })
 }
 
@@ -372,81 +478,77 @@ test "the log has each new delay, and a split" {
 test "when two players differ, the tick is found and nobody is named" {
   with_relay("", () => {
     expect play_with_drifter(["a", "b"], drifter: "b")
-      == packet(0x84, "a", concat([[1], be32(2), be32(2), [1, 0xff], be32(1)]))
+      == :retired(left, 2, Verdicts { checked: 2, findings: [Finding { seat: 0xff, tick: 1 }] })
   })
 }
 
 // Sends player a's join from this connection.
-fn join_as_a(connection: Str, cookie: [u8]) -> List<u8> {
-  exchange(connection, packet(0x01, "a", concat([cookie, [3, 60, 4], "duel"])))
-}
-
-fn is_challenge(reply: [u8]) -> Bool {
-  reply.size == 53 and reply.starts_with(packet(0x80, "a", []))
+fn join_as_a(connection: Str, cookie: [u8]) -> Reply {
+  read_reply("a", exchange(connection, packet(0x01, "a", concat([cookie, [3, 60, 4], "duel"]))))
 }
 
 test "an unproved address gets no seat, and no more bytes than it sent" {
   with_relay("", () => {
-    expect is_challenge(join_as_a("a", no_cookie))
+    expect join_as_a("a", no_cookie) is :challenge(_)
     shortest = packet(0x03, "a", no_cookie)
     expect exchange("a", shortest).size <= shortest.size
-    expect join("b", 3) == packet(0x81, "b", [1, 3])
+    expect join("b", 3) == :waiting(1, 3)
   })
 }
 
 test "a cookie is good only for its address and token" {
   with_relay("", () => {
-    cookie = copy join_as_a("a", no_cookie)[21..]
-    expect is_challenge(join_as_a("c", cookie))
-    expect exchange("a", packet(0x03, "b", cookie)).starts_with(packet(0x80, "b", []))
+    cookie = join_as_a("a", no_cookie).cookie()
+    expect join_as_a("c", cookie) is :challenge(_)
+    expect read_reply("b", exchange("a", packet(0x03, "b", cookie))) is :challenge(_)
     wait(9s)
-    expect join_as_a("a", cookie) == packet(0x81, "a", [1, 3])
+    expect join_as_a("a", cookie) == :waiting(1, 3)
   })
 }
 
 test "a cookie expires before a departed token is forgotten" {
   with_relay("", () => {
-    cookie = copy join_as_a("a", no_cookie)[21..]
+    cookie = join_as_a("a", no_cookie).cookie()
     wait(20s)
-    expect is_challenge(join_as_a("a", cookie))
+    expect join_as_a("a", cookie) is :challenge(_)
   })
 }
 
 test "a player whose address changes keeps their seat, once they've answered a challenge there" {
   with_relay("", () => {
     _ = join("a", 3)
-    cookie = copy join_as_a("c", no_cookie)[21..]
-    expect join_as_a("a", no_cookie) == packet(0x81, "a", [1, 3])
-    expect join_as_a("c", cookie) == packet(0x81, "a", [1, 3])
-    expect is_challenge(join_as_a("a", no_cookie))
+    cookie = join_as_a("c", no_cookie).cookie()
+    expect join_as_a("a", no_cookie) == :waiting(1, 3)
+    expect join_as_a("c", cookie) == :waiting(1, 3)
+    expect join_as_a("a", no_cookie) is :challenge(_)
   })
 }
 
 test "a stranger can't press buttons" {
   with_relay("", () => {
     echo = start_duel()
-    expect report("c", turns: 0, inputs: (0, 1), echo: echo) == packet(0x82, "c", [3])
+    expect report("c", turns: 0, inputs: (0, 1), echo: echo) == :refused(3)
   })
 }
 
 test "a datagram that isn't a valid request gets no reply" {
   with_relay("", () => {
     expect exchange("a", "hello").is_empty()
-    expect join("a", each(0, 1, 9)).is_empty()
-    expect request("a", 0x01, [2, 0, 1, 'x']).is_empty()  // no ticks
-    expect request("a", 0x01, [2, 50, 0]).is_empty()      // no name
-    expect request("a", 0x01, [2, 50, 1, '\n']).is_empty()
-    expect request("a", 0x01, [2, 50, 1, 'x', 0]).is_empty()  // a byte too many
-    expect report("a", turns: 0, inputs: (0, 31)).is_empty()
-    expect request("a", 0x81, [1, 2]).is_empty()  // another relay's reply
+    expect join("a", each(0, 1, 9)) is :nothing
+    expect request("a", 0x01, [2, 0, 1, 'x']) is :nothing  // no ticks
+    expect request("a", 0x01, [2, 50, 0]) is :nothing      // no name
+    expect request("a", 0x01, [2, 50, 1, '\n']) is :nothing
+    expect request("a", 0x01, [2, 50, 1, 'x', 0]) is :nothing  // a byte too many
+    expect report("a", turns: 0, inputs: (0, 31)) is :nothing
+    expect request("a", 0x81, [1, 2]) is :nothing  // another relay's reply
   })
 }
 
 test "a report's stamp has to be below 2^60" {
   with_relay("", () => {
     limit = u64(1) << 60
-    expect report("a", turns: 0, echo: limit - 1) == packet(0x82, "a", [3])
-    expect report("a", turns: 0, echo: limit).is_empty()
+    expect report("a", turns: 0, echo: limit - 1) == :refused(3)
+    expect report("a", turns: 0, echo: limit) is :nothing
   })
 }
 
@@ -460,39 +562,20 @@ fn lose_last_player(players: [Str] = ["a", "b", "c"], length: Int = 100) {
   play(rest, (10, length))
 }
 
-// The turns of a, b and c, with c's input where `has_c` says so.
-fn turns_of(ticks: Span, has_c: fn(Int) -> Bool) -> List<u8> {
-  run_of(ticks, tick => {
-    both = input_of("a", tick) + input_of("b", tick)
-    if has_c(tick) {
-      concat([[1, 0b111], both, input_of("c", tick)])
-    } else {
-      concat([[1, 0b011], both])
-    }
-  })
-}
-
-fn history(player: Str, oldest: u8, published: u8, turns: [u8]) -> List<u8> {
-  packet(0x85, player, concat([[player[0] - 'a', 3], be32(oldest), be32(published), turns]))
-}
-
-// What c is told when it's retired for silence, if there's no finding.
-fn c_was_silent(tick: u8, checked: u8) -> List<u8> {
-  packet(0x84, "c", concat([[2], be32(tick), be32(checked), [0]]))
-}
-
 test "any player of a running match, retired or not, can fetch its turns" {
   with_relay("--timeout 1s", () => {
     lose_last_player()
-    expect report("c", turns: 0) == c_was_silent(10, checked: 100)
-    for player in ["c", "a"] {
+    expect report("c", turns: 0) == retired(silent, tick: 10, checked: 100)
+    for (player, seat) in [("c", u8(2)), ("a", 0)] {
       for ticks in [(0, 30), (90, 100), (100, 100), (500, 500), (0xffff_ffff, 0xffff_ffff)] {
-        expect fetch(player, ticks.0) == history(player, 0, 100, turns_of(ticks, tick => tick < 10))
+        turns = turns_of(ticks, tick => if tick < 10 { "abc" } else { "ab" })
+        expect fetch(player, ticks.0)
+          == :history(History { seat, players: 3, oldest: 0, published: 100, turns })
       }
     }
 
-    expect fetch("d", 0) == packet(0x82, "d", [3])
-    expect request("c", 0x04, [0; 3]).is_empty() and request("c", 0x04, [0; 5]).is_empty()
+    expect fetch("d", 0) == :refused(3)
+    expect request("c", 0x04, [0; 3]) is :nothing and request("c", 0x04, [0; 5]) is :nothing
   })
 }
 
@@ -500,7 +583,7 @@ test "a fetch counts as being heard from, but acknowledges nothing" {
   with_relay("--timeout 1s", () => {
     players = ["a", "b", "c"]
     _ = join("a", 3)
-    expect fetch("a", 0) == packet(0x81, "a", [1, 3])
+    expect fetch("a", 0) == :waiting(1, 3)
 
     start_match(players)
     for player in players { _ = report(player, turns: 0, inputs: (0, 10)) }
@@ -509,28 +592,36 @@ test "a fetch counts as being heard from, but acknowledges nothing" {
       for player in players { _ = fetch(player, 10) }
     }
 
-    update = join("c", 3)
-    expect update[4] == 0x83 and update.ends_with(turns_of((0, 10), _ => true))
+    expect join("c", 3).as_update().turns == turns_of((0, 10), _ => "abc")
   })
 }
 
 test "--history limits the turns that are kept, and they go when the match ends" {
   with_relay("--timeout 1s --history 40", () => {
     lose_last_player()
-    expect fetch("c", 59) == history("c", 60, 100, turns_of((59, 59), _ => false))
-    expect fetch("c", 60) == history("c", 60, 100, turns_of((60, 90), _ => false))
+    for ticks in [(59, 59), (60, 90)] {
+      turns = turns_of(ticks, _ => "ab")
+      expect fetch("c", ticks.0)
+        == :history(History { seat: 2, players: 3, oldest: 60, published: 100, turns })
+    }
 
     for player in ["a", "b"] { _ = leave(player) }
-    expect fetch("c", 60) == c_was_silent(10, checked: 100)
-    expect rejoin("c", 100) == c_was_silent(10, checked: 100)
-    expect join("d", 2) == packet(0x81, "d", [1, 2])
+    expect fetch("c", 60) == retired(silent, tick: 10, checked: 100)
+    expect rejoin("c", 100) == retired(silent, tick: 10, checked: 100)
+    expect join("d", 2) == :waiting(1, 2)
   })
 }
 
-// The update, without its stamp, that has c back at this tick with these turns to run.
-fn c_is_back(tick: u8, turns: Span) -> List<u8> {
-  counts = concat([be32(tick), be32(tick), be32(tick), [0]])
-  packet(0x83, "c", concat([[2, 3], counts, turns_of(turns, _ => false)]))
+// The update that has c back at this tick, with the turns that it hasn't run.
+fn return_of_c(turns_run: Int, tick: Int) -> Update {
+  Update {
+    seat: 2,
+    players: 3,
+    inputs: tick,
+    fingerprints: tick,
+    verdicts: Verdicts { checked: tick },
+    turns: turns_of((turns_run, tick), _ => "ab"),
+  }
 }
 
 // After its retirement, c comes back at tick 100, and that turn is published.
@@ -545,22 +636,25 @@ test "a player who has caught up comes back at the first tick that isn't publish
     since = checkpoint()
     lose_last_player()
     for turns_run in [69, 101] {
-      expect rejoin("c", turns_run) == c_was_silent(10, checked: 100)
+      expect rejoin("c", turns_run) == retired(silent, tick: 10, checked: 100)
     }
 
-    expect request("c", 0x05, [0, 0, 70]).is_empty()
-      and request("c", 0x05, [0, 0, 0, 70, 0]).is_empty()
-    expect rejoin("d", 70) == packet(0x82, "d", [3])
-    expect unstamped(rejoin("c", 70)) == c_is_back(100, (70, 100))
+    expect request("c", 0x05, [0, 0, 70]) is :nothing
+      and request("c", 0x05, [0, 0, 0, 70, 0]) is :nothing
+    expect rejoin("d", 70) == :refused(3)
+    expect rejoin("c", 70).as_update() == return_of_c(turns_run: 70, tick: 100)
 
     for player in ["a", "b"] {
-      expect report(player, turns: 100, inputs: (100, 101))
-        .ends_with(turns_of((100, 100), _ => true))
+      expect report(player, turns: 100, inputs: (100, 101)).as_update().turns
+        == turns_of((100, 100), _ => "abc")
     }
 
-    expect report("c", turns: 100, inputs: (100, 101)).ends_with(turns_of((100, 101), _ => true))
-    expect rejoin("c", 70).starts_with(packet(0x83, "c", []))
-    expect fetch("a", 90) == history("a", 0, 101, turns_of((90, 101), tick => tick == 100))
+    expect report("c", turns: 100, inputs: (100, 101)).as_update().turns
+      == turns_of((100, 101), _ => "abc")
+    expect rejoin("c", 70) is :update(_, _)
+    turns = turns_of((90, 101), tick => if tick == 100 { "abc" } else { "ab" })
+    expect fetch("a", 90)
+      == :history(History { seat: 0, players: 3, oldest: 0, published: 101, turns })
 
     lines = since.log_lines()
     address = lines.first_where(line => line.contains("seat 2 starts"))?.cut('(').1 else ""
@@ -569,15 +663,12 @@ test "a player who has caught up comes back at the first tick that isn't publish
   })
 }
 
-// These are the verdicts in an update that has one finding.
-fn verdicts_in(update: [u8]) -> List<u8> { copy update[39..49] }
-
 test "a player who has come back is judged from their return, and for no earlier tick" {
   with_relay("--timeout 1s", () => {
     lose_c_until_100()
     for player in ["a", "b"] { _ = report(player, turns: 101, fingerprints: (100, 101)) }
-    update = report("c", turns: 101, fingerprints: (95, 101), drifts_at: 0)
-    expect verdicts_in(update) == concat([be32(101), [1, 2], be32(100)])
+    expect report("c", turns: 101, fingerprints: (95, 101), drifts_at: 0).as_update().verdicts
+      == Verdicts { checked: 101, findings: [Finding { seat: 2, tick: 100 }] }
   })
 }
 
@@ -586,10 +677,11 @@ test "they aren't one of the players of a tick that they missed, even if it's ju
     lose_last_player(["a", "b", "c", "d"], length: 90)
     for player in ["a", "b", "c"] { _ = report(player, turns: 90, inputs: (90, 100)) }
     for player in ["a", "b"] { _ = report(player, turns: 100, fingerprints: (90, 100)) }
-    expect rejoin("d", 100)[31..39] == concat([be32(100), be32(100)])
+    update = rejoin("d", 100).as_update()
+    expect update.inputs == 100 and update.fingerprints == 100
 
-    update = report("c", turns: 100, fingerprints: (90, 91), drifts_at: 0)
-    expect verdicts_in(update) == concat([be32(91), [1, 2], be32(90)])
+    expect report("c", turns: 100, fingerprints: (90, 91), drifts_at: 0).as_update().verdicts
+      == Verdicts { checked: 91, findings: [Finding { seat: 2, tick: 90 }] }
   })
 }
 
@@ -606,38 +698,38 @@ test "a second return needs the tick of the second retirement" {
   with_relay("--timeout 1s", () => {
     lose_c_twice()
     for turns_run in [100, 105] {
-      expect rejoin("c", turns_run) == c_was_silent(105, checked: 120)
+      expect rejoin("c", turns_run) == retired(silent, tick: 105, checked: 120)
     }
 
-    expect unstamped(rejoin("c", 106)) == c_is_back(120, (106, 120))
+    expect rejoin("c", 106).as_update() == return_of_c(turns_run: 106, tick: 120)
   })
 }
 
 test "--max-returns limits how often a player comes back" {
   with_relay("--timeout 1s --max-returns 1", () => {
     lose_c_twice()
-    for turns_run in [100, 105, 106] { expect rejoin("c", turns_run) == packet(0x82, "c", [6]) }
+    for turns_run in [100, 105, 106] { expect rejoin("c", turns_run) == :refused(6) }
   })
 }
 
 test "nobody comes back after a leave, even one that came after their retirement" {
   with_relay("--timeout 1s", () => {
     lose_last_player()
-    expect leave("c") == c_was_silent(10, checked: 100)
-    expect rejoin("c", 100) == packet(0x82, "c", [6])
+    expect leave("c") == retired(silent, tick: 10, checked: 100)
+    expect rejoin("c", 100) == :refused(6)
   })
 }
 
 test "a player comes back only if their address has room, and then counts toward it again" {
   with_relay("--timeout 1s --max-per-host 3", () => {
     lose_last_player()
-    expect join("d", 2, name: "other") == packet(0x81, "d", [1, 2])
-    expect rejoin("c", 69) == c_was_silent(10, checked: 100)
-    expect rejoin("c", 100) == packet(0x82, "c", [5])
+    expect join("d", 2, name: "other") == :waiting(1, 2)
+    expect rejoin("c", 69) == retired(silent, tick: 10, checked: 100)
+    expect rejoin("c", 100) == :refused(5)
 
     _ = leave("d")
-    expect unstamped(rejoin("c", 100)) == c_is_back(100, (100, 100))
-    expect join("e", 2, name: "other") == packet(0x82, "e", [5])
+    expect rejoin("c", 100).as_update() == return_of_c(turns_run: 100, tick: 100)
+    expect join("e", 2, name: "other") == :refused(5)
   })
 }
 
@@ -648,23 +740,18 @@ test "of a player who comes back and a newcomer who race for an address's last p
       if player == "c" { rejoin("c", 100) } else { join("d", 2, name: "other") }
     })
 
-    expect replies.count(reply => reply[4] == 0x82 and reply[21] == 5) == 1
-    expect replies.count(reply => reply[4] is 0x81 | 0x83) == 1
+    expect replies.count(reply => reply == :refused(5)) == 1
+    expect replies.count(reply => reply is :waiting(_, _) | :update(_, _)) == 1
   })
-}
-
-// Whether this is the update that starts a match, with the player in this seat.
-fn starts_in(seat: u8, player: Str, reply: [u8]) -> Bool {
-  reply.starts_with(packet(0x83, player, [seat]))
 }
 
 test "a player who has gone silent gives up their seat when a newcomer would take the last" {
   with_relay("", () => {
     _ = join("a", 2)
     wait(2s)
-    expect join("b", 2) == packet(0x81, "b", [1, 2])
-    expect fetch("a", 0) == packet(0x82, "a", [3])
-    expect starts_in(1, "c", join("c", 2)) and starts_in(0, "b", listen("b"))
+    expect join("b", 2) == :waiting(1, 2)
+    expect fetch("a", 0) == :refused(3)
+    expect join("c", 2).as_update().seat == 1 and listen("b").as_update().seat == 0
   })
 }
 
@@ -675,7 +762,7 @@ test "one who keeps sending joins keeps their seat" {
       wait(200ms)
     }
 
-    expect starts_in(1, "b", join("b", 2)) and starts_in(0, "a", listen("a"))
+    expect join("b", 2).as_update().seat == 1 and listen("a").as_update().seat == 0
   })
 }
 
@@ -683,21 +770,21 @@ test "an earlier seat or a refused join unseats nobody, and whoever is unseated 
   with_relay("", () => {
     _ = join("a", 3, name: "trio")
     wait(2s)
-    expect join("b", 3, name: "trio") == packet(0x81, "b", [2, 3])
-    expect join("d", 4, name: "trio") == packet(0x82, "d", [1])
-    expect join("b", 3, name: "trio") == packet(0x81, "b", [2, 3])
-    expect join("c", 3, name: "trio") == packet(0x81, "c", [2, 3])
-    expect starts_in(2, "a", join("a", 3, name: "trio"))
-    expect starts_in(0, "b", listen("b")) and starts_in(1, "c", listen("c"))
+    expect join("b", 3, name: "trio") == :waiting(2, 3)
+    expect join("d", 4, name: "trio") == :refused(1)
+    expect join("b", 3, name: "trio") == :waiting(2, 3)
+    expect join("c", 3, name: "trio") == :waiting(2, 3)
+    expect join("a", 3, name: "trio").as_update().seat == 2
+    expect listen("b").as_update().seat == 0 and listen("c").as_update().seat == 1
   })
 }
 
 test "an ask to stop waiting gets the usual reply, and none if it's the wrong size" {
   with_relay("", () => {
-    expect stop_waiting("a", 0) == packet(0x82, "a", [3])
+    expect stop_waiting("a", 0) == :refused(3)
     _ = join("a", 3)
-    expect stop_waiting("a", 0) == packet(0x81, "a", [1, 3])
-    expect request("a", 0x06, [0; 3]).is_empty() and request("a", 0x06, [0; 5]).is_empty()
+    expect stop_waiting("a", 0) == :waiting(1, 3)
+    expect request("a", 0x06, [0; 3]) is :nothing and request("a", 0x06, [0; 5]) is :nothing
   })
 }
 
@@ -709,8 +796,7 @@ test "an ask counts as being heard from, but acknowledges nothing" {
     for _ in 0..3 {
       wait(600ms)
       for player in players {
-        update = stop_waiting(player, 10)
-        expect update[4] == 0x83 and update.ends_with(turns_of((0, 10), _ => true))
+        expect stop_waiting(player, 10).as_update().turns == turns_of((0, 10), _ => "abc")
       }
     }
   })
@@ -729,43 +815,36 @@ fn stall_at_ten(players: [Str] = ["a", "b", "c"], live: [Str] = ["a", "b"]) -> I
 
 // How many turns are published, in a match where player a has acknowledged ten.
 fn published() -> Int {
-  update = report("a", turns: 10)
-  expect update[4] == 0x83 and update.be32(44) == 10
-  10 + Int(update[48])
-}
-
-// What a player is told when they're dropped after ten ticks have been checked, with no finding.
-fn was_dropped(player: Str, tick: u8) -> List<u8> {
-  packet(0x84, player, concat([[4], be32(tick), be32(10), [0]]))
+  turns = report("a", turns: 10).as_update().turns
+  expect turns.first == 10
+  turns.first + turns.count
 }
 
 test "once most of those waiting have asked, the missing player is dropped, and can come back" {
   with_relay("--timeout 5s", () => {
     since = checkpoint()
     _ = stall_at_ten()
-    for _ in 0..2 {
-      expect stop_waiting("a", 10).starts_with(packet(0x83, "a", []))
-    }
+    for _ in 0..2 { expect stop_waiting("a", 10) is :update(_, _) }
 
     keep_reporting(["a", "b"], 1s)
     expect published() == 10
 
     _ = stop_waiting("b", 10)
     wait(150ms)
-    for player in ["a", "b"] {
-      expect listen(player).ends_with(turns_of((10, 13), _ => false))
-    }
+    turns = turns_of((10, 13), _ => "ab")
+    for player in ["a", "b"] { expect listen(player).as_update().turns == turns }
 
-    expect report("c", turns: 10) == was_dropped("c", 10)
-      and stop_waiting("c", 13) == was_dropped("c", 10)
+    expect report("c", turns: 10) == retired(dropped, tick: 10, checked: 10)
+      and stop_waiting("c", 13) == retired(dropped, tick: 10, checked: 10)
     lines = since.log_lines()
     address = lines.first_where(line => line.contains("seat 2 starts"))?.cut('(').1 else ""
     expect lines.filter(line => line.contains("retired"))
       == ["match duel: seat 2 retired at tick 10: dropped ({address}"]
 
-    expect fetch("c", 10) == history("c", 0, 13, turns_of((10, 13), _ => false))
-    update = rejoin("c", 13)
-    expect update[4] == 0x83 and update[31..39] == concat([be32(13), be32(13)])
+    expect fetch("c", 10)
+      == :history(History { seat: 2, players: 3, oldest: 0, published: 13, turns })
+    update = rejoin("c", 13).as_update()
+    expect update.inputs == 13 and update.fingerprints == 13
   })
 }
 
@@ -779,7 +858,7 @@ test "an ask with another number of turns doesn't count" {
     keep_reporting(["a", "b"], 4.8s - 1ms * (checkpoint().at - silent_from))
     expect published() == 10
     keep_reporting(["a", "b"], 400ms)
-    expect published() == 13 and report("c", turns: 10) == c_was_silent(10, checked: 10)
+    expect published() == 13 and report("c", turns: 10) == retired(silent, tick: 10, checked: 10)
   })
 }
 
@@ -795,7 +874,7 @@ test "an ask lapses when another turn is published" {
 
     _ = stop_waiting("a", 11)
     wait(200ms)
-    expect report("c", turns: 10) == was_dropped("c", 11)
+    expect report("c", turns: 10) == retired(dropped, tick: 11, checked: 10)
   })
 }
 
@@ -804,7 +883,8 @@ test "two asks from three who are waiting are enough" {
     _ = stall_at_ten(["a", "b", "c", "d"], live: ["a", "b", "d"])
     for player in ["a", "b"] { _ = stop_waiting(player, 10) }
     wait(200ms)
-    expect report("c", turns: 10) == was_dropped("c", 10) and report("d", turns: 10)[4] == 0x83
+    expect report("c", turns: 10) == retired(dropped, tick: 10, checked: 10)
+      and report("d", turns: 10) is :update(_, _)
   })
 }
 
@@ -817,7 +897,9 @@ test "two who have gone at once are dropped together" {
 
     _ = stop_waiting("b", 10)
     wait(200ms)
-    for player in ["c", "d"] { expect report(player, turns: 10) == was_dropped(player, 10) }
+    for player in ["c", "d"] {
+      expect report(player, turns: 10) == retired(dropped, tick: 10, checked: 10)
+    }
   })
 }
 
@@ -829,7 +911,7 @@ test "in a duel, one ask drops a player whose game has hung" {
     keep_reporting(["a", "b"], 2s)
     _ = stop_waiting("a", 10)
     wait(200ms)
-    expect report("b", turns: 10) == was_dropped("b", 10)
+    expect report("b", turns: 10) == retired(dropped, tick: 10, checked: 10)
   })
 }
 
@@ -846,7 +928,7 @@ test "in a fast match, asks drop nobody until the wait has lasted a second" {
 
     expect published() == 10
     wait(1.3s - 1ms * (checkpoint().at - frozen_at))
-    expect report("b", turns: 10) == was_dropped("b", 10)
+    expect report("b", turns: 10) == retired(dropped, tick: 10, checked: 10)
   })
 }
 
@@ -857,12 +939,12 @@ test "players whose game is over can stop waiting for a last fingerprint" {
     for player in ["a", "b"] { _ = report(player, turns: 10, fingerprints: (0, 10)) }
     _ = report("c", turns: 10, fingerprints: (0, 9))
     keep_reporting(["a", "b"], 2s)
-    expect report("a", turns: 10)[39..44] == concat([be32(9), [0]])
+    expect report("a", turns: 10).as_update().verdicts == Verdicts { checked: 9 }
 
     for player in ["a", "b"] { _ = stop_waiting(player, 10) }
     wait(200ms)
-    expect report("c", turns: 10) == was_dropped("c", 10)
-      and report("a", turns: 10)[39..44] == concat([be32(10), [0]])
+    expect report("c", turns: 10) == retired(dropped, tick: 10, checked: 10)
+      and report("a", turns: 10).as_update().verdicts == Verdicts { checked: 10 }
   })
 }
 
@@ -879,10 +961,10 @@ test "when the last asks race with the missing input, all are told the same tick
     })
 
     wait(200ms)
-    is_dropped = report("c", turns: 10) == was_dropped("c", 10)
-    expect is_dropped or report("c", turns: 10)[4] == 0x83
-    turns = turns_of((10, if is_dropped { 13 } else { 11 }), _ => not is_dropped)
-    for player in ["a", "b"] { expect report(player, turns: 10).ends_with(turns) }
+    is_dropped = report("c", turns: 10) == retired(dropped, tick: 10, checked: 10)
+    expect is_dropped or report("c", turns: 10) is :update(_, _)
+    turns = if is_dropped { turns_of((10, 13), _ => "ab") } else { turns_of((10, 11), _ => "abc") }
+    for player in ["a", "b"] { expect report(player, turns: 10).as_update().turns == turns }
   })
 }
 
@@ -932,9 +1014,9 @@ test "of three players who race for two seats, each seat goes to one" {
       _ = tasks.map(players, player => join(player, 2, patience: 1s))
     })
 
-    // After its kind and token, an update has a seat, and a refusal has its reason.
-    answers = players.map(player => join(player, 2)).map(reply => (reply[4], reply[21]))
-    expect answers.sorted() == [(0x82, 2), (0x83, 0), (0x83, 1)]
+    replies = players.map(player => join(player, 2))
+    seated = replies.filter(reply => reply != :refused(2))
+    expect seated.map(reply => reply.as_update().seat).sorted() == [0, 1]
   })
 }
 
@@ -942,7 +1024,7 @@ test "an error from one receive doesn't stop the relay" {
   with_relay("", () => {
     Udp.receive.answer_next(:refused)
     wait(1s)
-    expect join("a", 3) == packet(0x81, "a", [1, 3])
+    expect join("a", 3) == :waiting(1, 3)
   })
 }
 
@@ -951,7 +1033,7 @@ test "a restarted relay tells a player that their match is gone" {
     echo = start_duel()
     kill()
     start(["--listen", "127.0.0.1:8090"])
-    expect report("a", turns: 0, inputs: (0, 1), echo: echo) == packet(0x82, "a", [3])
+    expect report("a", turns: 0, inputs: (0, 1), echo: echo) == :refused(3)
   })
 }
 
