@@ -56,6 +56,7 @@ type Reply =
 // The codes of a retirement.
 const left: u8 = 1
 const silent: u8 = 2
+const stalled: u8 = 3
 const dropped: u8 = 4
 
 // The defaults are those of a match's first update. The stamp is kept apart, since it depends on
@@ -252,6 +253,25 @@ test "a player is refused if the terms differ, or the seats are taken" {
   })
 }
 
+test "a rematch under the same name is refused until all of the last match's players are retired" {
+  with_relay("", () => {
+    start_match(["a", "b"])
+    play(["a", "b"], (0, 10))
+    _ = leave("a")
+    expect join("c", 2) == :refused(2)
+    expect leave("b") == retired(left, tick: 10, checked: 10)
+    expect join("c", 2) == :waiting(1, 2)
+  })
+}
+
+test "a leave that overtakes its join is lost" {
+  with_relay("", () => {
+    expect leave("a") == :refused(3)
+    expect join("a", 2) == :waiting(1, 2)
+    expect join("b", 2).as_update().seat == 1 and listen("a").as_update().seat == 0
+  })
+}
+
 test "a name has only letters, digits, hyphens and underscores" {
   with_relay("", () => {
     allowed = "abcdefghijklmnopqrstuvwxyzABCDEFGHIJKLMNOPQRSTUVWXYZ0123456789-_"
@@ -366,6 +386,30 @@ test "--timeout retires a silent player, even if the socket is never idle" {
     expect since.log_lines().any(line => line.contains("seat 1 retired at tick 0: silent"))
     expect report("a", turns: 0, inputs: (0, 1), echo: echo).as_update().turns
       == turns_of((0, 1), _ => "a")
+  })
+}
+
+test "a player whose reports leave a gap in their fingerprints is retired for stalling" {
+  with_relay("--timeout 2s", () => {
+    start_match(["a", "b"])
+    play(["a", "b"], (0, 10))
+    for player in ["a", "b"] { _ = report(player, turns: 10, inputs: (10, 13)) }
+    vouched_at = report("a", turns: 13, fingerprints: (10, 13)).stamp()
+    var playing_at = vouched_at
+    loop {
+      _ = fetch("a", 13)
+      reply = report("b", turns: 13, inputs: (13, 14), fingerprints: (11, 13))
+      :update(update, stamp) = reply else {
+        expect reply == retired(stalled, tick: 13, checked: 13)
+        break
+      }
+
+      expect update.inputs == 13 and update.fingerprints == 10 and stamp - vouched_at < 2_200_000
+      playing_at = stamp
+    }
+
+    expect playing_at - vouched_at > 1_900_000
+    expect report("a", turns: 13).as_update().verdicts == Verdicts { checked: 13 }
   })
 }
 
@@ -720,6 +764,19 @@ test "nobody comes back after a leave, even one that came after their retirement
   })
 }
 
+test "a player who has left can fetch but not come back, and one who is playing needn't" {
+  with_relay("", () => {
+    start_match(["a", "b"])
+    play(["a", "b"], (0, 10))
+    _ = leave("b")
+    turns = turns_of((0, 10), _ => "ab")
+    expect fetch("b", 0)
+      == :history(History { seat: 1, players: 2, oldest: 0, published: 10, turns })
+    expect rejoin("b", 0) == :refused(6)
+    expect rejoin("a", 0).as_update().inputs == 10
+  })
+}
+
 test "a player comes back only if their address has room, and then counts toward it again" {
   with_relay("--timeout 1s --max-per-host 3", () => {
     lose_last_player()
@@ -752,6 +809,16 @@ test "a player who has gone silent gives up their seat when a newcomer would tak
     expect join("b", 2) == :waiting(1, 2)
     expect fetch("a", 0) == :refused(3)
     expect join("c", 2).as_update().seat == 1 and listen("b").as_update().seat == 0
+  })
+}
+
+test "a newcomer may unseat all of a match's players, even when the relay has room for no other" {
+  with_relay("--max-matches 1", () => {
+    for player in ["a", "b"] { _ = join(player, 3) }
+    wait(2s)
+    expect join("c", 3) == :waiting(1, 3)
+    expect fetch("a", 0) == :refused(3)
+    expect join("b", 3) == :waiting(2, 3)
   })
 }
 
