@@ -11,13 +11,13 @@ import ./terms { Terms, TickRate }
 import ./turn { Buttons, Delay, Fingerprint, Run, Tick, max_delay }
 import ./uptime { Uptime }
 
-// A player answers only once a tick. In a slow match the timeout may be just a few of those, so a
-// stall has to last this long too.
-const least_stall_ticks = 60
+// A player answers only once a tick. In a slow match the timeout may be just a few of those, so
+// nobody is retired for a wait that's shorter than this.
+const least_wait_ticks = 60
 
-// In a fast match, 60 ticks can be less than a working link's round trip. So asks to stop waiting
-// cut the timeout to no less than this.
-const least_timeout = 1s
+// In a fast match, 60 ticks can be less than a working link's round trip. So nobody is dropped
+// until the wait has lasted this long too.
+const least_wait_for_drop = 1s
 
 type Player {
   link: Link,
@@ -204,38 +204,40 @@ spec fn Record.is_away_for(self, tick: Int) -> Bool {
   (@retired_for is not none and tick >= @inputs.size) or referee.was_away(@absences, tick)
 }
 
-// Whether the others have waited for one input or fingerprint of this seat's, for the whole timeout
-// and for 60 ticks, since the seat's latest return.
-pub spec fn Game.has_waited_for(self, seat: Int, timeout: Duration, now: Uptime) -> Bool {
+// Whether the others have waited for one input or fingerprint of this seat's, for this long and for
+// 60 ticks, since the seat's latest return.
+pub spec fn Game.is_overdue(self, seat: Int, least_wait: Duration, now: Uptime) -> Bool {
   require 0 <= seat < @seat_count()
 
   wait = @wait else return false
   waited = now - max(wait.since, @record(seat).back_at else wait.since)
-  waited >= timeout and waited.micros() * @tick_rate >= 60 * 1_000_000 and @is_on_the_clock(seat)
+  waited >= least_wait and waited.micros() * @tick_rate >= 60 * 1_000_000 and @is_waited_for(seat)
 }
 
 // Whether more than half of the players who are waiting have asked to stop, in this freeze.
-pub spec fn Game.is_voted_to_stop(self) -> Bool {
+pub spec fn Game.is_asked_to_stop(self) -> Bool {
   seats = range_list(0, @seat_count())
-  2 * seats.count(seat => @has_vote(seat) and @record(seat).asked_at == @turns_published())
-    > seats.count(seat => @has_vote(seat))
+  2 * seats.count(seat => @is_waiting(seat) and @record(seat).asked_at == @turns_published())
+    > seats.count(seat => @is_waiting(seat))
 }
 
-spec fn Game.has_vote(self, seat: Int) -> Bool {
+// PROTOCOL.md's *waiting*.
+spec fn Game.is_waiting(self, seat: Int) -> Bool {
   0 <= seat < @seat_count()
     and @record(seat).retired_for is none
-    and @is_waiting(seat)
-    and not @is_on_the_clock(seat)
+    and @has_sent_ahead(seat)
+    and not @is_waited_for(seat)
 }
 
 pub spec fn Game.drops(self, seat: Int, now: Uptime) -> Bool {
   require 0 <= seat < @seat_count()
 
-  @is_voted_to_stop() and @has_waited_for(seat, 1s, now)
+  @is_asked_to_stop() and @is_overdue(seat, 1s, now)
 }
 
-// Whether this player will be retired for stalling, if nothing happens but that time passes.
-spec fn Game.is_on_the_clock(self, seat: Int) -> Bool {
+// PROTOCOL.md's *waited for*. If nothing happens but that time passes, they're retired for
+// stalling.
+spec fn Game.is_waited_for(self, seat: Int) -> Bool {
   require 0 <= seat < @seat_count()
 
   wait = @wait else return false
@@ -249,9 +251,9 @@ spec fn Game.is_on_the_clock(self, seat: Int) -> Bool {
 pub spec fn Game.times_fairly(self) -> Bool {
   every seat in 0..@seat_count() {
     if @record(seat).retired_for is none {
-      (not @is_on_the_clock(seat) or @is_to_blame(seat))
-        and (not @is_waiting(seat) or any other in 0..@seat_count() {
-          @record(other).retired_for is none and @is_on_the_clock(other)
+      (not @is_waited_for(seat) or @is_to_blame(seat))
+        and (not @has_sent_ahead(seat) or any other in 0..@seat_count() {
+          @record(other).retired_for is none and @is_waited_for(other)
         })
     }
   }
@@ -278,8 +280,8 @@ spec fn Game.is_to_blame(self, seat: Int) -> Bool {
 }
 
 // Whether this player has sent an input that isn't in a turn yet, or a fingerprint that isn't
-// judged.
-spec fn Game.is_waiting(self, seat: Int) -> Bool {
+// judged. They may be waited for all the same.
+spec fn Game.has_sent_ahead(self, seat: Int) -> Bool {
   require 0 <= seat < @seat_count()
 
   own = @record(seat)
@@ -439,11 +441,37 @@ pub fn Game.ask_to_stop(edit self, seat: Size, turns_received: Tick) {
 
 // A player can keep sending and still hold the others up, as when their game has hung or they can't
 // hear the relay.
-pub fn Game.retire_stalled(edit self, now: Uptime, timeout: Duration, reason: Reason) {
+pub fn Game.retire_stalled(edit self, now: Uptime, timeout: Duration) {
   claim every seat in 0..@seat_count() {
     before = (old self).record(seat)
     @record(seat)
-      == if (old self).has_waited_for(seat, timeout, now) {
+      == if (old self).is_overdue(seat, timeout, now) {
+        before.after_retiring(:stalled)
+      } else {
+        before
+      }
+  }
+
+  @retire_overdue(now, timeout, :stalled)
+}
+
+// Asks cut the timeout short, but not the 60 ticks. In ordinary play, whoever sends first is for a
+// moment the only one waiting, and could otherwise drop all the rest.
+pub fn Game.drop_if_asked(edit self, now: Uptime) {
+  claim every seat in 0..@seat_count() {
+    before = (old self).record(seat)
+    @record(seat)
+      == if (old self).drops(seat, now) { before.after_retiring(:dropped) } else { before }
+  }
+
+  if @have_most_asked() { @retire_overdue(now, least_wait_for_drop, :dropped) }
+}
+
+fn Game.retire_overdue(edit self, now: Uptime, least_wait: Duration, reason: Reason) {
+  claim every seat in 0..@seat_count() {
+    before = (old self).record(seat)
+    @record(seat)
+      == if (old self).is_overdue(seat, least_wait, now) {
         before.after_retiring(reason)
       } else {
         before
@@ -454,21 +482,9 @@ pub fn Game.retire_stalled(edit self, now: Uptime, timeout: Duration, reason: Re
   for seat in 0..@players.size {
     // The wait may have begun while this player was away.
     waited = now - max(since, @players[seat].back_at else since)
-    if waited < timeout or waited * @tick_rate < 1s * least_stall_ticks { continue }
+    if waited < least_wait or waited * @tick_rate < 1s * least_wait_ticks { continue }
     if not @has_sent(seat, need) { @retire(seat, reason) }
   }
-}
-
-// Asks cut the timeout short, but not the 60 ticks. In ordinary play, whoever sends first is for a
-// moment the only one waiting, and could otherwise drop all the rest.
-pub fn Game.retire_dropped(edit self, now: Uptime) {
-  claim every seat in 0..@seat_count() {
-    before = (old self).record(seat)
-    @record(seat)
-      == if (old self).drops(seat, now) { before.after_retiring(:dropped) } else { before }
-  }
-
-  if @have_most_asked() { @retire_stalled(now, least_timeout, :dropped) }
 }
 
 // The harms that asks must never do, whatever the rule for them is. Whoever is dropped is to blame,
@@ -485,17 +501,17 @@ pub proof fn drops_fairly(game: Game, seat: Size, now: Uptime) {
   claim any other in 0..game.seat_count() {
     game.record(other).retired_for is none
       and game.record(other).asked_at == game.turns_published()
-      and game.is_waiting(other)
+      and game.has_sent_ahead(other)
       and not game.drops(other, now)
   }
 }
 
 fn Game.have_most_asked(self) -> Bool {
-  claim result == @is_voted_to_stop()
+  claim result == @is_asked_to_stop()
 
   var waiting = 0, asking = 0
   for seat, player in @players {
-    if not @is_held_up(seat) { continue }
+    if not @counts_as_waiting(seat) { continue }
     waiting += 1
     if player.asked_at == @lockstep.turns.end { asking += 1 }
   }
@@ -503,9 +519,9 @@ fn Game.have_most_asked(self) -> Bool {
   2 * asking > waiting
 }
 
-fn Game.is_held_up(self, seat: Size) -> Bool {
+fn Game.counts_as_waiting(self, seat: Size) -> Bool {
   require seat < @seat_count()
-  claim result == @has_vote(seat)
+  claim result == @is_waiting(seat)
 
   if not @is_playing(seat) or (@wait is some(wait) and not @has_sent(seat, wait.need)) {
     return false
@@ -528,8 +544,8 @@ fn Game.has_sent(self, seat: Size, need: Need) -> Bool {
 // A fingerprint comes first. Once a game is over, its players send no more inputs, and they aren't
 // to blame for that while they wait for its last tick to be judged.
 fn Game.need(self) -> Need? {
-  if @referee.is_anyone_waiting() { return :fingerprint(@referee.checked) }
-  if @lockstep.is_anyone_waiting() { :input(@lockstep.turns.end) } else { none }
+  if @referee.has_unjudged_fingerprint() { return :fingerprint(@referee.checked) }
+  if @lockstep.has_unpublished_input() { :input(@lockstep.turns.end) } else { none }
 }
 
 spec fn Game.covers_every_link(self, delay: Int) -> Bool {

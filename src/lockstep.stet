@@ -127,8 +127,8 @@ fn Lockstep.is_waiting_for(self, seat: Seat) -> Bool {
 // Whether some player has sent their input for the next turn.
 fn Lockstep.has_begun_turn(self) -> Bool { @seats.any(seat => seat.inputs.end > @turns.end) }
 
-// Whether some player who is still playing has.
-pub fn Lockstep.is_anyone_waiting(self) -> Bool {
+// Whether some player who is still playing has sent an input that isn't published.
+pub fn Lockstep.has_unpublished_input(self) -> Bool {
   @seats.any(seat => not seat.is_retired and seat.inputs.end > @turns.end)
 }
 

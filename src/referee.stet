@@ -192,7 +192,7 @@ pub fn Referee.bring_back(edit self, seat: Size, tick: Tick) {
 }
 
 // Whether some player who is still playing has sent a fingerprint that isn't judged yet.
-pub fn Referee.is_anyone_waiting(self) -> Bool {
+pub fn Referee.has_unjudged_fingerprint(self) -> Bool {
   claim result == any witness in @witnesses {
     witness.retired_at is none and tape.has_any_from(witness.fingerprints.history, @checked)
   }

@@ -64,10 +64,10 @@ expect findings(["x--d", "abcd", "abcx"]) == "0 at 0, split at 3"
 test "a player who has just come back is waiting for nobody's fingerprint" {
   var referee = judged(["a.", "a", "a"])
   referee.bring_back(0, 5)
-  expect not referee.is_anyone_waiting()
+  expect not referee.has_unjudged_fingerprint()
 
   referee.accept(0, Run { first: 5, items: [1] })
-  expect referee.is_anyone_waiting()
+  expect referee.has_unjudged_fingerprint()
 }
 
 test "a tick waits for the last fingerprint" {

@@ -105,7 +105,7 @@ spec fn swept_record(
   record = game.record(seat)
   if game.drops(seat, now) { return record.after_retiring(:dropped) }
   if is_silent { return record.after_retiring(:silent) }
-  if game.has_waited_for(seat, timeout, now) { record.after_retiring(:stalled) } else { record }
+  if game.is_overdue(seat, timeout, now) { record.after_retiring(:stalled) } else { record }
 }
 
 // Whether this is for one of the room's players, and is what their own seat is due.
@@ -255,7 +255,7 @@ pub fn Room.sweep(edit self, silent: [Token], timeout: Duration, now: Uptime, ed
 
   edit game = @game else return @tokens.retain(token => not silent.has(token))
   spec before = game
-  game.retire_dropped(now)
+  game.drop_if_asked(now)
   spec remaining = game
   for seat, token in @tokens {
     invariant every other in 0..@tokens.size {
@@ -271,10 +271,10 @@ pub fn Room.sweep(edit self, silent: [Token], timeout: Duration, now: Uptime, ed
   }
 
   prove every seat in 0..@tokens.size {
-    game.has_waited_for(seat, timeout, now) == before.has_waited_for(seat, timeout, now)
+    game.is_overdue(seat, timeout, now) == before.is_overdue(seat, timeout, now)
   }
 
-  game.retire_stalled(now, timeout, :stalled)
+  game.retire_stalled(now, timeout)
   prove every seat, token in @tokens {
     game.record(seat) == swept_record(before, seat, silent.has(token), timeout, now)
   }
