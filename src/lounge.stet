@@ -1,10 +1,10 @@
 // Every match that the relay hosts, and who is in each.
 import addr { Addr }
-import ./game { ReturnCount, ReturnLimits }
 import ./history { Depth }
 import ./layout
 import ./messages { Outgoing, Refusal, Reply, Request, Token }
 import ./outbox { Outbox }
+import ./returns { ReturnCount, ReturnLimits }
 import ./room { Room }
 import ./terms { MatchName, Terms, max_players }
 import ./uptime { Uptime }

@@ -6,10 +6,10 @@ import io
 import net
 import serving
 import tasks
-import ./game { ReturnCount }
 import ./history { Depth }
 import ./lounge { Limits, Quota, default_history, default_max_returns }
 import ./relay
+import ./returns { ReturnCount }
 
 type Timeout = Duration where it >= 1s, "has to be at least 1s"
 

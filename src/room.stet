@@ -1,9 +1,11 @@
 // One match, from its first join to its end: who has which seat, and who is sent what.
-import ./game { Game, Record, ReturnLimits }
+import ./game { Game }
 import ./history { Depth }
 import ./layout
 import ./messages { Outgoing, Refusal, Reply, Request, Token }
 import ./outbox { Notice, Outbox }
+import ./record { Record }
+import ./returns { ReturnLimits }
 import ./terms { Terms }
 import ./uptime { Uptime }
 
