@@ -13,9 +13,8 @@ import ./uptime { Uptime }
 // reply, and a late copy of their join mustn't take a seat in the rematch.
 const memory_span = 30s
 
-// A match doesn't start with anyone who has been silent for this long: the least time over a
-// second.
-const start_timeout = 1s + 1us
+// A match doesn't start with anyone who has been silent for longer than this.
+const max_silence_at_start = 1s
 
 // This leaves room for a full match, and for those who are remembered from the three before it.
 const members_per_match = 4 * max_players
@@ -362,7 +361,7 @@ fn Lounge.admit(
   )
 
   if @refusal(host, terms) is some(refusal) { return outbox.send(token, :refused(refusal)) }
-  @unseat_silent(terms, now, edit outbox)
+  @unseat_silent(terms, now)
   spec swept = self
   @members[token] = Member { joined_from: host, place: :in_room(terms.name, now) }
   @rooms.get_or_insert(terms.name, Room.new(terms)).admit(token, @limits.history, now, edit outbox)
@@ -373,13 +372,13 @@ fn Lounge.admit(
   }
 }
 
-// If the next seat would start the match, the silent give up theirs, as at the timeout.
-fn Lounge.unseat_silent(edit self, terms: Terms, now: Uptime, edit outbox: Outbox) {
+// If the next seat would start the match, the silent give up theirs.
+fn Lounge.unseat_silent(edit self, terms: Terms, now: Uptime) {
   proved require @rooms.get(terms.name)?.refusal(terms) is none
 
   claim @rooms.get(terms.name)?.refusal(terms) is none
   claim (@rooms.get(terms.name)?.tokens else []) == (old self).seats_kept(terms, now)
-  claim @is_no_fuller_than(old self) and identical(outbox, old outbox)
+  claim @is_no_fuller_than(old self)
   claim @rooms.has(terms.name) or @rooms.size < old @rooms.size or identical(self, old self)
   claim every other: MatchName {
     other == terms.name or identical(@rooms.get(other), (old @rooms).get(other))
@@ -390,12 +389,80 @@ fn Lounge.unseat_silent(edit self, terms: Terms, now: Uptime, edit outbox: Outbo
     identical(@members.get(token), if is_unseated { none } else { (old @members).get(token) })
   }
 
-  if @rooms.get(terms.name)?.tokens.size != terms.players - 1 { return }
-  spec before = @rooms[terms.name]
-  spec silent = @silent_in(before, start_timeout, now)
+  room = @rooms.get(terms.name) else return
+  if room.tokens.size != terms.players - 1 { return }
+  silent = @silent_players(room, now, silence => silence > max_silence_at_start)
   prove every token: Token { silent.has(token) == @is_unseated(token, terms, now) }
-  prove before.tokens.filter(token => not silent.has(token)) == @seats_kept(terms, now)
-  @sweep_room(terms.name, start_timeout, now, edit outbox)
+  prove room.tokens.filter(token => not silent.has(token)) == @seats_kept(terms, now)
+  @unseat(terms.name, silent, now)
+}
+
+// Frees these players' seats in a match that hasn't started. They're forgotten, and may join again.
+fn Lounge.unseat(edit self, name: MatchName, players: [Token], now: Uptime) {
+  proved require @rooms.get(name) is some(room) and room.game is none
+  proved require every token in players { @rooms[name].tokens.has(token) }
+
+  spec before = (old @rooms)[name]
+  claim any after: Room {
+    after.follows(before)
+      and after.game is none
+      and after.tokens == before.tokens.filter(token => not players.has(token))
+      and @holds(after, now)
+  }
+
+  claim @is_no_fuller_than(old self) and (@rooms.has(name) or @rooms.size < old @rooms.size)
+  claim every other: MatchName {
+    other == name or identical(@rooms.get(other), (old @rooms).get(other))
+  }
+
+  claim every token: Token {
+    identical(
+      @members.get(token),
+      if players.has(token) { none } else { (old @members).get(token) },
+    )
+  }
+
+  edit room = @rooms.get(name) else panic("a seated player's room is open")
+  room.unseat(players)
+  for at, token in players {
+    invariant @members.size <= old @members.size
+    invariant every host: Addr {
+      @members.values().count(member => member.joined_from == host) <= (old self).tokens_from(host)
+    }
+
+    invariant every other: Token {
+      identical(
+        @members.get(other),
+        if players[..at].has(other) { none } else { (old @members).get(other) },
+      )
+    }
+
+    _ = @members.swap_remove(token)
+  }
+
+  spec after = room
+
+  prove every host: Addr {
+    players_from(host, @rooms, @members) <= players_from(host, old @rooms, old @members)
+  } by {
+    gains_only([], host, old self, @rooms, @members)
+  }
+
+  @close_if_over(name, now)
+  prove @holds(after, now)
+}
+
+// The room's players whose silence has lasted too long.
+fn Lounge.silent_players(
+  self,
+  room: Room,
+  now: Uptime,
+  is_too_long: fn(Duration) -> Bool,
+) -> List<Token> {
+  room.tokens.filter(token => {
+    member = @members.get(token) else panic("a seated player is a member")
+    member.place is :in_room(_, heard_at) and is_too_long(now - heard_at)
+  })
 }
 
 // Tokens that are only remembered have quotas too, or joining and leaving could fill the relay's
@@ -498,7 +565,7 @@ pub fn Lounge.sweep(edit self, now: Uptime, edit outbox: Outbox) {
       identical(@members.get(token), (old @members).get(token))
     }
 
-    @sweep_room(name, @limits.timeout, now, edit outbox)
+    @sweep_room(name, now, edit outbox)
     prove every room: Room {
       if room.terms.name != name and before.holds(room, now) { @holds(room, now) }
     }
@@ -555,15 +622,10 @@ spec fn Lounge.will_keep(self, token: Token, now: Uptime) -> Bool {
   }
 }
 
-fn Lounge.sweep_room(
-  edit self,
-  name: MatchName,
-  timeout: Duration,
-  now: Uptime,
-  edit outbox: Outbox,
-) {
+fn Lounge.sweep_room(edit self, name: MatchName, now: Uptime, edit outbox: Outbox) {
   proved require @rooms.has(name)
   spec before = (old @rooms)[name]
+  spec timeout = old @limits.timeout
   claim @has_swept(before, (old self).silent_in(before, timeout, now), timeout, now)
   claim outbox.adds_only(old outbox, sent => @has_sent_from(before, sent, now))
   claim outbox.notes_only(
@@ -572,17 +634,6 @@ fn Lounge.sweep_room(
   )
   claim every token: Token {
     if (old self).will_keep(token, now) { @will_keep(token, now) }
-  }
-
-  claim @is_no_fuller_than(old self) and (@rooms.has(name) or @rooms.size < old @rooms.size)
-
-  // Before the start, the silent are just forgotten.
-  claim if before.game is none { identical(outbox, old outbox) }
-  claim if before.game is none {
-    every token: Token {
-      is_silent = (old self).silent_in(before, timeout, now).has(token)
-      identical(@members.get(token), if is_silent { none } else { (old @members).get(token) })
-    }
   }
 
   claim every other: MatchName {
@@ -594,39 +645,13 @@ fn Lounge.sweep_room(
       or (before.tokens.has(token) and @members.get(token)?.place is not some(:in_room(_, _)))
   }
 
-  edit room = @rooms.get(name) else panic("only the room that's being swept is closed")
-  silent = room.tokens.filter(token => {
-    member = @members.get(token) else panic("a seated player is a member")
-    member.is_silent(timeout, now)
-  })
+  room = @rooms.get(name) else panic("only the room that's being swept is closed")
+  silent = @silent_players(room, now, silence => silence >= @limits.timeout)
+  prove silent == @silent_in(before, timeout, now)
+  if room.game is none { return @unseat(name, silent, now) }
 
-  prove silent == (old self).silent_in(before, timeout, now)
-  room.sweep(silent, timeout, now, edit outbox)
-
-  // Whoever lost a seat before the start is welcome to join again.
-  for at, token in silent {
-    invariant @members.size <= old @members.size
-    invariant every host: Addr {
-      @members.values().count(member => member.joined_from == host) <= (old self).tokens_from(host)
-    }
-
-    invariant every other: Token {
-      identical(
-        @members.get(other),
-        if silent[..at].has(other) and not room.tokens.has(other) {
-          none
-        } else {
-          (old @members).get(other)
-        },
-      )
-    }
-
-    if not room.tokens.has(token) { _ = @members.swap_remove(token) }
-  }
-
-  spec after = room
-  prove every token in before.tokens { after.tokens.has(token) or silent.has(token) }
-  prove every token in before.tokens { after.tokens.has(token) or not @members.has(token) }
+  @rooms[name].sweep(silent, @limits.timeout, now, edit outbox)
+  spec after = @rooms[name]
   prove every token: Token {
     if after.has_in_play(token) { before.has_in_play(token) }
   }
@@ -639,10 +664,6 @@ fn Lounge.sweep_room(
 
   @close_if_over(name, now)
   prove @holds(after, now)
-}
-
-fn Member.is_silent(self, timeout: Duration, now: Uptime) -> Bool {
-  @place is :in_room(_, heard_at) and now - heard_at >= timeout
 }
 
 // Closing a room frees its name for a rematch.

@@ -77,7 +77,8 @@ pub spec fn Room.has_handled(
     }
 }
 
-// A sweep retires whoever is dropped, is silent or has held the others up, and nobody else.
+// A sweep retires whoever is dropped, is silent or has held the others up, and nobody else. Before
+// the start, it frees just the seats of the silent.
 pub spec fn Room.has_swept(
   self,
   before: Room,
@@ -243,11 +244,19 @@ pub fn Room.answer(
   @reply_for(token, now)
 }
 
-// Removes the `silent` players, and any who are stalling or whom the others have stopped waiting
-// for. Before the start, that frees their seats.
+// Frees these players' seats, before the start.
+pub fn Room.unseat(edit self, players: [Token]) {
+  proved require @game is none
+  claim @game is none and @tokens == (old @tokens).filter(token => not players.has(token))
+
+  @tokens.retain(token => not players.has(token))
+}
+
+// Retires the `silent` players of a match that has started, and any who are stalling or whom the
+// others have stopped waiting for.
 pub fn Room.sweep(edit self, silent: [Token], timeout: Duration, now: Uptime, edit outbox: Outbox) {
+  proved require @game is not none
   claim @has_swept(old self, silent, timeout, now)
-  claim if old @game is none { identical(outbox, old outbox) }
   claim if @turns_published() > (old self).turns_published() {
     @has_updated(outbox, old outbox, none)
   }
@@ -255,7 +264,7 @@ pub fn Room.sweep(edit self, silent: [Token], timeout: Duration, now: Uptime, ed
   claim outbox.adds_only(old outbox, sent => @owes(sent, now))
   claim outbox.notes_only(old outbox, notice => @bears_out(notice))
 
-  edit game = @game else return @tokens.retain(token => not silent.has(token))
+  edit game = @game else panic("the match has started")
   spec before = game
   game.drop_if_asked(now)
   spec remaining = game
