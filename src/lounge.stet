@@ -5,7 +5,7 @@ import ./layout
 import ./messages { Outgoing, Refusal, Reply, Request, Token }
 import ./outbox { Outbox }
 import ./returns { ReturnCount, ReturnLimits }
-import ./room { Room }
+import ./room { Action, Room }
 import ./terms { MatchName, Terms, max_players }
 import ./uptime { Uptime }
 
@@ -179,7 +179,28 @@ pub spec fn Lounge.answers(self, sent: Outgoing, request: Request, now: Uptime) 
 
   @members.get(sent.token)?.place is some(:in_room(name, _))
     and @rooms.get(name) is some(room)
-    and any limits: ReturnLimits { sent.reply == room.answer(sent.token, request, limits, now) }
+    and any limits: ReturnLimits {
+      sent.reply == room.answer(sent.token, as_action(request, limits), now)
+    }
+}
+
+spec fn as_action(request: Request, limits: ReturnLimits) -> Action {
+  match request {
+    :join(_) => :repeat_join
+    :report(report) => :report(report)
+    :leave => :leave
+    :fetch(tick) => :fetch(tick)
+    :rejoin(turns_run) => :rejoin(turns_run, limits)
+    :stop_waiting(turns_received) => :stop_waiting(turns_received)
+  }
+}
+
+// A return counts toward the address that the player joined from.
+spec fn Lounge.limits_for(self, host: Addr) -> ReturnLimits {
+  ReturnLimits {
+    max_returns: @limits.max_returns,
+    is_host_full: players_from(host, @rooms, @members) >= @limits.max_per_host,
+  }
 }
 
 pub fn Lounge.new(limits: Limits) -> Lounge { Lounge { limits } }
@@ -200,18 +221,11 @@ pub fn Lounge.handle(
   // A seated player's request is handled by their own room, for their own seat.
   claim if (old @members).get(token)?.place is some(:in_room(name, _)) {
     before = (old @rooms)[name]
-    home = (old @members)[token].joined_from
-    returning = ReturnLimits {
-      max_returns: @limits.max_returns,
-      is_host_full: request is :rejoin(_)
-        and players_from(home, old @rooms, old @members) >= @limits.max_per_host,
-    }
-
+    action = as_action(request, (old self).limits_for((old @members)[token].joined_from))
     any after: Room {
       after.follows(before)
-        and after.has_handled(before, token, request, returning, now)
-        and outbox.replies.last()
-          == Outgoing { token, reply: after.answer(token, request, returning, now) }
+        and after.has_handled(before, token, action, now)
+        and outbox.replies.last() == Outgoing { token, reply: after.answer(token, action, now) }
         and @holds(after, now)
     }
   }
@@ -282,11 +296,7 @@ pub fn Lounge.handle(
   // While a token that has left is remembered, its late requests change nothing.
   claim if (old @members).get(token)?.place is some(:gone(_, _)) { identical(self, old self) }
 
-  // Counting a host's players takes a search, so only a rejoin pays for it.
-  is_host_full = request is :rejoin(_)
-    and @members.get(token) is some(asker)
-    and @is_host_full(asker.joined_from)
-  edit member = @members.get(token) else {
+  member = @members.get(token) else {
     :join(terms) = request else return outbox.send(token, :refused(:not_joined))
     return @admit(token, host, terms, now, edit outbox)
   }
@@ -294,23 +304,23 @@ pub fn Lounge.handle(
   match copy member.place {
     :gone(last_reply, _) => outbox.send(token, last_reply)
     :in_room(name, _) => {
+      action = @action_for(request, member.joined_from)
       edit room = @rooms.get(name) else panic("a member's room is open")
-      limits = ReturnLimits { max_returns: @limits.max_returns, is_host_full }
-      room.handle(token, request, limits, now, edit outbox)
+      room.handle(token, action, now, edit outbox)
 
       // Without this step, the claim about notices takes a long search.
       prove outbox.notes_only(
         old outbox,
         notice => notice.player is not some(player) or (old self).knows(player),
       )
-      member.place = if room.tokens.has(token) {
+      @members[token].place = if room.tokens.has(token) {
         :in_room(name, now)
       } else {
         :gone(room.reply_for(token, now), now)
       }
 
       spec after = room
-      spec may_return = request is :rejoin(_) and not is_host_full
+      spec may_return = action is :rejoin(_, limits) and not limits.is_host_full
       prove every other: Token {
         if after.has_in_play(other) {
           (old @rooms)[name].has_in_play(other) or (other == token and may_return)
@@ -321,7 +331,7 @@ pub fn Lounge.handle(
         players_from(any_host, @rooms, @members) <= @limits.max_per_host
       } by {
         gains_only(
-          if may_return and any_host == member.joined_from { [token] } else { [] },
+          if may_return and any_host == (old @members)[token].joined_from { [token] } else { [] },
           any_host,
           old self,
           @rooms,
@@ -337,6 +347,25 @@ pub fn Lounge.handle(
         sent => @owes(sent, now) or (sent.token == token and @answers(sent, request, now)),
       )
     }
+  }
+}
+
+// `host` is the computer that the player joined from. Counting its players takes a search, which
+// only a rejoin pays for.
+fn Lounge.action_for(self, request: Request, host: Addr) -> Action {
+  from request
+  claim result == as_action(request, @limits_for(host))
+
+  match request {
+    :join(_) => :repeat_join
+    :report(report) => :report(report)
+    :leave => :leave
+    :fetch(tick) => :fetch(tick)
+    :rejoin(turns_run) => :rejoin(turns_run, ReturnLimits {
+      max_returns: @limits.max_returns,
+      is_host_full: @is_host_full(host),
+    })
+    :stop_waiting(turns_received) => :stop_waiting(turns_received)
   }
 }
 

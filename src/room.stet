@@ -2,12 +2,22 @@
 import ./game { Game }
 import ./history { Depth }
 import ./layout
-import ./messages { Outgoing, Refusal, Reply, Request, Token }
+import ./messages { Outgoing, Refusal, Reply, Report, Token }
 import ./outbox { Notice, Outbox }
 import ./record { Record }
 import ./returns { ReturnLimits }
 import ./terms { Terms }
+import ./turn { Tick }
 import ./uptime { Uptime }
+
+// A seated player's request, with all that their room needs to know to handle it.
+pub type Action =
+  | repeat_join
+  | report(read Report)
+  | leave
+  | fetch(Tick)
+  | rejoin(turns_run: Tick, limits: ReturnLimits)
+  | stop_waiting(turns_received: Tick)
 
 // A player's seat is their position in `tokens`. The game starts when every seat is taken.
 pub type Room {
@@ -50,12 +60,11 @@ pub spec fn Room.has_handled(
   self,
   before: Room,
   token: Token,
-  request: Request,
-  limits: ReturnLimits,
+  action: Action,
   now: Uptime,
 ) -> Bool {
   earlier = before.game else return @game is none
-    and @tokens == before.tokens.filter(holder => holder != token or request is not :leave)
+    and @tokens == before.tokens.filter(holder => holder != token or action is not :leave)
   @game is some(game)
     and game.seat_count() == earlier.seat_count()
     and game.has_timed_wait(earlier, now)
@@ -65,11 +74,11 @@ pub spec fn Room.has_handled(
         == if holder != token {
           record
         } else {
-          match request {
-            :join(_) | :fetch(_) => record
+          match action {
+            :repeat_join | :fetch(_) => record
             :report(report) => record.after_report(report, earlier.turns_published())
             :leave => record.after_retiring(:left)
-            :rejoin(turns_run) =>
+            :rejoin(turns_run, limits) =>
               record.after_rejoin(turns_run, earlier.turns_published(), limits, now)
             :stop_waiting(turns) => record.after_asking(turns, earlier.turns_published())
           }
@@ -168,75 +177,62 @@ pub fn Room.admit(edit self, token: Token, depth: Depth, now: Uptime, edit outbo
   @update_players(now, edit outbox)
 }
 
-pub fn Room.handle(
-  edit self,
-  token: Token,
-  request: Request,
-  limits: ReturnLimits,
-  now: Uptime,
-  edit outbox: Outbox,
-) {
+pub fn Room.handle(edit self, token: Token, action: Action, now: Uptime, edit outbox: Outbox) {
   proved require @tokens.has(token)
 
-  claim @has_handled(old self, token, request, limits, now)
+  claim @has_handled(old self, token, action, now)
   claim outbox.adds_reply_to(old outbox, token)
-  claim outbox.replies.last() == Outgoing { token, reply: @answer(token, request, limits, now) }
+  claim outbox.replies.last() == Outgoing { token, reply: @answer(token, action, now) }
   claim if @turns_published() > (old self).turns_published() {
     @has_updated(outbox, old outbox, none)
   }
 
   claim outbox.adds_only(
     old outbox,
-    sent => @owes(sent, now)
-      or sent == Outgoing { token, reply: @answer(token, request, limits, now) },
+    sent => @owes(sent, now) or sent == Outgoing { token, reply: @answer(token, action, now) },
   )
   claim outbox.notes_only(old outbox, notice => @bears_out(notice))
 
   seat = @tokens.find(token) else panic("a member is in their room")
   if edit @game is some(game) {
-    match request {
-      :join(_) | :fetch(_) => {}
+    match action {
+      :repeat_join | :fetch(_) => {}
       :report(report) => game.receive(seat, report, now)
       :leave => game.retire(seat, :left)
-      :rejoin(turns_run) => game.rejoin(seat, turns_run, limits, now)
+      :rejoin(turns_run, limits) => game.rejoin(seat, turns_run, limits, now)
       :stop_waiting(turns_received) => game.ask_to_stop(seat, turns_received)
     }
-  } else if request is :leave {
+  } else if action is :leave {
     _ = @tokens.remove(seat)
   }
 
   @advance(now, edit outbox, except: token)
-  outbox.send(token, @answer(token, request, limits, now))
+  outbox.send(token, @answer(token, action, now))
 }
 
 // The reply to a request that has just been handled. Usually that's the player's latest status.
-pub fn Room.answer(
-  self,
-  token: Token,
-  request: Request,
-  limits: ReturnLimits,
-  now: Uptime,
-) -> Reply {
+pub fn Room.answer(self, token: Token, action: Action, now: Uptime) -> Reply {
   claim never panics
   claim layout.is_readable(result)
   claim if @game is none or @is_over() { result == @reply_for(token, now) }
   claim every seat, holder in @tokens {
     if holder == token and @game is some(game) and not game.is_over() {
-      match request {
+      match action {
         :fetch(tick) => result == :history(game.excerpt_for(seat, tick))
-        :rejoin(turns_run) => match game.record(seat)
+        :rejoin(turns_run, limits) => match game.record(seat)
             .ruling(turns_run, game.turns_published(), limits) {
           :refused(refusal) => result == :refused(refusal)
           :usual_reply | :welcome => result == @reply_for(token, now)
         }
-        :join(_) | :report(_) | :leave | :stop_waiting(_) => result == @reply_for(token, now)
+        :repeat_join | :report(_) | :leave | :stop_waiting(_) => result == @reply_for(token, now)
       }
     }
   }
 
   if @game is some(game) and not game.is_over() and @tokens.find(token) is some(seat) {
-    if request is :fetch(tick) { return :history(game.excerpt_for(seat, tick)) }
-    if request is :rejoin(turns_run) and game.ruling(seat, turns_run, limits) is :refused(refusal) {
+    if action is :fetch(tick) { return :history(game.excerpt_for(seat, tick)) }
+    if action is :rejoin(turns_run, limits)
+        and game.ruling(seat, turns_run, limits) is :refused(refusal) {
       return :refused(refusal)
     }
   }
@@ -326,18 +322,11 @@ pub fn Room.reply_for(self, token: Token, now: Uptime) -> Reply {
 }
 
 // Whoever has a player's token can take their seat, so a reply doesn't depend on anyone else's.
-pub proof fn keeps_tokens_secret(
-  a: Room,
-  b: Room,
-  token: Token,
-  request: Request,
-  limits: ReturnLimits,
-  now: Uptime,
-) {
+pub proof fn keeps_tokens_secret(a: Room, b: Room, token: Token, action: Action, now: Uptime) {
   require a.terms == b.terms, identical(a.game, b.game), a.tokens.size == b.tokens.size
   require every seat in 0..a.tokens.size { (a.tokens[seat] == token) == (b.tokens[seat] == token) }
   claim a.reply_for(token, now) == b.reply_for(token, now)
-  claim a.answer(token, request, limits, now) == b.answer(token, request, limits, now)
+  claim a.answer(token, action, now) == b.answer(token, action, now)
 }
 
 // New turns go out at once, without waiting for the next reports.
