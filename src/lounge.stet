@@ -184,6 +184,43 @@ pub spec fn Lounge.answers(self, sent: Outgoing, request: Request, now: Uptime) 
     }
 }
 
+// A seated player's request is handled by their own room, for their own seat.
+spec fn Lounge.has_served(
+  self,
+  before: Lounge,
+  token: Token,
+  request: Request,
+  outbox: Outbox,
+  now: Uptime,
+) -> Bool {
+  member = before.members.get(token) else return true
+  :in_room(name, _) = member.place else return true
+  room = before.rooms[name]
+  action = as_action(request, before.limits_for(member.joined_from))
+  any after: Room {
+    after.follows(room)
+      and after.has_handled(room, token, action, now)
+      and outbox.replies.last() == Outgoing { token, reply: after.answer(token, action, now) }
+      and @holds(after, now)
+  }
+}
+
+// A newcomer gets the next seat. If it would be the last, the silent give up theirs first.
+spec fn Lounge.has_seated(
+  self,
+  before: Lounge,
+  token: Token,
+  host: Addr,
+  terms: Terms,
+  now: Uptime,
+) -> Bool {
+  @members.get(token)?.joined_from == host
+    and @rooms.get(terms.name) is some(room)
+    and room.terms == terms
+    and room.tokens == before.seats_kept(terms, now) + [token]
+    and (room.game is not some(game) or game.is_new(@limits.history))
+}
+
 spec fn as_action(request: Request, limits: ReturnLimits) -> Action {
   match request {
     :join(_) => :repeat_join
@@ -218,30 +255,13 @@ pub fn Lounge.handle(
 ) {
   claim never panics
 
-  // A seated player's request is handled by their own room, for their own seat.
-  claim if (old @members).get(token)?.place is some(:in_room(name, _)) {
-    before = (old @rooms)[name]
-    action = as_action(request, (old self).limits_for((old @members)[token].joined_from))
-    any after: Room {
-      after.follows(before)
-        and after.has_handled(before, token, action, now)
-        and outbox.replies.last() == Outgoing { token, reply: after.answer(token, action, now) }
-        and @holds(after, now)
-    }
-  }
+  claim @has_served(old self, token, request, outbox, now)
 
-  // A newcomer gets the next seat whenever there is one for them, and otherwise changes nothing. If
-  // it would be the last, the silent give up theirs first.
+  // A newcomer is seated whenever there's room for them, and otherwise changes nothing.
   claim if not (old self).knows(token) {
-    if request is :join(terms) and (old self).refusal_for(host, request) is none {
-      @members.get(token)?.joined_from == host
-        and @rooms.get(terms.name) is some(room)
-        and room.terms == terms
-        and room.tokens == (old self).seats_kept(terms, now) + [token]
-        and (room.game is not some(game) or game.is_new(@limits.history))
-    } else {
-      identical(self, old self)
-        and (old self).refusal_for(host, request) is some(refusal)
+    match (old self).refusal_for(host, request) {
+      none => request is :join(terms) and @has_seated(old self, token, host, terms, now)
+      some(refusal) => identical(self, old self)
         and outbox.replies == old outbox.replies + [Outgoing { token, reply: :refused(refusal) }]
     }
   }
@@ -301,53 +321,78 @@ pub fn Lounge.handle(
     return @admit(token, host, terms, now, edit outbox)
   }
 
-  match copy member.place {
+  match member.place {
     :gone(last_reply, _) => outbox.send(token, last_reply)
-    :in_room(name, _) => {
-      action = @action_for(request, member.joined_from)
-      edit room = @rooms.get(name) else panic("a member's room is open")
-      room.handle(token, action, now, edit outbox)
-
-      // Without this step, the claim about notices takes a long search.
-      prove outbox.notes_only(
-        old outbox,
-        notice => notice.player is not some(player) or (old self).knows(player),
-      )
-      @members[token].place = if room.tokens.has(token) {
-        :in_room(name, now)
-      } else {
-        :gone(room.reply_for(token, now), now)
-      }
-
-      spec after = room
-      spec may_return = action is :rejoin(_, limits) and not limits.is_host_full
-      prove every other: Token {
-        if after.has_in_play(other) {
-          (old @rooms)[name].has_in_play(other) or (other == token and may_return)
-        }
-      }
-
-      prove every any_host: Addr {
-        players_from(any_host, @rooms, @members) <= @limits.max_per_host
-      } by {
-        gains_only(
-          if may_return and any_host == (old @members)[token].joined_from { [token] } else { [] },
-          any_host,
-          old self,
-          @rooms,
-          @members,
-        )
-      }
-
-      @close_if_over(name, now)
-      prove @holds(after, now)
-      prove every other: Token { @knows(other) == (old self).knows(other) }
-      prove outbox.adds_only(
-        old outbox,
-        sent => @owes(sent, now) or (sent.token == token and @answers(sent, request, now)),
-      )
-    }
+    :in_room(name, _) => @serve(token, member.joined_from, name, request, now, edit outbox)
   }
+}
+
+// Handles the request of a player who joined from `host`, and has a seat in the room of this name.
+fn Lounge.serve(
+  edit self,
+  token: Token,
+  host: Addr,
+  name: MatchName,
+  request: Request,
+  now: Uptime,
+  edit outbox: Outbox,
+) {
+  proved require @members.get(token) is some(member)
+    and member.joined_from == host
+    and member.place is :in_room(at, _)
+    and at == name
+
+  claim @has_served(old self, token, request, outbox, now)
+  claim every other: Token { @knows(other) == (old self).knows(other) }
+  claim outbox.adds_only(
+    old outbox,
+    sent => @owes(sent, now) or (sent.token == token and @answers(sent, request, now)),
+  )
+  claim outbox.notes_only(old outbox, notice => notice.player is not some(player) or @knows(player))
+
+  claim every other: MatchName {
+    other == name or identical(@rooms.get(other), (old @rooms).get(other))
+  }
+
+  claim if @members.get(token)?.place is some(:in_room(_, heard_at)) { heard_at == now }
+  claim every other, member in @members {
+    other == token
+      or identical((old @members).get(other), some(member))
+      or (member.place is :gone(_, _)
+        and (old @rooms)[name].tokens.has(other)
+        and not @rooms.has(name))
+  }
+
+  action = @action_for(request, host)
+  edit room = @rooms.get(name) else panic("a member's room is open")
+  room.handle(token, action, now, edit outbox)
+  edit member = @members.get(token) else panic("a seated player is a member")
+  member.place = if room.tokens.has(token) {
+    :in_room(name, now)
+  } else {
+    :gone(room.reply_for(token, now), now)
+  }
+
+  spec after = room
+  prove every any_host: Addr {
+    players_from(any_host, @rooms, @members) <= @limits.max_per_host
+  } by {
+    gains_only(
+      if action.may_return() and any_host == host { [token] } else { [] },
+      any_host,
+      old self,
+      @rooms,
+      @members,
+    )
+  }
+
+  prove outbox.notes_only(
+    old outbox,
+    notice => notice.player is not some(player) or after.tokens.has(player),
+  )
+  prove every player in after.tokens { (old self).knows(player) }
+  @close_if_over(name, now)
+  prove @holds(after, now)
 }
 
 // `host` is the computer that the player joined from. Counting its players takes a search, which

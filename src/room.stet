@@ -19,6 +19,10 @@ pub type Action =
   | rejoin(turns_run: Tick, limits: ReturnLimits)
   | stop_waiting(turns_received: Tick)
 
+pub spec fn Action.may_return(self) -> Bool {
+  self is :rejoin(_, limits) and not limits.is_host_full
+}
+
 // A player's seat is their position in `tokens`. The game starts when every seat is taken.
 pub type Room {
   pub readonly terms: Terms,
@@ -192,6 +196,13 @@ pub fn Room.handle(edit self, token: Token, action: Action, now: Uptime, edit ou
     sent => @owes(sent, now) or sent == Outgoing { token, reply: @answer(token, action, now) },
   )
   claim outbox.notes_only(old outbox, notice => @bears_out(notice))
+
+  // Only a return puts a player in play, and only if their host has room.
+  claim every other: Token {
+    if @has_in_play(other) {
+      (old self).has_in_play(other) or (other == token and action.may_return())
+    }
+  }
 
   seat = @tokens.find(token) else panic("a member is in their room")
   if edit @game is some(game) {
