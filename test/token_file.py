@@ -4,7 +4,8 @@ import os
 import pathlib
 import time
 
-from support.demos import FETCH, LEAVE, UPDATE, Relay, await_true, result_of, run_all, start_player
+from support.demos import (FETCH, LEAVE, PATIENCE, UPDATE, Relay, await_true, result_of, run_all,
+                           start_player)
 
 TICKS = 420
 
@@ -93,8 +94,32 @@ def plays_after(story, relay):
     assert errors == "" if has_seat else "new game" in errors, errors
 
 
+def replaces_a_token_with_no_returns_left():
+    """Its match is still running under the same name, so the new token is refused."""
+    own_relay = Relay("--timeout", "1s", "--max-returns", 0, port_offset=3)
+    file = pathlib.Path("no-returns")
+    command = [own_relay.port, "duel", 2, "--ticks", 600]
+    opponent, player = start_player(*command), start_player(*command, "--token-file", file)
+    own_relay.await_log("match duel: delay is")
+    time.sleep(0.5)
+    player.kill()
+    token = file.read_bytes()
+    own_relay.await_log("match duel: seat . retired")
+
+    player = start_player(*command, "--token-file", file)
+    line, errors = player.communicate(timeout=PATIENCE)
+    assert (player.returncode, line) == (1, ""), line
+    assert errors.splitlines() == [
+        "the saved token was refused, with code 6, so this player is joining a new game",
+        "refused, with code 2",
+    ], errors
+    assert len(file.read_bytes()) == 16 and file.read_bytes() != token
+    assert result_of(opponent)[2] == "all agreed"
+
+
 relay = Relay("--timeout", "3s")
 forgetful_relay = Relay("--timeout", "3s", "--history", 30, port_offset=2)
 run_all([(plays_again, meanwhile) for meanwhile in ["nothing", "restart", "emptied"]]
         + [(plays_after, story, relay) for story in STORIES]
-        + [(plays_after, "joins meets-player is-retired leaves", forgetful_relay)])
+        + [(plays_after, "joins meets-player is-retired leaves", forgetful_relay)]
+        + [(replaces_a_token_with_no_returns_left,)])
