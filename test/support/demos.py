@@ -1,4 +1,4 @@
-"""For scripts that run demo players against the built relay."""
+"""For scripts that run the built relay, and demo players against it."""
 import concurrent.futures
 import contextlib
 import os
@@ -107,6 +107,13 @@ def result_of(player):
     match = re.fullmatch(r"seat (\d) ended in state (\w{8}): (.*)\n", line)
     assert player.returncode == 0 and match, (line, errors)
     return int(match[1]), match[2], match[3], errors
+
+
+def expect_all_agreed(players):
+    """Waits for these players to finish in one state, with no finding. Returns their seats."""
+    seats, states, verdicts, _ = zip(*map(result_of, players))
+    assert len(set(states)) == 1 and set(verdicts) == {"all agreed"}, (states, verdicts)
+    return seats
 
 
 def run_all(cases):
