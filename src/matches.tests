@@ -1,11 +1,11 @@
 // Whole matches between bots and the lounge, over links that lose, repeat and reorder datagrams.
 import random
-import /test/support/bot { Bot }
+import /test/support/bot { Bot, rest_of }
 import ./lounge { Limits, Lounge }
 import ./messages { Finding, Report, Token }
 import ./outbox { Outbox }
 import ./terms { PlayerCount, Terms, TickRate }
-import ./turn { Run, Tick }
+import ./turn { Tick }
 import ./wire
 
 const frame = 20ms
@@ -52,6 +52,12 @@ type World {
   now: Duration = 0s,
 }
 
+// A bot's token is its position in the list.
+fn bots_for(players: PlayerCount, tick_rate: TickRate, length: Tick) -> List<Bot> {
+  terms = Terms { name: "final", players, tick_rate }
+  List.filled_by(players, at => Bot { token: Token { high: 0, low: u64(at) }, terms, length })
+}
+
 fn World.new(
   players: PlayerCount,
   length: Tick,
@@ -59,13 +65,8 @@ fn World.new(
   seed: u64 = 1,
   tick_rate: TickRate = 50,
 ) -> World {
-  terms = Terms { name: "final", players, tick_rate }
   World {
-    bots: List.filled_by(players, at => Bot {
-      token: Token { high: 0, low: u64(at) },
-      terms,
-      length,
-    }),
+    bots: bots_for(players, tick_rate, length),
     lines: List.filled(players, line),
     troubles: List.filled(players, Trouble.untroubled),
     fingerprints_sent: List.filled(players, 0),
@@ -269,19 +270,26 @@ test "a link that's slower than the longest delay slows the match, but doesn't e
 
 fn steady(latency: Duration) -> Line { Line { latency, repeats: false } }
 
-// Players on these lines who have played for 3 s, with the default timeout.
-fn under_way(lines: [Line], tick_rate: TickRate = 60, seed: u64 = 1) -> World {
+// Players on these lines, who have been playing for a while. The default timeout is the relay's.
+fn under_way(
+  lines: [Line],
+  tick_rate: TickRate = 60,
+  seed: u64 = 1,
+  timeout: Duration = 10s,
+  played: Duration = 3s,
+) -> World {
   var world = World.new(lines.size, 99999, Line {}, seed, tick_rate)
-  world.lounge = Lounge.new(Limits { timeout: 10s, max_matches: 1, max_per_host: 3 })
+  world.lounge = Lounge.new(Limits { timeout, max_matches: 1, max_per_host: 3 })
   world.step = 1ms
   world.lines = copy lines
-  world.run_for(3s)
+  world.run_for(played)
   world
 }
 
-// The first two are on a LAN.
-fn trio(third: Line = steady(1ms), tick_rate: TickRate = 60, seed: u64 = 1) -> World {
-  under_way([steady(1ms), steady(1ms), third], tick_rate, seed)
+const lan = steady(1ms)
+
+fn trio(third: Line = lan, tick_rate: TickRate = 60, seed: u64 = 1) -> World {
+  under_way([lan, lan, third], tick_rate, seed)
 }
 
 fn World.pause(edit self, trouble: Trouble, time: Duration, player: Size = 2) {
@@ -429,7 +437,7 @@ test "a link that slows down and recovers is covered, and the delay doesn't over
   var world = trio()
   world.lines[2] = steady(100ms)
   world.run_for(9s)
-  world.lines[2] = steady(1ms)
+  world.lines[2] = lan
   world.run_for(8s)
   expect world.delays(4s, 12s).0 >= 13
   expect world.delays(0s).1 <= world.delays(11s, 12s).1 + 3
@@ -478,12 +486,8 @@ test "a pause on a jittery link doesn't move the delay either" {
 
 // Three players who come back by themselves, with a timeout of a second. Two are on a LAN.
 fn persistent_trio(third: Line, seed: u64 = 1) -> World {
-  var world = World.new(3, 99999, steady(1ms), seed, tick_rate: 60)
-  world.lounge = Lounge.new(Limits { timeout: 1s, max_matches: 1, max_per_host: 3 })
-  world.step = 1ms
-  world.lines[2] = third
+  var world = under_way([lan, lan, third], seed: seed, timeout: 1s, played: 2s)
   for edit bot in world.bots { bot.comes_back = true }
-  world.run_for(2s)
   world
 }
 
@@ -501,7 +505,7 @@ fn World.expect_all_back(self) {
 }
 
 test "a player whose link was down for 6 s comes back, and the others hardly notice" {
-  var world = persistent_trio(steady(1ms))
+  var world = persistent_trio(lan)
   world.pause(:cut_off, 6s)
   world.run_for(2s)
   expect not world.bots[2].is_away() and world.bots[2].absences.size == 1
@@ -554,7 +558,7 @@ test "players who keep asking to stop waiting drop nobody whose link works" (
   seed: u64,
   tick_rate: BriskTickRate,
 ) {
-  var world = World.new(3, 200, steady(1ms), seed, each(50, tick_rate))
+  var world = World.new(3, 200, lan, seed, each(50, tick_rate))
   world.step = 2ms
   world.lines[2] = Line { latency: 1ms * link.0, jitter: 1ms * link.1, loss_percent: link.2 }
   world.impatient = [0, 1, 2].filter(player => is_impatient[player])
@@ -590,35 +594,35 @@ test "a player who is dropped is missing from the same turns for all, and gets b
   expect world.bots[2].absences.size == 1 and world.bots[..2].all(bot => bot.retired_at is none)
 }
 
-fn Lounge.hear_ask(edit self, bot: Bot, now: Duration, edit outbox: Outbox) {
-  @handle(bot.token, :v4(1), :stop_waiting(bot.turns.size), now, edit outbox)
-}
-
-// Player 0 runs their turns as fast as they come, and claims a 15 s round trip until `honest_from`.
-// Player 1 keeps to the protocol, on a perfect link. Returns both after a minute.
-fn duel_with_a_cheat(
-  tick_rate: TickRate,
+// Plays a match on perfect links for this many frames, and returns its bots. Player 0 acts in every
+// frame, and `cheat` rewrites each of their reports, given the frame's number. The rest keep to the
+// protocol.
+fn play_with_a_cheat(
+  take bots: List<Bot>,
   timeout: Duration,
-  honest_from: Duration,
+  frames: Int,
   is_impatient: Bool,
+  cheat: fn(Int, Bot, Report) -> Report,
 ) -> List<Bot> {
-  var lounge = Lounge.new(Limits { timeout, max_matches: 1, max_per_host: 2 })
-  terms = Terms { name: "duel", players: 2, tick_rate }
-  var bots =
-    List.filled_by(2, at => Bot { token: Token { high: 0, low: u64(at) }, terms, length: 9999 })
-  for count in 0..3000 {
+  var lounge = Lounge.new(Limits { timeout, max_matches: 1, max_per_host: bots.size })
+  for count in 0..frames {
     now = frame * count
     var outbox = Outbox {}
-    for player in 0..(if count % (50 / tick_rate) == 0 { 2 } else { 1 }) {
-      var incoming = wire.decode(bots[player].frame()) else panic("a bot's request is valid")
-      if player == 0 and now < honest_from and edit incoming.request is :report(report) {
-        report.echo = max(now - 15s, 0s)
+    for player, edit bot in bots {
+      is_due = player == 0 or count % (1s / frame / bot.terms.tick_rate) == 0
+      if not is_due or bot.farewell is not none { continue }
+      var incoming = wire.decode(bot.frame()) else panic("a bot's request is valid")
+      if player == 0 and incoming.request is :report(report) {
+        incoming.request = :report(cheat(count, bot, report))
       }
 
       lounge.handle(incoming.token, :v4(1), incoming.request, now, edit outbox)
     }
 
-    if is_impatient { lounge.hear_ask(bots[0], now, edit outbox) }
+    if is_impatient {
+      lounge.handle(bots[0].token, :v4(1), :stop_waiting(bots[0].turns.size), now, edit outbox)
+    }
+
     lounge.sweep(now, edit outbox)
     for sent in outbox.replies { bots[Int(sent.token.low)].hear(wire.encode(sent)) }
   }
@@ -626,10 +630,23 @@ fn duel_with_a_cheat(
   bots
 }
 
+// Player 0 claims a 15 s round trip for 20 s. Returns both players after a minute.
+fn duel_with_a_false_echo(tick_rate: TickRate, timeout: Duration, is_impatient: Bool) -> List<Bot> {
+  play_with_a_cheat(
+    bots_for(2, tick_rate, 9999),
+    timeout,
+    1m / frame,
+    is_impatient,
+    (count, _, report) => {
+      now = frame * count
+      if now < 20s { Report { ..report, echo: max(now - 15s, 0s) } } else { report }
+    },
+  )
+}
+
 test "a fall in the delay doesn't get a player retired, though they send no input for a while" {
   (tick_rate, timeout) = each((2, 10s), (10, 2s), (25, 1s), (50, 1s))
-  honest =
-    duel_with_a_cheat(tick_rate, timeout, honest_from: 20s, is_impatient: each(false, true))[1]
+  honest = duel_with_a_false_echo(tick_rate, timeout, is_impatient: each(false, true))[1]
   expect honest.farewell is none
   expect honest.turns.any(turn => turn.delay == 30) and honest.turns.last()?.delay is some(1..=3)
 }
@@ -646,51 +663,28 @@ fn Bot.rationed_report(self, ration: Ration) -> Report {
   Report {
     echo: update.stamp,
     turns_received: @turns.size,
-    inputs: unsent(@pressed.first_items(ration.inputs), update.inputs_received),
-    fingerprints: unsent(
+    inputs: rest_of(@pressed.first_items(ration.inputs), update.inputs_received),
+    fingerprints: rest_of(
       @fingerprints.first_items(ration.fingerprints),
       update.fingerprints_received,
     ),
   }
 }
 
-fn unsent<T: Copy + Owned>(items: [T], first: Tick) -> Run<T> {
-  Run { first, items: copy items[min(first, items.size)..] }
-}
-
-// Player 0 never leaves, and keeps to the last ration for good. Players 1 and 2 keep to the
-// protocol, on perfect links. Returns all three, five timeouts after the other rations have ended.
-fn match_with_a_cheat(rations: [Ration], last: Ration, is_impatient: Bool = false) -> List<Bot> {
-  var lounge = Lounge.new(Limits { timeout: 2s, max_matches: 1, max_per_host: 3 })
-  terms = Terms { name: "final", players: 3, tick_rate: 50 }
-  var bots = List.filled_by(3, at => Bot {
-    token: Token { high: 0, low: u64(at) },
-    terms,
-    length: short_match,
-  })
-
+// Player 0 never leaves, and keeps to the last ration for good. Returns all three players, five
+// timeouts after the other rations have ended.
+fn match_on_rations(rations: [Ration], last: Ration, is_impatient: Bool = false) -> List<Bot> {
+  var bots = bots_for(3, 50, short_match)
   bots[0].length = 9999
   bots[0].pressed = List.filled(2 * short_match, u32(0))
   schedule = rations.flat_map(ration => List.filled(ration.frames, ration)) + List.filled(500, last)
-  for count, ration in schedule {
-    now = frame * count
-    var outbox = Outbox {}
-    for player, edit bot in bots {
-      if bot.farewell is not none { continue }
-      var incoming = wire.decode(bot.frame()) else panic("a bot's request is valid")
-      if player == 0 and incoming.request is :report(_) {
-        incoming.request = :report(bot.rationed_report(ration))
-      }
-
-      lounge.handle(incoming.token, :v4(1), incoming.request, now, edit outbox)
-    }
-
-    if is_impatient { lounge.hear_ask(bots[0], now, edit outbox) }
-    lounge.sweep(now, edit outbox)
-    for sent in outbox.replies { bots[Int(sent.token.low)].hear(wire.encode(sent)) }
-  }
-
-  bots
+  play_with_a_cheat(
+    bots,
+    2s,
+    schedule.size,
+    is_impatient,
+    (count, bot, _) => bot.rationed_report(schedule[count]),
+  )
 }
 
 fn expect_finished(honest: [Bot]) {
@@ -701,13 +695,13 @@ fn expect_finished(honest: [Bot]) {
 
 // The honest players' last input is for tick 9.
 test "a player who keeps their last fingerprint back is retired, and the others can finish" {
-  bots = match_with_a_cheat([], Ration { inputs: 10, fingerprints: 7, frames: 1 })
+  bots = match_on_rations([], Ration { inputs: 10, fingerprints: 7, frames: 1 })
   expect_finished(bots[1..])
   expect bots[0].farewell?.reason == :stalled
 }
 
 test "nor can they get the others retired, by sending inputs for after the game is over" {
-  bots = match_with_a_cheat([], Ration { inputs: 16, fingerprints: 7, frames: 1 })
+  bots = match_on_rations([], Ration { inputs: 16, fingerprints: 7, frames: 1 })
   expect_finished(bots[1..])
   expect bots[0].farewell?.reason == :stalled
 }
@@ -716,5 +710,5 @@ test "whatever one player keeps back, and for however long, the others finish th
   rations: [Ration; 4],
   last: Ration,
 ) {
-  expect_finished(match_with_a_cheat(rations, last, is_impatient: each(false, true))[1..])
+  expect_finished(match_on_rations(rations, last, is_impatient: each(false, true))[1..])
 }

@@ -143,6 +143,7 @@ fn Bot.request(self) -> Request {
   })
 }
 
-fn rest_of<T: Copy + Owned>(items: [T], first: Tick) -> Run<T> {
+// The items from this tick on, which may be none yet.
+pub fn rest_of<T: Copy + Owned>(items: [T], first: Tick) -> Run<T> {
   Run { first, items: copy items[min(first, items.size)..] }
 }
