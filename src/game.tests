@@ -60,7 +60,7 @@ test "a retired player's link no longer sets the delay" {
   expect game.needed_delay() == 1
 }
 
-test "nor does the measure that it had before, once they're back" {
+test "a link's measure from before a retirement doesn't set the delay once its player is back" {
   var game = duel()
   for count in 0..20 {
     game.players[1].link.hear_echo(1ms + 20ms * count, 1s + 20ms * count, 50)

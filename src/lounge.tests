@@ -64,7 +64,7 @@ test "a silent player is retired after their last input, and the others are told
   expect lounge.press(2, [30, 31], 11s) == :retired(:silent, 1, no_verdicts)
 }
 
-test "a player who keeps reporting but sends no input is retired too" {
+test "a player who keeps reporting but sends no input is retired for stalling" {
   var lounge = started_with(2)
   _ = lounge.press(0, [1], 1s)
   _ = lounge.press(0, [1, 2], 10s)
@@ -338,7 +338,7 @@ fn frozen(players: u8, waiting: u8, tick_rate: Int = 50) -> Lounge {
   lounge
 }
 
-test "it takes more than half of those who are waiting, and each counts once" {
+test "a drop takes asks from more than half of those who are waiting, and each counts once" {
   players = u8(each(2..9))
   waiting = u8(each(1..Int(players)))
   var lounge = frozen(players, waiting)
@@ -370,7 +370,7 @@ test "an ask drops nobody while nobody is waiting, nor after the one who was has
   expect lounge.playing_at(9s) == [1, 2]
 }
 
-test "a retired player's ask doesn't count, and nor do they" {
+test "a retired player isn't one of those waiting, and their ask doesn't count" {
   var lounge = frozen(4, waiting: 3)
   lounge.stop_waiting([0], 0, 2s)
   _ = lounge.ask(0, :leave, 2s)
@@ -402,7 +402,7 @@ test "a player who comes back into a freeze gets 60 ticks of their own" {
   expect lounge.playing_at(12.2s) == [0]
 }
 
-test "and is one of those waiting only once they've sent something" {
+test "a player who comes back into a freeze is waiting only once they've sent something" {
   var lounge = with_one_retired()
   report = Report {
     echo: 10s,

@@ -432,7 +432,7 @@ test "a relay that was frozen doesn't blame the players for its own silence" {
 
 type FreezeMillis = Int where 1 <= it <= 6000
 
-test "a freeze of any length gets nobody retired, and the timeout still works afterward" (
+test "freezing the relay for any time gets nobody retired, and the timeout still works afterward" (
   millis: FreezeMillis,
   is_turn_waiting: Bool,
 ) {
@@ -716,7 +716,7 @@ test "a player who has come back is judged from their return, and for no earlier
   })
 }
 
-test "they aren't one of the players of a tick that they missed, even if it's judged later" {
+test "a player who has come back doesn't count for a tick that they missed, even if it's judged later" {
   with_relay("--timeout 1s", () => {
     lose_last_player(["a", "b", "c", "d"], length: 90)
     for player in ["a", "b", "c"] { _ = report(player, turns: 90, inputs: (90, 100)) }
@@ -822,7 +822,7 @@ test "a newcomer may unseat all of a match's players, even when the relay has ro
   })
 }
 
-test "one who keeps sending joins keeps their seat" {
+test "a player who keeps sending joins keeps their seat when a newcomer takes the last" {
   with_relay("", () => {
     for _ in 0..10 {
       _ = join("a", 2)
@@ -915,7 +915,7 @@ test "once most of those waiting have asked, the missing player is dropped, and 
   })
 }
 
-test "an ask with another number of turns doesn't count" {
+test "an ask to stop waiting doesn't count unless it has just the turns that are published" {
   with_relay("--timeout 5s", () => {
     silent_from = stall_at_ten()
     for player in ["a", "b"] {
@@ -945,7 +945,7 @@ test "an ask lapses when another turn is published" {
   })
 }
 
-test "two asks from three who are waiting are enough" {
+test "two asks from three who are waiting are enough to drop a player" {
   with_relay("--timeout 5s", () => {
     _ = stall_at_ten(["a", "b", "c", "d"], live: ["a", "b", "d"])
     for player in ["a", "b"] { _ = stop_waiting(player, 10) }
@@ -955,7 +955,7 @@ test "two asks from three who are waiting are enough" {
   })
 }
 
-test "two who have gone at once are dropped together" {
+test "two players who have gone at once are dropped together" {
   with_relay("--timeout 5s", () => {
     _ = stall_at_ten(["a", "b", "c", "d"])
     _ = stop_waiting("a", 10)

@@ -334,7 +334,7 @@ test "a game that freezes for half a second doesn't raise the delay" {
   world.expect_unmoved_since(3s)
 }
 
-test "nor does one that freezes for 0.2 s every 3 s" {
+test "a game that freezes for 0.2 s every 3 s doesn't raise the delay" {
   var world = trio()
   while world.now < 23s {
     world.pause(:frozen, 200ms)
@@ -344,14 +344,14 @@ test "nor does one that freezes for 0.2 s every 3 s" {
   world.expect_unmoved_since(3s)
 }
 
-test "nor does a link that loses everything for a second" {
+test "a link that loses everything for a second doesn't raise the delay" {
   var world = trio()
   world.pause(:cut_off, 1s)
   world.run_for(5s)
   world.expect_unmoved_since(3s)
 }
 
-test "nor do 2 s of the relay's datagrams that are held, and then drain from a queue" {
+test "replies that are held for 2 s, and then drain from a queue, don't raise the delay" {
   var world = under_way([steady(0s), steady(0s)])
   expect world.delay() == 3
   world.pause(:replies_held, 2s, player: 1)
@@ -361,7 +361,7 @@ test "nor do 2 s of the relay's datagrams that are held, and then drain from a q
 }
 
 // A real link of 50 ms takes a little longer, so that its replies just miss a frame.
-test "nor do 0.4 s of a player's own, on a slower link" {
+test "reports that are held for 0.4 s on a slower link, and then drain, don't raise the delay" {
   var world = under_way([steady(0s), steady(51ms)])
   expect world.delay() == 9
   world.pause(:requests_held, 400ms, player: 1)
@@ -420,7 +420,7 @@ test "no pauses a second apart move the delay, however they drain, on any steady
   expect_unmoved_by(pauses, 1ms * latency, tick_rate)
 }
 
-test "a stale report can come a tick before a backlog that takes all of its time" {
+test "a stale report a tick before the longest backlog doesn't move the delay" {
   pause = Pause {
     player: 2,
     trouble: :frozen,
@@ -475,7 +475,7 @@ test "a jittery link that loses datagrams keeps the match at full pace" (seed: u
 
 // The seeds are fixed, as a run of bad luck on such a link can move the delay, and has to. The last
 // has one late echo just after a pause of 692 ms.
-test "a pause on a jittery link doesn't move the delay either" {
+test "a pause on a jittery link doesn't move the delay" {
   var world = trio(jittery, seed: each(1, 2, 3, 11769250200222915155))
   trouble = each(Trouble.all)
   world.pause(trouble, each(200ms, 692ms, 3s))
@@ -700,7 +700,7 @@ test "a player who keeps their last fingerprint back is retired, and the others 
   expect bots[0].farewell?.reason == :stalled
 }
 
-test "nor can they get the others retired, by sending inputs for after the game is over" {
+test "a player who keeps a fingerprint back can't get the others retired by inputs past the game's end" {
   bots = match_on_rations([], Ration { inputs: 16, fingerprints: 7, frames: 1 })
   expect_finished(bots[1..])
   expect bots[0].farewell?.reason == :stalled
