@@ -12,7 +12,7 @@ import ./referee { Referee, Witness }
 import ./returns { ReturnLimits, Ruling }
 import ./tape
 import ./terms { Terms, TickRate }
-import ./turn { Delay, Tick, max_delay }
+import ./turn { Delay, Tick, max_lead, max_rejoin_lag }
 import ./uptime { Uptime }
 
 type Player {
@@ -163,7 +163,7 @@ fn Game.can_accept(self, seat: Size, report: Report) -> Bool {
   require seat < @seat_count()
 
   report.fingerprints.end() <= report.turns_received
-    and report.inputs.end() <= report.fingerprints.end() + max_delay
+    and report.inputs.end() <= report.fingerprints.end() + max_lead
     and @lockstep.can_accept(seat, report.turns_received, report.inputs)
     and @referee.can_accept(seat, report.fingerprints)
 }
@@ -193,7 +193,7 @@ pub fn Game.ruling(self, seat: Size, turns_run: Tick, limits: ReturnLimits) -> R
   if @players[seat].has_left or returns >= limits.max_returns { return :refused(:no_return) }
 
   // A late copy of an earlier rejoin stops here, as it hasn't run the latest retirement's tick.
-  has_caught_up = retired_at < turns_run <= @lockstep.turns.end <= turns_run + max_delay
+  has_caught_up = retired_at < turns_run <= @lockstep.turns.end <= turns_run + max_rejoin_lag
   if not has_caught_up { return :usual_reply }
   if limits.is_host_full { :refused(:host_full) } else { :welcome }
 }

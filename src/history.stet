@@ -1,8 +1,9 @@
 // The turns that a match has published.
-import ./turn { Run, Tick, Turn, max_delay }
+import ./turn { Run, Tick, Turn, max_lead, max_run_size }
 
-// How many turns are kept. It's always enough for those that a player hasn't acknowledged.
-pub type Depth = Int where max_delay <= it <= 10_000_000, "has to be from 30 to 10000000"
+// How many turns are kept. It's always enough for those that a player hasn't acknowledged, which
+// are at most `max_lead`.
+pub type Depth = Int where max_lead <= it <= 10_000_000, "has to be from 30 to 10000000"
 
 // Only the latest turns stay in memory. `history` has them all, and exists only for proofs.
 pub type History {
@@ -46,7 +47,7 @@ pub fn History.run_from(self, first: Tick) -> Run<Turn> {
     result.items.is_empty()
   }
 
-  count = if @start <= first <= @end { min(@end - first, max_delay) } else { 0 }
+  count = if @start <= first <= @end { min(@end - first, max_run_size) } else { 0 }
   Run { first, items: List.filled_by(count, at => @kept[first - @start + at]) }
 }
 

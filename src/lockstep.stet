@@ -2,7 +2,7 @@
 import ./history { Depth, History }
 import ./tape { Tape }
 import ./terms { PlayerCount, max_players }
-import ./turn { Buttons, Delay, Run, Tick, Turn, max_delay }
+import ./turn { Buttons, Delay, Run, Tick, Turn, max_lead, max_rejoin_lag }
 
 pub type Seat {
   pub readonly inputs: Tape<Buttons>,
@@ -28,7 +28,7 @@ pub type Lockstep { pub readonly seats: List<Seat>, pub readonly turns: History 
 // No turn is published without this player, and they can't send inputs far ahead of the turns that
 // they have. So the turns that they lack are few, and are all still in memory.
 spec fn keeps_pace(seat: Seat, turns: History) -> Bool {
-  turns.start <= seat.acknowledged <= turns.end <= seat.inputs.end <= seat.acknowledged + max_delay
+  turns.start <= seat.acknowledged <= turns.end <= seat.inputs.end <= seat.acknowledged + max_lead
 }
 
 spec fn keeps_retirements(before: [Seat], after: [Seat]) -> Bool {
@@ -61,7 +61,7 @@ pub fn Lockstep.can_accept(self, at: Size, acknowledged: Tick, inputs: Run<Butto
   not @seats[at].is_retired
     and acknowledged <= @turns.end
     and inputs.first <= @seats[at].inputs.end
-    and inputs.end() <= acknowledged + max_delay
+    and inputs.end() <= acknowledged + max_lead
 }
 
 pub fn Lockstep.accept(edit self, at: Size, acknowledged: Tick, inputs: Run<Buttons>) {
@@ -103,7 +103,7 @@ pub fn Lockstep.retire(edit self, at: Size) {
 // The player is in every turn from the next one on, and has no input for those that they missed.
 pub fn Lockstep.bring_back(edit self, at: Size, acknowledged: Tick) {
   require at < @seats.size, @seats[at].is_retired, @seats[at].inputs.end <= @turns.end
-  require acknowledged <= @turns.end <= acknowledged + max_delay
+  require acknowledged <= @turns.end <= acknowledged + max_rejoin_lag
 
   claim @seats.size == old @seats.size and identical(@turns, old @turns)
   claim every other in 0..@seats.size {

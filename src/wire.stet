@@ -5,7 +5,7 @@ import ./messages {
   Cookie, Echo, Excerpt, Incoming, Outgoing, Report, Request, Token, Update, Verdicts, cookie_size,
 }
 import ./terms { MatchName, PlayerCount, Terms, TickRate }
-import ./turn { Buttons, Fingerprint, Run, Tick, Turn, max_delay }
+import ./turn { Buttons, Fingerprint, Run, Tick, Turn, max_run_size }
 import ./uptime { Uptime }
 
 pub const magic = "SMT1"
@@ -318,7 +318,10 @@ fn read_fingerprint(edit input: Cursor) -> Fingerprint {
 
 // Returns a run's first tick, and how many items follow.
 pub fn read_run_head(edit input: Cursor) -> (Tick, Size) {
-  claim if succeeds { result.1 <= max_delay and result.0 + result.1 <= 0xffff_ffff }
+  claim if succeeds {
+    result.1 <= max_run_size and result.0 + result.1 <= 0xffff_ffff
+  }
+
   claim if succeeds {
     old input.rest == layout.run_head_bytes(result.0, result.1) + input.rest
   }
@@ -333,6 +336,6 @@ pub fn read_run_head(edit input: Cursor) -> (Tick, Size) {
 
   first = Int(input.be32())
   count = Int(input.u8())
-  if count > max_delay or Tick.of(first + count) is none { fail Malformed {} }
+  if count > max_run_size or Tick.of(first + count) is none { fail Malformed {} }
   (first, count)
 }
