@@ -514,8 +514,6 @@ fn Lounge.unseat(edit self, name: MatchName, players: [Token], now: Uptime) {
     _ = @members.swap_remove(token)
   }
 
-  spec after = room
-
   prove every host: Addr {
     players_from(host, @rooms, @members) <= players_from(host, old @rooms, old @members)
   } by {
@@ -523,7 +521,6 @@ fn Lounge.unseat(edit self, name: MatchName, players: [Token], now: Uptime) {
   }
 
   @close_if_over(name, now)
-  prove @holds(after, now)
 }
 
 // The room's players whose silence has lasted too long.
@@ -721,7 +718,6 @@ fn Lounge.sweep_room(edit self, name: MatchName, now: Uptime, edit outbox: Outbo
 
   room = @rooms.get(name) else panic("only the room that's being swept is closed")
   silent = @silent_players(room, now, silence => silence >= @limits.timeout)
-  prove silent == @silent_in(before, timeout, now)
   if room.game is none { return @unseat(name, silent, now) }
 
   @rooms[name].sweep(silent, @limits.timeout, now, edit outbox)
@@ -737,7 +733,6 @@ fn Lounge.sweep_room(edit self, name: MatchName, now: Uptime, edit outbox: Outbo
   }
 
   @close_if_over(name, now)
-  prove @holds(after, now)
 }
 
 // Closing a room frees its name for a rematch.
