@@ -367,10 +367,10 @@ fn Lounge.serve(
   edit room = @rooms.get(name) else panic("a member's room is open")
   room.handle(token, action, now, edit outbox)
   edit member = @members.get(token) else panic("a seated player is a member")
-  member.place = if room.tokens.has(token) {
-    :in_room(name, now)
-  } else {
-    :gone(room.reply_for(token, now), now)
+  if not room.tokens.has(token) {
+    member.place = :gone(room.reply_for(token, now), now)
+  } else if edit member.place is :in_room(_, heard_at) {
+    heard_at = now
   }
 
   spec after = room
