@@ -69,6 +69,9 @@ Keep trying after **retired**, or **refused** with code 5. Give up if:
   have been judged, so don't take the lack of a finding for agreement.
 
 **After a restart,** use your saved token, and start from tick 0 or from a saved state of the game.
+A game that saves its state has to save its unacknowledged fingerprints too. It can't work them out again
+from that state, so its reports may otherwise leave a gap, and be ignored until it's retired.
+
 Don't send **join**: if your token has been forgotten, that would seat you in a new match. Answer the
 challenge, and send **rejoin** with 0 turns, which never brings you back but tells you where you stand:
 - **waiting** means that the match hasn't started, so keep asking.
