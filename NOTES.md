@@ -24,9 +24,6 @@
 - Before the start, a player who leaves or is silent for the timeout gives up their seat. Whoever loses
   a seat for silence is forgotten, and may join again.
 - A join is judged before anyone is unseated, so a silent player still counts toward the quotas for it.
-- A leave from an unknown token isn't remembered. If it overtakes that player's first join, the join
-  still takes a seat, and the match may start with a player who has gone.
-- A match ends when all its players are retired, and its name is then free.
 - A token that leaves before the start is remembered for 30 s, like one whose match has ended. Either
   gets its last reply again until it's forgotten.
 - A player stops counting toward `--max-per-host` when they give up their seat or are retired for any
@@ -67,9 +64,5 @@
 
 ### Findings
 - A tick is judged once each of its players has sent its fingerprint or been retired.
-- A tick's players are those who had an input in it, including any who never sent its fingerprint. So if
-  one of four crashes just as another diverges, that's a split.
-- A split is reported with its tick. A diverged player plays on: the relay tells everyone, and the game
-  decides.
 - A player is named once, at their first diverging tick. From then on their fingerprints have no vote,
   though they still count as one of the players. Anyone else who comes back votes again from their return.
