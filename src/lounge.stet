@@ -707,6 +707,12 @@ fn Lounge.sweep_room(edit self, name: MatchName, now: Uptime, edit outbox: Outbo
     if (old self).will_keep(token, now) { @will_keep(token, now) }
   }
 
+  // Whoever times out before the start is forgotten, and nobody is told.
+  claim if before.game is none {
+    identical(outbox, old outbox)
+      and every token in (old self).silent_in(before, timeout, now) { not @knows(token) }
+  }
+
   claim every other: MatchName {
     other == name or identical(@rooms.get(other), (old @rooms).get(other))
   }
